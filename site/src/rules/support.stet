@@ -1,0 +1,60 @@
+// Who holds on to what, and which ants that keeps in the air.
+
+pub const ant_count = 220
+
+pub type AntId = Int where 0 <= it < ant_count
+
+// Something to stand on or hold: one of the knots that lie along the twigs, or an ant.
+pub type Foothold = twig(knot: Size) | ant(id: AntId)
+
+// Two ants that lock legs hold each other up, so it doesn't matter which of them is `ant`.
+pub data Grip { ant: AntId, hold: Foothold }
+
+// For each ant, the number of grips in some chain from it to a twig, or 0 if there's no such chain.
+pub type Depths = List<Int> where it.size == ant_count
+
+pub fn Grip.involves(self, id: AntId) -> Bool { @ant == id or @hold == :ant(id) }
+
+// Whether this grip joins the ant to a twig, or to an ant that's nearer to one. Depths can't go
+// down for ever, so following such grips always ends at a twig.
+pub spec fn holds_up(grip: Grip, id: AntId, depths: Depths) -> Bool {
+  match grip.hold {
+    :twig(_) => grip.ant == id
+    :ant(other) => (grip.ant == id and 0 < depths[other] < depths[id])
+      or (other == id and 0 < depths[grip.ant] < depths[id])
+  }
+}
+
+// Whether the grip has one end that's held up and one that isn't.
+pub fn is_lopsided(grip: Grip, depths: Depths) -> Bool {
+  match grip.hold {
+    :twig(_) => depths[grip.ant] <= 0
+    :ant(other) => (depths[grip.ant] > 0) != (depths[other] > 0)
+  }
+}
+
+// Support spreads out from the twigs until there's no grip left for it to cross.
+pub fn find_depths(grips: [Grip]) -> Depths {
+  // Together, these say that an ant has a depth exactly when a chain of grips joins it to a twig.
+  claim every id in 0..ant_count {
+    if result[id] > 0 {
+      any grip in grips { holds_up(grip, id, result) }
+    }
+  }
+
+  claim every grip in grips { not is_lopsided(grip, result) }
+
+  var depths: Depths = List.filled(ant_count, 0)
+  while grips.any(grip => is_lopsided(grip, depths)) {
+    for grip in grips {
+      if not is_lopsided(grip, depths) { continue }
+      match grip.hold {
+        :twig(_) => depths[grip.ant] = 1
+        :ant(other) if depths[other] > 0 => depths[grip.ant] = depths[other] + 1
+        :ant(other) => depths[other] = depths[grip.ant] + 1
+      }
+    }
+  }
+
+  depths
+}
