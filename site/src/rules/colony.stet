@@ -1,0 +1,197 @@
+// What each ant is doing, and where the food is. Other modules can change a Colony only through
+// these methods, so its rules hold whatever the ants, the weather and the viewer try to do.
+import ./support { AntId, Depths, Foothold, Grip, ant_count, find_depths, holds_up }
+
+// Only a walker has anywhere to keep food, so every ant in a bridge is a carrier lost.
+pub type Role = walker(on: Foothold, is_laden: Bool) | bridge | fallen
+
+pub type Roles = List<Role> where it.size == ant_count
+
+pub data Census { walkers: Int, bridge: Int, fallen: Int }
+
+pub type Colony {
+  pub readonly roles: Roles,
+  pub readonly grips: List<Grip> = [],
+  pub readonly depths: Depths,
+  pub readonly taken: Size = 0,
+  pub readonly heap: Size = 0,
+  pub readonly eaten: Size = 0,
+  pub readonly spilled: Size = 0,
+}
+  // Nothing floats. A chain of grips joins each bridge ant to a twig, nobody else is part of such a
+  // chain, and each walker stands on a twig or on a bridge ant.
+  claim every id in 0..ant_count { (@roles[id] is :bridge) == (@depths[id] > 0) }
+  claim every id in 0..ant_count {
+    if @depths[id] > 0 {
+      any grip in @grips { holds_up(grip, id, @depths) }
+    }
+  }
+  claim every grip in @grips { @roles[grip.ant] is :bridge and is_firm(grip.hold, @depths) }
+  claim every role in @roles {
+    if role is :walker(on, _) { is_firm(on, @depths) }
+  }
+  // Every grub that was taken from the comb is somewhere.
+  claim @taken == @roles.count(is_carrier) + @heap + @eaten + @spilled
+
+pub fn is_carrier(role: Role) -> Bool { role is :walker(_, true) }
+
+fn is_firm(foothold: Foothold, depths: Depths) -> Bool {
+  match foothold {
+    :twig(_) => true
+    :ant(id) => depths[id] > 0
+  }
+}
+
+// Each ant starts out on the knot that's listed for it, with nothing in its jaws.
+pub fn Colony.new(knots: [Size]) -> Colony {
+  require knots.size == ant_count
+
+  Colony {
+    roles: knots.map(knot => Role.walker(:twig(knot), false)),
+    depths: List.filled(ant_count, 0),
+  }
+}
+
+pub fn Colony.census(self) -> Census {
+  claim result.walkers + result.bridge + result.fallen == ant_count
+  claim result.bridge == @roles.count(role => role is :bridge)
+  claim result.fallen == @roles.count(role => role is :fallen)
+
+  var census = Census { walkers: 0, bridge: 0, fallen: 0 }
+  for role in @roles {
+    match role {
+      :walker(_, _) => census.walkers += 1
+      :bridge => census.bridge += 1
+      :fallen => census.fallen += 1
+    }
+  }
+
+  census
+}
+
+// Whether every ant but this one is doing just what it was.
+spec fn others_are_unchanged(before: Roles, after: Roles, id: AntId) -> Bool {
+  every other in 0..ant_count { other == id or after[other] == before[other] }
+}
+
+// ## Walking
+
+// Moves a walker, or puts a fallen ant back on its feet. It refuses a step into thin air.
+pub fn Colony.step(edit self, id: AntId, onto: Foothold) -> Bool {
+  claim others_are_unchanged(old @roles, @roles, id)
+  claim if old @roles[id] is :bridge { not result }
+  claim if result {
+    @roles[id] == :walker(onto, is_carrier(old @roles[id]))
+  } else {
+    identical(self, old self)
+  }
+
+  if @roles[id] is :bridge or not is_firm(onto, @depths) { return false }
+  @roles[id] = :walker(onto, is_carrier(@roles[id]))
+  true
+}
+
+// ## Food
+
+pub fn Colony.pick_up(edit self, id: AntId) {
+  :walker(on, false) = @roles[id] else return
+  @roles[id] = :walker(on, true)
+  @taken += 1
+}
+
+pub fn Colony.deliver(edit self, id: AntId) {
+  claim @heap == old @heap + (if is_carrier(old @roles[id]) { 1 } else { 0 })
+
+  :walker(on, true) = @roles[id] else return
+  @roles[id] = :walker(on, false)
+  @heap += 1
+}
+
+pub fn Colony.eat(edit self) {
+  if @heap == 0 { return }
+  @heap -= 1
+  @eaten += 1
+}
+
+// ## Bridges
+
+// A walker grips what it stands on, and becomes part of a bridge. It has to drop any food first.
+pub fn Colony.lock(edit self, id: AntId) {
+  claim others_are_unchanged(old @roles, @roles, id)
+  claim if old @roles[id] is :walker(_, _) { @roles[id] is :bridge }
+
+  :walker(on, is_laden) = @roles[id] else return
+  if is_laden { @spilled += 1 }
+  @roles[id] = :bridge
+  @depths[id] = if on is :ant(bearer) { @depths[bearer] + 1 } else { 1 }
+  @grips.push(Grip { ant: id, hold: on })
+}
+
+// A bridge ant takes hold of one more thing.
+pub fn Colony.grab(edit self, grip: Grip) {
+  if @roles[grip.ant] is :bridge and is_firm(grip.hold, @depths) { @grips.push(grip) }
+}
+
+// A bridge ant chooses to let go, and to step onto something else. It returns whether it did.
+pub fn Colony.let_go(edit self, id: AntId, onto: Foothold) -> Bool {
+  spec is_stood_on = any role in old @roles { role is :walker(on, _) and on == :ant(id) }
+
+  claim if is_stood_on { not result }
+
+  // It never drops an ant that hangs from it either.
+  claim others_are_unchanged(old @roles, @roles, id)
+  claim if result { @roles[id] == :walker(onto, false) } else { identical(self, old self) }
+
+  if @roles[id] is not :bridge { return false }
+  grips = @grips.filter(grip => not grip.involves(id))
+  depths = find_depths(grips)
+  if not is_firm(onto, depths) { return false }
+  for other in 0..ant_count {
+    if other != id and is_cut_off(other, @roles[other], depths) { return false }
+  }
+
+  @roles[id] = :walker(onto, false)
+  (@grips, @depths) = (grips, depths)
+  true
+}
+
+// These grips are torn by force. Every ant that this cuts off from the twigs falls, and so does the
+// food that it carries.
+pub fn Colony.tear(edit self, torn: [Grip]) {
+  spec spared = (old @grips).filter(grip => not torn.has(grip))
+
+  claim every id in 0..ant_count {
+    was = (old @roles)[id]
+    @roles[id] == (if is_cut_off(id, was, find_depths(spared)) { Role.fallen } else { was })
+  }
+
+  claim every grip in @grips { spared.has(grip) }
+
+  // Nobody falls who still has hold of a twig or of an ant that stays up, or who stands on one.
+  claim every grip in spared { (@roles[grip.ant] is :bridge) == is_firm(grip.hold, @depths) }
+  claim every id, was in old @roles {
+    if was is :walker(on, _) and is_firm(on, @depths) { @roles[id] == was }
+  }
+
+  // So the food that's no longer carried can only have been spilled.
+  claim @taken == old @taken and @heap == old @heap and @eaten == old @eaten
+
+  grips = @grips.filter(grip => not torn.has(grip))
+  depths = find_depths(grips)
+  for id in 0..ant_count {
+    if not is_cut_off(id, @roles[id], depths) { continue }
+    if is_carrier(@roles[id]) { @spilled += 1 }
+    @roles[id] = :fallen
+  }
+
+  @grips = grips.filter(grip => depths[grip.ant] > 0)
+  @depths = depths
+}
+
+fn is_cut_off(id: AntId, role: Role, depths: Depths) -> Bool {
+  match role {
+    :walker(on, _) => not is_firm(on, depths)
+    :bridge => depths[id] <= 0
+    :fallen => false
+  }
+}
