@@ -1,0 +1,19 @@
+// Where the fixed things are. x runs right and y runs down, and an ant is about 3 units long.
+import random { Rng }
+import shading { Vec2, mix, vec2 }
+
+pub const size: Vec2 = vec2(160, 100)
+pub const ground_y: F32 = 89
+
+// The column runs from a wasps' comb, which it's raiding for grubs, to a heap on top of a stump.
+pub const comb: Vec2 = vec2(12, 50)
+pub const stump_top: Vec2 = vec2(143, 73)
+pub const stump_radius: F32 = 14
+
+// The place on the stump's rim where the trail ends.
+pub const home: Vec2 = stump_top - vec2(stump_radius - 1, 0)
+
+// Everything moves in steps of this many seconds.
+pub const tick: F32 = 1.0 / 60.0
+
+pub fn between(edit rng: Rng, low: F32, high: F32) -> F32 { mix(low, high, F32(rng.float())) }

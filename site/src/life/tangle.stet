@@ -1,0 +1,78 @@
+// The twigs. Each is a stiff stick that hangs in the vines, sways, and can be dragged.
+import shading { Vec2, direction, noise, vec2 }
+import ./stage { tick }
+
+// How far from a twig the pointer may be, and still pick it up.
+const picking_distance: F32 = 6
+
+// A point on a twig, which an ant can stand on. The wood runs from each knot to its `parent`.
+// `offset` is measured from the twig's center, before the twig is turned, and `at` is on the stage.
+pub data Knot {
+  twig: Size,
+  parent: Size,
+  offset: Vec2,
+  radius: F32,
+  at: Vec2,
+  has_leaf: Bool = false,
+}
+
+pub data Twig { center: Vec2, length: F32, angle: F32 = 0, is_fixed: Bool = false }
+
+// The viewer has hold of a knot, and is pulling it toward a place.
+pub data Drag { knot: Size, to: Vec2 }
+
+pub data Tangle {
+  twigs: List<Twig> = [],
+  knots: List<Knot> = [],
+  food_knot: Size = 0,
+  home_knot: Size = 0,
+}
+
+// The nearest knot that can be dragged, if there's one near this place.
+pub fn Tangle.pick(self, place: Vec2) -> Size? {
+  var nearest: Size? = none, least = picking_distance
+  for k, knot in @knots {
+    distance = (knot.at - place).length()
+    if distance < least and not @twigs[knot.twig].is_fixed { (nearest, least) = (k, distance) }
+  }
+
+  nearest
+}
+
+// The twig slides and turns as a stick on a table would, so pulling one end mostly swings it.
+pub fn Tangle.pull(edit self, drag: Drag) {
+  knot = @knots[drag.knot]
+  edit twig = @twigs[knot.twig]
+  lever = knot.offset.rotate(direction(twig.angle))
+  goal = drag.to.max(vec2(2, 4)).min(vec2(stage.size.x - 2, stage.ground_y))
+  shift = (goal - knot.at) * (tick * 12)
+  twig.angle += lever.cross(shift) / (twig.length.powi(2) / 8 + lever.length_squared())
+  twig.center += shift + lever - knot.offset.rotate(direction(twig.angle))
+  @lift_off_ground(knot.twig)
+}
+
+fn Tangle.lift_off_ground(edit self, index: Size) {
+  edit twig = @twigs[index]
+  for knot in @knots {
+    if knot.twig != index { continue }
+    below_center = knot.offset.rotate(direction(twig.angle)).y
+    twig.center.y = min(twig.center.y, stage.ground_y - 3 - below_center)
+  }
+}
+
+// Puts each knot where its twig now is. `wind` is 0 in still air, and 1 in a shower.
+pub fn Tangle.sway(edit self, time: F32, wind: F32) {
+  poses = List.filled_by(@twigs.size, k => @twigs[k].pose(F32(k) * 7.3, time, wind))
+  for edit knot in @knots {
+    (center, turn) = poses[knot.twig]
+    knot.at = center + knot.offset.rotate(turn)
+  }
+}
+
+// The slow drift opens and closes gaps, so the ants have work to do even if nobody touches a twig.
+fn Twig.pose(self, phase: F32, time: F32, wind: F32) -> (Vec2, Vec2) {
+  if @is_fixed { return (@center, direction(@angle)) }
+  drift = vec2(noise(vec2(time * 0.02, phase)), noise(vec2(time * 0.017, phase + 3))) - 0.5
+  swing = (time * 1.3 + phase).sin() * (0.15 + wind * 1.1)
+  (@center + drift * 6 + vec2(swing, 0), direction(@angle + swing * 0.012))
+}
