@@ -1,0 +1,60 @@
+// The view and the light. Everything is shaded by the same light, so it looks like one place.
+import shading {
+  Camera2d, Rgb, Vec2, Vec3, exp, noise, rgb, saturate, smoothstep, sqrt, vec2, vec3,
+}
+import ../life/stage
+
+// `pixel` is the size of one pixel on the stage. `mist` is the color of the far forest.
+pub data Light { view: Camera2d, pixel: F32, time: F32, sun: Rgb, sun_at: Vec2, mist: Rgb }
+
+// The view always shows the whole stage. Most of a tall window's spare room goes above it.
+pub fn view_for(width: F32, height: F32) -> Camera2d {
+  size = vec2(width, height) * max(stage.size.x / width, stage.size.y / height)
+  Camera2d { top_left: (stage.size - size) * vec2(0.5, 0.6), size }
+}
+
+pub fn Light.new(width: F32, height: F32, time: F32) -> Light {
+  view = view_for(width, height)
+  Light {
+    view,
+    pixel: view.size.y / height,
+    time,
+    sun: rgb(1.5, 1.3, 0.75),
+    sun_at: vec2(105, -12),
+    mist: rgb(0.035, 0.17, 0.14),
+  }
+}
+
+// How much of the sun gets through the canopy to this place, from 0 to 1.
+pub fn Light.beams(self, at: Vec2) -> F32 {
+  slant = (at.x - @sun_at.x - 25) / max(at.y + 190, 20) + at.y * 0.0016
+  wide = noise(vec2(slant * 17 + 40, @time * 0.07))
+  smoothstep(0.15, 0.8, wide * (0.55 + noise(vec2(slant * 63, @time * 0.13)) * 0.6))
+}
+
+pub fn Light.air(self, at: Vec2) -> Rgb {
+  glare = exp((at - @sun_at).length() / -44)
+  @mist * (0.4 + glare * 1.8) + @sun * rgb(0.9, 1, 0.6) * (glare * glare * 0.8)
+}
+
+// The direction of the sun, where z points at the viewer.
+fn Light.sunward(self, at: Vec2) -> Vec3 { vec3(@sun_at.x - at.x, -110, 80).normalize_or_zero() }
+
+pub fn Light.matte(self, color: Rgb, normal: Vec3, at: Vec2) -> Rgb {
+  facing = saturate(normal.dot(@sunward(at)) * 0.85 + 0.15)
+  color * (@sun * (facing * (0.7 + @beams(at) * 0.7)) + @mist * 0.9 + 0.06)
+}
+
+// What a polished shell reflects: a spark of sun, and the bright mist around its rim.
+pub fn Light.gloss(self, normal: Vec3, at: Vec2) -> Rgb {
+  mirror = saturate(normal.dot((@sunward(at) + vec3(0, 0, 1)).normalize_or_zero()))
+  @sun * (mirror.powi(48) * 1.7) + @mist * (saturate(1 - normal.z).powi(3) * 0.9)
+}
+
+// The normal of a ball, at an offset from its center that's measured in radii.
+pub fn bulge(offset: Vec2) -> Vec3 {
+  Vec3.of(offset, sqrt(saturate(1 - offset.length_squared()))).normalize_or_zero()
+}
+
+// How much of a pixel a shape covers, if the pixel is this far outside it.
+pub fn Light.coverage(self, outside: F32) -> F32 { saturate(0.5 - outside / @pixel) }

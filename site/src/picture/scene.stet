@@ -1,0 +1,84 @@
+// Draws the world, from far to near.
+import browser
+import gpu { Buffer }
+import graphics { Frame, RenderPass, Texture }
+import shading { Rgb, Vec2, black, exp, transparent, vec2 }
+import ../life/world { World }
+import ./forest
+import ./leaves { Leaf }
+import ./light { Light }
+import ./wood { Wood }
+
+pub fn draw(canvas: HTMLCanvasElement, world: World) {
+  var frame = Frame.new(canvas)
+  light = Light(F32(frame.width), F32(frame.height), world.seconds())
+
+  // The far forest is blurred anyway, so a ninth of the pixels will do for it.
+  far = frame.render_to_texture(
+    frame.width.ceil_div(3),
+    frame.height.ceil_div(3),
+    transparent,
+    (edit pass) => draw_far_forest(edit pass, light),
+  )
+  scene = frame.render_to_texture(frame.width, frame.height, transparent, (edit pass) => {
+    pass.camera = light.view
+    pass.fill(pixel => pixel.sample(far, pixel.uv).rgb())
+    draw_tangle(edit pass, world, light)
+  })
+
+  frame.render_to_screen(
+    black,
+    (edit pass) => pass.fill(pixel => develop(pixel.sample(scene, pixel.uv).rgb(), pixel.uv)),
+  )
+}
+
+// Darkens the corners, and lets bright colors fade gently to white, as film does.
+fn develop(color: Rgb, uv: Vec2) -> Rgb {
+  exposure = 1.75 - (uv - vec2(0.5, 0.45)).length_squared() * 1.3
+  color.map(amount => max(1 - exp(-amount * exposure), 0).pow(1.25))
+}
+
+fn draw_far_forest(edit pass: RenderPass, light: Light) {
+  pass.camera = light.view
+  pass.fill(pixel => forest.backdrop(pixel.position_2d(), light))
+  pass.draw_quads(
+    Buffer.of(forest.glints(light)),
+    :add,
+    glint => glint.quad(),
+    (pixel, glint) => glint.color_at(pixel.position_2d(), light),
+  )
+  draw_leaves(edit pass, forest.far_foliage(light), light)
+  pass.fill_with_alpha(:add, pixel => {
+    at = pixel.position_2d()
+    light.sun.with_alpha(light.beams(at) * 0.2 * exp((at - light.sun_at).length() / -52))
+  })
+}
+
+fn draw_tangle(edit pass: RenderPass, world: World, light: Light) {
+  vines = wood.vine_pieces(world.tangle, light)
+  draw_wood(edit pass, vines, light)
+  draw_leaves(
+    edit pass,
+    wood.vine_leaves(vines, light.time) + wood.twig_leaves(world.tangle, light.time),
+    light,
+  )
+  draw_wood(edit pass, wood.twig_pieces(world.tangle, world.pointed_twig()), light)
+}
+
+fn draw_leaves(edit pass: RenderPass, leaves: [Leaf], light: Light) {
+  pass.draw_quads(
+    Buffer.of(leaves),
+    :alpha,
+    leaf => leaf.quad(),
+    (pixel, leaf) => leaf.color_at(pixel.position_2d(), light),
+  )
+}
+
+fn draw_wood(edit pass: RenderPass, pieces: [Wood], light: Light) {
+  pass.draw_quads(
+    Buffer.of(pieces),
+    :alpha,
+    piece => piece.quad(),
+    (pixel, piece) => piece.color_at(pixel.position_2d(), light),
+  )
+}
