@@ -1,0 +1,92 @@
+// The column of ants. Its Colony says what each ant is doing, and this adds where each one is.
+import math { tau }
+import random { Rng }
+import shading { Vec2, vec2 }
+import ../rules/colony { Colony }
+import ../rules/support { AntId, Foothold, ant_count }
+import ./stage { between, tick }
+import ./tangle { Tangle }
+import ./trails { Trails, survey }
+import ./walking
+
+const steps_between_surveys = 15
+
+// On average, a grub lies in the heap for this many seconds before it's eaten. So the heap's size
+// follows the rate at which food has lately been arriving.
+const seconds_in_heap: F32 = 35
+
+pub data Ant {
+  at: Vec2,
+  heading: Vec2 = vec2(1, 0),
+  // A walker is `offset` away from what it stands on, and is making for `aim`.
+  offset: Vec2 = Vec2.zero(),
+  aim: Foothold,
+  // The angle round a twig at which it likes to walk, and how large it is, where 1 is usual.
+  lane: F32,
+  size: F32,
+  // The angle that its legs have reached in their cycle.
+  gait: F32 = 0,
+  // How much of its speed it's losing, from 0 to 1.
+  slowed: F32 = 0,
+  // The seconds for which it has waited at a gap, and the steps that it will take back from one.
+  waited: F32 = 0,
+  retreat: Int = 0,
+}
+
+pub data Column {
+  colony: Colony,
+  ants: List<Ant>,
+  trails: Trails,
+  rng: Rng,
+  steps: Int = 0,
+  hunger: F32 = 0,
+}
+
+// The ants start out spread along the trail, and half of them have food.
+pub fn Column.new(tangle: Tangle, seed: Int) -> Column {
+  var rng = random.new(seed)
+  trails = survey(tangle, [], 10)
+  route = knots_on_trail(tangle, trails)
+  knots = List.filled_by(ant_count, _ => route[rng.below(route.size)])
+  ants = knots.map(knot => Ant {
+    at: tangle.knots[knot].at,
+    aim: :twig(knot),
+    lane: between(edit rng, 0, tau),
+    size: 0.88 + between(edit rng, 0, 1).powi(5) * 0.4,
+  })
+
+  var colony = Colony(knots)
+  for id in 0..ant_count by 2 { colony.pick_up(id) }
+  Column { colony, ants, trails, rng }
+}
+
+fn knots_on_trail(tangle: Tangle, trails: Trails) -> List<Size> {
+  var route: List<Size> = [tangle.food_knot], knot = tangle.home_knot
+  while knot != tangle.food_knot {
+    route.push(knot)
+    knot = trails.way(knot, :food).next
+  }
+
+  route
+}
+
+pub fn Column.place_of(self, foothold: Foothold, tangle: Tangle) -> Vec2 {
+  match foothold {
+    :twig(knot) => tangle.knots[knot].at
+    :ant(id) => @ants[id].at
+  }
+}
+
+pub fn Column.step(edit self, tangle: Tangle) {
+  @steps += 1
+  if @steps % steps_between_surveys == 0 { @trails = survey(tangle, [], 10) }
+  for id in 0..ant_count { walking.walk(edit self, tangle, id) }
+  @feed_brood()
+}
+
+fn Column.feed_brood(edit self) {
+  @hunger += F32(@colony.heap) * tick / seconds_in_heap
+  if @hunger < 1 { return }
+  @hunger -= 1
+  @colony.eat()
+}

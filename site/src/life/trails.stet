@@ -1,0 +1,108 @@
+// The scent trails, which tell an ant how far each foothold is from the food and from home.
+import shading { Vec2 }
+import ../rules/support { AntId, Foothold, ant_count }
+import ./tangle { Tangle }
+
+// A walker can step between two footholds if their reaches meet. Legs give an ant the longer one.
+pub const knot_reach: F32 = 1.3
+pub const ant_reach: F32 = 2.05
+
+pub const unreached: F32 = 1e9
+
+pub type Goal = food | home
+
+// The best way from a stop to a goal: how much effort it takes, and which stop comes next.
+pub data Way { effort: F32, next: Size }
+
+// `neighbors` are the stops that are one step away.
+pub data Stop { foothold: Foothold, at: Vec2, reach: F32, neighbors: List<Size> = [] }
+
+// The stops are the knots, in order, and then the bridge ants.
+pub type Trails {
+  pub readonly stops: List<Stop>,
+  ant_stops: List<Size?>,
+  to_food: List<Way>,
+  to_home: List<Way>,
+}
+
+// `gap_toll` is added to the effort of each gap, so the higher it is, the further ants go round.
+pub fn survey(tangle: Tangle, bridge_ants: [(AntId, Vec2)], gap_toll: F32) -> Trails {
+  var stops = List<Stop>(), ant_stops: List<Size?> = List.filled(ant_count, none)
+  for k, knot in tangle.knots {
+    stops.push(Stop { foothold: :twig(k), at: knot.at, reach: knot_reach })
+  }
+
+  for (id, at) in bridge_ants {
+    ant_stops[id] = stops.size
+    stops.push(Stop { foothold: :ant(id), at, reach: ant_reach })
+  }
+
+  introduce_neighbors(edit stops)
+  to_food = ways_to(tangle.food_knot, stops, gap_toll)
+  to_home = ways_to(tangle.home_knot, stops, gap_toll)
+  Trails { stops, ant_stops, to_food, to_home }
+}
+
+fn introduce_neighbors(edit stops: List<Stop>) {
+  for a in 0..stops.size {
+    (at, reach) = (stops[a].at, stops[a].reach)
+    for b in 0..a {
+      if (stops[b].at - at).length() > reach + stops[b].reach { continue }
+      stops[a].neighbors.push(b)
+      stops[b].neighbors.push(a)
+    }
+  }
+}
+
+// Two short steps are a little easier than one long one, so walkers don't skip over bridge ants.
+pub fn step_effort(distance: F32) -> F32 { distance + distance * distance * 0.02 }
+
+// Scent carries across a gap, but fades quickly. So a narrow gap is better than a long detour, and
+// a wide one is tried only when there's no other way.
+fn gap_effort(distance: F32) -> F32 { distance * distance * min(distance, 16) / 8 }
+
+// This is Dijkstra's search. Every stop can be reached from every other, by a step or across a gap,
+// so a plain scan for the nearest is quicker than a heap.
+fn ways_to(goal: Size, stops: [Stop], gap_toll: F32) -> List<Way> {
+  var ways = List.filled(stops.size, Way { effort: unreached, next: goal })
+  var open: List<Size> = List.filled_by(stops.size, k => k), nearest = goal
+  ways[goal].effort = 0
+  while not open.is_empty() {
+    next = open.swap_remove(nearest)
+    (at, reach, effort_so_far) = (stops[next].at, stops[next].reach, ways[next].effort)
+    var least = unreached
+    for position, stop in open {
+      distance = (stops[stop].at - at).length()
+      is_step = distance <= reach + stops[stop].reach
+      effort = effort_so_far
+        + (if is_step { step_effort(distance) } else { gap_toll + gap_effort(distance) })
+      if effort < ways[stop].effort { ways[stop] = Way { effort, next } }
+      if ways[stop].effort < least { (nearest, least) = (position, ways[stop].effort) }
+    }
+  }
+
+  ways
+}
+
+// This is none for an ant that wasn't in a bridge at the time of the survey.
+pub fn Trails.stop_at(self, foothold: Foothold) -> Size? {
+  match foothold {
+    :twig(knot) => knot
+    :ant(id) => @ant_stops[id]
+  }
+}
+
+pub fn Trails.way(self, stop: Size, goal: Goal) -> Way {
+  if goal == :food { @to_food[stop] } else { @to_home[stop] }
+}
+
+// If the way on from this stop is through the air, this is the foothold on the far side.
+pub fn Trails.across_gap(self, stop: Size, goal: Goal) -> Foothold? {
+  next = @way(stop, goal).next
+  if next == stop or @stops[stop].neighbors.has(next) { none } else { @stops[next].foothold }
+}
+
+// The effort of the best trail from home to the food that passes this stop.
+pub fn Trails.effort_through(self, stop: Size) -> F32 {
+  @to_food[stop].effort + @to_home[stop].effort
+}

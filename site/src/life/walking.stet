@@ -1,0 +1,87 @@
+// Walkers follow the trail to the comb, and carry a grub home.
+import math { tau }
+import shading { Vec2, direction, modulo, saturate }
+import ../rules/support { AntId, Foothold }
+import ./column { Ant, Column }
+import ./stage { between, tick }
+import ./tangle { Tangle }
+import ./trails { Goal, step_effort, unreached }
+
+pub const full_speed: F32 = 12
+
+// An ant that has waited at a gap for this many seconds walks away for a while.
+const patience: F32 = 0.9
+
+pub fn walk(edit column: Column, tangle: Tangle, id: AntId) {
+  :walker(on, is_laden) = column.colony.roles[id] else return
+  base = column.place_of(on, tangle)
+  target = column.place_of(column.ants[id].aim, tangle)
+  has_arrived = advance(edit column.ants[id], base, target)
+
+  // A walker stands on whichever end of its step is nearer.
+  (at, aim) = (column.ants[id].at, column.ants[id].aim)
+  if aim != on and (target - at).length() <= (base - at).length() {
+    if column.colony.step(id, aim) { column.ants[id].offset = at - target }
+  } else if has_arrived {
+    arrive(edit column, tangle, id, on, if is_laden { :home } else { :food })
+  }
+}
+
+// Moves an ant toward its target, and returns whether it's there. Sharp turns slow it down.
+fn advance(edit ant: Ant, base: Vec2, target: Vec2) -> Bool {
+  ahead = target - base - ant.offset
+  distance = ahead.length()
+  if distance > 0.01 {
+    turn_toward(edit ant, ahead)
+    ant.slowed = saturate((1 - ant.heading.dot(ahead) / distance) * 4) * 0.5
+    stride = min(full_speed * ant.size.sqrt() * (1 - ant.slowed) * tick, distance)
+    ant.offset += ahead * (stride / distance)
+    ant.gait = modulo(ant.gait + stride * 2.6, tau)
+  }
+
+  ant.at = base + ant.offset
+  distance < 0.4
+}
+
+pub fn turn_toward(edit ant: Ant, ahead: Vec2) {
+  angle = ant.heading.cross(ahead).atan2(ant.heading.dot(ahead))
+  ant.heading = ant.heading.rotate(direction(angle * tick * 9)).normalize_or_zero()
+}
+
+fn arrive(edit column: Column, tangle: Tangle, id: AntId, on: Foothold, goal: Goal) {
+  stop = column.trails.stop_at(on) else return
+  if goal == :food and on == :twig(tangle.food_knot) {
+    column.colony.pick_up(id)
+  } else if goal == :home and on == :twig(tangle.home_knot) {
+    column.colony.deliver(id)
+  } else if column.ants[id].retreat > 0 {
+    column.ants[id].retreat -= 1
+    column.ants[id].aim = choose_step(edit column, stop, if goal == :food { :home } else { :food })
+  } else if column.trails.across_gap(stop, goal) is not none {
+    wait_at_gap(edit column, id)
+  } else {
+    column.ants[id].waited = 0
+    column.ants[id].aim = choose_step(edit column, stop, goal)
+  }
+}
+
+fn wait_at_gap(edit column: Column, id: AntId) {
+  edit ant = column.ants[id]
+  ant.waited += tick
+  if ant.waited > patience { (ant.waited, ant.retreat) = (0, column.rng.between(3, 30)) }
+}
+
+// Any step that leads toward the goal will do, and whim spreads the walkers over the better ones.
+fn choose_step(edit column: Column, stop: Size, goal: Goal) -> Foothold {
+  here = column.trails.stops[stop]
+  var best = here.foothold, least = unreached
+  for neighbor in here.neighbors {
+    there = column.trails.stops[neighbor]
+    onward = column.trails.way(neighbor, goal).effort
+    if onward >= column.trails.way(stop, goal).effort { continue }
+    effort = onward + step_effort((there.at - here.at).length()) + between(edit column.rng, 0, 0.5)
+    if effort < least { (best, least) = (there.foothold, effort) }
+  }
+
+  best
+}

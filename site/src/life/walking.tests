@@ -1,0 +1,20 @@
+import ../rules/support { ant_count }
+import ./rigs { gap_of, march }
+
+test "on an unbroken twig, food arrives as fast as the ants can walk" {
+  twig = gap_of(0)
+  var column = Column(twig, 1)
+  march(edit column, twig, 30)
+
+  // In 30 seconds an ant walks about 350 units, and a round trip is 320.
+  expect ant_count * 9 / 10 < column.colony.heap + column.colony.eaten < ant_count * 12 / 10
+  expect column.colony.eaten > 0
+}
+
+test "nobody walks across a gap" {
+  twigs = gap_of(8)
+  var column = Column(twigs, 1)
+  sides = column.ants.map(ant => ant.at.x < 80)
+  march(edit column, twigs, 20)
+  expect column.ants.map(ant => ant.at.x < 80) == sides
+}
