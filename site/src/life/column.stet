@@ -1,5 +1,4 @@
 // The column of ants. Its Colony says what each ant is doing, and this adds where each one is.
-import math { tau }
 import random { Rng }
 import shading { Vec2, vec2 }
 import ../rules/colony { Colony }
@@ -24,6 +23,9 @@ pub data Ant {
   // The angle round a twig at which it likes to walk, and how large it is, where 1 is usual.
   lane: F32,
   size: F32,
+  // The angle that it's at now, and how far its body is from the middle of what it walks on.
+  roll: F32 = 0,
+  lift: F32 = 0,
   // The angle that its legs have reached in their cycle.
   gait: F32 = 0,
   // How much of its speed it's losing, from 0 to 1.
@@ -32,6 +34,8 @@ pub data Ant {
   waited: F32 = 0,
   retreat: Int = 0,
 }
+
+pub fn Ant.body(self) -> Vec2 { @at + @heading.perpendicular() * (@roll.sin() * @lift) }
 
 pub data Column {
   colony: Colony,
@@ -51,7 +55,7 @@ pub fn Column.new(tangle: Tangle, seed: Int) -> Column {
   ants = knots.map(knot => Ant {
     at: tangle.knots[knot].at,
     aim: :twig(knot),
-    lane: between(edit rng, 0, tau),
+    lane: between(edit rng, -1.7, 1.7),
     size: 0.88 + between(edit rng, 0, 1).powi(5) * 0.4,
   })
 

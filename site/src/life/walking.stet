@@ -1,6 +1,6 @@
 // Walkers follow the trail to the comb, and carry a grub home.
 import math { tau }
-import shading { Vec2, direction, modulo, saturate }
+import shading { Vec2, direction, mix, modulo, saturate }
 import ../rules/support { AntId, Foothold }
 import ./column { Ant, Column }
 import ./stage { between, tick }
@@ -17,6 +17,7 @@ pub fn walk(edit column: Column, tangle: Tangle, id: AntId) {
   base = column.place_of(on, tangle)
   target = column.place_of(column.ants[id].aim, tangle)
   has_arrived = advance(edit column.ants[id], base, target)
+  keep_lane(edit column.ants[id], on, tangle)
 
   // A walker stands on whichever end of its step is nearer.
   (at, aim) = (column.ants[id].at, column.ants[id].aim)
@@ -41,6 +42,17 @@ fn advance(edit ant: Ant, base: Vec2, target: Vec2) -> Bool {
 
   ant.at = base + ant.offset
   distance < 0.4
+}
+
+// Ants walk all the way round a twig, but keep to the top of a bridge.
+fn keep_lane(edit ant: Ant, on: Foothold, tangle: Tangle) {
+  (roll, lift) = match on {
+    :twig(knot) => (ant.lane, tangle.knots[knot].radius + 0.6)
+    :ant(_) => (-ant.heading.x * 1.2 + ant.lane * 0.25, F32(1.2))
+  }
+
+  ant.roll = mix(ant.roll, roll, tick * 5)
+  ant.lift = mix(ant.lift, lift, tick * 5)
 }
 
 pub fn turn_toward(edit ant: Ant, ahead: Vec2) {

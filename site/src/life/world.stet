@@ -1,12 +1,14 @@
 // Everything that lives and moves. It needs no GPU, so it outlasts one that's lost.
 import random
 import shading { Vec2 }
+import ./column { Column }
 import ./layout { grow_tangle }
 import ./stage { tick }
 import ./tangle { Drag, Tangle }
 
 pub type World {
   pub readonly tangle: Tangle,
+  pub readonly column: Column,
   pointer: Vec2? = none,
   held_knot: Size? = none,
   steps: Int = 0,
@@ -14,7 +16,8 @@ pub type World {
 
 pub fn World.new(seed: Int) -> World {
   var rng = random.new(seed)
-  World { tangle: grow_tangle(edit rng) }
+  tangle = grow_tangle(edit rng)
+  World { column: Column(tangle, seed), tangle }
 }
 
 pub fn World.seconds(self) -> F32 { F32(@steps) * tick }
@@ -41,4 +44,5 @@ pub fn World.step(edit self) {
   @steps += 1
   if @held_knot is some(knot) and @pointer is some(to) { @tangle.pull(Drag { knot, to }) }
   @tangle.sway(@seconds(), 0)
+  @column.step(@tangle)
 }

@@ -4,6 +4,8 @@ import gpu { Buffer }
 import graphics { Frame, RenderPass, Texture }
 import shading { Rgb, Vec2, black, exp, transparent, vec2 }
 import ../life/world { World }
+import ./ants
+import ./beads { Bead }
 import ./forest
 import ./leaves { Leaf }
 import ./light { Light }
@@ -24,6 +26,7 @@ pub fn draw(canvas: HTMLCanvasElement, world: World) {
     pass.camera = light.view
     pass.fill(pixel => pixel.sample(far, pixel.uv).rgb())
     draw_tangle(edit pass, world, light)
+    draw_beads(edit pass, ants.beads_of(world.column, light.time), light)
   })
 
   frame.render_to_screen(
@@ -80,5 +83,14 @@ fn draw_wood(edit pass: RenderPass, pieces: [Wood], light: Light) {
     :alpha,
     piece => piece.quad(),
     (pixel, piece) => piece.color_at(pixel.position_2d(), light),
+  )
+}
+
+fn draw_beads(edit pass: RenderPass, beads: [Bead], light: Light) {
+  pass.draw_quads(
+    Buffer.of(beads),
+    :alpha,
+    bead => bead.quad(light),
+    (pixel, bead) => bead.color_at(pixel.position_2d(), light),
   )
 }

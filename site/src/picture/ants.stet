@@ -1,0 +1,102 @@
+// Puts each ant together from beads.
+import math { pi }
+import shading { Rgb, Vec2, Vec3, cos, direction, random, rgb, sin, vec3 }
+import ../life/column { Ant, Column }
+import ../rules/colony { is_carrier }
+import ./beads { Bead }
+import ./food { grub }
+
+const amber: Rgb = rgb(0.85, 0.3, 0.025)
+
+// An ant is modeled in three dimensions, with x ahead, y to its side and z out of its back. So it
+// can be seen from above on the face of a twig, and from the side along the top.
+data Pose { center: Vec2, ahead: Vec2, side: Vec2, back: Vec2, size: F32 }
+
+fn Pose.new(ant: Ant) -> Pose {
+  (across, roll) = (ant.heading.perpendicular(), direction(ant.roll))
+  Pose {
+    center: ant.body(),
+    ahead: ant.heading * ant.size,
+    side: across * (roll.x * ant.size),
+    back: across * (roll.y * ant.size),
+    size: ant.size,
+  }
+}
+
+fn Pose.place(self, point: Vec3) -> Vec2 {
+  @center + @ahead * point.x + @side * point.y + @back * point.z
+}
+
+fn Pose.bead(self, from: Vec3, to: Vec3, radius: F32, color: Rgb) -> Bead {
+  Bead { from: @place(from), to: @place(to), radius: radius * @size, color }
+}
+
+pub fn beads_of(column: Column, time: F32) -> List<Bead> {
+  var beads = List<Bead>()
+  for id, ant in column.ants {
+    pose = Pose(ant)
+    color = amber * (0.7 + random(id) * 0.4)
+    for leg in 0..6 {
+      add_leg(edit beads, pose, leg, pose.place(stride(leg, ant.gait)), color)
+    }
+
+    add_body(edit beads, pose, color, time * 7 + F32(id))
+    if is_carrier(column.colony.roles[id]) { beads.push(cargo(pose)) }
+  }
+
+  beads
+}
+
+fn cargo(pose: Pose) -> Bead {
+  grub(
+    pose.place(vec3(1.85, 0, 0.35)),
+    (pose.ahead * 0.5 + pose.ahead.perpendicular()).normalize_or_zero(),
+  )
+}
+
+// `twitch` is the angle that the feelers have reached in their cycle.
+fn add_body(edit beads: List<Bead>, pose: Pose, color: Rgb, twitch: F32) {
+  for side in [F32(-1), 1] {
+    elbow = vec3(1.55, side * 0.5, 0.55)
+    tip = vec3(2.3, side * 0.55 + sin(twitch + side) * 0.2, 0.25 + cos(twitch * side + side) * 0.25)
+    add_limb(
+      edit beads,
+      pose.place(vec3(1.2, side * 0.15, 0.1)),
+      pose.place(elbow),
+      pose.place(tip),
+      color,
+    )
+  }
+
+  gaster = pose.bead(vec3(-1.8, 0, -0.15), vec3(-0.55, 0, 0.1), 0.44, color * rgb(0.7, 0.5, 0.6))
+  beads.push(pose.bead(vec3(-0.75, 0, 0.05), vec3(-0.25, 0, 0.05), 0.16, color * 0.6))
+  beads.push(Bead { ..gaster, rings: 3 })
+  beads.push(pose.bead(vec3(-0.4, 0, 0), vec3(0.7, 0, 0.15), 0.26, color * 0.85))
+  beads.push(pose.bead(vec3(0.6, 0, 0.22), vec3(1.42, 0, 0), 0.35 * pose.size, color))
+}
+
+// Legs are numbered from the front, with the even ones on the left.
+fn side_of(leg: Int) -> F32 { F32(leg % 2 * 2 - 1) }
+
+fn forwardness(leg: Int) -> F32 { F32(1 - leg / 2) }
+
+// Where a foot is in its stride. An ant walks on two tripods, which take turns.
+fn stride(leg: Int, gait: F32) -> Vec3 {
+  phase = gait + F32((leg + leg / 2) % 2) * pi
+  vec3(
+    forwardness(leg) * 1.35 - 0.1 + cos(phase) * 0.42,
+    side_of(leg) * 1.1,
+    max(-sin(phase), 0) * 0.25 - 0.8,
+  )
+}
+
+fn add_leg(edit beads: List<Bead>, pose: Pose, leg: Int, foot: Vec2, color: Rgb) {
+  hip = pose.place(vec3(0.12 + forwardness(leg) * 0.25, side_of(leg) * 0.12, -0.08))
+  knee = hip.mix(foot, 0.48) + pose.back * 0.5 + pose.side * (side_of(leg) * 0.32)
+  add_limb(edit beads, hip, knee, foot, color)
+}
+
+fn add_limb(edit beads: List<Bead>, root: Vec2, joint: Vec2, tip: Vec2, color: Rgb) {
+  beads.push(Bead { from: root, to: joint, radius: 0.075, color: color * 0.75, is_limb: true })
+  beads.push(Bead { from: joint, to: tip, radius: 0.055, color: color * 0.9, is_limb: true })
+}
