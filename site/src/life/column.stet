@@ -1,8 +1,10 @@
 // The column of ants. Its Colony says what each ant is doing, and this adds where each one is.
 import random { Rng }
-import shading { Vec2, vec2 }
+import shading { Vec2, mix, vec2 }
 import ../rules/colony { Colony }
 import ../rules/support { AntId, Foothold, ant_count }
+import ./building
+import ./chains
 import ./stage { between, tick }
 import ./tangle { Tangle }
 import ./trails { Trails, survey }
@@ -16,8 +18,10 @@ const seconds_in_heap: F32 = 35
 
 pub data Ant {
   at: Vec2,
+  velocity: Vec2 = Vec2.zero(),
   heading: Vec2 = vec2(1, 0),
-  // A walker is `offset` away from what it stands on, and is making for `aim`.
+  // A walker is `offset` away from what it stands on, and is making for `aim`. A bridge ant strains
+  // toward its aim, unless that's itself.
   offset: Vec2 = Vec2.zero(),
   aim: Foothold,
   // The angle round a twig at which it likes to walk, and how large it is, where 1 is usual.
@@ -26,6 +30,8 @@ pub data Ant {
   // The angle that it's at now, and how far its body is from the middle of what it walks on.
   roll: F32 = 0,
   lift: F32 = 0,
+  // How far its body trails behind, just after it has reached for a place in a bridge.
+  lag: Vec2 = Vec2.zero(),
   // The angle that its legs have reached in their cycle.
   gait: F32 = 0,
   // How much of its speed it's losing, from 0 to 1.
@@ -33,9 +39,15 @@ pub data Ant {
   // The seconds for which it has waited at a gap, and the steps that it will take back from one.
   waited: F32 = 0,
   retreat: Int = 0,
+  // How many ants a second have lately been walking over it.
+  footsteps: F32 = 0,
+  // This eases to 1 while it's in a bridge, and back to 0 afterward.
+  flush: F32 = 0,
 }
 
-pub fn Ant.body(self) -> Vec2 { @at + @heading.perpendicular() * (@roll.sin() * @lift) }
+pub fn Ant.body(self) -> Vec2 {
+  @at + @lag + @heading.perpendicular() * (@roll.sin() * @lift)
+}
 
 pub data Column {
   colony: Colony,
@@ -81,10 +93,36 @@ pub fn Column.place_of(self, foothold: Foothold, tangle: Tangle) -> Vec2 {
   }
 }
 
+pub fn Column.bridge_ids(self) -> List<AntId> {
+  var ids = List<AntId>()
+  for id in 0..ant_count {
+    if @colony.roles[id] is :bridge { ids.push(id) }
+  }
+
+  ids
+}
+
+// An ant that has just become a walker sets off from where it is.
+pub fn Column.set_down(edit self, id: AntId, on: Foothold, tangle: Tangle) {
+  offset = @ants[id].at - @place_of(on, tangle)
+  @ants[id] = Ant { ..@ants[id], offset, aim: on, waited: 0, retreat: 0 }
+}
+
 pub fn Column.step(edit self, tangle: Tangle) {
   @steps += 1
-  if @steps % steps_between_surveys == 0 { @trails = survey(tangle, [], 10) }
+  if @steps % steps_between_surveys == 0 {
+    @trails = survey(tangle, @bridge_ids().map(id => (id, @ants[id].at)), 10)
+    building.reconsider(edit self, tangle)
+  }
+
+  chains.hang(edit self, tangle)
   for id in 0..ant_count { walking.walk(edit self, tangle, id) }
+  for id, edit ant in @ants {
+    ant.flush = mix(ant.flush, if @colony.roles[id] is :bridge { 1 } else { 0 }, tick * 3)
+    ant.footsteps *= 1 - tick / building.memory
+    ant.lag *= 1 - tick * 8
+  }
+
   @feed_brood()
 }
 

@@ -17,3 +17,5 @@ pub const home: Vec2 = stump_top - vec2(stump_radius - 1, 0)
 pub const tick: F32 = 1.0 / 60.0
 
 pub fn between(edit rng: Rng, low: F32, high: F32) -> F32 { mix(low, high, F32(rng.float())) }
+
+pub fn happens(edit rng: Rng, chance: F32) -> Bool { rng.float() < F64(chance) }

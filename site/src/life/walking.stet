@@ -2,6 +2,7 @@
 import math { tau }
 import shading { Vec2, direction, mix, modulo, saturate }
 import ../rules/support { AntId, Foothold }
+import ./building
 import ./column { Ant, Column }
 import ./stage { between, tick }
 import ./tangle { Tangle }
@@ -9,12 +10,19 @@ import ./trails { Goal, step_effort, unreached }
 
 pub const full_speed: F32 = 12
 
+// A walker gives up on a foothold that has been pulled this far away.
+const longest_step: F32 = 5
+
 // An ant that has waited at a gap for this many seconds walks away for a while.
 const patience: F32 = 0.9
 
 pub fn walk(edit column: Column, tangle: Tangle, id: AntId) {
   :walker(on, is_laden) = column.colony.roles[id] else return
   base = column.place_of(on, tangle)
+  if (column.place_of(column.ants[id].aim, tangle) - base).length() > longest_step {
+    column.ants[id].aim = on
+  }
+
   target = column.place_of(column.ants[id].aim, tangle)
   has_arrived = advance(edit column.ants[id], base, target)
   keep_lane(edit column.ants[id], on, tangle)
@@ -22,9 +30,20 @@ pub fn walk(edit column: Column, tangle: Tangle, id: AntId) {
   // A walker stands on whichever end of its step is nearer.
   (at, aim) = (column.ants[id].at, column.ants[id].aim)
   if aim != on and (target - at).length() <= (base - at).length() {
-    if column.colony.step(id, aim) { column.ants[id].offset = at - target }
+    step_across(edit column, id, on, target)
   } else if has_arrived {
     arrive(edit column, tangle, id, on, if is_laden { :home } else { :food })
+  }
+}
+
+// The ant that a walker was making for may have let go since, and then the walker turns back.
+fn step_across(edit column: Column, id: AntId, from: Foothold, target: Vec2) {
+  aim = column.ants[id].aim
+  if column.colony.step(id, aim) {
+    column.ants[id].offset = column.ants[id].at - target
+    if aim is :ant(bearer) { column.ants[bearer].footsteps += 1 / building.memory }
+  } else {
+    column.ants[id].aim = from
   }
 }
 
@@ -69,8 +88,9 @@ fn arrive(edit column: Column, tangle: Tangle, id: AntId, on: Foothold, goal: Go
   } else if column.ants[id].retreat > 0 {
     column.ants[id].retreat -= 1
     column.ants[id].aim = choose_step(edit column, stop, if goal == :food { :home } else { :food })
-  } else if column.trails.across_gap(stop, goal) is not none {
+  } else if column.trails.across_gap(stop, goal) is some(far_side) {
     wait_at_gap(edit column, id)
+    building.consider_gap(edit column, tangle, id, on, far_side)
   } else {
     column.ants[id].waited = 0
     column.ants[id].aim = choose_step(edit column, stop, goal)

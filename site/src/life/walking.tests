@@ -11,10 +11,15 @@ test "on an unbroken twig, food arrives as fast as the ants can walk" {
   expect column.colony.eaten > 0
 }
 
-test "nobody walks across a gap" {
-  twigs = gap_of(8)
+test "no walker is ever out in the air" {
+  twigs = gap_of(14)
   var column = Column(twigs, 1)
-  sides = column.ants.map(ant => ant.at.x < 80)
-  march(edit column, twigs, 20)
-  expect column.ants.map(ant => ant.at.x < 80) == sides
+  for _ in 0..900 {
+    column.step(twigs)
+    for id, role in column.colony.roles {
+      if role is :walker(on, _) {
+        expect (column.ants[id].at - column.place_of(on, twigs)).length() < 3.5
+      }
+    }
+  }
 }

@@ -1,12 +1,14 @@
 // Puts each ant together from beads.
 import math { pi }
-import shading { Rgb, Vec2, Vec3, cos, direction, random, rgb, sin, vec3 }
+import shading { Rgb, Vec2, Vec3, cos, direction, fract, rgb, sin, smoothstep, vec3 }
 import ../life/column { Ant, Column }
+import ../life/tangle { Tangle }
 import ../rules/colony { is_carrier }
 import ./beads { Bead }
 import ./food { grub }
 
 const amber: Rgb = rgb(0.85, 0.3, 0.025)
+const garnet: Rgb = rgb(0.6, 0.018, 0.025)
 
 // An ant is modeled in three dimensions, with x ahead, y to its side and z out of its back. So it
 // can be seen from above on the face of a twig, and from the side along the top.
@@ -31,20 +33,54 @@ fn Pose.bead(self, from: Vec3, to: Vec3, radius: F32, color: Rgb) -> Bead {
   Bead { from: @place(from), to: @place(to), radius: radius * @size, color }
 }
 
-pub fn beads_of(column: Column, time: F32) -> List<Bead> {
+// The bridges come first, so that the walkers are drawn over them.
+pub fn beads_of(column: Column, tangle: Tangle, time: F32) -> List<Bead> {
   var beads = List<Bead>()
-  for id, ant in column.ants {
-    pose = Pose(ant)
-    color = amber * (0.7 + random(id) * 0.4)
-    for leg in 0..6 {
-      add_leg(edit beads, pose, leg, pose.place(stride(leg, ant.gait)), color)
-    }
+  for id in column.bridge_ids() {
+    holds = column.colony.held_by(id).map(hold => column.place_of(hold, tangle))
+    add_bridge_ant(edit beads, column.ants[id], holds, time)
+  }
 
-    add_body(edit beads, pose, color, time * 7 + F32(id))
-    if is_carrier(column.colony.roles[id]) { beads.push(cargo(pose)) }
+  for id, role in column.colony.roles {
+    if role is not :bridge {
+      add_walker(edit beads, column.ants[id], is_carrier(role), time)
+    }
   }
 
   beads
+}
+
+fn add_walker(edit beads: List<Bead>, ant: Ant, is_laden: Bool, time: F32) {
+  (pose, color) = (Pose(ant), color_of(ant))
+  for leg in 0..6 {
+    add_leg(edit beads, pose, leg, pose.place(stride(leg, ant.gait)), color)
+  }
+
+  if is_laden { beads.push(cargo(pose)) }
+  add_body(edit beads, pose, color, time * 7 + ant.lane * 40)
+}
+
+// Each leg hooks the nearest of the places that the ant holds, if it can reach it.
+fn add_bridge_ant(edit beads: List<Bead>, ant: Ant, holds: [Vec2], time: F32) {
+  (pose, color) = (Pose(ant), color_of(ant))
+  for leg in 0..6 {
+    loose = pose.place(stride(leg, time * 2 + ant.lane * 40))
+    hold = holds.min_by(place => (place - loose).length()) else panic("a bridge ant has a grip")
+    add_leg(
+      edit beads,
+      pose,
+      leg,
+      loose.mix(hold, smoothstep(2.8, 2, (hold - loose).length()) * 0.8),
+      color,
+    )
+  }
+
+  add_body(edit beads, pose, color, time * 2 + ant.lane * 40)
+}
+
+// No two ants are quite the same shade.
+fn color_of(ant: Ant) -> Rgb {
+  amber.mix(garnet, ant.flush) * (0.8 + fract(ant.lane * 40) * 0.3)
 }
 
 fn cargo(pose: Pose) -> Bead {
@@ -97,6 +133,6 @@ fn add_leg(edit beads: List<Bead>, pose: Pose, leg: Int, foot: Vec2, color: Rgb)
 }
 
 fn add_limb(edit beads: List<Bead>, root: Vec2, joint: Vec2, tip: Vec2, color: Rgb) {
-  beads.push(Bead { from: root, to: joint, radius: 0.075, color: color * 0.75, is_limb: true })
-  beads.push(Bead { from: joint, to: tip, radius: 0.055, color: color * 0.9, is_limb: true })
+  beads.push(Bead { from: root, to: joint, radius: 0.075, color: color * 0.4, is_limb: true })
+  beads.push(Bead { from: joint, to: tip, radius: 0.055, color: color * 0.5, is_limb: true })
 }

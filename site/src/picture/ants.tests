@@ -4,7 +4,7 @@ test "every ant is drawn whole where it stands, and each carrier has one grub" {
   twig = gap_of(0)
   var column = Column(twig, 1)
   march(edit column, twig, 3)
-  beads = beads_of(column, 0)
+  beads = beads_of(column, twig, 0)
 
   // An ant has six legs and two feelers, each of two parts.
   expect beads.count(bead => bead.is_limb) == column.ants.size * 16

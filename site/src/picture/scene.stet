@@ -26,7 +26,7 @@ pub fn draw(canvas: HTMLCanvasElement, world: World) {
     pass.camera = light.view
     pass.fill(pixel => pixel.sample(far, pixel.uv).rgb())
     draw_tangle(edit pass, world, light)
-    draw_beads(edit pass, ants.beads_of(world.column, light.time), light)
+    draw_beads(edit pass, ants.beads_of(world.column, world.tangle, light.time), light)
   })
 
   frame.render_to_screen(

@@ -115,6 +115,13 @@ pub fn Colony.eat(edit self) {
 
 // ## Bridges
 
+// What a bridge ant has hold of.
+pub fn Colony.held_by(self, id: AntId) -> List<Foothold> {
+  @grips
+    .filter(grip => grip.involves(id))
+    .map(grip => if grip.ant == id { grip.hold } else { :ant(grip.ant) })
+}
+
 // A walker grips what it stands on, and becomes part of a bridge. It has to drop any food first.
 pub fn Colony.lock(edit self, id: AntId) {
   claim others_are_unchanged(old @roles, @roles, id)
