@@ -39,8 +39,10 @@ fn is_bark(color: TestColor) -> Bool { color.b < color.r < 170 and color.g < col
 test "twigs are drawn in front of the mist" {
   set_time_limit(120s)
   (tab, knots) = (open_scene(), World(1).tangle.knots)
-  expect is_bark(color_at(tab, knots[10].at))
-  expect is_mist(color_at(tab, knots[10].at - vec2(0, 8)))
+  expect is_bark(
+    color_at(tab, knots.last_where(knot => knot.twig == 0 and knot.at.x < 4)?.at else Vec2.zero())
+  )
+  expect is_mist(color_at(tab, vec2(145, 35)))
 }
 
 test "a twig is drawn where it's dragged to" {

@@ -1,23 +1,35 @@
-// When an ant locks into a bridge, and when it lets go. No ant knows the shape of the bridge.
-import shading { Vec2 }
+// When an ant locks into a bridge, and when it lets go.
+import math { tau }
+import random { Rng }
+import shading { Vec2, direction }
 import ../rules/colony { is_carrier }
 import ../rules/support { AntId, Foothold, Grip }
 import ./column { Column }
-import ./stage { happens, tick }
+import ./stage { between, happens, tick }
 import ./tangle { Tangle }
+import ./trails { last_resort }
 
-const grabbing_distance: F32 = 3.1
+// How keen a colony is on shortcuts. Even a plodding one bridges a gap that it can't walk round.
+// A bridge ant stays for as long as it feels `enough_footsteps` a second.
+pub table Temper | gap_toll: F32 | thrift: F32 | enough_footsteps: F32 {
+  plodding       | last_resort   | 0           | 0.7
+  shrewd         | 25            | 4           | 0.9
+  reckless       | 5             | 0           | 0.15
+}
+
+const grabbing_distance: F32 = 4.4
+const elbow_room: F32 = 1.9
 const legs = 6
 
-// No ant joins the end of a chain that's already this long.
-const longest_chain = 11
+// No ant joins the end of a chain that's already this long, unless it's nearly there.
+const longest_chain = 12
+const nearly_there: F32 = 12
 
 // An ant's sense of the traffic over it fades in about this many seconds.
-pub const memory: F32 = 2.5
+pub const memory: F32 = 3.5
 
-// It starts out expecting this many footsteps a second, and gets restless below `enough_footsteps`.
-const expected_footsteps: F32 = 3
-const enough_footsteps: F32 = 0.7
+// It starts out expecting this many footsteps a second.
+const expected_footsteps: F32 = 2.2
 
 // A walker that's held up at a gap may reach out into it. One with food is loath to drop it.
 pub fn consider_gap(
@@ -27,17 +39,56 @@ pub fn consider_gap(
   on: Foothold,
   far_side: Foothold,
 ) {
-  if on is :ant(bearer) and column.colony.depths[bearer] >= longest_chain { return }
-  rate: F32 = if is_carrier(column.colony.roles[id]) { 0.25 } else { 1.5 }
+  rate: F32 = if is_carrier(column.colony.roles[id]) { 0.25 } else { 2.5 }
   if not happens(edit column.rng, rate * tick) { return }
 
-  at = column.ants[id].at
-  spot = at + (column.place_of(far_side, tangle) - at).normalize_or_zero() * 2.2
-  if has_room(column, spot) { lock(edit column, id, spot) }
+  gap = column.place_of(far_side, tangle) - column.ants[id].at
+  depth = if on is :ant(bearer) { column.colony.depths[bearer] } else { 0 }
+  if depth >= longest_chain and gap.length() > nearly_there { return }
+
+  spot = column.ants[id].at + gap.normalize_or_zero() * min(3, gap.length() / 2)
+  if not is_just_taken(column, spot) { lock(edit column, id, spot) }
+}
+
+// A walker that's slowed by a bend or a crowd feels about in the air beside it. It locks on there
+// if that would shorten the trail, which is what makes a bridge creep. In a crowd it settles for a
+// place that's nearly as good, which is what makes one thicken.
+pub fn consider_shortcut(edit column: Column, id: AntId, on: Foothold) {
+  if column.temper == :plodding or is_carrier(column.colony.roles[id]) { return }
+  if not happens(edit column.rng, column.ants[id].slowed * 25 * tick) { return }
+
+  // A chain that hasn't got across yet would only be weighed down.
+  if column.trails.is_broken() { return }
+
+  stop = column.trails.stop_at(on) else return
+  spots = List.filled_by(3, _ => spot_near(edit column.rng, column.trails.stops[stop].at))
+  spot = spots.min_by(place => column.trails.effort_over(place)) else return
+  saving = column.trails.effort_through(stop) - column.trails.effort_over(spot)
+  needed = price_of_a_carrier(column) - F32(column.crowd_on(on) - 1) * 0.4
+  if saving > needed and has_room(column, spot) { lock(edit column, id, spot) }
+}
+
+fn spot_near(edit rng: Rng, at: Vec2) -> Vec2 {
+  at + direction(between(edit rng, 0, tau)) * between(edit rng, 2.2, 3.6)
+}
+
+// How much effort a place has to save. The fewer carriers are left, the more each one is worth.
+fn price_of_a_carrier(column: Column) -> F32 {
+  census = column.colony.census()
+  column.temper.thrift * F32(census.bridge) / F32(census.walkers)
+}
+
+// Whether an ant has locked on near here since the last survey, so that the trails are out of date.
+fn is_just_taken(column: Column, spot: Vec2) -> Bool {
+  column.bridge_ids().any(
+    id => column.trails.stop_at(:ant(id)) is none
+      and (column.ants[id].at - spot).length() < grabbing_distance
+  )
 }
 
 fn has_room(column: Column, spot: Vec2) -> Bool {
-  column.bridge_ids().all(other => (column.ants[other].at - spot).length() > 1.1)
+  column.trails.stops.all(stop => (stop.at - spot).length() > elbow_room)
+    and not is_just_taken(column, spot)
 }
 
 fn lock(edit column: Column, id: AntId, spot: Vec2) {
@@ -54,7 +105,9 @@ pub fn reconsider(edit column: Column, tangle: Tangle) {
     far_side = column.trails.across_gap(stop, :food) else column.trails.across_gap(stop, :home)
     column.ants[id].aim = far_side else :ant(id)
     grab_neighbors(edit column, id, stop)
-    if column.ants[id].footsteps < enough_footsteps { try_to_leave(edit column, tangle, id) }
+    if column.ants[id].footsteps < column.temper.enough_footsteps {
+      try_to_leave(edit column, tangle, id)
+    }
   }
 }
 

@@ -1,8 +1,8 @@
 import shading { vec2 }
-import ./rigs { gap_of, march, rig }
+import ./rigs { detour, gap_of, march, rig }
 
 test "ants bridge a gap, and food comes over it" {
-  (width, seed) = (each(5, 12, 22), each(1, 2))
+  (width, seed) = (each(5, 12, 22, 36), each(1, 2))
   twigs = gap_of(F32(width))
   var column = Column(twigs, seed)
   march(edit column, twigs, 25)
@@ -29,4 +29,46 @@ test "a bridge dissolves when the traffic finds a better way, and nobody falls" 
   }
 
   expect column.bridge_ids().all(id => column.ants[id].at.y < 30)
+}
+
+test "a bridge starts in the point of a detour, and creeps toward the short way" {
+  twigs = detour()
+  var column = Column(twigs, each(1, 2, 3))
+  march(edit column, twigs, 5)
+  expect column.bridge_ids().any(id => column.ants[id].at.y > 66)
+  long_way = column.trails.effort_through(0)
+
+  march(edit column, twigs, 120)
+  expect column.bridge_ids().all(id => column.ants[id].at.y < 66)
+  expect column.trails.effort_through(0) < long_way - 25
+}
+
+test "a plodding colony goes the long way round" {
+  twigs = detour()
+  var column = Column(twigs, 1, temper: :plodding)
+  march(edit column, twigs, 30)
+  expect column.colony.census().bridge == 0
+}
+
+test "a crowded bridge grows thicker than it has to be" {
+  twigs = gap_of(16)
+  var bare = Column(twigs, 1, temper: :plodding), thick = Column(twigs, 1)
+  march(edit bare, twigs, 40)
+  march(edit thick, twigs, 40)
+  expect thick.colony.census().bridge > bare.colony.census().bridge * 3 / 2
+}
+
+test "a wide gap is bridged even if every ant is on one side of it" {
+  twigs = gap_of(34)
+  var column = Column(twigs, 1)
+  first_knot = each(twigs.food_knot, twigs.home_knot - 20)
+  for id in 0..column.ants.size {
+    knot = first_knot + id % 20
+    expect column.colony.step(id, :twig(knot))
+    column.ants[id].at = twigs.knots[knot].at
+    column.set_down(id, :twig(knot), twigs)
+  }
+
+  march(edit column, twigs, 20)
+  expect not column.trails.is_broken()
 }

@@ -5,22 +5,20 @@ import ./stage { tick }
 import ./tangle { Tangle }
 import ./walking { turn_toward }
 
-// A grip pulls when it's longer than this, and pushes when it's shorter than `body_room`.
-const grip_length: F32 = 2.2
-const body_room: F32 = 1.6
+// A grip pulls when it's longer than this, and pushes weakly when it's shorter than `body_room`.
+const grip_length: F32 = 3
+const body_room: F32 = 2.6
 
 const stiffness: F32 = 420
-const weight: F32 = 14
+const weight: F32 = 17
 
-// The ant at the tip of a chain strains toward the far side with this force.
-const straining: F32 = 110
+// The ant at the tip of a chain strains toward the far side, and a little above it, with this
+// force.
+const straining: F32 = 240
 
 pub fn hang(edit column: Column, tangle: Tangle) {
-  var forces = List.filled(column.ants.size, vec2(0, weight))
-  for role in column.colony.roles {
-    if role is :walker(:ant(bearer), _) { forces[bearer].y += weight * 0.4 }
-  }
-
+  // A crowd spreads its feet over the ants nearby, so no one ant bears more than a few riders.
+  var forces = column.ants.map(ant => vec2(0, weight * (1 + F32(min(ant.riders, 3)) * 0.25)))
   for grip in column.colony.grips {
     span = column.place_of(grip.hold, tangle) - column.ants[grip.ant].at
     far_velocity = if grip.hold is :ant(other) { column.ants[other].velocity } else { Vec2.zero() }
@@ -32,7 +30,7 @@ pub fn hang(edit column: Column, tangle: Tangle) {
   for id in column.bridge_ids() {
     if column.ants[id].aim != :ant(id) {
       far_side = column.place_of(column.ants[id].aim, tangle)
-      forces[id] += (far_side - column.ants[id].at).normalize_or_zero() * straining
+      forces[id] += ((far_side - column.ants[id].at).normalize_or_zero() - vec2(0, 0.3)) * straining
     }
 
     edit ant = column.ants[id]
@@ -46,7 +44,8 @@ pub fn hang(edit column: Column, tangle: Tangle) {
 
 fn tension(span: Vec2) -> Vec2 {
   length = span.length()
-  span.normalize_or_zero() * ((length - length.clamp(body_room, grip_length)) * stiffness)
+  stretch = max(length - grip_length, 0) - max(body_room - length, 0) * 0.12
+  span.normalize_or_zero() * (stretch * stiffness)
 }
 
 // Each ant turns to lie along its grips, head first or tail first.

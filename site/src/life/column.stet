@@ -3,7 +3,7 @@ import random { Rng }
 import shading { Vec2, mix, vec2 }
 import ../rules/colony { Colony }
 import ../rules/support { AntId, Foothold, ant_count }
-import ./building
+import ./building { Temper }
 import ./chains
 import ./stage { between, tick }
 import ./tangle { Tangle }
@@ -24,9 +24,11 @@ pub data Ant {
   // toward its aim, unless that's itself.
   offset: Vec2 = Vec2.zero(),
   aim: Foothold,
-  // The angle round a twig at which it likes to walk, and how large it is, where 1 is usual.
+  // The angle round a twig at which it likes to walk, and how large and how quick it is, where 1
+  // is usual.
   lane: F32,
   size: F32,
+  pace: F32,
   // The angle that it's at now, and how far its body is from the middle of what it walks on.
   roll: F32 = 0,
   lift: F32 = 0,
@@ -39,8 +41,9 @@ pub data Ant {
   // The seconds for which it has waited at a gap, and the steps that it will take back from one.
   waited: F32 = 0,
   retreat: Int = 0,
-  // How many ants a second have lately been walking over it.
+  // How many ants a second have lately been walking over it, and how many are on it now.
   footsteps: F32 = 0,
+  riders: Int = 0,
   // This eases to 1 while it's in a bridge, and back to 0 afterward.
   flush: F32 = 0,
 }
@@ -53,15 +56,16 @@ pub data Column {
   colony: Colony,
   ants: List<Ant>,
   trails: Trails,
+  temper: Temper,
   rng: Rng,
   steps: Int = 0,
   hunger: F32 = 0,
 }
 
 // The ants start out spread along the trail, and half of them have food.
-pub fn Column.new(tangle: Tangle, seed: Int) -> Column {
+pub fn Column.new(tangle: Tangle, seed: Int, temper: Temper = :shrewd) -> Column {
   var rng = random.new(seed)
-  trails = survey(tangle, [], 10)
+  trails = survey(tangle, [], temper.gap_toll)
   route = knots_on_trail(tangle, trails)
   knots = List.filled_by(ant_count, _ => route[rng.below(route.size)])
   ants = knots.map(knot => Ant {
@@ -69,11 +73,12 @@ pub fn Column.new(tangle: Tangle, seed: Int) -> Column {
     aim: :twig(knot),
     lane: between(edit rng, -1.7, 1.7),
     size: 0.88 + between(edit rng, 0, 1).powi(5) * 0.4,
+    pace: between(edit rng, 0.75, 1.25),
   })
 
   var colony = Colony(knots)
   for id in 0..ant_count by 2 { colony.pick_up(id) }
-  Column { colony, ants, trails, rng }
+  Column { colony, ants, trails, temper, rng }
 }
 
 fn knots_on_trail(tangle: Tangle, trails: Trails) -> List<Size> {
@@ -102,6 +107,11 @@ pub fn Column.bridge_ids(self) -> List<AntId> {
   ids
 }
 
+// How many walkers share a foothold. A twig has room for all, so there each feels alone.
+pub fn Column.crowd_on(self, foothold: Foothold) -> Int {
+  if foothold is :ant(id) { max(@ants[id].riders, 1) } else { 1 }
+}
+
 // An ant that has just become a walker sets off from where it is.
 pub fn Column.set_down(edit self, id: AntId, on: Foothold, tangle: Tangle) {
   offset = @ants[id].at - @place_of(on, tangle)
@@ -111,10 +121,11 @@ pub fn Column.set_down(edit self, id: AntId, on: Foothold, tangle: Tangle) {
 pub fn Column.step(edit self, tangle: Tangle) {
   @steps += 1
   if @steps % steps_between_surveys == 0 {
-    @trails = survey(tangle, @bridge_ids().map(id => (id, @ants[id].at)), 10)
+    @trails = survey(tangle, @bridge_ids().map(id => (id, @ants[id].at)), @temper.gap_toll)
     building.reconsider(edit self, tangle)
   }
 
+  @count_riders()
   chains.hang(edit self, tangle)
   for id in 0..ant_count { walking.walk(edit self, tangle, id) }
   for id, edit ant in @ants {
@@ -124,6 +135,13 @@ pub fn Column.step(edit self, tangle: Tangle) {
   }
 
   @feed_brood()
+}
+
+fn Column.count_riders(edit self) {
+  for edit ant in @ants { ant.riders = 0 }
+  for role in @colony.roles {
+    if role is :walker(:ant(bearer), _) { @ants[bearer].riders += 1 }
+  }
 }
 
 fn Column.feed_brood(edit self) {

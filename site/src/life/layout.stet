@@ -1,4 +1,5 @@
-// Grows a new tangle: a zigzag of twigs from the comb to the stump, with corners worth cutting.
+// Grows a new tangle: a zigzag of twigs from the comb to the stump, with a gap to bridge and
+// corners worth cutting.
 import math { pi }
 import random { Rng }
 import shading { Vec2, direction, mix, noise, vec2 }
@@ -8,56 +9,57 @@ import ./tangle { Knot, Tangle, Twig }
 const knot_spacing: F32 = 2
 
 // The tips of the two boughs that never move.
-const food_bough_tip: Vec2 = vec2(29, 39)
-const home_bough_tip: Vec2 = vec2(123, 57)
+const food_bough_tip: Vec2 = vec2(24, 42)
+const home_bough_tip: Vec2 = vec2(121, 60)
 
-pub fn grow_tangle(edit rng: Rng) -> Tangle {
-  var tangle = Tangle {}
+// The corners of the zigzag, going out from each bough. There's a gap between the two last ones.
+data Plan { from_food: List<Vec2>, from_home: List<Vec2> }
+
+const plans: List<Plan> = [
+  Plan { from_food: [vec2(43, 72), vec2(63, 16), vec2(82, 72), vec2(99, 45)], from_home: [] },
+  Plan {
+    from_food: [vec2(37, 72), vec2(52, 16), vec2(66, 56)],
+    from_home: [vec2(106, 16), vec2(91, 54)],
+  },
+  Plan {
+    from_food: [vec2(37, 72), vec2(52, 40)],
+    from_home: [vec2(107, 18), vec2(92, 72), vec2(78, 42)],
+  },
+]
+
+// Seeds that follow one another have different plans.
+pub fn grow_tangle(seed: Int) -> Tangle {
+  var tangle = Tangle {}, rng = random.new(seed)
+  plan = plans[seed.floor_mod(plans.size)]
   grow_boughs(edit tangle, edit rng)
-
-  // Twigs cross at every corner but one, where there's a gap to get the ants started.
-  corners = zigzag(edit rng)
-  gap = rng.between(2, corners.size - 2)
-  for k in 1..corners.size {
-    along = (corners[k] - corners[k - 1]).normalize_or_zero()
-    from = corners[k - 1] - along * overshoot(edit rng, is_gap: k - 1 == gap)
-    to = corners[k] + along * overshoot(edit rng, is_gap: k == gap)
-    grow_twig(edit tangle, edit rng, from, to)
-  }
-
+  grow_zigzag(edit tangle, edit rng, food_bough_tip, plan.from_food)
+  grow_zigzag(edit tangle, edit rng, home_bough_tip, plan.from_home)
   tangle
-}
-
-fn overshoot(edit rng: Rng, is_gap: Bool) -> F32 {
-  if is_gap { -9 } else { between(edit rng, 4, 8) }
-}
-
-fn zigzag(edit rng: Rng) -> List<Vec2> {
-  count = rng.between(4, 5)
-  List.filled_by(count + 1, k => {
-    straight = food_bough_tip.mix(home_bough_tip, F32(k) / F32(count))
-    if k == 0 or k == count { return straight }
-    y = if k % 2 == 0 { between(edit rng, 20, 32) } else { between(edit rng, 62, 73) }
-    vec2(straight.x + between(edit rng, -4, 4), y)
-  })
 }
 
 fn grow_boughs(edit tangle: Tangle, edit rng: Rng) {
   tangle.twigs.push(Twig { center: Vec2.zero(), length: 0, is_fixed: true })
-  _ = grow_limb(edit tangle, edit rng, vec2(-6, 33), food_bough_tip + vec2(3, 0.5), 2.1)
-  fork = nearest_knot(tangle, stage.comb)
-  tangle.food_knot = grow_limb(edit tangle, edit rng, tangle.knots[fork].at, stage.comb, 0.8)
+  tangle.food_knot = tangle.knots.size
+  _ = grow_limb(edit tangle, edit rng, stage.comb, food_bough_tip + vec2(4, 1), 1.75)
+  _ = grow_limb(edit tangle, edit rng, vec2(-50, 14), stage.comb, 3.1)
   tangle.home_knot = tangle.knots.size
-  _ = grow_limb(edit tangle, edit rng, stage.home, home_bough_tip - vec2(1.5, 4), 1.7)
+  _ = grow_limb(edit tangle, edit rng, stage.home, home_bough_tip - vec2(4, 2), 1.7)
 }
 
-fn nearest_knot(tangle: Tangle, place: Vec2) -> Size {
-  var nearest: Size = 0
-  for k, knot in tangle.knots {
-    if (knot.at - place).length() < (tangle.knots[nearest].at - place).length() { nearest = k }
+// Each twig runs on past its corners, so that it still crosses the next one as they drift.
+fn grow_zigzag(edit tangle: Tangle, edit rng: Rng, start: Vec2, corners: [Vec2]) {
+  var from = start
+  for k, corner in corners {
+    to = corner + vec2(between(edit rng, -2, 2), between(edit rng, -4, 4))
+    overshoot = (to - from).normalize_or_zero() * between(edit rng, 5, 8)
+    grow_twig(
+      edit tangle,
+      edit rng,
+      from - overshoot,
+      if k + 1 < corners.size { to + overshoot } else { to },
+    )
+    from = to
   }
-
-  nearest
 }
 
 // A twig has a stem, and a leafy shoot on each side.
@@ -71,7 +73,7 @@ fn grow_twig(edit tangle: Tangle, edit rng: Rng, from: Vec2, to: Vec2) {
     fork = tangle.knots[rng.between(first + 2, last - 2)]
     outward =
       (tip - base).normalize_or_zero().rotate(direction(F32(side) * between(edit rng, 0.6, 1)))
-    end = fork.at + outward * between(edit rng, 5, 9)
+    end = fork.at + outward * between(edit rng, 3, 5)
     bud = grow_limb(edit tangle, edit rng, fork.at, end, fork.radius * 0.6)
     tangle.knots[bud].has_leaf = true
   }
@@ -86,7 +88,7 @@ fn grow_limb(edit tangle: Tangle, edit rng: Rng, from: Vec2, to: Vec2, radius: F
   for k in 0..=count {
     progress = F32(k) / F32(count)
     bend = (noise(vec2(progress * length / 11, grain)) - 0.5) * (progress * pi).sin()
-    at = from.mix(to, progress) + (to - from).perpendicular() * (bend * 0.12)
+    at = from.mix(to, progress) + (to - from).perpendicular() * (bend * 0.08)
     tangle.knots.push(Knot {
       twig,
       parent: tangle.knots.size - min(k, 1),

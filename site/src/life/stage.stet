@@ -1,4 +1,4 @@
-// Where the fixed things are. x runs right and y runs down, and an ant is about 3 units long.
+// Where the fixed things are. x runs right and y runs down, and an ant is about 4 units long.
 import random { Rng }
 import shading { Vec2, mix, vec2 }
 
@@ -6,8 +6,8 @@ pub const size: Vec2 = vec2(160, 100)
 pub const ground_y: F32 = 89
 
 // The column runs from a wasps' comb, which it's raiding for grubs, to a heap on top of a stump.
-pub const comb: Vec2 = vec2(12, 50)
-pub const stump_top: Vec2 = vec2(143, 73)
+pub const comb: Vec2 = vec2(11, 42)
+pub const stump_top: Vec2 = vec2(144, 68)
 pub const stump_radius: F32 = 14
 
 // The place on the stump's rim where the trail ends.

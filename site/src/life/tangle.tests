@@ -1,9 +1,7 @@
-import random
 import ./layout { grow_tangle }
 
 fn still_tangle(seed: Int) -> Tangle {
-  var rng = random.new(seed)
-  var tangle = grow_tangle(edit rng)
+  var tangle = grow_tangle(seed)
   tangle.sway(0, 0)
   tangle
 }

@@ -5,9 +5,12 @@ import ./tangle { Tangle }
 
 // A walker can step between two footholds if their reaches meet. Legs give an ant the longer one.
 pub const knot_reach: F32 = 1.3
-pub const ant_reach: F32 = 2.05
+pub const ant_reach: F32 = 2.55
 
 pub const unreached: F32 = 1e9
+
+// With this toll, any way round is better than a gap.
+pub const last_resort: F32 = 1000
 
 pub type Goal = food | home
 
@@ -21,11 +24,13 @@ pub data Stop { foothold: Foothold, at: Vec2, reach: F32, neighbors: List<Size> 
 pub type Trails {
   pub readonly stops: List<Stop>,
   ant_stops: List<Size?>,
+  food: Size,
   to_food: List<Way>,
   to_home: List<Way>,
 }
 
 // `gap_toll` is added to the effort of each gap, so the higher it is, the further ants go round.
+// Carriers never gamble on a gap, so it applies only on the way to the food.
 pub fn survey(tangle: Tangle, bridge_ants: [(AntId, Vec2)], gap_toll: F32) -> Trails {
   var stops = List<Stop>(), ant_stops: List<Size?> = List.filled(ant_count, none)
   for k, knot in tangle.knots {
@@ -39,8 +44,8 @@ pub fn survey(tangle: Tangle, bridge_ants: [(AntId, Vec2)], gap_toll: F32) -> Tr
 
   introduce_neighbors(edit stops)
   to_food = ways_to(tangle.food_knot, stops, gap_toll)
-  to_home = ways_to(tangle.home_knot, stops, gap_toll)
-  Trails { stops, ant_stops, to_food, to_home }
+  to_home = ways_to(tangle.home_knot, stops, last_resort)
+  Trails { stops, ant_stops, food: tangle.food_knot, to_food, to_home }
 }
 
 fn introduce_neighbors(edit stops: List<Stop>) {
@@ -106,3 +111,19 @@ pub fn Trails.across_gap(self, stop: Size, goal: Goal) -> Foothold? {
 pub fn Trails.effort_through(self, stop: Size) -> F32 {
   @to_food[stop].effort + @to_home[stop].effort
 }
+
+// What that would be for a trail over a new bridge ant in this spot.
+pub fn Trails.effort_over(self, spot: Vec2) -> F32 {
+  var to_food = unreached, to_home = unreached
+  for k, stop in @stops {
+    distance = (stop.at - spot).length()
+    if distance > stop.reach + ant_reach { continue }
+    to_food = min(to_food, @to_food[k].effort + step_effort(distance))
+    to_home = min(to_home, @to_home[k].effort + step_effort(distance))
+  }
+
+  to_food + to_home
+}
+
+// Whether there's no way to walk from the food to home.
+pub fn Trails.is_broken(self) -> Bool { @to_home[@food].effort >= last_resort }

@@ -18,8 +18,11 @@ test "an ant in a gap carries the trail over it" {
   expect trails.stop_at(:ant(8)) is none
 }
 
-test "a narrow gap is better than a long way round, unless its toll is high" {
+test "a narrow gap is better than a long way round, unless its toll is high or there's food to lose" {
   hairpin = rig([(vec2(0, 0), vec2(3, 60)), (vec2(3, 60), vec2(6, 0))])
-  expect survey(hairpin, [], 10).effort_through(0) < 40
-  expect 70 < survey(hairpin, [], 1000).effort_through(0) < 80  // Its arms touch 35 units down.
+  expect survey(hairpin, [], 10).way(hairpin.home_knot, :food).effort < 40
+
+  // Its arms touch 35 units down.
+  expect 70 < survey(hairpin, [], 1000).way(hairpin.home_knot, :food).effort < 80
+  expect 70 < survey(hairpin, [], 10).way(hairpin.food_knot, :home).effort < 80
 }

@@ -8,10 +8,10 @@ import ./stage { between, tick }
 import ./tangle { Tangle }
 import ./trails { Goal, step_effort, unreached }
 
-pub const full_speed: F32 = 12
+pub const full_speed: F32 = 14
 
 // A walker gives up on a foothold that has been pulled this far away.
-const longest_step: F32 = 5
+const longest_step: F32 = 6
 
 // An ant that has waited at a gap for this many seconds walks away for a while.
 const patience: F32 = 0.9
@@ -24,7 +24,7 @@ pub fn walk(edit column: Column, tangle: Tangle, id: AntId) {
   }
 
   target = column.place_of(column.ants[id].aim, tangle)
-  has_arrived = advance(edit column.ants[id], base, target)
+  has_arrived = advance(edit column.ants[id], base, target, column.crowd_on(on))
   keep_lane(edit column.ants[id], on, tangle)
 
   // A walker stands on whichever end of its step is nearer.
@@ -33,6 +33,8 @@ pub fn walk(edit column: Column, tangle: Tangle, id: AntId) {
     step_across(edit column, id, on, target)
   } else if has_arrived {
     arrive(edit column, tangle, id, on, if is_laden { :home } else { :food })
+  } else {
+    building.consider_shortcut(edit column, id, on)
   }
 }
 
@@ -47,14 +49,17 @@ fn step_across(edit column: Column, id: AntId, from: Foothold, target: Vec2) {
   }
 }
 
-// Moves an ant toward its target, and returns whether it's there. Sharp turns slow it down.
-fn advance(edit ant: Ant, base: Vec2, target: Vec2) -> Bool {
+// Moves an ant toward its target, and returns whether it's there. Bends, crowds and steep slopes
+// all slow it down.
+fn advance(edit ant: Ant, base: Vec2, target: Vec2, crowd: Int) -> Bool {
   ahead = target - base - ant.offset
   distance = ahead.length()
   if distance > 0.01 {
     turn_toward(edit ant, ahead)
-    ant.slowed = saturate((1 - ant.heading.dot(ahead) / distance) * 4) * 0.5
-    stride = min(full_speed * ant.size.sqrt() * (1 - ant.slowed) * tick, distance)
+    bend = 1 - ant.heading.dot(ahead) / distance
+    ant.slowed = saturate(bend * 4 + F32(crowd - 1) * 0.15) * 0.45
+    speed = full_speed * ant.pace * (1 - ant.slowed) * (1 - ant.heading.y.powi(2) * 0.35)
+    stride = min(speed * tick, distance)
     ant.offset += ahead * (stride / distance)
     ant.gait = modulo(ant.gait + stride * 2.6, tau)
   }
@@ -66,8 +71,8 @@ fn advance(edit ant: Ant, base: Vec2, target: Vec2) -> Bool {
 // Ants walk all the way round a twig, but keep to the top of a bridge.
 fn keep_lane(edit ant: Ant, on: Foothold, tangle: Tangle) {
   (roll, lift) = match on {
-    :twig(knot) => (ant.lane, tangle.knots[knot].radius + 0.6)
-    :ant(_) => (-ant.heading.x * 1.2 + ant.lane * 0.25, F32(1.2))
+    :twig(knot) => (ant.lane, tangle.knots[knot].radius + 0.7)
+    :ant(_) => (-ant.heading.x * 1.2 + ant.lane * 0.25, F32(1.8))
   }
 
   ant.roll = mix(ant.roll, roll, tick * 5)
@@ -103,15 +108,17 @@ fn wait_at_gap(edit column: Column, id: AntId) {
   if ant.waited > patience { (ant.waited, ant.retreat) = (0, column.rng.between(3, 30)) }
 }
 
-// Any step that leads toward the goal will do, and whim spreads the walkers over the better ones.
+// Any step that leads toward the goal will do. Whim and a dislike of crowds spread the walkers over
+// the better ones.
 fn choose_step(edit column: Column, stop: Size, goal: Goal) -> Foothold {
-  here = column.trails.stops[stop]
+  (here, way) = (column.trails.stops[stop], column.trails.way(stop, goal))
   var best = here.foothold, least = unreached
   for neighbor in here.neighbors {
     there = column.trails.stops[neighbor]
     onward = column.trails.way(neighbor, goal).effort
-    if onward >= column.trails.way(stop, goal).effort { continue }
-    effort = onward + step_effort((there.at - here.at).length()) + between(edit column.rng, 0, 0.5)
+    if onward >= way.effort and neighbor != way.next { continue }
+    dislike = F32(column.crowd_on(there.foothold)) * 0.6 + between(edit column.rng, 0, 0.8)
+    effort = onward + step_effort((there.at - here.at).length()) + dislike
     if effort < least { (best, least) = (there.foothold, effort) }
   }
 

@@ -1,13 +1,14 @@
+import shading { vec2 }
 import ../rules/support { ant_count }
-import ./rigs { gap_of, march }
+import ./rigs { gap_of, march, rig }
 
 test "on an unbroken twig, food arrives as fast as the ants can walk" {
   twig = gap_of(0)
   var column = Column(twig, 1)
   march(edit column, twig, 30)
 
-  // In 30 seconds an ant walks about 350 units, and a round trip is 320.
-  expect ant_count * 9 / 10 < column.colony.heap + column.colony.eaten < ant_count * 12 / 10
+  // In 30 seconds an ant walks about 410 units, and a round trip is 320.
+  expect ant_count * 11 / 10 < column.colony.heap + column.colony.eaten < ant_count * 14 / 10
   expect column.colony.eaten > 0
 }
 
@@ -22,4 +23,11 @@ test "no walker is ever out in the air" {
       }
     }
   }
+}
+
+test "no walker gets stuck on a knot that lies just where the food is" {
+  twigs = rig([(vec2(20, 40), vec2(10, 40)), (vec2(20, 40), vec2(60, 40))])
+  var column = Column(twigs, 1, temper: :plodding)
+  march(edit column, twigs, 20)
+  expect column.colony.taken > ant_count * 2
 }

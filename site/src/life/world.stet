@@ -1,5 +1,4 @@
 // Everything that lives and moves. It needs no GPU, so it outlasts one that's lost.
-import random
 import shading { Vec2 }
 import ./column { Column }
 import ./layout { grow_tangle }
@@ -15,8 +14,7 @@ pub type World {
 }
 
 pub fn World.new(seed: Int) -> World {
-  var rng = random.new(seed)
-  tangle = grow_tangle(edit rng)
+  tangle = grow_tangle(seed)
   World { column: Column(tangle, seed), tangle }
 }
 

@@ -7,7 +7,7 @@ import ../rules/colony { is_carrier }
 import ./beads { Bead }
 import ./food { grub }
 
-const amber: Rgb = rgb(0.85, 0.3, 0.025)
+const amber: Rgb = rgb(0.9, 0.33, 0.025)
 const garnet: Rgb = rgb(0.6, 0.018, 0.025)
 
 // An ant is modeled in three dimensions, with x ahead, y to its side and z out of its back. So it
@@ -16,12 +16,15 @@ data Pose { center: Vec2, ahead: Vec2, side: Vec2, back: Vec2, size: F32 }
 
 fn Pose.new(ant: Ant) -> Pose {
   (across, roll) = (ant.heading.perpendicular(), direction(ant.roll))
+
+  // An ant stretches out as it takes the strain.
+  size = ant.size + ant.flush * 0.33
   Pose {
     center: ant.body(),
-    ahead: ant.heading * ant.size,
-    side: across * (roll.x * ant.size),
-    back: across * (roll.y * ant.size),
-    size: ant.size,
+    ahead: ant.heading * size,
+    side: across * (roll.x * size),
+    back: across * (roll.y * size),
+    size,
   }
 }
 
@@ -104,11 +107,11 @@ fn add_body(edit beads: List<Bead>, pose: Pose, color: Rgb, twitch: F32) {
     )
   }
 
-  gaster = pose.bead(vec3(-1.8, 0, -0.15), vec3(-0.55, 0, 0.1), 0.44, color * rgb(0.7, 0.5, 0.6))
+  gaster = pose.bead(vec3(-1.8, 0, -0.15), vec3(-0.55, 0, 0.1), 0.44, color * rgb(0.55, 0.36, 0.5))
   beads.push(pose.bead(vec3(-0.75, 0, 0.05), vec3(-0.25, 0, 0.05), 0.16, color * 0.6))
   beads.push(Bead { ..gaster, rings: 3 })
   beads.push(pose.bead(vec3(-0.4, 0, 0), vec3(0.7, 0, 0.15), 0.26, color * 0.85))
-  beads.push(pose.bead(vec3(0.6, 0, 0.22), vec3(1.42, 0, 0), 0.35 * pose.size, color))
+  beads.push(pose.bead(vec3(0.6, 0, 0.22), vec3(1.42, 0, 0), 0.34, color))
 }
 
 // Legs are numbered from the front, with the even ones on the left.

@@ -31,7 +31,7 @@ pub fn Bead.color_at(self, at: Vec2, light: Light) -> Rgba? {
   // Light soaks through the shell, so its middle glows and its outline stays dark.
   normal = bulge(offset)
   grooves = 0.86 + cos(along * @rings * 6.28) * 0.14
-  body =
-    (light.matte(@color, normal, at) * 0.7 + @color * 0.4) * (grooves * (0.12 + normal.z * 0.88))
+  body = (light.matte(@color, normal, at) * 0.7 + @color * 0.4)
+    * (grooves * (0.05 + normal.z * normal.z * 0.95))
   (body + light.gloss(normal, at) * (if @is_limb { 0.1 } else { 1 })).with_alpha(coverage)
 }

@@ -21,7 +21,7 @@ pub fn Light.new(width: F32, height: F32, time: F32) -> Light {
     time,
     sun: rgb(1.5, 1.3, 0.75),
     sun_at: vec2(105, -12),
-    mist: rgb(0.035, 0.17, 0.14),
+    mist: rgb(0.014, 0.115, 0.1),
   }
 }
 
@@ -34,7 +34,7 @@ pub fn Light.beams(self, at: Vec2) -> F32 {
 
 pub fn Light.air(self, at: Vec2) -> Rgb {
   glare = exp((at - @sun_at).length() / -44)
-  @mist * (0.4 + glare * 1.8) + @sun * rgb(0.9, 1, 0.6) * (glare * glare * 0.8)
+  @mist * (0.42 + glare * 2.2) + @sun * rgb(0.8, 1, 0.45) * (glare * glare * 0.8)
 }
 
 // The direction of the sun, where z points at the viewer.
@@ -48,7 +48,7 @@ pub fn Light.matte(self, color: Rgb, normal: Vec3, at: Vec2) -> Rgb {
 // What a polished shell reflects: a spark of sun, and the bright mist around its rim.
 pub fn Light.gloss(self, normal: Vec3, at: Vec2) -> Rgb {
   mirror = saturate(normal.dot((@sunward(at) + vec3(0, 0, 1)).normalize_or_zero()))
-  @sun * (mirror.powi(48) * 1.7) + @mist * (saturate(1 - normal.z).powi(3) * 0.9)
+  @sun * (mirror.powi(40) * 2) + @mist * (saturate(1 - normal.z).powi(3) * 0.9)
 }
 
 // The normal of a ball, at an offset from its center that's measured in radii.

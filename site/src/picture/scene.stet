@@ -2,7 +2,7 @@
 import browser
 import gpu { Buffer }
 import graphics { Frame, RenderPass, Texture }
-import shading { Rgb, Vec2, black, exp, transparent, vec2 }
+import shading { Rgb, Vec2, black, exp, rgb, transparent, vec2 }
 import ../life/world { World }
 import ./ants
 import ./beads { Bead }
@@ -53,7 +53,8 @@ fn draw_far_forest(edit pass: RenderPass, light: Light) {
   draw_leaves(edit pass, forest.far_foliage(light), light)
   pass.fill_with_alpha(:add, pixel => {
     at = pixel.position_2d()
-    light.sun.with_alpha(light.beams(at) * 0.2 * exp((at - light.sun_at).length() / -52))
+    beam = light.beams(at) * 0.27 * exp((at - light.sun_at).length() / -42)
+    (light.sun * rgb(0.7, 1, 0.6)).with_alpha(beam)
   })
 }
 

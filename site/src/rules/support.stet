@@ -1,6 +1,6 @@
 // Who holds on to what, and which ants that keeps in the air.
 
-pub const ant_count = 160
+pub const ant_count = 140
 
 pub type AntId = Int where 0 <= it < ant_count
 
