@@ -14,7 +14,7 @@ var screen: HTMLCanvasElement? = none
 var has_gpu: Bool? = none
 
 // What the viewer has done since the last frame, in order.
-type Input = press(Vec2) | move(Vec2) | release | leave
+type Input = press(Vec2) | move(Vec2) | release
 
 var inputs: List<Input> = []
 
@@ -29,7 +29,6 @@ fn apply(edit world: World, input: Input) {
     :press(place) => world.press(place)
     :move(place) => world.move_pointer(place)
     :release => world.release()
-    :leave => world.lose_pointer()
   }
 }
 
@@ -77,8 +76,8 @@ view Page() {
       on.pointerdown={@inputs.push(:press(place_of(event)))}
       on.pointermove={@inputs.push(:move(place_of(event)))}
       on.pointerup={@inputs.push(:release)}
-      on.pointercancel={@inputs.push(:leave)}
-      on.pointerleave={@inputs.push(:leave)}
+      on.pointercancel={@inputs.push(:release)}
+      on.pointerleave={@inputs.push(:release)}
     ></canvas>
     if @has_gpu == false { <p class="alert" role="alert">"This page needs WebGPU."</p> }
   </main>

@@ -5,6 +5,7 @@ import shading { Vec2, direction }
 import ../rules/colony { is_carrier }
 import ../rules/support { AntId, Foothold, Grip }
 import ./column { Column }
+import ./falling { spill_from }
 import ./stage { between, happens, tick }
 import ./tangle { Tangle }
 import ./trails { last_resort }
@@ -62,10 +63,13 @@ pub fn consider_shortcut(edit column: Column, id: AntId, on: Foothold) {
 
   stop = column.trails.stop_at(on) else return
   spots = List.filled_by(3, _ => spot_near(edit column.rng, column.trails.stops[stop].at))
-  spot = spots.min_by(place => column.trails.effort_over(place)) else return
+  spot = spots
+      .filter(place => has_room(column, place))
+      .min_by(place => column.trails.effort_over(place))
+    else return
   saving = column.trails.effort_through(stop) - column.trails.effort_over(spot)
   needed = price_of_a_carrier(column) - F32(column.crowd_on(on) - 1) * 0.4
-  if saving > needed and has_room(column, spot) { lock(edit column, id, spot) }
+  if saving > needed and not is_just_taken(column, spot) { lock(edit column, id, spot) }
 }
 
 fn spot_near(edit rng: Rng, at: Vec2) -> Vec2 {
@@ -88,10 +92,10 @@ fn is_just_taken(column: Column, spot: Vec2) -> Bool {
 
 fn has_room(column: Column, spot: Vec2) -> Bool {
   column.trails.stops.all(stop => (stop.at - spot).length() > elbow_room)
-    and not is_just_taken(column, spot)
 }
 
 fn lock(edit column: Column, id: AntId, spot: Vec2) {
+  if is_carrier(column.colony.roles[id]) { column.spills.push(spill_from(column.ants[id])) }
   column.colony.lock(id)
   edit ant = column.ants[id]
   ant.lag += ant.at - spot

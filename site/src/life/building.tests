@@ -34,9 +34,9 @@ test "a bridge dissolves when the traffic finds a better way, and nobody falls" 
 test "a bridge starts in the point of a detour, and creeps toward the short way" {
   twigs = detour()
   var column = Column(twigs, each(1, 2, 3))
-  march(edit column, twigs, 5)
-  expect column.bridge_ids().any(id => column.ants[id].at.y > 66)
   long_way = column.trails.effort_through(0)
+  march(edit column, twigs, 10)
+  expect column.bridge_ids().any(id => column.ants[id].at.y > 66)
 
   march(edit column, twigs, 120)
   expect column.bridge_ids().all(id => column.ants[id].at.y < 66)

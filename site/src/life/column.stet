@@ -1,10 +1,11 @@
 // The column of ants. Its Colony says what each ant is doing, and this adds where each one is.
 import random { Rng }
-import shading { Vec2, mix, vec2 }
+import shading { Vec2, vec2 }
 import ../rules/colony { Colony }
 import ../rules/support { AntId, Foothold, ant_count }
 import ./building { Temper }
 import ./chains
+import ./falling { Spill }
 import ./stage { between, tick }
 import ./tangle { Tangle }
 import ./trails { Trails, survey }
@@ -14,7 +15,7 @@ const steps_between_surveys = 15
 
 // On average, a grub lies in the heap for this many seconds before it's eaten. So the heap's size
 // follows the rate at which food has lately been arriving.
-const seconds_in_heap: F32 = 35
+const seconds_in_heap: F32 = 45
 
 pub data Ant {
   at: Vec2,
@@ -38,7 +39,8 @@ pub data Ant {
   gait: F32 = 0,
   // How much of its speed it's losing, from 0 to 1.
   slowed: F32 = 0,
-  // The seconds for which it has waited at a gap, and the steps that it will take back from one.
+  // The seconds for which it has waited at a gap or lain on the ground, and the steps that it will
+  // take back from a gap.
   waited: F32 = 0,
   retreat: Int = 0,
   // How many ants a second have lately been walking over it, and how many are on it now.
@@ -58,6 +60,7 @@ pub data Column {
   trails: Trails,
   temper: Temper,
   rng: Rng,
+  spills: List<Spill> = [],
   steps: Int = 0,
   hunger: F32 = 0,
 }
@@ -126,10 +129,13 @@ pub fn Column.step(edit self, tangle: Tangle) {
   }
 
   @count_riders()
+  falling.snap_overstretched(edit self, tangle)
+  falling.move_fallen(edit self, tangle)
   chains.hang(edit self, tangle)
   for id in 0..ant_count { walking.walk(edit self, tangle, id) }
   for id, edit ant in @ants {
-    ant.flush = mix(ant.flush, if @colony.roles[id] is :bridge { 1 } else { 0 }, tick * 3)
+    ant.flush += (if @colony.roles[id] is :bridge { (1 - ant.flush) * 4 } else { -ant.flush })
+      * tick
     ant.footsteps *= 1 - tick / building.memory
     ant.lag *= 1 - tick * 8
   }

@@ -7,11 +7,11 @@ pub const ground_y: F32 = 89
 
 // The column runs from a wasps' comb, which it's raiding for grubs, to a heap on top of a stump.
 pub const comb: Vec2 = vec2(11, 42)
-pub const stump_top: Vec2 = vec2(144, 68)
+pub const stump_top: Vec2 = vec2(143, 68)
 pub const stump_radius: F32 = 14
 
-// The place on the stump's rim where the trail ends.
-pub const home: Vec2 = stump_top - vec2(stump_radius - 1, 0)
+// The trail ends at the foot of the heap.
+pub const home: Vec2 = stump_top - vec2(stump_radius - 3, 0.3)
 
 // Everything moves in steps of this many seconds.
 pub const tick: F32 = 1.0 / 60.0

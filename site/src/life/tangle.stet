@@ -3,7 +3,7 @@ import shading { Vec2, direction, noise, vec2 }
 import ./stage { tick }
 
 // How far from a twig the pointer may be, and still pick it up.
-const picking_distance: F32 = 6
+const picking_distance: F32 = 4.5
 
 // A point on a twig, which an ant can stand on. The wood runs from each knot to its `parent`.
 // `offset` is measured from the twig's center, before the twig is turned, and `at` is on the stage.

@@ -1,20 +1,26 @@
 // Everything that lives and moves. It needs no GPU, so it outlasts one that's lost.
 import shading { Vec2 }
 import ./column { Column }
+import ./falling
 import ./layout { grow_tangle }
 import ./stage { tick }
 import ./tangle { Drag, Tangle }
 
+const finger_radius: F32 = 1.8
+
+// A press on a twig picks it up. A press anywhere else brushes through the bridges in its way.
+type Hand = away | hovering(Vec2) | dragging(Drag) | brushing(Vec2)
+
 pub type World {
   pub readonly tangle: Tangle,
   pub readonly column: Column,
-  pointer: Vec2? = none,
-  held_knot: Size? = none,
+  hand: Hand = :away,
   steps: Int = 0,
 }
 
 pub fn World.new(seed: Int) -> World {
-  tangle = grow_tangle(seed)
+  var tangle = grow_tangle(seed)
+  tangle.sway(0, 0)
   World { column: Column(tangle, seed), tangle }
 }
 
@@ -22,17 +28,38 @@ pub fn World.seconds(self) -> F32 { F32(@steps) * tick }
 
 // ## The pointer
 
-pub fn World.press(edit self, place: Vec2) { (@pointer, @held_knot) = (place, @tangle.pick(place)) }
+pub fn World.press(edit self, place: Vec2) {
+  @hand = if @tangle.pick(place) is some(knot) {
+    :dragging(Drag { knot, to: place })
+  } else {
+    :brushing(place)
+  }
 
-pub fn World.move_pointer(edit self, place: Vec2) { @pointer = place }
+  @move_pointer(place)
+}
 
-pub fn World.release(edit self) { @held_knot = none }
+pub fn World.move_pointer(edit self, place: Vec2) {
+  if @hand is :brushing(from) {
+    falling.strike(edit @column, @tangle, from, place, finger_radius)
+  }
 
-pub fn World.lose_pointer(edit self) { (@pointer, @held_knot) = (none, none) }
+  @hand = match @hand {
+    :away | :hovering(_) => :hovering(place)
+    :dragging(drag) => :dragging(Drag { ..drag, to: place })
+    :brushing(_) => :brushing(place)
+  }
+}
+
+pub fn World.release(edit self) { @hand = :away }
 
 // The twig that the viewer holds, or else the one that a press would pick up.
 pub fn World.pointed_twig(self) -> Size? {
-  knot = @held_knot else try @tangle.pick(try @pointer)
+  knot = match @hand {
+    :hovering(place) => try @tangle.pick(place)
+    :dragging(drag) => drag.knot
+    :away | :brushing(_) => return none
+  }
+
   @tangle.knots[knot].twig
 }
 
@@ -40,7 +67,7 @@ pub fn World.pointed_twig(self) -> Size? {
 
 pub fn World.step(edit self) {
   @steps += 1
-  if @held_knot is some(knot) and @pointer is some(to) { @tangle.pull(Drag { knot, to }) }
+  if @hand is :dragging(drag) { @tangle.pull(drag) }
   @tangle.sway(@seconds(), 0)
   @column.step(@tangle)
 }

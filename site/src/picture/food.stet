@@ -1,8 +1,11 @@
-// The grubs.
-import shading { Rgb, Vec2, rgb }
+// The grubs, and the heap that they end up in.
+import shading { Quad, Rgb, Rgba, Vec2, direction, fract, random, rgb, sin, smoothstep, sqrt, vec2 }
+import ../life/falling { Spill, spill_seconds }
+import ../life/stage
 import ./beads { Bead }
+import ./light { Light }
 
-const ivory: Rgb = rgb(1.15, 1.05, 0.8)
+pub const ivory: Rgb = rgb(1.15, 1.05, 0.8)
 
 pub fn grub(center: Vec2, heading: Vec2) -> Bead {
   Bead {
@@ -12,4 +15,57 @@ pub fn grub(center: Vec2, heading: Vec2) -> Bead {
     color: ivory,
     rings: 5,
   }
+}
+
+// A dropped grub dulls and shrinks away into the litter.
+pub fn spilled_grub(spill: Spill) -> Bead {
+  freshness = 0.05 + smoothstep(spill_seconds, spill_seconds - 4, spill.age) * 0.95
+  whole = grub(spill.at, spill.heading * freshness)
+  Bead { ..whole, radius: whole.radius * freshness, color: whole.color * freshness }
+}
+
+// ## The heap
+
+// Each grub takes up this much of the heap's outline.
+const grub_area: F32 = 1.15
+
+// Steps of this size spread points evenly, however many there are.
+const golden_ratio: F32 = 1.618034
+
+// Half the width and the whole height of a heap of this many grubs. Its outline is a parabola,
+// which spreads until it covers the stump, and then can only rise.
+pub fn heap_size(grubs: F32) -> Vec2 {
+  area = max(grubs, 0.1) * grub_area
+  half_width = min(sqrt(area * 0.72), stage.stump_radius - 2)
+  vec2(half_width, area * 0.75 / half_width)
+}
+
+// Each grub lies on the outline of the heap that was there before it, so none ever has to move.
+pub fn heap(grubs: Size, time: F32) -> List<Bead> {
+  List.filled_by(grubs, later => {
+    k = grubs - 1 - later
+    across = sin((fract(F32(k) * golden_ratio) - 0.5) * 2.6)
+    at = stage.stump_top + heap_size(F32(k)) * vec2(across, across * across - 1) + vec2(0, 0.6)
+    wriggle = sin(time * 1.5 + F32(k)) * 0.08
+    whole = grub(at, direction(across + random(k) * 2 - 1 + wriggle))
+    Bead { ..whole, color: whole.color * (0.7 + random(k + 999) * 0.3) }
+  })
+}
+
+// A dark mound fills the chinks between the grubs.
+pub fn heap_shadow(at: Vec2, size: Vec2, light: Light) -> Rgba {
+  inside =
+    smoothstep(0.4, 1.4, -above_heap(at, size)) * smoothstep(1.2, 0, at.y - stage.stump_top.y)
+  (light.sun * rgb(0.07, 0.04, 0.02)).with_alpha(inside)
+}
+
+pub fn heap_quad(size: Vec2) -> Quad {
+  Quad.rectangle(stage.stump_top - vec2(0, size.y / 2), size * vec2(2, 1) + 3, 0)
+}
+
+// Roughly how far a place is from the outline of a heap. It's negative inside.
+fn above_heap(at: Vec2, size: Vec2) -> F32 {
+  across = (at.x - stage.stump_top.x) / size.x
+  slope = 2 * across * size.y / size.x
+  (stage.stump_top.y - at.y - size.y * (1 - across * across)) / sqrt(1 + slope * slope)
 }

@@ -6,6 +6,9 @@ import shading { Rgb, Vec2, black, exp, rgb, transparent, vec2 }
 import ../life/world { World }
 import ./ants
 import ./beads { Bead }
+import ./comb
+import ./floor
+import ./food
 import ./forest
 import ./leaves { Leaf }
 import ./light { Light }
@@ -25,7 +28,10 @@ pub fn draw(canvas: HTMLCanvasElement, world: World) {
   scene = frame.render_to_texture(frame.width, frame.height, transparent, (edit pass) => {
     pass.camera = light.view
     pass.fill(pixel => pixel.sample(far, pixel.uv).rgb())
+    draw_setting(edit pass, light)
     draw_tangle(edit pass, world, light)
+    draw_heap(edit pass, world, light)
+    draw_beads(edit pass, world.column.spills.map(food.spilled_grub), light)
     draw_beads(edit pass, ants.beads_of(world.column, world.tangle, light.time), light)
   })
 
@@ -56,6 +62,40 @@ fn draw_far_forest(edit pass: RenderPass, light: Light) {
     beam = light.beams(at) * 0.27 * exp((at - light.sun_at).length() / -42)
     (light.sun * rgb(0.7, 1, 0.6)).with_alpha(beam)
   })
+}
+
+fn draw_setting(edit pass: RenderPass, light: Light) {
+  pass.draw_quads(
+    Buffer.of([floor.soil_quad(light)]),
+    :alpha,
+    quad => quad,
+    (pixel, _) => floor.soil(pixel.position_2d(), light),
+  )
+  draw_leaves(edit pass, floor.litter(), light)
+  pass.draw_quads(
+    Buffer.of([floor.stump_quad()]),
+    :alpha,
+    quad => quad,
+    (pixel, _) => floor.stump(pixel.position_2d(), light),
+  )
+  draw_leaves(edit pass, floor.near_ferns(light.time), light)
+  pass.draw_quads(
+    Buffer.of([comb.quad()]),
+    :alpha,
+    quad => quad,
+    (pixel, _) => comb.color_at(pixel.position_2d(), light),
+  )
+}
+
+fn draw_heap(edit pass: RenderPass, world: World, light: Light) {
+  grubs = world.column.colony.heap
+  pass.draw_quads(
+    Buffer.of([food.heap_size(F32(grubs))]),
+    :alpha,
+    size => food.heap_quad(size),
+    (pixel, size) => food.heap_shadow(pixel.position_2d(), size, light),
+  )
+  draw_beads(edit pass, food.heap(grubs, light.time), light)
 }
 
 fn draw_tangle(edit pass: RenderPass, world: World, light: Light) {

@@ -1,0 +1,111 @@
+// Grips that tear, and what becomes of the ants and the food that they held up.
+import math { tau }
+import shading { Vec2, direction, mix, modulo, saturate, vec2 }
+import ../rules/colony { is_carrier }
+import ../rules/support { AntId, Foothold, Grip, ant_count }
+import ./column { Ant, Column }
+import ./stage { between, tick }
+import ./tangle { Tangle }
+import ./walking { full_speed, turn_toward }
+
+const breaking_length: F32 = 6.5
+const gravity: Vec2 = vec2(0, 70)
+const air_drag: F32 = 1.2
+
+// An ant lies dazed for about this many seconds before it sets off home.
+const daze: F32 = 2
+
+// A dropped grub is lost in the leaf litter after this many seconds.
+pub const spill_seconds: F32 = 14
+
+pub data Spill { at: Vec2, velocity: Vec2, heading: Vec2, age: F32 = 0 }
+
+pub fn spill_from(ant: Ant) -> Spill {
+  Spill { at: ant.body() + ant.heading * 1.8, velocity: ant.heading * 6, heading: ant.heading }
+}
+
+pub fn snap_overstretched(edit column: Column, tangle: Tangle) {
+  torn = column.colony.grips.filter(
+    grip => (column.place_of(grip.hold, tangle) - column.ants[grip.ant].at).length()
+      > breaking_length
+  )
+  tear(edit column, torn)
+}
+
+// Something sweeps along a line, and tears each grip whose middle is within `radius` of it.
+pub fn strike(edit column: Column, tangle: Tangle, from: Vec2, to: Vec2, radius: F32) {
+  torn = column.colony.grips.filter(grip => {
+    middle = column.ants[grip.ant].at.mix(column.place_of(grip.hold, tangle), 0.5)
+    along = saturate((middle - from).dot(to - from) / max((to - from).length_squared(), 0.001))
+    (middle - from.mix(to, along)).length() < radius
+  })
+
+  tear(edit column, torn)
+}
+
+// The colony decides who falls, and this sets them tumbling.
+fn tear(edit column: Column, torn: [Grip]) {
+  if torn.is_empty() { return }
+  before = copy column.colony.roles
+  column.colony.tear(torn)
+  for id in 0..ant_count {
+    if column.colony.roles[id] == before[id] { continue }
+    edit ant = column.ants[id]
+    if is_carrier(before[id]) { column.spills.push(spill_from(ant)) }
+    if before[id] is not :bridge { ant.velocity = ant.heading * 6 }
+    ant.waited = between(edit column.rng, -1, 1)
+  }
+}
+
+pub fn move_fallen(edit column: Column, tangle: Tangle) {
+  for id in 0..ant_count {
+    if column.colony.roles[id] is not :fallen { continue }
+    if column.ants[id].waited < daze {
+      tumble(edit column.ants[id])
+    } else {
+      trudge_home(edit column, tangle, id)
+    }
+  }
+
+  for edit spill in column.spills {
+    spill.age += tick
+    if spill.at.y < stage.ground_y {
+      drop(edit spill.at, edit spill.velocity, edit spill.heading, 5)
+    }
+  }
+
+  column.spills.retain(spill => spill.age < spill_seconds)
+}
+
+fn drop(edit at: Vec2, edit velocity: Vec2, edit heading: Vec2, spin: F32) {
+  velocity += (gravity - velocity * air_drag) * tick
+  at += velocity * tick
+  heading = heading.rotate(direction(spin * tick))
+}
+
+fn tumble(edit ant: Ant) {
+  ant.gait = modulo(ant.gait + 22 * tick, tau)
+  if ant.at.y < stage.ground_y {
+    drop(edit ant.at, edit ant.velocity, edit ant.heading, ant.lane * 4)
+  } else {
+    ant.waited += tick
+  }
+}
+
+// It walks along the ground to the stump, climbs it, and rejoins the column there.
+fn trudge_home(edit column: Column, tangle: Tangle, id: AntId) {
+  edit ant = column.ants[id]
+  home = tangle.knots[tangle.home_knot].at
+  is_at_stump = (ant.at.x - home.x).abs() < 1.5
+  goal = if is_at_stump { home } else { vec2(home.x, stage.ground_y + ant.lane * 0.4) }
+  turn_toward(edit ant, goal - ant.at)
+  stride = full_speed * ant.pace * 0.7 * tick
+  ant.at += (goal - ant.at).normalize_or_zero() * stride
+  ant.gait = modulo(ant.gait + stride * 2.6, tau)
+  ant.roll = mix(ant.roll, -ant.heading.x * 1.2, tick * 5)
+
+  rim = Foothold.twig(tangle.home_knot)
+  if (home - ant.at).length() < 0.5 and column.colony.step(id, rim) {
+    column.set_down(id, rim, tangle)
+  }
+}

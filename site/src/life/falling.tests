@@ -1,0 +1,71 @@
+import ./rigs { gap_of, march }
+
+fn busy_bridge(twigs: Tangle) -> Column {
+  var column = Column(twigs, 1)
+  march(edit column, twigs, 30)
+  column
+}
+
+fn cut_at(edit column: Column, twigs: Tangle, x: F32) {
+  strike(edit column, twigs, vec2(x, 20), vec2(x, 70), 3.3)
+}
+
+test "a bridge that's cut once hangs on by its ends" {
+  twigs = gap_of(30)
+  var column = Column(twigs, 1, temper: :plodding)
+  march(edit column, twigs, 30)
+  middle = column.colony.grips.min_by(grip => (column.ants[grip.ant].at.x - 80).abs())
+    else panic("no bridge")
+  (census, grip_count) = (column.colony.census(), column.colony.grips.size)
+  tear(edit column, [copy middle])
+  expect column.colony.grips.size == grip_count - 1
+  expect column.colony.census() == census
+}
+
+test "a bridge that's cut at both ends falls with its food, and the ants walk home" {
+  twigs = gap_of(30)
+  var column = busy_bridge(twigs)
+  spilled_before = column.colony.spilled
+  column.spills.clear()
+  cut_at(edit column, twigs, 68)
+  cut_at(edit column, twigs, 92)
+  fallen = List.filled_by(ant_count, id => id).filter(id => 72 < column.ants[id].at.x < 88)
+  expect fallen.size > 10 and fallen.all(id => column.colony.roles[id] is :fallen)
+  expect column.spills.size == column.colony.spilled - spilled_before > 0
+
+  dropped = column.spills.size
+  march(edit column, twigs, 2)
+  expect fallen.all(id => column.ants[id].at.y >= stage.ground_y)
+  expect column.spills[..dropped].all(spill => spill.at.y >= stage.ground_y)
+
+  march(edit column, twigs, 20)
+  expect column.colony.census().fallen == 0
+}
+
+// Slides the second twig to the right, at this many units a second.
+fn pull_apart(edit column: Column, edit twigs: Tangle, distance: F32, speed: F32) {
+  for _ in 0..(distance / speed / tick).to_int_clamped() {
+    for edit knot in twigs.knots {
+      if knot.twig == 1 { knot.at.x += speed * tick }
+    }
+
+    column.step(twigs)
+  }
+}
+
+test "a bridge grows as its twigs are eased apart" {
+  var twigs = gap_of(14)
+  var column = busy_bridge(twigs)
+  pull_apart(edit column, edit twigs, 24, 2)
+  march(edit column, twigs, 1)
+  expect not column.trails.is_broken()
+}
+
+test "a bridge snaps when its twigs are yanked apart" {
+  var twigs = gap_of(14)
+  var column = busy_bridge(twigs)
+  pull_apart(edit column, edit twigs, 40, 120)
+  march(edit column, twigs, 1)
+  expect column.trails.is_broken()
+  expect column.bridge_ids().all(id => not (95 < column.ants[id].at.x < 105))
+}

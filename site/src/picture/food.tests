@@ -1,0 +1,10 @@
+test "the heap shows each grub, and stays on the stump" (grubs: u8) {
+  beads = heap(Int(grubs) * 2, 0)
+  expect beads.size == Int(grubs) * 2
+  expect beads.all(bead => (bead.to.x - stage.stump_top.x).abs() < stage.stump_radius)
+}
+
+test "twice the food makes twice the heap" {
+  (small, large) = (heap_size(150), heap_size(300))
+  expect ((large.x * large.y) / (small.x * small.y) - 2).abs() < 0.001
+}
