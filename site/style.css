@@ -1,6 +1,52 @@
 @import "stet/look";
 @palette { color: #e8a13a; gray: warm }
 
+:root { --font-size: 14px; --font-heading: "Iowan Old Style", Palatino, Georgia, serif; --edge: 1.25rem; }
 html, body { margin: 0; height: 100%; overflow: hidden; background: #04120f; }
-canvas { position: fixed; inset: 0; width: 100%; height: 100%; touch-action: none; }
+main { color: #f3eedc; user-select: none; }
+
+canvas { position: fixed; inset: 0; width: 100%; height: 100%; touch-action: none; cursor: crosshair; }
+canvas.on-twig { cursor: grab; }
+canvas.on-twig:active { cursor: grabbing; }
 .alert { position: fixed; top: 45%; left: 50%; translate: -50%; }
+
+/* The words let the pointer through to the twigs behind them. */
+header, section, footer { position: fixed; pointer-events: none; }
+header, section { text-shadow: 0 1px 6px #000c; }
+header { top: 1rem; left: var(--edge); }
+h1, h2, header p, ul { margin: 0; }
+h1 { font-size: 1.7rem; font-weight: 500; }
+header p { color: #d5e2c8; }
+
+section { bottom: 1rem; font-variant-numeric: tabular-nums; }
+ul { display: flex; gap: 0 1rem; padding: 0; list-style: none; white-space: nowrap; }
+li { margin: 0; }
+b { color: var(--key); }
+.walking { --key: #f2b04a; }
+.bridging { --key: #ff6259; }
+.fallen { --key: #b9b4d9; }
+.twin { --key: #8fe8f5; }
+
+.headcount { left: var(--edge); width: 17.5rem; }
+.headcount ul { justify-content: space-between; }
+.shares { display: flex; height: 6px; margin-bottom: 0.5rem; border-radius: 3px; overflow: hidden; }
+.shares span { background: var(--key); }
+
+.bargain { right: var(--edge); text-align: right; }
+.bargain h2 { font-size: 1.35rem; font-weight: 500; color: #cfeea0; }
+.bargain h2.losing { color: #ff9d8a; }
+.twin::before { content: ""; display: inline-block; width: 1.2rem; margin: 0 0.4rem 0.25rem 0; border-top: 2px dashed var(--key); }
+
+footer { inset: auto 0 1rem; justify-content: center; --gap: 0.4rem; }
+footer > * { pointer-events: auto; }
+footer button[aria-pressed="true"] { background: #f2b04a; color: #231303; }
+
+@media (max-width: 1150px) {
+  section { bottom: 4rem; }
+}
+
+@media (max-width: 640px) {
+  section { bottom: 6.5rem; }
+  ul { flex-direction: column; }
+  .headcount { width: 7rem; }
+}

@@ -1,6 +1,7 @@
 // The page always opens on the same world. So these tests make a twin of it, which says where each
 // thing should be, and look for that thing in the picture.
 import test_tabs { BrowserTab, TestColor, css, open_blank_tab, open_tab, wait }
+import ./life/world { World }
 
 with test_tabs
 
@@ -38,7 +39,7 @@ fn is_bark(color: TestColor) -> Bool { color.b < color.r < 170 and color.g < col
 
 test "twigs are drawn in front of the mist" {
   set_time_limit(120s)
-  (tab, knots) = (open_scene(), World(1).tangle.knots)
+  (tab, knots) = (open_scene(), World.under_way(1).tangle.knots)
   expect is_bark(
     color_at(tab, knots.last_where(knot => knot.twig == 0 and knot.at.x < 4)?.at else Vec2.zero())
   )
@@ -48,7 +49,8 @@ test "twigs are drawn in front of the mist" {
 test "a twig is drawn where it's dragged to" {
   set_time_limit(120s)
   tab = open_scene()
-  held = World(1).tangle.knots.first_where(knot => knot.twig == 2) else panic("no such twig")
+  held =
+    World.under_way(1).tangle.knots.first_where(knot => knot.twig == 2) else panic("no such twig")
   goal = vec2(145, 35)
   expect is_mist(color_at(tab, goal))
 

@@ -1,19 +1,28 @@
 // Everything that lives and moves. It needs no GPU, so it outlasts one that's lost.
 import shading { Vec2 }
+import ../rules/colony { Census }
+import ./building { Temper }
 import ./column { Column }
 import ./falling
 import ./layout { grow_tangle }
 import ./stage { tick }
 import ./tangle { Drag, Tangle }
 
+const head_start_seconds = 25
 const finger_radius: F32 = 1.8
 
 // A press on a twig picks it up. A press anywhere else brushes through the bridges in its way.
 type Hand = away | hovering(Vec2) | dragging(Drag) | brushing(Vec2)
 
+pub data Tally { census: Census, heap: Int, twin_heap: Int }
+
+// The twin is an unseen column that takes no shortcuts. It walks the same twigs and suffers the
+// same blows, so its heap shows what the shortcuts have gained or cost.
 pub type World {
+  pub readonly seed: Int,
   pub readonly tangle: Tangle,
   pub readonly column: Column,
+  twin: Column,
   hand: Hand = :away,
   steps: Int = 0,
 }
@@ -21,7 +30,30 @@ pub type World {
 pub fn World.new(seed: Int) -> World {
   var tangle = grow_tangle(seed)
   tangle.sway(0, 0)
-  World { column: Column(tangle, seed), tangle }
+  World {
+    seed,
+    column: Column(tangle, seed),
+    twin: Column(tangle, seed, temper: :plodding),
+    tangle,
+  }
+}
+
+// A world that already has its first bridges, and the beginnings of a heap.
+pub fn World.under_way(seed: Int) -> World {
+  var world = World(seed)
+  while world.seconds() < head_start_seconds { world.step() }
+  world
+}
+
+pub fn World.set_temper(edit self, temper: Temper) { @column.temper = temper }
+
+pub fn World.tally(self) -> Tally {
+  Tally { census: @column.colony.census(), heap: @column.colony.heap, twin_heap: @twin.colony.heap }
+}
+
+fn World.strike(edit self, from: Vec2, to: Vec2, radius: F32) {
+  falling.strike(edit @column, @tangle, from, to, radius)
+  falling.strike(edit @twin, @tangle, from, to, radius)
 }
 
 pub fn World.seconds(self) -> F32 { F32(@steps) * tick }
@@ -39,9 +71,7 @@ pub fn World.press(edit self, place: Vec2) {
 }
 
 pub fn World.move_pointer(edit self, place: Vec2) {
-  if @hand is :brushing(from) {
-    falling.strike(edit @column, @tangle, from, place, finger_radius)
-  }
+  if @hand is :brushing(from) { @strike(from, place, finger_radius) }
 
   @hand = match @hand {
     :away | :hovering(_) => :hovering(place)
@@ -51,6 +81,8 @@ pub fn World.move_pointer(edit self, place: Vec2) {
 }
 
 pub fn World.release(edit self) { @hand = :away }
+
+pub fn World.is_being_dragged(self) -> Bool { @hand is :dragging(_) }
 
 // The twig that the viewer holds, or else the one that a press would pick up.
 pub fn World.pointed_twig(self) -> Size? {
@@ -70,4 +102,5 @@ pub fn World.step(edit self) {
   if @hand is :dragging(drag) { @tangle.pull(drag) }
   @tangle.sway(@seconds(), 0)
   @column.step(@tangle)
+  @twin.step(@tangle)
 }

@@ -18,7 +18,7 @@ pub fn soil(at: Vec2, light: Light) -> Rgba {
   moss = smoothstep(0.35, 0.7, noise(at * vec2(0.12, 0.5)))
   color = rgb(0.035, 0.024, 0.014).mix(rgb(0.03, 0.075, 0.012), moss)
     * (0.6 + noise(at * vec2(1.6, 3)) * 0.8)
-  lit = light.matte(color * (0.25 + exp(depth / -7)), vec3(0, -1, 0), at)
+  lit = light.matte(color * (0.04 + exp(depth / -9) * 1.1), vec3(0, -1, 0), at)
   lit.mix(light.air(at) * 0.5, smoothstep(2.5, -1, depth)).with_alpha(smoothstep(-1, 0.6, depth))
 }
 

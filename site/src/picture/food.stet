@@ -1,5 +1,7 @@
 // The grubs, and the heap that they end up in.
-import shading { Quad, Rgb, Rgba, Vec2, direction, fract, random, rgb, sin, smoothstep, sqrt, vec2 }
+import shading {
+  Quad, Rgb, Rgba, Vec2, abs, cos, direction, fract, random, rgb, sin, smoothstep, sqrt, vec2,
+}
 import ../life/falling { Spill, spill_seconds }
 import ../life/stage
 import ./beads { Bead }
@@ -57,6 +59,15 @@ pub fn heap_shadow(at: Vec2, size: Vec2, light: Light) -> Rgba {
   inside =
     smoothstep(0.4, 1.4, -above_heap(at, size)) * smoothstep(1.2, 0, at.y - stage.stump_top.y)
   (light.sun * rgb(0.07, 0.04, 0.02)).with_alpha(inside)
+}
+
+// A dashed line round the heap that the twin column has.
+pub fn heap_outline(at: Vec2, size: Vec2, light: Light) -> Rgba {
+  from_foot = at - stage.stump_top
+  dash = smoothstep(-0.7, -0.4, cos(from_foot.x.atan2(0.01 - from_foot.y) * size.length() * 2.6))
+  distance = abs(above_heap(at, size))
+  ink = rgb(0, 0.03, 0.05).mix(rgb(0.2, 1.1, 1.5), light.coverage(distance - 0.15))
+  ink.with_alpha(dash * light.coverage(distance - 0.3) * light.coverage(from_foot.y))
 }
 
 pub fn heap_quad(size: Vec2) -> Quad {

@@ -96,6 +96,12 @@ fn draw_heap(edit pass: RenderPass, world: World, light: Light) {
     (pixel, size) => food.heap_shadow(pixel.position_2d(), size, light),
   )
   draw_beads(edit pass, food.heap(grubs, light.time), light)
+  pass.draw_quads(
+    Buffer.of([food.heap_size(F32(world.tally().twin_heap))]),
+    :alpha,
+    size => food.heap_quad(size),
+    (pixel, size) => food.heap_outline(pixel.position_2d(), size, light),
+  )
 }
 
 fn draw_tangle(edit pass: RenderPass, world: World, light: Light) {

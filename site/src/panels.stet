@@ -1,0 +1,92 @@
+// The figures and the buttons that lie over the picture.
+import icons { Icon }
+import ./life/building { Temper }
+import ./life/world { Tally }
+import ./rules/colony { Census }
+import ./session
+
+pub view Headcount(census: Census) {
+  <section class="headcount" aria-label="Where the ants are">
+    <div class="shares" aria-hidden="true">
+      <span class="walking" style.flex-grow={census.walkers}></span>
+      <span class="bridging" style.flex-grow={census.bridge}></span>
+      <span class="fallen" style.flex-grow={census.fallen}></span>
+    </div>
+    <ul>
+      <li class="walking"><b>"{census.walkers}"</b>" walking"</li>
+      <li class="bridging"><b>"{census.bridge}"</b>" in bridges"</li>
+      <li class="fallen"><b>"{census.fallen}"</b>" fallen"</li>
+    </ul>
+  </section>
+}
+
+pub view Bargain(tally: Tally) {
+  gain = tally.heap - tally.twin_heap
+
+  <section class="bargain" aria-label="The bargain">
+    <h2 class.losing={gain < 0}>{verdict(gain)}</h2>
+    <ul>
+      <li class="heap"><b>"{tally.heap}"</b>" in the heap"</li>
+      <li class="twin"><b>"{tally.twin_heap}"</b>" without shortcuts"</li>
+    </ul>
+  </section>
+}
+
+fn verdict(gain: Int) -> Text {
+  if gain == 0 { return "Breaking even" }
+  grubs = gain.abs().with_noun("grub", "grubs")
+  if gain > 0 { "{grubs} ahead" } else { "{grubs} behind" }
+}
+
+expect [-1, 0, 12].map(verdict) == ["1 grub behind", "Breaking even", "12 grubs ahead"]
+
+pub view Controls() {
+  <footer class="row">
+    <div class="segmented" role="group" aria-label="How keen the ants are on shortcuts">
+      <TemperButton
+        temper={:plodding}
+        label="Plodding"
+        tip="No shortcuts. They bridge only what they can't walk round."
+      />
+      <TemperButton
+        temper={:shrewd}
+        label="Shrewd"
+        tip="The fewer carriers are left, the more a shortcut has to save."
+      />
+      <TemperButton
+        temper={:reckless}
+        label="Reckless"
+        tip="Any shortcut will do, however many ants it takes."
+      />
+    </div>
+    <button
+      class="icon"
+      aria-label="Pause"
+      data-tip="Pause"
+      aria-pressed={session.speed == :paused}
+      on.click={session.toggle_speed(:paused)}
+    >
+      <Icon name={icons.pause}/>
+    </button>
+    <button
+      class="icon"
+      aria-label="Hurry"
+      data-tip="Hurry"
+      aria-pressed={session.speed == :fast}
+      on.click={session.toggle_speed(:fast)}
+    >
+      <Icon name={icons.fast_forward}/>
+    </button>
+    <button on.click={session.send(:new_tangle)}><Icon name={icons.shuffle}/>"New tangle"</button>
+  </footer>
+}
+
+view TemperButton(temper: Temper, label: Str, tip: Str) {
+  <button
+    aria-pressed={session.temper == temper}
+    data-tip={tip}
+    on.click={session.set_temper(temper)}
+  >
+    {label}
+  </button>
+}

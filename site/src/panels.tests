@@ -1,0 +1,50 @@
+// These tabs have no GPU, but the world and its figures run without one.
+import test_tabs { BrowserTab, css, open_blank_tab, wait }
+import ./life/world { World }
+
+with test_tabs
+
+fn open_paused() -> BrowserTab {
+  tab = open_blank_tab()
+  tab.set_reduced_motion(true)
+  tab.visit("/")
+  wait(50ms)
+  tab
+}
+
+fn figure(tab: BrowserTab, selector: Str) -> Int {
+  tab.texts(css("{selector} b"))[0].to_int() else panic("it isn't a number")
+}
+
+test "the figures are the world's, and stand still for someone who prefers less motion" {
+  set_time_limit(120s)
+  (tab, tally) = (open_paused(), World.under_way(session.first_seed).tally())
+  wait(2s)
+  expect tab.texts(css(".headcount li"))
+    == ["{tally.census.walkers} walking", "{tally.census.bridge} in bridges", "0 fallen"]
+  expect tab.texts(css(".bargain li"))
+    == ["{tally.heap} in the heap", "{tally.twin_heap} without shortcuts"]
+  expect tab.texts(css(".bargain h2")) == ["{tally.heap - tally.twin_heap} grubs ahead"]
+}
+
+test "reckless ants fill the bridges" {
+  set_time_limit(120s)
+  tab = open_paused()
+  tab.click("Reckless")
+  tab.click("Hurry")
+  wait(10s)
+  expect tab.attribute("Reckless", "aria-pressed") == "true"
+  expect figure(tab, ".bridging") > 70
+}
+
+test "a new tangle starts with no bridges and no heap, and nothing moves till the pause ends" {
+  set_time_limit(120s)
+  tab = open_paused()
+  tab.click("New tangle")
+  wait(2s)
+  expect (figure(tab, ".bridging"), figure(tab, ".heap")) == (0, 0)
+
+  tab.click("Pause")
+  wait(3s)
+  expect figure(tab, ".bridging") > 0 and figure(tab, ".heap") > 0
+}

@@ -1,0 +1,98 @@
+// The page's state. It passes input to the world, steps it 60 times a second, and draws it.
+import browser
+import gpu
+import graphics
+import shading { Vec2 }
+import ./life/building { Temper }
+import ./life/stage
+import ./life/world { Tally, World }
+import ./picture/scene
+
+const step_seconds = F64(stage.tick)
+
+pub const first_seed = 1
+
+pub table Speed | times: F64 {
+  paused        | 0.0
+  normal        | 1.0
+  fast          | 3.0
+}
+
+pub type Input = press(Vec2) | move(Vec2) | release | new_tangle
+
+pub var has_gpu: Bool? = none
+pub var temper = Temper.shrewd
+
+pub var speed = if Window.matches_media("(prefers-reduced-motion: reduce)") {
+  Speed.paused
+} else {
+  Speed.normal
+}
+
+pub var tally: Tally? = none
+pub var is_on_twig = false
+
+var screen: HTMLCanvasElement? = none
+
+// What the viewer has done since the last frame, in order.
+var inputs: List<Input> = []
+
+pub fn show_on(canvas: HTMLCanvasElement) { @screen = canvas }
+
+pub fn send(input: Input) { @inputs.push(input) }
+
+pub fn set_temper(choice: Temper) { @temper = choice }
+
+// Choosing the speed that's already chosen goes back to normal.
+pub fn toggle_speed(choice: Speed) {
+  @speed = if @speed == choice { :normal } else { choice }
+}
+
+fn apply(edit world: World, input: Input) {
+  match input {
+    :press(place) => world.press(place)
+    :move(place) => world.move_pointer(place)
+    :release => world.release()
+    :new_tangle => world = World(world.seed + 1)
+  }
+}
+
+// A browser may take its GPU away, as after a long sleep, and then have none for a while.
+task find_gpu {
+  loop {
+    @has_gpu = await gpu.start()
+    if @has_gpu == true {
+      await gpu.lost()
+      @has_gpu = none
+    }
+
+    await sleep(2s)
+  }
+}
+
+task play {
+  var world = World.under_way(first_seed)
+  var last_frame = await Window.next_frame(), unspent = step_seconds / 4.0
+  loop {
+    now = await Window.next_frame()
+    for input in replace(edit @inputs, []) { apply(edit world, input) }
+    world.set_temper(@temper)
+
+    // Even in a pause, time runs for as long as a twig is held.
+    pace = if @speed == :paused and world.is_being_dragged() { Speed.normal } else { @speed }
+
+    // Steps are all the same length. A hidden tab gets no frames, so the gap is limited.
+    unspent += min((now - last_frame) / 1000.0, 0.1) * pace.times
+    last_frame = now
+    while unspent >= step_seconds {
+      world.step()
+      unspent -= step_seconds
+    }
+
+    (@tally, @is_on_twig) = (world.tally(), world.pointed_twig() is not none)
+    if @has_gpu == true and @screen is some(canvas) {
+      graphics.resize_to_display(canvas)
+      scene.draw(canvas, world)
+    }
+  }
+}
