@@ -77,6 +77,15 @@ pub view Controls() {
     >
       <Icon name={icons.fast_forward}/>
     </button>
+    <button
+      class="icon"
+      aria-label="Rain"
+      data-tip="Rain"
+      aria-pressed={session.is_raining}
+      on.click={session.send(:change_weather)}
+    >
+      <Icon name={icons.cloud_rain}/>
+    </button>
     <button on.click={session.send(:new_tangle)}><Icon name={icons.shuffle}/>"New tangle"</button>
   </footer>
 }

@@ -18,7 +18,7 @@ pub table Speed | times: F64 {
   fast          | 3.0
 }
 
-pub type Input = press(Vec2) | move(Vec2) | release | new_tangle
+pub type Input = press(Vec2) | move(Vec2) | release | change_weather | new_tangle
 
 pub var has_gpu: Bool? = none
 pub var temper = Temper.shrewd
@@ -30,6 +30,7 @@ pub var speed = if Window.matches_media("(prefers-reduced-motion: reduce)") {
 }
 
 pub var tally: Tally? = none
+pub var is_raining = false
 pub var is_on_twig = false
 
 var screen: HTMLCanvasElement? = none
@@ -53,6 +54,7 @@ fn apply(edit world: World, input: Input) {
     :press(place) => world.press(place)
     :move(place) => world.move_pointer(place)
     :release => world.release()
+    :change_weather => world.change_weather()
     :new_tangle => world = World(world.seed + 1)
   }
 }
@@ -90,6 +92,7 @@ task play {
     }
 
     (@tally, @is_on_twig) = (world.tally(), world.pointed_twig() is not none)
+    @is_raining = world.weather.is_showering
     if @has_gpu == true and @screen is some(canvas) {
       graphics.resize_to_display(canvas)
       scene.draw(canvas, world)

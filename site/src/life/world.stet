@@ -7,9 +7,11 @@ import ./falling
 import ./layout { grow_tangle }
 import ./stage { tick }
 import ./tangle { Drag, Tangle }
+import ./weather { Weather, drip_velocity }
 
 const head_start_seconds = 25
 const finger_radius: F32 = 1.8
+const drip_radius: F32 = 1.2
 
 // A press on a twig picks it up. A press anywhere else brushes through the bridges in its way.
 type Hand = away | hovering(Vec2) | dragging(Drag) | brushing(Vec2)
@@ -22,6 +24,7 @@ pub type World {
   pub readonly seed: Int,
   pub readonly tangle: Tangle,
   pub readonly column: Column,
+  pub readonly weather: Weather,
   twin: Column,
   hand: Hand = :away,
   steps: Int = 0,
@@ -35,6 +38,7 @@ pub fn World.new(seed: Int) -> World {
     column: Column(tangle, seed),
     twin: Column(tangle, seed, temper: :plodding),
     tangle,
+    weather: Weather(seed),
   }
 }
 
@@ -46,6 +50,8 @@ pub fn World.under_way(seed: Int) -> World {
 }
 
 pub fn World.set_temper(edit self, temper: Temper) { @column.temper = temper }
+
+pub fn World.change_weather(edit self) { @weather.change() }
 
 pub fn World.tally(self) -> Tally {
   Tally { census: @column.colony.census(), heap: @column.colony.heap, twin_heap: @twin.colony.heap }
@@ -100,7 +106,17 @@ pub fn World.pointed_twig(self) -> Size? {
 pub fn World.step(edit self) {
   @steps += 1
   if @hand is :dragging(drag) { @tangle.pull(drag) }
-  @tangle.sway(@seconds(), 0)
+  @weather.step()
+  @tangle.sway(@seconds(), @weather.rain)
+  @pelt()
   @column.step(@tangle)
   @twin.step(@tangle)
+}
+
+fn World.pelt(edit self) {
+  for drip in copy @weather.drips {
+    grips_before = @column.colony.grips.size
+    @strike(drip - drip_velocity * tick, drip, drip_radius)
+    if @column.colony.grips.size < grips_before { @weather.splash(drip) }
+  }
 }

@@ -24,3 +24,17 @@ test "a plodding column does about as well as its twin" {
   tally = tally_after_a_while(each(0..3), :plodding)
   expect (tally.heap - tally.twin_heap).abs() < tally.twin_heap / 10
 }
+
+test "a shower knocks ants down, and the column recovers when it has passed" {
+  var world = World.under_way(each(0..3)), most_fallen = 0
+  world.change_weather()
+  for _ in 0..20 {
+    run_for(edit world, 1)
+    most_fallen = max(most_fallen, world.tally().census.fallen)
+  }
+
+  expect most_fallen > 0
+  run_for(edit world, 30)
+  expect world.weather.rain == 0 and world.weather.drips.is_empty()
+  expect world.tally().census.fallen == 0 and not world.column.trails.is_broken()
+}

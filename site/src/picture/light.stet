@@ -13,15 +13,15 @@ pub fn view_for(width: F32, height: F32) -> Camera2d {
   Camera2d { top_left: (stage.size - size) * vec2(0.5, 0.6), size }
 }
 
-pub fn Light.new(width: F32, height: F32, time: F32) -> Light {
+pub fn Light.new(width: F32, height: F32, time: F32, rain: F32) -> Light {
   view = view_for(width, height)
   Light {
     view,
     pixel: view.size.y / height,
     time,
-    sun: rgb(1.5, 1.3, 0.75),
+    sun: rgb(1.5, 1.3, 0.75).mix(rgb(0.4, 0.48, 0.62), rain * 0.85),
     sun_at: vec2(105, -12),
-    mist: rgb(0.014, 0.115, 0.1),
+    mist: rgb(0.014, 0.115, 0.1).mix(rgb(0.025, 0.07, 0.09), rain * 0.85),
   }
 }
 

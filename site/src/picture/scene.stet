@@ -12,11 +12,12 @@ import ./food
 import ./forest
 import ./leaves { Leaf }
 import ./light { Light }
+import ./sparks { Spark }
 import ./wood { Wood }
 
 pub fn draw(canvas: HTMLCanvasElement, world: World) {
   var frame = Frame.new(canvas)
-  light = Light(F32(frame.width), F32(frame.height), world.seconds())
+  light = Light(F32(frame.width), F32(frame.height), world.seconds(), world.weather.rain)
 
   // The far forest is blurred anyway, so a ninth of the pixels will do for it.
   far = frame.render_to_texture(
@@ -33,6 +34,7 @@ pub fn draw(canvas: HTMLCanvasElement, world: World) {
     draw_heap(edit pass, world, light)
     draw_beads(edit pass, world.column.spills.map(food.spilled_grub), light)
     draw_beads(edit pass, ants.beads_of(world.column, world.tangle, light.time), light)
+    draw_sparks(edit pass, sparks.rain(world.weather, light))
   })
 
   frame.render_to_screen(
@@ -139,5 +141,14 @@ fn draw_beads(edit pass: RenderPass, beads: [Bead], light: Light) {
     :alpha,
     bead => bead.quad(light),
     (pixel, bead) => bead.color_at(pixel.position_2d(), light),
+  )
+}
+
+fn draw_sparks(edit pass: RenderPass, points: [Spark]) {
+  pass.draw_quads(
+    Buffer.of(points),
+    :add,
+    spark => spark.quad(),
+    (pixel, spark) => spark.color_at(pixel.position_2d()),
   )
 }
