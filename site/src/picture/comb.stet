@@ -4,7 +4,7 @@ import ../life/stage
 import ./food { ivory }
 import ./light { Light, bulge }
 
-const center: Vec2 = stage.comb + vec2(0, 5.2)
+const center: Vec2 = stage.comb + vec2(0, 5.9)
 const radii: Vec2 = vec2(8.3, 6.4)
 const cell_width: F32 = 2.2
 

@@ -1,11 +1,34 @@
 // The view and the light. Everything is shaded by the same light, so it looks like one place.
+import math { tau }
 import shading {
-  Camera2d, Rgb, Vec2, Vec3, exp, noise, rgb, saturate, smoothstep, sqrt, vec2, vec3,
+  Camera2d, Rgb, Vec2, Vec3, direction, exp, noise, rgb, saturate, smoothstep, sqrt, vec2, vec3,
 }
 import ../life/stage
 
-// `pixel` is the size of one pixel on the stage. `mist` is the color of the far forest.
-pub data Light { view: Camera2d, pixel: F32, time: F32, sun: Rgb, sun_at: Vec2, mist: Rgb }
+pub const day_seconds: F32 = 300
+
+data Sky { sun: Rgb, mist: Rgb }
+
+const noon: Sky = Sky { sun: rgb(1.5, 1.3, 0.75), mist: rgb(0.014, 0.115, 0.1) }
+const twilight: Sky = Sky { sun: rgb(3, 1.1, 0.3), mist: rgb(0.06, 0.065, 0.04) }
+const moonlight: Sky = Sky { sun: rgb(0.25, 0.42, 1), mist: rgb(0.008, 0.028, 0.075) }
+const overcast: Sky = Sky { sun: rgb(0.4, 0.48, 0.62), mist: rgb(0.025, 0.07, 0.09) }
+
+fn Sky.mix(self, other: Sky, amount: F32) -> Sky {
+  Sky { sun: @sun.mix(other.sun, amount), mist: @mist.mix(other.mist, amount) }
+}
+
+// `pixel` is the size of one pixel on the stage. `mist` is the color of the far forest. `night`
+// runs from 0 to 1, and at night `sun` and `sun_at` describe the moon.
+pub data Light {
+  view: Camera2d,
+  pixel: F32,
+  time: F32,
+  night: F32,
+  sun: Rgb,
+  sun_at: Vec2,
+  mist: Rgb,
+}
 
 // The view always shows the whole stage. Most of a tall window's spare room goes above it.
 pub fn view_for(width: F32, height: F32) -> Camera2d {
@@ -15,13 +38,18 @@ pub fn view_for(width: F32, height: F32) -> Camera2d {
 
 pub fn Light.new(width: F32, height: F32, time: F32, rain: F32) -> Light {
   view = view_for(width, height)
+  orbit = direction(time / day_seconds * tau + 0.2)
+  night = smoothstep(-0.3, -0.6, orbit.y)
+  clear_sky = twilight.mix(noon, smoothstep(-0.1, 0.6, orbit.y)).mix(moonlight, night)
+  sky = clear_sky.mix(overcast, rain * (0.85 - night * 0.6))
   Light {
     view,
     pixel: view.size.y / height,
     time,
-    sun: rgb(1.5, 1.3, 0.75).mix(rgb(0.4, 0.48, 0.62), rain * 0.85),
-    sun_at: vec2(105, -12),
-    mist: rgb(0.014, 0.115, 0.1).mix(rgb(0.025, 0.07, 0.09), rain * 0.85),
+    night,
+    sun: sky.sun,
+    sun_at: vec2(82 + orbit.x * 35, -12),
+    mist: sky.mist,
   }
 }
 

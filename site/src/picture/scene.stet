@@ -30,6 +30,7 @@ pub fn draw(canvas: HTMLCanvasElement, world: World) {
     pass.camera = light.view
     pass.fill(pixel => pixel.sample(far, pixel.uv).rgb())
     draw_setting(edit pass, light)
+    draw_sparks(edit pass, sparks.motes(light) + sparks.fireflies(light))
     draw_tangle(edit pass, world, light)
     draw_heap(edit pass, world, light)
     draw_beads(edit pass, world.column.spills.map(food.spilled_grub), light)

@@ -1,21 +1,48 @@
 // Small things that shine.
-import shading { Quad, Rgb, Rgba, Vec2, direction, modulo, random, rgb, saturate, smoothstep, vec2 }
+import shading {
+  Quad, Rgb, Rgba, Vec2, direction, modulo, noise, random, rgb, saturate, sin, smoothstep, vec2,
+}
 import ../life/weather { Weather, drip_velocity, splash_seconds }
 import ./light { Light }
 
 const water: Rgb = rgb(0.55, 0.8, 0.95)
+const firefly_green: Rgb = rgb(1.5, 2.2, 0.25)
 
 // A point of light with a halo, and a streak that fades out along `tail`.
-pub data Spark { at: Vec2, tail: Vec2 = vec2(0, 0.01), radius: F32, color: Rgb }
+pub data Spark { at: Vec2, tail: Vec2 = Vec2.zero(), radius: F32, color: Rgb }
 
 pub fn Spark.quad(self) -> Quad { Quad.stroke(@at, @at + @tail, @radius) }
 
 pub fn Spark.color_at(self, at: Vec2) -> Rgba {
-  along = saturate((at - @at).dot(@tail) / @tail.length_squared())
+  along = saturate((at - @at).dot(@tail) / max(@tail.length_squared(), 0.001))
   nearness = saturate(1 - (at - @at - @tail * along).length() / @radius)
   @color.with_alpha(
     (nearness.powi(3) * 0.4 + smoothstep(0.65, 0.9, nearness)) * (1 - along).powi(2)
   )
+}
+
+// Dust drifts about, and shows up wherever it crosses a sunbeam.
+pub fn motes(light: Light) -> List<Spark> {
+  List.filled_by(120, k => {
+    at = wander(k, light.time * 0.03)
+    Spark { at, radius: 0.25 + random(k) * 0.35, color: light.sun * (light.beams(at) * 0.35) }
+  })
+}
+
+pub fn fireflies(light: Light) -> List<Spark> {
+  List.filled_by(55, k => {
+    blink = smoothstep(-0.2, 0.9, sin(light.time * (0.8 + random(k) * 0.6) + F32(k)))
+    Spark {
+      at: wander(k + 200, light.time * 0.11),
+      radius: 0.9 + random(k + 70) * 1.1,
+      color: firefly_green * (blink * light.night),
+    }
+  })
+}
+
+fn wander(seed: Int, progress: F32) -> Vec2 {
+  haunt = vec2(random(seed * 2) * 190 - 15, random(seed * 2 + 1) * 85)
+  haunt + (vec2(noise(vec2(progress, haunt.x)), noise(vec2(haunt.y, progress + 0.5))) - 0.5) * 30
 }
 
 // The fine rain is only for show. It's the drips that do harm.
