@@ -1,5 +1,6 @@
 // The page always opens on the same world. So these tests make a twin of it, which says where each
 // thing should be, and look for that thing in the picture.
+import shading { Vec2, vec2 }
 import test_tabs { BrowserTab, TestColor, css, open_blank_tab, open_tab, wait }
 import ./life/world { World }
 

@@ -6,6 +6,7 @@ import shading { Vec2 }
 import ./life/building { Temper }
 import ./life/stage
 import ./life/world { Tally, World }
+import ./picture/lens { Lens }
 import ./picture/scene
 
 const step_seconds = F64(stage.tick)
@@ -29,6 +30,7 @@ pub var speed = if Window.matches_media("(prefers-reduced-motion: reduce)") {
   Speed.normal
 }
 
+pub var lens = Lens()
 pub var tally: Tally? = none
 pub var is_raining = false
 pub var is_on_twig = false
@@ -41,6 +43,10 @@ var inputs: List<Input> = []
 pub fn show_on(canvas: HTMLCanvasElement) { @screen = canvas }
 
 pub fn send(input: Input) { @inputs.push(input) }
+
+pub fn move_lens(from: Vec2, to: Vec2, scale: F32, window: Vec2) {
+  @lens.follow(from, to, scale, window)
+}
 
 pub fn set_temper(choice: Temper) { @temper = choice }
 
@@ -95,7 +101,7 @@ task play {
     @is_raining = world.weather.is_showering
     if @has_gpu == true and @screen is some(canvas) {
       graphics.resize_to_display(canvas)
-      scene.draw(canvas, world)
+      scene.draw(canvas, world, @lens)
     }
   }
 }

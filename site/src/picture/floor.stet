@@ -9,8 +9,8 @@ import ./light { Light, bulge }
 
 // The soil fills the view from just above the line that fallen ants walk on.
 pub fn soil_quad(light: Light) -> Quad {
-  half = light.view.size / 2
-  Quad.rectangle(vec2(light.view.top_left.x + half.x, ground_y - 6 + half.y), light.view.size, 0)
+  size = vec2(light.view.size.x, max(light.view.top_left.y + light.view.size.y - ground_y, 0) + 7)
+  Quad.rectangle(vec2(light.view.top_left.x, ground_y - 6) + size / 2, size, 0)
 }
 
 pub fn soil(at: Vec2, light: Light) -> Rgba {

@@ -31,8 +31,7 @@ pub fn far_foliage(light: Light) -> List<Leaf> {
   }
 
   for k in 0..90 {
-    base =
-      vec2(random(k + 100) * 240 - 40, light.view.top_left.y - 6 + random(k + 200).powi(2) * 15)
+    base = vec2(random(k + 100) * 240 - 40, light.canopy_y - 6 + random(k + 200).powi(2) * 15)
     leaf = Leaf(base, pi / 2 + random(k + 300) * 2.2 - 1.1, 17, k, light.time)
     leaves.push(Leaf { ..leaf, color: leaf.color * 0.3, blur: 1.1, haze: 0.55 - F32(k) * 0.005 })
   }

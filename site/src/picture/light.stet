@@ -3,7 +3,7 @@ import math { tau }
 import shading {
   Camera2d, Rgb, Vec2, Vec3, direction, exp, noise, rgb, saturate, smoothstep, sqrt, vec2, vec3,
 }
-import ../life/stage
+import ./lens { Lens, widest_view }
 
 pub const day_seconds: F32 = 300
 
@@ -18,11 +18,13 @@ fn Sky.mix(self, other: Sky, amount: F32) -> Sky {
   Sky { sun: @sun.mix(other.sun, amount), mist: @mist.mix(other.mist, amount) }
 }
 
-// `pixel` is the size of one pixel on the stage. `mist` is the color of the far forest. `night`
-// runs from 0 to 1, and at night `sun` and `sun_at` describe the moon.
+// `pixel` is the size of one pixel on the stage, and `canopy_y` is as high as the viewer can see.
+// `mist` is the color of the far forest. `night` runs from 0 to 1, and at night `sun` and `sun_at`
+// describe the moon.
 pub data Light {
   view: Camera2d,
   pixel: F32,
+  canopy_y: F32,
   time: F32,
   night: F32,
   sun: Rgb,
@@ -30,21 +32,16 @@ pub data Light {
   mist: Rgb,
 }
 
-// The view always shows the whole stage. Most of a tall window's spare room goes above it.
-pub fn view_for(width: F32, height: F32) -> Camera2d {
-  size = vec2(width, height) * max(stage.size.x / width, stage.size.y / height)
-  Camera2d { top_left: (stage.size - size) * vec2(0.5, 0.6), size }
-}
-
-pub fn Light.new(width: F32, height: F32, time: F32, rain: F32) -> Light {
-  view = view_for(width, height)
+pub fn Light.new(window: Vec2, lens: Lens, time: F32, rain: F32) -> Light {
+  view = lens.view(window)
   orbit = direction(time / day_seconds * tau + 0.2)
   night = smoothstep(-0.3, -0.6, orbit.y)
   clear_sky = twilight.mix(noon, smoothstep(-0.1, 0.6, orbit.y)).mix(moonlight, night)
   sky = clear_sky.mix(overcast, rain * (0.85 - night * 0.6))
   Light {
     view,
-    pixel: view.size.y / height,
+    pixel: view.size.y / window.y,
+    canopy_y: widest_view(window).top_left.y,
     time,
     night,
     sun: sky.sun,

@@ -1,6 +1,7 @@
+import ../life/stage
 import ./sparks { fireflies }
 
-fn light_at(time: F32) -> Light { Light(800, 500, time, 0) }
+fn light_at(time: F32) -> Light { Light(vec2(800, 500), Lens(), time, 0) }
 
 test "night is darker than day, and only night has fireflies" {
   (day, night) = (light_at(day_seconds * 0.2), light_at(day_seconds * 0.7))

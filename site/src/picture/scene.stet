@@ -11,13 +11,15 @@ import ./floor
 import ./food
 import ./forest
 import ./leaves { Leaf }
+import ./lens { Lens }
 import ./light { Light }
 import ./sparks { Spark }
 import ./wood { Wood }
 
-pub fn draw(canvas: HTMLCanvasElement, world: World) {
+pub fn draw(canvas: HTMLCanvasElement, world: World, lens: Lens) {
   var frame = Frame.new(canvas)
-  light = Light(F32(frame.width), F32(frame.height), world.seconds(), world.weather.rain)
+  window = vec2(F32(frame.width), F32(frame.height))
+  light = Light(window, lens, world.seconds(), world.weather.rain)
 
   // The far forest is blurred anyway, so a ninth of the pixels will do for it.
   far = frame.render_to_texture(

@@ -43,7 +43,7 @@ pub fn vine_pieces(tangle: Tangle, light: Light) -> List<Wood> {
     middle = tangle.knots.filter(knot => knot.twig == index).min_by(knot => knot.offset.length())
       else continue
     var from = middle.at, grain = F32(index) * 100
-    while from.y > light.view.top_left.y - 5 {
+    while from.y > light.canopy_y - 5 {
       to = from + vec2(sin(grain * 0.45) * 0.4 + sin(grain * 0.17 + light.time * 0.4) * 0.15, -2.5)
       pieces.push(Wood { from, to, radii: vec2(0.17, 0.17), grain, is_vine: true })
       (from, grain) = (to, grain + 1)

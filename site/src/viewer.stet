@@ -1,0 +1,59 @@
+// The canvas. One pointer is the viewer's hand, and two fingers or the wheel work the lens.
+import browser
+import shading { Vec2, vec2 }
+import extra/gestures { Motion, Pointers }
+import ./session
+
+var pointers = Pointers()
+
+fn window_of(event: PointerEvent) -> Vec2 {
+  vec2(F32(event.width), F32(event.height)).max(vec2(1, 1))
+}
+
+fn place_of(event: PointerEvent) -> Vec2 {
+  session.lens.place_at(vec2(F32(event.x), F32(event.y)), window_of(event))
+}
+
+fn press(event: PointerEvent) {
+  if event.button != 0 { return }
+  @pointers.press(event)
+  session.send(if @pointers.count() == 1 { :press(place_of(event)) } else { :release })
+}
+
+fn move(event: PointerEvent) {
+  if @pointers.move(event) is some(motion) and motion.pointer_count > 1 {
+    zoom(motion, event)
+  } else {
+    session.send(:move(place_of(event)))
+  }
+}
+
+fn release(event: PointerEvent) {
+  @pointers.cancel(event)
+  session.send(:release)
+}
+
+fn zoom(motion: Motion, event: PointerEvent) {
+  to = vec2(F32(motion.x), F32(motion.y))
+  session.move_lens(
+    to - vec2(F32(motion.dx), F32(motion.dy)),
+    to,
+    F32(motion.scale),
+    window_of(event),
+  )
+}
+
+pub view Viewer() {
+  <canvas
+    role="img"
+    aria-label="Army ants carry grubs across a tangle of twigs, and bridge its gaps with their bodies."
+    class.on-twig={session.is_on_twig}
+    on.mount={session.show_on(element)}
+    on.pointerdown={press(event)}
+    on.pointermove={move(event)}
+    on.pointerup={release(event)}
+    on.pointercancel={release(event)}
+    on.pointerleave={release(event)}
+    on.wheel.prevent={zoom(gestures.wheel(event, always_zooms: true), event)}
+  ></canvas>
+}
