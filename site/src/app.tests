@@ -1,29 +1,46 @@
-// The page always opens on the same world. So these tests make a twin of it, which says where each
-// thing should be, and look for that thing in the picture.
+// The page always opens on the same world, and stays paused for someone who prefers less motion. So
+// these tests make a model of that world, which says where each thing is, and look for it there.
 import shading { Vec2, vec2 }
 import test_tabs { BrowserTab, TestColor, css, open_blank_tab, open_tab, wait }
+import ./life/column { Ant }
+import ./life/stage
 import ./life/world { World }
+import ./picture/food { heap_size }
+import ./picture/wood { twig_leaves }
+import ./rules/colony { Role, is_carrier }
 
 with test_tabs
 
 // The window has the stage's shape, with this many pixels to a unit.
-const scale = 5
+const scale = 6
+
+const open_air: Vec2 = vec2(148, 30)
 
 fn open_scene() -> BrowserTab {
   tab = open_blank_tab()
   tab.add_gpu()
+  tab.set_reduced_motion(true)
   tab.resize(160 * scale, 100 * scale)
   tab.visit("/")
-  wait(50ms)
+  draw_frame(tab)
   tab
 }
 
-// Drawing in software is slow, so only the last frames are drawn.
-fn run_for(tab: BrowserTab, time: Duration) {
-  tab.set_gpu_drawing(false)
-  wait(time)
+// Drawing in software is slow, so it's turned on only for a look.
+fn draw_frame(tab: BrowserTab) {
   tab.set_gpu_drawing(true)
-  wait(50ms)
+  wait(34ms)
+  tab.set_gpu_drawing(false)
+}
+
+fn model() -> World { World.under_way(session.first_seed) }
+
+fn run_both(tab: BrowserTab, edit world: World, steps: Int) {
+  tab.click("Pause")
+  wait(1s * steps / 60)
+  tab.click("Pause")
+  draw_frame(tab)
+  for _ in 0..steps { world.step() }
 }
 
 fn color_at(tab: BrowserTab, place: Vec2) -> TestColor {
@@ -34,34 +51,154 @@ fn point_at(tab: BrowserTab, place: Vec2) {
   tab.point_at(css("canvas"), F64(place.x * scale), F64(place.y * scale))
 }
 
-fn is_mist(color: TestColor) -> Bool { color.g > color.r + 15 and color.b > color.r - 15 }
+// Ants walk over each other, so a few of any kind are hidden.
+fn mostly(tab: BrowserTab, places: [Vec2], looks_right: fn(TestColor) -> Bool) -> Bool {
+  sample = places[..min(places.size, 12)]
+  sample.count(place => looks_right(color_at(tab, place))) * 2 > sample.size
+}
+
+fn ants_where(world: World, has_role: fn(Role) -> Bool) -> List<Ant> {
+  var ants = List<Ant>()
+  for id, role in world.column.colony.roles {
+    if has_role(role) { ants.push(world.column.ants[id]) }
+  }
+
+  ants
+}
+
+fn gaster(ant: Ant) -> Vec2 { ant.body() - ant.heading * 1.25 }
+
+fn is_mist(color: TestColor) -> Bool { color.g > color.r + 15 and color.b > color.r }
 
 fn is_bark(color: TestColor) -> Bool { color.b < color.r < 170 and color.g < color.r + 25 }
 
-test "twigs are drawn in front of the mist" {
-  set_time_limit(120s)
-  (tab, knots) = (open_scene(), World.under_way(1).tangle.knots)
-  expect is_bark(
-    color_at(tab, knots.last_where(knot => knot.twig == 0 and knot.at.x < 4)?.at else Vec2.zero())
+fn is_leaf(color: TestColor) -> Bool { color.g > color.r + 15 and color.g > color.b + 45 }
+
+fn is_amber(color: TestColor) -> Bool {
+  color.r > 120 and color.r > color.g + 30 and color.g > color.b + 30
+}
+
+fn is_garnet(color: TestColor) -> Bool { color.r > color.g + 40 and color.g < color.b + 25 }
+
+fn is_ivory(color: TestColor) -> Bool { color.r >= color.b > 120 }
+
+fn is_ice_blue(color: TestColor) -> Bool { color.b > 170 and color.b > color.r + 10 }
+
+test "the twigs, the leaves, the walkers, their grubs and the bridges are all where they should be" {
+  set_time_limit(180s)
+  (tab, world) = (open_scene(), model())
+  expect is_mist(color_at(tab, open_air))
+  expect mostly(
+    tab,
+    world.tangle.knots.filter(knot => knot.twig == 2).map(knot => knot.at),
+    is_bark,
   )
-  expect is_mist(color_at(tab, vec2(145, 35)))
+  expect mostly(
+    tab,
+    twig_leaves(world.tangle, world.seconds()).map(leaf => leaf.base + leaf.span / 2),
+    is_leaf,
+  )
+  expect mostly(tab, ants_where(world, role => role is :walker(_, _)).map(gaster), is_amber)
+  expect mostly(tab, ants_where(world, role => role is :bridge).map(gaster), is_garnet)
+  expect mostly(
+    tab,
+    ants_where(world, is_carrier).map(ant => ant.body() + ant.heading * 1.8),
+    is_ivory,
+  )
+}
+
+// Points a pixel apart, on a line that goes down from `top`.
+fn colors_below(tab: BrowserTab, top: Vec2, length: Int) -> List<TestColor> {
+  List.filled_by(length * scale, k => color_at(tab, top + vec2(0, F32(k) / scale)))
+}
+
+test "the comb has grubs, and the heap and its twin's outline are as high as their counts" {
+  set_time_limit(180s)
+  (tab, tally) = (open_scene(), model().tally())
+  expect colors_below(tab, stage.comb + vec2(0, 5), 2).any(is_ivory)
+  expect is_bark(color_at(tab, stage.stump_top + vec2(-5, 6)))
+
+  // The heap is as bumpy as a grub is long.
+  peak = stage.stump_top - vec2(0, heap_size(F32(tally.heap)).y)
+  expect colors_below(tab, peak, 2).any(is_ivory)
+  expect is_mist(color_at(tab, peak - vec2(0, 1.5)))
+
+  twin_peak = stage.stump_top - vec2(0, heap_size(F32(tally.twin_heap)).y)
+  expect is_ice_blue(color_at(tab, twin_peak))
 }
 
 test "a twig is drawn where it's dragged to" {
-  set_time_limit(120s)
+  set_time_limit(180s)
   tab = open_scene()
-  held =
-    World.under_way(1).tangle.knots.first_where(knot => knot.twig == 2) else panic("no such twig")
-  goal = vec2(145, 35)
-  expect is_mist(color_at(tab, goal))
-
+  held = model().tangle.knots.first_where(knot => knot.twig == 2) else panic("no such twig")
   point_at(tab, held.at)
   tab.pointer_down()
-  point_at(tab, goal)
-  run_for(tab, 1s)
-  expect not is_mist(color_at(tab, goal))
+  point_at(tab, open_air)
+  wait(1s)
+  tab.pointer_up()
+  draw_frame(tab)
+  expect is_bark(color_at(tab, open_air))
+  expect not is_bark(color_at(tab, held.at))
+}
+
+test "a bridge that's swiped at both ends is seen to fall" {
+  set_time_limit(180s)
+  tab = open_scene()
+  var world = model()
+  point_at(tab, vec2(72, 30))
+  tab.pointer_down()
+  world.press(vec2(72, 30))
+  for place in [vec2(71, 70), vec2(87, 70), vec2(86, 30)] {
+    point_at(tab, place)
+    world.move_pointer(place)
+  }
+
+  tab.pointer_up()
+  run_both(tab, edit world, 45)
+  fallen = ants_where(world, role => role is :fallen)
+  expect fallen.size > 5 and fallen.all(ant => ant.at.y > 60)
+  expect tab.texts(css("li.fallen")) == ["{fallen.size} fallen"]
+  expect mostly(tab, fallen.map(gaster), color => color.r > color.g + 30)
+}
+
+test "rain dims the forest, and its drips are seen" {
+  set_time_limit(180s)
+  tab = open_scene()
+  var world = model()
+  dry = color_at(tab, open_air)
+  tab.click("Rain")
+  world.change_weather()
+  run_both(tab, edit world, 300)
+  expect color_at(tab, open_air).g < dry.g - 15
+  expect mostly(tab, world.weather.drips.filter(drip => 5 < drip.y < 75), is_ice_blue)
+}
+
+test "a pinch magnifies the picture" {
+  set_time_limit(180s)
+  (tab, world) = (open_scene(), model())
+  tab.finger_down(css("canvas"), 430.0, 300.0)
+  tab.finger_down(css("canvas"), 530.0, 300.0, finger: 2)
+  tab.finger_move(css("canvas"), 420.0, 300.0)
+  tab.finger_move(css("canvas"), 540.0, 300.0, finger: 2)
+  draw_frame(tab)
+  bridge = ants_where(world, role => role is :bridge)
+  expect mostly(tab, bridge.map(ant => (stage.size / 2).mix(gaster(ant), 1.2)), is_garnet)
+}
+
+test "the world outlasts a GPU that's lost" {
+  set_time_limit(180s)
+  (tab, world) = (open_scene(), model())
+  tab.lose_gpu()
+  wait(10s)
+  draw_frame(tab)
+  expect not tab.is_visible("This page needs WebGPU.")
+  expect mostly(tab, ants_where(world, role => role is :bridge).map(gaster), is_garnet)
 }
 
 test "a browser with no GPU is told so" {
-  expect open_tab("/").is_visible("This page needs WebGPU.")
+  set_time_limit(180s)
+  tab = open_tab("/")
+  expect tab.is_visible("Bridges Made of Ants")
+  expect tab.is_visible("Drag the twigs apart, or swipe through a bridge.")
+  expect tab.is_visible("This page needs WebGPU.")
 }
