@@ -51,9 +51,9 @@ fn point_at(tab: BrowserTab, place: Vec2) {
   tab.point_at(css("canvas"), F64(place.x * scale), F64(place.y * scale))
 }
 
-// Ants walk over each other, so a few of any kind are hidden.
+// Ants walk over each other, so some are hidden. This looks at those that are drawn last.
 fn mostly(tab: BrowserTab, places: [Vec2], looks_right: fn(TestColor) -> Bool) -> Bool {
-  sample = places[..min(places.size, 12)]
+  sample = places[max(places.size - 12, 0)..]
   sample.count(place => looks_right(color_at(tab, place))) * 2 > sample.size
 }
 

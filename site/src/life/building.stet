@@ -1,6 +1,5 @@
 // When an ant locks into a bridge, and when it lets go.
 import math { tau }
-import random { Rng }
 import shading { Vec2, direction }
 import ../rules/colony { is_carrier }
 import ../rules/support { AntId, Foothold, Grip }
@@ -21,6 +20,9 @@ pub table Temper | gap_toll: F32 | thrift: F32 | enough_footsteps: F32 {
 const grabbing_distance: F32 = 4.4
 const elbow_room: F32 = 1.9
 const legs = 6
+
+// A walker would go this much further to have one ant fewer on its foothold.
+const worth_of_elbow_room: F32 = 0.5
 
 // No ant joins the end of a chain that's already this long, unless it's nearly there.
 const longest_chain = 12
@@ -54,7 +56,7 @@ pub fn consider_gap(
 // A walker that's slowed by a bend or a crowd feels about in the air beside it. It locks on there
 // if that would shorten the trail, which is what makes a bridge creep. In a crowd it settles for a
 // place that's nearly as good, which is what makes one thicken.
-pub fn consider_shortcut(edit column: Column, id: AntId, on: Foothold) {
+pub fn consider_shortcut(edit column: Column, tangle: Tangle, id: AntId, on: Foothold) {
   if column.temper == :plodding or is_carrier(column.colony.roles[id]) { return }
   if not happens(edit column.rng, column.ants[id].slowed * 25 * tick) { return }
 
@@ -62,18 +64,27 @@ pub fn consider_shortcut(edit column: Column, id: AntId, on: Foothold) {
   if column.trails.is_broken() { return }
 
   stop = column.trails.stop_at(on) else return
-  spots = List.filled_by(3, _ => spot_near(edit column.rng, column.trails.stops[stop].at))
-  spot = spots
-      .filter(place => has_room(column, place))
-      .min_by(place => column.trails.effort_over(place))
-    else return
-  saving = column.trails.effort_through(stop) - column.trails.effort_over(spot)
-  needed = price_of_a_carrier(column) - F32(column.crowd_on(on) - 1) * 0.4
-  if saving > needed and not is_just_taken(column, spot) { lock(edit column, id, spot) }
+  here = column.place_of(on, tangle)
+
+  // The trails say nothing about a foothold that has been swung away since the survey.
+  if (here - column.trails.stops[stop].at).length() > 1 { return }
+
+  spot = feel_about(edit column, here) else return
+  needed = price_of_a_carrier(column) - F32(column.crowd_on(on) - 1) * worth_of_elbow_room
+  if column.trails.saving_at(spot) > needed and not is_just_taken(column, spot) {
+    lock(edit column, id, spot)
+  }
 }
 
-fn spot_near(edit rng: Rng, at: Vec2) -> Vec2 {
-  at + direction(between(edit rng, 0, tau)) * between(edit rng, 2.2, 3.6)
+// Tries a few spots within reach, and returns the best of those that have room for an ant.
+fn feel_about(edit column: Column, here: Vec2) -> Vec2? {
+  var spots = List<Vec2>()
+  for _ in 0..3 {
+    spot = here + direction(between(edit column.rng, 0, tau)) * between(edit column.rng, 2.2, 3.6)
+    if column.trails.stops.all(stop => (stop.at - spot).length() > elbow_room) { spots.push(spot) }
+  }
+
+  spots.max_by(spot => column.trails.saving_at(spot))
 }
 
 // How much effort a place has to save. The fewer carriers are left, the more each one is worth.
@@ -88,10 +99,6 @@ fn is_just_taken(column: Column, spot: Vec2) -> Bool {
     id => column.trails.stop_at(:ant(id)) is none
       and (column.ants[id].at - spot).length() < grabbing_distance
   )
-}
-
-fn has_room(column: Column, spot: Vec2) -> Bool {
-  column.trails.stops.all(stop => (stop.at - spot).length() > elbow_room)
 }
 
 fn lock(edit column: Column, id: AntId, spot: Vec2) {

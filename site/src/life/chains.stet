@@ -36,6 +36,7 @@ pub fn hang(edit column: Column, tangle: Tangle) {
     edit ant = column.ants[id]
     ant.velocity += (forces[id] - ant.velocity * 1.6) * tick
     ant.at += ant.velocity * tick
+    if ant.at.y > stage.ground_y { (ant.at.y, ant.velocity.y) = (stage.ground_y, 0) }
     (ant.roll, ant.lift) = (mix(ant.roll, ant.lane * 0.4, tick * 5), mix(ant.lift, 0, tick * 5))
   }
 

@@ -129,10 +129,10 @@ pub fn Column.step(edit self, tangle: Tangle) {
   }
 
   @count_riders()
-  falling.snap_overstretched(edit self, tangle)
   falling.move_fallen(edit self, tangle)
   chains.hang(edit self, tangle)
   for id in 0..ant_count { walking.walk(edit self, tangle, id) }
+  falling.snap_overstretched(edit self, tangle)
   for id, edit ant in @ants {
     ant.flush += (if @colony.roles[id] is :bridge { (1 - ant.flush) * 4 } else { -ant.flush })
       * tick

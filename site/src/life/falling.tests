@@ -38,7 +38,8 @@ test "a bridge that's cut at both ends falls with its food, and the ants walk ho
   expect fallen.all(id => column.ants[id].at.y >= stage.ground_y)
   expect column.spills[..dropped].all(spill => spill.at.y >= stage.ground_y)
 
-  march(edit column, twigs, 20)
+  // The slowest ant needs 20 seconds for the walk and the climb, after 3 to come round.
+  march(edit column, twigs, 23)
   expect column.colony.census().fallen == 0
 }
 

@@ -112,17 +112,19 @@ pub fn Trails.effort_through(self, stop: Size) -> F32 {
   @to_food[stop].effort + @to_home[stop].effort
 }
 
-// What that would be for a trail over a new bridge ant in this spot.
-pub fn Trails.effort_over(self, spot: Vec2) -> F32 {
-  var to_food = unreached, to_home = unreached
+// How much easier a trail over a new bridge ant in this spot would be, than the best that passes
+// within its reach now. It's negative if the new one would be harder.
+pub fn Trails.saving_at(self, spot: Vec2) -> F32 {
+  var to_food = unreached, to_home = unreached, best_now = unreached
   for k, stop in @stops {
     distance = (stop.at - spot).length()
     if distance > stop.reach + ant_reach { continue }
     to_food = min(to_food, @to_food[k].effort + step_effort(distance))
     to_home = min(to_home, @to_home[k].effort + step_effort(distance))
+    best_now = min(best_now, @effort_through(k))
   }
 
-  to_food + to_home
+  best_now - to_food - to_home
 }
 
 // Whether there's no way to walk from the food to home.

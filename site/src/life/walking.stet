@@ -34,7 +34,7 @@ pub fn walk(edit column: Column, tangle: Tangle, id: AntId) {
   } else if has_arrived {
     arrive(edit column, tangle, id, on, if is_laden { :home } else { :food })
   } else {
-    building.consider_shortcut(edit column, id, on)
+    building.consider_shortcut(edit column, tangle, id, on)
   }
 }
 

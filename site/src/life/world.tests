@@ -1,3 +1,5 @@
+import shading { vec2 }
+
 fn run_for(edit world: World, seconds: Int) {
   for _ in 0..seconds * 60 { world.step() }
 }
@@ -37,4 +39,80 @@ test "a shower knocks ants down, and the column recovers when it has passed" {
   run_for(edit world, 30)
   expect world.weather.rain == 0 and world.weather.drips.is_empty()
   expect world.tally().census.fallen == 0 and not world.column.trails.is_broken()
+}
+
+// ## Whatever the viewer does
+
+type Mischief = drag(knot: u8, x: u8, y: u8) | swipe(x: u8, y: u8) | rain | temper(Temper)
+
+// Places reach well beyond the stage, as they can in a wide or a tall window.
+fn place_from(x: u8, y: u8) -> Vec2 { vec2(F32(x) - 48, F32(y) / 2 - 14) }
+
+fn make_mischief(edit world: World, mischief: Mischief) {
+  match mischief {
+    :drag(knot, x, y) => {
+      world.press(copy world.tangle.knots[Int(knot) % world.tangle.knots.size].at)
+      world.move_pointer(place_from(x, y))
+    }
+    :swipe(x, y) => {
+      world.press(vec2(80, 120))
+      world.move_pointer(place_from(x, y))
+    }
+    :rain => world.change_weather()
+    :temper(temper) => world.set_temper(temper)
+  }
+}
+
+// The proofs are about who holds what. This checks that it's also what the viewer sees.
+fn expect_places_to_match_roles(world: World) {
+  column = world.column
+  for grip in column.colony.grips {
+    expect (column.place_of(grip.hold, world.tangle) - column.ants[grip.ant].at).length() <= 6.5
+  }
+
+  for id, role in column.colony.roles {
+    ant = column.ants[id]
+    expect ant.body().is_finite() and ant.heading.length() > 0.99
+    expect ant.at.y < stage.ground_y + 4
+    if role is :walker(on, _) {
+      expect (column.place_of(on, world.tangle) - ant.at).length() < 7
+    }
+  }
+}
+
+test "no ant is ever far from what it holds, or under the ground" (seed: u8, deeds: [Mischief; 5]) {
+  set_time_limit(180s)
+  var world = World(seed)
+  run_for(edit world, 3)
+  for deed in deeds {
+    make_mischief(edit world, deed)
+    for _ in 0..45 {
+      world.step()
+      expect_places_to_match_roles(world)
+    }
+  }
+}
+
+test "no ant takes hold of a twig that has just been yanked away" {
+  var world = World.under_way(each(0..3))
+  for twig in 1..world.tangle.twigs.size {
+    middle =
+      copy world.tangle.knots.filter(knot => knot.twig == twig).min_by(knot => knot.offset.length())
+    at = middle?.at else panic("every twig has knots")
+    world.press(at)
+    world.move_pointer(vec2(at.x + 20, 100))
+    for _ in 0..400 {
+      world.step()
+      expect_places_to_match_roles(world)
+    }
+  }
+}
+
+test "left alone, the column keeps feeding its brood through rain and night" {
+  set_time_limit(180s)
+  var world = World.under_way(each(0..3))
+  for _ in 0..20 {
+    run_for(edit world, 30)
+    expect world.tally().heap > 60 and world.tally().census.bridge > 10
+  }
 }

@@ -26,14 +26,21 @@ pub type Colony {
       any grip in @grips { holds_up(grip, id, @depths) }
     }
   }
-  claim every grip in @grips { @roles[grip.ant] is :bridge and is_firm(grip.hold, @depths) }
+  claim every grip in @grips {
+    @roles[grip.ant] is :bridge and bears_weight(grip.hold, @roles)
+  }
   claim every role in @roles {
-    if role is :walker(on, _) { is_firm(on, @depths) }
+    if role is :walker(on, _) { bears_weight(on, @roles) }
   }
   // Every grub that was taken from the comb is somewhere.
   claim @taken == @roles.count(is_carrier) + @heap + @eaten + @spilled
 
 pub fn is_carrier(role: Role) -> Bool { role is :walker(_, true) }
+
+// The claims go by `bears_weight` and the code by `is_firm`, so that one slip can't change both.
+spec fn bears_weight(foothold: Foothold, roles: Roles) -> Bool {
+  if foothold is :ant(id) { roles[id] is :bridge } else { true }
+}
 
 fn is_firm(foothold: Foothold, depths: Depths) -> Bool {
   match foothold {
@@ -94,12 +101,15 @@ pub fn Colony.step(edit self, id: AntId, onto: Foothold) -> Bool {
 // ## Food
 
 pub fn Colony.pick_up(edit self, id: AntId) {
+  claim others_are_unchanged(old @roles, @roles, id)
+
   :walker(on, false) = @roles[id] else return
   @roles[id] = :walker(on, true)
   @taken += 1
 }
 
 pub fn Colony.deliver(edit self, id: AntId) {
+  claim others_are_unchanged(old @roles, @roles, id)
   claim @heap == old @heap + (if is_carrier(old @roles[id]) { 1 } else { 0 })
 
   :walker(on, true) = @roles[id] else return
@@ -167,17 +177,17 @@ pub fn Colony.let_go(edit self, id: AntId, onto: Foothold) -> Bool {
 pub fn Colony.tear(edit self, torn: [Grip]) {
   spec spared = (old @grips).filter(grip => not torn.has(grip))
 
-  claim every id in 0..ant_count {
-    was = (old @roles)[id]
-    @roles[id] == (if is_cut_off(id, was, find_depths(spared)) { Role.fallen } else { was })
-  }
-
+  claim every id, was in old @roles { @roles[id] == was or @roles[id] is :fallen }
+  claim every grip in spared { @grips.has(grip) or @roles[grip.ant] is :fallen }
   claim every grip in @grips { spared.has(grip) }
 
   // Nobody falls who still has hold of a twig or of an ant that stays up, or who stands on one.
-  claim every grip in spared { (@roles[grip.ant] is :bridge) == is_firm(grip.hold, @depths) }
+  claim every grip in spared {
+    (@roles[grip.ant] is :bridge) == bears_weight(grip.hold, @roles)
+  }
+
   claim every id, was in old @roles {
-    if was is :walker(on, _) and is_firm(on, @depths) { @roles[id] == was }
+    if was is :walker(on, _) and bears_weight(on, @roles) { @roles[id] == was }
   }
 
   // So the food that's no longer carried can only have been spilled.
