@@ -2,7 +2,7 @@
 // these tests make a model of that world, which says where each thing is, and look for it there.
 import shading { Vec2, vec2 }
 import test_tabs { BrowserTab, TestColor, css, open_blank_tab, open_tab, wait }
-import ./life/column { Ant }
+import ./life/ant { Ant }
 import ./life/stage
 import ./life/world { World }
 import ./picture/food { heap_size }

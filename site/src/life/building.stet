@@ -28,10 +28,7 @@ const worth_of_elbow_room: F32 = 0.5
 const longest_chain = 12
 const nearly_there: F32 = 12
 
-// An ant's sense of the traffic over it fades in about this many seconds.
-pub const memory: F32 = 3.5
-
-// It starts out expecting this many footsteps a second.
+// A new bridge ant starts out expecting this many footsteps a second.
 const expected_footsteps: F32 = 2.2
 
 // A walker that's held up at a gap may reach out into it. One with food is loath to drop it.

@@ -1,12 +1,13 @@
 // The column of ants. Its Colony says what each ant is doing, and this adds where each one is.
 import random { Rng }
-import shading { Vec2, vec2 }
+import shading { Vec2 }
 import ../rules/colony { Colony }
 import ../rules/support { AntId, Foothold, ant_count }
+import ./ant { Ant }
 import ./building { Temper }
 import ./chains
 import ./falling { Spill }
-import ./stage { between, tick }
+import ./stage { tick }
 import ./tangle { Tangle }
 import ./trails { Trails, survey }
 import ./walking
@@ -17,43 +18,7 @@ const steps_between_surveys = 15
 // follows the rate at which food has lately been arriving.
 const seconds_in_heap: F32 = 45
 
-pub data Ant {
-  at: Vec2,
-  velocity: Vec2 = Vec2.zero(),
-  heading: Vec2 = vec2(1, 0),
-  // A walker is `offset` away from what it stands on, and is making for `aim`. A bridge ant strains
-  // toward its aim, unless that's itself.
-  offset: Vec2 = Vec2.zero(),
-  aim: Foothold,
-  // The angle round a twig at which it likes to walk, and how large and how quick it is, where 1
-  // is usual.
-  lane: F32,
-  size: F32,
-  pace: F32,
-  // The angle that it's at now, and how far its body is from the middle of what it walks on.
-  roll: F32 = 0,
-  lift: F32 = 0,
-  // How far its body trails behind, just after it has reached for a place in a bridge.
-  lag: Vec2 = Vec2.zero(),
-  // The angle that its legs have reached in their cycle.
-  gait: F32 = 0,
-  // How much of its speed it's losing, from 0 to 1.
-  slowed: F32 = 0,
-  // The seconds for which it has waited at a gap or lain on the ground, and the steps that it will
-  // take back from a gap.
-  waited: F32 = 0,
-  retreat: Int = 0,
-  // How many ants a second have lately been walking over it, and how many are on it now.
-  footsteps: F32 = 0,
-  riders: Int = 0,
-  // This eases to 1 while it's in a bridge, and back to 0 afterward.
-  flush: F32 = 0,
-}
-
-pub fn Ant.body(self) -> Vec2 {
-  @at + @lag + @heading.perpendicular() * (@roll.sin() * @lift)
-}
-
+// `hunger` counts up to the next grub that the brood will eat.
 pub data Column {
   colony: Colony,
   ants: List<Ant>,
@@ -71,14 +36,7 @@ pub fn Column.new(tangle: Tangle, seed: Int, temper: Temper = :shrewd) -> Column
   trails = survey(tangle, [], temper.gap_toll)
   route = knots_on_trail(tangle, trails)
   knots = List.filled_by(ant_count, _ => route[rng.below(route.size)])
-  ants = knots.map(knot => Ant {
-    at: tangle.knots[knot].at,
-    aim: :twig(knot),
-    lane: between(edit rng, -1.7, 1.7),
-    size: 0.88 + between(edit rng, 0, 1).powi(5) * 0.4,
-    pace: between(edit rng, 0.75, 1.25),
-  })
-
+  ants = knots.map(knot => Ant(tangle.knots[knot].at, :twig(knot), edit rng))
   var colony = Colony(knots)
   for id in 0..ant_count by 2 { colony.pick_up(id) }
   Column { colony, ants, trails, temper, rng }
@@ -133,13 +91,7 @@ pub fn Column.step(edit self, tangle: Tangle) {
   chains.hang(edit self, tangle)
   for id in 0..ant_count { walking.walk(edit self, tangle, id) }
   falling.snap_overstretched(edit self, tangle)
-  for id, edit ant in @ants {
-    ant.flush += (if @colony.roles[id] is :bridge { (1 - ant.flush) * 4 } else { -ant.flush })
-      * tick
-    ant.footsteps *= 1 - tick / building.memory
-    ant.lag *= 1 - tick * 8
-  }
-
+  for id, edit ant in @ants { ant.settle(@colony.roles[id] is :bridge) }
   @feed_brood()
 }
 

@@ -1,12 +1,12 @@
 // Grips that tear, and what becomes of the ants and the food that they held up.
-import math { tau }
-import shading { Vec2, direction, mix, modulo, saturate, vec2 }
+import shading { Vec2, direction, saturate, vec2 }
 import ../rules/colony { is_carrier }
 import ../rules/support { AntId, Foothold, Grip, ant_count }
-import ./column { Ant, Column }
+import ./ant { Ant }
+import ./column { Column }
 import ./stage { between, tick }
 import ./tangle { Tangle }
-import ./walking { full_speed, turn_toward }
+import ./walking { full_speed }
 
 const breaking_length: F32 = 6.5
 const gravity: Vec2 = vec2(0, 70)
@@ -84,7 +84,7 @@ fn drop(edit at: Vec2, edit velocity: Vec2, edit heading: Vec2, spin: F32) {
 }
 
 fn tumble(edit ant: Ant) {
-  ant.gait = modulo(ant.gait + 22 * tick, tau)
+  ant.move_legs(8 * tick)
   if ant.at.y < stage.ground_y {
     drop(edit ant.at, edit ant.velocity, edit ant.heading, ant.lane * 4)
   } else {
@@ -98,11 +98,11 @@ fn trudge_home(edit column: Column, tangle: Tangle, id: AntId) {
   home = tangle.knots[tangle.home_knot].at
   is_at_stump = (ant.at.x - home.x).abs() < 1.5
   goal = if is_at_stump { home } else { vec2(home.x, stage.ground_y + ant.lane * 0.4) }
-  turn_toward(edit ant, goal - ant.at)
+  ant.turn_toward(goal - ant.at)
   stride = full_speed * ant.pace * 0.7 * tick
   ant.at += (goal - ant.at).normalize_or_zero() * stride
-  ant.gait = modulo(ant.gait + stride * 2.6, tau)
-  ant.roll = mix(ant.roll, -ant.heading.x * 1.2, tick * 5)
+  ant.move_legs(stride)
+  ant.lean_toward(ant.upright(), 0.5)
 
   rim = Foothold.twig(tangle.home_knot)
   if (home - ant.at).length() < 0.5 and column.colony.step(id, rim) {

@@ -1,9 +1,9 @@
 // Walkers follow the trail to the comb, and carry a grub home.
-import math { tau }
-import shading { Vec2, direction, mix, modulo, saturate }
+import shading { Vec2, saturate }
 import ../rules/support { AntId, Foothold }
+import ./ant { Ant }
 import ./building
-import ./column { Ant, Column }
+import ./column { Column }
 import ./stage { between, tick }
 import ./tangle { Tangle }
 import ./trails { Goal, step_effort, unreached }
@@ -43,7 +43,7 @@ fn step_across(edit column: Column, id: AntId, from: Foothold, target: Vec2) {
   aim = column.ants[id].aim
   if column.colony.step(id, aim) {
     column.ants[id].offset = column.ants[id].at - target
-    if aim is :ant(bearer) { column.ants[bearer].footsteps += 1 / building.memory }
+    if aim is :ant(bearer) { column.ants[bearer].feel_footstep() }
   } else {
     column.ants[id].aim = from
   }
@@ -55,13 +55,13 @@ fn advance(edit ant: Ant, base: Vec2, target: Vec2, crowd: Int) -> Bool {
   ahead = target - base - ant.offset
   distance = ahead.length()
   if distance > 0.01 {
-    turn_toward(edit ant, ahead)
+    ant.turn_toward(ahead)
     bend = 1 - ant.heading.dot(ahead) / distance
     ant.slowed = saturate(bend * 4 + F32(crowd - 1) * 0.15) * 0.45
     speed = full_speed * ant.pace * (1 - ant.slowed) * (1 - ant.heading.y.powi(2) * 0.35)
     stride = min(speed * tick, distance)
     ant.offset += ahead * (stride / distance)
-    ant.gait = modulo(ant.gait + stride * 2.6, tau)
+    ant.move_legs(stride)
   }
 
   ant.at = base + ant.offset
@@ -70,18 +70,10 @@ fn advance(edit ant: Ant, base: Vec2, target: Vec2, crowd: Int) -> Bool {
 
 // Ants walk all the way round a twig, but keep to the top of a bridge.
 fn keep_lane(edit ant: Ant, on: Foothold, tangle: Tangle) {
-  (roll, lift) = match on {
-    :twig(knot) => (ant.lane, tangle.knots[knot].radius + 0.7)
-    :ant(_) => (-ant.heading.x * 1.2 + ant.lane * 0.25, F32(1.8))
+  match on {
+    :twig(knot) => ant.lean_toward(ant.lane, tangle.knots[knot].radius + 0.7)
+    :ant(_) => ant.lean_toward(ant.upright() + ant.lane * 0.25, 1.8)
   }
-
-  ant.roll = mix(ant.roll, roll, tick * 5)
-  ant.lift = mix(ant.lift, lift, tick * 5)
-}
-
-pub fn turn_toward(edit ant: Ant, ahead: Vec2) {
-  angle = ant.heading.cross(ahead).atan2(ant.heading.dot(ahead))
-  ant.heading = ant.heading.rotate(direction(angle * tick * 9)).normalize_or_zero()
 }
 
 fn arrive(edit column: Column, tangle: Tangle, id: AntId, on: Foothold, goal: Goal) {

@@ -1,7 +1,8 @@
 // Puts each ant together from beads.
 import math { pi }
 import shading { Rgb, Vec2, Vec3, cos, direction, fract, rgb, sin, smoothstep, vec3 }
-import ../life/column { Ant, Column }
+import ../life/ant { Ant }
+import ../life/column { Column }
 import ../life/tangle { Tangle }
 import ../rules/colony { is_carrier }
 import ./beads { Bead }

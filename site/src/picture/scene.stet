@@ -1,7 +1,7 @@
 // Draws the world, from far to near.
 import browser
 import gpu { Buffer }
-import graphics { Frame, RenderPass, Texture }
+import graphics { Frame, RenderPass }
 import shading { Rgb, Vec2, black, exp, rgb, transparent, vec2 }
 import ../life/world { World }
 import ./ants
