@@ -61,7 +61,8 @@ fn add_walker(edit beads: List<Bead>, ant: Ant, is_laden: Bool, time: F32) {
   }
 
   if is_laden { beads.push(cargo(pose)) }
-  add_body(edit beads, pose, color, time * 7 + ant.lane * 40)
+  add_body(edit beads, pose, color)
+  add_head(edit beads, pose, color, time * 7 + ant.lane * 40)
 }
 
 // Each leg hooks the nearest of the places that the ant holds, if it can reach it.
@@ -79,7 +80,8 @@ fn add_bridge_ant(edit beads: List<Bead>, ant: Ant, holds: [Vec2], time: F32) {
     )
   }
 
-  add_body(edit beads, pose, color, time * 2 + ant.lane * 40)
+  add_body(edit beads, pose, color)
+  add_head(edit beads, pose, color, time * 2 + ant.lane * 40)
 }
 
 // No two ants are quite the same shade.
@@ -94,24 +96,24 @@ fn cargo(pose: Pose) -> Bead {
   )
 }
 
-// `twitch` is the angle that the feelers have reached in their cycle.
-fn add_body(edit beads: List<Bead>, pose: Pose, color: Rgb, twitch: F32) {
-  for side in [F32(-1), 1] {
-    elbow = vec3(1.55, side * 0.5, 0.55)
-    tip = vec3(2.3, side * 0.55 + sin(twitch + side) * 0.2, 0.25 + cos(twitch * side + side) * 0.25)
-    add_limb(
-      edit beads,
-      pose.place(vec3(1.2, side * 0.15, 0.1)),
-      pose.place(elbow),
-      pose.place(tip),
-      color,
-    )
-  }
-
+fn add_body(edit beads: List<Bead>, pose: Pose, color: Rgb) {
   gaster = pose.bead(vec3(-1.8, 0, -0.15), vec3(-0.55, 0, 0.1), 0.44, color * rgb(0.55, 0.36, 0.5))
   beads.push(pose.bead(vec3(-0.75, 0, 0.05), vec3(-0.25, 0, 0.05), 0.16, color * 0.6))
   beads.push(Bead { ..gaster, rings: 3 })
   beads.push(pose.bead(vec3(-0.4, 0, 0), vec3(0.7, 0, 0.15), 0.26, color * 0.85))
+}
+
+// The head has a feeler and a hooked jaw on each side. Army ants have next to no eyes. `twitch` is
+// the angle that the feelers have reached in their cycle.
+fn add_head(edit beads: List<Bead>, pose: Pose, color: Rgb, twitch: F32) {
+  for side in [F32(-1), 1] {
+    root = pose.place(vec3(1.2, side * 0.15, 0))
+    tip = vec3(2.3, side * 0.6 + sin(twitch + side) * 0.2, 0.25 + cos(twitch * side + side) * 0.25)
+    add_limb(edit beads, root, pose.place(vec3(1.5, side * 0.6, 0.55)), pose.place(tip), color)
+    hook = pose.place(vec3(1.55, side * 0.26, -0.1))
+    add_limb(edit beads, root, hook, pose.place(vec3(1.78, side * 0.08, -0.2)), color * 0.4)
+  }
+
   beads.push(pose.bead(vec3(0.6, 0, 0.22), vec3(1.42, 0, 0), 0.34, color))
 }
 

@@ -10,7 +10,7 @@ pub const day_seconds: F32 = 300
 data Sky { sun: Rgb, mist: Rgb }
 
 const noon: Sky = Sky { sun: rgb(1.5, 1.3, 0.75), mist: rgb(0.014, 0.115, 0.1) }
-const twilight: Sky = Sky { sun: rgb(3, 1.1, 0.3), mist: rgb(0.06, 0.065, 0.04) }
+const twilight: Sky = Sky { sun: rgb(2.9, 1, 0.35), mist: rgb(0.035, 0.035, 0.115) }
 const moonlight: Sky = Sky { sun: rgb(0.25, 0.42, 1), mist: rgb(0.008, 0.028, 0.075) }
 const overcast: Sky = Sky { sun: rgb(0.4, 0.48, 0.62), mist: rgb(0.025, 0.07, 0.09) }
 
@@ -73,7 +73,7 @@ pub fn Light.matte(self, color: Rgb, normal: Vec3, at: Vec2) -> Rgb {
 // What a polished shell reflects: a spark of sun, and the bright mist around its rim.
 pub fn Light.gloss(self, normal: Vec3, at: Vec2) -> Rgb {
   mirror = saturate(normal.dot((@sunward(at) + vec3(0, 0, 1)).normalize_or_zero()))
-  @sun * (mirror.powi(40) * 2) + @mist * (saturate(1 - normal.z).powi(3) * 0.9)
+  @sun * (mirror.powi(70) * 2.6) + @mist * (saturate(1 - normal.z).powi(3) * 0.9)
 }
 
 // The normal of a ball, at an offset from its center that's measured in radii.
