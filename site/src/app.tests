@@ -159,6 +159,7 @@ test "a bridge that's swiped at both ends is seen to fall" {
   expect fallen.size > 5 and fallen.all(ant => ant.at.y > 60)
   expect tab.texts(css("li.fallen")) == ["{fallen.size} fallen"]
   expect mostly(tab, fallen.map(gaster), color => color.r > color.g + 30)
+  expect world.column.spills.any(spill => spill.at.y < 85 and is_ivory(color_at(tab, spill.at)))
 }
 
 test "rain dims the forest, and its drips are seen" {

@@ -41,7 +41,7 @@ fn grow_boughs(edit tangle: Tangle, edit rng: Rng) {
   tangle.twigs.push(Twig { center: Vec2.zero(), length: 0, is_fixed: true })
   tangle.food_knot = tangle.knots.size
   _ = grow_limb(edit tangle, edit rng, stage.comb, food_bough_tip + vec2(4, 1), 1.75)
-  _ = grow_limb(edit tangle, edit rng, vec2(-50, 14), stage.comb, 3.1)
+  _ = grow_limb(edit tangle, edit rng, vec2(-58, -8), stage.comb, 3.1)
   tangle.home_knot = tangle.knots.size
   _ = grow_limb(edit tangle, edit rng, stage.home, home_bough_tip - vec2(4, 2), 1.7)
 }

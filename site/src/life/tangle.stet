@@ -1,5 +1,5 @@
 // The twigs. Each is a stiff stick that hangs in the vines, sways, and can be dragged.
-import shading { Vec2, direction, noise, vec2 }
+import shading { Vec2, direction, noise, smoothstep, vec2 }
 import ./stage { tick }
 
 // How far from a twig the pointer may be, and still pick it up.
@@ -70,9 +70,11 @@ pub fn Tangle.sway(edit self, time: F32, wind: F32) {
 }
 
 // The slow drift opens and closes gaps, so the ants have work to do even if nobody touches a twig.
+// It's small at first, so that a new tangle's twigs cross as they were planned to.
 fn Twig.pose(self, phase: F32, time: F32, wind: F32) -> (Vec2, Vec2) {
   if @is_fixed { return (@center, direction(@angle)) }
   drift = vec2(noise(vec2(time * 0.02, phase)), noise(vec2(time * 0.017, phase + 3))) - 0.5
+  roaming = vec2(6 + smoothstep(60, 200, time) * 12, 6)
   swing = (time * 1.3 + phase).sin() * (0.15 + wind * 1.1)
-  (@center + drift * 6 + vec2(swing, 0), direction(@angle + swing * 0.012))
+  (@center + drift * roaming + vec2(swing, 0), direction(@angle + swing * 0.012))
 }
