@@ -127,11 +127,15 @@ test "the comb has grubs, and the heap and its twin's outline are as high as the
   expect is_ice_blue(color_at(tab, twin_peak))
 }
 
-test "a twig is drawn where it's dragged to" {
+test "a twig lights up under the pointer, and is drawn where it's dragged to" {
   set_time_limit(180s)
   tab = open_scene()
   held = model().tangle.knots.first_where(knot => knot.twig == 2) else panic("no such twig")
+  unlit = color_at(tab, held.at)
   point_at(tab, held.at)
+  draw_frame(tab)
+  expect color_at(tab, held.at).r > unlit.r + 10
+
   tab.pointer_down()
   point_at(tab, open_air)
   wait(1s)
@@ -159,7 +163,11 @@ test "a bridge that's swiped at both ends is seen to fall" {
   expect fallen.size > 5 and fallen.all(ant => ant.at.y > 60)
   expect tab.texts(css("li.fallen")) == ["{fallen.size} fallen"]
   expect mostly(tab, fallen.map(gaster), color => color.r > color.g + 30)
-  expect world.column.spills.any(spill => spill.at.y < 85 and is_ivory(color_at(tab, spill.at)))
+  expect mostly(
+    tab,
+    world.column.spills.filter(spill => spill.age < 1).map(spill => spill.at),
+    is_ivory,
+  )
 }
 
 test "rain dims the forest, and its drips are seen" {

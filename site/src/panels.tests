@@ -25,6 +25,9 @@ test "the figures are the world's, and stand still for someone who prefers less 
   expect tab.texts(css(".bargain li"))
     == ["{tally.heap} in the heap", "{tally.twin_heap} without shortcuts"]
   expect tab.texts(css(".bargain h2")) == ["{tally.heap - tally.twin_heap} grubs ahead"]
+
+  share = tab.bounding_box(css(".shares .bridging")).width / tab.bounding_box(css(".shares")).width
+  expect (share * 140.0 - F64(tally.census.bridge)).abs() < 0.5
 }
 
 test "reckless ants fill the bridges" {
@@ -47,4 +50,14 @@ test "a new tangle starts with no bridges and no heap, and nothing moves till th
   tab.click("Pause")
   wait(3s)
   expect figure(tab, ".bridging") > 0 and figure(tab, ".heap") > 0
+}
+
+test "hurrying runs the world three times as fast" {
+  set_time_limit(120s)
+  tab = open_paused()
+  var world = World.under_way(session.first_seed)
+  tab.click("Hurry")
+  wait(3s)
+  for _ in 0..9 * 60 { world.step() }
+  expect figure(tab, ".heap") == world.tally().heap
 }

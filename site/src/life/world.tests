@@ -41,6 +41,16 @@ test "a shower knocks ants down, and the column recovers when it has passed" {
   expect world.tally().census.fallen == 0 and not world.column.trails.is_broken()
 }
 
+test "a swipe cuts the twin's bridge too, so that the comparison stays fair" {
+  var world = World.under_way(1)
+  world.press(vec2(72, 30))
+  for x in 72..86 {
+    world.move_pointer(vec2(F32(x), if x % 2 == 0 { 70 } else { 30 }))
+  }
+
+  expect world.tally().census.fallen > 0 and world.twin.colony.census().fallen > 0
+}
+
 // ## Whatever the viewer does
 
 type Mischief = drag(knot: u8, x: u8, y: u8) | swipe(x: u8, y: u8) | rain | temper(Temper)
