@@ -65,7 +65,9 @@ pub fn Colony.census(self) -> Census {
   claim result.fallen == @roles.count(role => role is :fallen)
 
   var census = Census { walkers: 0, bridge: 0, fallen: 0 }
-  for role in @roles {
+  for counted, role in @roles {
+    invariant census.walkers + census.bridge + census.fallen == counted
+
     match role {
       :walker(_, _) => census.walkers += 1
       :bridge => census.bridge += 1
