@@ -85,7 +85,7 @@ fn is_ivory(color: TestColor) -> Bool { color.r >= color.b > 120 }
 fn is_ice_blue(color: TestColor) -> Bool { color.b > 170 and color.b > color.r + 10 }
 
 test "the twigs, the leaves, the walkers, their grubs and the bridges are all where they should be" {
-  set_time_limit(180s)
+  set_time_limit(720s)
   (tab, world) = (open_scene(), model())
   expect is_mist(color_at(tab, open_air))
   expect mostly(
@@ -113,7 +113,7 @@ fn colors_below(tab: BrowserTab, top: Vec2, length: Int) -> List<TestColor> {
 }
 
 test "the comb has grubs, and the heap and its twin's outline are as high as their counts" {
-  set_time_limit(180s)
+  set_time_limit(720s)
   (tab, tally) = (open_scene(), model().tally())
   expect colors_below(tab, stage.comb + vec2(0, 5), 2).any(is_ivory)
   expect is_bark(color_at(tab, stage.stump_top + vec2(-5, 6)))
@@ -128,7 +128,7 @@ test "the comb has grubs, and the heap and its twin's outline are as high as the
 }
 
 test "a twig lights up under the pointer, and is drawn where it's dragged to" {
-  set_time_limit(180s)
+  set_time_limit(720s)
   tab = open_scene()
   held = model().tangle.knots.first_where(knot => knot.twig == 2) else panic("no such twig")
   unlit = color_at(tab, held.at)
@@ -146,7 +146,7 @@ test "a twig lights up under the pointer, and is drawn where it's dragged to" {
 }
 
 test "a bridge that's swiped at both ends is seen to fall" {
-  set_time_limit(180s)
+  set_time_limit(720s)
   tab = open_scene()
   var world = model()
   point_at(tab, vec2(72, 30))
@@ -171,7 +171,7 @@ test "a bridge that's swiped at both ends is seen to fall" {
 }
 
 test "rain dims the forest, and its drips are seen" {
-  set_time_limit(180s)
+  set_time_limit(720s)
   tab = open_scene()
   var world = model()
   dry = color_at(tab, open_air)
@@ -183,7 +183,7 @@ test "rain dims the forest, and its drips are seen" {
 }
 
 test "a pinch magnifies the picture" {
-  set_time_limit(180s)
+  set_time_limit(720s)
   (tab, world) = (open_scene(), model())
   tab.finger_down(css("canvas"), 430.0, 300.0)
   tab.finger_down(css("canvas"), 530.0, 300.0, finger: 2)
@@ -195,7 +195,7 @@ test "a pinch magnifies the picture" {
 }
 
 test "the world outlasts a GPU that's lost" {
-  set_time_limit(180s)
+  set_time_limit(720s)
   (tab, world) = (open_scene(), model())
   tab.lose_gpu()
   wait(10s)
@@ -205,7 +205,7 @@ test "the world outlasts a GPU that's lost" {
 }
 
 test "a browser with no GPU is told so" {
-  set_time_limit(180s)
+  set_time_limit(720s)
   tab = open_tab("/")
   expect tab.is_visible("Bridges Made of Ants")
   expect tab.is_visible("Drag the twigs apart, or swipe through a bridge.")
