@@ -81,6 +81,10 @@ pub fn Column.set_down(edit self, id: AntId, on: Foothold, tangle: Tangle) {
 
 pub fn Column.step(edit self, tangle: Tangle) {
   @steps += 1
+
+  // The twigs have moved since the last step. A grip that this has broken has to go before an ant
+  // steps along it, or is flung by it.
+  falling.snap_overstretched(edit self, tangle)
   if @steps % steps_between_surveys == 0 {
     @trails = survey(tangle, @bridge_ids().map(id => (id, @ants[id].at)), @temper.gap_toll)
     building.reconsider(edit self, tangle)

@@ -1,4 +1,5 @@
-import shading { vec2 }
+import random
+import shading { Vec2, vec2 }
 
 fn run_for(edit world: World, seconds: Int) {
   for _ in 0..seconds * 60 { world.step() }
@@ -58,12 +59,14 @@ type Mischief = drag(knot: u8, x: u8, y: u8) | swipe(x: u8, y: u8) | rain | temp
 // Places reach well beyond the stage, as they can in a wide or a tall window.
 fn place_from(x: u8, y: u8) -> Vec2 { vec2(F32(x) - 48, F32(y) / 2 - 14) }
 
+fn yank(edit world: World, knot: Int, to: Vec2) {
+  world.press(copy world.tangle.knots[knot % world.tangle.knots.size].at)
+  world.move_pointer(to)
+}
+
 fn make_mischief(edit world: World, mischief: Mischief) {
   match mischief {
-    :drag(knot, x, y) => {
-      world.press(copy world.tangle.knots[Int(knot) % world.tangle.knots.size].at)
-      world.move_pointer(place_from(x, y))
-    }
+    :drag(knot, x, y) => yank(edit world, knot, place_from(x, y))
     :swipe(x, y) => {
       world.press(vec2(80, 120))
       world.move_pointer(place_from(x, y))
@@ -90,16 +93,20 @@ fn expect_places_to_match_roles(world: World) {
   }
 }
 
+fn watch(edit world: World, steps: Int) {
+  for _ in 0..steps {
+    world.step()
+    expect_places_to_match_roles(world)
+  }
+}
+
 test "no ant is ever far from what it holds, or under the ground" (seed: u8, deeds: [Mischief; 5]) {
   set_time_limit(180s)
   var world = World(seed)
   run_for(edit world, 3)
   for deed in deeds {
     make_mischief(edit world, deed)
-    for _ in 0..45 {
-      world.step()
-      expect_places_to_match_roles(world)
-    }
+    watch(edit world, 45)
   }
 }
 
@@ -111,10 +118,42 @@ test "no ant takes hold of a twig that has just been yanked away" {
     at = middle?.at else panic("every twig has knots")
     world.press(at)
     world.move_pointer(vec2(at.x + 20, 100))
-    for _ in 0..400 {
-      world.step()
-      expect_places_to_match_roles(world)
-    }
+    watch(edit world, 400)
+  }
+}
+
+fn yanked_after(steps: Int, knot: Int, to: Vec2) -> World {
+  var world = World(1)
+  for _ in 0..steps { world.step() }
+  yank(edit world, knot, to)
+  world
+}
+
+// Ant 80 once ended up standing on a knot that was 15 units away.
+test "an ant that lets go doesn't step onto a twig that has just been yanked away" {
+  var world = yanked_after(1979, 117, vec2(130, 40))
+  watch(edit world, 1)
+}
+
+// These once sent one ant 8 units down, and another 450 to the right of the stage.
+test "a yank doesn't fling ants into the ground, or far off the stage" {
+  (steps, knot, to) = each((2190, 160, vec2(120, 90)), (2388, 68, vec2(150, 20)))
+  var world = yanked_after(steps, knot, to)
+  watch(edit world, 60)
+  expect world.column.ants.all(ant => -60 < ant.at.x < stage.size.x + 60)
+}
+
+// Ants let go on only one step in fifteen, so a few chosen moments would miss what happens then.
+test "a yank may begin on any step" {
+  set_time_limit(180s)
+  seed = each(0..3)
+  var calm = World(seed), rng = random.new(seed)
+  for _ in 0..2400 {
+    calm.step()
+    var world = copy calm
+    to = place_from(u8(rng.below(256)), u8(rng.below(256)))
+    yank(edit world, rng.below(calm.tangle.knots.size), to)
+    watch(edit world, if rng.chance(0.05) { 60 } else { 2 })
   }
 }
 
