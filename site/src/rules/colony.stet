@@ -34,6 +34,21 @@ pub type Colony {
   }
   // Every grub that was taken from the comb is somewhere.
   claim @taken == @roles.count(is_carrier) + @heap + @eaten + @spilled
+  // These bind a method that's added later too. Only force makes an ant fall, or takes a bridge ant
+  // from under a walker.
+  claim every method except [tear] {
+    every id, was in old @roles { was is :fallen or @roles[id] is not :fallen }
+  }
+  claim every method except [tear] {
+    every was in old @roles {
+      if was is :walker(on, _) { bears_weight(on, @roles) }
+    }
+  }
+  // A grip lasts until it's let go or torn.
+  claim every method except [let_go, tear] {
+    every grip in old @grips { @grips.has(grip) }
+  }
+  claim every method except [deliver, eat] { @heap == old @heap }
 
 pub fn is_carrier(role: Role) -> Bool { role is :walker(_, true) }
 
@@ -52,6 +67,9 @@ fn is_firm(foothold: Foothold, depths: Depths) -> Bool {
 // Each ant starts out on the knot that's listed for it, with nothing in its jaws.
 pub fn Colony.new(knots: [Size]) -> Colony {
   require knots.size == ant_count
+
+  claim every id, knot in knots { result.roles[id] == :walker(:twig(knot), false) }
+  claim result.taken == 0
 
   Colony {
     roles: knots.map(knot => Role.walker(:twig(knot), false)),
@@ -88,6 +106,7 @@ spec fn others_are_unchanged(before: Roles, after: Roles, id: AntId) -> Bool {
 // Moves a walker, or puts a fallen ant back on its feet. It refuses a step into thin air.
 pub fn Colony.step(edit self, id: AntId, onto: Foothold) -> Bool {
   claim others_are_unchanged(old @roles, @roles, id)
+  claim identical(self, Colony { ..old self, roles: @roles })
   claim if old @roles[id] is :bridge { not result }
   claim if result {
     @roles[id] == :walker(onto, is_carrier(old @roles[id]))
@@ -104,6 +123,13 @@ pub fn Colony.step(edit self, id: AntId, onto: Foothold) -> Bool {
 
 pub fn Colony.pick_up(edit self, id: AntId) {
   claim others_are_unchanged(old @roles, @roles, id)
+  claim if old @roles[id] is :walker(on, false) {
+    @roles[id] == :walker(on, true)
+      and @taken == old @taken + 1
+      and identical(self, Colony { ..old self, roles: @roles, taken: @taken })
+  } else {
+    identical(self, old self)
+  }
 
   :walker(on, false) = @roles[id] else return
   @roles[id] = :walker(on, true)
@@ -113,6 +139,12 @@ pub fn Colony.pick_up(edit self, id: AntId) {
 pub fn Colony.deliver(edit self, id: AntId) {
   claim others_are_unchanged(old @roles, @roles, id)
   claim @heap == old @heap + (if is_carrier(old @roles[id]) { 1 } else { 0 })
+  claim if old @roles[id] is :walker(on, true) {
+    @roles[id] == :walker(on, false)
+      and identical(self, Colony { ..old self, roles: @roles, heap: @heap })
+  } else {
+    identical(self, old self)
+  }
 
   :walker(on, true) = @roles[id] else return
   @roles[id] = :walker(on, false)
@@ -120,6 +152,9 @@ pub fn Colony.deliver(edit self, id: AntId) {
 }
 
 pub fn Colony.eat(edit self) {
+  claim @heap == max(old @heap - 1, 0)
+  claim identical(self, Colony { ..old self, heap: @heap, eaten: @eaten })
+
   if @heap == 0 { return }
   @heap -= 1
   @eaten += 1
@@ -129,6 +164,12 @@ pub fn Colony.eat(edit self) {
 
 // What a bridge ant has hold of.
 pub fn Colony.held_by(self, id: AntId) -> List<Foothold> {
+  claim every hold: Foothold {
+    result.has(hold)
+      == (@grips.has(Grip { ant: id, hold })
+        or (hold is :ant(other) and @grips.has(Grip { ant: other, hold: :ant(id) })))
+  }
+
   @grips
     .filter(grip => grip.involves(id))
     .map(grip => if grip.ant == id { grip.hold } else { :ant(grip.ant) })
@@ -137,7 +178,13 @@ pub fn Colony.held_by(self, id: AntId) -> List<Foothold> {
 // A walker grips what it stands on, and becomes part of a bridge. It has to drop any food first.
 pub fn Colony.lock(edit self, id: AntId) {
   claim others_are_unchanged(old @roles, @roles, id)
-  claim if old @roles[id] is :walker(_, _) { @roles[id] is :bridge }
+  claim if old @roles[id] is :walker(on, _) {
+    @roles[id] is :bridge and @grips == old @grips + [Grip { ant: id, hold: on }]
+  } else {
+    identical(self, old self)
+  }
+
+  claim @taken == old @taken and @eaten == old @eaten
 
   :walker(on, is_laden) = @roles[id] else return
   if is_laden { @spilled += 1 }
@@ -148,6 +195,11 @@ pub fn Colony.lock(edit self, id: AntId) {
 
 // A bridge ant takes hold of one more thing.
 pub fn Colony.grab(edit self, grip: Grip) {
+  spec can_hold = old @roles[grip.ant] is :bridge and bears_weight(grip.hold, old @roles)
+
+  claim if can_hold { @grips == old @grips + [grip] } else { @grips == old @grips }
+  claim identical(self, Colony { ..old self, grips: @grips })
+
   if @roles[grip.ant] is :bridge and is_firm(grip.hold, @depths) { @grips.push(grip) }
 }
 
@@ -160,6 +212,13 @@ pub fn Colony.let_go(edit self, id: AntId, onto: Foothold) -> Bool {
   // It never drops an ant that hangs from it either.
   claim others_are_unchanged(old @roles, @roles, id)
   claim if result { @roles[id] == :walker(onto, false) } else { identical(self, old self) }
+
+  // The other ants keep their grips, and no food moves.
+  claim if result {
+    @grips == (old @grips).filter(grip => grip.ant != id and grip.hold != :ant(id))
+  }
+
+  claim identical(self, Colony { ..old self, roles: @roles, grips: @grips, depths: @depths })
 
   if @roles[id] is not :bridge { return false }
   grips = @grips.filter(grip => not grip.involves(id))
