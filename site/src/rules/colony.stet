@@ -1,6 +1,6 @@
 // What each ant is doing, and where the food is. Other modules can change a Colony only through
 // these methods, so its rules hold whatever the ants, the weather and the viewer try to do.
-import ./support { AntId, Depths, Foothold, Grip, ant_count, find_depths, holds_up }
+import ./support { AntId, Depths, Foothold, Grip, ant_count, are_borne_out, find_depths, holds_up }
 
 // Only a walker has anywhere to keep food, so every ant in a bridge is a carrier lost.
 pub type Role = walker(on: Foothold, is_laden: Bool) | bridge | fallen
@@ -107,7 +107,7 @@ spec fn others_are_unchanged(before: Roles, after: Roles, id: AntId) -> Bool {
 pub fn Colony.step(edit self, id: AntId, onto: Foothold) -> Bool {
   claim others_are_unchanged(old @roles, @roles, id)
   claim identical(self, Colony { ..old self, roles: @roles })
-  claim if old @roles[id] is :bridge { not result }
+  claim result == (old @roles[id] is not :bridge and bears_weight(onto, old @roles))
   claim if result {
     @roles[id] == :walker(onto, is_carrier(old @roles[id]))
   } else {
@@ -203,11 +203,22 @@ pub fn Colony.grab(edit self, grip: Grip) {
   if @roles[grip.ant] is :bridge and is_firm(grip.hold, @depths) { @grips.push(grip) }
 }
 
+// Whether these depths show a chain of grips from each other bridge ant to a twig, and none of
+// those chains passes through this ant.
+spec fn can_do_without(colony: Colony, id: AntId, depths: Depths) -> Bool {
+  are_borne_out(depths, colony.grips) and every other in 0..ant_count {
+    (depths[other] > 0) == (other != id and colony.roles[other] is :bridge)
+  }
+}
+
 // A bridge ant chooses to let go, and to step onto something else. It returns whether it did.
 pub fn Colony.let_go(edit self, id: AntId, onto: Foothold) -> Bool {
   spec is_stood_on = any role in old @roles { role is :walker(on, _) and on == :ant(id) }
+  spec is_spare = any depths: Depths { can_do_without(old self, id, depths) }
+  spec has_footing = onto != :ant(id) and bears_weight(onto, old @roles)
 
   claim if is_stood_on { not result }
+  claim result == (old @roles[id] is :bridge and has_footing and is_spare and not is_stood_on)
 
   // It never drops an ant that hangs from it either.
   claim others_are_unchanged(old @roles, @roles, id)

@@ -25,6 +25,15 @@ pub spec fn holds_up(grip: Grip, id: AntId, depths: Depths) -> Bool {
   }
 }
 
+// Whether each ant that has a depth really is joined to a twig by these grips.
+pub spec fn are_borne_out(depths: Depths, grips: [Grip]) -> Bool {
+  every id in 0..ant_count {
+    if depths[id] > 0 {
+      any grip in grips { holds_up(grip, id, depths) }
+    }
+  }
+}
+
 // Whether the grip has one end that's held up and one that isn't.
 pub fn is_lopsided(grip: Grip, depths: Depths) -> Bool {
   match grip.hold {
@@ -36,13 +45,15 @@ pub fn is_lopsided(grip: Grip, depths: Depths) -> Bool {
 // Support spreads out from the twigs until there's no grip left for it to cross.
 pub fn find_depths(grips: [Grip]) -> Depths {
   // Together, these say that an ant has a depth exactly when a chain of grips joins it to a twig.
-  claim every id in 0..ant_count {
-    if result[id] > 0 {
-      any grip in grips { holds_up(grip, id, result) }
-    }
-  }
-
+  claim are_borne_out(result, grips)
   claim every grip in grips { not is_lopsided(grip, result) }
+  claim every chains: Depths {
+    every id in 0..ant_count {
+      if are_borne_out(chains, grips) and chains[id] > 0 { result[id] > 0 }
+    }
+  } by {
+    misses_no_chain(grips, result, chains, id)
+  }
 
   var depths: Depths = List.filled(ant_count, 0)
   while grips.any(grip => is_lopsided(grip, depths)) {
@@ -57,4 +68,18 @@ pub fn find_depths(grips: [Grip]) -> Depths {
   }
 
   depths
+}
+
+// If any chain at all joins an ant to a twig, then `find_depths` has found one.
+pub proof fn misses_no_chain(grips: [Grip], found: Depths, chains: Depths, id: AntId) {
+  require every grip in grips { not is_lopsided(grip, found) }
+  require are_borne_out(chains, grips) and chains[id] > 0
+  claim found[id] > 0
+  decreases chains[id]
+
+  prove every nearer in 0..ant_count {
+    if 0 < chains[nearer] < chains[id] { found[nearer] > 0 }
+  } by {
+    misses_no_chain(grips, found, chains, nearer)
+  }
 }
