@@ -1,8 +1,21 @@
 // The page: the picture, with the panels over it.
 import widgets/tooltips { Tooltips }
+import ./life/building
+import ./life/falling
+import ./life/world { World }
 import ./panels { Bargain, Controls, Headcount }
+import ./rules/colony { Colony }
 import ./session
 import ./viewer { Viewer }
+
+// The colony lets force do what no ant may choose to. So nothing on the page tears a grip but a
+// stretch or a blow, and nothing strikes a blow but the pointer or a drip.
+claim never uses Colony.tear except [falling.snap_overstretched, falling.strike]
+claim never uses falling.strike except [World.move_pointer, World.pelt]
+
+// Nor is there another way to let go, or to swap a colony for a fresh one while its world runs.
+claim never uses Colony.let_go except [building.reconsider]
+claim never uses Colony.new except [World.new]
 
 view Page() {
   <main class="dark">

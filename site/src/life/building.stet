@@ -1,7 +1,7 @@
 // When an ant locks into a bridge, and when it lets go.
 import math { tau }
 import shading { Vec2, direction }
-import ../rules/colony { is_carrier }
+import ../rules/colony { Colony, is_carrier }
 import ../rules/support { AntId, Foothold, Grip }
 import ./column { Column }
 import ./falling { spill_from }
@@ -106,8 +106,12 @@ fn lock(edit column: Column, id: AntId, spot: Vec2) {
   (ant.at, ant.velocity, ant.aim, ant.footsteps) = (spot, Vec2.zero(), :ant(id), expected_footsteps)
 }
 
-// Each bridge ant takes stock after a survey.
+// Each bridge ant takes stock after a survey. It lets go only if its footsteps have thinned out.
 pub fn reconsider(edit column: Column, tangle: Tangle) {
+  claim before Colony.let_go(_, id, _) {
+    old column.ants[id].footsteps < old column.temper.enough_footsteps
+  }
+
   for id in column.bridge_ids() {
     stop = column.trails.stop_at(:ant(id)) else panic("every bridge ant has just been surveyed")
     far_side = column.trails.across_gap(stop, :food) else column.trails.across_gap(stop, :home)

@@ -80,6 +80,8 @@ pub fn Column.set_down(edit self, id: AntId, on: Foothold, tangle: Tangle) {
 }
 
 pub fn Column.step(edit self, tangle: Tangle) {
+  claim every grip in @colony.grips { not falling.is_overstretched(grip, @ants, tangle) }
+
   @steps += 1
 
   // The twigs have moved since the last step. A grip that this has broken has to go before an ant

@@ -1,6 +1,6 @@
 // Grips that tear, and what becomes of the ants and the food that they held up.
 import shading { Vec2, direction, saturate, vec2 }
-import ../rules/colony { is_carrier }
+import ../rules/colony { Colony, is_carrier }
 import ../rules/support { AntId, Foothold, Grip, ant_count }
 import ./ant { Ant }
 import ./column { Column }
@@ -24,7 +24,23 @@ pub fn spill_from(ant: Ant) -> Spill {
   Spill { at: ant.body() + ant.heading * 1.8, velocity: ant.heading * 6, heading: ant.heading }
 }
 
+// The claims have their own copy of the length, so that one slip can't change both.
+pub spec fn is_overstretched(grip: Grip, ants: [Ant], tangle: Tangle) -> Bool {
+  held = match grip.hold {
+    :twig(knot) => tangle.knots.get(knot)?.at
+    :ant(id) => ants.get(id)?.at
+  }
+
+  held is some(place) and ants.get(grip.ant) is some(ant) and (place - ant.at).length() > 6.5
+}
+
 pub fn snap_overstretched(edit column: Column, tangle: Tangle) {
+  claim before Colony.tear(_, torn) {
+    every grip in torn { is_overstretched(grip, old column.ants, tangle) }
+  }
+
+  claim every grip in column.colony.grips { not is_overstretched(grip, column.ants, tangle) }
+
   torn = column.colony.grips.filter(
     grip => (column.place_of(grip.hold, tangle) - column.ants[grip.ant].at).length()
       > breaking_length
@@ -45,6 +61,13 @@ pub fn strike(edit column: Column, tangle: Tangle, from: Vec2, to: Vec2, radius:
 
 // The colony decides who falls, and this sets them tumbling.
 fn tear(edit column: Column, torn: [Grip]) {
+  claim every grip in column.colony.grips {
+    old column.colony.grips.has(grip) and not torn.has(grip)
+  }
+
+  claim column.ants.size == old column.ants.size
+  claim every id, ant in old column.ants { identical(column.ants[id].at, ant.at) }
+
   if torn.is_empty() { return }
   before = copy column.colony.roles
   column.colony.tear(torn)

@@ -104,6 +104,10 @@ pub fn World.pointed_twig(self) -> Size? {
 // ## Time
 
 pub fn World.step(edit self) {
+  claim every grip in @column.colony.grips {
+    not falling.is_overstretched(grip, @column.ants, @tangle)
+  }
+
   @steps += 1
   if @hand is :dragging(drag) { @tangle.pull(drag) }
   @weather.step()
