@@ -1,3 +1,5 @@
+import random
+import ./audit { Blow, rounding }
 import ./rigs { gap_of, march }
 
 fn busy_bridge(twigs: Tangle) -> Column {
@@ -41,6 +43,24 @@ test "a bridge that's cut at both ends falls with its food, and the ants walk ho
   // The slowest ant needs 20 seconds for the walk and the climb, after 3 to come round.
   march(edit column, twigs, 23)
   expect column.colony.census().fallen == 0
+}
+
+test "a blow tears each grip in its path, and no other" {
+  twigs = gap_of(30)
+  before = busy_bridge(twigs)
+  var rng = random.new(1), hits = 0
+  for _ in 0..600 {
+    from = vec2(between(edit rng, 60, 100), between(edit rng, 30, 55))
+    path = direction(between(edit rng, 0, 7)) * [F32(0), 1.5, 20][rng.below(3)]
+    blow = Blow { from, to: from + path, radius: between(edit rng, 1, 2) }
+    var after = copy before
+    strike(edit after, twigs, blow.from, blow.to, blow.radius)
+    audit.expect_causes(before, after, twigs, [blow])
+    expect after.colony.grips.all(grip => blow.margin(grip, before, twigs) > -rounding)
+    if after.colony.grips.size < before.colony.grips.size { hits += 1 }
+  }
+
+  expect 100 < hits < 500
 }
 
 // Slides the second twig to the right, at this many units a second.

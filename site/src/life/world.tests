@@ -1,5 +1,7 @@
-import random
+import random { Rng }
 import shading { Vec2, vec2 }
+import ../rules/support { ant_count }
+import ./audit { Blow }
 
 fn run_for(edit world: World, seconds: Int) {
   for _ in 0..seconds * 60 { world.step() }
@@ -59,44 +61,43 @@ type Mischief = drag(knot: u8, x: u8, y: u8) | swipe(x: u8, y: u8) | rain | temp
 // Places reach well beyond the stage, as they can in a wide or a tall window.
 fn place_from(x: u8, y: u8) -> Vec2 { vec2(F32(x) - 48, F32(y) / 2 - 14) }
 
-fn yank(edit world: World, knot: Int, to: Vec2) {
-  world.press(copy world.tangle.knots[knot % world.tangle.knots.size].at)
+// This drags a twig if it starts on one, and is otherwise a swipe.
+fn stroke(edit world: World, from: Vec2, to: Vec2) {
+  before = copy world
+  world.press(from)
   world.move_pointer(to)
+  blows: List<Blow> = if world.is_being_dragged() { [] } else { [Blow { from, to, radius: 1.8 }] }
+  expect_causes(before, world, blows)
+}
+
+fn yank(edit world: World, knot: Int, to: Vec2) {
+  stroke(edit world, copy world.tangle.knots[knot % world.tangle.knots.size].at, to)
 }
 
 fn make_mischief(edit world: World, mischief: Mischief) {
   match mischief {
     :drag(knot, x, y) => yank(edit world, knot, place_from(x, y))
-    :swipe(x, y) => {
-      world.press(vec2(80, 120))
-      world.move_pointer(place_from(x, y))
-    }
+    :swipe(x, y) => stroke(edit world, vec2(80, 120), place_from(x, y))
     :rain => world.change_weather()
     :temper(temper) => world.set_temper(temper)
   }
 }
 
-// The proofs are about who holds what. This checks that it's also what the viewer sees.
-fn expect_places_to_match_roles(world: World) {
-  column = world.column
-  for grip in column.colony.grips {
-    expect (column.place_of(grip.hold, world.tangle) - column.ants[grip.ant].at).length() <= 6.5
-  }
-
-  for id, role in column.colony.roles {
-    ant = column.ants[id]
-    expect ant.body().is_finite() and ant.heading.length() > 0.99
-    expect ant.at.y < stage.ground_y + 4
-    if role is :walker(on, _) {
-      expect (column.place_of(on, world.tangle) - ant.at).length() < 7
-    }
-  }
+fn expect_causes(before: World, after: World, blows: [Blow]) {
+  audit.expect_causes(before.column, after.column, after.tangle, blows)
+  audit.expect_causes(before.twin, after.twin, after.tangle, blows)
 }
 
+// Steps the world, and audits both columns each time.
 fn watch(edit world: World, steps: Int) {
   for _ in 0..steps {
+    before = copy world
     world.step()
-    expect_places_to_match_roles(world)
+    drips =
+      world.weather.drips.map(at => Blow { from: at - drip_velocity * tick, to: at, radius: 1.2 })
+    expect_causes(before, world, drips)
+    audit.expect_places_to_match_roles(world.column, world.tangle)
+    audit.expect_places_to_match_roles(world.twin, world.tangle)
   }
 }
 
@@ -155,6 +156,39 @@ test "a yank may begin on any step" {
     yank(edit world, rng.below(calm.tangle.knots.size), to)
     watch(edit world, if rng.chance(0.05) { 60 } else { 2 })
   }
+}
+
+fn any_mischief(edit rng: Rng) -> Mischief {
+  (knot, x, y) = (u8(rng.below(256)), u8(rng.below(256)), u8(rng.below(256)))
+  match rng.below(8) {
+    0 => :drag(knot, x, y)
+    1 => :rain
+    2 | 3 => :temper(Temper.all[rng.below(Temper.all.size)])
+    else => :swipe(x, y)
+  }
+}
+
+test "through minutes of mischief, each lost grip has a cause, and each fallen ant gets home" {
+  set_time_limit(300s)
+  seed = each(0..3)
+  var world = World.under_way(seed), rng = random.new(seed)
+  var steps_down = List.filled(ant_count, 0), falls = 0, lettings_go = 0
+  for _ in 0..180 * 60 {
+    if rng.chance(0.005) { make_mischief(edit world, any_mischief(edit rng)) }
+    bridge = world.column.bridge_ids()
+    watch(edit world, 1)
+    roles = world.column.colony.roles
+    for id, edit steps in steps_down {
+      steps = if roles[id] is :fallen { steps + 1 } else { 0 }
+    }
+
+    expect steps_down.all(steps => steps < 40 * 60)
+    falls += steps_down.count(steps => steps == 1)
+    lettings_go += bridge.count(id => roles[id] is :walker(_, _))
+  }
+
+  // The audit had something to look at.
+  expect falls > 50 and lettings_go > 50
 }
 
 test "left alone, the column keeps feeding its brood through rain and night" {

@@ -1,0 +1,98 @@
+// The colony's proofs are about who holds what. These checks compare that with where things are.
+// They use none of the code that moves the ants, and can be run after any step of any world.
+import shading { Vec2 }
+import ../rules/support { AntId, Foothold, Grip, ant_count }
+import ./column { Column }
+import ./falling { spill_seconds }
+import ./stage { tick }
+import ./tangle { Tangle }
+
+// The path of a finger or a drip.
+pub data Blow { from: Vec2, to: Vec2, radius: F32 }
+
+// Two ways of measuring a distance may round this differently.
+pub const rounding: F32 = 0.001
+
+fn place(column: Column, tangle: Tangle, foothold: Foothold) -> Vec2 {
+  match foothold {
+    :twig(knot) => tangle.knots[knot].at
+    :ant(id) => column.ants[id].at
+  }
+}
+
+fn length_of(grip: Grip, column: Column, tangle: Tangle) -> F32 {
+  (place(column, tangle, grip.hold) - column.ants[grip.ant].at).length()
+}
+
+// How far it misses the middle of a grip by, which is negative for a hit.
+pub fn Blow.margin(self, grip: Grip, column: Column, tangle: Tangle) -> F32 {
+  middle = (place(column, tangle, grip.hold) + column.ants[grip.ant].at) / 2
+  (path, from_start, from_end) = (@to - @from, middle - @from, middle - @to)
+  if from_start.dot(path) > 0 and from_end.dot(path) < 0 {
+    path.cross(from_start).abs() / path.length() - @radius
+  } else {
+    min(from_start.length(), from_end.length()) - @radius
+  }
+}
+
+pub fn expect_places_to_match_roles(column: Column, tangle: Tangle) {
+  for grip in column.colony.grips { expect length_of(grip, column, tangle) <= 6.5 }
+
+  for id, role in column.colony.roles {
+    ant = column.ants[id]
+    expect ant.body().is_finite() and ant.heading.length() > 0.99
+    expect ant.at.y < stage.ground_y + 4
+    if role is :walker(on, _) { expect (place(column, tangle, on) - ant.at).length() < 7 }
+
+    // It's drawn at its body, which rides on top of what it walks on, and trails a sudden reach.
+    expect (ant.body() - ant.at).length() < 8
+  }
+}
+
+// Compares a column before and after one step or one swipe. `tangle` is as it was afterward.
+pub fn expect_causes(before: Column, after: Column, tangle: Tangle, blows: [Blow]) {
+  for grip in before.colony.grips {
+    if after.colony.grips.has(grip) { continue }
+    is_struck = blows.any(blow => blow.margin(grip, before, tangle) < rounding)
+    is_snapped = max(length_of(grip, before, tangle), length_of(grip, after, tangle)) > 6.5
+    is_let_go = has_let_go(before, after, grip.ant)
+      or (grip.hold is :ant(held) and has_let_go(before, after, held))
+    fell_whole = after.colony.roles[grip.ant] is :fallen
+      and grip.hold is :ant(other)
+      and after.colony.roles[other] is :fallen
+    expect is_struck or is_snapped or is_let_go or fell_whole
+  }
+
+  for id in 0..ant_count { expect_cause_of_role(before, after, id) }
+
+  // Each grub that the colony counts as spilled is one that's seen to drop.
+  seconds = F32(after.steps - before.steps) * tick
+  still_lying = before.spills.count(spill => spill.age + seconds < spill_seconds)
+  expect after.spills.size - still_lying == after.colony.spilled - before.colony.spilled
+}
+
+// Whether a bridge ant was free to leave its place, and did. One that locks on again within the
+// same step shows it only by the footsteps that it expects.
+fn has_let_go(before: Column, after: Column, id: AntId) -> Bool {
+  is_stood_on = before.colony.roles.any(role => role is :walker(on, _) and on == :ant(id))
+  footsteps = before.ants[id].footsteps
+  has_left = after.colony.roles[id] is not :bridge or after.ants[id].footsteps > footsteps + 1
+  has_left and not is_stood_on and footsteps < before.temper.enough_footsteps
+}
+
+fn expect_cause_of_role(before: Column, after: Column, id: AntId) {
+  (was, now) = (before.ants[id], after.ants[id])
+  match (before.colony.roles[id], after.colony.roles[id]) {
+    (:bridge, :walker(_, _)) => expect has_let_go(before, after, id)
+    (:walker(_, false), :walker(_, true)) => expect (now.at - stage.comb).length() < 1
+    (:walker(_, true), :walker(_, false)) | (:fallen, :walker(_, _)) =>
+      expect (now.at - stage.home).length() < 1
+    (:fallen, :fallen) if after.steps > before.steps => {
+      is_in_air = was.at.y < stage.ground_y - 1 and (was.at.x - stage.home.x).abs() > 2
+      if is_in_air {
+        expect now.at.y > was.at.y or now.velocity.y > was.velocity.y
+      }
+    }
+    else => {}
+  }
+}
