@@ -25,9 +25,56 @@ test "a reckless column puts so many ants in bridges that it loses food" {
   expect tally.heap < tally.twin_heap * 9 / 10
 }
 
-test "a plodding column does about as well as its twin" {
-  tally = tally_after_a_while(each(0..3), :plodding)
-  expect (tally.heap - tally.twin_heap).abs() < tally.twin_heap / 10
+// A tally for each second, from 100 seconds in, when the heaps have filled, to 500.
+fn long_run(seed: Int, temper: Temper) -> List<Tally> {
+  var world = World(seed), tallies = List<Tally>()
+  world.set_temper(temper)
+  run_for(edit world, 100)
+  for _ in 100..500 {
+    run_for(edit world, 1)
+    tallies.push(world.tally())
+  }
+
+  tallies
+}
+
+// Tangles 3 and 6 gain only 3% and 1%, which is within luck, so no one tangle is asked to gain.
+test "in the long run, shrewd shortcuts gain over nine tangles together, and lose little on any" {
+  set_time_limit(720s)
+  var total = 0, twin_total = 0
+  for seed in 0..9 {
+    tallies = long_run(seed, :shrewd)
+    (heaps, twin_heaps) = (tallies.sum(tally => tally.heap), tallies.sum(tally => tally.twin_heap))
+    expect heaps > twin_heaps * 19 / 20 and twin_heaps > 90 * tallies.size
+    total += heaps
+    twin_total += twin_heaps
+  }
+
+  expect total > twin_total * 11 / 10
+}
+
+test "in the long run, a reckless column never catches up" {
+  set_time_limit(300s)
+  expect long_run(each(0..3), :reckless).all(tally => tally.heap < tally.twin_heap)
+}
+
+fn expect_twins_alike(world: World) {
+  expect world.tally().heap == world.tally().twin_heap
+  expect world.column.colony == world.twin.colony
+  expect world.column.ants == world.twin.ants
+}
+
+// So whatever difference the heaps show is made by the shortcuts.
+test "a plodding column does exactly what its twin does, through a shower" {
+  set_time_limit(180s)
+  var world = World(each(0..9))
+  world.set_temper(:plodding)
+  for _ in 0..160 {
+    run_for(edit world, 1)
+    expect_twins_alike(world)
+  }
+
+  expect world.tally().heap > 60
 }
 
 test "a shower knocks ants down, and the column recovers when it has passed" {
@@ -189,6 +236,18 @@ test "through minutes of mischief, each lost grip has a cause, and each fallen a
 
   // The audit had something to look at.
   expect falls > 50 and lettings_go > 50
+}
+
+test "a plodding column does exactly what its twin does, whatever the viewer does" {
+  set_time_limit(180s)
+  seed = each(0..3)
+  var world = World(seed), rng = random.new(seed)
+  for _ in 0..60 {
+    make_mischief(edit world, any_mischief(edit rng))
+    world.set_temper(:plodding)
+    run_for(edit world, 1)
+    expect_twins_alike(world)
+  }
 }
 
 test "left alone, the column keeps feeding its brood through rain and night" {
