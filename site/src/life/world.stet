@@ -33,13 +33,8 @@ pub type World {
 pub fn World.new(seed: Int) -> World {
   var tangle = grow_tangle(seed)
   tangle.sway(0, 0)
-  World {
-    seed,
-    column: Column(tangle, seed),
-    twin: Column(tangle, seed, temper: :plodding),
-    tangle,
-    weather: Weather(seed),
-  }
+  twin = Column(tangle, seed, temper: :plodding)
+  World { seed, column: Column { ..twin, temper: :shrewd }, twin, tangle, weather: Weather(seed) }
 }
 
 // A world that already has its first bridges, and the beginnings of a heap.

@@ -77,6 +77,13 @@ test "a plodding column does exactly what its twin does, through a shower" {
   expect world.tally().heap > 60
 }
 
+test "the twins start alike, even where a shrewd column's first trails would differ" {
+  var world = World(each(311, 556, 1100, 1255, 1480, 1579, 1856, 2003, 2041, 2435, 2459, 2912))
+  world.set_temper(:plodding)
+  run_for(edit world, 1)
+  expect_twins_alike(world)
+}
+
 test "a shower knocks ants down, and the column recovers when it has passed" {
   var world = World.under_way(each(0..3)), most_fallen = 0
   world.change_weather()
