@@ -50,6 +50,37 @@ test "a plodding colony goes the long way round" {
   expect column.colony.census().bridge == 0
 }
 
+test "only a plodding colony walks round a narrow gap" {
+  corners = [vec2(77, 20), vec2(60, 70), vec2(100, 70), vec2(83, 20)]
+  twigs = rig(List.filled_by(3, k => (corners[k], corners[k + 1])))
+  temper = each(Temper.all)
+  var column = Column(twigs, 1, temper: temper)
+  march(edit column, twigs, 20)
+  is_bridged = column.bridge_ids().any(id => column.ants[id].at.y < 30)
+  expect is_bridged == (temper != :plodding)
+}
+
+test "a chain stops growing at about twelve ants, so a gap can be too wide" {
+  twigs = gap_of(110)
+  var column = Column(twigs, each(1, 2)), longest = 0
+  for _ in 0..40 {
+    march(edit column, twigs, 1)
+    longest = max(longest, column.colony.depths.max() else 0)
+    expect column.trails.is_broken()
+  }
+
+  expect 11 <= longest <= 13
+}
+
+test "the fewer carriers are left, the more a shrewd ant asks of a shortcut" {
+  var column = Column(gap_of(0), 1)
+  for id in 0..100 {
+    before = price_of_a_carrier(column)
+    column.colony.lock(id)
+    expect price_of_a_carrier(column) > before
+  }
+}
+
 test "a crowded bridge grows thicker than it has to be" {
   twigs = gap_of(16)
   var bare = Column(twigs, 1, temper: :plodding), thick = Column(twigs, 1)

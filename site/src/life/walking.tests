@@ -12,6 +12,16 @@ test "on an unbroken twig, food arrives as fast as the ants can walk" {
   expect column.colony.eaten > 0
 }
 
+test "the heap settles at what's delivered in 45 seconds, on a short trail or a long one" {
+  twig = rig([(vec2(0, 40), vec2(F32(each(80, 240)), 40))])
+  var column = Column(twig, 1, temper: :plodding)
+  march(edit column, twig, 180)
+  before = column.colony.heap + column.colony.eaten
+  march(edit column, twig, 45)
+  delivered = column.colony.heap + column.colony.eaten - before
+  expect delivered * 9 / 10 < column.colony.heap < delivered * 11 / 10
+}
+
 test "no walker is ever out in the air" {
   twigs = gap_of(14)
   var column = Column(twigs, 1)

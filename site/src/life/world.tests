@@ -108,6 +108,29 @@ test "a swipe cuts the twin's bridge too, so that the comparison stays fair" {
   expect world.tally().census.fallen > 0 and world.twin.colony.census().fallen > 0
 }
 
+test "a pointer that isn't pressed cuts nothing, before a swipe or after one" {
+  var world = World.under_way(1)
+  before = copy world.column.colony
+  if each(false, true) {
+    world.press(vec2(80, 120))
+    world.release()
+  }
+
+  for id in world.column.bridge_ids() { world.move_pointer(copy world.column.ants[id].at) }
+  expect before.census().bridge > 10 and world.column.colony == before
+}
+
+test "a swipe that goes round the bridges cuts nothing, until it turns through one" {
+  var world = World.under_way(1)
+  before = copy world.column.colony
+  world.press(vec2(80, 120))
+  for corner in [vec2(170, 120), vec2(170, -10), vec2(80, -10)] { world.move_pointer(corner) }
+  expect world.column.colony == before
+
+  world.move_pointer(vec2(80, 120))
+  expect world.column.colony.grips.size < before.grips.size
+}
+
 // ## Whatever the viewer does
 
 type Mischief = drag(knot: u8, x: u8, y: u8) | swipe(x: u8, y: u8) | rain | temper(Temper)
