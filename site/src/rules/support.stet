@@ -55,9 +55,17 @@ pub fn find_depths(grips: [Grip]) -> Depths {
     misses_no_chain(grips, result, chains, id)
   }
 
+  claim terminates
+
   var depths: Depths = List.filled(ant_count, 0)
   while grips.any(grip => is_lopsided(grip, depths)) {
-    for grip in grips {
+    decreases depths.count(depth => depth <= 0)
+
+    spec before = depths
+    for tried, grip in grips {
+      invariant depths.count(depth => depth <= 0) < before.count(depth => depth <= 0)
+        or (depths == before and every passed in grips[..tried] { not is_lopsided(passed, before) })
+
       if not is_lopsided(grip, depths) { continue }
       match grip.hold {
         :twig(_) => depths[grip.ant] = 1
