@@ -52,6 +52,27 @@ test "a new tangle starts with no bridges and no heap, and nothing moves till th
   expect figure(tab, ".bridging") > 0 and figure(tab, ".heap") > 0
 }
 
+test "in a pause, time runs while a twig is held, and stops when it's let go" {
+  set_time_limit(120s)
+  (tab, world) = (open_paused(), World.under_way(session.first_seed))
+  held = world.tangle.knots.first_where(knot => knot.twig == 2) else panic("no such twig")
+
+  // This is the stage's shape, with six pixels to a unit.
+  tab.resize(960, 600)
+  tab.point_at(css("canvas"), F64(held.at.x * 6), F64(held.at.y * 6))
+  wait(2s)
+  expect figure(tab, ".heap") == world.tally().heap
+
+  tab.pointer_down()
+  wait(3s)
+  tab.pointer_up()
+  wait(50ms)
+  heap = figure(tab, ".heap")
+  expect heap > world.tally().heap
+  wait(3s)
+  expect figure(tab, ".heap") == heap
+}
+
 test "hurrying runs the world three times as fast" {
   set_time_limit(120s)
   tab = open_paused()
