@@ -17,18 +17,40 @@ It needs a browser that has WebGPU.
 
 ## The rules
 
-These are proved of `Colony`, in site/src/rules, which records what each ant is doing and what it holds. No other code can change that record except through its methods.
+### What's proved
+
+`Colony`, in site/src/rules, records what each ant is doing and what it holds. No other code can edit that record except through its methods.
 
 - **Walkers, bridge ants and fallen ants always total 140.**
 - **An ant never chooses to let go while a walker stands on it.** Its letting go never makes any other ant fall, either.
-- **Any group that loses its last connection to a twig falls.** Every bridge ant is joined to a twig by a chain of grips, and every walker stands on a twig or a bridge ant. When grips tear, no ant falls that's still joined.
+- **Any group that loses its last connection to a twig falls.** Every bridge ant is joined to a twig by a chain of grips, and every walker stands on a twig or a bridge ant. Ants fall only when grips tear, and none falls that's still joined.
 - **Its cargo falls with it.** Only walkers carry food, and a fall adds nothing to the heap. Every grub that has left the comb is being carried, in the heap, eaten or spilled.
+- **No ant is refused without a reason.** A walker may step onto any twig or bridge ant. A bridge ant may let go onto one whenever nobody stands on it and the rest stay up without it.
+- **Each act changes only what it's about.** Only a delivery or a meal changes the heap, by one grub. Grabbing and eating change no ant's role, and a grip lasts until it's let go or torn.
 
-The proofs know who holds what, but not where anything is. So these are only tested:
+These are proved of the running world, or checked by the compiler for the whole page (the top of app.stet).
 
-- An ant is always near what it holds or stands on, however twigs are dragged and bridges cut.
-- Ants do bridge gaps, and do let go. Bridges thicken, creep, sag, stretch, snap and dissolve, and fallen ants get home.
-- On the three tangles that are tried, shrewd shortcuts gain food and reckless ones lose it.
+- **An ant lets go only when the footsteps that it feels are too few for its temper.** Counting the footsteps is only tested.
+- **A grip is torn only by the pointer, a drip, or a stretch to more than 6.5 units.** An ant is about 4 long. Which grips the pointer or a drip hits is only tested.
+- **After each step, no grip is longer than 6.5 units.**
+
+The proofs stop there. They don't say where a walker is, that a place is a finite number, or that an ant ever does what it may. Nor do they stop code from putting an earlier copy of a Colony back. They cover calls that return: the search for who's still held up is proved to end, but indexes and overflow are checked at run time.
+
+### What's only tested
+
+These are checked in both columns after each step (life/audit.tests), through random drags, swipes, showers and changes of temper, and through a yank begun on each of the first 2,400 steps of three tangles.
+
+- A walker is within 7 units of what it stands on, and no ant is as much as its own length under the ground.
+- Each grip that's lost was in the path of a blow, was overstretched, fell with both its ants, or was let go by an ant that was free to.
+- Each spilled grub starts to drop, and fallen ants drop too. Food is picked up only at the comb, and delivered only at the stump.
+
+These are checked on a few chosen runs.
+
+- Ants do bridge gaps, and do let go. Bridges thicken, creep, sag, stretch, snap and dissolve, and fallen ants get home within 40 seconds.
+- A swipe cuts the grips in its path and no others, and a pointer that isn't pressed cuts none.
+- A column that plods from the start does exactly what its twin does: on nine tangles through a shower, and on three through drags and swipes.
+- Shrewd shortcuts gain food on average, but not at every moment, and on some tangles hardly at all. From 100 to 500 seconds, the mean heap of tangles 0 to 8 together is over a tenth above the twins', and none is a twentieth below its own. Tangles 0 to 2 are each over a tenth ahead at 140 seconds.
+- On tangles 0 to 2, a reckless column is behind its twin at each second from 100 to 500.
 - The picture shows the twigs, leaves, ants, grubs, heap, dashed line and raindrops where the world has them, and the figures on the page are the world's.
 
 The far forest, the ground and the look of dusk and night were checked by eye. It has been drawn only by a software GPU, so its frame rate on a real one hasn't been measured.
