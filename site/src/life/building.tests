@@ -1,5 +1,5 @@
 import shading { vec2 }
-import ./rigs { detour, gap_of, march, rig }
+import ./rigs { detour, gap_of, march, put_walker, rig, strung_bridge }
 
 test "ants bridge a gap, and food comes over it" {
   (width, seed) = (each(5, 12, 22, 36), each(1, 2))
@@ -94,12 +94,24 @@ test "a wide gap is bridged even if every ant is on one side of it" {
   var column = Column(twigs, 1)
   first_knot = each(twigs.food_knot, twigs.home_knot - 20)
   for id in 0..column.ants.size {
-    knot = first_knot + id % 20
-    expect column.colony.step(id, :twig(knot))
-    column.ants[id].at = twigs.knots[knot].at
-    column.set_down(id, :twig(knot), twigs)
+    put_walker(edit column, twigs, id, :twig(first_knot + id % 20))
   }
 
   march(edit column, twigs, 20)
   expect not column.trails.is_broken()
+}
+
+test "an ant doesn't let go under a walker that's striding over it" {
+  twigs = gap_of(10)
+  var column = strung_bridge(twigs, 3)
+
+  // The walker is nearly halfway from ant 0 to ant 2, which puts it right on top of ant 1.
+  put_walker(edit column, twigs, 3, :ant(0))
+  (column.ants[3].at, column.ants[3].aim) = (vec2(79.9, 40), :ant(2))
+  try_to_leave(edit column, twigs, 1)
+  expect column.colony.roles[1] is :bridge
+
+  put_walker(edit column, twigs, 3, :ant(2))
+  try_to_leave(edit column, twigs, 1)
+  expect column.colony.roles[1] is :walker(_, _)
 }

@@ -1,5 +1,6 @@
 // Simple arrangements of twigs, like those that biologists put in the way of real army ants.
 import shading { Vec2, vec2 }
+import ../rules/support { AntId, Foothold, Grip, ant_count }
 import ./column { Column }
 import ./tangle { Knot, Tangle, Twig }
 
@@ -37,4 +38,26 @@ pub fn detour() -> Tangle {
 
 pub fn march(edit column: Column, tangle: Tangle, seconds: Int) {
   for _ in 0..seconds * 60 { column.step(tangle) }
+}
+
+pub fn put_walker(edit column: Column, tangle: Tangle, id: AntId, on: Foothold) {
+  expect column.colony.step(id, on)
+  column.ants[id].at = column.place_of(on, tangle)
+  column.set_down(id, on, tangle)
+}
+
+// The first `length` ants make a straight bridge from the end of the first twig to the start of the
+// second. The others are all at the food.
+pub fn strung_bridge(tangle: Tangle, length: AntId) -> Column {
+  far = tangle.knots.find_where(knot => knot.twig == 1) else panic("there's no second twig")
+  var column = Column(tangle, 1, temper: :plodding)
+  for id in 0..ant_count { put_walker(edit column, tangle, id, :twig(tangle.food_knot)) }
+  for id in 0..length {
+    put_walker(edit column, tangle, id, if id == 0 { :twig(far - 1) } else { :ant(id - 1) })
+    column.colony.lock(id)
+    column.ants[id].at = tangle.knots[far - 1].at.mix(tangle.knots[far].at, F32(id + 1) / F32(length + 1))
+  }
+
+  column.colony.grab(Grip { ant: length - 1, hold: :twig(far) })
+  column
 }
