@@ -13,8 +13,11 @@ import ./viewer { Viewer }
 claim never uses Colony.tear except [falling.snap_overstretched, falling.strike]
 claim never uses falling.strike except [World.move_pointer, World.pelt]
 
-// Nor is there another way to let go, or to swap a colony for a fresh one while its world runs.
+// Each letting go passes through both of these, and so keeps the claims of both.
 claim never uses Colony.let_go except [building.reconsider]
+claim never uses Colony.let_go except [building.try_to_leave]
+
+// No colony is swapped for a fresh one while its world runs.
 claim never uses Colony.new except [World.new]
 
 view Page() {

@@ -63,7 +63,7 @@ pub fn expect_causes(before: Column, after: Column, tangle: Tangle, blows: [Blow
     expect is_struck or is_snapped or is_let_go or fell_whole
   }
 
-  for id in 0..ant_count { expect_cause_of_role(before, after, id) }
+  for id in 0..ant_count { expect_cause_of_role(before, after, tangle, id) }
 
   // Each grub that the colony counts as spilled is one that's seen to drop.
   seconds = F32(after.steps - before.steps) * tick
@@ -80,10 +80,27 @@ fn has_let_go(before: Column, after: Column, id: AntId) -> Bool {
   has_left and not is_stood_on and footsteps < before.temper.enough_footsteps
 }
 
-fn expect_cause_of_role(before: Column, after: Column, id: AntId) {
+// Whether a walker had this ant beneath it, whatever the colony said that it stood on. One that
+// fell in the same step may have gone first.
+fn was_beneath_a_walker(before: Column, after: Column, tangle: Tangle, id: AntId) -> Bool {
+  for walker, role in before.colony.roles {
+    :walker(on, _) = role else continue
+    if after.colony.roles[walker] is :fallen { continue }
+    at = before.ants[walker].at
+    to_foothold = (place(before, tangle, on) - at).length()
+    if (before.ants[id].at - at).length() < to_foothold - rounding { return true }
+  }
+
+  false
+}
+
+fn expect_cause_of_role(before: Column, after: Column, tangle: Tangle, id: AntId) {
   (was, now) = (before.ants[id], after.ants[id])
   match (before.colony.roles[id], after.colony.roles[id]) {
-    (:bridge, :walker(_, _)) => expect has_let_go(before, after, id)
+    (:bridge, :walker(_, _)) => {
+      expect has_let_go(before, after, id)
+      expect not was_beneath_a_walker(before, after, tangle, id)
+    }
     (:walker(_, false), :walker(_, true)) => expect (now.at - stage.comb).length() < 1
     (:walker(_, true), :walker(_, false)) | (:fallen, :walker(_, _)) =>
       expect (now.at - stage.home).length() < 1

@@ -2,8 +2,8 @@
 import math { tau }
 import shading { Vec2, direction }
 import ../rules/colony { Colony, is_carrier }
-import ../rules/support { AntId, Foothold, Grip }
-import ./column { Column }
+import ../rules/support { AntId, Foothold, Grip, ant_count }
+import ./column { Column, place_in }
 import ./falling { spill_from }
 import ./stage { between, happens, tick }
 import ./tangle { Tangle }
@@ -135,8 +135,22 @@ fn grab_neighbors(edit column: Column, id: AntId, stop: Size) {
   }
 }
 
+// Whether this is a walker that's nearer to the bearer than to the foothold that the colony
+// records.
+spec fn is_on_top_of(walker: AntId, bearer: AntId, column: Column, tangle: Tangle) -> Bool {
+  column.colony.roles[walker] is :walker(on, _)
+    and place_in(:ant(walker), column.ants, tangle) is some(at)
+    and place_in(:ant(bearer), column.ants, tangle) is some(beneath)
+    and place_in(on, column.ants, tangle) is some(foothold)
+    and (beneath - at).length() < (foothold - at).length()
+}
+
 // The colony refuses while any ant stands on this one, or depends on it.
 fn try_to_leave(edit column: Column, tangle: Tangle, id: AntId) {
+  claim before Colony.let_go(_, leaver, _) {
+    every walker in 0..ant_count { not is_on_top_of(walker, leaver, old column, tangle) }
+  }
+
   for onto in column.colony.held_by(id) {
     if not column.colony.let_go(id, onto) { continue }
     column.set_down(id, onto, tangle)

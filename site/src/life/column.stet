@@ -59,6 +59,14 @@ pub fn Column.place_of(self, foothold: Foothold, tangle: Tangle) -> Vec2 {
   }
 }
 
+// The claims go by `place_in` and the code by `place_of`, so that one slip can't change both.
+pub spec fn place_in(foothold: Foothold, ants: [Ant], tangle: Tangle) -> Vec2? {
+  match foothold {
+    :twig(knot) => tangle.knots.get(knot)?.at
+    :ant(id) => ants.get(id)?.at
+  }
+}
+
 pub fn Column.bridge_ids(self) -> List<AntId> {
   var ids = List<AntId>()
   for id in 0..ant_count {

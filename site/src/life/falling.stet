@@ -3,7 +3,7 @@ import shading { Vec2, direction, saturate, vec2 }
 import ../rules/colony { Colony, is_carrier }
 import ../rules/support { AntId, Foothold, Grip, ant_count }
 import ./ant { Ant }
-import ./column { Column }
+import ./column { Column, place_in }
 import ./stage { between, tick }
 import ./tangle { Tangle }
 import ./walking { full_speed }
@@ -26,12 +26,9 @@ pub fn spill_from(ant: Ant) -> Spill {
 
 // The claims have their own copy of the length, so that one slip can't change both.
 pub spec fn is_overstretched(grip: Grip, ants: [Ant], tangle: Tangle) -> Bool {
-  held = match grip.hold {
-    :twig(knot) => tangle.knots.get(knot)?.at
-    :ant(id) => ants.get(id)?.at
-  }
-
-  held is some(place) and ants.get(grip.ant) is some(ant) and (place - ant.at).length() > 6.5
+  place_in(grip.hold, ants, tangle) is some(place)
+    and ants.get(grip.ant) is some(ant)
+    and (place - ant.at).length() > 6.5
 }
 
 pub fn snap_overstretched(edit column: Column, tangle: Tangle) {

@@ -55,7 +55,8 @@ pub fn strung_bridge(tangle: Tangle, length: AntId) -> Column {
   for id in 0..length {
     put_walker(edit column, tangle, id, if id == 0 { :twig(far - 1) } else { :ant(id - 1) })
     column.colony.lock(id)
-    column.ants[id].at = tangle.knots[far - 1].at.mix(tangle.knots[far].at, F32(id + 1) / F32(length + 1))
+    column.ants[id].at =
+      tangle.knots[far - 1].at.mix(tangle.knots[far].at, F32(id + 1) / F32(length + 1))
   }
 
   column.colony.grab(Grip { ant: length - 1, hold: :twig(far) })
