@@ -145,15 +145,28 @@ spec fn is_on_top_of(walker: AntId, bearer: AntId, column: Column, tangle: Tangl
     and (beneath - at).length() < (foothold - at).length()
 }
 
-// The colony refuses while any ant stands on this one, or depends on it.
+// The colony refuses while this ant is a walker's foothold, or another ant depends on it.
 fn try_to_leave(edit column: Column, tangle: Tangle, id: AntId) {
   claim before Colony.let_go(_, leaver, _) {
     every walker in 0..ant_count { not is_on_top_of(walker, leaver, old column, tangle) }
   }
 
+  if is_being_crossed(column, tangle, id) { return }
   for onto in column.colony.held_by(id) {
     if not column.colony.let_go(id, onto) { continue }
     column.set_down(id, onto, tangle)
     return
   }
+}
+
+// A long stride can take a walker over an ant that's at neither end of it.
+fn is_being_crossed(column: Column, tangle: Tangle, id: AntId) -> Bool {
+  for walker, role in column.colony.roles {
+    :walker(on, _) = role else continue
+    at = column.ants[walker].at
+    to_foothold = (column.place_of(on, tangle) - at).length()
+    if (column.ants[id].at - at).length() < to_foothold { return true }
+  }
+
+  false
 }
