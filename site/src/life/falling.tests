@@ -1,6 +1,6 @@
 import random
 import ./audit { Blow, rounding }
-import ./rigs { gap_of, march }
+import ./rigs { gap_of, march, strung_bridge }
 
 fn busy_bridge(twigs: Tangle) -> Column {
   var column = Column(twigs, 1)
@@ -43,6 +43,13 @@ test "a bridge that's cut at both ends falls with its food, and the ants walk ho
   // The slowest ant needs 20 seconds for the walk and the climb, after 3 to come round.
   march(edit column, twigs, 23)
   expect column.colony.census().fallen == 0
+}
+
+test "a swipe cuts a stretched bridge even where it passes through an ant" {
+  twigs = gap_of(18)
+  var column = strung_bridge(twigs, 3)
+  strike(edit column, twigs, vec2(80.2, 20), vec2(80.2, 60), 1.8)
+  expect column.colony.held_by(1) == [:ant(0)]
 }
 
 test "a blow tears each grip in its path, and no other" {
