@@ -24,9 +24,25 @@ fn length_of(grip: Grip, column: Column, tangle: Tangle) -> F32 {
   (place(column, tangle, grip.hold) - column.ants[grip.ant].at).length()
 }
 
-// How far it misses the middle of a grip by, which is negative for a hit.
+// How far it is from cutting across a grip or grazing its middle, which is negative for a hit.
 pub fn Blow.margin(self, grip: Grip, column: Column, tangle: Tangle) -> F32 {
-  middle = (place(column, tangle, grip.hold) + column.ants[grip.ant].at) / 2
+  (near, far) = (column.ants[grip.ant].at, place(column, tangle, grip.hold))
+  min(@cutting_margin(near, far), @grazing_margin((near + far) / 2))
+}
+
+// The two lines meet somewhere. This is how far that is beyond the end of the path or of the grip.
+fn Blow.cutting_margin(self, near: Vec2, far: Vec2) -> F32 {
+  (path, span) = (@to - @from, far - near)
+  if path.cross(span) == 0 { return F32.infinity() }
+  along_path = (near - @from).cross(span) / path.cross(span)
+  along_span = (near - @from).cross(path) / path.cross(span)
+  max(
+    ((along_path - 0.5).abs() - 0.5) * path.length(),
+    ((along_span - 0.5).abs() - 0.5) * span.length(),
+  )
+}
+
+fn Blow.grazing_margin(self, middle: Vec2) -> F32 {
   (path, from_start, from_end) = (@to - @from, middle - @from, middle - @to)
   if from_start.dot(path) > 0 and from_end.dot(path) < 0 {
     path.cross(from_start).abs() / path.length() - @radius

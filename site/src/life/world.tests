@@ -1,7 +1,8 @@
 import random { Rng }
-import shading { Vec2, vec2 }
+import shading { Vec2, direction, vec2 }
 import ../rules/support { ant_count }
 import ./audit { Blow }
+import ./stage { between }
 
 fn run_for(edit world: World, seconds: Int) {
   for _ in 0..seconds * 60 { world.step() }
@@ -233,6 +234,38 @@ test "a yank may begin on any step" {
     yank(edit world, rng.below(calm.tangle.knots.size), to)
     watch(edit world, if rng.chance(0.05) { 60 } else { 2 })
   }
+}
+
+// Whether any grip has one end on each side of the line through these places.
+fn is_joined_across(column: Column, tangle: Tangle, from: Vec2, to: Vec2) -> Bool {
+  column.colony.grips.any(grip => {
+    (near, far) = (column.ants[grip.ant].at, column.place_of(grip.hold, tangle))
+    (to - from).cross(near - from) * (to - from).cross(far - from) < 0
+  })
+}
+
+test "a swipe across the whole stage leaves nothing joined across it, at any angle or speed" {
+  set_time_limit(180s)
+  seed = each(0..3)
+  var uncut = World.under_way(seed), rng = random.new(seed), cuts = 0
+  for _ in 0..600 {
+    // Small tugs keep some of the bridges stretched.
+    knot = rng.below(uncut.tangle.knots.size)
+    yank(edit uncut, knot, uncut.tangle.knots[knot].at + direction(between(edit rng, 0, 7)) * 5)
+    for _ in 0..3 { uncut.step() }
+
+    var world = copy uncut
+    middle = vec2(between(edit rng, 30, 130), between(edit rng, 20, 70))
+    reach = direction(between(edit rng, 0, 7)) * 200
+    (from, to, moves) = (middle - reach, middle + reach, [1, 20, 400][rng.below(3)])
+    if is_joined_across(world.column, world.tangle, from, to) { cuts += 1 }
+    world.press(from)
+    for k in 1..=moves { world.move_pointer(from.mix(to, F32(k) / F32(moves))) }
+    expect not is_joined_across(world.column, world.tangle, from, to)
+    expect not is_joined_across(world.twin, world.tangle, from, to)
+  }
+
+  expect cuts > 100
 }
 
 fn any_mischief(edit rng: Rng) -> Mischief {
