@@ -45,15 +45,23 @@ pub fn snap_overstretched(edit column: Column, tangle: Tangle) {
   tear(edit column, torn)
 }
 
-// Something sweeps along a line, and tears each grip whose middle is within `radius` of it.
+// Something sweeps along a line, and tears each grip that it crosses, or whose middle is within
+// `radius` of it.
 pub fn strike(edit column: Column, tangle: Tangle, from: Vec2, to: Vec2, radius: F32) {
   torn = column.colony.grips.filter(grip => {
-    middle = column.ants[grip.ant].at.mix(column.place_of(grip.hold, tangle), 0.5)
+    (near, far) = (column.ants[grip.ant].at, column.place_of(grip.hold, tangle))
+    is_crossed = separates(from, to, near, far) and separates(near, far, from, to)
+    middle = near.mix(far, 0.5)
     along = saturate((middle - from).dot(to - from) / max((to - from).length_squared(), 0.001))
-    (middle - from.mix(to, along)).length() < radius
+    is_crossed or (middle - from.mix(to, along)).length() < radius
   })
 
   tear(edit column, torn)
+}
+
+// Whether `a` and `b` are on different sides of the line through `from` and `to`.
+fn separates(from: Vec2, to: Vec2, a: Vec2, b: Vec2) -> Bool {
+  ((to - from).cross(a - from) > 0) != ((to - from).cross(b - from) > 0)
 }
 
 // The colony decides who falls, and this sets them tumbling.

@@ -317,7 +317,12 @@ test "left alone, the column keeps feeding its brood through rain and night" {
   set_time_limit(180s)
   var world = World.under_way(each(0..3))
   for _ in 0..20 {
-    run_for(edit world, 30)
-    expect world.tally().heap > 60 and world.tally().census.bridge > 10
+    run_for(edit world, 25)
+
+    // A shower may knock down nearly every bridge, and the ants need a few seconds to rebuild.
+    was_dry = world.weather.drips.is_empty()
+    run_for(edit world, 5)
+    expect world.tally().heap > 60
+    if was_dry { expect world.tally().census.bridge > 10 }
   }
 }
