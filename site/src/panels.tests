@@ -1,20 +1,8 @@
-// These tabs have no GPU, but the world and its figures run without one.
-import test_tabs { BrowserTab, css, open_blank_tab, wait }
+import test_tabs { css, wait }
 import ./life/world { World }
+import ./visits { figure, open_paused }
 
 with test_tabs
-
-fn open_paused() -> BrowserTab {
-  tab = open_blank_tab()
-  tab.set_reduced_motion(true)
-  tab.visit("/")
-  wait(50ms)
-  tab
-}
-
-fn figure(tab: BrowserTab, selector: Str) -> Int {
-  tab.texts(css("{selector} b"))[0].to_int() else panic("it isn't a number")
-}
 
 test "the figures are the world's, and stand still for someone who prefers less motion" {
   set_time_limit(120s)
