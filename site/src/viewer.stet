@@ -6,6 +6,9 @@ import ./session
 
 var pointers = Pointers()
 
+// Where a lone finger came down. It may be the first of a pinch, so it presses only once it moves.
+var landing: Vec2? = none
+
 fn window_of(event: PointerEvent) -> Vec2 {
   vec2(F32(event.width), F32(event.height)).max(vec2(1, 1))
 }
@@ -17,19 +20,35 @@ fn place_of(event: PointerEvent) -> Vec2 {
 fn press(event: PointerEvent) {
   if event.button != 0 { return }
   @pointers.press(event)
-  session.send(if @pointers.count() == 1 { :press(place_of(event)) } else { :release })
+  if @pointers.count() > 1 {
+    lift_hand()
+  } else if event.touch {
+    @landing = place_of(event)
+  } else {
+    session.send(:press(place_of(event)))
+  }
 }
 
 fn move(event: PointerEvent) {
-  if @pointers.move(event) is some(motion) and motion.pointer_count > 1 {
-    zoom(motion, event)
-  } else {
-    session.send(:move(place_of(event)))
+  if @pointers.move(event) is some(motion) {
+    if motion.pointer_count > 1 {
+      zoom(motion, event)
+      return
+    }
+
+    if @landing.take() is some(place) { session.send(:press(place)) }
   }
+
+  session.send(:move(place_of(event)))
 }
 
 fn release(event: PointerEvent) {
   @pointers.cancel(event)
+  lift_hand()
+}
+
+fn lift_hand() {
+  @landing = none
   session.send(:release)
 }
 

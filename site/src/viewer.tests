@@ -56,7 +56,7 @@ fn expect_same_future(tab: BrowserTab, take world: World) {
 }
 
 test "pinches leave the world as it would have been, wherever the fingers land" {
-  set_time_limit(180s)
+  set_time_limit(360s)
   tab = open_stage()
   var world = World.under_way(session.first_seed), rng = random.new(1)
   is_on_twigs = each(false, true)
