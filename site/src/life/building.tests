@@ -72,6 +72,19 @@ test "a chain stops growing at about twelve ants, so a gap can be too wide" {
   expect 11 <= longest <= 13
 }
 
+test "a new chain can start from either end of a long bridge" {
+  twigs = gap_of(45)
+  var column = strung_bridge(twigs, 14)
+  end = Foothold.ant(each(0, 13))
+  put_walker(edit column, twigs, 20, end)
+  for _ in 0..600 {
+    if column.colony.roles[20] is :bridge { break }
+    consider_gap(edit column, twigs, 20, end, :twig(twigs.home_knot))
+  }
+
+  expect column.colony.roles[20] is :bridge
+}
+
 test "the fewer carriers are left, the more a shrewd ant asks of a shortcut" {
   var column = Column(gap_of(0), 1)
   for id in 0..100 {

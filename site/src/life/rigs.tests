@@ -3,6 +3,7 @@ import shading { Vec2, vec2 }
 import ../rules/support { AntId, Foothold, Grip, ant_count }
 import ./column { Column }
 import ./tangle { Knot, Tangle, Twig }
+import ./trails { last_resort, survey }
 
 // Straight twigs, with the food at the start of the first and home at the end of the last.
 pub fn rig(twigs: [(Vec2, Vec2)]) -> Tangle {
@@ -60,5 +61,6 @@ pub fn strung_bridge(tangle: Tangle, length: AntId) -> Column {
   }
 
   column.colony.grab(Grip { ant: length - 1, hold: :twig(far) })
+  column.trails = survey(tangle, column.bridge_ids().map(id => (id, column.ants[id].at)), last_resort)
   column
 }
