@@ -61,6 +61,7 @@ pub fn strung_bridge(tangle: Tangle, length: AntId) -> Column {
   }
 
   column.colony.grab(Grip { ant: length - 1, hold: :twig(far) })
-  column.trails = survey(tangle, column.bridge_ids().map(id => (id, column.ants[id].at)), last_resort)
+  column.trails =
+    survey(tangle, column.bridge_ids().map(id => (id, column.ants[id].at)), last_resort)
   column
 }

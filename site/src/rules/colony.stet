@@ -1,6 +1,8 @@
 // What each ant is doing, and where the food is. Other modules can change a Colony only through
 // these methods, so its rules hold whatever the ants, the weather and the viewer try to do.
-import ./support { AntId, Depths, Foothold, Grip, ant_count, are_borne_out, find_depths, holds_up }
+import ./support {
+  AntId, Depths, Foothold, Grip, ant_count, are_borne_out, find_depths, holds_up, is_counted,
+}
 
 // Only a walker has anywhere to keep food, so every ant in a bridge is a carrier lost.
 pub type Role = walker(on: Foothold, is_laden: Bool) | bridge | fallen
@@ -32,6 +34,8 @@ pub type Colony {
   claim every role in @roles {
     if role is :walker(on, _) { bears_weight(on, @roles) }
   }
+  // An ant's depth is the length of its shortest chain, whichever way the bridge was built.
+  claim every grip in @grips { is_counted(grip, @depths) }
   // Every grub that was taken from the comb is somewhere.
   claim @taken == @roles.count(is_carrier) + @heap + @eaten + @spilled
   // These bind a method that's added later too. Only force makes an ant fall, or takes a bridge ant

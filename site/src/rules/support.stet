@@ -34,6 +34,15 @@ pub spec fn are_borne_out(depths: Depths, grips: [Grip]) -> Bool {
   }
 }
 
+// Whether the depths allow for this grip: an ant on a twig is 1 deep, and two ants that hold each
+// other differ by 1 at most. If that's so of every grip, no chain is shorter than its ant's depth.
+pub spec fn is_counted(grip: Grip, depths: Depths) -> Bool {
+  match grip.hold {
+    :twig(_) => depths[grip.ant] == 1
+    :ant(other) => -1 <= depths[grip.ant] - depths[other] <= 1
+  }
+}
+
 // Whether the grip has one end that's held up and one that isn't.
 pub fn is_lopsided(grip: Grip, depths: Depths) -> Bool {
   match grip.hold {
