@@ -202,9 +202,11 @@ pub fn Colony.grab(edit self, grip: Grip) {
   spec can_hold = old @roles[grip.ant] is :bridge and bears_weight(grip.hold, old @roles)
 
   claim if can_hold { @grips == old @grips + [grip] } else { @grips == old @grips }
-  claim identical(self, Colony { ..old self, grips: @grips })
+  claim identical(self, Colony { ..old self, grips: @grips, depths: @depths })
 
-  if @roles[grip.ant] is :bridge and is_firm(grip.hold, @depths) { @grips.push(grip) }
+  if @roles[grip.ant] is not :bridge or not is_firm(grip.hold, @depths) { return }
+  @grips.push(grip)
+  @depths = find_depths(@grips)
 }
 
 // Whether these depths show a chain of grips from each other bridge ant to a twig, and none of

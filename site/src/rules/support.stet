@@ -10,7 +10,7 @@ pub type Foothold = twig(knot: Size) | ant(id: AntId)
 // Two ants that lock legs hold each other up, so it doesn't matter which of them is `ant`.
 pub data Grip { ant: AntId, hold: Foothold }
 
-// For each ant, the number of grips in some chain from it to a twig, or 0 if there's no such chain.
+// For each ant, the number of grips in its shortest chain to a twig, or 0 if there's no such chain.
 pub type Depths = List<Int> where it.size == ant_count
 
 pub fn Grip.involves(self, id: AntId) -> Bool { @ant == id or @hold == :ant(id) }
@@ -44,14 +44,28 @@ pub spec fn is_counted(grip: Grip, depths: Depths) -> Bool {
 }
 
 // Whether the grip has one end that's held up and one that isn't.
-pub fn is_lopsided(grip: Grip, depths: Depths) -> Bool {
+pub spec fn is_lopsided(grip: Grip, depths: Depths) -> Bool {
   match grip.hold {
     :twig(_) => depths[grip.ant] <= 0
     :ant(other) => (depths[grip.ant] > 0) != (depths[other] > 0)
   }
 }
 
-// Support spreads out from the twigs until there's no grip left for it to cross.
+// Whether an ant at this depth would be nearer to a twig by way of one at the bearer's.
+fn gains_from(depth: Int, bearer: Int) -> Bool { bearer > 0 and (depth <= 0 or depth - 1 > bearer) }
+
+// Whether the grip gives one of its ants a first chain, or a shorter one.
+fn is_shortcut(grip: Grip, depths: Depths) -> Bool {
+  match grip.hold {
+    :twig(_) => depths[grip.ant] != 1
+    :ant(other) =>
+      gains_from(depths[grip.ant], depths[other]) or gains_from(depths[other], depths[grip.ant])
+  }
+}
+
+spec fn unsupported(depths: Depths) -> Int { depths.count(depth => depth <= 0) }
+
+// Support spreads out from the twigs until no grip offers an ant a better chain than it has.
 pub fn find_depths(grips: [Grip]) -> Depths {
   // Together, these say that an ant has a depth exactly when a chain of grips joins it to a twig.
   claim are_borne_out(result, grips)
@@ -64,21 +78,26 @@ pub fn find_depths(grips: [Grip]) -> Depths {
     misses_no_chain(grips, result, chains, id)
   }
 
+  claim every grip in grips { is_counted(grip, result) }
   claim terminates
 
   var depths: Depths = List.filled(ant_count, 0)
-  while grips.any(grip => is_lopsided(grip, depths)) {
-    decreases depths.count(depth => depth <= 0)
+  while grips.any(grip => is_shortcut(grip, depths)) {
+    invariant every depth in depths { depth >= 0 }
+    decreases (unsupported(depths), depths.sum())
 
     spec before = depths
     for tried, grip in grips {
-      invariant depths.count(depth => depth <= 0) < before.count(depth => depth <= 0)
-        or (depths == before and every passed in grips[..tried] { not is_lopsided(passed, before) })
+      invariant every depth in depths { depth >= 0 }
+      invariant unsupported(depths) < unsupported(before)
+        or (unsupported(depths) == unsupported(before) and depths.sum() < before.sum())
+        or (depths == before and every passed in grips[..tried] { not is_shortcut(passed, before) })
 
-      if not is_lopsided(grip, depths) { continue }
+      if not is_shortcut(grip, depths) { continue }
       match grip.hold {
         :twig(_) => depths[grip.ant] = 1
-        :ant(other) if depths[other] > 0 => depths[grip.ant] = depths[other] + 1
+        :ant(other) if gains_from(depths[grip.ant], depths[other]) =>
+          depths[grip.ant] = depths[other] + 1
         :ant(other) => depths[other] = depths[grip.ant] + 1
       }
     }
