@@ -1,5 +1,9 @@
-import test_tabs { css, wait }
+import shading { vec2 }
+import test_tabs { BoundingBox, css, wait }
+import ./life/stage
 import ./life/world { World }
+import ./picture/food { heap_size }
+import ./picture/lens { widest_view }
 import ./visits { figure, open_paused }
 
 with test_tabs
@@ -69,4 +73,24 @@ test "hurrying runs the world three times as fast" {
   wait(3s)
   for _ in 0..9 * 60 { world.step() }
   expect figure(tab, ".heap") == world.tally().heap
+}
+
+// The part of this window that a full heap takes up.
+fn heap_box(width: Int, height: Int) -> BoundingBox {
+  view = widest_view(vec2(F32(width), F32(height)))
+  (size, scale) = (heap_size(170), F32(width) / view.size.x)
+  corner = (stage.stump_top - size - view.top_left) * scale
+  BoundingBox {
+    x: F64(corner.x),
+    y: F64(corner.y),
+    width: F64(size.x * 2 * scale),
+    height: F64(size.y * scale),
+  }
+}
+
+test "the figures don't hide the heap on a phone that's held sideways" {
+  set_time_limit(120s)
+  tab = open_paused()
+  tab.resize(640, 360)
+  expect not tab.bounding_box(css(".bargain")).overlaps(heap_box(640, 360))
 }
