@@ -94,3 +94,17 @@ test "the figures don't hide the heap on a phone that's held sideways" {
   tab.resize(640, 360)
   expect not tab.bounding_box(css(".bargain")).overlaps(heap_box(640, 360))
 }
+
+test "in a window of any usual shape, no panel covers the heap or another panel" {
+  set_time_limit(180s)
+  tab = open_paused()
+  for long in [568, 640, 641, 740, 844, 1150, 1151, 1920] {
+    for short in [300, 320, 360, 412, 480, 540, 541, 600, 1080] {
+      for (width, height) in [(long, short), (short, long)] {
+        tab.resize(width, height)
+        boxes = tab.bounding_boxes(css("header, section, footer > *")) + [heap_box(width, height)]
+        for k, box in boxes { expect not boxes[..k].any(other => other.overlaps(box)) }
+      }
+    }
+  }
+}
