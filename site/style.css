@@ -48,5 +48,10 @@ footer button[aria-pressed="true"] { background: #f2b04a; color: #231303; }
 @media (max-width: 640px) {
   section { bottom: 6.5rem; }
   ul { flex-direction: column; }
-  .headcount { width: 7rem; }
+  .headcount { width: min(7rem, 33vw); }
+}
+
+/* A low window has no room for the bargain under the heap. */
+@media (max-height: 540px) and (orientation: landscape) {
+  .bargain { top: 1rem; bottom: auto; }
 }
