@@ -8,6 +8,7 @@ Every ant in a bridge is a carrier lost, and the heap shows whether that was a b
 - **Swipe through a bridge** to cut it. Cut both ends and it falls, and its ants trudge home.
 - **Choose the ants' temper.** Plodding ants bridge only what they can't walk round, shrewd ones weigh each shortcut against the carriers that are left, and reckless ones take any.
 - **Scroll or pinch** to look closer. There are buttons to pause, hurry, bring rain and grow a new tangle. The page starts paused if your device asks for less motion, and then time runs only while you hold a twig.
+- **With a keyboard,** Tab to the picture. The arrows move a ring, faster with Shift. Space or Enter presses it or lets go, so it drags and swipes as a pointer does, and + and − zoom.
 
 It needs a browser that has WebGPU.
 
@@ -69,6 +70,6 @@ It's all in site/src.
 - **rules/** has the proved part, in whole numbers.
 - **life/** moves things, with no GPU. Start at world.stet. building.stet has the ants' decisions.
 - **picture/** draws them. Start at scene.stet. There are no images or meshes.
-- session.stet runs the frames, viewer.stet hears the pointer, and panels.stet has the figures and buttons.
+- session.stet runs the frames, viewer.stet hears the pointer, keyboard.stet hears the keys, and panels.stet has the figures and buttons.
 
-The page uses Stet's look, icons, tooltips and extra/gestures. It leaves out extra/zoomable, which gives a one-finger drag to panning, where here that pulls a twig. It leaves out widgets/shortcuts too, since each of its few commands has a button that's always in view. Twigs can't be moved from the keyboard.
+The page uses Stet's look, icons, tooltips and extra/gestures. It leaves out extra/zoomable, which gives a one-finger drag to panning, where here that pulls a twig. It leaves out widgets/shortcuts too, since each of its few commands has a button that's always in view, and the picture's keys steer a pointer while it has the focus.

@@ -18,6 +18,13 @@ h1, h2, header p, ul { margin: 0; }
 h1 { font-size: 1.7rem; font-weight: 500; }
 header p { color: #d5e2c8; }
 
+/* While the keys work the picture, the ring marks the focus, and their hints replace the pointer's. */
+.ring, #keys, canvas:focus-visible ~ header > p { display: none; }
+canvas:focus-visible ~ .ring, canvas:focus-visible ~ header #keys { display: block; }
+.ring { position: fixed; width: 1.5rem; height: 1.5rem; translate: -50% -50%; pointer-events: none; }
+.ring { border: 2px solid white; border-radius: 50%; box-shadow: 0 0 0 2px #000a; }
+.ring.pressed { background: #fff8; }
+
 section { bottom: 1rem; font-variant-numeric: tabular-nums; }
 ul { display: flex; gap: 0 1rem; padding: 0; list-style: none; white-space: nowrap; }
 li { margin: 0; }

@@ -27,6 +27,10 @@ view Page() {
       <h1>"Bridges Made of Ants"</h1>
       <p>"Drag the twigs apart, or swipe through a bridge."</p>
       <p>"Scroll or pinch to look closer."</p>
+      <div id="keys">
+        <p>"Arrows move the ring, faster with Shift."</p>
+        <p>"Space presses or lets go. + and − zoom."</p>
+      </div>
     </header>
     if session.tally is some(tally) {
       <Headcount census={tally.census}/>

@@ -2,6 +2,7 @@
 import browser
 import shading { Vec2, vec2 }
 import extra/gestures { Motion, Pointers }
+import ./keyboard { Ring }
 import ./session
 
 var pointers = Pointers()
@@ -19,6 +20,7 @@ fn place_of(event: PointerEvent) -> Vec2 {
 
 fn press(event: PointerEvent) {
   if event.button != 0 { return }
+  keyboard.let_go()
   @pointers.press(event)
   if @pointers.count() > 1 {
     lift_hand()
@@ -30,6 +32,8 @@ fn press(event: PointerEvent) {
 }
 
 fn move(event: PointerEvent) {
+  // The viewer has one hand. If the keys kept it pressed, it would sweep from the ring to here.
+  keyboard.let_go()
   if @pointers.move(event) is some(motion) {
     if motion.pointer_count > 1 {
       zoom(motion, event)
@@ -43,6 +47,7 @@ fn move(event: PointerEvent) {
 }
 
 fn release(event: PointerEvent) {
+  keyboard.let_go()
   @pointers.cancel(event)
   lift_hand()
 }
@@ -64,7 +69,9 @@ fn zoom(motion: Motion, event: PointerEvent) {
 
 pub view Viewer() {
   <canvas
-    role="img"
+    role="application"
+    tabindex="0"
+    aria-describedby="keys"
     aria-label="Army ants carry grubs across a tangle of twigs, and bridge its gaps with their bodies."
     class.on-twig={session.is_on_twig}
     on.mount={session.show_on(element)}
@@ -74,5 +81,8 @@ pub view Viewer() {
     on.pointercancel={release(event)}
     on.pointerleave={release(event)}
     on.wheel.prevent={zoom(gestures.wheel(event, always_zooms: true), event)}
+    on.keydown={if @pointers.count() == 0 { keyboard.hear(event) }}
+    on.blur={keyboard.let_go()}
   ></canvas>
+  <Ring/>
 }

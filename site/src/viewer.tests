@@ -89,6 +89,14 @@ test "pinches leave the world as it would have been, wherever the fingers land" 
   expect_same_future(tab, world)
 }
 
+fn stroke_for_a_second(edit world: World, from: Vec2, to: Vec2, is_drag: Bool) {
+  world.press(from)
+  world.move_pointer(to)
+  expect world.is_being_dragged() == is_drag
+  run_for(edit world, 1)
+  world.release()
+}
+
 test "a lone finger swipes or drags from where it landed" {
   set_time_limit(180s)
   tab = open_stage()
@@ -100,11 +108,67 @@ test "a lone finger swipes or drags from where it landed" {
   slide(tab, 1, to)
   wait(1s)
   tab.finger_up()
-
-  world.press(from)
-  world.move_pointer(to)
-  expect world.is_being_dragged() == is_drag
-  run_for(edit world, 1)
-  world.release()
+  stroke_for_a_second(edit world, from, to, is_drag)
   expect_same_future(tab, world)
+}
+
+// ## The keyboard
+
+// The ring starts at (80, 50).
+fn type_keys(tab: BrowserTab, keys: Str) {
+  for key in keys.split(' ') { tab.press(key) }
+}
+
+test "the keys swipe and drag as a pointer does" {
+  set_time_limit(360s)
+  tab = open_stage()
+  var world = World.under_way(session.first_seed)
+  (keys, from, to, is_drag) = each(
+    ("shift+up right space shift+down shift+down", vec2(81, 42), vec2(81, 58), false),
+    ("shift+left shift+left down space shift+left up", vec2(64, 51), vec2(56, 50), true),
+  )
+  tab.click("Pause")
+  tab.focus(css("canvas"))
+  type_keys(tab, keys)
+  wait(1s)
+  tab.press("space")
+  stroke_for_a_second(edit world, from, to, is_drag)
+  expect_same_future(tab, world)
+}
+
+fn is_pointing_at_twig(tab: BrowserTab) -> Bool {
+  wait(50ms)
+  tab.count(css("canvas.on-twig")) == 1
+}
+
+test "Tab shows the ring and its keys, and + and - zoom about the ring" {
+  set_time_limit(120s)
+  tab = open_stage()
+  expect not tab.is_visible(css(".ring")) and not tab.is_visible(css("#keys"))
+  type_keys(tab, "tab shift+up")
+  ring = tab.bounding_box(css(".ring"))
+  expect ((ring.x + ring.width / 2).round(), (ring.y + ring.height / 2).round())
+    == (80 * scale, 42 * scale)
+  expect tab.is_visible(css("#keys"))
+
+  // A twig is about 20 units to the left. Magnified, it's further off than two long moves.
+  type_keys(tab, "+ + + + shift+left shift+left")
+  expect not is_pointing_at_twig(tab)
+  type_keys(tab, "- - - -")
+  expect is_pointing_at_twig(tab)
+}
+
+test "the keys let go when the focus leaves or the mouse stirs, which then cuts nothing" {
+  set_time_limit(180s)
+  tab = open_stage()
+  type_keys(tab, "tab shift+up space")
+  expect tab.is_visible(css(".ring.pressed"))
+  if each(false, true) {
+    type_keys(tab, "tab shift+tab shift+down shift+down")
+  } else {
+    tab.point_at(css("canvas"), 80 * scale, 70 * scale)
+  }
+
+  expect not tab.is_visible(css(".ring.pressed"))
+  expect_same_future(tab, World.under_way(session.first_seed))
 }
