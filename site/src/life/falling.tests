@@ -97,3 +97,14 @@ test "a bridge snaps when its twigs are yanked apart" {
   expect column.trails.is_broken()
   expect column.bridge_ids().all(id => not (95 < column.ants[id].at.x < 105))
 }
+
+test "an ant that lets go doesn't step onto a twig that has just been yanked away" {
+  var twigs = gap_of(10)
+  var column = Column { ..strung_bridge(twigs, 3), steps: each(0..15) }
+  for edit knot in twigs.knots {
+    if knot.twig == 0 { knot.at.x -= 15 }
+  }
+
+  column.step(twigs)
+  audit.expect_places_to_match_roles(column, twigs)
+}

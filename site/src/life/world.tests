@@ -208,12 +208,6 @@ fn yanked_after(steps: Int, knot: Int, to: Vec2) -> World {
   world
 }
 
-// Ant 80 once ended up standing on a knot that was 15 units away.
-test "an ant that lets go doesn't step onto a twig that has just been yanked away" {
-  var world = yanked_after(1979, 117, vec2(130, 40))
-  watch(edit world, 1)
-}
-
 // These once sent one ant 8 units down, and another 450 to the right of the stage.
 test "a yank doesn't fling ants into the ground, or far off the stage" {
   (steps, knot, to) = each((2190, 160, vec2(120, 90)), (2388, 68, vec2(150, 20)))
