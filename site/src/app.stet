@@ -1,7 +1,9 @@
 // The page: the picture, with the panels over it.
 import widgets/tooltips { Tooltips }
 import ./life/building
+import ./life/column { Column }
 import ./life/falling
+import ./life/walking
 import ./life/world { World }
 import ./panels { Bargain, Controls, Headcount }
 import ./rules/colony { Colony }
@@ -16,6 +18,10 @@ claim never uses falling.strike except [World.move_pointer, World.pelt]
 // Each letting go passes through both of these, and so keeps the claims of both.
 claim never uses Colony.let_go except [building.reconsider]
 claim never uses Colony.let_go except [building.try_to_leave]
+
+// The heaps measure the bargain, so only a carrier's arrival and the brood's hunger change them.
+claim never uses Colony.deliver except [walking.arrive]
+claim never uses Colony.eat except [Column.feed_brood]
 
 // No colony is swapped for a fresh one while its world runs.
 claim never uses Colony.new except [World.new]

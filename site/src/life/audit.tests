@@ -10,7 +10,7 @@ import ./tangle { Tangle }
 // The path of a finger or a drip.
 pub data Blow { from: Vec2, to: Vec2, radius: F32 }
 
-// Two ways of measuring a distance may round this differently.
+// Two ways of working out a number may round it this differently.
 pub const rounding: F32 = 0.001
 
 fn place(column: Column, tangle: Tangle, foothold: Foothold) -> Vec2 {
@@ -80,11 +80,43 @@ pub fn expect_causes(before: Column, after: Column, tangle: Tangle, blows: [Blow
   }
 
   for id in 0..ant_count { expect_cause_of_role(before, after, tangle, id) }
+  seconds = F32(after.steps - before.steps) * tick
+  expect_food_to_add_up(before, after, seconds)
+  expect_footsteps_to_be_felt(before, after, seconds)
+}
+
+fn expect_food_to_add_up(before: Column, after: Column, seconds: F32) {
+  var delivered = 0
+  for id, role in before.colony.roles {
+    if role is :walker(_, true) and after.colony.roles[id] is :walker(_, false) { delivered += 1 }
+  }
+
+  eaten = after.colony.eaten - before.colony.eaten
+  expect after.colony.heap == before.colony.heap + delivered - eaten
+
+  // Each second, the brood wants a 45th of its heap.
+  appetite = F32(before.colony.heap + delivered) * seconds / 45
+  expect (F32(eaten) + after.hunger - before.hunger - appetite).abs() < rounding
+  expect 0 <= after.hunger < 1
 
   // Each grub that the colony counts as spilled is one that's seen to drop.
-  seconds = F32(after.steps - before.steps) * tick
   still_lying = before.spills.count(spill => spill.age + seconds < spill_seconds)
   expect after.spills.size - still_lying == after.colony.spilled - before.colony.spilled
+}
+
+// A bridge ant feels each walker that steps onto it, and forgets in about 3.5 seconds.
+fn expect_footsteps_to_be_felt(before: Column, after: Column, seconds: F32) {
+  var arrivals = List.filled(ant_count, 0)
+  for id, role in after.colony.roles {
+    :walker(:ant(bearer), _) = role else continue
+    if before.colony.roles[id] is :walker(on, _) and on != :ant(bearer) { arrivals[bearer] += 1 }
+  }
+
+  for id in before.bridge_ids() {
+    if after.colony.roles[id] is not :bridge or has_let_go(before, after, id) { continue }
+    felt = (before.ants[id].footsteps + F32(arrivals[id]) / 3.5) * (1 - seconds / 3.5)
+    expect (after.ants[id].footsteps - felt).abs() < rounding
+  }
 }
 
 // Whether a bridge ant was free to leave its place, and did. One that locks on again within the
