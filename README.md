@@ -5,7 +5,7 @@ A column of 140 army ants is raiding a wasps' comb, and hauls the grubs across a
 Every ant in a bridge is a carrier lost, and the heap shows whether that was a bargain. The brood eats from it all the time, so its size follows the pace of deliveries. The dashed line is the heap of an unseen twin column, which walks the same twigs but takes no shortcuts.
 
 - **Drag a twig.** Ease it away and a bridge grows to follow. Yank it and the bridge snaps.
-- **Swipe through a bridge** to cut it. Cut both ends and it falls, and its ants trudge home.
+- **Swipe through a bridge** to cut it. Cut both ends before the ants mend either, and it falls, and its ants trudge home.
 - **Choose the ants' temper.** Plodding ants bridge only what they can't walk round, shrewd ones weigh each shortcut against the carriers that are left, and reckless ones take any.
 - **Scroll or pinch** to look closer. There are buttons to pause, hurry, bring rain and grow a new tangle. The page starts paused if your device asks for less motion, and then time runs only while you hold a twig.
 - **With a keyboard,** Tab to the picture. The arrows move a ring, faster with Shift. Space or Enter presses it or lets go, so it drags and swipes as a pointer does, and + and − zoom.
@@ -16,6 +16,15 @@ It needs a browser that has WebGPU.
     stet prove    # proves the rules
     stet test     # runs the tests, some of them in Chromium
 
+## Questions for the owner
+
+The spec doesn't settle these. The figures come from single trials, and no test keeps them.
+
+- **Does a bridge ant "stand on" the ants that it grips?** Here it doesn't, so one of those may let go if the rest stay joined to a twig. Otherwise a bridge could come apart only in the order that it was built in, last ant first.
+- **Should a cut stay open for a moment?** The ants grip again within a quarter of a second if they can reach. The first tangle's long bridge fell 30 times in 30 when both ends were cut at once, but 7 times with a second between the cuts. Cut ants could be stunned for a while.
+- **Should plodding ants give up the shortcuts that they already have?** They keep any that are busy. After 40 reckless seconds and 80 plodding ones, 21 to 46 ants were in bridges, against the twin's 5 to 7. To give those up, ants would have to let go before the footsteps thin out.
+- **Should shrewd shortcuts pay on every tangle?** Over tangles 0 to 29 they gain about 12%, but five gain under 2%, and of those, tangle 12 loses over 3%. All five grow from the first plan in layout.stet, which could be redrawn.
+
 ## The rules
 
 ### What's proved
@@ -23,19 +32,22 @@ It needs a browser that has WebGPU.
 `Colony`, in site/src/rules, records what each ant is doing and what it holds. No other code can edit that record except through its methods.
 
 - **Walkers, bridge ants and fallen ants always total 140.**
-- **An ant never chooses to let go while a walker stands on it.** Its letting go never makes any other ant fall, either.
+- **An ant never chooses to let go while a walker stands on it.** No other ant loses its last chain to a twig by that, either, though a bridge that's left weaker may snap later.
 - **Any group that loses its last connection to a twig falls.** Every bridge ant is joined to a twig by a chain of grips, and every walker stands on a twig or a bridge ant. Ants fall only when grips tear, and none falls that's still joined.
+- **A chain is measured from the nearest twig,** counting grips, whichever end it was built from.
 - **Its cargo falls with it.** Only walkers carry food, and a fall adds nothing to the heap. Every grub that has left the comb is being carried, in the heap, eaten or spilled.
 - **No ant is refused without a reason.** A walker may step onto any twig or bridge ant. A bridge ant may let go onto one whenever nobody stands on it and the rest stay up without it.
 - **Each act changes only what it's about.** Only a delivery or a meal changes the heap, by one grub. Grabbing and eating change no ant's role, and a grip lasts until it's let go or torn.
 
 These are proved of the running world, or checked by the compiler for the whole page (the top of app.stet).
 
+- **Nor does an ant let go under a walker that's striding over it,** which is any walker that's nearer to it than to its own foothold.
 - **An ant lets go only when the footsteps that it feels are too few for its temper.** Counting the footsteps is only tested.
 - **A grip is torn only by the pointer, a drip, or a stretch to more than 6.5 units.** An ant is about 4 long. Which grips the pointer or a drip hits is only tested.
 - **After each step, no grip is longer than 6.5 units.**
+- **Only the code for a walker's arrival delivers a grub, and only the code for the brood eats one.** Where and how often they do is only tested.
 
-The proofs stop there. They don't say where a walker is, that a place is a finite number, or that an ant ever does what it may. Nor do they stop code from putting an earlier copy of a Colony back. They cover calls that return: the search for who's still held up is proved to end, but indexes and overflow are checked at run time.
+The proofs stop there. They don't say that a walker is near its foothold, that a place is a finite number, or that an ant ever does what it may. Nor do they stop code from putting an earlier copy of a Colony back. They cover calls that return: the search for who's still held up is proved to end, but indexes and overflow are checked at run time.
 
 ### What's only tested
 
@@ -44,11 +56,15 @@ These are checked in both columns after each step (life/audit.tests), through ra
 - A walker is within 7 units of what it stands on, and no ant is as much as its own length under the ground.
 - Each grip that's lost was in the path of a blow, was overstretched, fell with both its ants, or was let go by an ant that was free to.
 - Each spilled grub starts to drop, and fallen ants drop too. Food is picked up only at the comb, and delivered only at the stump.
+- The heap gains just what's delivered, and the brood eats a 45th of it each second.
+- A bridge ant feels one footstep for each walker that steps onto it.
 
 These are checked on a few chosen runs.
 
 - Ants do bridge gaps, and do let go. Bridges thicken, creep, sag, stretch, snap and dissolve, and fallen ants get home within 40 seconds.
-- A swipe cuts the grips in its path and no others, and a pointer that isn't pressed cuts none.
+- A swipe cuts each grip that it crosses or whose middle it grazes, and no others. A pointer that isn't pressed cuts none.
+- A finger or the keys can swipe and drag, and a pinch leaves the world as it would have been.
+- No panel covers a heap of 170 grubs, or another panel, in 144 sizes of window from 568 by 300 up.
 - A column that plods from the start does exactly what its twin does: on nine tangles through a shower, and on three through drags and swipes.
 - Shrewd shortcuts gain food on average, but not at every moment, and on some tangles hardly at all. From 100 to 500 seconds, the mean heap of tangles 0 to 8 together is over a tenth above the twins', and none is a twentieth below its own. Tangles 0 to 2 are each over a tenth ahead at 140 seconds.
 - On tangles 0 to 2, a reckless column is behind its twin at each second from 100 to 500.
@@ -58,10 +74,11 @@ The far forest, the ground and the look of dusk and night were checked by eye. I
 
 ## Choices that the brief left open
 
-- A walker stands on one thing at a time: the nearer end of the step that it's taking. Its legs may be drawn over other ants.
-- A carrier that's stuck at a gap will in the end drop its grub to join a bridge. Otherwise a column could be stranded with every ant laden.
+- A walker has one foothold at a time: the nearer end of the step that it's taking. It falls only with that, but also counts as standing on any ant that's nearer still. Its legs may be drawn over others, which are free to let go.
+- A carrier that's stuck at a gap may drop its grub to join a bridge, a tenth as readily as an ant with none. Otherwise a column could be stranded with every ant laden.
 - Fallen ants aren't hurt. They count as fallen until they've climbed the stump, and spilled food is lost for good.
 - A chain stops growing at about twelve ants unless it's nearly across, so a gap can be too wide.
+- A finger does nothing until it has moved a little, since it may be the first of a pinch.
 
 ## The code
 

@@ -46,7 +46,7 @@ pub view Controls() {
       <TemperButton
         temper={:plodding}
         label="Plodding"
-        tip="No shortcuts. They bridge only what they can't walk round."
+        tip="No new shortcuts. They bridge only what they can't walk round."
       />
       <TemperButton
         temper={:shrewd}
