@@ -16,15 +16,6 @@ It needs a browser that has WebGPU.
     stet prove    # proves the rules
     stet test     # runs the tests, some of them in Chromium
 
-## Questions for the owner
-
-The spec doesn't settle these. The figures come from single trials, and no test keeps them.
-
-- **Does a bridge ant "stand on" the ants that it grips?** Here it doesn't, so one of those may let go if the rest stay joined to a twig. Otherwise a bridge could come apart only in the order that it was built in, last ant first.
-- **Should a cut stay open for a moment?** The ants grip again within a quarter of a second if they can reach. The first tangle's long bridge fell 30 times in 30 when both ends were cut at once, but 7 times with a second between the cuts. Cut ants could be stunned for a while.
-- **Should plodding ants give up the shortcuts that they already have?** They keep any that are busy. After 40 reckless seconds and 80 plodding ones, 21 to 46 ants were in bridges, against the twin's 5 to 7. To give those up, ants would have to let go before the footsteps thin out.
-- **Should shrewd shortcuts pay on every tangle?** Over tangles 0 to 29 they gain about 12%, but five gain under 2%, and of those, tangle 12 loses over 3%. All five grow from the first plan in layout.stet, which could be redrawn.
-
 ## The rules
 
 ### What's proved
@@ -73,6 +64,15 @@ These are checked on a few chosen runs.
 The far forest, the ground and the look of dusk and night were checked by eye. It has been drawn only by a software GPU, so its frame rate on a real one hasn't been measured.
 
 ## Choices that the brief left open
+
+The owner settled these.
+
+- A bridge ant doesn't "stand on" the ants that it grips, so one of those may let go if the rest stay joined to a twig.
+- Plodding ants keep the shortcuts that they already have, for as long as those are busy.
+- Shrewd shortcuts should pay on every tangle as it's grown. Where the viewer has left little to gain, they may lose a little.
+- A cut stays open. For 3 seconds of the world's time after a swipe tears a grip, no ant takes a grip across that swipe within 8 units of the tear. A faint mark shows the cut, and fades. The twin's cuts do the same, unseen. Drips and stretching leave no cut.
+
+The rest were settled in the building.
 
 - A walker has one foothold at a time: the nearer end of the step that it's taking. It falls only with that, but also counts as standing on any ant that's nearer still. Its legs may be drawn over others, which are free to let go.
 - A carrier that's stuck at a gap may drop its grub to join a bridge, a tenth as readily as an ant with none. Otherwise a column could be stranded with every ant laden.
