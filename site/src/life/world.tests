@@ -132,6 +132,35 @@ test "a swipe that goes round the bridges cuts nothing, until it turns through o
   expect world.column.colony.grips.size < before.grips.size
 }
 
+// ## Holding a twig
+
+fn expect_same_life(world: World, other: World) {
+  expect world.tangle == other.tangle
+  expect world.column.colony == other.column.colony and world.column.ants == other.column.ants
+  expect world.twin.colony == other.twin.colony and world.twin.ants == other.twin.ants
+}
+
+test "a press beside a twig doesn't move it" {
+  var untouched = World.under_way(1), world = copy untouched
+  world.press(vec2(113, 25))
+  expect world.is_being_dragged()
+  run_for(edit world, 1)
+  world.release()
+  run_for(edit untouched, 1)
+  expect_same_life(world, untouched)
+}
+
+test "a twig that's taken hold of from beside it goes as far as the pointer does" {
+  var world = World.under_way(1)
+  held = world.tangle.pick(vec2(113, 25)) else panic("a twig is near there")
+  was = world.tangle.knots[held].at
+  world.press(vec2(113, 25))
+  world.move_pointer(vec2(103, 25))
+  run_for(edit world, 1)
+  expect (world.tangle.knots[held].at - was - vec2(-10, 0)).length() < 0.5
+  expect (world.tangle.knots[held].at - vec2(103, 25)).length() > 3
+}
+
 // ## Whatever the viewer does
 
 type Mischief = drag(knot: u8, x: u8, y: u8) | swipe(x: u8, y: u8) | rain | temper(Temper)
