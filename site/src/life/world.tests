@@ -336,6 +336,61 @@ test "a plodding column does exactly what its twin does, whatever the viewer doe
   }
 }
 
+// Presses within 4.4 units of a loose twig, and returns the knot that this takes hold of.
+fn press_near_twig(edit world: World, edit rng: Rng) -> (Size, Vec2) {
+  loose = world.tangle.knots.filter(knot => knot.twig > 0)
+  aside = direction(between(edit rng, 0, 7)) * between(edit rng, 0, 4.4)
+  place = loose[rng.below(loose.size)].at + aside
+  world.press(place)
+  expect world.is_being_dragged()
+  (world.tangle.pick(place) else panic("a twig is near there"), place)
+}
+
+test "a twig that's held by a still pointer is where it would have been untouched" {
+  set_time_limit(180s)
+  seed = each(0..6)
+  var untouched = World(seed), rng = random.new(seed)
+  for _ in 0..30 {
+    var world = copy untouched
+    (_, place) = press_near_twig(edit world, edit rng)
+    for _ in 0..rng.between(1, 120) {
+      world.move_pointer(place)
+      world.step()
+      untouched.step()
+      expect_same_life(world, untouched)
+    }
+
+    // This leaves twigs in the wind, on the ground, and partly off the stage.
+    if rng.chance(0.2) { untouched.change_weather() }
+    yank(edit untouched, rng.below(256), place_from(u8(rng.below(256)), u8(rng.below(256))))
+    run_for(edit untouched, 1)
+    untouched.release()
+  }
+}
+
+test "the place that's held goes as far as the pointer does, from where it would have been" {
+  set_time_limit(180s)
+  seed = each(0..6)
+  var untouched = World(seed), rng = random.new(seed), free_moves = 0
+  for _ in 0..30 {
+    var world = copy untouched
+    (held, place) = press_near_twig(edit world, edit rng)
+    shift = direction(between(edit rng, 0, 7)) * [F32(0.2), 3, 30][rng.below(3)]
+    world.move_pointer(place + shift)
+    run_for(edit world, 1)
+    run_for(edit untouched, 1)
+
+    // The edges and the ground may stop it short, which tangle.tests checks.
+    goal = untouched.tangle.knots[held].at + shift
+    is_grounded = world.tangle.knots.any(knot => knot.at.y > stage.ground_y - 6)
+    if is_grounded or not (2 < goal.x < 158 and goal.y > 4) { continue }
+    expect (world.tangle.knots[held].at - goal).length() < 0.1
+    free_moves += 1
+  }
+
+  expect free_moves > 15
+}
+
 test "left alone, the column keeps feeding its brood through rain and night" {
   set_time_limit(180s)
   var world = World.under_way(each(0..3))
