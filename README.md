@@ -78,6 +78,7 @@ The rest were settled in the building.
 - A carrier that's stuck at a gap may drop its grub to join a bridge, a tenth as readily as an ant with none. Otherwise a column could be stranded with every ant laden.
 - Fallen ants aren't hurt. They count as fallen until they've climbed the stump, and spilled food is lost for good.
 - A chain stops growing at about twelve ants unless it's nearly across, so a gap can be too wide.
+- A held twig goes on swaying and drifting, and the pointer's movement is added to that. So in a long hold it may drift from the pointer.
 - A finger does nothing until it has moved a little, since it may be the first of a pinch.
 
 ## The code

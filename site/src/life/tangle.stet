@@ -18,8 +18,9 @@ pub data Knot {
 
 pub data Twig { center: Vec2, length: F32, angle: F32 = 0, is_fixed: Bool = false }
 
-// The viewer has hold of a knot, and is pulling it toward a place.
-pub data Drag { knot: Size, to: Vec2 }
+// The viewer has hold of a knot, and the pointer has since gone `from` one place `to` another.
+// `start` is where the knot then hung, leaving out its sway.
+pub data Drag { knot: Size, start: Vec2, from: Vec2, to: Vec2 }
 
 pub data Tangle {
   twigs: List<Twig> = [],
@@ -39,13 +40,27 @@ pub fn Tangle.pick(self, place: Vec2) -> Size? {
   nearest
 }
 
+pub fn Tangle.take_hold(self, knot: Size, pointer: Vec2) -> Drag {
+  twig = @twigs[@knots[knot].twig]
+  start = twig.center + @knots[knot].offset.rotate(direction(twig.angle))
+  Drag { knot, start, from: pointer, to: pointer }
+}
+
+// The knot goes as far as the pointer has, from where it would have swayed to untouched. It's never
+// pulled off the stage, but it may be off it already.
+fn Drag.goal(self, untouched: Vec2) -> Vec2 {
+  top_left = vec2(2, 4).min(untouched)
+  bottom_right = vec2(stage.size.x - 2, stage.ground_y).max(untouched)
+  (untouched + (@to - @from)).max(top_left).min(bottom_right)
+}
+
 // The twig slides and turns as a stick on a table would, so pulling one end mostly swings it.
 pub fn Tangle.pull(edit self, drag: Drag) {
   knot = @knots[drag.knot]
   edit twig = @twigs[knot.twig]
   lever = knot.offset.rotate(direction(twig.angle))
-  goal = drag.to.max(vec2(2, 4)).min(vec2(stage.size.x - 2, stage.ground_y))
-  shift = (goal - knot.at) * (tick * 12)
+  pulled_so_far = twig.center + lever - drag.start
+  shift = (drag.goal(knot.at - pulled_so_far) - knot.at) * (tick * 12)
   twig.angle += lever.cross(shift) / (twig.length.powi(2) / 8 + lever.length_squared())
   twig.center += shift + lever - knot.offset.rotate(direction(twig.angle))
   @lift_off_ground(knot.twig)

@@ -63,7 +63,7 @@ pub fn World.seconds(self) -> F32 { F32(@steps) * tick }
 
 pub fn World.press(edit self, place: Vec2) {
   @hand = if @tangle.pick(place) is some(knot) {
-    :dragging(Drag { knot, to: place })
+    :dragging(@tangle.take_hold(knot, place))
   } else {
     :brushing(place)
   }

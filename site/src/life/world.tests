@@ -382,7 +382,9 @@ test "the place that's held goes as far as the pointer does, from where it would
 
     // The edges and the ground may stop it short, which tangle.tests checks.
     goal = untouched.tangle.knots[held].at + shift
-    is_grounded = world.tangle.knots.any(knot => knot.at.y > stage.ground_y - 6)
+    is_grounded = world.tangle.knots.any(
+      knot => world.pointed_twig() == knot.twig and knot.at.y > stage.ground_y - 6
+    )
     if is_grounded or not (2 < goal.x < 158 and goal.y > 4) { continue }
     expect (world.tangle.knots[held].at - goal).length() < 0.1
     free_moves += 1
