@@ -26,10 +26,9 @@ test "a reckless column puts so many ants in bridges that it loses food" {
   expect tally.heap < tally.twin_heap * 9 / 10
 }
 
-// A tally for each second, from 100 seconds in, when the heaps have filled, to 500.
-fn long_run(seed: Int, temper: Temper) -> List<Tally> {
-  var world = World(seed), tallies = List<Tally>()
-  world.set_temper(temper)
+// A tally for each second, from 100 seconds on, when the heaps have settled, to 500.
+fn long_run(take world: World) -> List<Tally> {
+  var tallies = List<Tally>()
   run_for(edit world, 100)
   for _ in 100..500 {
     run_for(edit world, 1)
@@ -39,12 +38,48 @@ fn long_run(seed: Int, temper: Temper) -> List<Tally> {
   tallies
 }
 
+data Means { heap: F64, twin_heap: F64, bridge: F64 }
+
+fn means_of(take world: World) -> Means {
+  tallies = long_run(world)
+  Means {
+    heap: F64(tallies.sum(tally => tally.heap)) / 400,
+    twin_heap: F64(tallies.sum(tally => tally.twin_heap)) / 400,
+    bridge: F64(tallies.sum(tally => tally.census.bridge)) / 400,
+  }
+}
+
+fn drag_for_a_second(edit world: World, from: Vec2, to: Vec2) {
+  world.press(from)
+  expect world.is_being_dragged()
+  world.move_pointer(to)
+  run_for(edit world, 1)
+  world.release()
+}
+
+test "given a straighter way, shrewd ants go back to carrying, and lose little" {
+  set_time_limit(120s)
+  var unhelped = World.under_way(1), world = copy unhelped
+  drag_for_a_second(edit world, vec2(110, 27), vec2(40, 50))
+  means = means_of(world)
+  expect means.heap >= means.twin_heap * 0.9
+  expect means.bridge < means_of(unhelped).bridge * 0.75
+}
+
+test "shrewd shortcuts pay on the five hardest tangles, and not by any loss of the twin's" {
+  set_time_limit(180s)
+  (seed, twin_heap) = each((3, 142.0), (6, 142.0), (12, 142.0), (18, 138.0), (27, 136.0))
+  means = means_of(World(seed))
+  expect (means.twin_heap - twin_heap).abs() <= twin_heap * 0.03
+  expect means.heap >= means.twin_heap * 1.05
+}
+
 // Tangles 3 and 6 gain only 3% and 1%, which is within luck, so no one tangle is asked to gain.
 test "in the long run, shrewd shortcuts gain over nine tangles together, and lose little on any" {
   set_time_limit(720s)
   var total = 0, twin_total = 0
   for seed in 0..9 {
-    tallies = long_run(seed, :shrewd)
+    tallies = long_run(World(seed))
     (heaps, twin_heaps) = (tallies.sum(tally => tally.heap), tallies.sum(tally => tally.twin_heap))
     expect heaps > twin_heaps * 19 / 20 and twin_heaps > 90 * tallies.size
     total += heaps
@@ -56,7 +91,9 @@ test "in the long run, shrewd shortcuts gain over nine tangles together, and los
 
 test "in the long run, a reckless column never catches up" {
   set_time_limit(300s)
-  expect long_run(each(0..3), :reckless).all(tally => tally.heap < tally.twin_heap)
+  var world = World(each(0..3))
+  world.set_temper(:reckless)
+  expect long_run(world).all(tally => tally.heap < tally.twin_heap)
 }
 
 fn expect_twins_alike(world: World) {
