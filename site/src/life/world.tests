@@ -74,19 +74,36 @@ test "shrewd shortcuts pay on the five hardest tangles, and not by any loss of t
   expect means.heap >= means.twin_heap * 1.05
 }
 
-// Tangles 3 and 6 gain only 3% and 1%, which is within luck, so no one tangle is asked to gain.
-test "in the long run, shrewd shortcuts gain over nine tangles together, and lose little on any" {
-  set_time_limit(720s)
-  var total = 0, twin_total = 0
-  for seed in 0..9 {
-    tallies = long_run(World(seed))
-    (heaps, twin_heaps) = (tallies.sum(tally => tally.heap), tallies.sum(tally => tally.twin_heap))
-    expect heaps > twin_heaps * 19 / 20 and twin_heaps > 90 * tallies.size
-    total += heaps
-    twin_total += twin_heaps
+test "in the long run, shrewd shortcuts pay on each of thirty tangles" {
+  set_time_limit(1200s)
+  runs = List.filled_by(30, seed => means_of(World(seed)))
+  for means in runs {
+    expect means.heap >= means.twin_heap * 1.05 and means.twin_heap > 90
   }
 
-  expect total > twin_total * 11 / 10
+  for some_runs in [runs[..9], runs[..]] {
+    expect some_runs.sum(means => means.heap) > some_runs.sum(means => means.twin_heap) * 1.1
+  }
+}
+
+// Makes one to three drags, each from any loose knot to any place between the comb and the stump.
+fn rearranged(seed: Int) -> World {
+  var world = World.under_way(seed), rng = random.new(seed + 1000)
+  for _ in 0..rng.between(1, 3) {
+    loose = world.tangle.knots.filter(knot => knot.twig > 0)
+    from = loose[rng.below(loose.size)].at
+    drag_for_a_second(edit world, from, vec2(between(edit rng, 20, 140), between(edit rng, 10, 85)))
+  }
+
+  world
+}
+
+test "in the long run, shrewd ants are ahead on average once the twigs have been rearranged" {
+  set_time_limit(1200s)
+  runs = List.filled_by(24, seed => means_of(rearranged(seed)))
+  expect runs.sum(means => means.heap) > runs.sum(means => means.twin_heap)
+  expect runs.count(means => means.heap > means.twin_heap) > 12
+  for means in runs { expect means.heap > means.twin_heap * 0.85 }
 }
 
 test "in the long run, a reckless column never catches up" {
