@@ -51,7 +51,7 @@ pub view Controls() {
       <TemperButton
         temper={:shrewd}
         label="Shrewd"
-        tip="The fewer carriers are left, the more a shortcut has to save."
+        tip="The fewer the carriers and the straighter the trail, the more a shortcut has to save."
       />
       <TemperButton
         temper={:reckless}

@@ -10,11 +10,13 @@ import ./tangle { Tangle }
 import ./trails { last_resort }
 
 // How keen a colony is on shortcuts. Even a plodding one bridges a gap that it can't walk round.
-// A bridge ant stays for as long as it feels `enough_footsteps` a second.
-pub table Temper | gap_toll: F32 | thrift: F32 | enough_footsteps: F32 {
-  plodding       | last_resort   | 0           | 0.7
-  shrewd         | 25            | 4           | 0.9
-  reckless       | 5             | 0           | 0.15
+// A bridge ant stays for as long as it feels `enough_footsteps` a second. A crowd of more than
+// `full_crowd` makes a walker no keener to join one, or the busiest trails would swallow the most
+// carriers.
+pub table Temper | gap_toll: F32 | thrift: F32 | enough_footsteps: F32 | full_crowd: Int {
+  plodding       | last_resort   | 0           | 0.7                   | 1
+  shrewd         | 25            | 9           | 0.9                   | 3
+  reckless       | 5             | 0           | 0.15                  | ant_count
 }
 
 const grabbing_distance: F32 = 4.4
@@ -67,7 +69,8 @@ pub fn consider_shortcut(edit column: Column, tangle: Tangle, id: AntId, on: Foo
   if (here - column.trails.stops[stop].at).length() > 1 { return }
 
   spot = feel_about(edit column, here) else return
-  needed = price_of_a_carrier(column) - F32(column.crowd_on(on) - 1) * worth_of_elbow_room
+  crowd = min(column.crowd_on(on), column.temper.full_crowd)
+  needed = price_of_a_carrier(column) - F32(crowd - 1) * worth_of_elbow_room
   if column.trails.saving_at(spot) > needed and not is_just_taken(column, spot) {
     lock(edit column, id, spot)
   }
@@ -85,9 +88,11 @@ fn feel_about(edit column: Column, here: Vec2) -> Vec2? {
 }
 
 // How much effort a place has to save. The fewer carriers are left, the more each one is worth.
+// So it is on a straighter trail, where each brings more food and a bridge has less left to gain.
 fn price_of_a_carrier(column: Column) -> F32 {
   census = column.colony.census()
-  column.temper.thrift * F32(census.bridge) / F32(census.walkers)
+  scarcity = F32(census.bridge) / F32(census.walkers)
+  column.temper.thrift * scarcity * column.trails.straightness().powi(2)
 }
 
 // Whether an ant has locked on near here since the last survey, so that the trails are out of date.

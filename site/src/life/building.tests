@@ -94,6 +94,16 @@ test "the fewer carriers are left, the more a shrewd ant asks of a shortcut" {
   }
 }
 
+test "the straighter its trail is, the more a shrewd ant asks of a shortcut" {
+  var straight = Column(gap_of(0), 1), winding = Column(detour(), 1)
+  for id in 0..20 {
+    straight.colony.lock(id)
+    winding.colony.lock(id)
+  }
+
+  expect price_of_a_carrier(straight) > price_of_a_carrier(winding) * 2
+}
+
 test "a crowded bridge grows thicker than it has to be" {
   twigs = gap_of(16)
   var bare = Column(twigs, 1, temper: :plodding), thick = Column(twigs, 1)

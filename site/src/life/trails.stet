@@ -25,6 +25,7 @@ pub type Trails {
   pub readonly stops: List<Stop>,
   ant_stops: List<Size?>,
   food: Size,
+  home: Size,
   to_food: List<Way>,
   to_home: List<Way>,
 }
@@ -45,7 +46,7 @@ pub fn survey(tangle: Tangle, bridge_ants: [(AntId, Vec2)], gap_toll: F32) -> Tr
   introduce_neighbors(edit stops)
   to_food = ways_to(tangle.food_knot, stops, gap_toll)
   to_home = ways_to(tangle.home_knot, stops, last_resort)
-  Trails { stops, ant_stops, food: tangle.food_knot, to_food, to_home }
+  Trails { stops, ant_stops, food: tangle.food_knot, home: tangle.home_knot, to_food, to_home }
 }
 
 fn introduce_neighbors(edit stops: List<Stop>) {
@@ -129,3 +130,8 @@ pub fn Trails.saving_at(self, spot: Vec2) -> F32 {
 
 // Whether there's no way to walk from the food to home.
 pub fn Trails.is_broken(self) -> Bool { @to_home[@food].effort >= last_resort }
+
+// This is nearly 1 if the carriers' trail is a straight line, and a half if it's twice as long.
+pub fn Trails.straightness(self) -> F32 {
+  (@stops[@food].at - @stops[@home].at).length() / @to_home[@food].effort
+}

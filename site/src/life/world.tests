@@ -113,6 +113,28 @@ test "in the long run, a reckless column never catches up" {
   expect long_run(world).all(tally => tally.heap < tally.twin_heap)
 }
 
+// In single file an ant holds two others, so one that holds four is in a thick part.
+fn thick_places(column: Column) -> Int {
+  column.bridge_ids().count(id => column.colony.held_by(id).count(hold => hold is :ant(_)) >= 4)
+}
+
+test "thrift doesn't stop a tangle's bridges from thickening, creeping and dissolving" {
+  set_time_limit(120s)
+  var world = World(each(0..3)), thick_seconds = 0, lettings_go = 0
+  for _ in 0..125 {
+    bridge = world.column.bridge_ids()
+    run_for(edit world, 1)
+    if thick_places(world.column) >= 3 { thick_seconds += 1 }
+    lettings_go += bridge.count(id => world.column.colony.roles[id] is :walker(_, _))
+  }
+
+  expect thick_seconds > 100
+  expect world.column.trails.effort_through(0) < world.twin.trails.effort_through(0) * 0.7
+
+  // More ants have left the bridges than are now in them.
+  expect lettings_go > world.tally().census.bridge
+}
+
 fn expect_twins_alike(world: World) {
   expect world.tally().heap == world.tally().twin_heap
   expect world.column.colony == world.twin.colony
@@ -449,14 +471,24 @@ test "the place that's held goes as far as the pointer does, from where it would
 
 test "left alone, the column keeps feeding its brood through rain and night" {
   set_time_limit(180s)
-  var world = World.under_way(each(0..3))
+  var world = World.under_way(each(0..3)), dry_steps = world.steps, recoveries = 0
   for _ in 0..20 {
-    run_for(edit world, 25)
+    var was_dry = false
+    for step in 1..=30 * 60 {
+      world.step()
+      dry_steps = if world.weather.drips.is_empty() { dry_steps + 1 } else { -1 }
+      if step == 25 * 60 { was_dry = world.weather.drips.is_empty() }
+      if dry_steps == 15 * 60 {
+        expect world.tally().census.bridge > 10
+        recoveries += 1
+      }
+    }
 
     // A shower may knock down nearly every bridge, and the ants need a few seconds to rebuild.
-    was_dry = world.weather.drips.is_empty()
-    run_for(edit world, 5)
     expect world.tally().heap > 60
     if was_dry { expect world.tally().census.bridge > 10 }
   }
+
+  // That's one look after each shower.
+  expect recoveries == 4
 }
