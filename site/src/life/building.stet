@@ -49,7 +49,7 @@ pub fn consider_gap(
   if depth >= longest_chain and gap.length() > nearly_there { return }
 
   spot = column.ants[id].at + gap.normalize_or_zero() * min(3, gap.length() / 2)
-  if not is_just_taken(column, spot) { lock(edit column, id, spot) }
+  if not is_just_taken(column, spot) { lock(edit column, tangle, id, on, spot) }
 }
 
 // A walker that's slowed by a bend or a crowd feels about in the air beside it. It locks on there
@@ -72,7 +72,7 @@ pub fn consider_shortcut(edit column: Column, tangle: Tangle, id: AntId, on: Foo
   crowd = min(column.crowd_on(on), column.temper.full_crowd)
   needed = price_of_a_carrier(column) - F32(crowd - 1) * worth_of_elbow_room
   if column.trails.saving_at(spot) > needed and not is_just_taken(column, spot) {
-    lock(edit column, id, spot)
+    lock(edit column, tangle, id, on, spot)
   }
 }
 
@@ -103,7 +103,22 @@ fn is_just_taken(column: Column, spot: Vec2) -> Bool {
   )
 }
 
-fn lock(edit column: Column, id: AntId, spot: Vec2) {
+// Whether an ant that took this grip from this spot would close a cut that's still open. Loose ends
+// swing, so they could also meet on one side of it.
+fn would_mend_cut(column: Column, tangle: Tangle, grip: Grip, spot: Vec2) -> Bool {
+  column.cuts.lie_between(spot, column.place_of(grip.hold, tangle))
+    or column.cuts.have_torn(grip)
+    or hangs_across_cut(column, tangle, grip.ant)
+    or (grip.hold is :ant(other) and hangs_across_cut(column, tangle, other))
+}
+
+fn hangs_across_cut(column: Column, tangle: Tangle, id: AntId) -> Bool {
+  column.colony.held_by(id)
+    .any(hold => column.cuts.lie_between(column.ants[id].at, column.place_of(hold, tangle)))
+}
+
+fn lock(edit column: Column, tangle: Tangle, id: AntId, on: Foothold, spot: Vec2) {
+  if would_mend_cut(column, tangle, Grip { ant: id, hold: on }, spot) { return }
   if is_carrier(column.colony.roles[id]) { column.spills.push(spill_from(column.ants[id])) }
   column.colony.lock(id)
   edit ant = column.ants[id]
@@ -121,21 +136,23 @@ pub fn reconsider(edit column: Column, tangle: Tangle) {
     stop = column.trails.stop_at(:ant(id)) else panic("every bridge ant has just been surveyed")
     far_side = column.trails.across_gap(stop, :food) else column.trails.across_gap(stop, :home)
     column.ants[id].aim = far_side else :ant(id)
-    grab_neighbors(edit column, id, stop)
+    grab_neighbors(edit column, tangle, id, stop)
     if column.ants[id].footsteps < column.temper.enough_footsteps {
       try_to_leave(edit column, tangle, id)
     }
   }
 }
 
-fn grab_neighbors(edit column: Column, id: AntId, stop: Size) {
+fn grab_neighbors(edit column: Column, tangle: Tangle, id: AntId, stop: Size) {
   var held = column.colony.held_by(id)
   for neighbor in column.trails.stops[stop].neighbors {
     there = column.trails.stops[neighbor]
     if held.size >= legs or held.has(there.foothold) { continue }
     if (there.at - column.ants[id].at).length() > grabbing_distance { continue }
     if there.foothold is :ant(other) and column.colony.held_by(other).size >= legs { continue }
-    column.colony.grab(Grip { ant: id, hold: there.foothold })
+    grip = Grip { ant: id, hold: there.foothold }
+    if would_mend_cut(column, tangle, grip, column.ants[id].at) { continue }
+    column.colony.grab(grip)
     held.push(there.foothold)
   }
 }

@@ -1,4 +1,6 @@
 import shading { vec2 }
+import ./cuts { Swipe }
+import ./falling { Tear }
 import ./rigs { detour, gap_of, march, put_walker, rig, strung_bridge }
 
 test "ants bridge a gap, and food comes over it" {
@@ -137,4 +139,20 @@ test "an ant doesn't let go under a walker that's striding over it" {
   put_walker(edit column, twigs, 3, :ant(2))
   try_to_leave(edit column, twigs, 1)
   expect column.colony.roles[1] is :walker(_, _)
+}
+
+test "an ant that has swung across an open cut takes no grip on the far side, and gives none" {
+  twigs = gap_of(15)
+  var column = strung_bridge(twigs, 4)
+  column.colony.tear([Grip { ant: 2, hold: :ant(1) }])
+
+  // The cut lies between ants 0 and 1, well away from the gap between 1 and 2.
+  tear = Tear { grip: Grip { ant: 8, hold: :ant(9) }, at: vec2(76, 40) }
+  column.cuts.follow(Swipe { id: 1, path: [vec2(76, 0), vec2(76, 100)] }, [tear])
+  for id in 0..4 { column.ants[id].footsteps = 9 }
+  for step in 0..=180 {
+    reconsider(edit column, twigs)
+    expect column.colony.held_by(1).has(:ant(2)) == (step == 180)
+    column.cuts.step()
+  }
 }

@@ -43,11 +43,14 @@ fn weights_and_tensions(column: Column, tangle: Tangle) -> List<Vec2> {
   forces
 }
 
-// The ant at the tip of a chain strains toward the far side, and a little above it.
+// The ant at the tip of a chain strains toward the far side, and a little above it. At an open
+// cut it waits.
 fn strain(column: Column, tangle: Tangle, id: AntId) -> Vec2 {
   ant = column.ants[id]
   if ant.aim == :ant(id) { return Vec2.zero() }
-  ((column.place_of(ant.aim, tangle) - ant.at).normalize_or_zero() - vec2(0, 0.3)) * strength
+  far_side = column.place_of(ant.aim, tangle)
+  if column.cuts.lie_between(ant.at, far_side) { return Vec2.zero() }
+  ((far_side - ant.at).normalize_or_zero() - vec2(0, 0.3)) * strength
 }
 
 fn tension(span: Vec2) -> Vec2 {

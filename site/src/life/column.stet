@@ -6,6 +6,7 @@ import ../rules/support { AntId, Foothold, ant_count }
 import ./ant { Ant }
 import ./building { Temper }
 import ./chains
+import ./cuts { Cuts }
 import ./falling { Spill }
 import ./stage { tick }
 import ./tangle { Tangle }
@@ -26,6 +27,7 @@ pub data Column {
   temper: Temper,
   rng: Rng,
   spills: List<Spill> = [],
+  cuts: Cuts = Cuts(),
   steps: Int = 0,
   hunger: F32 = 0,
 }
@@ -107,6 +109,7 @@ pub fn Column.step(edit self, tangle: Tangle) {
   falling.snap_overstretched(edit self, tangle)
   for id, edit ant in @ants { ant.settle(@colony.roles[id] is :bridge) }
   @feed_brood()
+  @cuts.step()
 }
 
 fn Column.count_riders(edit self) {

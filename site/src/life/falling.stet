@@ -45,18 +45,40 @@ pub fn snap_overstretched(edit column: Column, tangle: Tangle) {
   tear(edit column, torn)
 }
 
-// Something sweeps along a line, and tears each grip that it crosses, or whose middle is within
-// `radius` of it.
-pub fn strike(edit column: Column, tangle: Tangle, from: Vec2, to: Vec2, radius: F32) {
-  torn = column.colony.grips.filter(grip => {
+pub data Tear { grip: Grip, at: Vec2 }
+
+// Something sweeps along a line, and tears each grip that it hits.
+pub fn strike(
+  edit column: Column,
+  tangle: Tangle,
+  from: Vec2,
+  to: Vec2,
+  radius: F32,
+) -> List<Tear> {
+  tears = column.colony.grips.filter_map(grip => {
     (near, far) = (column.ants[grip.ant].at, column.place_of(grip.hold, tangle))
-    is_crossed = separates(from, to, near, far) and separates(near, far, from, to)
-    middle = near.mix(far, 0.5)
-    along = saturate((middle - from).dot(to - from) / max((to - from).length_squared(), 0.001))
-    is_crossed or (middle - from.mix(to, along)).length() < radius
+    Tear { grip, at: try place_of_hit(from, to, radius, near, far) }
   })
 
-  tear(edit column, torn)
+  tear(edit column, tears.map(torn => torn.grip))
+  tears
+}
+
+// A blow hits a grip where it crosses it, or else at its middle, if that's within `radius` of it.
+pub fn place_of_hit(from: Vec2, to: Vec2, radius: F32, near: Vec2, far: Vec2) -> Vec2? {
+  if separates(from, to, near, far) and separates(near, far, from, to) {
+    (near_side, far_side) = ((to - from).cross(near - from), (to - from).cross(far - from))
+    return near.mix(far, near_side / (near_side - far_side))
+  }
+
+  middle = near.mix(far, 0.5)
+  if distance_to_line(middle, from, to) < radius { middle } else { none }
+}
+
+// The line stops at `from` and `to`.
+pub fn distance_to_line(place: Vec2, from: Vec2, to: Vec2) -> F32 {
+  along = saturate((place - from).dot(to - from) / max((to - from).length_squared(), 0.001))
+  (place - from.mix(to, along)).length()
 }
 
 // Whether `a` and `b` are on different sides of the line through `from` and `to`.

@@ -9,7 +9,7 @@ fn busy_bridge(twigs: Tangle) -> Column {
 }
 
 fn cut_at(edit column: Column, twigs: Tangle, x: F32) {
-  strike(edit column, twigs, vec2(x, 20), vec2(x, 70), 3.3)
+  _ = strike(edit column, twigs, vec2(x, 20), vec2(x, 70), 3.3)
 }
 
 test "a bridge that's cut once hangs on by its ends" {
@@ -48,7 +48,7 @@ test "a bridge that's cut at both ends falls with its food, and the ants walk ho
 test "a swipe cuts a stretched bridge even where it passes through an ant" {
   twigs = gap_of(18)
   var column = strung_bridge(twigs, 3)
-  strike(edit column, twigs, vec2(80.2, 20), vec2(80.2, 60), 1.8)
+  _ = strike(edit column, twigs, vec2(80.2, 20), vec2(80.2, 60), 1.8)
   expect column.colony.held_by(1) == [:ant(0)]
 }
 
@@ -61,7 +61,7 @@ test "a blow tears each grip in its path, and no other" {
     path = direction(between(edit rng, 0, 7)) * [F32(0), 1.5, 20][rng.below(3)]
     blow = Blow { from, to: from + path, radius: between(edit rng, 1, 2) }
     var after = copy before
-    strike(edit after, twigs, blow.from, blow.to, blow.radius)
+    _ = strike(edit after, twigs, blow.from, blow.to, blow.radius)
     audit.expect_causes(before, after, twigs, [blow])
     expect after.colony.grips.all(grip => blow.margin(grip, before, twigs) > -rounding)
     if after.colony.grips.size < before.colony.grips.size { hits += 1 }

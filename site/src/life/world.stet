@@ -3,6 +3,7 @@ import shading { Vec2 }
 import ../rules/colony { Census }
 import ./building { Temper }
 import ./column { Column }
+import ./cuts { Swipe, finger_radius }
 import ./falling
 import ./layout { grow_tangle }
 import ./stage { tick }
@@ -10,11 +11,10 @@ import ./tangle { Drag, Tangle }
 import ./weather { Weather, drip_velocity }
 
 const head_start_seconds = 25
-const finger_radius: F32 = 1.8
 const drip_radius: F32 = 1.2
 
 // A press on a twig picks it up. A press anywhere else brushes through the bridges in its way.
-type Hand = away | hovering(Vec2) | dragging(Drag) | brushing(Vec2)
+type Hand = away | hovering(Vec2) | dragging(Drag) | brushing(Swipe)
 
 pub data Tally { census: Census, heap: Int, twin_heap: Int }
 
@@ -27,6 +27,7 @@ pub type World {
   pub readonly weather: Weather,
   twin: Column,
   hand: Hand = :away,
+  swipes: Int = 0,
   steps: Int = 0,
 }
 
@@ -52,11 +53,6 @@ pub fn World.tally(self) -> Tally {
   Tally { census: @column.colony.census(), heap: @column.colony.heap, twin_heap: @twin.colony.heap }
 }
 
-fn World.strike(edit self, from: Vec2, to: Vec2, radius: F32) {
-  falling.strike(edit @column, @tangle, from, to, radius)
-  falling.strike(edit @twin, @tangle, from, to, radius)
-}
-
 pub fn World.seconds(self) -> F32 { F32(@steps) * tick }
 
 // ## The pointer
@@ -65,20 +61,31 @@ pub fn World.press(edit self, place: Vec2) {
   @hand = if @tangle.pick(place) is some(knot) {
     :dragging(@tangle.take_hold(knot, place))
   } else {
-    :brushing(place)
+    @swipes += 1
+    :brushing(Swipe { id: @swipes, path: [place] })
   }
 
   @move_pointer(place)
 }
 
 pub fn World.move_pointer(edit self, place: Vec2) {
-  if @hand is :brushing(from) { @strike(from, place, finger_radius) }
-
   @hand = match @hand {
     :away | :hovering(_) => :hovering(place)
     :dragging(drag) => :dragging(Drag { ..drag, to: place })
-    :brushing(_) => :brushing(place)
+    :brushing(swipe) => :brushing(Swipe { ..swipe, path: swipe.path + [place] })
   }
+
+  if @hand is :brushing(swipe) {
+    cut(edit @column, @tangle, swipe)
+    cut(edit @twin, @tangle, swipe)
+  }
+}
+
+// Makes the swipe's latest stroke.
+fn cut(edit column: Column, tangle: Tangle, swipe: Swipe) {
+  [.., from, to] = swipe.path else panic("the pointer has moved since it was pressed")
+  tears = falling.strike(edit column, tangle, from, to, finger_radius)
+  column.cuts.follow(swipe, tears)
 }
 
 pub fn World.release(edit self) { @hand = :away }
@@ -114,8 +121,9 @@ pub fn World.step(edit self) {
 
 fn World.pelt(edit self) {
   for drip in copy @weather.drips {
-    grips_before = @column.colony.grips.size
-    @strike(drip - drip_velocity * tick, drip, drip_radius)
-    if @column.colony.grips.size < grips_before { @weather.splash(drip) }
+    from = drip - drip_velocity * tick
+    tears = falling.strike(edit @column, @tangle, from, drip, drip_radius)
+    _ = falling.strike(edit @twin, @tangle, from, drip, drip_radius)
+    if not tears.is_empty() { @weather.splash(drip) }
   }
 }

@@ -1,6 +1,6 @@
 import random { Rng }
 import shading { Vec2, direction, vec2 }
-import ../rules/support { ant_count }
+import ../rules/support { AntId, ant_count }
 import ./audit { Blow }
 import ./stage { between }
 
@@ -491,4 +491,93 @@ test "left alone, the column keeps feeding its brood through rain and night" {
 
   // That's one look after each shower.
   expect recoveries == 4
+}
+
+// ## Cuts
+
+fn swipe(edit world: World, from: Vec2, to: Vec2) {
+  world.press(from)
+  expect not world.is_being_dragged()
+  world.move_pointer(to)
+  world.release()
+}
+
+const cut_from: Vec2 = vec2(72, 100)
+const cut_to: Vec2 = vec2(72, 0)
+
+test "the long bridge stays cut for three seconds, and is then mended" {
+  var world = World.under_way(1)
+  expect is_joined_across(world.column, world.tangle, cut_from, cut_to)
+  expect is_joined_across(world.twin, world.tangle, cut_from, cut_to)
+  swipe(edit world, cut_from, cut_to)
+  for _ in 0..180 {
+    watch(edit world, 1)
+    expect not is_joined_across(world.column, world.tangle, cut_from, cut_to)
+    expect not is_joined_across(world.twin, world.tangle, cut_from, cut_to)
+  }
+
+  run_for(edit world, 17)
+  expect not world.column.trails.is_broken() and not world.twin.trails.is_broken()
+}
+
+// The first bridge ant to the right of the cut, and all those that it's joined to.
+fn right_hand_part(column: Column) -> List<AntId> {
+  first = column.bridge_ids()
+    .filter(id => column.ants[id].at.x > cut_from.x)
+    .min_by(id => column.ants[id].at.x) else panic("there's no such ant")
+  var part: List<AntId> = [first], done = 0
+  while done < part.size {
+    for hold in column.colony.held_by(part[done]) {
+      if hold is :ant(id) and not part.has(id) { part.push(id) }
+    }
+
+    done += 1
+  }
+
+  part
+}
+
+test "a second cut, a second or two after the first, drops the bridge with all that's on it" {
+  set_time_limit(120s)
+  delay = each(1, 2)
+  var uncut = World.under_way(1), dropped_grubs = 0
+  for _ in 0..30 {
+    var world = copy uncut
+    swipe(edit world, cut_from, cut_to)
+    run_for(edit world, delay)
+    before = copy world.column
+    part = right_hand_part(before)
+    for grip in before.colony.grips {
+      :twig(knot) = grip.hold else continue
+      if not part.has(grip.ant) { continue }
+      expect world.tangle.knots[knot].at.x > cut_from.x
+      middle = before.ants[grip.ant].at.mix(world.tangle.knots[knot].at, 0.5)
+      swipe(edit world, vec2(middle.x, 100), middle)
+    }
+
+    var grubs = 0
+    for id, role in before.colony.roles {
+      :walker(:ant(bearer), is_laden) = role else continue
+      if not part.has(bearer) { continue }
+      expect world.column.colony.roles[id] is :fallen
+      if is_laden { grubs += 1 }
+    }
+
+    census = world.tally().census
+    expect part.size >= 3 and part.all(id => world.column.colony.roles[id] is :fallen)
+    expect world.column.spills.size >= before.spills.size + grubs
+    expect census.walkers + census.bridge + census.fallen == 140
+    dropped_grubs += grubs
+    for _ in 0..37 { uncut.step() }
+  }
+
+  expect dropped_grubs > 0
+}
+
+test "a swipe through empty air changes nothing" {
+  var untouched = World.under_way(1), world = copy untouched
+  swipe(edit world, vec2(78, 0), vec2(78, 40))
+  run_for(edit world, 10)
+  run_for(edit untouched, 10)
+  expect_same_life(world, untouched)
 }

@@ -1,0 +1,67 @@
+// Where a swipe has torn grips. For a while, the ants can't mend a bridge there.
+import shading { Vec2 }
+import ../rules/support { Grip }
+import ./falling { Tear, distance_to_line, place_of_hit }
+
+pub const finger_radius: F32 = 1.8
+
+// Each tear keeps its swipe open for three seconds, and for this far around it.
+const open_steps = 180
+const open_radius: F32 = 8
+
+// The places that a pressed pointer has been to. Each press has its own `id`.
+pub data Swipe { id: Int, path: List<Vec2> }
+
+data Opening { tear: Tear, steps_left: Int = open_steps }
+
+// A pointer moves in many small strokes, and tears a grip a little before it gets there. So a cut
+// has the whole of its swipe, from before its tears and after them.
+data Cut { swipe: Swipe, openings: List<Opening> }
+
+pub type Cuts { open: List<Cut> = [] }
+
+pub fn Cuts.new() -> Cuts { Cuts {} }
+
+// The swipe has gone one stroke further, and made these tears.
+pub fn Cuts.follow(edit self, swipe: Swipe, tears: [Tear]) {
+  openings = tears.map(tear => Opening { tear })
+  if @open.find_where(cut => cut.swipe.id == swipe.id) is some(k) {
+    @open[k].swipe = swipe
+    @open[k].openings.append(openings)
+  } else if not tears.is_empty() {
+    @open.push(Cut { swipe, openings })
+  }
+}
+
+pub fn Cuts.step(edit self) {
+  for edit cut in @open {
+    for edit opening in cut.openings { opening.steps_left -= 1 }
+    cut.openings.retain(opening => opening.steps_left > 0)
+  }
+
+  @open.retain(cut => not cut.openings.is_empty())
+}
+
+pub fn Cuts.have_torn(self, grip: Grip) -> Bool {
+  @open.any(cut => cut.openings.any(opening => have_same_ends(opening.tear.grip, grip)))
+}
+
+fn have_same_ends(a: Grip, b: Grip) -> Bool {
+  a == b or (a.hold == :ant(b.ant) and b.hold == :ant(a.ant))
+}
+
+// Whether the line between these places passes near an open tear, and its swipe would have hit it.
+pub fn Cuts.lie_between(self, near: Vec2, far: Vec2) -> Bool {
+  @open.any(
+    cut => cut.openings.any(opening => distance_to_line(opening.tear.at, near, far) <= open_radius)
+      and cut.swipe.hits(near, far)
+  )
+}
+
+fn Swipe.hits(self, near: Vec2, far: Vec2) -> Bool {
+  for k in 1..@path.size {
+    if place_of_hit(@path[k - 1], @path[k], finger_radius, near, far) is not none { return true }
+  }
+
+  false
+}
