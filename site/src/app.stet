@@ -2,6 +2,7 @@
 import widgets/tooltips { Tooltips }
 import ./life/building
 import ./life/column { Column }
+import ./life/cuts { Cuts }
 import ./life/falling
 import ./life/walking
 import ./life/world { World }
@@ -18,6 +19,11 @@ claim never uses falling.strike except [World.move_pointer, World.pelt]
 // Each letting go passes through both of these, and so keeps the claims of both.
 claim never uses Colony.let_go except [building.reconsider]
 claim never uses Colony.let_go except [building.try_to_leave]
+
+// Each new grip is checked against the open cuts, and only the pointer opens one.
+claim never uses Colony.lock except [building.lock]
+claim never uses Colony.grab except [building.grab_neighbors]
+claim never uses Cuts.follow except [World.move_pointer]
 
 // The heaps measure the bargain, so only a carrier's arrival and the brood's hunger change them.
 claim never uses Colony.deliver except [walking.arrive]

@@ -161,3 +161,27 @@ fn expect_cause_of_role(before: Column, after: Column, tangle: Tangle, id: AntId
     else => {}
   }
 }
+
+// ## Cuts
+
+// Where a blow that hits this grip tears it.
+pub fn Blow.tear_in(self, grip: Grip, column: Column, tangle: Tangle) -> Vec2 {
+  (near, far) = (column.ants[grip.ant].at, place(column, tangle, grip.hold))
+  @crossing(near, far) else ((near + far) / 2)
+}
+
+fn Blow.crossing(self, near: Vec2, far: Vec2) -> Vec2? {
+  if @cutting_margin(near, far) > 0 { return none }
+  @from + (@to - @from) * ((near - @from).cross(far - near) / (@to - @from).cross(far - near))
+}
+
+// The places at which the grips that were taken in one step crossed these strokes.
+pub fn new_crossings(before: Column, after: Column, tangle: Tangle, strokes: [Blow]) -> List<Vec2> {
+  after.colony.grips.filter(grip => not before.colony.grips.has(grip)).flat_map(grip => {
+    // Within a step, bridge ants grab before the bridges move, and walkers lock on afterward.
+    is_grab = before.colony.roles[grip.ant] is :bridge and not has_let_go(before, after, grip.ant)
+    column = if is_grab { before } else { after }
+    (near, far) = (column.ants[grip.ant].at, place(column, tangle, grip.hold))
+    strokes.filter_map(stroke => stroke.crossing(near, far))
+  })
+}

@@ -118,6 +118,10 @@ fn hangs_across_cut(column: Column, tangle: Tangle, id: AntId) -> Bool {
 }
 
 fn lock(edit column: Column, tangle: Tangle, id: AntId, on: Foothold, spot: Vec2) {
+  claim before Colony.lock(_, locker) {
+    last would_mend_cut(_, _, Grip { ant: locker, hold: on }, spot) returned false
+  }
+
   if would_mend_cut(column, tangle, Grip { ant: id, hold: on }, spot) { return }
   if is_carrier(column.colony.roles[id]) { column.spills.push(spill_from(column.ants[id])) }
   column.colony.lock(id)
@@ -144,6 +148,8 @@ pub fn reconsider(edit column: Column, tangle: Tangle) {
 }
 
 fn grab_neighbors(edit column: Column, tangle: Tangle, id: AntId, stop: Size) {
+  claim before Colony.grab(_, taken) { last would_mend_cut(_, _, taken, _) returned false }
+
   var held = column.colony.held_by(id)
   for neighbor in column.trails.stops[stop].neighbors {
     there = column.trails.stops[neighbor]

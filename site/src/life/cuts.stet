@@ -20,6 +20,8 @@ data Cut { swipe: Swipe, openings: List<Opening> }
 
 pub type Cuts { open: List<Cut> = [] }
 
+pub Cuts is Equal
+
 pub fn Cuts.new() -> Cuts { Cuts {} }
 
 // The swipe has gone one stroke further, and made these tears.

@@ -1,6 +1,8 @@
 import shading { vec2 }
 import ../rules/support { ant_count }
-import ./rigs { gap_of, march, rig }
+import ./cuts { Swipe }
+import ./falling
+import ./rigs { gap_of, march, put_walker, rig, strung_bridge }
 
 test "on an unbroken twig, food arrives as fast as the ants can walk" {
   twig = gap_of(0)
@@ -40,4 +42,18 @@ test "no walker gets stuck on a knot that lies just where the food is" {
   var column = Column(twigs, 1, temper: :plodding)
   march(edit column, twigs, 20)
   expect column.colony.taken > ant_count * 2
+}
+
+test "a walker steps across an open cut if it can reach" {
+  twigs = gap_of(5)
+  var column = strung_bridge(twigs, 1)
+  column.ants[0].aim = :ant(0)
+  (from, to) = (vec2(81.5, 20), vec2(81.5, 60))
+  tears = falling.strike(edit column, twigs, from, to, 1.8)
+  column.cuts.follow(Swipe { id: 1, path: [from, to] }, tears)
+
+  // This one has a grub, so it makes for home, which is across the cut.
+  put_walker(edit column, twigs, 2, :ant(0))
+  march(edit column, twigs, 1)
+  expect tears.size == 1 and column.ants[2].at.x > 85
 }

@@ -2,6 +2,7 @@ import random { Rng }
 import shading { Vec2, direction, vec2 }
 import ../rules/support { AntId, ant_count }
 import ./audit { Blow }
+import ./cuts { Cuts }
 import ./stage { between }
 
 fn run_for(edit world: World, seconds: Int) {
@@ -523,8 +524,9 @@ test "the long bridge stays cut for three seconds, and is then mended" {
 // The first bridge ant to the right of the cut, and all those that it's joined to.
 fn right_hand_part(column: Column) -> List<AntId> {
   first = column.bridge_ids()
-    .filter(id => column.ants[id].at.x > cut_from.x)
-    .min_by(id => column.ants[id].at.x) else panic("there's no such ant")
+      .filter(id => column.ants[id].at.x > cut_from.x)
+      .min_by(id => column.ants[id].at.x)
+    else panic("there's no such ant")
   var part: List<AntId> = [first], done = 0
   while done < part.size {
     for hold in column.colony.held_by(part[done]) {
@@ -580,4 +582,79 @@ test "a swipe through empty air changes nothing" {
   run_for(edit world, 10)
   run_for(edit untouched, 10)
   expect_same_life(world, untouched)
+}
+
+// What one swipe has done to one column, as seen from outside. Each tear has its step.
+data Wound { strokes: List<Blow> = [], tears: List<(Vec2, Int)> = [] }
+
+fn Wound.deepen(edit self, blow: Blow, column: Column, tangle: Tangle) {
+  @strokes.push(blow)
+  for grip in column.colony.grips {
+    if blow.margin(grip, column, tangle) > -audit.rounding { continue }
+    @tears.push((blow.tear_in(grip, column, tangle), column.steps))
+  }
+}
+
+// For each grip that this step took across the swipe, the ages of the tears within 8 units of it.
+fn Wound.ages_mended(self, before: Column, after: Column, tangle: Tangle) -> List<Int> {
+  audit.new_crossings(before, after, tangle, @strokes).flat_map(
+    crossing => @tears
+      .filter(((at, _)) => (at - crossing).length() < 8 - audit.rounding)
+      .map(((_, step)) => after.steps - step)
+  )
+}
+
+test "no grip is taken across a cut for three seconds, however quick, slow or shaky the swipe" {
+  set_time_limit(300s)
+  seed = each(0..3)
+  var uncut = World.under_way(seed), rng = random.new(seed), ages = List<Int>()
+  for _ in 0..60 {
+    run_for(edit uncut, 1)
+    var world = copy uncut, wound = Wound {}, twin_wound = Wound {}
+    world.set_temper(Temper.all[rng.below(3)])
+    bridge = world.column.bridge_ids()
+    middle = world.column.ants[bridge[rng.below(bridge.size)]].at
+    reach = direction(between(edit rng, 0, 7)) * between(edit rng, 6, 30)
+    moves = [1, 10, 150][rng.below(3)]
+    var from = middle - reach
+    if world.tangle.pick(from) is not none { continue }
+
+    for k in 0..moves + 240 {
+      if k <= moves {
+        shake = direction(between(edit rng, 0, 7)) * 0.3
+        to = if k == 0 { from } else { middle + reach * (F32(2 * k) / F32(moves) - 1) + shake }
+        wound.deepen(Blow { from, to, radius: 1.8 }, world.column, world.tangle)
+        twin_wound.deepen(Blow { from, to, radius: 1.8 }, world.twin, world.tangle)
+        if k == 0 { world.press(to) } else { world.move_pointer(to) }
+        from = to
+      } else {
+        world.release()
+      }
+
+      before = copy world
+      world.step()
+      ages.append(wound.ages_mended(before.column, world.column, world.tangle))
+      ages.append(twin_wound.ages_mended(before.twin, world.twin, world.tangle))
+    }
+  }
+
+  // Some are mended as soon as they may be, and ants take stock every 15 steps.
+  expect ages.min() is some(soonest) and 180 < soonest <= 195
+}
+
+test "drips and stretching leave no cut" {
+  var world = World.under_way(1), most_fallen = 0
+  if each(false, true) {
+    world.change_weather()
+  } else {
+    stroke(edit world, vec2(65, 54), vec2(20, 70))
+  }
+
+  for _ in 0..20 * 60 {
+    world.step()
+    most_fallen = max(most_fallen, world.tally().census.fallen)
+    expect world.column.cuts == Cuts() and world.twin.cuts == Cuts()
+  }
+
+  expect most_fallen > 0
 }
