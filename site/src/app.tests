@@ -170,6 +170,54 @@ test "a bridge that's swiped at both ends is seen to fall" {
   )
 }
 
+// The buttons cover the bottom of the stage, so this starts just above them.
+fn swipe_up(tab: BrowserTab, x: F32, top: F32) {
+  point_at(tab, vec2(x, 88))
+  tab.pointer_down()
+  point_at(tab, vec2(x, top))
+  tab.pointer_up()
+  draw_frame(tab)
+}
+
+// How much paler the picture is in this place than just beside it.
+fn pallor(tab: BrowserTab, place: Vec2) -> Int {
+  color_at(tab, place).r - color_at(tab, place + vec2(2.5, 0)).r
+}
+
+const above_long_bridge: Vec2 = vec2(72, 47)
+
+test "a cut is marked for three seconds of the world's time, however long the pause" {
+  set_time_limit(720s)
+  tab = open_scene()
+  swipe_up(tab, 72, 1)
+  fresh = pallor(tab, above_long_bridge)
+  expect fresh > 40
+  wait(10s)
+  draw_frame(tab)
+  expect pallor(tab, above_long_bridge) == fresh
+
+  tab.click("Pause")
+  wait(2s)
+  draw_frame(tab)
+  expect 10 < pallor(tab, above_long_bridge) < fresh * 2 / 3
+  wait(2s)
+  draw_frame(tab)
+  expect pallor(tab, above_long_bridge) < 5
+}
+
+test "there's no mark after a swipe through empty air, or in a new tangle" {
+  set_time_limit(720s)
+  tab = open_scene()
+  unmarked = color_at(tab, vec2(72, 75))
+  swipe_up(tab, 72, 70)
+  expect color_at(tab, vec2(72, 75)) == unmarked
+
+  swipe_up(tab, 72, 1)
+  tab.click("New tangle")
+  draw_frame(tab)
+  expect pallor(tab, above_long_bridge) < 5
+}
+
 test "rain dims the forest, and its drips are seen" {
   set_time_limit(720s)
   tab = open_scene()

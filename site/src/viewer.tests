@@ -136,6 +136,27 @@ test "the keys swipe and drag as a pointer does" {
   expect_same_future(tab, world)
 }
 
+test "the mouse or the keys can hold a twig from beside it, and nothing changes" {
+  set_time_limit(180s)
+  tab = open_stage()
+  var world = World.under_way(session.first_seed)
+  tab.click("Pause")
+  is_mouse = each(false, true)
+  if is_mouse {
+    tab.point_at(css("canvas"), 113 * scale, 25 * scale)
+    tab.pointer_down()
+  } else {
+    tab.focus(css("canvas"))
+    type_keys(tab, "shift+right ".repeat(4) + "shift+up ".repeat(3) + "right up space")
+  }
+
+  wait(1s)
+  expect tab.count(css("canvas.on-twig")) == 1
+  if is_mouse { tab.pointer_up() } else { tab.press("space") }
+  run_for(edit world, 1)
+  expect_same_future(tab, world)
+}
+
 fn is_pointing_at_twig(tab: BrowserTab) -> Bool {
   wait(50ms)
   tab.count(css("canvas.on-twig")) == 1

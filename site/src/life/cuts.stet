@@ -67,3 +67,38 @@ fn Swipe.hits(self, near: Vec2, far: Vec2) -> Bool {
 
   false
 }
+
+// ## What's seen of them
+
+const mark_spacing: F32 = 0.4
+
+// `strength` is 1 at a fresh tear, and 0 where and when the cut ends.
+pub data Mark { at: Vec2, strength: F32 }
+
+// Evenly spaced points along the open parts of each swipe.
+pub fn Cuts.marks(self) -> List<Mark> {
+  @open.flat_map(cut => cut.swipe.even_points().filter_map(at => {
+    strength = try cut.openings.map(opening => opening.strength_at(at)).max()
+    if strength > 0 { Mark { at, strength } } else { none }
+  }))
+}
+
+fn Opening.strength_at(self, place: Vec2) -> F32 {
+  nearness = 1 - ((place - @tear.at).length() / open_radius).powi(2)
+  nearness * F32(@steps_left) / open_steps
+}
+
+fn Swipe.even_points(self) -> List<Vec2> {
+  var points: List<Vec2> = [@path[0]], next = mark_spacing
+  for k in 1..@path.size {
+    length = (@path[k] - @path[k - 1]).length()
+    while next < length {
+      points.push(@path[k - 1].mix(@path[k], next / length))
+      next += mark_spacing
+    }
+
+    next -= length
+  }
+
+  points
+}

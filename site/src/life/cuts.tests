@@ -51,3 +51,17 @@ test "a torn grip is known from either end, until its cut closes" {
   wait_for(edit cuts, 180)
   expect not cuts.have_torn(Grip { ant: 1, hold: :ant(0) })
 }
+
+test "a cut's marks lie along its open part, however many strokes the swipe took" {
+  strokes = each(1, 7, 1000)
+  var cuts = Cuts()
+  path = List.filled_by(strokes + 1, k => vec2(70, F32(k) * 100 / F32(strokes)))
+  cuts.follow(Swipe { id: 1, path }, [tear_at(vec2(70, 50.2))])
+  for _ in 0..180 {
+    expect cuts.marks().size == 40
+    expect cuts.marks().all(mark => (mark.at.x - 70).abs() < 0.01 and 42.2 < mark.at.y < 58.2)
+    cuts.step()
+  }
+
+  expect cuts.marks().is_empty()
+}

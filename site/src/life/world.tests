@@ -579,6 +579,7 @@ test "a second cut, a second or two after the first, drops the bridge with all t
 test "a swipe through empty air changes nothing" {
   var untouched = World.under_way(1), world = copy untouched
   swipe(edit world, vec2(78, 0), vec2(78, 40))
+  expect world.column.cuts == Cuts() and world.twin.cuts == Cuts()
   run_for(edit world, 10)
   run_for(edit untouched, 10)
   expect_same_life(world, untouched)

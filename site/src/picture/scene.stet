@@ -35,6 +35,7 @@ pub fn draw(canvas: HTMLCanvasElement, world: World, lens: Lens) {
     draw_sparks(edit pass, sparks.motes(light) + sparks.fireflies(light))
     draw_tangle(edit pass, world, light)
     draw_heap(edit pass, world, light)
+    draw_sparks(edit pass, sparks.cut_marks(world.column.cuts))
     draw_beads(edit pass, ants.beads_of(world.column, world.tangle, light.time), light)
     draw_beads(edit pass, world.column.spills.map(food.spilled_grub), light)
     draw_sparks(edit pass, sparks.rain(world.weather, light))

@@ -2,10 +2,12 @@
 import shading {
   Quad, Rgb, Rgba, Vec2, direction, modulo, noise, random, rgb, saturate, sin, smoothstep, vec2,
 }
+import ../life/cuts { Cuts }
 import ../life/weather { Weather, drip_velocity, splash_seconds }
 import ./light { Light }
 
 const water: Rgb = rgb(0.55, 0.8, 0.95)
+const cut_white: Rgb = rgb(1, 0.85, 0.8)
 const firefly_green: Rgb = rgb(1.5, 2.2, 0.25)
 
 // A point of light with a halo, and a streak that fades out along `tail`.
@@ -43,6 +45,12 @@ pub fn fireflies(light: Light) -> List<Spark> {
 fn wander(seed: Int, progress: F32) -> Vec2 {
   haunt = vec2(random(seed * 2) * 190 - 15, random(seed * 2 + 1) * 85)
   haunt + (vec2(noise(vec2(progress, haunt.x)), noise(vec2(haunt.y, progress + 0.5))) - 0.5) * 30
+}
+
+// These overlap, to make a pale streak.
+pub fn cut_marks(cuts: Cuts) -> List<Spark> {
+  cuts.marks()
+    .map(mark => Spark { at: mark.at, radius: 1.8, color: cut_white * (mark.strength * 0.1) })
 }
 
 // The fine rain is only for show. It's the drips that do harm.
