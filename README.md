@@ -5,8 +5,8 @@ A column of 140 army ants is raiding a wasps' comb, and hauls the grubs across a
 Every ant in a bridge is a carrier lost, and the heap shows whether that was a bargain. The brood eats from it all the time, so its size follows the pace of deliveries. The dashed line is the heap of an unseen twin column, which walks the same twigs but takes no shortcuts.
 
 - **Drag a twig.** Ease it away and a bridge grows to follow. Yank it and the bridge snaps.
-- **Swipe through a bridge** to cut it. Cut both ends before the ants mend either, and it falls, and its ants trudge home.
-- **Choose the ants' temper.** Plodding ants bridge only what they can't walk round, shrewd ones weigh each shortcut against the carriers that are left, and reckless ones take any.
+- **Swipe through a bridge** to cut it. The cut stays open for 3 seconds. Cut the other end in that time, and it falls, and its ants trudge home.
+- **Choose the ants' temper.** Plodding ants bridge only what they can't walk round, shrewd ones weigh each shortcut against the carriers that are left and how straight the trail already is, and reckless ones take any.
 - **Scroll or pinch** to look closer. There are buttons to pause, hurry, bring rain and grow a new tangle. The page starts paused if your device asks for less motion, and then time runs only while you hold a twig.
 - **With a keyboard,** Tab to the picture. The arrows move a ring, faster with Shift. Space or Enter presses it or lets go, so it drags and swipes as a pointer does, and + and − zoom.
 
@@ -15,6 +15,16 @@ It needs a browser that has WebGPU.
     stet run      # serves it at http://127.0.0.1:8080
     stet prove    # proves the rules
     stet test     # runs the tests, some of them in Chromium
+
+## The bargain
+
+These compare shrewd ants' mean heap with their twin's, over 400 seconds that start 100 seconds after the tangle is grown or last dragged.
+
+| The twigs | The heap, against the twin's | Mean ants in bridges |
+|-|-|-|
+| Tangles 0 to 29, left alone | 23% ahead together, and each 12% to 37% ahead | 31 to 35 |
+| 24 drawn rearrangements of one to three drags | 11% ahead together. 20 are ahead, and the worst is 3% behind | 22 to 35 |
+| As the page opens, with a twig dragged from (110, 27) to (40, 50) for a straighter way | 230 against 236, or 2% behind | 21, against 34 without the drag |
 
 ## The rules
 
@@ -35,6 +45,7 @@ These are proved of the running world, or checked by the compiler for the whole 
 - **Nor does an ant let go under a walker that's striding over it,** which is any walker that's nearer to it than to its own foothold.
 - **An ant lets go only when the footsteps that it feels are too few for its temper.** Counting the footsteps is only tested.
 - **A grip is torn only by the pointer, a drip, or a stretch to more than 6.5 units.** An ant is about 4 long. Which grips the pointer or a drip hits is only tested.
+- **Each new grip is first checked against the open cuts, and isn't taken if the check says that it would mend one. Only the pointer opens a cut.** What that check refuses, and for how long, is only tested.
 - **After each step, no grip is longer than 6.5 units.**
 - **Only the code for a walker's arrival delivers a grub, and only the code for the brood eats one.** Where and how often they do is only tested.
 
@@ -54,12 +65,15 @@ These are checked on a few chosen runs.
 
 - Ants do bridge gaps, and do let go. Bridges thicken, creep, sag, stretch, snap and dissolve, and fallen ants get home within 40 seconds.
 - A swipe cuts each grip that it crosses or whose middle it grazes, and no others. A pointer that isn't pressed cuts none.
+- For 3 seconds after a swipe tears a grip, neither column takes a grip across it within 8 units of the tear, however quick, slow or shaky the swipe. A second cut, one or two seconds after the first, drops the long bridge 30 times in 30.
+- A twig that's held by a still pointer is exactly where it would have been untouched. The place that's held goes as far as the pointer does, unless an edge or the ground stops it.
+- Over ten ants are in bridges 15 seconds after each shower's last drip lands.
 - A finger or the keys can swipe and drag, and a pinch leaves the world as it would have been.
 - No panel covers a heap of 170 grubs, or another panel, in 144 sizes of window from 568 by 300 up.
 - A column that plods from the start does exactly what its twin does: on nine tangles through a shower, and on three through drags and swipes.
-- Shrewd shortcuts gain food on average, but not at every moment, and on some tangles hardly at all. From 100 to 500 seconds, the mean heap of tangles 0 to 8 together is over a tenth above the twins', and none is a twentieth below its own. Tangles 0 to 2 are each over a tenth ahead at 140 seconds.
+- Left alone, each of tangles 0 to 29 has a mean heap at least 5% above its twin's. Over the 24 rearrangements, shrewd ants are ahead on average, and none is 15% behind. Given the straighter way above, they're within 10%, and keep at least a quarter fewer ants in bridges.
 - On tangles 0 to 2, a reckless column is behind its twin at each second from 100 to 500.
-- The picture shows the twigs, leaves, ants, grubs, heap, dashed line and raindrops where the world has them, and the figures on the page are the world's.
+- The picture shows the twigs, leaves, ants, grubs, heap, dashed line, open cuts and raindrops where the world has them, and the figures on the page are the world's.
 
 The far forest, the ground and the look of dusk and night were checked by eye. It has been drawn only by a software GPU, so its frame rate on a real one hasn't been measured.
 
@@ -78,6 +92,8 @@ The rest were settled in the building.
 - A carrier that's stuck at a gap may drop its grub to join a bridge, a tenth as readily as an ant with none. Otherwise a column could be stranded with every ant laden.
 - Fallen ants aren't hurt. They count as fallen until they've climbed the stump, and spilled food is lost for good.
 - A chain stops growing at about twelve ants unless it's nearly across, so a gap can be too wide.
+- A swipe is the pointer's whole path from press to release, and a cut is as wide as the swipe that made it. So near a tear it also bars a grip whose middle is within 1.8 units of that path.
+- A cut bridge's loose ends swing. So while the cut is open, no ant strains across it, takes a torn grip again, or takes or gives a grip while it hangs across the cut. A cut isn't a wall, though. A chain may swing through it, and ants may join up again to one side of it or build round it, as they often do round a click.
 - A held twig goes on swaying and drifting, and the pointer's movement is added to that. So in a long hold it may drift from the pointer.
 - A finger does nothing until it has moved a little, since it may be the first of a pinch.
 
