@@ -92,6 +92,7 @@ The rest were settled in the building.
 - A carrier that's stuck at a gap may drop its grub to join a bridge, a tenth as readily as an ant with none. Otherwise a column could be stranded with every ant laden.
 - Fallen ants aren't hurt. They count as fallen until they've climbed the stump, and spilled food is lost for good.
 - A chain stops growing at about twelve ants unless it's nearly across, so a gap can be too wide.
+- The 8 units are measured from any part of the torn grip to any part of the new one.
 - A swipe is the pointer's whole path from press to release, and a cut is as wide as the swipe that made it. So near a tear it also bars a grip whose middle is within 1.8 units of that path.
 - A cut bridge's loose ends swing. So while the cut is open, no ant strains across it, takes a torn grip again, or takes or gives a grip while it hangs across the cut. A cut isn't a wall, though. A chain may swing through it, and ants may join up again to one side of it or build round it, as they often do round a click.
 - A held twig goes on swaying and drifting, and the pointer's movement is added to that. So in a long hold it may drift from the pointer.

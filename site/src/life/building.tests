@@ -147,7 +147,7 @@ test "an ant that has swung across an open cut takes no grip on the far side, an
   column.colony.tear([Grip { ant: 2, hold: :ant(1) }])
 
   // The cut lies between ants 0 and 1, well away from the gap between 1 and 2.
-  tear = Tear { grip: Grip { ant: 8, hold: :ant(9) }, at: vec2(76, 40) }
+  tear = Tear { grip: Grip { ant: 8, hold: :ant(9) }, near: vec2(75, 40), far: vec2(77, 40) }
   column.cuts.follow(Swipe { id: 1, path: [vec2(76, 0), vec2(76, 100)] }, [tear])
   for id in 0..4 { column.ants[id].footsteps = 9 }
   for step in 0..=180 {

@@ -1,7 +1,7 @@
 // Where a swipe has torn grips. For a while, the ants can't mend a bridge there.
 import shading { Vec2 }
 import ../rules/support { Grip }
-import ./falling { Tear, distance_to_line, place_of_hit }
+import ./falling { Tear, distance_to_line }
 
 pub const finger_radius: F32 = 1.8
 
@@ -55,14 +55,18 @@ fn have_same_ends(a: Grip, b: Grip) -> Bool {
 // Whether the line between these places passes near an open tear, and its swipe would have hit it.
 pub fn Cuts.lie_between(self, near: Vec2, far: Vec2) -> Bool {
   @open.any(
-    cut => cut.openings.any(opening => distance_to_line(opening.tear.at, near, far) <= open_radius)
-      and cut.swipe.hits(near, far)
+    cut => cut.openings.any(opening => opening.reaches(near, far)) and cut.swipe.hits(near, far)
   )
+}
+
+fn Opening.reaches(self, near: Vec2, far: Vec2) -> Bool {
+  [@tear.near, @tear.far].any(end => distance_to_line(end, near, far) <= open_radius)
+    or [near, far].any(end => distance_to_line(end, @tear.near, @tear.far) <= open_radius)
 }
 
 fn Swipe.hits(self, near: Vec2, far: Vec2) -> Bool {
   for k in 1..@path.size {
-    if place_of_hit(@path[k - 1], @path[k], finger_radius, near, far) is not none { return true }
+    if falling.hits(@path[k - 1], @path[k], finger_radius, near, far) { return true }
   }
 
   false
@@ -84,7 +88,7 @@ pub fn Cuts.marks(self) -> List<Mark> {
 }
 
 fn Opening.strength_at(self, place: Vec2) -> F32 {
-  nearness = 1 - ((place - @tear.at).length() / open_radius).powi(2)
+  nearness = 1 - (distance_to_line(place, @tear.near, @tear.far) / open_radius).powi(2)
   nearness * F32(@steps_left) / open_steps
 }
 

@@ -1,6 +1,8 @@
 import shading { vec2 }
 
-fn tear_at(at: Vec2) -> Tear { Tear { grip: Grip { ant: 0, hold: :ant(1) }, at } }
+fn tear_at(at: Vec2) -> Tear {
+  Tear { grip: Grip { ant: 0, hold: :ant(1) }, near: at - vec2(1, 0), far: at + vec2(2, 0) }
+}
 
 // A swipe goes down the stage at this x, and makes a tear halfway.
 fn cut_down(edit cuts: Cuts, id: Int, x: F32) {

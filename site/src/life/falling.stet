@@ -45,7 +45,8 @@ pub fn snap_overstretched(edit column: Column, tangle: Tangle) {
   tear(edit column, torn)
 }
 
-pub data Tear { grip: Grip, at: Vec2 }
+// A torn grip, and where its ends were.
+pub data Tear { grip: Grip, near: Vec2, far: Vec2 }
 
 // Something sweeps along a line, and tears each grip that it hits.
 pub fn strike(
@@ -57,22 +58,17 @@ pub fn strike(
 ) -> List<Tear> {
   tears = column.colony.grips.filter_map(grip => {
     (near, far) = (column.ants[grip.ant].at, column.place_of(grip.hold, tangle))
-    Tear { grip, at: try place_of_hit(from, to, radius, near, far) }
+    if hits(from, to, radius, near, far) { Tear { grip, near, far } } else { none }
   })
 
   tear(edit column, tears.map(torn => torn.grip))
   tears
 }
 
-// A blow hits a grip where it crosses it, or else at its middle, if that's within `radius` of it.
-pub fn place_of_hit(from: Vec2, to: Vec2, radius: F32, near: Vec2, far: Vec2) -> Vec2? {
-  if separates(from, to, near, far) and separates(near, far, from, to) {
-    (near_side, far_side) = ((to - from).cross(near - from), (to - from).cross(far - from))
-    return near.mix(far, near_side / (near_side - far_side))
-  }
-
-  middle = near.mix(far, 0.5)
-  if distance_to_line(middle, from, to) < radius { middle } else { none }
+// A blow hits a grip that it crosses, or whose middle is within `radius` of it.
+pub fn hits(from: Vec2, to: Vec2, radius: F32, near: Vec2, far: Vec2) -> Bool {
+  is_crossed = separates(from, to, near, far) and separates(near, far, from, to)
+  is_crossed or distance_to_line(near.mix(far, 0.5), from, to) < radius
 }
 
 // The line stops at `from` and `to`.

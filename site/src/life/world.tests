@@ -643,6 +643,23 @@ test "no grip is taken across a cut for three seconds, however quick, slow or sh
   expect ages.min() is some(soonest) and 180 < soonest <= 195
 }
 
+test "a swipe leaves the same cut, however many strokes it's heard in" {
+  set_time_limit(120s)
+  uncut = World.under_way(1)
+  for x in 70..86 {
+    var whole = copy uncut, world = copy uncut
+    (from, to) = (vec2(F32(x), 100), vec2(F32(x), 0))
+    swipe(edit whole, from, to)
+    world.press(from)
+    for k in 1..=128 { world.move_pointer(from.mix(to, F32(k) / 128)) }
+    for y in 0..400 {
+      (left, right) = (vec2(F32(x - 2), F32(y) / 4), vec2(F32(x + 2), F32(y) / 4))
+      expect world.column.cuts.lie_between(left, right)
+        == whole.column.cuts.lie_between(left, right)
+    }
+  }
+}
+
 test "drips and stretching leave no cut" {
   var world = World.under_way(1), most_fallen = 0
   if each(false, true) {
