@@ -6,6 +6,8 @@ Every ant in a bridge is a carrier lost, and the heap shows whether that was a b
 
 - **Drag a twig.** Ease it away and a bridge grows to follow. Yank it and the bridge snaps.
 - **Swipe through a bridge** to cut it. The cut stays open for 3 seconds. Cut the other end in that time, and it falls, and its ants trudge home.
+- **Hang a comb.** After that button, the next press hangs a small comb of 80 grubs on a twig. The column forks, strips it, and takes its bridges down again. Swipe across its stalk to drop it. The button or Escape cancels.
+- **Wasps** hang one for you after 40 seconds without any, unless you switch them off.
 - **Choose the ants' temper.** Plodding ants bridge only what they can't walk round, shrewd ones weigh each shortcut against the carriers that are left and how straight the trail already is, and reckless ones take any.
 - **Scroll or pinch** to look closer. There are buttons to pause, hurry, bring rain and grow a new tangle. The page starts paused if your device asks for less motion, and then time runs only while you hold a twig.
 - **With a keyboard,** Tab to the picture. The arrows move a ring, faster with Shift. Space or Enter presses it or lets go, so it drags and swipes as a pointer does, and + and − zoom.
@@ -15,6 +17,15 @@ It needs a browser that has WebGPU.
     stet run      # serves it at http://127.0.0.1:8080
     stet prove    # proves the rules
     stet test     # runs the tests, some of them in Chromium
+
+## Small combs
+
+- A comb hangs at the place that the press would have dragged, and that press drags and cuts nothing. It's refused, with a reason, if there's no loose twig there, or the place is off the stage or within 12 units of another small comb. Three may hang at once.
+- The wasps choose a loose twig, on the stage and at least 15 units from the trail, and wait if there's no such place. The same play gives the same places. A new tangle has no small combs, and keeps the switch.
+- Ants that leave the stump divide equally among all the combs. Each keeps to its choice until it has a grub, or the comb is gone, or it has been held up for long.
+- A comb rides with its twig, and is no foothold. It drops when it's empty, after 120 seconds, or when a swipe crosses its stalk, and the grubs still in it are spilled. Rain doesn't harm it.
+- The twin has its own unseen copy of each, with 80 grubs, which lasts until that copy is empty, its time is up or its stalk is swiped. Only the seen combs count for the limits and the wasps.
+- With wasps off and no comb hung, the ants do exactly what they did before there were small combs.
 
 ## The bargain
 
