@@ -413,6 +413,32 @@ test "a plodding column does exactly what its twin does, whatever the viewer doe
   }
 }
 
+// Any change in what the ants do soon shows in these.
+fn fingerprint(column: Column) -> (Int, Int, Int) {
+  places = column.ants.sum(ant => ((ant.at.x + ant.at.y * 160) * 16).to_int_clamped())
+  (column.colony.taken, column.colony.grips.size, places)
+}
+
+// These figures were recorded before there were small combs.
+test "with no wasps and no comb hung, the ants do exactly what they always did" {
+  set_time_limit(180s)
+  (seed, seen, unseen) = each(
+    (0, (595, 14, 28419104), (639, 26, 26520051)),
+    (1, (438, 106, 24667512), (467, 32, 21807724)),
+    (2, (517, 125, 16630568), (740, 20, 16024938)),
+    (3, (754, 188, 21643348), (860, 12, 19990267)),
+    (4, (571, 77, 18284616), (573, 22, 17608431)),
+    (5, (510, 33, 22628992), (521, 20, 22590737)),
+  )
+  var world = World.under_way(seed), rng = random.new(seed)
+  for _ in 0..30 {
+    make_mischief(edit world, any_mischief(edit rng))
+    run_for(edit world, 5)
+  }
+
+  expect fingerprint(world.column) == seen and fingerprint(world.twin) == unseen
+}
+
 // Presses within 4.4 units of a loose twig, and returns the knot that this takes hold of.
 fn press_near_twig(edit world: World, edit rng: Rng) -> (Size, Vec2) {
   loose = world.tangle.knots.filter(knot => knot.twig > 0)
