@@ -11,10 +11,17 @@ pub type Roles = List<Role> where it.size == ant_count
 
 pub data Census { walkers: Int, bridge: Int, fallen: Int }
 
+pub const small_comb_grubs = 80
+
+// What has become of one small comb's grubs. One that has dropped has none left.
+pub data Stock { left: Size = small_comb_grubs, taken: Size = 0, spilled: Size = 0 }
+
+// `taken` counts the grubs from the big comb. `stocks` has each small comb that was ever hung.
 pub type Colony {
   pub readonly roles: Roles,
   pub readonly grips: List<Grip> = [],
   pub readonly depths: Depths,
+  pub readonly stocks: List<Stock> = [],
   pub readonly taken: Size = 0,
   pub readonly heap: Size = 0,
   pub readonly eaten: Size = 0,
@@ -36,8 +43,10 @@ pub type Colony {
   }
   // An ant's depth is the length of its shortest chain, whichever way the bridge was built.
   claim every grip in @grips { is_counted(grip, @depths) }
-  // Every grub that was taken from the comb is somewhere.
-  claim @taken == @roles.count(is_carrier) + @heap + @eaten + @spilled
+  // A small comb gives 80 grubs, no more, and every grub that has left any comb is somewhere.
+  claim every stock in @stocks { stock.left + stock.taken + stock.spilled == 80 }
+  claim @taken + @stocks.sum(stock => 80 - stock.left)
+    == @roles.count(is_carrier) + @heap + @eaten + @spilled
   // These bind a method that's added later too. Only force makes an ant fall, or takes a bridge ant
   // from under a walker.
   claim every method except [tear] {
@@ -53,6 +62,11 @@ pub type Colony {
     every grip in old @grips { @grips.has(grip) }
   }
   claim every method except [deliver, eat] { @heap == old @heap }
+  claim every method except [hang_comb, take_from, drop_comb] { @stocks == old @stocks }
+  // A comb that's empty or has dropped never gives another grub.
+  claim every method {
+    every comb, was in old @stocks { was.left > 0 or @stocks.get(comb) == was }
+  }
 
 pub fn is_carrier(role: Role) -> Bool { role is :walker(_, true) }
 
@@ -73,7 +87,7 @@ pub fn Colony.new(knots: [Size]) -> Colony {
   require knots.size == ant_count
 
   claim every id, knot in knots { result.roles[id] == :walker(:twig(knot), false) }
-  claim result.taken == 0
+  claim result.taken == 0 and result.stocks.is_empty()
 
   Colony {
     roles: knots.map(knot => Role.walker(:twig(knot), false)),
@@ -162,6 +176,60 @@ pub fn Colony.eat(edit self) {
   if @heap == 0 { return }
   @heap -= 1
   @eaten += 1
+}
+
+// ## Small combs
+
+// Returns the new comb's place in `stocks`.
+pub fn Colony.hang_comb(edit self) -> Size {
+  claim result == old @stocks.size
+  claim @stocks == old @stocks + [Stock { left: 80, taken: 0, spilled: 0 }]
+  claim identical(self, Colony { ..old self, stocks: @stocks })
+
+  @stocks.push(Stock {})
+  @stocks.size - 1
+}
+
+spec fn other_stocks_are_unchanged(before: [Stock], after: [Stock], comb: Size) -> Bool {
+  after.size == before.size and every other, was in before { other == comb or after[other] == was }
+}
+
+pub fn Colony.take_from(edit self, id: AntId, comb: Size) {
+  require comb < @stocks.size
+
+  spec was = old @stocks[comb]
+
+  claim others_are_unchanged(old @roles, @roles, id)
+  claim other_stocks_are_unchanged(old @stocks, @stocks, comb)
+  claim if old @roles[id] is :walker(on, false) and was.left > 0 {
+    @roles[id] == :walker(on, true)
+      and @stocks[comb].left == was.left - 1
+      and @stocks[comb].taken == was.taken + 1
+      and identical(self, Colony { ..old self, roles: @roles, stocks: @stocks })
+  } else {
+    identical(self, old self)
+  }
+
+  :walker(on, false) = @roles[id] else return
+  if @stocks[comb].left == 0 { return }
+  @roles[id] = :walker(on, true)
+  @stocks[comb].left -= 1
+  @stocks[comb].taken += 1
+}
+
+// The grubs that are still in it are spilled, and carriers keep theirs.
+pub fn Colony.drop_comb(edit self, comb: Size) {
+  require comb < @stocks.size
+
+  claim other_stocks_are_unchanged(old @stocks, @stocks, comb)
+  claim @stocks[comb].left == 0 and @stocks[comb].taken == old @stocks[comb].taken
+  claim @spilled == old @spilled + old @stocks[comb].left
+  claim identical(self, Colony { ..old self, stocks: @stocks, spilled: @spilled })
+
+  edit stock = @stocks[comb]
+  @spilled += stock.left
+  stock.spilled += stock.left
+  stock.left = 0
 }
 
 // ## Bridges

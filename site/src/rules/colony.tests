@@ -70,3 +70,25 @@ test "the brood eats what's in the heap, and no more" {
   colony.eat()
   expect (colony.heap, colony.eaten) == (0, 1)
 }
+
+test "a small comb gives 80 grubs, and then no more" {
+  var colony = bridge_of_three()
+  comb = colony.hang_comb()
+  for _ in 0..100 {
+    colony.take_from(5, comb)
+    colony.deliver(5)
+  }
+
+  expect colony.stocks == [Stock { left: 0, taken: 80, spilled: 0 }]
+  expect (colony.heap, colony.taken) == (80, 0)
+}
+
+test "a comb that drops spills what's in it, but not what's carried or in another" {
+  var colony = bridge_of_three()
+  (dropped, other) = (colony.hang_comb(), colony.hang_comb())
+  colony.take_from(5, dropped)
+  colony.drop_comb(dropped)
+  colony.take_from(6, dropped)
+  for id in [5, 6] { colony.deliver(id) }
+  expect (colony.heap, colony.spilled, colony.stocks[other].left) == (1, 79, 80)
+}
