@@ -4,6 +4,7 @@ import random { Rng }
 import shading { Vec2, direction, mix, modulo, vec2 }
 import ../rules/support { Foothold }
 import ./stage { between, tick }
+import ./trails { Goal }
 
 // An ant's sense of the traffic over it fades in about this many seconds.
 const memory: F32 = 3.5
@@ -16,6 +17,8 @@ pub data Ant {
   // toward its aim, unless that's itself.
   offset: Vec2 = Vec2.zero(),
   aim: Foothold,
+  // The comb that it has chosen to raid.
+  comb: Goal = :food,
   // The angle round a twig at which it likes to walk, and how large and how quick it is, where 1
   // is usual.
   lane: F32,

@@ -7,7 +7,7 @@ import ./column { Column, place_in }
 import ./falling { spill_from }
 import ./stage { between, happens, tick }
 import ./tangle { Tangle }
-import ./trails { last_resort }
+import ./trails { Goal, last_resort }
 
 // How keen a colony is on shortcuts. Even a plodding one bridges a gap that it can't walk round.
 // A bridge ant stays for as long as it feels `enough_footsteps` a second. A crowd of more than
@@ -60,7 +60,8 @@ pub fn consider_shortcut(edit column: Column, tangle: Tangle, id: AntId, on: Foo
   if not happens(edit column.rng, column.ants[id].slowed * 25 * tick) { return }
 
   // A chain that hasn't got across yet would only be weighed down.
-  if column.trails.is_broken() { return }
+  comb = column.ants[id].comb
+  if column.trails.is_broken(comb: comb) { return }
 
   stop = column.trails.stop_at(on) else return
   here = column.place_of(on, tangle)
@@ -68,31 +69,31 @@ pub fn consider_shortcut(edit column: Column, tangle: Tangle, id: AntId, on: Foo
   // The trails say nothing about a foothold that has been swung away since the survey.
   if (here - column.trails.stops[stop].at).length() > 1 { return }
 
-  spot = feel_about(edit column, here) else return
+  spot = feel_about(edit column, here, comb) else return
   crowd = min(column.crowd_on(on), column.temper.full_crowd)
-  needed = price_of_a_carrier(column) - F32(crowd - 1) * worth_of_elbow_room
-  if column.trails.saving_at(spot) > needed and not is_just_taken(column, spot) {
+  needed = price_of_a_carrier(column, comb) - F32(crowd - 1) * worth_of_elbow_room
+  if column.trails.saving_at(spot, comb) > needed and not is_just_taken(column, spot) {
     lock(edit column, tangle, id, on, spot)
   }
 }
 
 // Tries a few spots within reach, and returns the best of those that have room for an ant.
-fn feel_about(edit column: Column, here: Vec2) -> Vec2? {
+fn feel_about(edit column: Column, here: Vec2, comb: Goal) -> Vec2? {
   var spots = List<Vec2>()
   for _ in 0..3 {
     spot = here + direction(between(edit column.rng, 0, tau)) * between(edit column.rng, 2.2, 3.6)
     if column.trails.stops.all(stop => (stop.at - spot).length() > elbow_room) { spots.push(spot) }
   }
 
-  spots.max_by(spot => column.trails.saving_at(spot))
+  spots.max_by(spot => column.trails.saving_at(spot, comb))
 }
 
 // How much effort a place has to save. The fewer carriers are left, the more each one is worth.
 // So it is on a straighter trail, where each brings more food and a bridge has less left to gain.
-fn price_of_a_carrier(column: Column) -> F32 {
+fn price_of_a_carrier(column: Column, comb: Goal) -> F32 {
   census = column.colony.census()
   scarcity = F32(census.bridge) / F32(census.walkers)
-  column.temper.thrift * scarcity * column.trails.straightness().powi(2)
+  column.temper.thrift * scarcity * column.trails.straightness(comb).powi(2)
 }
 
 // Whether an ant has locked on near here since the last survey, so that the trails are out of date.
@@ -138,13 +139,21 @@ pub fn reconsider(edit column: Column, tangle: Tangle) {
 
   for id in column.bridge_ids() {
     stop = column.trails.stop_at(:ant(id)) else panic("every bridge ant has just been surveyed")
-    far_side = column.trails.across_gap(stop, :food) else column.trails.across_gap(stop, :home)
-    column.ants[id].aim = far_side else :ant(id)
+    column.ants[id].aim = far_side_for(column, id, stop) else :ant(id)
     grab_neighbors(edit column, tangle, id, stop)
     if column.ants[id].footsteps < column.temper.enough_footsteps {
       try_to_leave(edit column, tangle, id)
     }
   }
+}
+
+// A bridge ant at the edge of a gap strains across it, for its own comb before any other goal.
+fn far_side_for(column: Column, id: AntId, stop: Size) -> Foothold? {
+  for goal in [column.ants[id].comb] + column.combs() + [Goal.home] {
+    if column.trails.across_gap(stop, goal) is some(far_side) { return far_side }
+  }
+
+  none
 }
 
 fn grab_neighbors(edit column: Column, tangle: Tangle, id: AntId, stop: Size) {

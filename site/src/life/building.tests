@@ -90,9 +90,9 @@ test "a new chain can start from either end of a long bridge" {
 test "the fewer carriers are left, the more a shrewd ant asks of a shortcut" {
   var column = Column(gap_of(0), 1)
   for id in 0..100 {
-    before = price_of_a_carrier(column)
+    before = price_of_a_carrier(column, :food)
     column.colony.lock(id)
-    expect price_of_a_carrier(column) > before
+    expect price_of_a_carrier(column, :food) > before
   }
 }
 
@@ -103,7 +103,7 @@ test "the straighter its trail is, the more a shrewd ant asks of a shortcut" {
     winding.colony.lock(id)
   }
 
-  expect price_of_a_carrier(straight) > price_of_a_carrier(winding) * 2
+  expect price_of_a_carrier(straight, :food) > price_of_a_carrier(winding, :food) * 2
 }
 
 test "a crowded bridge grows thicker than it has to be" {

@@ -6,11 +6,12 @@ import ../rules/support { AntId, Foothold, ant_count }
 import ./ant { Ant }
 import ./building { Temper }
 import ./chains
+import ./combs { SmallComb }
 import ./cuts { Cuts }
 import ./falling { Spill }
 import ./stage { tick }
 import ./tangle { Tangle }
-import ./trails { Trails, survey }
+import ./trails { Goal, Trails, survey }
 import ./walking
 
 const steps_between_surveys = 15
@@ -19,13 +20,16 @@ const steps_between_surveys = 15
 // follows the rate at which food has lately been arriving.
 const seconds_in_heap: F32 = 45
 
-// `hunger` counts up to the next grub that the brood will eat.
+// `small_combs` are those that still hang, and `choices` counts the times that an ant has chosen a
+// comb. `hunger` counts up to the next grub that the brood will eat.
 pub data Column {
   colony: Colony,
   ants: List<Ant>,
   trails: Trails,
   temper: Temper,
   rng: Rng,
+  small_combs: List<SmallComb> = [],
+  choices: Int = 0,
   spills: List<Spill> = [],
   cuts: Cuts = Cuts(),
   steps: Int = 0,
@@ -78,6 +82,11 @@ pub fn Column.bridge_ids(self) -> List<AntId> {
   ids
 }
 
+// Every comb that there is to raid, with the big one first.
+pub fn Column.combs(self) -> List<Goal> {
+  [Goal.food] + @small_combs.map(comb => Goal.small_comb(comb.stock))
+}
+
 // How many walkers share a foothold. A twig has room for all, so there each feels alone.
 pub fn Column.crowd_on(self, foothold: Foothold) -> Int {
   if foothold is :ant(id) { max(@ants[id].riders, 1) } else { 1 }
@@ -99,6 +108,7 @@ pub fn Column.step(edit self, tangle: Tangle) {
   falling.snap_overstretched(edit self, tangle)
   if @steps % steps_between_surveys == 0 {
     @trails = survey(tangle, @bridge_ids().map(id => (id, @ants[id].at)), @temper.gap_toll)
+    for comb in @small_combs { @trails.branch_to(comb.stock, comb.knot, @temper.gap_toll) }
     building.reconsider(edit self, tangle)
   }
 
@@ -107,6 +117,7 @@ pub fn Column.step(edit self, tangle: Tangle) {
   chains.hang(edit self, tangle)
   for id in 0..ant_count { walking.walk(edit self, tangle, id) }
   falling.snap_overstretched(edit self, tangle)
+  combs.age(edit self)
   for id, edit ant in @ants { ant.settle(@colony.roles[id] is :bridge) }
   @feed_brood()
   @cuts.step()

@@ -4,6 +4,7 @@ import ../rules/colony { Colony, is_carrier }
 import ../rules/support { AntId, Foothold, Grip, ant_count }
 import ./ant { Ant }
 import ./column { Column, place_in }
+import ./combs
 import ./stage { between, tick }
 import ./tangle { Tangle }
 import ./walking { full_speed }
@@ -153,5 +154,6 @@ fn trudge_home(edit column: Column, tangle: Tangle, id: AntId) {
   rim = Foothold.twig(tangle.home_knot)
   if (home - ant.at).length() < 0.5 and column.colony.step(id, rim) {
     column.set_down(id, rim, tangle)
+    combs.choose(edit column, id)
   }
 }

@@ -1,4 +1,4 @@
-// The scent trails, which tell an ant how far each foothold is from the food and from home.
+// The scent trails, which tell an ant how far each foothold is from each comb and from home.
 import shading { Vec2 }
 import ../rules/support { AntId, Foothold, ant_count }
 import ./tangle { Tangle }
@@ -12,7 +12,8 @@ pub const unreached: F32 = 1e9
 // With this toll, any way round is better than a gap.
 pub const last_resort: F32 = 1000
 
-pub type Goal = food | home
+// `food` is the big comb. A small one goes by its place in the colony's stocks.
+pub type Goal = food | small_comb(stock: Size) | home
 
 // The best way from a stop to a goal: how much effort it takes, and which stop comes next.
 pub data Way { effort: F32, next: Size }
@@ -20,14 +21,16 @@ pub data Way { effort: F32, next: Size }
 // `neighbors` are the stops that are one step away.
 pub data Stop { foothold: Foothold, at: Vec2, reach: F32, neighbors: List<Size> = [] }
 
+// The stop at which a goal is, and the way there from each stop.
+data Scent { source: Size, ways: List<Way> }
+
 // The stops are the knots, in order, and then the bridge ants.
 pub type Trails {
   pub readonly stops: List<Stop>,
   ant_stops: List<Size?>,
-  food: Size,
-  home: Size,
-  to_food: List<Way>,
-  to_home: List<Way>,
+  food: Scent,
+  home: Scent,
+  small_combs: Map<Size, Scent> = Map(),
 }
 
 // `gap_toll` is added to the effort of each gap, so the higher it is, the further ants go round.
@@ -44,9 +47,14 @@ pub fn survey(tangle: Tangle, bridge_ants: [(AntId, Vec2)], gap_toll: F32) -> Tr
   }
 
   introduce_neighbors(edit stops)
-  to_food = ways_to(tangle.food_knot, stops, gap_toll)
-  to_home = ways_to(tangle.home_knot, stops, last_resort)
-  Trails { stops, ant_stops, food: tangle.food_knot, home: tangle.home_knot, to_food, to_home }
+  food = scent_of(tangle.food_knot, stops, gap_toll)
+  home = scent_of(tangle.home_knot, stops, last_resort)
+  Trails { stops, ant_stops, food, home }
+}
+
+// Adds the branch to a small comb that hangs from this knot.
+pub fn Trails.branch_to(edit self, stock: Size, knot: Size, gap_toll: F32) {
+  @small_combs[stock] = scent_of(knot, @stops, gap_toll)
 }
 
 fn introduce_neighbors(edit stops: List<Stop>) {
@@ -69,7 +77,7 @@ fn gap_effort(distance: F32) -> F32 { distance * distance * min(distance, 16) / 
 
 // This is Dijkstra's search. Every stop can be reached from every other, by a step or across a gap,
 // so a plain scan for the nearest is quicker than a heap.
-fn ways_to(goal: Size, stops: [Stop], gap_toll: F32) -> List<Way> {
+fn scent_of(goal: Size, stops: [Stop], gap_toll: F32) -> Scent {
   var ways = List.filled(stops.size, Way { effort: unreached, next: goal })
   var open: List<Size> = List.filled_by(stops.size, k => k), nearest = goal
   ways[goal].effort = 0
@@ -87,7 +95,7 @@ fn ways_to(goal: Size, stops: [Stop], gap_toll: F32) -> List<Way> {
     }
   }
 
-  ways
+  Scent { source: goal, ways }
 }
 
 // This is none for an ant that wasn't in a bridge at the time of the survey.
@@ -98,9 +106,17 @@ pub fn Trails.stop_at(self, foothold: Foothold) -> Size? {
   }
 }
 
-pub fn Trails.way(self, stop: Size, goal: Goal) -> Way {
-  if goal == :food { @to_food[stop] } else { @to_home[stop] }
+fn Trails.scent(self, goal: Goal) -> read Scent {
+  match goal {
+    :food => @food
+    :small_comb(stock) => @small_combs.get(stock) else panic("no ant makes for a comb that's gone")
+    :home => @home
+  }
 }
+
+pub fn Trails.knot_of(self, goal: Goal) -> Size { @scent(goal).source }
+
+pub fn Trails.way(self, stop: Size, goal: Goal) -> Way { @scent(goal).ways[stop] }
 
 // If the way on from this stop is through the air, this is the foothold on the far side.
 pub fn Trails.across_gap(self, stop: Size, goal: Goal) -> Foothold? {
@@ -108,30 +124,33 @@ pub fn Trails.across_gap(self, stop: Size, goal: Goal) -> Foothold? {
   if next == stop or @stops[stop].neighbors.has(next) { none } else { @stops[next].foothold }
 }
 
-// The effort of the best trail from home to the food that passes this stop.
-pub fn Trails.effort_through(self, stop: Size) -> F32 {
-  @to_food[stop].effort + @to_home[stop].effort
+// The effort of the best trail from home to a comb that passes this stop.
+pub fn Trails.effort_through(self, stop: Size, comb: Goal = :food) -> F32 {
+  @way(stop, comb).effort + @way(stop, :home).effort
 }
 
-// How much easier a trail over a new bridge ant in this spot would be, than the best that passes
-// within its reach now. It's negative if the new one would be harder.
-pub fn Trails.saving_at(self, spot: Vec2) -> F32 {
-  var to_food = unreached, to_home = unreached, best_now = unreached
+// How much easier a trail to this comb would be over a new bridge ant in this spot, than the best
+// that passes within its reach now. It's negative if the new one would be harder.
+pub fn Trails.saving_at(self, spot: Vec2, comb: Goal) -> F32 {
+  var to_comb = unreached, to_home = unreached, best_now = unreached
   for k, stop in @stops {
     distance = (stop.at - spot).length()
     if distance > stop.reach + ant_reach { continue }
-    to_food = min(to_food, @to_food[k].effort + step_effort(distance))
-    to_home = min(to_home, @to_home[k].effort + step_effort(distance))
-    best_now = min(best_now, @effort_through(k))
+    to_comb = min(to_comb, @way(k, comb).effort + step_effort(distance))
+    to_home = min(to_home, @way(k, :home).effort + step_effort(distance))
+    best_now = min(best_now, @effort_through(k, comb: comb))
   }
 
-  best_now - to_food - to_home
+  best_now - to_comb - to_home
 }
 
-// Whether there's no way to walk from the food to home.
-pub fn Trails.is_broken(self) -> Bool { @to_home[@food].effort >= last_resort }
+// Whether there's no way to walk from a comb to home.
+pub fn Trails.is_broken(self, comb: Goal = :food) -> Bool {
+  @way(@knot_of(comb), :home).effort >= last_resort
+}
 
-// This is nearly 1 if the carriers' trail is a straight line, and a half if it's twice as long.
-pub fn Trails.straightness(self) -> F32 {
-  (@stops[@food].at - @stops[@home].at).length() / @to_home[@food].effort
+// This is nearly 1 if the trail from a comb is a straight line, and a half if it's twice as long.
+pub fn Trails.straightness(self, comb: Goal) -> F32 {
+  start = @knot_of(comb)
+  (@stops[start].at - @stops[@home.source].at).length() / @way(start, :home).effort
 }

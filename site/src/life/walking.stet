@@ -1,9 +1,10 @@
-// Walkers follow the trail to the comb, and carry a grub home.
+// Walkers follow the trail to a comb, and carry a grub home.
 import shading { Vec2, saturate }
 import ../rules/support { AntId, Foothold }
 import ./ant { Ant }
 import ./building
 import ./column { Column }
+import ./combs
 import ./stage { between, tick }
 import ./tangle { Tangle }
 import ./trails { Goal, step_effort, unreached }
@@ -32,7 +33,7 @@ pub fn walk(edit column: Column, tangle: Tangle, id: AntId) {
   if aim != on and (target - at).length() <= (base - at).length() {
     step_across(edit column, id, on, target)
   } else if has_arrived {
-    arrive(edit column, tangle, id, on, if is_laden { :home } else { :food })
+    arrive(edit column, tangle, id, on, if is_laden { :home } else { column.ants[id].comb })
   } else {
     building.consider_shortcut(edit column, tangle, id, on)
   }
@@ -78,13 +79,19 @@ fn keep_lane(edit ant: Ant, on: Foothold, tangle: Tangle) {
 
 fn arrive(edit column: Column, tangle: Tangle, id: AntId, on: Foothold, goal: Goal) {
   stop = column.trails.stop_at(on) else return
-  if goal == :food and on == :twig(tangle.food_knot) {
-    column.colony.pick_up(id)
-  } else if goal == :home and on == :twig(tangle.home_knot) {
-    column.colony.deliver(id)
+  if on == :twig(column.trails.knot_of(goal)) {
+    match goal {
+      :food => column.colony.pick_up(id)
+      :small_comb(stock) => column.colony.take_from(id, stock)
+      :home => {
+        column.colony.deliver(id)
+        combs.choose(edit column, id)
+      }
+    }
   } else if column.ants[id].retreat > 0 {
     column.ants[id].retreat -= 1
-    column.ants[id].aim = choose_step(edit column, stop, if goal == :food { :home } else { :food })
+    back = if goal == :home { column.ants[id].comb } else { Goal.home }
+    column.ants[id].aim = choose_step(edit column, stop, back)
   } else if column.trails.across_gap(stop, goal) is some(far_side) {
     wait_at_gap(edit column, id)
     building.consider_gap(edit column, tangle, id, on, far_side)
