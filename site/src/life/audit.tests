@@ -142,6 +142,12 @@ fn was_beneath_a_walker(before: Column, after: Column, tangle: Tangle, id: AntId
   false
 }
 
+fn place_of_choice(column: Column, tangle: Tangle, id: AntId) -> Vec2 {
+  :small_comb(stock) = column.ants[id].comb else return stage.comb
+  comb = column.small_combs.first_where(hanging => hanging.stock == stock) else panic("it has dropped")
+  tangle.knots[comb.knot].at
+}
+
 fn expect_cause_of_role(before: Column, after: Column, tangle: Tangle, id: AntId) {
   (was, now) = (before.ants[id], after.ants[id])
   match (before.colony.roles[id], after.colony.roles[id]) {
@@ -149,7 +155,7 @@ fn expect_cause_of_role(before: Column, after: Column, tangle: Tangle, id: AntId
       expect has_let_go(before, after, id)
       expect not was_beneath_a_walker(before, after, tangle, id)
     }
-    (:walker(_, false), :walker(_, true)) => expect (now.at - stage.comb).length() < 1
+    (:walker(_, false), :walker(_, true)) => expect (now.at - place_of_choice(before, tangle, id)).length() < 1
     (:walker(_, true), :walker(_, false)) | (:fallen, :walker(_, _)) =>
       expect (now.at - stage.home).length() < 1
     (:fallen, :fallen) if after.steps > before.steps => {

@@ -1,13 +1,18 @@
 // The small combs that a column is raiding, and how its ants choose among them.
+import shading { Vec2 }
 import ../rules/colony { is_carrier }
 import ../rules/support { AntId, ant_count }
 import ./column { Column }
+import ./tangle { Tangle }
 
 // A small comb hangs for 120 seconds at most.
 const lifetime_steps = 7200
 
 // It hangs from a knot, and its grubs are counted at this place in the colony's stocks.
 pub data SmallComb { stock: Size, knot: Size, steps_left: Int = lifetime_steps }
+
+// The top of its stalk.
+pub fn SmallComb.place(self, tangle: Tangle) -> Vec2 { tangle.knots[@knot].at }
 
 pub fn hang(edit column: Column, knot: Size) {
   stock = column.colony.hang_comb()

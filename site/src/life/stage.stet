@@ -16,6 +16,8 @@ pub const home: Vec2 = stump_top - vec2(stump_radius - 3, 0.3)
 // Everything moves in steps of this many seconds.
 pub const tick: F32 = 1.0 / 60.0
 
+pub fn has(place: Vec2) -> Bool { 0 <= place.x <= size.x and 0 <= place.y <= size.y }
+
 pub fn between(edit rng: Rng, low: F32, high: F32) -> F32 { mix(low, high, F32(rng.float())) }
 
 pub fn happens(edit rng: Rng, chance: F32) -> Bool { rng.float() < F64(chance) }

@@ -3,6 +3,7 @@ import shading { Vec2 }
 import ../rules/colony { Census }
 import ./building { Temper }
 import ./column { Column }
+import ./combs
 import ./cuts { Swipe, finger_radius }
 import ./falling
 import ./layout { grow_tangle }
@@ -12,6 +13,12 @@ import ./weather { Weather, drip_velocity }
 
 const head_start_seconds = 25
 const drip_radius: F32 = 1.2
+
+pub const most_combs = 3
+const comb_spacing: F32 = 12
+
+// Why a small comb wasn't hung.
+pub type Refusal = no_twig | off_stage | too_near | too_many
 
 // A press on a twig picks it up. A press anywhere else brushes through the bridges in its way.
 type Hand = away | hovering(Vec2) | dragging(Drag) | brushing(Swipe)
@@ -101,6 +108,27 @@ pub fn World.pointed_twig(self) -> Size? {
   }
 
   @tangle.knots[knot].twig
+}
+
+// ## Small combs
+
+// Hangs a comb from the knot that a press here would have dragged, or says why not.
+pub fn World.hang_comb(edit self, place: Vec2) -> Refusal? {
+  if @column.small_combs.size >= most_combs { return :too_many }
+  knot = @tangle.pick(place) else return :no_twig
+  at = @tangle.knots[knot].at
+  if not stage.has(at) { return :off_stage }
+  if @column.small_combs.any(comb => (comb.place(@tangle) - at).length() <= comb_spacing) {
+    return :too_near
+  }
+
+  @hang_from(knot)
+  none
+}
+
+fn World.hang_from(edit self, knot: Size) {
+  combs.hang(edit @column, knot)
+  combs.hang(edit @twin, knot)
 }
 
 // ## Time

@@ -1,9 +1,11 @@
 import random { Rng }
 import shading { Vec2, direction, vec2 }
+import ../rules/colony { Stock, is_carrier }
 import ../rules/support { AntId, ant_count }
 import ./audit { Blow }
 import ./cuts { Cuts }
 import ./stage { between }
+import ./trails { Goal }
 
 fn run_for(edit world: World, seconds: Int) {
   for _ in 0..seconds * 60 { world.step() }
@@ -701,4 +703,82 @@ test "drips and stretching leave no cut" {
   }
 
   expect most_fallen > 0
+}
+
+// ## Small combs
+
+const near_home: Vec2 = vec2(108, 10)
+
+fn with_comb_near_home() -> World {
+  var world = World.under_way(1)
+  expect world.hang_comb(near_home) is none
+  world
+}
+
+fn is_carrying_from(column: Column, comb: Goal) -> Bool {
+  List
+    .filled_by(ant_count, id => id)
+    .any(id => is_carrier(column.colony.roles[id]) and column.ants[id].comb == comb)
+}
+
+test "a comb is raided beside the big one, until just 80 grubs have been taken and it drops" {
+  set_time_limit(120s)
+  var world = with_comb_near_home()
+  untouched = World.under_way(1)
+  expect world.tangle == untouched.tangle and world.column.colony.stocks == [Stock { left: 80 }]
+  expect world.column.small_combs[0].knot == world.tangle.pick(near_home)
+
+  watch(edit world, 20 * 60)
+  expect is_carrying_from(world.column, :food) and is_carrying_from(world.column, :small_comb(0))
+  while not world.column.small_combs.is_empty() { watch(edit world, 1) }
+  expect world.seconds() < untouched.seconds() + 119
+  expect world.column.colony.stocks == [Stock { left: 0, taken: 80, spilled: 0 }]
+
+  // The twin's copy has its own grubs, and outlasts this one.
+  expect world.twin.small_combs.size == 1 and world.twin.colony.stocks[0].left > 0
+  watch(edit world, 20 * 60)
+  expect world.column.ants.all(ant => ant.comb == :food)
+}
+
+test "a comb is refused in the air, near another or as a fourth, and then nothing changes" {
+  var world = World.under_way(1)
+  presses: List<(Vec2, Refusal?)> = [
+    (vec2(80, 25), :no_twig),
+    (stage.comb, :no_twig),
+    (vec2(54, 10), none),
+    (vec2(54, 16), :too_near),
+    (near_home, none),
+    (vec2(37, 78), none),
+    (vec2(91, 54), :too_many),
+  ]
+
+  for (place, refusal) in presses {
+    before = copy world
+    expect world.hang_comb(place) == refusal
+    added = if refusal is none { 1 } else { 0 }
+    expect world.column.small_combs.size == before.column.small_combs.size + added
+    expect world.twin.small_combs == world.column.small_combs
+    if refusal is not none { expect_same_life(world, before) }
+  }
+}
+
+test "a comb is refused on a part of a twig that's off the stage" {
+  var world = World.under_way(1)
+  drag_for_a_second(edit world, vec2(112, 35), each(vec2(112, 4), vec2(200, 35)))
+  outside = world.tangle.knots.filter(knot => knot.twig > 0 and (knot.at.y < 0 or knot.at.x > 160))
+  expect not outside.is_empty()
+  for knot in outside { expect world.hang_comb(knot.at) == :off_stage }
+}
+
+test "a comb rides with its twig, and is raided only where it now hangs" {
+  set_time_limit(120s)
+  var world = with_comb_near_home()
+  comb = copy world.column.small_combs[0]
+  was = comb.place(world.tangle)
+  drag_for_a_second(edit world, near_home, near_home + vec2(20, 0))
+  expect (comb.place(world.tangle) - was - vec2(20, 0)).length() < 1
+
+  // The audit checks where each grub is picked up.
+  watch(edit world, 30 * 60)
+  expect world.column.colony.stocks[0].taken > 10 and world.twin.colony.stocks[0].taken > 10
 }
