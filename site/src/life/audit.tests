@@ -1,6 +1,6 @@
 // The colony's proofs are about who holds what. These checks compare that with where things are.
 // They use none of the code that moves the ants, and can be run after any step of any world.
-import shading { Vec2 }
+import shading { Vec2, vec2 }
 import ../rules/support { AntId, Foothold, Grip, ant_count }
 import ./column { Column }
 import ./falling { spill_seconds }
@@ -83,6 +83,7 @@ pub fn expect_causes(before: Column, after: Column, tangle: Tangle, blows: [Blow
   seconds = F32(after.steps - before.steps) * tick
   expect_food_to_add_up(before, after, seconds)
   expect_footsteps_to_be_felt(before, after, seconds)
+  expect_combs_to_add_up(before, after, tangle, blows)
 }
 
 fn expect_food_to_add_up(before: Column, after: Column, seconds: F32) {
@@ -190,4 +191,39 @@ pub fn new_crossings(before: Column, after: Column, tangle: Tangle, strokes: [Bl
     (near, far) = (column.ants[grip.ant].at, place(column, tangle, grip.hold))
     strokes.filter_map(stroke => stroke.crossing(near, far))
   })
+}
+
+// ## Small combs
+
+fn expect_combs_to_add_up(before: Column, after: Column, tangle: Tangle, blows: [Blow]) {
+  steps = after.steps - before.steps
+  for comb in before.small_combs {
+    (was, now) = (before.colony.stocks[comb.stock], after.colony.stocks[comb.stock])
+    var takers = 0
+    for id, ant in before.ants {
+      has_taken = before.colony.roles[id] is not :walker(_, true)
+        and after.colony.roles[id] is :walker(_, true)
+      if has_taken and ant.comb == :small_comb(comb.stock) { takers += 1 }
+    }
+
+    expect now.taken == was.taken + takers
+
+    // A swipe takes no time, and the blows within a step are drips, which do a comb no harm.
+    top = tangle.knots[comb.knot].at
+    swipes = blows.filter(_ => steps == 0)
+    margin = swipes.map(swipe => swipe.cutting_margin(top, top + vec2(0, 3.6))).min() else 99
+    is_touched = swipes.any(swipe => (swipe.to - top - vec2(0, 1.8)).length() < 2.1)
+    is_spent = now.taken == 80 or comb.steps_left == steps
+    if after.small_combs.first_where(other => other.stock == comb.stock) is some(later) {
+      expect later.knot == comb.knot and later.steps_left == comb.steps_left - steps
+      expect now.left == 80 - now.taken and not is_spent and margin > -rounding
+    } else {
+      expect now.left == 0 and (is_spent or margin < rounding or is_touched)
+    }
+  }
+
+  // No ant makes for a comb that has dropped.
+  for ant in after.ants {
+    expect ant.comb == :food or after.small_combs.any(comb => ant.comb == :small_comb(comb.stock))
+  }
 }

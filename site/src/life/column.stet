@@ -20,8 +20,9 @@ const steps_between_surveys = 15
 // follows the rate at which food has lately been arriving.
 const seconds_in_heap: F32 = 45
 
-// `small_combs` are those that still hang, and `choices` counts the times that an ant has chosen a
-// comb. `hunger` counts up to the next grub that the brood will eat.
+// `small_combs` are those that still hang, and `husks` those that have lately dropped. `choices`
+// counts the times that an ant has chosen a comb, and `hunger` counts up to the next grub that the
+// brood will eat.
 pub data Column {
   colony: Colony,
   ants: List<Ant>,
@@ -30,6 +31,7 @@ pub data Column {
   rng: Rng,
   small_combs: List<SmallComb> = [],
   choices: Int = 0,
+  husks: List<Spill> = [],
   spills: List<Spill> = [],
   cuts: Cuts = Cuts(),
   steps: Int = 0,
@@ -117,7 +119,7 @@ pub fn Column.step(edit self, tangle: Tangle) {
   chains.hang(edit self, tangle)
   for id in 0..ant_count { walking.walk(edit self, tangle, id) }
   falling.snap_overstretched(edit self, tangle)
-  combs.age(edit self)
+  combs.age(edit self, tangle)
   for id, edit ant in @ants { ant.settle(@colony.roles[id] is :bridge) }
   @feed_brood()
   @cuts.step()

@@ -1,12 +1,41 @@
 // The small combs that a column is raiding, and how its ants choose among them.
-import shading { Vec2 }
-import ../rules/colony { is_carrier }
+import shading { Vec2, direction, random, vec2 }
+import ../rules/colony { is_carrier, small_comb_grubs }
 import ../rules/support { AntId, ant_count }
 import ./column { Column }
+import ./falling { Spill, distance_to_line }
 import ./tangle { Tangle }
+import ./trails { Goal }
 
 // A small comb hangs for 120 seconds at most.
 const lifetime_steps = 7200
+
+// These go from the knot that it hangs from to the end of its stalk, and to the middle of its
+// cells.
+pub const stalk: Vec2 = vec2(0, 3.6)
+pub const middle: Vec2 = stalk + vec2(0, 3.8)
+pub const stalk_radius: F32 = 0.3
+
+pub const cell_width: F32 = 1.1
+
+// Where each cell is, from the middle. The last ones are by the stalk, and are emptied first.
+pub const cells: List<Vec2> = lay_out_cells()
+
+fn lay_out_cells() -> List<Vec2> {
+  var grid = List<Vec2>()
+  for row in -6..=6 {
+    for k in -7..=7 {
+      grid.push(vec2(F32(k) + F32(row.floor_mod(2)) / 2, F32(row) * 0.866) * cell_width)
+    }
+  }
+
+  oval = grid.sorted_by(cell => (cell * vec2(0.8, 1) - vec2(0.1, 0.2)).length())[..small_comb_grubs]
+  raggedness = List.filled_by(oval.size, k => random(k) * 2.5)
+  List
+    .filled_by(oval.size, k => k)
+    .sorted_by(k => raggedness[k] - (oval[k] + middle).length())
+    .map(k => oval[k])
+}
 
 // It hangs from a knot, and its grubs are counted at this place in the colony's stocks.
 pub data SmallComb { stock: Size, knot: Size, steps_left: Int = lifetime_steps }
@@ -28,27 +57,47 @@ pub fn choose(edit column: Column, id: AntId) {
 }
 
 // Each comb gets a step older, and drops if it's empty or its time is up.
-pub fn age(edit column: Column) {
+pub fn age(edit column: Column, tangle: Tangle) {
   for edit comb in column.small_combs { comb.steps_left -= 1 }
   spent = column.small_combs.filter(
     comb => comb.steps_left == 0 or column.colony.stocks[comb.stock].left == 0
   )
-  drop(edit column, spent)
+  drop(edit column, tangle, spent)
 }
 
-fn drop(edit column: Column, dropped: [SmallComb]) {
+// A stalk may sway across a slow swipe between two strokes, so one that ends on it cuts it too.
+pub fn cut_stalks(edit column: Column, tangle: Tangle, from: Vec2, to: Vec2) {
+  cut = column.small_combs.filter(comb => {
+    top = comb.place(tangle)
+    falling.crosses(from, to, top, top + stalk)
+      or distance_to_line(to, top, top + stalk) < stalk_radius
+  })
+
+  drop(edit column, tangle, cut)
+}
+
+fn drop(edit column: Column, tangle: Tangle, dropped: [SmallComb]) {
   column.small_combs.retain(comb => not dropped.has(comb))
   for comb in dropped {
-    column.colony.drop_comb(comb.stock)
-    for id in 0..ant_count {
-      if column.ants[id].comb != :small_comb(comb.stock) { continue }
+    at = comb.place(tangle) + middle
+    column.husks.push(Spill { at, velocity: Vec2.zero(), heading: vec2(1, 0) })
+    for k, cell in cells[..column.colony.stocks[comb.stock].left] {
+      column.spills.push(Spill { at: at + cell, velocity: cell * 2, heading: direction(F32(k)) })
+    }
 
-      // A carrier takes no turn until it's home.
-      if is_carrier(column.colony.roles[id]) {
-        column.ants[id].comb = :food
-      } else {
-        choose(edit column, id)
-      }
+    column.colony.drop_comb(comb.stock)
+    call_off(edit column, :small_comb(comb.stock))
+  }
+}
+
+// Those that were making for this comb choose again. A carrier takes no turn until it's home.
+fn call_off(edit column: Column, gone: Goal) {
+  for id in 0..ant_count {
+    if column.ants[id].comb != gone { continue }
+    if is_carrier(column.colony.roles[id]) {
+      column.ants[id].comb = :food
+    } else {
+      choose(edit column, id)
     }
   }
 }

@@ -1,8 +1,5 @@
-import shading { Vec2, vec2 }
 import ./building { Temper }
 import ./rigs { march, rig }
-import ./tangle { Tangle }
-import ./trails { Goal }
 
 fn knot_at(tangle: Tangle, place: Vec2) -> Size {
   tangle.knots.find_where(knot => (knot.at - place).length() < 0.1) else panic("no knot is there")
@@ -47,7 +44,7 @@ test "when a comb is gone, those without a grub divide among the rest, from wher
   var (column, twigs) = three_branches(0, :plodding)
   march(edit column, twigs, 20)
   before = copy column
-  drop(edit column, [before.small_combs[0]])
+  drop(edit column, twigs, [before.small_combs[0]])
   var chosen = List<Goal>()
   for id, was in before.ants {
     expect column.ants[id].at == was.at and column.colony.roles[id] == before.colony.roles[id]
@@ -90,4 +87,19 @@ test "a comb that no ant reaches drops after just 120 seconds, with all its grub
   }
 
   expect column.small_combs.is_empty() and column.colony.stocks[0].spilled == 80
+}
+
+test "a swipe drops the comb whose stalk it crosses, but not by passing near or through its cells" {
+  var (column, twigs) = three_branches(0, :plodding)
+  (from, to, is_cut) = each(
+    (vec2(80, 62), vec2(100, 62), true),
+    (vec2(100, 66), vec2(80, 55), true),
+    (vec2(80, 62), vec2(89.9, 62), true),
+    (vec2(80, 62), vec2(89.5, 62), false),
+    (vec2(80, 59.5), vec2(100, 59.5), false),
+    (vec2(80, 67), vec2(100, 67), false),
+    (vec2(91, 40), vec2(91, 70), false),
+  )
+  cut_stalks(edit column, twigs, from, to)
+  expect column.colony.stocks.map(stock => stock.left) == [80, if is_cut { 0 } else { 80 }, 80]
 }

@@ -16,7 +16,7 @@ const air_drag: F32 = 1.2
 // An ant lies dazed for about this many seconds before it sets off home.
 const daze: F32 = 2
 
-// A dropped grub is lost in the leaf litter after this many seconds.
+// A dropped grub or comb is lost in the leaf litter after this many seconds.
 pub const spill_seconds: F32 = 14
 
 pub data Spill { at: Vec2, velocity: Vec2, heading: Vec2, age: F32 = 0 }
@@ -68,8 +68,11 @@ pub fn strike(
 
 // A blow hits a grip that it crosses, or whose middle is within `radius` of it.
 pub fn hits(from: Vec2, to: Vec2, radius: F32, near: Vec2, far: Vec2) -> Bool {
-  is_crossed = separates(from, to, near, far) and separates(near, far, from, to)
-  is_crossed or distance_to_line(near.mix(far, 0.5), from, to) < radius
+  crosses(from, to, near, far) or distance_to_line(near.mix(far, 0.5), from, to) < radius
+}
+
+pub fn crosses(from: Vec2, to: Vec2, near: Vec2, far: Vec2) -> Bool {
+  separates(from, to, near, far) and separates(near, far, from, to)
 }
 
 // The line stops at `from` and `to`.
@@ -114,14 +117,19 @@ pub fn move_fallen(edit column: Column, tangle: Tangle) {
     }
   }
 
-  for edit spill in column.spills {
+  move_spills(edit column.spills, 5)
+  move_spills(edit column.husks, 0.5)
+}
+
+fn move_spills(edit spills: List<Spill>, spin: F32) {
+  for edit spill in spills {
     spill.age += tick
     if spill.at.y < stage.ground_y {
-      drop(edit spill.at, edit spill.velocity, edit spill.heading, 5)
+      drop(edit spill.at, edit spill.velocity, edit spill.heading, spin)
     }
   }
 
-  column.spills.retain(spill => spill.age < spill_seconds)
+  spills.retain(spill => spill.age < spill_seconds)
 }
 
 fn drop(edit at: Vec2, edit velocity: Vec2, edit heading: Vec2, spin: F32) {

@@ -20,7 +20,8 @@ const comb_spacing: F32 = 12
 // Why a small comb wasn't hung.
 pub type Refusal = no_twig | off_stage | too_near | too_many
 
-// A press on a twig picks it up. A press anywhere else brushes through the bridges in its way.
+// A press on a twig picks it up. A press anywhere else brushes through the bridges and stalks in
+// its way.
 type Hand = away | hovering(Vec2) | dragging(Drag) | brushing(Swipe)
 
 pub data Tally { census: Census, heap: Int, twin_heap: Int }
@@ -93,6 +94,7 @@ fn cut(edit column: Column, tangle: Tangle, swipe: Swipe) {
   [.., from, to] = swipe.path else panic("the pointer has moved since it was pressed")
   tears = falling.strike(edit column, tangle, from, to, finger_radius)
   column.cuts.follow(swipe, tears)
+  combs.cut_stalks(edit column, tangle, from, to)
 }
 
 pub fn World.release(edit self) { @hand = :away }

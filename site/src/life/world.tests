@@ -782,3 +782,53 @@ test "a comb rides with its twig, and is raided only where it now hangs" {
   watch(edit world, 30 * 60)
   expect world.column.colony.stocks[0].taken > 10 and world.twin.colony.stocks[0].taken > 10
 }
+
+fn swipe_stalk(edit world: World, knot: Size) {
+  middle = world.tangle.knots[knot].at + vec2(0, 2)
+  stroke(edit world, middle + vec2(300, 0), middle - vec2(1, 0))
+  world.release()
+}
+
+test "a comb whose stalk is swiped falls and spills, but carriers still deliver what they have" {
+  set_time_limit(120s)
+  var world = with_comb_near_home()
+  while world.column.colony.stocks[0].left > 50 { world.step() }
+  before = copy world
+  swipe_stalk(edit world, before.column.small_combs[0].knot)
+  expect world.column.colony.stocks == [Stock { left: 0, taken: 30, spilled: 50 }]
+  expect world.column.colony.spilled == before.column.colony.spilled + 50
+  expect world.tally().heap == before.tally().heap
+  expect world.column.small_combs.is_empty() and world.twin.small_combs.is_empty()
+
+  var carriers = List
+    .filled_by(ant_count, id => id)
+    .filter(id => is_carrier(before.column.colony.roles[id]))
+    .filter(id => before.column.ants[id].comb == :small_comb(0))
+  expect carriers.size > 3
+  for _ in 0..15 * 60 {
+    watch(edit world, 1)
+    if world.steps == before.steps + 180 {
+      expect world.column.husks.map(husk => husk.at.y >= stage.ground_y) == [true]
+    }
+
+    roles = world.column.colony.roles
+    expect carriers.all(id => roles[id] is :walker(_, _))
+    carriers.retain(id => is_carrier(roles[id]))
+  }
+
+  expect carriers.is_empty() and world.column.husks.is_empty()
+}
+
+test "the twin's copy counts for no limit, and can be cut down after the seen comb has gone" {
+  set_time_limit(120s)
+  var world = with_comb_near_home()
+  knot = world.column.small_combs[0].knot
+  while not world.column.small_combs.is_empty() { world.step() }
+  for place in [copy world.tangle.knots[knot].at, vec2(54, 10), vec2(37, 78)] {
+    expect world.hang_comb(place) is none
+  }
+
+  expect (world.column.small_combs.size, world.twin.small_combs.size) == (3, 4)
+  swipe_stalk(edit world, knot)
+  expect world.twin.small_combs.map(comb => comb.stock) == [2, 3]
+}
