@@ -17,8 +17,10 @@ pub data Ant {
   // toward its aim, unless that's itself.
   offset: Vec2 = Vec2.zero(),
   aim: Foothold,
-  // The comb that it has chosen to raid.
+  // The comb that it has chosen to raid, and the seconds that it has since spent waiting at gaps or
+  // backing away from them.
   comb: Goal = :food,
+  held_up: F32 = 0,
   // The angle round a twig at which it likes to walk, and how large and how quick it is, where 1
   // is usual.
   lane: F32,

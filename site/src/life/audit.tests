@@ -145,7 +145,8 @@ fn was_beneath_a_walker(before: Column, after: Column, tangle: Tangle, id: AntId
 
 fn place_of_choice(column: Column, tangle: Tangle, id: AntId) -> Vec2 {
   :small_comb(stock) = column.ants[id].comb else return stage.comb
-  comb = column.small_combs.first_where(hanging => hanging.stock == stock) else panic("it has dropped")
+  comb =
+    column.small_combs.first_where(hanging => hanging.stock == stock) else panic("it has dropped")
   tangle.knots[comb.knot].at
 }
 
@@ -156,7 +157,8 @@ fn expect_cause_of_role(before: Column, after: Column, tangle: Tangle, id: AntId
       expect has_let_go(before, after, id)
       expect not was_beneath_a_walker(before, after, tangle, id)
     }
-    (:walker(_, false), :walker(_, true)) => expect (now.at - place_of_choice(before, tangle, id)).length() < 1
+    (:walker(_, false), :walker(_, true)) =>
+      expect (now.at - place_of_choice(before, tangle, id)).length() < 1
     (:walker(_, true), :walker(_, false)) | (:fallen, :walker(_, _)) =>
       expect (now.at - stage.home).length() < 1
     (:fallen, :fallen) if after.steps > before.steps => {

@@ -4,11 +4,15 @@ import ../rules/colony { is_carrier, small_comb_grubs }
 import ../rules/support { AntId, ant_count }
 import ./column { Column }
 import ./falling { Spill, distance_to_line }
+import ./stage { tick }
 import ./tangle { Tangle }
 import ./trails { Goal }
 
 // A small comb hangs for 120 seconds at most.
 const lifetime_steps = 7200
+
+// An ant gives up on a comb once gaps have held it up for this many seconds.
+const long_hold_up: F32 = 5
 
 // These go from the knot that it hangs from to the end of its stalk, and to the middle of its
 // cells.
@@ -49,11 +53,26 @@ pub fn hang(edit column: Column, knot: Size) {
   column.trails.branch_to(stock, knot, column.temper.gap_toll)
 }
 
+pub fn choose(edit column: Column, id: AntId) { choose_among(edit column, id, column.combs()) }
+
 // The combs take turns, so the ants divide equally among them.
-pub fn choose(edit column: Column, id: AntId) {
-  combs = column.combs()
-  column.ants[id].comb = combs[column.choices % combs.size]
+fn choose_among(edit column: Column, id: AntId, combs: [Goal]) {
+  (column.ants[id].comb, column.ants[id].held_up) = (combs[column.choices % combs.size], 0)
   column.choices += 1
+}
+
+// A walker that has been held up for long tries another comb, and one that it can walk to if there
+// is any.
+pub fn mind_hold_ups(edit column: Column, id: AntId) {
+  edit ant = column.ants[id]
+  if column.small_combs.is_empty() or (ant.waited == 0 and ant.retreat == 0) { return }
+  ant.held_up += tick
+  if ant.held_up < long_hold_up { return }
+
+  (ant.waited, ant.retreat) = (0, 0)
+  others = column.combs().filter(comb => comb != column.ants[id].comb)
+  open = others.filter(comb => not column.trails.is_broken(comb: comb))
+  choose_among(edit column, id, if open.is_empty() { others } else { open })
 }
 
 // Each comb gets a step older, and drops if it's empty or its time is up.

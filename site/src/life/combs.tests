@@ -103,3 +103,44 @@ test "a swipe drops the comb whose stalk it crosses, but not by passing near or 
   cut_stalks(edit column, twigs, from, to)
   expect column.colony.stocks.map(stock => stock.left) == [80, if is_cut { 0 } else { 80 }, 80]
 }
+
+// ## Combs that can't be reached
+
+fn deliveries(edit column: Column, twigs: Tangle, seconds: Int) -> Int {
+  before = column.colony.heap + column.colony.eaten
+  march(edit column, twigs, seconds)
+  column.colony.heap + column.colony.eaten - before
+}
+
+test "three combs beyond any chain's reach don't starve the brood" {
+  set_time_limit(120s)
+  temper = each(Temper.all)
+  var (column, twigs) = three_branches(70, temper)
+  var calm = Column(twigs, 1, temper: temper)
+  for _ in 0..4 {
+    expect deliveries(edit column, twigs, 30) * 5 > deliveries(edit calm, twigs, 30) * 2
+  }
+
+  expect column.colony.stocks.all(stock => stock.taken == 0)
+}
+
+test "an ant tries another comb after five seconds at a gap, and not before" {
+  twigs = rig([(vec2(0, 80), vec2(2, 80)), (vec2(120, 80), vec2(160, 80))])
+  var column = Column(twigs, 1), delays = List.filled(ant_count, 0), switches = 0
+  hang(edit column, knot_at(twigs, vec2(150, 80)))
+  while not column.small_combs.is_empty() {
+    before = copy column
+    column.step(twigs)
+    for id, was in before.ants {
+      :walker(_, false) = before.colony.roles[id] else continue
+      if was.waited > 0 or was.retreat > 0 { delays[id] += 1 }
+      if was.comb == :food and column.ants[id].comb != :food {
+        expect delays[id] >= 300
+        switches += 1
+      }
+    }
+  }
+
+  // It's the big comb that's out of reach here, so the small one feeds the brood.
+  expect switches > 5 and column.colony.stocks[0].taken == 80
+}

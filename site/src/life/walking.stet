@@ -19,6 +19,7 @@ const patience: F32 = 0.9
 
 pub fn walk(edit column: Column, tangle: Tangle, id: AntId) {
   :walker(on, is_laden) = column.colony.roles[id] else return
+  if not is_laden { combs.mind_hold_ups(edit column, id) }
   base = column.place_of(on, tangle)
   if (column.place_of(column.ants[id].aim, tangle) - base).length() > longest_step {
     column.ants[id].aim = on
