@@ -61,8 +61,8 @@ fn choose_among(edit column: Column, id: AntId, combs: [Goal]) {
   column.choices += 1
 }
 
-// A walker that has been held up for long tries another comb, and one that it can walk to if there
-// is any.
+// A walker that has been held up for long tries another comb, and one whose trail is unbroken if
+// there is any.
 pub fn mind_hold_ups(edit column: Column, id: AntId) {
   edit ant = column.ants[id]
   if column.small_combs.is_empty() or (ant.waited == 0 and ant.retreat == 0) { return }

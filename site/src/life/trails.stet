@@ -118,6 +118,17 @@ pub fn Trails.knot_of(self, goal: Goal) -> Size { @scent(goal).source }
 
 pub fn Trails.way(self, stop: Size, goal: Goal) -> Way { @scent(goal).ways[stop] }
 
+// Each foothold on the best way from a stop to a goal, with both its ends.
+pub fn Trails.route(self, from: Size, goal: Goal) -> List<Foothold> {
+  var route: List<Foothold> = [@stops[from].foothold], stop = from
+  while stop != @knot_of(goal) {
+    stop = @way(stop, goal).next
+    route.push(@stops[stop].foothold)
+  }
+
+  route
+}
+
 // If the way on from this stop is through the air, this is the foothold on the far side.
 pub fn Trails.across_gap(self, stop: Size, goal: Goal) -> Foothold? {
   next = @way(stop, goal).next

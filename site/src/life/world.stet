@@ -9,6 +9,7 @@ import ./falling
 import ./layout { grow_tangle }
 import ./stage { tick }
 import ./tangle { Drag, Tangle }
+import ./wasps { Wasps }
 import ./weather { Weather, drip_velocity }
 
 const head_start_seconds = 25
@@ -34,6 +35,7 @@ pub type World {
   pub readonly column: Column,
   pub readonly weather: Weather,
   twin: Column,
+  wasps: Wasps,
   hand: Hand = :away,
   swipes: Int = 0,
   steps: Int = 0,
@@ -43,7 +45,14 @@ pub fn World.new(seed: Int) -> World {
   var tangle = grow_tangle(seed)
   tangle.sway(0, 0)
   twin = Column(tangle, seed, temper: :plodding)
-  World { seed, column: Column { ..twin, temper: :shrewd }, twin, tangle, weather: Weather(seed) }
+  World {
+    seed,
+    column: Column { ..twin, temper: :shrewd },
+    twin,
+    tangle,
+    weather: Weather(seed),
+    wasps: Wasps(seed),
+  }
 }
 
 // A world that already has its first bridges, and the beginnings of a heap.
@@ -54,6 +63,9 @@ pub fn World.under_way(seed: Int) -> World {
 }
 
 pub fn World.set_temper(edit self, temper: Temper) { @column.temper = temper }
+
+// They're off until this says otherwise, so a head start doesn't count toward their wait.
+pub fn World.set_wasps(edit self, is_on: Bool) { @wasps.switch(is_on) }
 
 pub fn World.change_weather(edit self) { @weather.change() }
 
@@ -145,6 +157,7 @@ pub fn World.step(edit self) {
   @weather.step()
   @tangle.sway(@seconds(), @weather.rain)
   @pelt()
+  if @wasps.step(@column, @tangle) is some(knot) { @hang_from(knot) }
   @column.step(@tangle)
   @twin.step(@tangle)
 }

@@ -5,6 +5,7 @@ import ../rules/support { AntId, Foothold, ant_count }
 import ./audit { Blow }
 import ./cuts { Cuts }
 import ./stage { between }
+import ./tangle { Knot }
 import ./trails { Goal }
 
 fn run_for(edit world: World, seconds: Int) {
@@ -142,6 +143,7 @@ fn expect_twins_alike(world: World) {
   expect world.tally().heap == world.tally().twin_heap
   expect world.column.colony == world.twin.colony
   expect world.column.ants == world.twin.ants
+  expect world.column.small_combs == world.twin.small_combs
 }
 
 // So whatever difference the heaps show is made by the shortcuts.
@@ -242,7 +244,14 @@ test "a twig that's taken hold of from beside it goes as far as the pointer does
 
 // ## Whatever the viewer does
 
-type Mischief = drag(knot: u8, x: u8, y: u8) | swipe(x: u8, y: u8) | rain | temper(Temper)
+type Mischief =
+  | drag(knot: u8, x: u8, y: u8)
+  | swipe(x: u8, y: u8)
+  | rain
+  | temper(Temper)
+  | comb(knot: u8)
+  | stalk(comb: u8)
+  | wasps(Bool)
 
 // Places reach well beyond the stage, as they can in a wide or a tall window.
 fn place_from(x: u8, y: u8) -> Vec2 { vec2(F32(x) - 48, F32(y) / 2 - 14) }
@@ -266,6 +275,12 @@ fn make_mischief(edit world: World, mischief: Mischief) {
     :swipe(x, y) => stroke(edit world, vec2(80, 120), place_from(x, y))
     :rain => world.change_weather()
     :temper(temper) => world.set_temper(temper)
+    :comb(knot) =>
+      _ = world.hang_comb(copy world.tangle.knots[Int(knot) % world.tangle.knots.size].at)
+    :stalk(comb) => if world.twin.small_combs.get(Int(comb) % 4) is some(hanging) {
+      swipe_stalk(edit world, hanging.knot)
+    }
+    :wasps(is_on) => world.set_wasps(is_on)
   }
 }
 
@@ -932,4 +947,168 @@ test "ants bridge out to a comb, strip it, and take the bridge down again" {
   expect world.weather.rain == 0 and ants_left_at(world, island) <= 3
   watch(edit world, 40 * 60)
   expect ants_left_at(world, island) <= 3
+}
+
+// ## Wasps
+
+fn with_wasps(take world: World) -> World {
+  world.set_wasps(true)
+  world
+}
+
+// Points all along the trail to the big comb and back, even where it crosses a gap.
+fn trail_points(column: Column, tangle: Tangle) -> List<Vec2> {
+  var points = List<Vec2>(), stop = tangle.home_knot
+  for goal in [Goal.food, :home] {
+    while column.trails.way(stop, goal).next != stop {
+      from = column.place_of(column.trails.stops[stop].foothold, tangle)
+      stop = column.trails.way(stop, goal).next
+      to = column.place_of(column.trails.stops[stop].foothold, tangle)
+      for k in 0..=20 { points.push(from.mix(to, F32(k) / 20)) }
+    }
+  }
+
+  points
+}
+
+fn suits_wasps(knot: Knot, trail: [Vec2], margin: F32) -> Bool {
+  knot.twig > 0
+    and 0 <= knot.at.x <= 160
+    and 0 <= knot.at.y <= 100
+    and trail.all(point => (point - knot.at).length() >= 15 + margin)
+}
+
+// Runs until the wasps hang a comb, and returns the steps that it took and where the comb is. They
+// may be late only while there's no place for it.
+fn wait_for_wasps(edit world: World) -> (Int, Vec2) {
+  var steps = 0
+  loop {
+    before = copy world.column
+    world.step()
+    steps += 1
+    if world.column.small_combs.first() is some(comb) {
+      knot = world.tangle.knots[comb.knot]
+      expect steps >= 40 * 60 and world.twin.small_combs.last() == comb
+      expect suits_wasps(knot, trail_points(before, world.tangle), -audit.rounding)
+      return (steps, knot.at)
+    }
+
+    if steps >= 40 * 60 and steps % 15 == 0 {
+      trail = trail_points(before, world.tangle)
+      expect not world.tangle.knots.any(knot => suits_wasps(knot, trail, 0.05))
+    }
+  }
+}
+
+fn first_wasp_combs(take world: World, count: Int) -> List<(Int, Vec2)> {
+  var combs = List<(Int, Vec2)>()
+  for _ in 0..count {
+    while not world.column.small_combs.is_empty() { world.step() }
+    combs.push(wait_for_wasps(edit world))
+  }
+
+  combs
+}
+
+test "the wasps hang a comb off the trail after each 40 seconds without one, in the same places" {
+  set_time_limit(180s)
+  seed = each(0..3)
+  hung = first_wasp_combs(with_wasps(World.under_way(seed)), 3)
+
+  // On tangle 0 there's no place for the second until six seconds later.
+  expect hung.map(((steps, _)) => steps) == [2400, if seed == 0 { 2760 } else { 2400 }, 2400]
+  expect hung == first_wasp_combs(with_wasps(World.under_way(seed)), 3)
+}
+
+test "switching the wasps off leaves a hanging comb as it is, and no more come" {
+  set_time_limit(120s)
+  var world = with_wasps(World.under_way(1))
+  _ = wait_for_wasps(edit world)
+  var left_on = copy world
+  world.set_wasps(false)
+  run_for(edit world, 20)
+  run_for(edit left_on, 20)
+  expect_same_life(world, left_on)
+  expect world.column.small_combs.size == 1
+  run_for(edit world, 120)
+  expect world.column.colony.stocks.size == 1
+}
+
+test "the wasps' wait starts over when they're switched off, or the viewer hangs a comb" {
+  set_time_limit(120s)
+  var world = with_wasps(World.under_way(1))
+  run_for(edit world, 30)
+  if each(false, true) {
+    world.set_wasps(false)
+    world.set_wasps(true)
+  } else {
+    expect world.hang_comb(near_home) is none
+    run_for(edit world, 1)
+    swipe_stalk(edit world, world.column.small_combs[0].knot)
+  }
+
+  expect wait_for_wasps(edit world).0 == 40 * 60
+}
+
+test "with wasps on, shrewd ants are still ahead over nine tangles" {
+  set_time_limit(600s)
+  runs = List.filled_by(9, seed => means_of(with_wasps(World(seed))))
+  expect runs.sum(means => means.heap) > runs.sum(means => means.twin_heap) * 1.1
+  expect runs.all(means => means.heap > means.twin_heap > 90)
+}
+
+// ## Whatever the viewer does to the combs
+
+fn any_raiding_mischief(edit rng: Rng) -> Mischief {
+  match rng.below(8) {
+    0 | 1 | 2 => :comb(u8(rng.below(256)))
+    3 => :stalk(u8(rng.below(256)))
+    4 => :wasps(rng.chance(0.5))
+    else => any_mischief(edit rng)
+  }
+}
+
+test "through minutes of mischief with combs, each grub and each lost grip is accounted for" {
+  set_time_limit(300s)
+  seed = each(0..3)
+  var world = World.under_way(seed), rng = random.new(seed), most_hung = 0
+  for _ in 0..60 {
+    make_mischief(edit world, any_raiding_mischief(edit rng))
+    watch(edit world, 3 * 60)
+    most_hung = max(most_hung, world.column.small_combs.size)
+  }
+
+  stocks = world.column.colony.stocks
+  expect most_hung == 3 and stocks.sum(stock => stock.taken) > 80
+  expect stocks.any(stock => stock.spilled > 0)
+}
+
+fn run_alike(edit world: World, seconds: Int) {
+  for _ in 0..seconds {
+    run_for(edit world, 1)
+    expect_twins_alike(world)
+  }
+}
+
+test "a plodding column does exactly what its twin does, however its combs end" {
+  set_time_limit(180s)
+  var world = World(1)
+  world.set_temper(:plodding)
+  run_alike(edit world, 25)
+  drag_for_a_second(edit world, vec2(112, 35), vec2(145, 20))
+  run_alike(edit world, 30)
+  for place in [vec2(54, 10), vec2(37, 78), far_out] { expect world.hang_comb(place) is none }
+  world.set_wasps(true)
+  island = world.tangle.knots[world.column.small_combs[2].knot].twig
+  for second in 0..120 {
+    if second == 30 { swipe_stalk(edit world, world.column.small_combs[1].knot) }
+    keep_cutting(edit world, island, 1)
+    expect_twins_alike(world)
+    expect world.column.small_combs.any(comb => comb.stock == 2) == (second < 119)
+  }
+
+  // One was emptied, one cut down and one left to drop, and then the wasps hung another.
+  run_alike(edit world, 60)
+  [emptied, cut_down, left, _] = world.column.colony.stocks else panic("there should be four")
+  expect emptied.taken == 80 and cut_down.spilled > 0 and left.spilled > 0
 }
