@@ -8,6 +8,7 @@ main { color: #f3eedc; user-select: none; }
 canvas { position: fixed; inset: 0; width: 100%; height: 100%; touch-action: none; cursor: crosshair; }
 canvas.on-twig { cursor: grab; }
 canvas.on-twig:active { cursor: grabbing; }
+canvas.hanging, canvas.hanging:active { cursor: cell; }
 .alert { position: fixed; top: 45%; left: 50%; translate: -50%; }
 
 /* The words let the pointer through to the twigs behind them. */
@@ -24,6 +25,14 @@ canvas:focus-visible ~ .ring, canvas:focus-visible ~ header #keys { display: blo
 .ring { position: fixed; width: 1.5rem; height: 1.5rem; translate: -50% -50%; pointer-events: none; }
 .ring { border: 2px solid white; border-radius: 50%; box-shadow: 0 0 0 2px #000a; }
 .ring.pressed { background: #fff8; }
+
+/* While a comb is being hung, the prompt replaces the pointer's hints. */
+canvas.hanging ~ header > p { display: none; }
+header .prompt { width: fit-content; padding: 0 0.5rem; border-radius: 4px; background: #f2b04a; color: #231303; text-shadow: none; }
+header .prompt.refused { background: #ff9d8a; }
+
+.combs { flex-direction: column; margin-top: 0.4rem; font-variant-numeric: tabular-nums; --key: #ffe9b0; }
+.combs svg { margin-right: 0.3rem; color: #f2b04a; }
 
 section { bottom: 1rem; font-variant-numeric: tabular-nums; }
 ul { display: flex; gap: 0 1rem; padding: 0; list-style: none; white-space: nowrap; }
@@ -47,18 +56,33 @@ b { color: var(--key); }
 footer { inset: auto 0 1rem; justify-content: center; --gap: 0.4rem; }
 footer > * { pointer-events: auto; }
 footer button[aria-pressed="true"] { background: #f2b04a; color: #231303; }
+.comb-controls label { padding: 0 0.4rem; text-shadow: 0 1px 6px #000c; }
 
-@media (max-width: 1150px) {
+@media (max-width: 1340px) {
   section { bottom: 4rem; }
 }
 
-@media (max-width: 640px) {
+/* The buttons take two rows. */
+@media (max-width: 720px) {
   section { bottom: 6.5rem; }
+}
+
+@media (max-width: 640px) {
   ul { flex-direction: column; }
   .headcount { width: min(7rem, 33vw); }
+}
+
+/* They still fit in two. */
+@media (max-width: 359px) {
+  footer { --gap: 0.2rem; }
+  footer button:not(.icon) { padding-inline: 0.25rem; }
+  footer button:not(.icon) svg { display: none; }
 }
 
 /* A low window has no room for the bargain under the heap. */
 @media (max-height: 540px) and (orientation: landscape) {
   .bargain { top: 1rem; bottom: auto; }
+  h1 { font-size: 1.3rem; }
+  .combs { flex-direction: row; gap: 0.6rem; margin-top: 0; }
+  .combs svg { display: none; }
 }

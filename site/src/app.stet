@@ -6,7 +6,7 @@ import ./life/cuts { Cuts }
 import ./life/falling
 import ./life/walking
 import ./life/world { World }
-import ./panels { Bargain, Controls, Headcount }
+import ./panels { Bargain, Controls, Headcount, Prompt, SmallCombs }
 import ./rules/colony { Colony }
 import ./session
 import ./viewer { Viewer }
@@ -33,16 +33,19 @@ claim never uses Colony.eat except [Column.feed_brood]
 claim never uses Colony.new except [World.new]
 
 view Page() {
-  <main class="dark">
+  <main class="dark" on.keydown.escape={session.set_hanging(false)}>
     <Viewer/>
     <header>
       <h1>"Bridges Made of Ants"</h1>
       <p>"Drag the twigs apart, or swipe through a bridge."</p>
+      <p>"Hang a comb for the ants to raid."</p>
       <p>"Scroll or pinch to look closer."</p>
       <div id="keys">
         <p>"Arrows move the ring, faster with Shift."</p>
         <p>"Space presses or lets go. + and − zoom."</p>
       </div>
+      <Prompt/>
+      if session.tally is some(tally) { <SmallCombs combs={tally.small_combs}/> }
     </header>
     if session.tally is some(tally) {
       <Headcount census={tally.census}/>

@@ -44,6 +44,12 @@ fn arrow(key: Str) -> Vec2? {
 fn place_of_ring(window: Vec2) -> Vec2 { session.lens.place_at(@ring * window, window) }
 
 fn toggle(window: Vec2) {
+  // A press that hangs a comb has nothing to hold, so it needs no letting go.
+  if session.is_hanging {
+    session.press(place_of_ring(window))
+    return
+  }
+
   @is_pressed = not @is_pressed
   session.send(if @is_pressed { :press(place_of_ring(window)) } else { :release })
 }

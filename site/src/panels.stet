@@ -1,7 +1,7 @@
 // The figures and the buttons that lie over the picture.
 import icons { Icon }
 import ./life/building { Temper }
-import ./life/world { Tally }
+import ./life/world { CombTally, Refusal, Tally, most_combs }
 import ./rules/colony { Census }
 import ./session
 
@@ -39,6 +39,41 @@ fn verdict(gain: Int) -> Text {
 }
 
 expect [-1, 0, 12].map(verdict) == ["1 grub behind", "Breaking even", "12 grubs ahead"]
+
+pub view SmallCombs(combs: [CombTally]) {
+  <ul class="combs" aria-label="The small combs, from left to right">
+    for comb in combs {
+      <li>
+        <Icon name={icons.hexagon}/>
+        <b>{comb.grubs.with_noun("grub", "grubs")}</b>
+        ", {comb.seconds} s"
+      </li>
+    }
+  </ul>
+}
+
+// The outer part is always there, so that a screen reader hears it change.
+pub view Prompt() {
+  <div role="status">
+    if session.is_hanging {
+      <p class="prompt" class.refused={session.refusal is not none}>{prompt(session.refusal)}</p>
+    }
+  </div>
+}
+
+table prompt(refusal: Refusal?) -> Str {
+  none             => "Press a twig to hang the comb there."
+  some(:no_twig)   => "There's no loose twig there. Try again."
+  some(:off_stage) => "That's beyond the edge. Try further in."
+  some(:too_near)  => "That's too near another comb. Try again."
+  some(:too_many)  => "Three combs are hanging already."
+}
+
+// The picture takes the focus, so that the keys can choose the place.
+fn toggle_hanging() {
+  session.set_hanging(not session.is_hanging)
+  if session.is_hanging { Window.focus("picture") }
+}
 
 pub view Controls() {
   <footer class="row">
@@ -87,6 +122,24 @@ pub view Controls() {
       <Icon name={icons.cloud_rain}/>
     </button>
     <button on.click={session.send(:new_tangle)}><Icon name={icons.shuffle}/>"New tangle"</button>
+    <div class="row comb-controls">
+      <button
+        aria-pressed={session.is_hanging}
+        disabled={session.tally is some(tally) and tally.small_combs.size >= most_combs}
+        on.click={toggle_hanging()}
+      >
+        <Icon name={icons.hexagon}/>"Hang a comb"
+      </button>
+      <label data-tip="Wasps hang a comb after 40 seconds without one.">
+        <input
+          type="checkbox"
+          role="switch"
+          checked={session.has_wasps}
+          on.change={session.set_wasps(checked)}
+        />
+        "Wasps"
+      </label>
+    </div>
   </footer>
 }
 

@@ -1,10 +1,10 @@
 import shading { vec2 }
-import test_tabs { BoundingBox, css, wait }
+import test_tabs { BoundingBox, BrowserTab, css, wait }
 import ./life/stage
 import ./life/world { World }
 import ./picture/food { heap_size }
 import ./picture/lens { widest_view }
-import ./visits { figure, open_paused }
+import ./visits { click_at, comb_places, figure, hang_at, open_paused, open_stage }
 
 with test_tabs
 
@@ -96,15 +96,92 @@ test "the figures don't hide the heap on a phone that's held sideways" {
 }
 
 test "in a window of any usual shape, no panel covers the heap or another panel" {
-  set_time_limit(180s)
-  tab = open_paused()
-  for long in [568, 640, 641, 740, 844, 1150, 1151, 1920] {
-    for short in [300, 320, 360, 412, 480, 540, 541, 600, 1080] {
+  set_time_limit(360s)
+  tab = open_stage()
+
+  // The header is at its largest with three combs, or with two and a refusal.
+  for place in comb_places[..2] { hang_at(tab, place) }
+  hang_at(tab, each(comb_places[2], comb_places[0]))
+  tab.point_at(css("canvas"), 1, 1)
+  for long in [568, 640, 641, 720, 721, 740, 844, 1150, 1151, 1340, 1341, 1920] {
+    for short in [300, 320, 359, 360, 412, 480, 540, 541, 600, 1080] {
       for (width, height) in [(long, short), (short, long)] {
         tab.resize(width, height)
         boxes = tab.bounding_boxes(css("header, section, footer > *")) + [heap_box(width, height)]
         for k, box in boxes { expect not boxes[..k].any(other => other.overlaps(box)) }
+        expect boxes.all(box => box.x >= 0 and box.x + box.width <= F64(width))
       }
     }
   }
+}
+
+// ## Small combs
+
+fn combs_shown(tab: BrowserTab) -> List<Text> { tab.texts(css(".combs li")) }
+
+fn is_hanging(tab: BrowserTab) -> Bool { tab.attribute("Hang a comb", "aria-pressed") == "true" }
+
+test "in a pause, combs are hung or refused with a reason, and three disable the button" {
+  set_time_limit(180s)
+  tab = open_stage()
+  expect combs_shown(tab).is_empty() and tab.is_visible("Hang a comb for the ants to raid.")
+  hang_at(tab, vec2(80, 25))
+  expect tab.is_visible("There's no loose twig there. Try again.") and combs_shown(tab).is_empty()
+  click_at(tab, vec2(54, 10))
+  expect combs_shown(tab) == ["80 grubs, 120 s"]
+  expect not is_hanging(tab) and not tab.is_visible(css(".prompt"))
+
+  hang_at(tab, vec2(54, 16))
+  expect tab.is_visible("That's too near another comb. Try again.")
+  click_at(tab, vec2(108, 10))
+  expect not tab.is_disabled("Hang a comb")
+  hang_at(tab, vec2(37, 78))
+  expect tab.is_disabled("Hang a comb")
+  wait(10s)
+  expect combs_shown(tab) == List.filled(3, "80 grubs, 120 s")
+
+  // They're listed from left to right, and the ants are quickest to the one that's nearest home.
+  var world = World.under_way(session.first_seed)
+  for place in comb_places { _ = world.hang_comb(place) }
+  for _ in 0..15 * 60 { world.step() }
+  tab.click("Hurry")
+  wait(5s)
+  stocks = world.column.colony.stocks
+  expect combs_shown(tab) == [2, 0, 1].map(k => "{stocks[k].left} grubs, 105 s")
+  expect stocks[1].left < stocks[0].left and stocks[0].left != stocks[2].left
+}
+
+test "the button or Escape cancels a hanging, and forgets the refusal" {
+  set_time_limit(180s)
+  tab = open_stage()
+  hang_at(tab, vec2(80, 25))
+  expect is_hanging(tab)
+  if each(false, true) { tab.press("escape") } else { tab.click("Hang a comb") }
+  expect not is_hanging(tab) and not tab.is_visible(css(".prompt"))
+  click_at(tab, vec2(54, 10))
+  expect combs_shown(tab).is_empty()
+  tab.click("Hang a comb")
+  expect tab.is_visible("Press a twig to hang the comb there.")
+}
+
+test "the wasps start on and hang a comb after 40 seconds, and a new tangle keeps the switch" {
+  set_time_limit(360s)
+  tab = open_stage()
+  tab.set_frame_rate(10)
+  expect tab.is_checked("Wasps")
+  tab.click("Hurry")
+  wait(13s)
+  expect combs_shown(tab).is_empty()
+  wait(500ms)
+  expect combs_shown(tab).size == 1
+
+  is_on = each(false, true)
+  if not is_on { tab.click("Wasps") }
+  wait(200ms)
+  expect combs_shown(tab).size == 1
+  tab.click("New tangle")
+  wait(13s)
+  expect combs_shown(tab).is_empty() and tab.is_checked("Wasps") == is_on
+  wait(1s)
+  expect combs_shown(tab).size == (if is_on { 1 } else { 0 })
 }

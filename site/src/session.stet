@@ -5,7 +5,7 @@ import graphics
 import shading { Vec2 }
 import ./life/building { Temper }
 import ./life/stage
-import ./life/world { Tally, World }
+import ./life/world { Refusal, Tally, World }
 import ./picture/lens { Lens }
 import ./picture/scene
 
@@ -19,10 +19,15 @@ pub table Speed | times: F64 {
   fast          | 3.0
 }
 
-pub type Input = press(Vec2) | move(Vec2) | release | change_weather | new_tangle
+pub type Input = press(Vec2) | hang(Vec2) | move(Vec2) | release | change_weather | new_tangle
 
 pub var has_gpu: Bool? = none
 pub var temper = Temper.shrewd
+pub var has_wasps = true
+
+// Whether the next press hangs a comb, and why the last one that tried to didn't.
+pub var is_hanging = false
+pub var refusal: Refusal? = none
 
 pub var speed = if Window.matches_media("(prefers-reduced-motion: reduce)") {
   Speed.paused
@@ -44,6 +49,14 @@ pub fn show_on(canvas: HTMLCanvasElement) { @screen = canvas }
 
 pub fn send(input: Input) { @inputs.push(input) }
 
+pub fn press(place: Vec2) {
+  send(if @is_hanging { :hang(place) } else { :press(place) })
+}
+
+pub fn set_hanging(is_on: Bool) { (@is_hanging, @refusal) = (is_on, none) }
+
+pub fn set_wasps(is_on: Bool) { @has_wasps = is_on }
+
 pub fn move_lens(from: Vec2, to: Vec2, scale: F32, window: Vec2) {
   @lens.follow(from, to, scale, window)
 }
@@ -58,6 +71,10 @@ pub fn toggle_speed(choice: Speed) {
 fn apply(edit world: World, input: Input) {
   match input {
     :press(place) => world.press(place)
+    :hang(place) => if @is_hanging {
+      @refusal = world.hang_comb(place)
+      @is_hanging = @refusal is not none
+    }
     :move(place) => world.move_pointer(place)
     :release => world.release()
     :change_weather => world.change_weather()
@@ -85,6 +102,7 @@ task play {
     now = await Window.next_frame()
     for input in replace(edit @inputs, []) { apply(edit world, input) }
     world.set_temper(@temper)
+    world.set_wasps(@has_wasps)
 
     // Even in a pause, time runs for as long as a twig is held.
     pace = if @speed == :paused and world.is_being_dragged() { Speed.normal } else { @speed }

@@ -27,7 +27,7 @@ fn press(event: PointerEvent) {
   } else if event.touch {
     @landing = place_of(event)
   } else {
-    session.send(:press(place_of(event)))
+    session.press(place_of(event))
   }
 }
 
@@ -40,10 +40,16 @@ fn move(event: PointerEvent) {
       return
     }
 
-    if @landing.take() is some(place) { session.send(:press(place)) }
+    if @landing.take() is some(place) { session.press(place) }
   }
 
   session.send(:move(place_of(event)))
+}
+
+// A tap does nothing else, but it can hang a comb.
+fn lift(event: PointerEvent) {
+  if session.is_hanging and @landing is some(place) { session.press(place) }
+  release(event)
 }
 
 fn release(event: PointerEvent) {
@@ -69,15 +75,17 @@ fn zoom(motion: Motion, event: PointerEvent) {
 
 pub view Viewer() {
   <canvas
+    id="picture"
     role="application"
     tabindex="0"
     aria-describedby="keys"
     aria-label="Army ants carry grubs across a tangle of twigs, and bridge its gaps with their bodies."
     class.on-twig={session.is_on_twig}
+    class.hanging={session.is_hanging}
     on.mount={session.show_on(element)}
     on.pointerdown={press(event)}
     on.pointermove={move(event)}
-    on.pointerup={release(event)}
+    on.pointerup={lift(event)}
     on.pointercancel={release(event)}
     on.pointerleave={release(event)}
     on.wheel.prevent={zoom(gestures.wheel(event, always_zooms: true), event)}

@@ -2,19 +2,12 @@ import random
 import test_tabs { BrowserTab, css, wait }
 import ./life/stage { between }
 import ./life/world { World }
-import ./visits { figure, open_paused }
+import ./visits { figure, open_stage }
 
 with test_tabs
 
 // The window has the stage's shape, with this many pixels to a unit.
 const scale = 6
-
-// Without a GPU, an alert would cover the middle of the stage.
-fn open_stage() -> BrowserTab {
-  tab = open_paused(has_gpu: true)
-  tab.resize(160 * scale, 100 * scale)
-  tab
-}
 
 fn touch(tab: BrowserTab, finger: Int, place: Vec2) {
   tab.finger_down(css("canvas"), F64(place.x * scale), F64(place.y * scale), finger: finger)
@@ -192,4 +185,58 @@ test "the keys let go when the focus leaves or the mouse stirs, which then cuts 
 
   expect not tab.is_visible(css(".ring.pressed"))
   expect_same_future(tab, World.under_way(session.first_seed))
+}
+
+// ## Hanging a comb
+
+type Means = mouse | tap | sliding_finger | keys
+
+test "the mouse, a finger or the keys can hang a comb, and that press drags and cuts nothing" {
+  set_time_limit(480s)
+  tab = open_stage()
+  var world = World.under_way(session.first_seed)
+  means = each(Means.all)
+
+  // The first press is refused, and would have swiped through the long bridge.
+  tab.focus("Hang a comb")
+  tab.press("enter")
+  for (from, to, keys) in [
+    (vec2(80, 42), vec2(80, 66), "shift+up space shift+down shift+down shift+down"),
+    (vec2(64, 51), vec2(56, 51), "shift+up shift+up shift+left shift+left down enter shift+left"),
+  ] {
+    expect tab.count(css(".combs li")) == 0
+    match means {
+      :mouse => {
+        tab.point_at(css("canvas"), F64(from.x * scale), F64(from.y * scale))
+        tab.pointer_down()
+        wait(50ms)
+        tab.point_at(css("canvas"), F64(to.x * scale), F64(to.y * scale))
+      }
+      :tap | :sliding_finger => {
+        touch(tab, 1, from)
+        if means == :sliding_finger { slide(tab, 1, to) }
+      }
+      :keys => type_keys(tab, keys)
+    }
+
+    wait(500ms)
+    if means == :mouse { tab.pointer_up() } else if means != :keys { tab.finger_up() }
+    wait(50ms)
+  }
+
+  expect tab.texts(css(".combs li")) == ["80 grubs, 120 s"]
+    and not tab.is_visible(css(".ring.pressed"))
+  expect world.hang_comb(vec2(64, 51)) is none
+  expect_same_future(tab, world)
+}
+
+test "a pinch hangs no comb" {
+  set_time_limit(120s)
+  tab = open_stage()
+  tab.click("Hang a comb")
+  touch(tab, 1, vec2(108, 10))
+  touch(tab, 2, vec2(54, 10))
+  for finger in [1, 2] { tab.finger_up(finger) }
+  wait(50ms)
+  expect tab.count(css(".combs li")) == 0 and tab.is_visible(css(".prompt"))
 }

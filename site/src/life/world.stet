@@ -25,7 +25,11 @@ pub type Refusal = no_twig | off_stage | too_near | too_many
 // its way.
 type Hand = away | hovering(Vec2) | dragging(Drag) | brushing(Swipe)
 
-pub data Tally { census: Census, heap: Int, twin_heap: Int }
+// What's left of a small comb's grubs, and of its time.
+pub data CombTally { key stock: Size, grubs: Int, seconds: Int }
+
+// The small combs are the seen ones, from left to right.
+pub data Tally { census: Census, heap: Int, twin_heap: Int, small_combs: List<CombTally> }
 
 // The twin is an unseen column that takes no shortcuts. It walks the same twigs and suffers the
 // same blows, so its heap shows what the shortcuts have gained or cost.
@@ -70,7 +74,18 @@ pub fn World.set_wasps(edit self, is_on: Bool) { @wasps.switch(is_on) }
 pub fn World.change_weather(edit self) { @weather.change() }
 
 pub fn World.tally(self) -> Tally {
-  Tally { census: @column.colony.census(), heap: @column.colony.heap, twin_heap: @twin.colony.heap }
+  small_combs = @column.small_combs.sorted_by(comb => comb.place(@tangle).x).map(comb => CombTally {
+    stock: comb.stock,
+    grubs: @column.colony.stocks[comb.stock].left,
+    seconds: comb.steps_left.ceil_div(60),
+  })
+
+  Tally {
+    census: @column.colony.census(),
+    heap: @column.colony.heap,
+    twin_heap: @twin.colony.heap,
+    small_combs,
+  }
 }
 
 pub fn World.seconds(self) -> F32 { F32(@steps) * tick }
