@@ -3,11 +3,13 @@
 import shading { Vec2, vec2 }
 import test_tabs { BrowserTab, TestColor, css, open_blank_tab, open_tab, wait }
 import ./life/ant { Ant }
+import ./life/combs
 import ./life/stage
 import ./life/world { World }
 import ./picture/food { heap_size }
 import ./picture/wood { twig_leaves }
 import ./rules/colony { Role, is_carrier }
+import ./visits { hang_at }
 
 with test_tabs
 
@@ -258,4 +260,27 @@ test "a browser with no GPU is told so" {
   expect tab.is_visible("Bridges Made of Ants")
   expect tab.is_visible("Drag the twigs apart, or swipe through a bridge.")
   expect tab.is_visible("This page needs WebGPU.")
+}
+
+test "a small comb is drawn where it hangs, with its emptied cells dark, until its stalk is swiped" {
+  set_time_limit(720s)
+  tab = open_scene()
+  var world = model()
+  hang_at(tab, vec2(108, 10))
+  expect world.hang_comb(vec2(108, 10)) is none
+  run_both(tab, edit world, 20 * 60)
+  top = world.column.small_combs[0].place(world.tangle)
+  cells = combs.cells.map(cell => top + combs.middle + cell)
+  left = world.column.colony.stocks[0].left
+  expect 20 < left < 68
+  expect mostly(tab, cells[..left], is_ivory)
+  expect mostly(tab, cells[left..], color => color.r > color.g > color.b and color.b < 100)
+
+  point_at(tab, top + vec2(15, 2))
+  tab.pointer_down()
+  point_at(tab, top + vec2(-15, 2))
+  tab.pointer_up()
+  run_both(tab, edit world, 60)
+  expect tab.count(css(".combs li")) == 0
+  expect not mostly(tab, cells[..left], color => is_ivory(color) and color.r > color.g)
 }

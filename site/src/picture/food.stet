@@ -19,11 +19,15 @@ pub fn grub(center: Vec2, heading: Vec2) -> Bead {
   }
 }
 
-// A dropped grub dulls and shrinks away into the litter.
+// What's dropped dulls and shrinks away into the litter.
+pub fn freshness(spill: Spill) -> F32 {
+  0.05 + smoothstep(spill_seconds, spill_seconds - 4, spill.age) * 0.95
+}
+
 pub fn spilled_grub(spill: Spill) -> Bead {
-  freshness = 0.05 + smoothstep(spill_seconds, spill_seconds - 4, spill.age) * 0.95
-  whole = grub(spill.at, spill.heading * freshness)
-  Bead { ..whole, radius: whole.radius * freshness, color: whole.color * freshness }
+  left = freshness(spill)
+  whole = grub(spill.at, spill.heading * left)
+  Bead { ..whole, radius: whole.radius * left, color: whole.color * left }
 }
 
 // ## The heap

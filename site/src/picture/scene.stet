@@ -34,6 +34,7 @@ pub fn draw(canvas: HTMLCanvasElement, world: World, lens: Lens) {
     draw_setting(edit pass, light)
     draw_sparks(edit pass, sparks.motes(light) + sparks.fireflies(light))
     draw_tangle(edit pass, world, light)
+    draw_small_combs(edit pass, world, light)
     draw_heap(edit pass, world, light)
     draw_sparks(edit pass, sparks.cut_marks(world.column.cuts))
     draw_beads(edit pass, ants.beads_of(world.column, world.tangle, light.time), light)
@@ -90,6 +91,16 @@ fn draw_setting(edit pass: RenderPass, light: Light) {
     :alpha,
     quad => quad,
     (pixel, _) => comb.color_at(pixel.position_2d(), light),
+  )
+}
+
+fn draw_small_combs(edit pass: RenderPass, world: World, light: Light) {
+  draw_beads(edit pass, comb.stalks(world.column, world.tangle), light)
+  pass.draw_quads(
+    Buffer.of(comb.small_cells(world.column, world.tangle)),
+    :alpha,
+    cell => cell.quad(light),
+    (pixel, cell) => cell.color_at(pixel.position_2d(), light),
   )
 }
 
