@@ -82,6 +82,8 @@ fn is_amber(color: TestColor) -> Bool {
 
 fn is_garnet(color: TestColor) -> Bool { color.r > color.g + 40 and color.g < color.b + 25 }
 
+fn is_lilac(color: TestColor) -> Bool { color.b > color.r > color.g and color.b > 150 }
+
 fn is_ivory(color: TestColor) -> Bool { color.r >= color.b > 120 }
 
 fn is_ice_blue(color: TestColor) -> Bool { color.b > 170 and color.b > color.r + 10 }
@@ -164,7 +166,7 @@ test "a bridge that's swiped at both ends is seen to fall" {
   fallen = ants_where(world, role => role is :fallen)
   expect fallen.size > 5 and fallen.all(ant => ant.at.y > 60)
   expect tab.texts(css("li.fallen")) == ["{fallen.size} fallen"]
-  expect mostly(tab, fallen.map(gaster), color => color.r > color.g + 30)
+  expect mostly(tab, fallen.map(gaster), is_lilac)
   expect mostly(
     tab,
     world.column.spills.filter(spill => spill.age < 1).map(spill => spill.at),

@@ -4,12 +4,13 @@ import shading { Rgb, Vec2, Vec3, cos, direction, fract, rgb, sin, smoothstep, v
 import ../life/ant { Ant }
 import ../life/column { Column }
 import ../life/tangle { Tangle }
-import ../rules/colony { is_carrier }
+import ../rules/colony { Role, is_carrier }
 import ./beads { Bead }
 import ./food { grub }
 
 const amber: Rgb = rgb(0.9, 0.33, 0.025)
 const garnet: Rgb = rgb(0.6, 0.018, 0.025)
+const lilac: Rgb = rgb(0.72, 0.68, 1.5)
 
 // An ant is modeled in three dimensions, with x ahead, y to its side and z out of its back. So it
 // can be seen from above on the face of a twig, and from the side along the top.
@@ -46,28 +47,26 @@ pub fn beads_of(column: Column, tangle: Tangle, time: F32) -> List<Bead> {
   }
 
   for id, role in column.colony.roles {
-    if role is not :bridge {
-      add_walker(edit beads, column.ants[id], is_carrier(role), time)
-    }
+    if role is not :bridge { add_walker(edit beads, column.ants[id], role, time) }
   }
 
   beads
 }
 
-fn add_walker(edit beads: List<Bead>, ant: Ant, is_laden: Bool, time: F32) {
-  (pose, color) = (Pose(ant), color_of(ant))
+fn add_walker(edit beads: List<Bead>, ant: Ant, role: Role, time: F32) {
+  (pose, color) = (Pose(ant), color_of(ant, role))
   for leg in 0..6 {
     add_leg(edit beads, pose, leg, pose.place(stride(leg, ant.gait)), color)
   }
 
-  if is_laden { beads.push(cargo(pose)) }
+  if is_carrier(role) { beads.push(cargo(pose)) }
   add_body(edit beads, pose, color)
   add_head(edit beads, pose, color, time * 7 + ant.lane * 40)
 }
 
 // Each leg hooks the nearest of the places that the ant holds, if it can reach it.
 fn add_bridge_ant(edit beads: List<Bead>, ant: Ant, holds: [Vec2], time: F32) {
-  (pose, color) = (Pose(ant), color_of(ant))
+  (pose, color) = (Pose(ant), color_of(ant, :bridge))
   for leg in 0..6 {
     loose = pose.place(stride(leg, time * 2 + ant.lane * 40))
     hold = holds.min_by(place => (place - loose).length()) else panic("a bridge ant has a grip")
@@ -85,8 +84,9 @@ fn add_bridge_ant(edit beads: List<Bead>, ant: Ant, holds: [Vec2], time: F32) {
 }
 
 // No two ants are quite the same shade.
-fn color_of(ant: Ant) -> Rgb {
-  amber.mix(garnet, ant.flush) * (0.8 + fract(ant.lane * 40) * 0.3)
+fn color_of(ant: Ant, role: Role) -> Rgb {
+  hue = if role is :fallen { lilac } else { amber.mix(garnet, ant.flush) }
+  hue * (0.8 + fract(ant.lane * 40) * 0.3)
 }
 
 fn cargo(pose: Pose) -> Bead {
