@@ -19,6 +19,8 @@ const daze: F32 = 2
 // A dropped grub or comb is lost in the leaf litter after this many seconds.
 pub const spill_seconds: F32 = 14
 
+const husk_radius: F32 = 3
+
 pub data Spill { at: Vec2, velocity: Vec2, heading: Vec2, age: F32 = 0 }
 
 pub fn spill_from(ant: Ant) -> Spill {
@@ -117,14 +119,14 @@ pub fn move_fallen(edit column: Column, tangle: Tangle) {
     }
   }
 
-  move_spills(edit column.spills, 5)
-  move_spills(edit column.husks, 0.5)
+  move_spills(edit column.spills, 5, stage.ground_y)
+  move_spills(edit column.husks, 0.5, stage.ground_y - husk_radius)
 }
 
-fn move_spills(edit spills: List<Spill>, spin: F32) {
+fn move_spills(edit spills: List<Spill>, spin: F32, rest_y: F32) {
   for edit spill in spills {
     spill.age += tick
-    if spill.at.y < stage.ground_y {
+    if spill.at.y < rest_y {
       drop(edit spill.at, edit spill.velocity, edit spill.heading, spin)
     }
   }

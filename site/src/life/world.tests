@@ -823,7 +823,7 @@ test "a comb whose stalk is swiped falls and spills, but carriers still deliver 
   for _ in 0..15 * 60 {
     watch(edit world, 1)
     if world.steps == before.steps + 180 {
-      expect world.column.husks.map(husk => husk.at.y >= stage.ground_y) == [true]
+      expect world.column.husks.map(husk => husk.at.y >= stage.ground_y - 3) == [true]
     }
 
     roles = world.column.colony.roles

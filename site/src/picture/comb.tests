@@ -14,7 +14,7 @@ test "a small comb has a cell for each grub, and they empty one by one until it 
 
   march(edit column, twig, 3)
   husk = small_cells(column, twig)
-  expect husk.size == 80 and husk.all(cell => cell.grub_radius == 0 and cell.center.y > 80)
+  expect husk.size == 80 and husk.all(cell => cell.grub_radius == 0 and cell.center.y > 79)
   expect stalks(column, twig).is_empty()
 }
 
