@@ -9,7 +9,7 @@ import ./life/world { World }
 import ./picture/food { heap_size }
 import ./picture/wood { twig_leaves }
 import ./rules/colony { Role, is_carrier }
-import ./visits { hang_at }
+import ./visits { figure, hang_at }
 
 with test_tabs
 
@@ -86,6 +86,8 @@ fn is_lilac(color: TestColor) -> Bool { color.b > color.r > color.g and color.b 
 
 fn is_ivory(color: TestColor) -> Bool { color.r >= color.b > 120 }
 
+fn is_lime(color: TestColor) -> Bool { color.g > color.r > color.b + 60 and color.g > 170 }
+
 fn is_ice_blue(color: TestColor) -> Bool { color.b > 170 and color.b > color.r + 10 }
 
 test "the twigs, the leaves, the walkers, their grubs and the bridges are all where they should be" {
@@ -124,7 +126,8 @@ test "the comb has grubs, and the heap and its twin's outline are as high as the
 
   // The heap is as bumpy as a grub is long.
   peak = stage.stump_top - vec2(0, heap_size(F32(tally.heap)).y)
-  expect colors_below(tab, peak, 2).any(is_ivory)
+  expect tally.heap > tally.twin_heap and colors_below(tab, peak, 2).any(is_lime)
+  expect colors_below(tab, stage.stump_top - vec2(0, 4), 2).any(is_ivory)
   expect is_mist(color_at(tab, peak - vec2(0, 1.5)))
 
   twin_peak = stage.stump_top - vec2(0, heap_size(F32(tally.twin_heap)).y)
@@ -285,4 +288,21 @@ test "a small comb is drawn where it hangs, with its emptied cells dark, until i
   run_both(tab, edit world, 60)
   expect tab.count(css(".combs li")) == 0
   expect not mostly(tab, cells[..left], color => is_ivory(color) and color.r > color.g)
+}
+
+test "what the heap is behind by is shaded red, and none of it is green" {
+  set_time_limit(720s)
+  tab = open_scene()
+  tab.click("Reckless")
+  tab.click("Wasps")
+  tab.click("Hurry")
+  wait(20s)
+  tab.click("Pause")
+  draw_frame(tab)
+  (heap, twin_heap) = (figure(tab, ".heap"), figure(tab, ".twin"))
+  expect heap < twin_heap - 15
+  between = stage.stump_top - vec2(0, heap_size(F32(heap + twin_heap) / 2).y)
+  expect colors_below(tab, between - vec2(0, 0.2), 1).any(color => color.r > color.g + 50)
+  expect not colors_below(tab, between, 8).any(is_lime)
+  expect is_mist(color_at(tab, stage.stump_top - vec2(0, heap_size(F32(twin_heap)).y + 1)))
 }

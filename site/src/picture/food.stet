@@ -32,6 +32,10 @@ pub fn spilled_grub(spill: Spill) -> Bead {
 
 // ## The heap
 
+// These match the verdict's colors, for being ahead of the twin and behind it.
+const gain_green: Rgb = rgb(0.95, 2, 0.05)
+const loss_red: Rgb = rgb(1.3, 0.22, 0.14)
+
 // Each grub takes up this much of the heap's outline.
 const grub_area: F32 = 1.15
 
@@ -46,16 +50,28 @@ pub fn heap_size(grubs: F32) -> Vec2 {
   vec2(half_width, area * 0.75 / half_width)
 }
 
+// Later grubs lie behind earlier ones, but those that the twin lacks are green and in front.
+pub fn heap(grubs: Size, twin_grubs: Size, time: F32) -> List<Bead> {
+  shared = min(grubs, twin_grubs)
+  List.filled_by(shared, later => heap_grub(shared - 1 - later, ivory, time))
+    + List.filled_by(grubs - shared, later => heap_grub(grubs - 1 - later, gain_green, time))
+}
+
 // Each grub lies on the outline of the heap that was there before it, so none ever has to move.
-pub fn heap(grubs: Size, time: F32) -> List<Bead> {
-  List.filled_by(grubs, later => {
-    k = grubs - 1 - later
-    across = sin((fract(F32(k) * golden_ratio) - 0.5) * 2.6)
-    at = stage.stump_top + heap_size(F32(k)) * vec2(across, across * across - 1) + vec2(0, 0.6)
-    wriggle = sin(time * 1.5 + F32(k)) * 0.08
-    whole = grub(at, direction(across + random(k) * 2 - 1 + wriggle))
-    Bead { ..whole, color: whole.color * (0.7 + random(k + 999) * 0.3) }
-  })
+fn heap_grub(k: Size, color: Rgb, time: F32) -> Bead {
+  across = sin((fract(F32(k) * golden_ratio) - 0.5) * 2.6)
+  at = stage.stump_top + heap_size(F32(k)) * vec2(across, across * across - 1) + vec2(0, 0.6)
+  wriggle = sin(time * 1.5 + F32(k)) * 0.08
+  whole = grub(at, direction(across + random(k) * 2 - 1 + wriggle))
+  Bead { ..whole, color: color * (0.7 + random(k + 999) * 0.3) }
+}
+
+// Red hatching fills the part of the twin's heap that this one lacks.
+pub fn shortfall(at: Vec2, size: Vec2, twin_size: Vec2, light: Light) -> Rgba {
+  lacking = light.coverage(above_heap(at, twin_size)) * light.coverage(-above_heap(at, size))
+    * light.coverage(at.y - stage.stump_top.y)
+  hatching = smoothstep(-0.4, 0.4, sin((at.x + at.y) * 5))
+  (loss_red * (0.15 + hatching * 0.6)).with_alpha(lacking * 0.7)
 }
 
 // A dark mound fills the chinks between the grubs.

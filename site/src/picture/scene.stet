@@ -105,16 +105,26 @@ fn draw_small_combs(edit pass: RenderPass, world: World, light: Light) {
 }
 
 fn draw_heap(edit pass: RenderPass, world: World, light: Light) {
-  grubs = world.column.colony.heap
+  (grubs, twin_grubs) = (world.column.colony.heap, world.tally().twin_heap)
   pass.draw_quads(
     Buffer.of([food.heap_size(F32(grubs))]),
     :alpha,
     size => food.heap_quad(size),
     (pixel, size) => food.heap_shadow(pixel.position_2d(), size, light),
   )
-  draw_beads(edit pass, food.heap(grubs, light.time), light)
+  draw_beads(edit pass, food.heap(grubs, twin_grubs, light.time), light)
+  if grubs < twin_grubs {
+    size = food.heap_size(F32(grubs))
+    pass.draw_quads(
+      Buffer.of([food.heap_size(F32(twin_grubs))]),
+      :alpha,
+      twin_size => food.heap_quad(twin_size),
+      (pixel, twin_size) => food.shortfall(pixel.position_2d(), size, twin_size, light),
+    )
+  }
+
   pass.draw_quads(
-    Buffer.of([food.heap_size(F32(world.tally().twin_heap))]),
+    Buffer.of([food.heap_size(F32(twin_grubs))]),
     :alpha,
     size => food.heap_quad(size),
     (pixel, size) => food.heap_outline(pixel.position_2d(), size, light),
