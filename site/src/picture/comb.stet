@@ -98,7 +98,10 @@ pub fn Cell.color_at(self, at: Vec2, light: Light) -> Rgba? {
   offset = (at - @center).rotate(@turn * vec2(1, -1)) / @width
   coverage = light.coverage((-distance_to_wall(offset) - 0.04) * @width - light.pixel * 0.3)
   if coverage == 0 { return none }
-  cell_color(offset, @on_comb, @grub_radius, @width, at, light).with_alpha(coverage)
+
+  // Empty cells are darker all over, which shows even where a cell is only a few pixels wide.
+  shade: F32 = if @grub_radius == 0 { 0.55 } else { 1 }
+  (cell_color(offset, @on_comb, @grub_radius, @width, at, light) * shade).with_alpha(coverage)
 }
 
 // Each runs on behind its comb's top cells.
