@@ -2,6 +2,7 @@
 import widgets/tooltips { Tooltips }
 import ./life/building
 import ./life/column { Column }
+import ./life/combs
 import ./life/cuts { Cuts }
 import ./life/falling
 import ./life/walking
@@ -28,6 +29,14 @@ claim never uses Cuts.follow except [World.move_pointer]
 // The heaps measure the bargain, so only a carrier's arrival and the brood's hunger change them.
 claim never uses Colony.deliver except [walking.arrive]
 claim never uses Colony.eat except [Column.feed_brood]
+
+// Only an arrival takes a grub from a small comb, and only age, emptiness or the pointer drops one.
+claim never uses Colony.take_from except [walking.arrive]
+claim never uses Colony.drop_comb except [combs.age, combs.cut_stalks]
+claim never uses combs.cut_stalks except [World.move_pointer]
+
+// Each small comb is hung for both columns at once.
+claim never uses Colony.hang_comb except [World.hang_from]
 
 // No colony is swapped for a fresh one while its world runs.
 claim never uses Colony.new except [World.new]

@@ -1,6 +1,6 @@
 // Everything that lives and moves. It needs no GPU, so it outlasts one that's lost.
 import shading { Vec2 }
-import ../rules/colony { Census }
+import ../rules/colony { Census, Stock }
 import ./building { Temper }
 import ./column { Column }
 import ./combs
@@ -143,6 +143,14 @@ pub fn World.pointed_twig(self) -> Size? {
 
 // Hangs a comb from the knot that a press here would have dragged, or says why not.
 pub fn World.hang_comb(edit self, place: Vec2) -> Refusal? {
+  spec hanging = old @column.small_combs
+
+  claim (result == :too_many) == (hanging.size >= 3)
+  claim if result is not none { identical(self, old self) }
+  claim if result is none {
+    @column.small_combs.size == hanging.size + 1 and identical(@tangle, old @tangle)
+  }
+
   if @column.small_combs.size >= most_combs { return :too_many }
   knot = @tangle.pick(place) else return :no_twig
   at = @tangle.knots[knot].at
@@ -156,6 +164,10 @@ pub fn World.hang_comb(edit self, place: Vec2) -> Refusal? {
 }
 
 fn World.hang_from(edit self, knot: Size) {
+  claim @column.colony.stocks == old @column.colony.stocks + [Stock { left: 80 }]
+  claim @twin.colony.stocks == old @twin.colony.stocks + [Stock { left: 80 }]
+  claim @column.colony.grips == old @column.colony.grips
+
   combs.hang(edit @column, knot)
   combs.hang(edit @twin, knot)
 }
