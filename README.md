@@ -1,16 +1,16 @@
 # Bridges Made of Ants
 
-A column of 140 army ants is raiding a wasps' comb, and hauls the grubs across a tangle of twigs to a heap on a stump. An ant that's slowed by a gap, a bend or a crowd may lock its legs and turn red, and the others walk over it. It lets go when the footsteps thin out. So bridges thicken, creep toward the shorter way, and dissolve behind themselves. Showers batter them, and day turns to night.
+A column of 140 army ants is raiding a wasps' comb, and hauls the grubs across a tangle of twigs to a heap on a stump. An ant that's slowed by a gap, a bend or a crowd may lock its legs and turn red, and the others walk over it. It lets go when the footsteps thin out, and if it falls, it's lilac until it's home. So bridges thicken, creep toward the shorter way, and dissolve behind themselves. Showers batter them, and day turns to night.
 
-Every ant in a bridge is a carrier lost, and the heap shows whether that was a bargain. The brood eats from it all the time, so its size follows the pace of deliveries. The dashed line is the heap of an unseen twin column, which walks the same twigs but takes no shortcuts.
+Every ant in a bridge is a carrier lost, and the heap shows whether that was a bargain. The brood eats from it all the time, so its size follows the pace of deliveries. The dashed line is the heap of an unseen twin column, which walks the same twigs but takes no shortcuts. The grubs that the heap is ahead by are green, and what it's behind by is hatched in red.
 
 - **Drag a twig.** Ease it away and a bridge grows to follow. Yank it and the bridge snaps.
 - **Swipe through a bridge** to cut it. The cut stays open for 3 seconds. Cut the other end in that time, and it falls, and its ants trudge home.
-- **Hang a comb.** After that button, the next press hangs a small comb of 80 grubs on a twig. The column forks, strips it, and takes its bridges down again. Swipe across its stalk to drop it. The button or Escape cancels.
+- **Hang a comb.** After that button, the next press hangs a small comb of 80 grubs on a twig. The column forks, strips it, and takes its bridges down again. Swipe across its stalk to drop it. The button or Escape cancels. Under the title are each comb's grubs and seconds left, for the combs from left to right.
 - **Wasps** hang one for you after 40 seconds without any, unless you switch them off.
 - **Choose the ants' temper.** Plodding ants bridge only what they can't walk round, shrewd ones weigh each shortcut against the carriers that are left and how straight the trail already is, and reckless ones take any.
 - **Scroll or pinch** to look closer. There are buttons to pause, hurry, bring rain and grow a new tangle. The page starts paused if your device asks for less motion, and then time runs only while you hold a twig.
-- **With a keyboard,** Tab to the picture. The arrows move a ring, faster with Shift. Space or Enter presses it or lets go, so it drags and swipes as a pointer does, and + and − zoom.
+- **With a keyboard,** Tab to the picture. The arrows move a ring, faster with Shift. Space or Enter presses it or lets go, so it drags, swipes and hangs combs as a pointer does, and + and − zoom.
 
 It needs a browser that has WebGPU.
 
@@ -29,10 +29,11 @@ It needs a browser that has WebGPU.
 
 ## The bargain
 
-These compare shrewd ants' mean heap with their twin's, over 400 seconds that start 100 seconds after the tangle is grown or last dragged.
+These compare shrewd ants' mean heap with their twin's, over 400 seconds that start 100 seconds after the tangle is grown or last dragged. The wasps are off, except in the first row.
 
 | The twigs | The heap, against the twin's | Mean ants in bridges |
 |-|-|-|
+| Tangles 0 to 8, with wasps on | 170 against 147, or 16% ahead together, and each 7% to 23% ahead | 32 to 35 |
 | Tangles 0 to 29, left alone | 23% ahead together, and each 12% to 37% ahead | 31 to 35 |
 | 24 drawn rearrangements of one to three drags | 11% ahead together. 20 are ahead, and the worst is 3% behind | 22 to 35 |
 | As the page opens, with a twig dragged from (110, 27) to (40, 50) for a straighter way | 230 against 236, or 2% behind | 21, against 34 without the drag |
@@ -47,7 +48,8 @@ These compare shrewd ants' mean heap with their twin's, over 400 seconds that st
 - **An ant never chooses to let go while a walker stands on it.** No other ant loses its last chain to a twig by that, either, though a bridge that's left weaker may snap later.
 - **Any group that loses its last connection to a twig falls.** Every bridge ant is joined to a twig by a chain of grips, and every walker stands on a twig or a bridge ant. Ants fall only when grips tear, and none falls that's still joined.
 - **A chain is measured from the nearest twig,** counting grips, whichever end it was built from.
-- **Its cargo falls with it.** Only walkers carry food, and a fall adds nothing to the heap. Every grub that has left the comb is being carried, in the heap, eaten or spilled.
+- **Its cargo falls with it.** Only walkers carry food, and a fall adds nothing to the heap. Every grub that has left any comb is being carried, in the heap, eaten or spilled.
+- **A small comb gives a column 80 grubs, no more.** Each is still in it, or was taken or spilled. None is taken from one that's empty or has dropped. A drop spills just what's left, and changes neither the heap nor what's carried.
 - **No ant is refused without a reason.** A walker may step onto any twig or bridge ant. A bridge ant may let go onto one whenever nobody stands on it and the rest stay up without it.
 - **Each act changes only what it's about.** Only a delivery or a meal changes the heap, by one grub. Grabbing and eating change no ant's role, and a grip lasts until it's let go or torn.
 
@@ -59,17 +61,21 @@ These are proved of the running world, or checked by the compiler for the whole 
 - **Each new grip is first checked against the open cuts, and isn't taken if the check says that it would mend one. Only the pointer opens a cut.** What that check refuses, and for how long, is only tested.
 - **After each step, no grip is longer than 6.5 units.**
 - **Only the code for a walker's arrival delivers a grub, and only the code for the brood eats one.** Where and how often they do is only tested.
+- **Each small comb is hung for both columns, with 80 grubs in each.** The viewer is refused one while three are hanging, and a refusal changes nothing. The other reasons for refusing are only tested.
+- **Only the code for a walker's arrival takes from a small comb, and only the code for its age and emptiness, or for the pointer, drops one.** Where and when they do is only tested.
+- **The wasps choose a place only while they're on, no small comb hangs, and their count has reached 40 seconds.** The counting and the place are only tested.
 
 The proofs stop there. They don't say that a walker is near its foothold, that a place is a finite number, or that an ant ever does what it may. Nor do they stop code from putting an earlier copy of a Colony back. They cover calls that return: the search for who's still held up is proved to end, but indexes and overflow are checked at run time.
 
 ### What's only tested
 
-These are checked in both columns after each step (life/audit.tests), through random drags, swipes, showers and changes of temper, and through a yank begun on each of the first 2,400 steps of three tangles.
+These are checked in both columns after each step (life/audit.tests), through random drags, swipes, showers, small combs and changes of temper, and through a yank begun on each of the first 2,400 steps of three tangles.
 
 - A walker is within 7 units of what it stands on, and no ant is as much as its own length under the ground.
 - Each grip that's lost was in the path of a blow, was overstretched, fell with both its ants, or was let go by an ant that was free to.
-- Each spilled grub starts to drop, and fallen ants drop too. Food is picked up only at the comb, and delivered only at the stump.
+- Each spilled grub starts to drop, and fallen ants drop too. Food is picked up only where the ant's chosen comb now hangs, and delivered only at the stump.
 - The heap gains just what's delivered, and the brood eats a 45th of it each second.
+- A small comb drops just when it's empty, its 120 seconds are up or a swipe meets its stalk, and then no ant makes for it.
 - A bridge ant feels one footstep for each walker that steps onto it.
 
 These are checked on a few chosen runs.
@@ -79,12 +85,18 @@ These are checked on a few chosen runs.
 - For 3 seconds after a swipe tears a grip, neither column takes a grip across it within 8 units of the tear, however quick, slow or shaky the swipe. A second cut, one or two seconds after the first, drops the long bridge 30 times in 30.
 - A twig that's held by a still pointer is exactly where it would have been untouched. The place that's held goes as far as the pointer does, unless an edge or the ground stops it.
 - Over ten ants are in bridges 15 seconds after each shower's last drip lands.
-- A finger or the keys can swipe and drag, and a pinch leaves the world as it would have been.
-- No panel covers a heap of 170 grubs, or another panel, in 144 sizes of window from 568 by 300 up.
-- A column that plods from the start does exactly what its twin does: on nine tangles through a shower, and on three through drags and swipes.
-- Left alone, each of tangles 0 to 29 has a mean heap at least 5% above its twin's. Over the 24 rearrangements, shrewd ants are ahead on average, and none is 15% behind. Given the straighter way above, they're within 10%, and keep at least a quarter fewer ants in bridges.
+- With no wasps and no comb hung, both columns end up just where they did before there were small combs, after 150 seconds of mischief on six tangles.
+- Ants divide equally among the combs and keep to their choice. They bridge gaps on each branch, and cut its corners unless they plod.
+- They bridge out to a comb on a lone twig and strip it, and 20 and 60 seconds later at most three are left there.
+- While every chain to a comb is cut, the big comb's deliveries are at least half of what they'd have been. With three combs out of reach they're over two fifths.
+- The wasps are late only while there's no place for a comb, and choose the same places each time.
+- A finger or the keys can swipe, drag and hang a comb, and a pinch leaves the world as it would have been.
+- No panel covers a heap of 170 grubs, or another panel, in 240 sizes of window from 568 by 300 up, upright or sideways.
+- A column that plods from the start does exactly what its twin does: on nine tangles through a shower, on three through drags and swipes, and on one through combs that are emptied, cut down and left to drop.
+- With wasps on, shrewd ants are ahead on each of tangles 0 to 8, and by over 10% together.
+- Left alone with wasps off, each of tangles 0 to 29 has a mean heap at least 5% above its twin's. Over the 24 rearrangements, shrewd ants are ahead on average, and none is 15% behind. Given the straighter way above, they're within 10%, and keep at least a quarter fewer ants in bridges.
 - On tangles 0 to 2, a reckless column is behind its twin at each second from 100 to 500.
-- The picture shows the twigs, leaves, ants, grubs, heap, dashed line, open cuts and raindrops where the world has them, and the figures on the page are the world's.
+- The picture shows the twigs, leaves, ants, grubs, small combs, heap, its gain or shortfall, dashed line, open cuts and raindrops where the world has them, and the figures on the page are the world's.
 
 The far forest, the ground and the look of dusk and night were checked by eye. It has been drawn only by a software GPU, so its frame rate on a real one hasn't been measured.
 
@@ -107,15 +119,22 @@ The rest were settled in the building.
 - A swipe is the pointer's whole path from press to release, and a cut is as wide as the swipe that made it. So near a tear it also bars a grip whose middle is within 1.8 units of that path.
 - A cut bridge's loose ends swing. So while the cut is open, no ant strains across it, takes a torn grip again, or takes or gives a grip while it hangs across the cut. A cut isn't a wall, though. A chain may swing through it, and ants may join up again to one side of it or build round it, as they often do round a click.
 - A held twig goes on swaying and drifting, and the pointer's movement is added to that. So in a long hold it may drift from the pointer.
-- A finger does nothing until it has moved a little, since it may be the first of a pinch.
+- A finger does nothing until it has moved a little, since it may be the first of a pinch. A tap can hang a comb, though, as the finger lifts.
+- "Hang a comb" gives the picture the focus, so that the keys can choose the place at once.
+- The combs take turns for the ants' choices. A fallen ant chooses afresh once it has climbed the stump.
+- "Held up for long" is 5 seconds of waiting at gaps or backing away from them, on one trip. The ant then prefers a comb whose trail is unbroken. That goes for the big comb too, while a small one hangs.
+- Ants take a comb's grubs at the top of its stalk. It's drawn in front of the twigs so that its cells show, and ants on a twig behind it are drawn over it.
+- A swipe has to cross a stalk, or come to rest on it. Grazing isn't enough, as it is for a grip.
+- As a bridge to a lone twig dissolves, an ant or two may be left on the far side, too few to bridge back.
+- The wasps' 40 seconds start when the page opens or a tangle is grown, and start over when they're switched off or a comb hangs. "The trail" is the seen column's best way to the big comb, and its best way back.
 
 ## The code
 
 It's all in site/src.
 
 - **rules/** has the proved part, in whole numbers.
-- **life/** moves things, with no GPU. Start at world.stet. building.stet has the ants' decisions.
+- **life/** moves things, with no GPU. Start at world.stet. building.stet has the ants' decisions about bridges, and combs.stet those about combs.
 - **picture/** draws them. Start at scene.stet. There are no images or meshes.
 - session.stet runs the frames, viewer.stet hears the pointer, keyboard.stet hears the keys, and panels.stet has the figures and buttons.
 
-The page uses Stet's look, icons, tooltips and extra/gestures. It leaves out extra/zoomable, which gives a one-finger drag to panning, where here that pulls a twig. It leaves out widgets/shortcuts too, since each of its few commands has a button that's always in view, and the picture's keys steer a pointer while it has the focus.
+The page uses Stet's look, icons, tooltips and extra/gestures. It leaves out extra/zoomable, which gives a one-finger drag to panning, where here that pulls a twig. It leaves out widgets/shortcuts too, since each of its few commands has a button that's always in view, and the picture's keys steer a pointer while it has the focus. It leaves out widgets/toasts, since the reason for a refusal should stay until the next try, and a toast would cover the bargain and the buttons.
