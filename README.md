@@ -9,6 +9,7 @@ Every ant in a bridge is a carrier lost, and the heap shows whether that was a b
 - **Hang a comb.** After that button, the next press hangs a small comb of 80 grubs on a twig. The column forks, strips it, and takes its bridges down again. Swipe across its stalk to drop it. The button or Escape cancels. Under the title are each comb's grubs and seconds left, for the combs from left to right.
 - **Wasps** hang one for you after 40 seconds without any, unless you switch them off.
 - **Choose the ants' temper.** Plodding ants bridge only what they can't walk round, shrewd ones weigh each shortcut against the carriers that are left and how straight the trail already is, and reckless ones take any.
+- **Call back** the bridge ants. For 10 seconds the chains melt and none is built, so that a new temper can start from bare twigs.
 - **Scroll or pinch** to look closer. There are buttons to pause, hurry, bring rain and grow a new tangle. The page starts paused if your device asks for less motion, and then time runs only while you hold a twig.
 - **With a keyboard,** Tab to the picture. The arrows move a ring, faster with Shift. Space or Enter presses it or lets go, so it drags, swipes and hangs combs as a pointer does, and + and − zoom.
 
@@ -26,6 +27,14 @@ It needs a browser that has WebGPU.
 - A comb rides with its twig, and is no foothold. It drops when it's empty, after 120 seconds, or when a swipe crosses its stalk, and the grubs still in it are spilled. Rain doesn't harm it.
 - The twin has its own unseen copy of each, with 80 grubs, which lasts until that copy is empty, its time is up or its stalk is swiped. Only the seen combs count for the limits and the wasps.
 - With wasps off and no comb hung, the ants do exactly what they did before there were small combs.
+
+## Calls
+
+- A call lasts 10 seconds of the world's time, and the twin hears it too. Meanwhile the button is disabled, and the page shows the seconds left, rounded up. It may be made in a pause, and nothing moves until time runs.
+- The ants in bridges let go, whatever their temper and their footsteps, over gaps as well as shortcuts. Even so, none lets go under a walker, or while another hangs from it.
+- No ant joins a bridge. Walkers go round by the twigs, or wait where there's no way round. When the call ends, they build again by their temper.
+- "New tangle" ends a call. Drags, swipes, rain, combs, wasps and a change of temper work as usual, and don't end it.
+- Until a call is made, the ants do exactly what they did before there were calls.
 
 ## The bargain
 
