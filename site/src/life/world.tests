@@ -1112,3 +1112,23 @@ test "a plodding column does exactly what its twin does, however its combs end" 
   [emptied, cut_down, left, _] = world.column.colony.stocks else panic("there should be four")
   expect emptied.taken == 80 and cut_down.spilled > 0 and left.spilled > 0
 }
+
+// ## Calls
+
+// These figures were recorded before there were calls.
+test "until a call is made, the ants do exactly what they always did, with combs and wasps too" {
+  set_time_limit(180s)
+  (seed, seen, unseen) = each(
+    (0, (486, 263, 24836993), (402, 19, 21136764)),
+    (1, (511, 107, 17903073), (418, 23, 16150055)),
+    (2, (450, 28, 21591575), (406, 42, 21405442)),
+    (3, (434, 310, 21509555), (486, 34, 20101443)),
+  )
+  var world = with_wasps(World.under_way(seed)), rng = random.new(seed)
+  for _ in 0..30 {
+    make_mischief(edit world, any_raiding_mischief(edit rng))
+    run_for(edit world, 5)
+  }
+
+  expect fingerprint(world.column) == seen and fingerprint(world.twin) == unseen
+}
