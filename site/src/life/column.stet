@@ -123,6 +123,7 @@ pub fn Column.step(edit self, tangle: Tangle) {
   for id, edit ant in @ants { ant.settle(@colony.roles[id] is :bridge) }
   @feed_brood()
   @cuts.step()
+  @colony.count_down()
 }
 
 fn Column.count_riders(edit self) {

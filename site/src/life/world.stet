@@ -28,8 +28,15 @@ type Hand = away | hovering(Vec2) | dragging(Drag) | brushing(Swipe)
 // What's left of a small comb's grubs, and of its time.
 pub data CombTally { key stock: Size, grubs: Int, seconds: Int }
 
-// The small combs are the seen ones, from left to right.
-pub data Tally { census: Census, heap: Int, twin_heap: Int, small_combs: List<CombTally> }
+// The small combs are the seen ones, from left to right. `call_seconds` is what's left of a call,
+// rounded up, or 0 if there's none.
+pub data Tally {
+  census: Census,
+  heap: Int,
+  twin_heap: Int,
+  small_combs: List<CombTally>,
+  call_seconds: Int,
+}
 
 // The twin is an unseen column that takes no shortcuts. It walks the same twigs and suffers the
 // same blows, so its heap shows what the shortcuts have gained or cost.
@@ -73,6 +80,11 @@ pub fn World.set_wasps(edit self, is_on: Bool) { @wasps.switch(is_on) }
 
 pub fn World.change_weather(edit self) { @weather.change() }
 
+pub fn World.call_back(edit self) {
+  @column.colony.call_back()
+  @twin.colony.call_back()
+}
+
 pub fn World.tally(self) -> Tally {
   small_combs = @column.small_combs.sorted_by(comb => comb.place(@tangle).x).map(comb => CombTally {
     stock: comb.stock,
@@ -85,6 +97,7 @@ pub fn World.tally(self) -> Tally {
     heap: @column.colony.heap,
     twin_heap: @twin.colony.heap,
     small_combs,
+    call_seconds: @column.colony.call_steps.ceil_div(60),
   }
 }
 

@@ -1132,3 +1132,56 @@ test "until a call is made, the ants do exactly what they always did, with combs
 
   expect fingerprint(world.column) == seen and fingerprint(world.twin) == unseen
 }
+
+fn bridge_counts(world: World) -> (Int, Int) {
+  (world.column.colony.census().bridge, world.twin.colony.census().bridge)
+}
+
+// Runs the last seconds of a call that was made on bare twigs.
+fn expect_bare_to_the_end(edit world: World, seconds: Int) {
+  for step in 0..seconds * 60 {
+    expect world.tally().call_seconds == seconds - step / 60
+    watch(edit world, 1)
+    expect bridge_counts(world) == (0, 0)
+  }
+
+  expect world.tally().call_seconds == 0 and not world.twin.colony.is_called()
+}
+
+test "no bridge is begun during a call, and afterward the ants build again" {
+  set_time_limit(120s)
+  var uncalled = World(2), world = copy uncalled
+  run_for(edit uncalled, 10)
+  expect uncalled.tally().census.bridge == 37
+
+  world.call_back()
+  expect_bare_to_the_end(edit world, 10)
+  run_for(edit world, 15)
+  expect world.tally().census.bridge > 10 and world.twin.colony.census().bridge > 0
+}
+
+test "a new temper, rain and a comb neither end a call nor lengthen it" {
+  set_time_limit(120s)
+  var world = World(2)
+  world.call_back()
+  run_for(edit world, 2)
+  world.set_temper(:reckless)
+  world.change_weather()
+  loose = world.tangle.knots.first_where(knot => knot.twig == 2) else panic("no such twig")
+  expect world.hang_comb(loose.at) is none and world.column.colony.stocks == [Stock { left: 80 }]
+  expect_bare_to_the_end(edit world, 8)
+  expect world.weather.rain == 1
+}
+
+test "a column that plods from a call at the start breaks even for two minutes" {
+  set_time_limit(120s)
+  var world = with_wasps(World(2))
+  world.set_temper(:plodding)
+  world.call_back()
+  for _ in 0..120 * 60 {
+    world.step()
+    expect_twins_alike(world)
+  }
+
+  expect world.tally().heap > 60
+}

@@ -13,10 +13,14 @@ pub data Census { walkers: Int, bridge: Int, fallen: Int }
 
 pub const small_comb_grubs = 80
 
+// A call lasts 10 seconds, of 60 steps each.
+const steps_in_a_call = 600
+
 // What has become of one small comb's grubs. One that has dropped has none left.
 pub data Stock { left: Size = small_comb_grubs, taken: Size = 0, spilled: Size = 0 }
 
 // `taken` counts the grubs from the big comb. `stocks` has each small comb that was ever hung.
+// `call_steps` is what's left of a call back to work, or 0 if there's none.
 pub type Colony {
   pub readonly roles: Roles,
   pub readonly grips: List<Grip> = [],
@@ -26,6 +30,7 @@ pub type Colony {
   pub readonly heap: Size = 0,
   pub readonly eaten: Size = 0,
   pub readonly spilled: Size = 0,
+  pub readonly call_steps: Size = 0,
 }
   // Nothing floats. A chain of grips joins each bridge ant to a twig, nobody else is part of such a
   // chain, and each walker stands on a twig or on a bridge ant.
@@ -67,6 +72,13 @@ pub type Colony {
   claim every method {
     every comb, was in old @stocks { was.left > 0 or @stocks.get(comb) == was }
   }
+  // No ant joins a bridge during a call, and only time ends one.
+  claim every method {
+    if old @call_steps > 0 {
+      every id, was in old @roles { was is :bridge or @roles[id] is not :bridge }
+    }
+  }
+  claim every method except [call_back, count_down] { @call_steps == old @call_steps }
 
 pub fn is_carrier(role: Role) -> Bool { role is :walker(_, true) }
 
@@ -87,7 +99,7 @@ pub fn Colony.new(knots: [Size]) -> Colony {
   require knots.size == ant_count
 
   claim every id, knot in knots { result.roles[id] == :walker(:twig(knot), false) }
-  claim result.taken == 0 and result.stocks.is_empty()
+  claim result.taken == 0 and result.stocks.is_empty() and result.call_steps == 0
 
   Colony {
     roles: knots.map(knot => Role.walker(:twig(knot), false)),
@@ -232,6 +244,25 @@ pub fn Colony.drop_comb(edit self, comb: Size) {
   stock.left = 0
 }
 
+// ## Calls
+
+pub fn Colony.is_called(self) -> Bool { @call_steps > 0 }
+
+// A second call doesn't lengthen the first.
+pub fn Colony.call_back(edit self) {
+  claim @call_steps == (if old @call_steps > 0 { old @call_steps } else { 10 * 60 })
+  claim identical(self, Colony { ..old self, call_steps: @call_steps })
+
+  if not @is_called() { @call_steps = steps_in_a_call }
+}
+
+pub fn Colony.count_down(edit self) {
+  claim @call_steps == max(old @call_steps - 1, 0)
+  claim identical(self, Colony { ..old self, call_steps: @call_steps })
+
+  if @is_called() { @call_steps -= 1 }
+}
+
 // ## Bridges
 
 // What a bridge ant has hold of.
@@ -248,9 +279,10 @@ pub fn Colony.held_by(self, id: AntId) -> List<Foothold> {
 }
 
 // A walker grips what it stands on, and becomes part of a bridge. It has to drop any food first.
+// It's refused during a call.
 pub fn Colony.lock(edit self, id: AntId) {
   claim others_are_unchanged(old @roles, @roles, id)
-  claim if old @roles[id] is :walker(on, _) {
+  claim if old @roles[id] is :walker(on, _) and old @call_steps == 0 {
     @roles[id] is :bridge and @grips == old @grips + [Grip { ant: id, hold: on }]
   } else {
     identical(self, old self)
@@ -258,6 +290,7 @@ pub fn Colony.lock(edit self, id: AntId) {
 
   claim @taken == old @taken and @eaten == old @eaten
 
+  if @is_called() { return }
   :walker(on, is_laden) = @roles[id] else return
   if is_laden { @spilled += 1 }
   @roles[id] = :bridge

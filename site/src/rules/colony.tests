@@ -92,3 +92,17 @@ test "a comb that drops spills what's in it, but not what's carried or in anothe
   for id in [5, 6] { colony.deliver(id) }
   expect (colony.heap, colony.spilled, colony.stocks[other].left) == (1, 79, 80)
 }
+
+test "no ant can lock on for the 600 steps of a call, which a second call doesn't lengthen" {
+  var colony = bridge_of_three()
+  colony.pick_up(5)
+  for _ in 0..600 {
+    colony.call_back()
+    colony.lock(5)
+    expect colony.roles[5] == :walker(:twig(0), true)
+    colony.count_down()
+  }
+
+  colony.lock(5)
+  expect colony.roles[5] is :bridge
+}
