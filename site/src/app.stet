@@ -1,6 +1,7 @@
 // The page: the picture, with the panels over it.
 import widgets/tooltips { Tooltips }
 import ./life/building
+import ./life/calls
 import ./life/column { Column }
 import ./life/combs
 import ./life/cuts { Cuts }
@@ -17,8 +18,8 @@ import ./viewer { Viewer }
 claim never uses Colony.tear except [falling.snap_overstretched, falling.strike]
 claim never uses falling.strike except [World.move_pointer, World.pelt]
 
-// Each letting go passes through both of these, and so keeps the claims of both.
-claim never uses Colony.let_go except [building.reconsider]
+// Each letting go passes through both of these lists, and so keeps a claim from each.
+claim never uses Colony.let_go except [building.reconsider, calls.melt]
 claim never uses Colony.let_go except [building.try_to_leave]
 
 // Each new grip is checked against the open cuts, and only the pointer opens one.

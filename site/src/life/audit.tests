@@ -84,6 +84,10 @@ pub fn expect_causes(before: Column, after: Column, tangle: Tangle, blows: [Blow
   expect_food_to_add_up(before, after, seconds)
   expect_footsteps_to_be_felt(before, after, seconds)
   expect_combs_to_add_up(before, after, tangle, blows)
+
+  // Only time shortens a call, and no grip is taken during one.
+  expect after.colony.call_steps == max(before.colony.call_steps - (after.steps - before.steps), 0)
+  if before.colony.call_steps > 0 { expect after.colony.grips.all(grip => before.colony.grips.has(grip)) }
 }
 
 fn expect_food_to_add_up(before: Column, after: Column, seconds: F32) {
@@ -126,7 +130,8 @@ fn has_let_go(before: Column, after: Column, id: AntId) -> Bool {
   is_stood_on = before.colony.roles.any(role => role is :walker(on, _) and on == :ant(id))
   footsteps = before.ants[id].footsteps
   has_left = after.colony.roles[id] is not :bridge or after.ants[id].footsteps > footsteps + 1
-  has_left and not is_stood_on and footsteps < before.temper.enough_footsteps
+  has_reason = footsteps < before.temper.enough_footsteps or before.colony.call_steps > 0
+  has_left and not is_stood_on and has_reason
 }
 
 // Whether a walker had this ant beneath it, whatever the colony said that it stood on. One that

@@ -132,7 +132,8 @@ fn lock(edit column: Column, tangle: Tangle, id: AntId, on: Foothold, spot: Vec2
   (ant.at, ant.velocity, ant.aim, ant.footsteps) = (spot, Vec2.zero(), :ant(id), expected_footsteps)
 }
 
-// Each bridge ant takes stock after a survey. It lets go only if its footsteps have thinned out.
+// Outside a call, each bridge ant takes stock after a survey. It lets go only if its footsteps have
+// thinned out.
 pub fn reconsider(edit column: Column, tangle: Tangle) {
   claim before Colony.let_go(_, id, _) {
     old column.ants[id].footsteps < old column.temper.enough_footsteps
@@ -184,7 +185,7 @@ spec fn is_on_top_of(walker: AntId, bearer: AntId, column: Column, tangle: Tangl
 }
 
 // The colony refuses while this ant is a walker's foothold, or another ant depends on it.
-fn try_to_leave(edit column: Column, tangle: Tangle, id: AntId) {
+pub fn try_to_leave(edit column: Column, tangle: Tangle, id: AntId) {
   claim before Colony.let_go(_, leaver, _) {
     every walker in 0..ant_count { not is_on_top_of(walker, leaver, old column, tangle) }
   }

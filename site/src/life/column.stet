@@ -5,13 +5,14 @@ import ../rules/colony { Colony }
 import ../rules/support { AntId, Foothold, ant_count }
 import ./ant { Ant }
 import ./building { Temper }
+import ./calls
 import ./chains
 import ./combs { SmallComb }
 import ./cuts { Cuts }
 import ./falling { Spill }
 import ./stage { tick }
 import ./tangle { Tangle }
-import ./trails { Goal, Trails, survey }
+import ./trails { Goal, Trails, last_resort, survey }
 import ./walking
 
 const steps_between_surveys = 15
@@ -100,6 +101,18 @@ pub fn Column.set_down(edit self, id: AntId, on: Foothold, tangle: Tangle) {
   @ants[id] = Ant { ..@ants[id], offset, aim: on, waited: 0, retreat: 0 }
 }
 
+// No gap will be bridged during a call, so any way round is better than one.
+pub fn Column.gap_toll(self) -> F32 {
+  if @colony.is_called() { last_resort } else { @temper.gap_toll }
+}
+
+// During a call the trails keep to the twigs, so that the bridges empty.
+pub fn Column.lay_trails(edit self, tangle: Tangle) {
+  bearers: List<AntId> = if @colony.is_called() { [] } else { @bridge_ids() }
+  @trails = survey(tangle, bearers.map(id => (id, @ants[id].at)), @gap_toll())
+  for comb in @small_combs { @trails.branch_to(comb.stock, comb.knot, @gap_toll()) }
+}
+
 pub fn Column.step(edit self, tangle: Tangle) {
   claim every grip in @colony.grips { not falling.is_overstretched(grip, @ants, tangle) }
 
@@ -108,9 +121,11 @@ pub fn Column.step(edit self, tangle: Tangle) {
   // The twigs have moved since the last step. A grip that this has broken has to go before an ant
   // steps along it, or is flung by it.
   falling.snap_overstretched(edit self, tangle)
-  if @steps % steps_between_surveys == 0 {
-    @trails = survey(tangle, @bridge_ids().map(id => (id, @ants[id].at)), @temper.gap_toll)
-    for comb in @small_combs { @trails.branch_to(comb.stock, comb.knot, @temper.gap_toll) }
+  is_survey_due = @steps % steps_between_surveys == 0
+  if is_survey_due { @lay_trails(tangle) }
+  if @colony.is_called() {
+    calls.melt(edit self, tangle)
+  } else if is_survey_due {
     building.reconsider(edit self, tangle)
   }
 

@@ -50,7 +50,7 @@ pub fn SmallComb.place(self, tangle: Tangle) -> Vec2 { tangle.knots[@knot].at }
 pub fn hang(edit column: Column, knot: Size) {
   stock = column.colony.hang_comb()
   column.small_combs.push(SmallComb { stock, knot })
-  column.trails.branch_to(stock, knot, column.temper.gap_toll)
+  column.trails.branch_to(stock, knot, column.gap_toll())
 }
 
 pub fn choose(edit column: Column, id: AntId) { choose_among(edit column, id, column.combs()) }

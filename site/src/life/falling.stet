@@ -9,7 +9,7 @@ import ./stage { between, tick }
 import ./tangle { Tangle }
 import ./walking { full_speed }
 
-const breaking_length: F32 = 6.5
+pub const breaking_length: F32 = 6.5
 const gravity: Vec2 = vec2(0, 70)
 const air_drag: F32 = 1.2
 

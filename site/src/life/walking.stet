@@ -3,15 +3,18 @@ import shading { Vec2, saturate }
 import ../rules/support { AntId, Foothold }
 import ./ant { Ant }
 import ./building
+import ./calls
 import ./column { Column }
 import ./combs
+import ./falling { breaking_length }
 import ./stage { between, tick }
 import ./tangle { Tangle }
 import ./trails { Goal, step_effort, unreached }
 
 pub const full_speed: F32 = 14
 
-// A walker gives up on a foothold that has been pulled this far away.
+// A walker gives up on a foothold that has been pulled this far away. During a call it goes as far
+// as any grip does, or it could be stuck on a taut bridge, which then couldn't let go.
 const longest_step: F32 = 6
 
 // An ant that has waited at a gap for this many seconds walks away for a while.
@@ -21,12 +24,14 @@ pub fn walk(edit column: Column, tangle: Tangle, id: AntId) {
   :walker(on, is_laden) = column.colony.roles[id] else return
   if not is_laden { combs.mind_hold_ups(edit column, id) }
   base = column.place_of(on, tangle)
-  if (column.place_of(column.ants[id].aim, tangle) - base).length() > longest_step {
+  reach = if column.colony.is_called() { breaking_length } else { longest_step }
+  if (column.place_of(column.ants[id].aim, tangle) - base).length() > reach {
     column.ants[id].aim = on
   }
 
   target = column.place_of(column.ants[id].aim, tangle)
-  has_arrived = advance(edit column.ants[id], base, target, column.crowd_on(on))
+  top_speed = full_speed * calls.haste(column.colony, on)
+  has_arrived = advance(edit column.ants[id], base, target, top_speed, column.crowd_on(on))
   keep_lane(edit column.ants[id], on, tangle)
 
   // A walker stands on whichever end of its step is nearer.
@@ -53,14 +58,14 @@ fn step_across(edit column: Column, id: AntId, from: Foothold, target: Vec2) {
 
 // Moves an ant toward its target, and returns whether it's there. Bends, crowds and steep slopes
 // all slow it down.
-fn advance(edit ant: Ant, base: Vec2, target: Vec2, crowd: Int) -> Bool {
+fn advance(edit ant: Ant, base: Vec2, target: Vec2, top_speed: F32, crowd: Int) -> Bool {
   ahead = target - base - ant.offset
   distance = ahead.length()
   if distance > 0.01 {
     ant.turn_toward(ahead)
     bend = 1 - ant.heading.dot(ahead) / distance
     ant.slowed = saturate(bend * 4 + F32(crowd - 1) * 0.15) * 0.45
-    speed = full_speed * ant.pace * (1 - ant.slowed) * (1 - ant.heading.y.powi(2) * 0.35)
+    speed = top_speed * ant.pace * (1 - ant.slowed) * (1 - ant.heading.y.powi(2) * 0.35)
     stride = min(speed * tick, distance)
     ant.offset += ahead * (stride / distance)
     ant.move_legs(stride)
@@ -79,6 +84,11 @@ fn keep_lane(edit ant: Ant, on: Foothold, tangle: Tangle) {
 }
 
 fn arrive(edit column: Column, tangle: Tangle, id: AntId, on: Foothold, goal: Goal) {
+  if column.colony.is_called() and on is :ant(bearer) {
+    column.ants[id].aim = calls.way_off(column.colony, bearer)
+    return
+  }
+
   stop = column.trails.stop_at(on) else return
   if on == :twig(column.trails.knot_of(goal)) {
     match goal {

@@ -2,6 +2,7 @@
 import shading { Vec2 }
 import ../rules/colony { Census, Stock }
 import ./building { Temper }
+import ./calls
 import ./column { Column }
 import ./combs
 import ./cuts { Swipe, finger_radius }
@@ -81,8 +82,8 @@ pub fn World.set_wasps(edit self, is_on: Bool) { @wasps.switch(is_on) }
 pub fn World.change_weather(edit self) { @weather.change() }
 
 pub fn World.call_back(edit self) {
-  @column.colony.call_back()
-  @twin.colony.call_back()
+  calls.hear(edit @column, @tangle)
+  calls.hear(edit @twin, @tangle)
 }
 
 pub fn World.tally(self) -> Tally {

@@ -252,6 +252,7 @@ type Mischief =
   | comb(knot: u8)
   | stalk(comb: u8)
   | wasps(Bool)
+  | call
 
 // Places reach well beyond the stage, as they can in a wide or a tall window.
 fn place_from(x: u8, y: u8) -> Vec2 { vec2(F32(x) - 48, F32(y) / 2 - 14) }
@@ -281,6 +282,7 @@ fn make_mischief(edit world: World, mischief: Mischief) {
       swipe_stalk(edit world, hanging.knot)
     }
     :wasps(is_on) => world.set_wasps(is_on)
+    :call => world.call_back()
   }
 }
 
@@ -1184,4 +1186,95 @@ test "a column that plods from a call at the start breaks even for two minutes" 
   }
 
   expect world.tally().heap > 60
+}
+
+// Calls, and returns how many of the seen ants are in bridges after each second.
+fn melt_unharmed(edit world: World) -> List<Int> {
+  var counts = List<Int>()
+  spilled = (world.column.colony.spilled, world.twin.colony.spilled)
+  world.call_back()
+  for _ in 0..10 {
+    watch(edit world, 60)
+    counts.push(world.tally().census.bridge)
+    expect world.tally().census.fallen == 0 and world.twin.colony.census().fallen == 0
+  }
+
+  expect bridge_counts(world) == (0, 0)
+  expect (world.column.colony.spilled, world.twin.colony.spilled) == spilled
+  counts
+}
+
+test "after a reckless minute, a call melts the chains and a new temper builds from bare twigs" {
+  set_time_limit(120s)
+  var world = World.under_way(1)
+  world.set_temper(:reckless)
+  run_for(edit world, 60)
+  built = world.tally().census.bridge
+  counts = melt_unharmed(edit world)
+  expect built > 90 and 0 < counts[0] < built
+
+  world.set_temper(:plodding)
+  run_for(edit world, 20)
+
+  // They bridge just the gap, as the twin does.
+  (seen, unseen) = bridge_counts(world)
+  expect (seen - unseen).abs() <= 3 and not world.column.trails.is_broken()
+}
+
+test "a call leaves the twigs bare and drops nobody, whatever the tangle and the temper" {
+  set_time_limit(600s)
+  for seed in 0..18 {
+    var world = if seed < 9 { World.under_way(seed) } else { rearranged(seed) }
+    world.set_temper(Temper.all[seed % 3])
+    run_for(edit world, 45)
+    expect world.tally().census.bridge > 10
+    _ = melt_unharmed(edit world)
+  }
+}
+
+test "ants that a call leaves on a lone twig get home afterward" {
+  set_time_limit(180s)
+  var (world, island) = with_island(30 * 60)
+  expect world.hang_comb(far_out) is none
+  run_for(edit world, each(15, 35))
+  _ = melt_unharmed(edit world)
+  expect ants_left_at(world, island) > 10
+  run_for(edit world, 90)
+  expect world.column.small_combs.is_empty() and ants_left_at(world, island) <= 2
+}
+
+test "whatever the viewer does during a call, it lasts 10 seconds and leaves the twigs bare" {
+  set_time_limit(300s)
+  seed = each(0..3)
+  var world = World.under_way(seed), rng = random.new(seed), melted = 0
+  for _ in 0..8 {
+    melted += world.tally().census.bridge
+    world.call_back()
+    for step in 0..600 {
+      if rng.chance(0.02) { make_mischief(edit world, any_raiding_mischief(edit rng)) }
+      if rng.chance(0.005) { world.call_back() }
+      expect world.tally().call_seconds == 10 - step / 60
+      watch(edit world, 1)
+    }
+
+    expect bridge_counts(world) == (0, 0) and world.tally().call_seconds == 0
+    world.release()
+    run_for(edit world, 15)
+  }
+
+  expect melted > 100
+}
+
+test "a plodding column does exactly what its twin does, through any calls" {
+  set_time_limit(180s)
+  seed = each(0..3)
+  var world = World(seed), rng = random.new(seed), calls_heard = 0
+  for _ in 0..120 {
+    make_mischief(edit world, if rng.chance(0.1) { :call } else { any_raiding_mischief(edit rng) })
+    if world.tally().call_seconds == 10 { calls_heard += 1 }
+    world.set_temper(:plodding)
+    run_alike(edit world, 1)
+  }
+
+  expect calls_heard >= 3
 }
