@@ -58,13 +58,27 @@ footer > * { pointer-events: auto; }
 footer button[aria-pressed="true"] { background: #f2b04a; color: #231303; }
 .comb-controls label { padding: 0 0.4rem; text-shadow: 0 1px 6px #000c; }
 
-@media (max-width: 1340px) {
+/* The count lies on the button's corner, so that no button moves when it comes. */
+.call { position: relative; display: flex; }
+.call span { position: absolute; top: -0.6rem; right: -0.15rem; padding: 0 0.35rem; border-radius: 4px; line-height: 1.25; }
+.call span { background: #f2b04a; color: #231303; font-weight: 600; font-variant-numeric: tabular-nums; pointer-events: none; }
+
+/* Buttons are larger for a finger. */
+@media (max-width: 1450px), (pointer: coarse) {
   section { bottom: 4rem; }
+}
+
+/* They close up to stay in one row, and on a phone in two. */
+@media (max-width: 830px), (pointer: coarse) and (max-width: 960px) {
+  footer { --gap: 0.2rem; }
+  footer button:not(.icon), .comb-controls label { padding-inline: min(1vw, 0.35rem); font-size: min(14px, 3.8vw); }
+  footer button:not(.icon) svg { display: none; }
 }
 
 /* The buttons take two rows. */
 @media (max-width: 720px) {
   section { bottom: 6.5rem; }
+  @media (pointer: coarse) { section { bottom: 7rem; } }
 }
 
 @media (max-width: 640px) {
@@ -72,16 +86,10 @@ footer button[aria-pressed="true"] { background: #f2b04a; color: #231303; }
   .headcount { width: min(7rem, 33vw); }
 }
 
-/* They still fit in two. */
-@media (max-width: 359px) {
-  footer { --gap: 0.2rem; }
-  footer button:not(.icon) { padding-inline: 0.25rem; }
-  footer button:not(.icon) svg { display: none; }
-}
-
 /* A low window has no room for the bargain under the heap. */
 @media (max-height: 540px) and (orientation: landscape) {
   .bargain { top: 1rem; bottom: auto; }
+  footer { bottom: 0.5rem; }
   h1 { font-size: 1.3rem; }
   .combs { flex-direction: row; gap: 0.6rem; margin-top: 0; }
   .combs svg { display: none; }

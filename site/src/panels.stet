@@ -122,6 +122,7 @@ pub view Controls() {
       <Icon name={icons.cloud_rain}/>
     </button>
     <button on.click={session.send(:new_tangle)}><Icon name={icons.shuffle}/>"New tangle"</button>
+    <CallBack seconds={session.tally?.call_seconds else 0}/>
     <div class="row comb-controls">
       <button
         aria-pressed={session.is_hanging}
@@ -141,6 +142,21 @@ pub view Controls() {
       </label>
     </div>
   </footer>
+}
+
+view CallBack(seconds: Int) {
+  <div class="call">
+    <button
+      disabled={seconds > 0}
+      data-tip="For 10 seconds, the ants in bridges let go and go back to carrying, and none joins one."
+      on.click={session.send(:call_back)}
+    >
+      <Icon name={icons.megaphone}/>"Call back"
+    </button>
+    if seconds > 0 {
+      <span role="timer" aria-label="What's left of the call">"{seconds} s"</span>
+    }
+  </div>
 }
 
 view TemperButton(temper: Temper, label: Str, tip: Str) {

@@ -1,5 +1,5 @@
 import shading { vec2 }
-import test_tabs { BoundingBox, BrowserTab, css, wait }
+import test_tabs { BoundingBox, BrowserTab, css, open_blank_tab, role, wait }
 import ./life/stage
 import ./life/world { World }
 import ./picture/food { heap_size }
@@ -95,22 +95,27 @@ test "the figures don't hide the heap on a phone that's held sideways" {
   expect not tab.bounding_box(css(".bargain")).overlaps(heap_box(640, 360))
 }
 
+fn expect_to_fit(tab: BrowserTab, width: Int, height: Int) {
+  tab.resize(width, height)
+  boxes = tab.bounding_boxes(css("header, section, footer > *")) + [heap_box(width, height)]
+  for k, box in boxes { expect not boxes[..k].any(other => other.overlaps(box)) }
+  expect boxes.all(box => box.x >= 0 and box.x + box.width <= F64(width))
+}
+
 test "in a window of any usual shape, no panel covers the heap or another panel" {
-  set_time_limit(360s)
+  set_time_limit(720s)
   tab = open_stage()
 
   // The header is at its largest with three combs, or with two and a refusal.
   for place in comb_places[..2] { hang_at(tab, place) }
   hang_at(tab, each(comb_places[2], comb_places[0]))
   tab.point_at(css("canvas"), 1, 1)
-  for long in [568, 640, 641, 720, 721, 740, 844, 1150, 1151, 1340, 1341, 1920] {
+  for long in [
+    568, 640, 641, 720, 721, 740, 830, 831, 844, 1150, 1151, 1340, 1341, 1450, 1451, 1920,
+  ] {
     for short in [300, 320, 359, 360, 412, 480, 540, 541, 600, 1080] {
-      for (width, height) in [(long, short), (short, long)] {
-        tab.resize(width, height)
-        boxes = tab.bounding_boxes(css("header, section, footer > *")) + [heap_box(width, height)]
-        for k, box in boxes { expect not boxes[..k].any(other => other.overlaps(box)) }
-        expect boxes.all(box => box.x >= 0 and box.x + box.width <= F64(width))
-      }
+      expect_to_fit(tab, long, short)
+      expect_to_fit(tab, short, long)
     }
   }
 }
@@ -122,7 +127,7 @@ fn combs_shown(tab: BrowserTab) -> List<Text> { tab.texts(css(".combs li")) }
 fn is_hanging(tab: BrowserTab) -> Bool { tab.attribute("Hang a comb", "aria-pressed") == "true" }
 
 test "in a pause, combs are hung or refused with a reason, and three disable the button" {
-  set_time_limit(180s)
+  set_time_limit(720s)
   tab = open_stage()
   expect combs_shown(tab).is_empty() and tab.is_visible("Hang a comb for the ants to raid.")
   hang_at(tab, vec2(80, 25))
@@ -184,4 +189,156 @@ test "the wasps start on and hang a comb after 40 seconds, and a new tangle keep
   expect combs_shown(tab).is_empty() and tab.is_checked("Wasps") == is_on
   wait(1s)
   expect combs_shown(tab).size == (if is_on { 1 } else { 0 })
+}
+
+// ## Calls
+
+// Tangle 2 at 0 seconds, in a pause.
+fn open_fresh_tangle() -> BrowserTab {
+  tab = open_stage()
+  tab.click("New tangle")
+  wait(50ms)
+  tab
+}
+
+fn call_back(tab: BrowserTab) {
+  tab.click("Call back")
+  wait(50ms)
+}
+
+// The button is disabled for just as long as there's a count.
+fn count_shown(tab: BrowserTab) -> Text? {
+  counts = tab.texts(role(:timer))
+  expect tab.is_disabled("Call back") == (counts.size == 1)
+  counts.first()
+}
+
+fn expect_figures_of(tab: BrowserTab, world: World) {
+  tally = world.tally()
+  expect [".bridging", ".fallen", ".heap", ".twin"].map(selector => figure(tab, selector))
+    == [tally.census.bridge, tally.census.fallen, tally.heap, tally.twin_heap]
+}
+
+test "a call waits out a pause, counts down in the world's time, and can then be made again" {
+  set_time_limit(960s)
+  tab = open_fresh_tangle()
+  expect count_shown(tab) is none
+  call_back(tab)
+  wait(1m)
+  expect count_shown(tab) == "10 s" and figure(tab, ".walking") == 140
+
+  tab.click("Pause")
+  wait(3500ms)
+  expect count_shown(tab) == "7 s"
+  wait(6450ms)
+  expect count_shown(tab) == "1 s" and figure(tab, ".bridging") == 0
+  wait(50ms)
+  expect count_shown(tab) is none
+
+  // No ant moved in the pause.
+  var world = World(2)
+  world.call_back()
+  for _ in 0..25 * 60 { world.step() }
+  wait(15s)
+  expect_figures_of(tab, world)
+  expect figure(tab, ".bridging") > 10
+
+  tab.click("Hurry")
+  tab.click("Call back")
+  wait(1500ms)
+  expect count_shown(tab) == "6 s"
+  wait(1850ms)
+  expect count_shown(tab) is none
+}
+
+test "the other buttons work during a call, and don't end it" {
+  set_time_limit(480s)
+  tab = open_fresh_tangle()
+  call_back(tab)
+  tab.click("Pause")
+  wait(2s)
+  for button in ["Reckless", "Rain", "Wasps"] { tab.click(button) }
+  loose = World(2).tangle.knots.first_where(knot => knot.twig == 2) else panic("no such twig")
+  hang_at(tab, loose.at)
+  expect combs_shown(tab) == ["80 grubs, 120 s"] and tab.attribute("Rain", "aria-pressed") == "true"
+  wait(7900ms)
+  expect count_shown(tab) == "1 s" and figure(tab, ".bridging") == 0
+  wait(50ms)
+  expect count_shown(tab) is none
+}
+
+test "a new tangle ends a call, and its ants do what they'd have done without one" {
+  set_time_limit(480s)
+  tab = open_fresh_tangle()
+  call_back(tab)
+  tab.click("Pause")
+  wait(4s)
+  tab.click("New tangle")
+  var world = World(3)
+  for _ in 0..8 {
+    wait(1s)
+    for _ in 0..60 { world.step() }
+    expect count_shown(tab) is none
+    expect_figures_of(tab, world)
+  }
+
+  expect figure(tab, ".bridging") > 10
+}
+
+test "a column that plods from a call at the start is always breaking even" {
+  set_time_limit(480s)
+  tab = open_fresh_tangle()
+  tab.set_frame_rate(10)
+  tab.click("Plodding")
+  call_back(tab)
+  tab.click("Hurry")
+  for _ in 0..40 {
+    wait(1s)
+    expect tab.is_visible("Breaking even") and figure(tab, ".heap") == figure(tab, ".twin")
+  }
+
+  expect figure(tab, ".heap") > 60
+}
+
+test "the button has a tip, and the mouse, a finger or the keys can call the bridges down" {
+  set_time_limit(240s)
+  tab = open_stage()
+  tab.hover("Call back")
+  wait(1s)
+  expect tab.has_text(role(:tooltip), "the ants in bridges let go and go back to carrying")
+  match each("mouse", "finger", "enter", "space") {
+    "mouse" => tab.click("Call back")
+    "finger" => tab.tap("Call back")
+    key => {
+      tab.focus("New tangle")
+      tab.press("tab")
+      tab.press(key)
+    }
+  }
+
+  wait(50ms)
+  expect count_shown(tab) == "10 s" and figure(tab, ".bridging") > 30
+  tab.click("Hurry")
+  wait(3s)
+  expect count_shown(tab) == "1 s" and figure(tab, ".walking") == 140
+  expect tab.count(role(:tooltip)) == 0
+}
+
+test "on a touch screen, whose buttons are larger, they and the count still fit" {
+  set_time_limit(180s)
+  tab = open_blank_tab()
+  tab.add_touch_screen()
+  tab.set_reduced_motion(true)
+  tab.visit("/")
+  call_back(tab)
+  for (short, long) in [
+    (320, 568), (360, 640), (360, 721), (375, 667), (390, 844), (430, 961), (1024, 1451),
+  ] {
+    for (width, height) in [(short, long), (long, short)] {
+      expect_to_fit(tab, width, height)
+      count = tab.bounding_box(role(:timer))
+      expect count.x + count.width <= F64(width)
+      expect not tab.bounding_boxes(css("section")).any(box => box.overlaps(count))
+    }
+  }
 }

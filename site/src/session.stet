@@ -19,7 +19,14 @@ pub table Speed | times: F64 {
   fast          | 3.0
 }
 
-pub type Input = press(Vec2) | hang(Vec2) | move(Vec2) | release | change_weather | new_tangle
+pub type Input =
+  | press(Vec2)
+  | hang(Vec2)
+  | move(Vec2)
+  | release
+  | change_weather
+  | call_back
+  | new_tangle
 
 pub var has_gpu: Bool? = none
 pub var temper = Temper.shrewd
@@ -78,6 +85,7 @@ fn apply(edit world: World, input: Input) {
     :move(place) => world.move_pointer(place)
     :release => world.release()
     :change_weather => world.change_weather()
+    :call_back => world.call_back()
     :new_tangle => world = World(world.seed + 1)
   }
 }

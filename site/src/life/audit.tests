@@ -87,7 +87,9 @@ pub fn expect_causes(before: Column, after: Column, tangle: Tangle, blows: [Blow
 
   // Only time shortens a call, and no grip is taken during one.
   expect after.colony.call_steps == max(before.colony.call_steps - (after.steps - before.steps), 0)
-  if before.colony.call_steps > 0 { expect after.colony.grips.all(grip => before.colony.grips.has(grip)) }
+  if before.colony.call_steps > 0 {
+    expect after.colony.grips.all(grip => before.colony.grips.has(grip))
+  }
 }
 
 fn expect_food_to_add_up(before: Column, after: Column, seconds: F32) {
