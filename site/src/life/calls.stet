@@ -1,6 +1,6 @@
 // What a call back to work does to the bridges. They melt from their furthest ants to the twigs, so
 // that nobody is dropped.
-import ../rules/colony { Colony }
+import ../rules/colony { Colony, heeds_call }
 import ../rules/support { AntId, Foothold, ant_count }
 import ./building
 import ./column { Column }
@@ -23,6 +23,8 @@ pub fn hear(edit column: Column, tangle: Tangle) {
 // Each ant at the end of a chain lets go as soon as its back is clear, whatever its footsteps.
 pub fn melt(edit column: Column, tangle: Tangle) {
   proved require column.colony.call_steps > 0
+
+  claim heeds_call(old column.colony, column.colony, 0)
 
   for id in chain_ends(column) { building.try_to_leave(edit column, tangle, id) }
 }

@@ -1,7 +1,7 @@
 // The column of ants. Its Colony says what each ant is doing, and this adds where each one is.
 import random { Rng }
 import shading { Vec2 }
-import ../rules/colony { Colony }
+import ../rules/colony { Colony, heeds_call }
 import ../rules/support { AntId, Foothold, ant_count }
 import ./ant { Ant }
 import ./building { Temper }
@@ -115,6 +115,7 @@ pub fn Column.lay_trails(edit self, tangle: Tangle) {
 
 pub fn Column.step(edit self, tangle: Tangle) {
   claim every grip in @colony.grips { not falling.is_overstretched(grip, @ants, tangle) }
+  claim heeds_call(old @colony, @colony, 1)
 
   @steps += 1
 
@@ -132,7 +133,12 @@ pub fn Column.step(edit self, tangle: Tangle) {
   @count_riders()
   falling.move_fallen(edit self, tangle)
   chains.hang(edit self, tangle)
-  for id in 0..ant_count { walking.walk(edit self, tangle, id) }
+  for id in 0..ant_count {
+    invariant heeds_call(old @colony, @colony, 0)
+
+    walking.walk(edit self, tangle, id)
+  }
+
   falling.snap_overstretched(edit self, tangle)
   combs.age(edit self, tangle)
   for id, edit ant in @ants { ant.settle(@colony.roles[id] is :bridge) }

@@ -1,6 +1,6 @@
 // The small combs that a column is raiding, and how its ants choose among them.
 import shading { Vec2, direction, random, vec2 }
-import ../rules/colony { is_carrier, small_comb_grubs }
+import ../rules/colony { heeds_call, is_carrier, small_comb_grubs }
 import ../rules/support { AntId, ant_count }
 import ./column { Column }
 import ./falling { Spill, distance_to_line }
@@ -77,6 +77,8 @@ pub fn mind_hold_ups(edit column: Column, id: AntId) {
 
 // Each comb gets a step older, and drops if it's empty or its time is up.
 pub fn age(edit column: Column, tangle: Tangle) {
+  claim heeds_call(old column.colony, column.colony, 0)
+
   for edit comb in column.small_combs { comb.steps_left -= 1 }
   spent = column.small_combs.filter(
     comb => comb.steps_left == 0 or column.colony.stocks[comb.stock].left == 0

@@ -1,6 +1,6 @@
 // Grips that tear, and what becomes of the ants and the food that they held up.
 import shading { Vec2, direction, saturate, vec2 }
-import ../rules/colony { Colony, is_carrier }
+import ../rules/colony { Colony, heeds_call, is_carrier }
 import ../rules/support { AntId, Foothold, Grip, ant_count }
 import ./ant { Ant }
 import ./column { Column, place_in }
@@ -40,6 +40,7 @@ pub fn snap_overstretched(edit column: Column, tangle: Tangle) {
   }
 
   claim every grip in column.colony.grips { not is_overstretched(grip, column.ants, tangle) }
+  claim heeds_call(old column.colony, column.colony, 0)
 
   torn = column.colony.grips.filter(
     grip => (column.place_of(grip.hold, tangle) - column.ants[grip.ant].at).length()
@@ -110,6 +111,8 @@ fn tear(edit column: Column, torn: [Grip]) {
 }
 
 pub fn move_fallen(edit column: Column, tangle: Tangle) {
+  claim heeds_call(old column.colony, column.colony, 0)
+
   for id in 0..ant_count {
     if column.colony.roles[id] is not :fallen { continue }
     if column.ants[id].waited < daze {

@@ -1,5 +1,6 @@
 // Walkers follow the trail to a comb, and carry a grub home.
 import shading { Vec2, saturate }
+import ../rules/colony { heeds_call }
 import ../rules/support { AntId, Foothold }
 import ./ant { Ant }
 import ./building
@@ -21,6 +22,8 @@ const longest_step: F32 = 6
 const patience: F32 = 0.9
 
 pub fn walk(edit column: Column, tangle: Tangle, id: AntId) {
+  claim heeds_call(old column.colony, column.colony, 0)
+
   :walker(on, is_laden) = column.colony.roles[id] else return
   if not is_laden { combs.mind_hold_ups(edit column, id) }
   base = column.place_of(on, tangle)

@@ -1,6 +1,6 @@
 // Everything that lives and moves. It needs no GPU, so it outlasts one that's lost.
 import shading { Vec2 }
-import ../rules/colony { Census, Stock }
+import ../rules/colony { Census, Stock, heeds_call }
 import ./building { Temper }
 import ./calls
 import ./column { Column }
@@ -81,7 +81,18 @@ pub fn World.set_wasps(edit self, is_on: Bool) { @wasps.switch(is_on) }
 
 pub fn World.change_weather(edit self) { @weather.change() }
 
+// Whether a call of 10 seconds has begun, unless one was under way, and no ant has moved for it.
+spec fn has_heard_call(before: Column, after: Column) -> Bool {
+  left = before.colony.call_steps
+  after.colony.call_steps == (if left > 0 { left } else { 10 * 60 })
+    and after.colony.roles == before.colony.roles
+    and after.ants.size == before.ants.size
+    and every id, ant in before.ants { identical(after.ants[id].at, ant.at) }
+}
+
 pub fn World.call_back(edit self) {
+  claim has_heard_call(old @column, @column) and has_heard_call(old @twin, @twin)
+
   calls.hear(edit @column, @tangle)
   calls.hear(edit @twin, @tangle)
 }
@@ -193,6 +204,9 @@ pub fn World.step(edit self) {
     not falling.is_overstretched(grip, @column.ants, @tangle)
   }
 
+  claim heeds_call(old @column.colony, @column.colony, 1)
+    and heeds_call(old @twin.colony, @twin.colony, 1)
+
   @steps += 1
   if @hand is :dragging(drag) { @tangle.pull(drag) }
   @weather.step()
@@ -204,6 +218,9 @@ pub fn World.step(edit self) {
 }
 
 fn World.pelt(edit self) {
+  claim heeds_call(old @column.colony, @column.colony, 0)
+  claim heeds_call(old @twin.colony, @twin.colony, 0)
+
   for drip in copy @weather.drips {
     from = drip - drip_velocity * tick
     tears = falling.strike(edit @column, @tangle, from, drip, drip_radius)

@@ -248,6 +248,13 @@ pub fn Colony.drop_comb(edit self, comb: Size) {
 
 pub fn Colony.is_called(self) -> Bool { @call_steps > 0 }
 
+// Whether any call is this many steps shorter, and no ant has joined a bridge if there was one.
+pub spec fn heeds_call(before: Colony, after: Colony, steps: Int) -> Bool {
+  after.call_steps == max(before.call_steps - steps, 0) and every id in 0..ant_count {
+    if before.call_steps > 0 and after.roles[id] is :bridge { before.roles[id] is :bridge }
+  }
+}
+
 // A second call doesn't lengthen the first.
 pub fn Colony.call_back(edit self) {
   claim @call_steps == (if old @call_steps > 0 { old @call_steps } else { 10 * 60 })
