@@ -39,9 +39,9 @@ claim never uses combs.cut_stalks except [World.move_pointer]
 // Each small comb is hung for both columns at once.
 claim never uses Colony.hang_comb except [World.hang_from]
 
-// Each call is made to both columns at once, and only their steps use it up.
+// Each call is made to both columns at once, and only the world's steps use it up.
 claim never uses Colony.call_back except [World.call_back]
-claim never uses Colony.count_down except [Column.step]
+claim never uses Colony.count_down except [World.step]
 
 // No colony is swapped for a fresh one while its world runs.
 claim never uses Colony.new except [World.new]
