@@ -31,7 +31,7 @@ It needs a browser that has WebGPU.
 ## Calls
 
 - A call lasts 10 seconds of the world's time, and the twin hears it too. Meanwhile the button is disabled, and the page shows the seconds left, rounded up. It may be made in a pause, and nothing moves until time runs.
-- The ants in bridges let go, whatever their temper and their footsteps, over gaps as well as shortcuts. Even so, none lets go under a walker, or while another hangs from it.
+- The ants in bridges let go, whatever their temper and their footsteps, over gaps as well as shortcuts, so that the twigs are bare by the end. Even so, none lets go under a walker, or while another hangs from it.
 - No ant joins a bridge. Walkers go round by the twigs, or wait where there's no way round. When the call ends, they build again by their temper.
 - "New tangle" ends a call. Drags, swipes, rain, combs, wasps and a change of temper work as usual, and don't end it.
 - Until a call is made, the ants do exactly what they did before there were calls.
@@ -59,13 +59,14 @@ These compare shrewd ants' mean heap with their twin's, over 400 seconds that st
 - **A chain is measured from the nearest twig,** counting grips, whichever end it was built from.
 - **Its cargo falls with it.** Only walkers carry food, and a fall adds nothing to the heap. Every grub that has left any comb is being carried, in the heap, eaten or spilled.
 - **A small comb gives a column 80 grubs, no more.** Each is still in it, or was taken or spilled. None is taken from one that's empty or has dropped. A drop spills just what's left, and changes neither the heap nor what's carried.
-- **No ant is refused without a reason.** A walker may step onto any twig or bridge ant. A bridge ant may let go onto one whenever nobody stands on it and the rest stay up without it.
+- **No ant joins a bridge during a call,** and only counting it down shortens one.
+- **No ant is refused without a reason.** The colony lets a walker step onto any twig or bridge ant. A bridge ant may let go onto one whenever nobody stands on it and the rest stay up without it.
 - **Each act changes only what it's about.** Only a delivery or a meal changes the heap, by one grub. Grabbing and eating change no ant's role, and a grip lasts until it's let go or torn.
 
 These are proved of the running world, or checked by the compiler for the whole page (the top of app.stet).
 
 - **Nor does an ant let go under a walker that's striding over it,** which is any walker that's nearer to it than to its own foothold.
-- **An ant lets go only when the footsteps that it feels are too few for its temper.** Counting the footsteps is only tested.
+- **An ant lets go only during a call, or when the footsteps that it feels are too few for its temper.** Counting the footsteps is only tested.
 - **A grip is torn only by the pointer, a drip, or a stretch to more than 6.5 units.** An ant is about 4 long. Which grips the pointer or a drip hits is only tested.
 - **Each new grip is first checked against the open cuts, and isn't taken if the check says that it would mend one. Only the pointer opens a cut.** What that check refuses, and for how long, is only tested.
 - **After each step, no grip is longer than 6.5 units.**
@@ -73,12 +74,13 @@ These are proved of the running world, or checked by the compiler for the whole 
 - **Each small comb is hung for both columns, with 80 grubs in each.** The viewer is refused one while three are hanging, and a refusal changes nothing. The other reasons for refusing are only tested.
 - **Only the code for a walker's arrival takes from a small comb, and only the code for its age and emptiness, or for the pointer, drops one.** Where and when they do is only tested.
 - **The wasps choose a place only while they're on, no small comb hangs, and their count has reached 40 seconds.** The counting and the place are only tested.
+- **A call is made to both columns, lasts 600 steps of the world, and no ant of either joins a bridge in any of them.** Making it moves no ant and changes no role, and a second call doesn't lengthen it. That the bridges do come down is only tested.
 
 The proofs stop there. They don't say that a walker is near its foothold, that a place is a finite number, or that an ant ever does what it may. Nor do they stop code from putting an earlier copy of a Colony back. They cover calls that return: the search for who's still held up is proved to end, but indexes and overflow are checked at run time.
 
 ### What's only tested
 
-These are checked in both columns after each step (life/audit.tests), through random drags, swipes, showers, small combs and changes of temper, and through a yank begun on each of the first 2,400 steps of three tangles.
+These are checked in both columns after each step (life/audit.tests), through random drags, swipes, showers, small combs, calls and changes of temper, and through a yank begun on each of the first 2,400 steps of three tangles.
 
 - A walker is within 7 units of what it stands on, and no ant is as much as its own length under the ground.
 - Each grip that's lost was in the path of a blow, was overstretched, fell with both its ants, or was let go by an ant that was free to.
@@ -86,6 +88,7 @@ These are checked in both columns after each step (life/audit.tests), through ra
 - The heap gains just what's delivered, and the brood eats a 45th of it each second.
 - A small comb drops just when it's empty, its 120 seconds are up or a swipe meets its stalk, and then no ant makes for it.
 - A bridge ant feels one footstep for each walker that steps onto it.
+- No grip is taken during a call.
 
 These are checked on a few chosen runs.
 
@@ -95,13 +98,17 @@ These are checked on a few chosen runs.
 - A twig that's held by a still pointer is exactly where it would have been untouched. The place that's held goes as far as the pointer does, unless an edge or the ground stops it.
 - Over ten ants are in bridges 15 seconds after each shower's last drip lands.
 - With no wasps and no comb hung, both columns end up just where they did before there were small combs, after 150 seconds of mischief on six tangles.
+- Until a call is made, both columns end up just where they did before there were calls, after 150 seconds of mischief with combs and wasps on four tangles.
+- A call leaves the twigs bare in both columns, drops no ant and spills no grub, on 18 tangles, half of them rearranged, in each of the three tempers by turns. A hanging chain of 30 melts in time too. The twigs are also bare after each of 24 calls that are full of drags, swipes, rain and combs.
+- A called ant that's alone lets go within a second. Walkers go round a gap that they'd otherwise bridge. Afterward the ants build again, and those that were left on a lone twig get home, but for two at most.
+- The mouse, a finger or the keys can make a call. Its count follows the world's time, and a new tangle ends it.
 - Ants divide equally among the combs and keep to their choice. They bridge gaps on each branch, and cut its corners unless they plod.
 - They bridge out to a comb on a lone twig and strip it, and 20 and 60 seconds later at most three are left there.
 - While every chain to a comb is cut, the big comb's deliveries are at least half of what they'd have been. With three combs out of reach they're over two fifths.
 - The wasps are late only while there's no place for a comb, and choose the same places each time.
 - A finger or the keys can swipe, drag and hang a comb, and a pinch leaves the world as it would have been.
-- No panel covers a heap of 170 grubs, or another panel, in 240 sizes of window from 568 by 300 up, upright or sideways.
-- A column that plods from the start does exactly what its twin does: on nine tangles through a shower, on three through drags and swipes, and on one through combs that are emptied, cut down and left to drop.
+- No panel covers a heap of 170 grubs, or another panel, in 320 sizes of window from 568 by 300 up, upright or sideways, or in 14 with a touch screen's larger buttons.
+- A column that plods from the start does exactly what its twin does: on nine tangles through a shower, on three through drags and swipes, on three through calls, and on one through combs that are emptied, cut down and left to drop.
 - With wasps on, shrewd ants are ahead on each of tangles 0 to 8, and by over 10% together.
 - Left alone with wasps off, each of tangles 0 to 29 has a mean heap at least 5% above its twin's. Over the 24 rearrangements, shrewd ants are ahead on average, and none is 15% behind. Given the straighter way above, they're within 10%, and keep at least a quarter fewer ants in bridges.
 - On tangles 0 to 2, a reckless column is behind its twin at each second from 100 to 500.
@@ -136,13 +143,18 @@ The rest were settled in the building.
 - A swipe has to cross a stalk, or come to rest on it. Grazing isn't enough, as it is for a grip.
 - As a bridge to a lone twig dissolves, an ant or two may be left on the far side, too few to bridge back.
 - The wasps' 40 seconds start when the page opens or a tangle is grown, and start over when they're switched off or a comb hangs. "The trail" is the seen column's best way to the big comb, and its best way back.
+- A called bridge parts at the ants that are furthest from a twig, and each part melts back to its own twig. Its ants take no new grips, and stop straining across gaps. So a swipe at either end now drops that part.
+- Walkers that are on a bridge at a call leave it by the shortest chain, even if that's back the way they came. One hurries if it has more ants to cross than the call has seconds left. Most bridges are gone in two or three seconds, and the longest take nearly all ten.
+- An ant that still can't let go when a call ends stays in its bridge, and goes by its temper again. No run has shown one.
+- During a call "the trail" is the way round by the twigs, so the wasps may have to wait for a place.
+- A call brings down a bridge that was eased out over a gap that's too wide to build across, and the ants can't put that back until the twig is moved nearer.
 
 ## The code
 
 It's all in site/src.
 
 - **rules/** has the proved part, in whole numbers.
-- **life/** moves things, with no GPU. Start at world.stet. building.stet has the ants' decisions about bridges, and combs.stet those about combs.
+- **life/** moves things, with no GPU. Start at world.stet. building.stet has the ants' decisions about bridges, combs.stet those about combs, and calls.stet how a call melts the bridges.
 - **picture/** draws them. Start at scene.stet. There are no images or meshes.
 - session.stet runs the frames, viewer.stet hears the pointer, keyboard.stet hears the keys, and panels.stet has the figures and buttons.
 
