@@ -51,32 +51,39 @@ These compare shrewd ants' mean heap with their twin's, over 400 seconds that st
 
 ### What's proved
 
-`Colony`, in site/src/rules, records what each ant is doing and what it holds. No other code can edit that record except through its methods.
+A *grip* is a bridge ant's hold on a twig or on another bridge ant. Distances are in units, and an ant is about 4 long. The world moves in steps, 60 to a second.
+
+The first rules are proved of `Colony`, in site/src/rules, which records what each ant is doing and what it holds. Other code can change that record only through its methods.
 
 - **Walkers, bridge ants and fallen ants always total 140.**
-- **An ant never chooses to let go while a walker stands on it.** No other ant loses its last chain to a twig by that, either, though a bridge that's left weaker may snap later.
+- **An ant never chooses to let go while a walker stands on it,** or while it's another ant's last link to a twig. The rest of its bridge may still snap a moment later, and fall.
 - **Any group that loses its last connection to a twig falls.** Every bridge ant is joined to a twig by a chain of grips, and every walker stands on a twig or a bridge ant. Ants fall only when grips tear, and none falls that's still joined.
-- **A chain is measured from the nearest twig,** counting grips, whichever end it was built from.
 - **Its cargo falls with it.** Only walkers carry food, and a fall adds nothing to the heap. Every grub that has left any comb is being carried, in the heap, eaten or spilled.
+- **A chain's length is counted in grips from the nearest twig,** whichever end it was built from.
 - **A small comb gives a column 80 grubs, no more.** Each is still in it, or was taken or spilled. None is taken from one that's empty or has dropped. A drop spills just what's left, and changes neither the heap nor what's carried.
-- **No ant joins a bridge during a call,** and only counting it down shortens one.
-- **No ant is refused without a reason.** The colony lets a walker step onto any twig or bridge ant. A bridge ant may let go onto one whenever nobody stands on it and the rest stay up without it.
-- **Each act changes only what it's about.** Only a delivery or a meal changes the heap, by one grub. Grabbing and eating change no ant's role, and a grip lasts until it's let go or torn.
+- **No ant joins a bridge during a call.**
+- **The record refuses no move without a reason.** It lets a walker step onto any twig or bridge ant. It lets a bridge ant let go whenever nobody stands on it and the rest stay up without it.
+- **Each act changes only what it's about.** Only a delivery or a meal changes the heap, by one grub. Taking another grip, or eating, changes no ant's role. A grip lasts until it's let go or torn, or its ants fall.
 
-These are proved of the running world, or checked by the compiler for the whole page (the top of app.stet).
+The rest are proved of the running world, or checked by the compiler for the whole page (the top of app.stet).
 
-- **Nor does an ant let go under a walker that's striding over it,** which is any walker that's nearer to it than to its own foothold.
+- **No ant lets go under a walker that's striding over it,** which is any walker that's nearer to it than to its own foothold.
 - **An ant lets go only during a call, or when the footsteps that it feels are too few for its temper.** Counting the footsteps is only tested.
-- **A grip is torn only by the pointer, a drip, or a stretch to more than 6.5 units.** An ant is about 4 long. Which grips the pointer or a drip hits is only tested.
-- **Each new grip is first checked against the open cuts, and isn't taken if the check says that it would mend one. Only the pointer opens a cut.** What that check refuses, and for how long, is only tested.
+- **A grip is torn only by the pointer, a drip, or a stretch to more than 6.5 units.** Which grips the pointer or a drip hits is only tested.
 - **After each step, no grip is longer than 6.5 units.**
-- **Only the code for a walker's arrival delivers a grub, and only the code for the brood eats one.** Where and how often they do is only tested.
-- **Each small comb is hung for both columns, with 80 grubs in each.** The viewer is refused one while three are hanging, and a refusal changes nothing. The other reasons for refusing are only tested.
-- **Only the code for a walker's arrival takes from a small comb, and only the code for its age and emptiness, or for the pointer, drops one.** Where and when they do is only tested.
+- **Only the pointer opens a cut, and no grip is taken unless a check finds that it would mend none.** What that check refuses, and for how long, is only tested.
+- **Only an arriving walker takes a grub from a small comb or delivers one, and only the brood eats one.** Where and how often they do is only tested.
+- **Each small comb gives both columns a stock of 80 grubs.** The viewer is refused one while three are hanging, and a refusal changes nothing. The other reasons for refusing, and that the twin's copy hangs in the same place, are only tested.
+- **Only the code that ages a small comb, or the pointer, drops one.** That it drops just when it's empty, old or swiped is only tested.
 - **The wasps choose a place only while they're on, no small comb hangs, and their count has reached 40 seconds.** The counting and the place are only tested.
-- **A call is made to both columns, lasts 600 steps of the world, and no ant of either joins a bridge in any of them.** Making it moves no ant and changes no role, and a second call doesn't lengthen it. That the bridges do come down is only tested.
+- **Both columns hear a call, and for its 600 steps no ant of either joins a bridge.** Making it moves no ant and changes no role, and a second call doesn't lengthen it. That the twigs end up bare, and that nobody falls as the bridges melt, are only tested, and each fails in rare cases (REVIEWS.md).
 
-The proofs stop there. They don't say that a walker is near its foothold, that a place is a finite number, or that an ant ever does what it may. Nor do they stop code from putting an earlier copy of a Colony back. They cover calls that return: the search for who's still held up is proved to end, but indexes and overflow are checked at run time.
+The proofs stop there.
+
+- They're about the world, and not the page. That the buttons reach it, that it keeps time, and that the picture and the figures show it are only tested.
+- They don't say that an ant ever does what it may, that a walker is near its foothold, or that a place is a finite number.
+- They don't stop code from putting an earlier copy of a Colony back.
+- They don't rule out a crash or a hang. The search for who's still held up is proved to end, but indexes and overflow are checked only as the page runs.
 
 ### What's only tested
 
@@ -145,7 +152,7 @@ The rest were settled in the building.
 - The wasps' 40 seconds start when the page opens or a tangle is grown, and start over when they're switched off or a comb hangs. "The trail" is the seen column's best way to the big comb, and its best way back.
 - A called bridge parts at the ants that are furthest from a twig, and each part melts back to its own twig. Its ants take no new grips, and stop straining across gaps. So a swipe at either end now drops that part.
 - Walkers that are on a bridge at a call leave it by the shortest chain, even if that's back the way they came. One hurries if it has more ants to cross than the call has seconds left. Most bridges are gone in two or three seconds, and the longest take nearly all ten.
-- An ant that still can't let go when a call ends stays in its bridge, and goes by its temper again. No run has shown one.
+- An ant that still can't let go when a call ends stays in its bridge, and goes by its temper again. That's rare, and has been seen where one hangs along a crowded twig.
 - During a call "the trail" is the way round by the twigs, so the wasps may have to wait for a place.
 - A call brings down a bridge that was eased out over a gap that's too wide to build across, and the ants can't put that back until the twig is moved nearer.
 
