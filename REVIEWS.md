@@ -16,7 +16,7 @@ Two more inputs do it, and in neither does an ant fall without the call.
 - The same, but from (59, 32), with 30 moves to the right, 200 ms apart. The page shows 7 fallen.
 - On `World.under_way(1)`, with wasps on, choose plodding. Drag evenly from (121, 59) to (18, 39) over 23 seconds, and then from (90, 52) to (68, 49) over 26, moving before each step, and holding still for 30 steps before each release. Call. 20 ants fall, and 7 grubs are spilled.
 
-Those are the only three in about 18,000 dry calls that were watched for falls. Each call came just after a twig was let go. README.md allows that "a bridge that's left weaker may snap later", but it didn't say that a call could drop one.
+Those are the only three in about 18,000 dry calls that were watched for falls. All three came just after a twig was let go. README.md allows that "a bridge that's left weaker may snap later", but it didn't say that a call could drop one.
 
 ### 2. A call can end with an ant still in a bridge, on a twig that it could have stepped onto
 
