@@ -438,23 +438,74 @@ fn fingerprint(column: Column) -> (Int, Int, Int) {
   (column.colony.taken, column.colony.grips.size, places)
 }
 
-// These figures were recorded before there were small combs.
+// Whether the twig that's held is nearly as low as it can be dragged, leaving out its sway.
+fn is_held_to_ground(world: World) -> Bool {
+  for k, knot in world.tangle.knots {
+    if world.pointed_twig() != knot.twig { continue }
+    if world.tangle.take_hold(k, knot.at).start.y > 85 { return true }
+  }
+
+  false
+}
+
+fn has_low_comb(world: World) -> Bool {
+  (world.column.small_combs + world.twin.small_combs).any(comb => comb.place(world.tangle).y > 75)
+}
+
+// Makes the mischief and runs on, but leaves it out if it drags a twig to the ground, or swipes
+// while a comb hangs low. Returns whether it was made.
+fn play_above_ground(edit world: World, mischief: Mischief, seconds: Int) -> Bool {
+  var tried = copy world
+  make_mischief(edit tried, mischief)
+  var is_low = tried.swipes > world.swipes and has_low_comb(world)
+  for _ in 0..seconds * 60 {
+    if is_low { break }
+    tried.step()
+    is_low = is_held_to_ground(tried)
+  }
+
+  if is_low { run_for(edit world, seconds) } else { world = tried }
+  not is_low
+}
+
+// These figures were recorded from code that did just what it had before there were small combs.
 test "with no wasps and no comb hung, the ants do exactly what they always did" {
   set_time_limit(180s)
   (seed, seen, unseen) = each(
-    (0, (595, 14, 28419104), (639, 26, 26520051)),
-    (1, (438, 106, 24667512), (467, 32, 21807724)),
-    (2, (517, 125, 16630568), (740, 20, 16024938)),
-    (3, (754, 188, 21643348), (860, 12, 19990267)),
+    (0, (581, 139, 20018710), (638, 25, 18094523)),
+    (1, (434, 164, 18339182), (504, 29, 15500569)),
+    (2, (569, 120, 15667437), (772, 20, 15510181)),
+    (3, (616, 110, 19432823), (703, 20, 19534729)),
     (4, (571, 77, 18284616), (573, 22, 17608431)),
     (5, (510, 33, 22628992), (521, 20, 22590737)),
   )
-  var world = World.under_way(seed), rng = random.new(seed)
-  for _ in 0..30 {
-    make_mischief(edit world, any_mischief(edit rng))
-    run_for(edit world, 5)
+  var world = World.under_way(seed), rng = random.new(seed), made = 0
+  while made < 30 {
+    if play_above_ground(edit world, any_mischief(edit rng), 5) { made += 1 }
   }
 
+  expect fingerprint(world.column) == seen and fingerprint(world.twin) == unseen
+}
+
+fn after_many_drags(seed: Int) -> World {
+  var world = with_wasps(World.under_way(seed)), rng = random.new(seed), made = 0
+  while made < 40 {
+    drag = Mischief.drag(u8(rng.below(256)), u8(rng.between(40, 215)), u8(rng.below(200)))
+    if play_above_ground(edit world, drag, 2) and world.is_being_dragged() { made += 1 }
+  }
+
+  world
+}
+
+// These figures were recorded before the ground could tip a twig.
+test "through forty drags that stay above the ground, the ants do exactly what they always did" {
+  set_time_limit(180s)
+  (seed, seen, unseen) = each(
+    (0, (320, 43, 20834884), (363, 68, 15588528)),
+    (1, (412, 82, 19432344), (444, 18, 16182207)),
+    (2, (407, 32, 18590860), (480, 31, 21083582)),
+  )
+  world = after_many_drags(seed)
   expect fingerprint(world.column) == seen and fingerprint(world.twin) == unseen
 }
 
@@ -1117,19 +1168,18 @@ test "a plodding column does exactly what its twin does, however its combs end" 
 
 // ## Calls
 
-// These figures were recorded before there were calls.
+// These figures were recorded from code that did just what it had before there were calls.
 test "until a call is made, the ants do exactly what they always did, with combs and wasps too" {
   set_time_limit(180s)
   (seed, seen, unseen) = each(
     (0, (486, 263, 24836993), (402, 19, 21136764)),
-    (1, (511, 107, 17903073), (418, 23, 16150055)),
-    (2, (450, 28, 21591575), (406, 42, 21405442)),
-    (3, (434, 310, 21509555), (486, 34, 20101443)),
+    (1, (514, 267, 17489898), (429, 16, 15056030)),
+    (2, (472, 19, 20640881), (424, 28, 20324260)),
+    (3, (432, 326, 23292278), (547, 38, 20310777)),
   )
-  var world = with_wasps(World.under_way(seed)), rng = random.new(seed)
-  for _ in 0..30 {
-    make_mischief(edit world, any_raiding_mischief(edit rng))
-    run_for(edit world, 5)
+  var world = with_wasps(World.under_way(seed)), rng = random.new(seed), made = 0
+  while made < 30 {
+    if play_above_ground(edit world, any_raiding_mischief(edit rng), 5) { made += 1 }
   }
 
   expect fingerprint(world.column) == seen and fingerprint(world.twin) == unseen
