@@ -242,6 +242,39 @@ test "a twig that's taken hold of from beside it goes as far as the pointer does
   expect (world.tangle.knots[held].at - vec2(103, 25)).length() > 3
 }
 
+// Moves a pointer that's at `from` evenly, before each step.
+fn glide(edit world: World, from: Vec2, to: Vec2, steps: Int) {
+  for k in 1..=steps {
+    world.move_pointer(from.mix(to, F32(k) / F32(steps)))
+    world.step()
+  }
+}
+
+const high_up: Vec2 = vec2(111, 31)
+const low_down: Vec2 = vec2(111, 88)
+
+test "a twig that's pulled to the ground lies there, held or let go, until it's lifted" {
+  var world = World.under_way(1)
+  held = world.tangle.pick(high_up) else panic("a twig is near there")
+  twig = world.tangle.knots[held].twig
+  world.press(high_up)
+  glide(edit world, high_up, low_down, 120)
+  for step in 0..6 * 60 {
+    if step == 3 * 60 { world.release() }
+    world.step()
+    expect world.tangle.knots[held].at.y > 82
+    if step > 30 {
+      expect world.tangle.knots.all(knot => knot.twig != twig or knot.at.y > 79)
+    }
+  }
+
+  place = copy world.tangle.knots[held].at
+  world.press(place)
+  glide(edit world, place, place - vec2(0, 40), 120)
+  run_for(edit world, 1)
+  expect (world.tangle.knots[held].at - place + vec2(0, 40)).length() < 1
+}
+
 // ## Whatever the viewer does
 
 type Mischief =
