@@ -1,4 +1,6 @@
+import random
 import ./layout { grow_tangle }
+import ./stage { between }
 
 fn still_tangle(seed: Int) -> Tangle {
   var tangle = grow_tangle(seed)
@@ -65,4 +67,69 @@ test "a twig that's held against an edge doesn't drift out past it" {
     tangle.sway(F32(step) * tick, 1)
     if step > 60 { expect (tangle.knots[held].at - limit).length() < 0.5 }
   }
+}
+
+fn furthest_move(before: Tangle, after: Tangle, twig: Size) -> F32 {
+  var furthest: F32 = 0
+  for k, knot in after.knots {
+    if knot.twig == twig {
+      furthest = max(furthest, (knot.at - before.knots[k].at).length())
+    }
+  }
+
+  furthest
+}
+
+test "wherever a twig is held, once it's pulled down to the ground it only sways and drifts" {
+  set_time_limit(120s)
+  var untouched = grow_tangle(each(1..10))
+  untouched.sway(25, 0)
+  for held, knot in untouched.knots {
+    if knot.twig == 0 { continue }
+    var tangle = copy untouched, laid = copy untouched, drag = tangle.take_hold(held, knot.at)
+    for step in 1..=330 {
+      drag.to = knot.at.mix(vec2(knot.at.x, 88), min(F32(step) / 120, 1))
+      tangle.pull(drag)
+      tangle.sway(25 + F32(step) * tick, 0)
+      if step == 150 { laid = copy tangle }
+      if step > 150 { expect furthest_move(laid, tangle, knot.twig) <= 3 }
+    }
+
+    // It went most of the way, and didn't just stop where it first touched.
+    expect tangle.knots[held].at.y > 78
+  }
+}
+
+// The air is still here, so nothing but the pointer could move a twig.
+test "on any path, a twig rises only with the pointer, stops when it does, and stays above ground" {
+  set_time_limit(120s)
+  var rng = random.new(each(0..3)), landings = 0
+  for seed in 0..100 {
+    var tangle = still_tangle(seed)
+    loose = tangle.knots.filter(knot => knot.twig > 0)
+    knot = copy loose[rng.below(loose.size)]
+    held = tangle.pick(knot.at) else panic("a twig is there")
+    var drag = tangle.take_hold(held, knot.at)
+    for _ in 0..5 {
+      from = drag.to
+      to = vec2(between(edit rng, -20, 180), between(edit rng, 40, 120))
+      steps = [1, 20, 150][rng.below(3)]
+      var laid = copy tangle
+      for step in 1..=steps + 150 {
+        drag.to = from.mix(to, min(F32(step) / F32(steps), 1))
+        was = tangle.knots[held].at.y
+        tangle.pull(drag)
+        tangle.sway(0, 0)
+        expect tangle.knots[held].at.y > min(was, drag.to.y - 0.2) - 0.02
+        expect tangle.knots.all(other => other.at.y <= stage.ground_y)
+        if step == steps + 45 { laid = copy tangle }
+      }
+
+      expect furthest_move(laid, tangle, knot.twig) < 0.1
+      if tangle.knots[held].at.y < to.y - 1 { landings += 1 }
+    }
+  }
+
+  // Some were stopped short by the ground, and some weren't.
+  expect 100 < landings < 400
 }
