@@ -103,9 +103,10 @@ These are checked on a few chosen runs.
 - A swipe cuts each grip that it crosses or whose middle it grazes, and no others. A pointer that isn't pressed cuts none.
 - For 3 seconds after a swipe tears a grip, neither column takes a grip across it within 8 units of the tear, however quick, slow or shaky the swipe. A second cut, one or two seconds after the first, drops the long bridge 30 times in 30.
 - A twig that's held by a still pointer is exactly where it would have been untouched. The place that's held goes as far as the pointer does, unless an edge or the ground stops it.
+- The ground never carries a held place back, and a twig that's pulled down to it stops when the pointer does. That's checked from each loose knot of nine tangles, and on 300 wandering drags.
 - Over ten ants are in bridges 15 seconds after each shower's last drip lands.
-- With no wasps and no comb hung, both columns end up just where they did before there were small combs, after 150 seconds of mischief on six tangles.
-- Until a call is made, both columns end up just where they did before there were calls, after 150 seconds of mischief with combs and wasps on four tangles.
+- With no wasps and no comb hung, both columns end up just where they did before there were small combs, after 150 seconds of mischief on six tangles. That mischief drags no twig to the ground, and swipes at no low comb.
+- Until a call is made, both columns end up just where they did before there were calls, after 150 seconds of such mischief with combs and wasps on four tangles. Forty drags above the ground, on each of three tangles, end just as they did before the ground could tip a twig.
 - A call leaves the twigs bare in both columns, drops no ant and spills no grub, on 18 tangles, half of them rearranged, in each of the three tempers by turns. A hanging chain of 30 melts in time too. The twigs are also bare after each of 24 calls that are full of drags, swipes, rain and combs.
 - A called ant that's alone lets go within a second. Walkers go round a gap that they'd otherwise bridge. Afterward the ants build again, and those that were left on a lone twig get home, but for two at most.
 - The mouse, a finger or the keys can make a call. Its count follows the world's time, and a new tangle ends it.
@@ -142,6 +143,7 @@ The rest were settled in the building.
 - A swipe is the pointer's whole path from press to release, and a cut is as wide as the swipe that made it. So near a tear it also bars a grip whose middle is within 1.8 units of that path.
 - A cut bridge's loose ends swing. So while the cut is open, no ant strains across it, takes a torn grip again, or takes or gives a grip while it hangs across the cut. A cut isn't a wall, though. A chain may swing through it, and ants may join up again to one side of it or build round it, as they often do round a click.
 - A held twig goes on swaying and drifting, and the pointer's movement is added to that. So in a long hold it may drift from the pointer.
+- A twig that's pushed against the ground tips over, but only while the pointer moves. So one that's held near its lower end may be left leaning. It rests about 3 units above the ground, which leaves it room to drift.
 - A finger does nothing until it has moved a little, since it may be the first of a pinch. A tap can hang a comb, though, as the finger lifts.
 - "Hang a comb" gives the picture the focus, so that the keys can choose the place at once.
 - The combs take turns for the ants' choices. A fallen ant chooses afresh once it has climbed the stump.

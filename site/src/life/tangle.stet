@@ -5,6 +5,13 @@ import ./stage { tick }
 // How far from a twig the pointer may be, and still pick it up.
 const picking_distance: F32 = 4.5
 
+// In each step, a held twig goes this share of the way to the pointer.
+const easing: F32 = tick * 12
+
+// How far one end of a twig may swing about the other as it tips over on the ground, for each unit
+// that the pointer moves. The least come first.
+const tips: List<F32> = [0, 1, -1, 2, -2, 3, -3, 4, -4]
+
 // A point on a twig, which an ant can stand on. The wood runs from each knot to its `parent`.
 // `offset` is measured from the twig's center, before the twig is turned, and `at` is on the stage.
 pub data Knot {
@@ -19,8 +26,9 @@ pub data Knot {
 pub data Twig { center: Vec2, length: F32, angle: F32 = 0, is_fixed: Bool = false }
 
 // The viewer has hold of a knot, and the pointer has since gone `from` one place `to` another.
-// `start` is where the knot then hung, leaving out its sway.
-pub data Drag { knot: Size, start: Vec2, from: Vec2, to: Vec2 }
+// `start` is where the knot then hung, leaving out its sway. `followed` trails the pointer as the
+// knot would if nothing stopped it.
+pub data Drag { knot: Size, start: Vec2, from: Vec2, to: Vec2, followed: Vec2 }
 
 pub data Tangle {
   twigs: List<Twig> = [],
@@ -43,7 +51,7 @@ pub fn Tangle.pick(self, place: Vec2) -> Size? {
 pub fn Tangle.take_hold(self, knot: Size, pointer: Vec2) -> Drag {
   twig = @twigs[@knots[knot].twig]
   start = twig.center + @knots[knot].offset.rotate(direction(twig.angle))
-  Drag { knot, start, from: pointer, to: pointer }
+  Drag { knot, start, from: pointer, to: pointer, followed: pointer }
 }
 
 // The knot goes as far as the pointer has, from where it would have swayed to untouched. It's never
@@ -55,24 +63,45 @@ fn Drag.goal(self, untouched: Vec2) -> Vec2 {
 }
 
 // The twig slides and turns as a stick on a table would, so pulling one end mostly swings it.
-pub fn Tangle.pull(edit self, drag: Drag) {
+pub fn Tangle.pull(edit self, edit drag: Drag) {
+  stride = (drag.to - drag.followed) * easing
+  drag.followed += stride
+
   knot = @knots[drag.knot]
-  edit twig = @twigs[knot.twig]
+  twig = @twigs[knot.twig]
   lever = knot.offset.rotate(direction(twig.angle))
   pulled_so_far = twig.center + lever - drag.start
-  shift = (drag.goal(knot.at - pulled_so_far) - knot.at) * (tick * 12)
-  twig.angle += lever.cross(shift) / (twig.length.powi(2) / 8 + lever.length_squared())
-  twig.center += shift + lever - knot.offset.rotate(direction(twig.angle))
-  @lift_off_ground(knot.twig)
+  shift = (drag.goal(knot.at - pulled_so_far) - knot.at) * easing
+  turn = lever.cross(shift) / (twig.length.powi(2) / 8 + lever.length_squared())
+  free = twig.moved(knot, shift, turn)
+  is_clear = free.center.y <= @lowest_center(knot.twig, free.angle)
+  @twigs[knot.twig] = if is_clear { free } else { @grounded(knot, shift, stride.length()) }
 }
 
-fn Tangle.lift_off_ground(edit self, index: Size) {
-  edit twig = @twigs[index]
-  for knot in @knots {
-    if knot.twig != index { continue }
-    below_center = knot.offset.rotate(direction(twig.angle)).y
-    twig.center.y = min(twig.center.y, stage.ground_y - 3 - below_center)
-  }
+// The held knot shifts, and the twig turns about it.
+fn Twig.moved(self, held: Knot, shift: Vec2, turn: F32) -> Twig {
+  angle = @angle + turn
+  (lever, new_lever) = (held.offset.rotate(direction(@angle)), held.offset.rotate(direction(angle)))
+  Twig { ..self, center: @center + (shift + lever - new_lever), angle }
+}
+
+// A twig that meets the ground tips over by no more than it needs to, and otherwise stops short.
+// A pull that the ground resists never ends, so what limits the tipping is the pointer's `stride`.
+fn Tangle.grounded(self, held: Knot, shift: Vec2, stride: F32) -> Twig {
+  twig = @twigs[held.twig]
+  best = tips
+      .map(tip => twig.moved(held, shift, tip * stride / twig.length))
+      .min_by(tipped => max(tipped.center.y - @lowest_center(held.twig, tipped.angle), 0))
+    else panic("there are tips to try")
+  y = min(best.center.y, @lowest_center(held.twig, best.angle))
+  Twig { ..best, center: vec2(best.center.x, y) }
+}
+
+// The y of this twig's center when it rests on the ground at this angle, with room to drift.
+fn Tangle.lowest_center(self, twig: Size, angle: F32) -> F32 {
+  turn = direction(angle)
+  depths = @knots.filter(knot => knot.twig == twig).map(knot => knot.offset.rotate(turn).y)
+  stage.ground_y - 3 - (depths.max() else panic("every twig has knots"))
 }
 
 // Puts each knot where its twig now is. `wind` is 0 in still air, and 1 in a shower.

@@ -9,9 +9,9 @@ fn still_tangle(seed: Int) -> Tangle {
 }
 
 fn drag_for_two_seconds(edit tangle: Tangle, knot: Size, to: Vec2) {
-  drag = Drag { ..tangle.take_hold(knot, tangle.knots[knot].at), to }
+  var drag = Drag { ..tangle.take_hold(knot, tangle.knots[knot].at), to }
   for _ in 0..120 {
-    tangle.pull(drag)
+    tangle.pull(edit drag)
     tangle.sway(0, 0)
   }
 }
@@ -61,9 +61,9 @@ test "a twig that's held against an edge doesn't drift out past it" {
   var tangle = still_tangle(each(0..3))
   held = tangle.knots.size - 1
   (to, limit) = each((vec2(-50, -50), vec2(2, 4)), (vec2(250, -50), vec2(158, 4)))
-  drag = Drag { ..tangle.take_hold(held, tangle.knots[held].at + vec2(3, 0)), to }
+  var drag = Drag { ..tangle.take_hold(held, tangle.knots[held].at + vec2(3, 0)), to }
   for step in 0..300 * 60 {
-    tangle.pull(drag)
+    tangle.pull(edit drag)
     tangle.sway(F32(step) * tick, 1)
     if step > 60 { expect (tangle.knots[held].at - limit).length() < 0.5 }
   }
@@ -89,7 +89,7 @@ test "wherever a twig is held, once it's pulled down to the ground it only sways
     var tangle = copy untouched, laid = copy untouched, drag = tangle.take_hold(held, knot.at)
     for step in 1..=330 {
       drag.to = knot.at.mix(vec2(knot.at.x, 88), min(F32(step) / 120, 1))
-      tangle.pull(drag)
+      tangle.pull(edit drag)
       tangle.sway(25 + F32(step) * tick, 0)
       if step == 150 { laid = copy tangle }
       if step > 150 { expect furthest_move(laid, tangle, knot.twig) <= 3 }
@@ -118,7 +118,7 @@ test "on any path, a twig rises only with the pointer, stops when it does, and s
       for step in 1..=steps + 150 {
         drag.to = from.mix(to, min(F32(step) / F32(steps), 1))
         was = tangle.knots[held].at.y
-        tangle.pull(drag)
+        tangle.pull(edit drag)
         tangle.sway(0, 0)
         expect tangle.knots[held].at.y > min(was, drag.to.y - 0.2) - 0.02
         expect tangle.knots.all(other => other.at.y <= stage.ground_y)

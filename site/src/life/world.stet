@@ -208,7 +208,7 @@ pub fn World.step(edit self) {
     and heeds_call(old @twin.colony, @twin.colony, 1)
 
   @steps += 1
-  if @hand is :dragging(drag) { @tangle.pull(drag) }
+  if edit @hand is :dragging(drag) { @tangle.pull(edit drag) }
   @weather.step()
   @tangle.sway(@seconds(), @weather.rain)
   @pelt()
