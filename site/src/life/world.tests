@@ -1,5 +1,6 @@
 import random { Rng }
 import shading { Vec2, direction, vec2 }
+import ../picture/comb { small_cells, stalks }
 import ../rules/colony { Stock, is_carrier }
 import ../rules/support { AntId, Foothold, ant_count }
 import ./audit { Blow }
@@ -932,6 +933,65 @@ test "the twin's copy counts for no limit, and can be cut down after the seen co
   expect (world.column.small_combs.size, world.twin.small_combs.size) == (3, 4)
   swipe_stalk(edit world, knot)
   expect world.twin.small_combs.map(comb => comb.stock) == [2, 3]
+}
+
+// ## Low combs
+
+// How far down the lowest cell of any small comb is drawn.
+fn bottom_of_combs(world: World) -> F32 {
+  small_cells(world.column, world.tangle).map(cell => cell.center.y + cell.width * 0.6).max()
+    else panic("there's no comb")
+}
+
+test "a low comb rests whole on the ground, and drops when its stalk is swiped where it's drawn" {
+  var world = World.under_way(1), place = vec2(37, 78)
+  if each(false, true) {
+    drag_for_a_second(edit world, place, vec2(52.5, 98.75))
+    place = vec2(52.5, 85)
+  }
+
+  expect world.hang_comb(place) is none
+  watch(edit world, 60)
+  expect small_cells(world.column, world.tangle).size == 80 and 88.8 < bottom_of_combs(world) <= 89
+
+  stalk = stalks(world.column, world.tangle)[0]
+  (middle, across) = (stalk.from.mix(stalk.to, 0.4), (stalk.to - stalk.from).perpendicular())
+  stroke(edit world, middle + across * 50, middle - across * 0.2)
+  expect world.column.small_combs.is_empty() and world.twin.small_combs.is_empty()
+}
+
+test "a comb that rests on the ground is raided as usual" {
+  set_time_limit(120s)
+  var world = World.under_way(1)
+  expect world.hang_comb(vec2(37, 78)) is none
+  while not world.column.small_combs.is_empty() {
+    expect bottom_of_combs(world) <= 89
+    world.step()
+  }
+
+  expect world.column.colony.stocks[0].taken == 80 and world.twin.colony.stocks[0].taken > 40
+}
+
+test "a comb that's carried down comes to rest without a jump, and hangs straight when it's lifted" {
+  var world = World.under_way(1)
+  expect world.hang_comb(high_up) is none
+  comb = copy world.column.small_combs[0]
+  hanging = small_cells(world.column, world.tangle)[0].center - comb.place(world.tangle)
+  world.press(high_up)
+  for (from, to) in [(high_up, low_down), (low_down, low_down - vec2(0, 42))] {
+    for step in 1..=180 {
+      was = small_cells(world.column, world.tangle)[0].center
+      world.move_pointer(from.mix(to, min(F32(step) / 120, 1)))
+      watch(edit world, 1)
+      expect (small_cells(world.column, world.tangle)[0].center - was).length() < 1.5
+      expect bottom_of_combs(world) <= 89
+    }
+
+    expect (bottom_of_combs(world) > 88.8) == (to == low_down)
+  }
+
+  lifted = small_cells(world.column, world.tangle)[0].center - comb.place(world.tangle)
+  expect (lifted - hanging).length() < 0.001 and world.twin.small_combs.size == 1
 }
 
 // ## A comb that's out of reach
