@@ -25,6 +25,7 @@ It needs a browser that has WebGPU.
 - The wasps choose a loose twig, on the stage and at least 15 units from the trail, and wait if there's no such place. The same play gives the same places. A new tangle has no small combs, and keeps the switch.
 - Ants that leave the stump divide equally among all the combs. Each keeps to its choice until it has a grub, or the comb is gone, or it has been held up for long.
 - A comb rides with its twig, and is no foothold. It drops when it's empty, after 120 seconds, or when a swipe crosses its stalk, and the grubs still in it are spilled. Rain doesn't harm it.
+- A comb that would reach below the ground rests on it instead, whole, and still on its stalk, whoever hung it and however it got there. It's raided as usual, and a swipe cuts its stalk where that's drawn.
 - The twin has its own unseen copy of each, with 80 grubs, which lasts until that copy is empty, its time is up or its stalk is swiped. Only the seen combs count for the limits and the wasps.
 - With wasps off and no comb hung, the ants do exactly what they did before there were small combs.
 
@@ -110,6 +111,7 @@ These are checked on a few chosen runs.
 - A call leaves the twigs bare in both columns, drops no ant and spills no grub, on 18 tangles, half of them rearranged, in each of the three tempers by turns. A hanging chain of 30 melts in time too. The twigs are also bare after each of 24 calls that are full of drags, swipes, rain and combs.
 - A called ant that's alone lets go within a second. Walkers go round a gap that they'd otherwise bridge. Afterward the ants build again, and those that were left on a lone twig get home, but for two at most.
 - The mouse, a finger or the keys can make a call. Its count follows the world's time, and a new tangle ends it.
+- At any height, a small comb hangs straight or rests on the ground, with no cell under it. It goes from one to the other without a jump, and its stalk is cut where it shows.
 - Ants divide equally among the combs and keep to their choice. They bridge gaps on each branch, and cut its corners unless they plod.
 - They bridge out to a comb on a lone twig and strip it, and 20 and 60 seconds later at most three are left there.
 - While every chain to a comb is cut, the big comb's deliveries are at least half of what they'd have been. With three combs out of reach they're over two fifths.
@@ -149,6 +151,7 @@ The rest were settled in the building.
 - The combs take turns for the ants' choices. A fallen ant chooses afresh once it has climbed the stump.
 - "Held up for long" is 5 seconds of waiting at gaps or backing away from them, on one trip. The ant then prefers a comb whose trail is unbroken. That goes for the big comb too, while a small one hangs.
 - Ants take a comb's grubs at the top of its stalk. It's drawn in front of the twigs so that its cells show, and ants on a twig behind it are drawn over it.
+- A comb on the ground stays upright, and slides out from under its twig so that its stalk shows. It goes toward the half of the stage that it wasn't hung in.
 - A swipe has to cross a stalk, or come to rest on it. Grazing isn't enough, as it is for a grip.
 - As a bridge to a lone twig dissolves, an ant or two may be left on the far side, too few to bridge back.
 - The wasps' 40 seconds start when the page opens or a tangle is grown, and start over when they're switched off or a comb hangs. "The trail" is the seen column's best way to the big comb, and its best way back.

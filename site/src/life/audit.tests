@@ -217,11 +217,15 @@ fn expect_combs_to_add_up(before: Column, after: Column, tangle: Tangle, blows: 
 
     expect now.taken == was.taken + takers
 
-    // A swipe takes no time, and the blows within a step are drips, which do a comb no harm.
+    // Where a low comb's stalk ends is checked in picture/comb.tests.
     top = tangle.knots[comb.knot].at
+    end = if top.y < 76 { top + vec2(0, 3.6) } else { comb.stalk_end(tangle) }
+
+    // A swipe takes no time, and the blows within a step are drips, which do a comb no harm.
     swipes = blows.filter(_ => steps == 0)
-    margin = swipes.map(swipe => swipe.cutting_margin(top, top + vec2(0, 3.6))).min() else 99
-    is_touched = swipes.any(swipe => (swipe.to - top - vec2(0, 1.8)).length() < 2.1)
+    margin = swipes.map(swipe => swipe.cutting_margin(top, end)).min() else 99
+    is_touched =
+      swipes.any(swipe => (swipe.to - (top + end) / 2).length() < (end - top).length() / 2 + 0.3)
     is_spent = now.taken == 80 or comb.steps_left == steps
     if after.small_combs.first_where(other => other.stock == comb.stock) is some(later) {
       expect later.knot == comb.knot and later.steps_left == comb.steps_left - steps

@@ -100,7 +100,7 @@ test "during a call, even reckless walkers go round a narrow gap to any comb, an
   march(edit column, twigs, 20)
   expect column.bridge_ids().any(id => column.ants[id].at.y < 30)
   hear(edit column, twigs)
-  combs.hang(edit column, 1)
+  combs.hang(edit column, twigs, 1)
   for goal in column.combs() {
     expect column.trails.route(twigs.home_knot, goal)
       .any(hold => column.place_of(hold, twigs).y > 69)

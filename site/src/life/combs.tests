@@ -15,7 +15,7 @@ fn three_branches(gap: F32, temper: Temper) -> (Column, Tangle) {
   tops = [F32(60), 90, 120].map(x => vec2(x, 60 - gap))
   twigs = trail_with(tops.map(top => (top, top + vec2(0, 20))))
   var column = Column(twigs, 1, temper: temper)
-  for top in tops { hang(edit column, knot_at(twigs, top)) }
+  for top in tops { hang(edit column, twigs, knot_at(twigs, top)) }
   (column, twigs)
 }
 
@@ -70,7 +70,7 @@ test "ants cut the corner of a branch, unless they plod" {
   twigs = trail_with([(corners[0], corners[1]), (corners[1], corners[2])])
   temper = each(Temper.all)
   var column = Column(twigs, 1, temper: temper)
-  hang(edit column, knot_at(twigs, corners[2]))
+  hang(edit column, twigs, knot_at(twigs, corners[2]))
   march(edit column, twigs, 25)
   is_cut = column.bridge_ids().any(id => (column.ants[id].at - corners[1]).length() < 20)
   expect is_cut == (temper != :plodding)
@@ -80,7 +80,7 @@ test "a comb that no ant reaches drops after just 120 seconds, with all its grub
   set_time_limit(120s)
   twigs = trail_with([(vec2(80, -90), vec2(80, -80))])
   var column = Column(twigs, 1)
-  hang(edit column, knot_at(twigs, vec2(80, -90)))
+  hang(edit column, twigs, knot_at(twigs, vec2(80, -90)))
   for _ in 0..120 * 60 {
     expect column.small_combs.size == 1
     column.step(twigs)
@@ -127,7 +127,7 @@ test "three combs beyond any chain's reach don't starve the brood" {
 test "an ant tries another comb after five seconds at a gap, and not before" {
   twigs = rig([(vec2(0, 80), vec2(2, 80)), (vec2(120, 80), vec2(160, 80))])
   var column = Column(twigs, 1), delays = List.filled(ant_count, 0), switches = 0
-  hang(edit column, knot_at(twigs, vec2(150, 80)))
+  hang(edit column, twigs, knot_at(twigs, vec2(150, 80)))
   while not column.small_combs.is_empty() {
     before = copy column
     column.step(twigs)

@@ -193,8 +193,8 @@ fn World.hang_from(edit self, knot: Size) {
   claim @twin.colony.stocks == old @twin.colony.stocks + [Stock { left: 80 }]
   claim @column.colony.grips == old @column.colony.grips
 
-  combs.hang(edit @column, knot)
-  combs.hang(edit @twin, knot)
+  combs.hang(edit @column, @tangle, knot)
+  combs.hang(edit @twin, @tangle, knot)
 }
 
 // ## Time

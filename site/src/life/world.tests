@@ -4,6 +4,7 @@ import ../picture/comb { small_cells, stalks }
 import ../rules/colony { Stock, is_carrier }
 import ../rules/support { AntId, Foothold, ant_count }
 import ./audit { Blow }
+import ./combs { SmallComb }
 import ./cuts { Cuts }
 import ./stage { between }
 import ./tangle { Knot }
@@ -313,7 +314,7 @@ fn make_mischief(edit world: World, mischief: Mischief) {
     :comb(knot) =>
       _ = world.hang_comb(copy world.tangle.knots[Int(knot) % world.tangle.knots.size].at)
     :stalk(comb) => if world.twin.small_combs.get(Int(comb) % 4) is some(hanging) {
-      swipe_stalk(edit world, hanging.knot)
+      swipe_stalk(edit world, copy hanging)
     }
     :wasps(is_on) => world.set_wasps(is_on)
     :call => world.call_back()
@@ -885,9 +886,10 @@ test "a comb rides with its twig, and is raided only where it now hangs" {
   expect world.column.colony.stocks[0].taken > 10 and world.twin.colony.stocks[0].taken > 10
 }
 
-fn swipe_stalk(edit world: World, knot: Size) {
-  middle = world.tangle.knots[knot].at + vec2(0, 2)
-  stroke(edit world, middle + vec2(300, 0), middle - vec2(1, 0))
+fn swipe_stalk(edit world: World, comb: SmallComb) {
+  along = (comb.stalk_end(world.tangle) - comb.place(world.tangle)).normalize_or_zero()
+  (middle, across) = (comb.place(world.tangle) + along * 2, vec2(along.y, -along.x))
+  stroke(edit world, middle + across * 300, middle - across)
   world.release()
 }
 
@@ -896,7 +898,7 @@ test "a comb whose stalk is swiped falls and spills, but carriers still deliver 
   var world = with_comb_near_home()
   while world.column.colony.stocks[0].left > 50 { world.step() }
   before = copy world
-  swipe_stalk(edit world, before.column.small_combs[0].knot)
+  swipe_stalk(edit world, before.column.small_combs[0])
   expect world.column.colony.stocks == [Stock { left: 0, taken: 30, spilled: 50 }]
   expect world.column.colony.spilled == before.column.colony.spilled + 50
   expect world.tally().heap == before.tally().heap
@@ -931,7 +933,7 @@ test "the twin's copy counts for no limit, and can be cut down after the seen co
   }
 
   expect (world.column.small_combs.size, world.twin.small_combs.size) == (3, 4)
-  swipe_stalk(edit world, knot)
+  swipe_stalk(edit world, copy world.twin.small_combs[0])
   expect world.twin.small_combs.map(comb => comb.stock) == [2, 3]
 }
 
@@ -1190,7 +1192,7 @@ test "the wasps' wait starts over when they're switched off, or the viewer hangs
   } else {
     expect world.hang_comb(near_home) is none
     run_for(edit world, 1)
-    swipe_stalk(edit world, world.column.small_combs[0].knot)
+    swipe_stalk(edit world, copy world.column.small_combs[0])
   }
 
   expect wait_for_wasps(edit world).0 == 40 * 60
@@ -1247,7 +1249,7 @@ test "a plodding column does exactly what its twin does, however its combs end" 
   world.set_wasps(true)
   island = world.tangle.knots[world.column.small_combs[2].knot].twig
   for second in 0..120 {
-    if second == 30 { swipe_stalk(edit world, world.column.small_combs[1].knot) }
+    if second == 30 { swipe_stalk(edit world, copy world.column.small_combs[1]) }
     keep_cutting(edit world, island, 1)
     expect_twins_alike(world)
     expect world.column.small_combs.any(comb => comb.stock == 2) == (second < 119)

@@ -70,12 +70,7 @@ pub data Cell { center: Vec2, turn: Vec2, width: F32, on_comb: Vec2, grub_radius
 
 pub fn small_cells(column: Column, tangle: Tangle) -> List<Cell> {
   hanging = column.small_combs.flat_map(comb => {
-    cells_of(
-      comb.place(tangle) + combs.middle,
-      vec2(1, 0),
-      1,
-      column.colony.stocks[comb.stock].left,
-    )
+    cells_of(comb.center(tangle), vec2(1, 0), 1, column.colony.stocks[comb.stock].left)
   })
 
   column.husks.flat_map(husk => cells_of(husk.at, husk.heading, freshness(husk), 0)) + hanging
@@ -108,7 +103,7 @@ pub fn Cell.color_at(self, at: Vec2, light: Light) -> Rgba? {
 pub fn stalks(column: Column, tangle: Tangle) -> List<Bead> {
   column.small_combs.map(comb => Bead {
     from: comb.place(tangle),
-    to: comb.place(tangle) + combs.stalk * 1.2,
+    to: comb.place(tangle).mix(comb.stalk_end(tangle), 1.2),
     radius: combs.stalk_radius,
     color: paper_color * 0.7,
     is_limb: true,

@@ -4,7 +4,7 @@ import ../life/rigs { gap_of, march }
 test "a small comb has a cell for each grub, and they empty one by one until it falls" {
   twig = gap_of(0)
   var column = Column(twig, 1), was_full = List.filled(80, true)
-  combs.hang(edit column, 60)
+  combs.hang(edit column, twig, 60)
   while not column.small_combs.is_empty() {
     is_full = small_cells(column, twig).map(cell => cell.grub_radius > 0)
     expect is_full.size == 80 and is_full.count(it => it) == column.colony.stocks[0].left
@@ -55,7 +55,7 @@ test "at any height, a comb hangs straight or rests on the ground, whole, and on
   set_time_limit(120s)
   knot = each(0, 30, 50, 81)
   var twig = gap_of(0), column = Column(twig, 1), was = List<Cell>()
-  combs.hang(edit column, knot)
+  combs.hang(edit column, twig, knot)
   for tenths in 700..=890 {
     twig.knots[knot].at.y = F32(tenths) / 10
     cells = small_cells(column, twig)
