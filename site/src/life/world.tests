@@ -1377,6 +1377,40 @@ test "a call leaves the twigs bare and drops nobody, whatever the tangle and the
   }
 }
 
+// Presses, moves one unit at a time with this many steps after each, and lets go.
+fn inch_along(edit world: World, from: Vec2, units: Int, steps: Int) {
+  world.press(from)
+  for k in 1..=units.abs() {
+    world.move_pointer(from + vec2(F32(if units < 0 { -k } else { k }), 0))
+    for _ in 0..steps { world.step() }
+  }
+
+  world.release()
+}
+
+fn ease(edit world: World, from: Vec2, to: Vec2, seconds: Int) {
+  world.press(from)
+  glide(edit world, from, to, seconds * 60)
+  for _ in 0..30 { world.step() }
+  world.release()
+}
+
+test "a call drops nobody from a bridge that has just been pulled taut" {
+  set_time_limit(120s)
+  var world = with_wasps(World.under_way(1))
+  match each(0..3) {
+    0 => inch_along(edit world, vec2(103, 19), -36, 6)
+    1 => inch_along(edit world, vec2(59, 32), 30, 12)
+    else => {
+      world.set_temper(:plodding)
+      ease(edit world, vec2(121, 59), vec2(18, 39), 23)
+      ease(edit world, vec2(90, 52), vec2(68, 49), 26)
+    }
+  }
+
+  _ = melt_unharmed(edit world)
+}
+
 test "ants that a call leaves on a lone twig get home afterward" {
   set_time_limit(180s)
   var (world, island) = with_island(30 * 60)
