@@ -1,9 +1,11 @@
-import shading { Vec2, vec2 }
+import random { Rng }
+import shading { Vec2, direction, vec2 }
 import ../rules/support { Grip }
 import ./audit
 import ./building { Temper }
 import ./combs
 import ./rigs { gap_of, march, put_walker, rig, strung_bridge }
+import ./stage { between }
 
 // Runs what's left of a call, in which nothing is done to the bridges, and so nobody may fall.
 fn see_out_call(edit column: Column, tangle: Tangle) {
@@ -91,6 +93,54 @@ test "a walker gets off a bridge that's stretched almost to breaking" {
   hear(edit column, twigs)
   see_out_call(edit column, twigs)
   expect column.colony.census().walkers == ant_count
+}
+
+// A chain with a walker on each ant, and this many more ants locked on round it.
+fn thick_bridge(twigs: Tangle, length: AntId, extra: Int, edit rng: Rng) -> Column {
+  var column = strung_bridge(twigs, length)
+  for id in length..length + extra {
+    bearer = rng.below(length)
+    put_walker(edit column, twigs, id, :ant(bearer))
+    column.colony.lock(id)
+    column.ants[id].at += direction(between(edit rng, 0, 7)) * between(edit rng, 2, 4)
+    for other in 0..id {
+      is_near = (column.ants[other].at - column.ants[id].at).length() < 6.4
+      if is_near and other != bearer and column.colony.held_by(id).size < 4 {
+        column.colony.grab(Grip { ant: id, hold: :ant(other) })
+      }
+    }
+  }
+
+  for id in 0..length {
+    put_walker(edit column, twigs, length + extra + id, :ant(id))
+  }
+
+  column
+}
+
+test "however taut, thick or long a bridge is, a call in a high wind melts it and drops nothing" {
+  set_time_limit(300s)
+  var rng = random.new(each(0..3))
+  for _ in 0..25 {
+    length = rng.between(1, 18)
+    var twigs = gap_of(F32(length + 1) * (6.4 - between(edit rng, 0, 1.5).powi(3)))
+    var column = thick_bridge(twigs, length, rng.below(length * 3), edit rng)
+    spilled = column.colony.spilled
+    hear(edit column, twigs)
+    while column.colony.is_called() {
+      // No twig sways as fast as this, even at its tip in a shower.
+      gust = (F32(column.steps) * tick * 1.3).cos() * 3 * tick
+      for edit knot in twigs.knots {
+        knot.at.x += if knot.twig == 0 { -gust } else { gust }
+      }
+
+      column.step(twigs)
+      audit.expect_places_to_match_roles(column, twigs)
+      expect column.colony.census().fallen == 0 and column.colony.spilled == spilled
+    }
+
+    expect column.colony.census().walkers == ant_count
+  }
 }
 
 test "during a call, even reckless walkers go round a narrow gap to any comb, and never wait" {
