@@ -33,6 +33,7 @@ It needs a browser that has WebGPU.
 
 - A call lasts 10 seconds of the world's time, and the twin hears it too. Meanwhile the button is disabled, and the page shows the seconds left, rounded up. It may be made in a pause, and nothing moves until time runs.
 - The ants in bridges let go, whatever their temper and their footsteps, over gaps as well as shortcuts, so that the twigs are bare by the end. Even so, none lets go under a walker, or while another hangs from it.
+- A call by itself drops no ant and spills no grub, however taut the bridge. A swipe, a drip or a yank during one still can.
 - No ant joins a bridge. Walkers go round by the twigs, or wait where there's no way round. When the call ends, they build again by their temper.
 - "New tangle" ends a call. Drags, swipes, rain, combs, wasps and a change of temper work as usual, and don't end it.
 - Until a call is made, the ants do exactly what they did before there were calls.
@@ -77,7 +78,7 @@ The rest are proved of the running world, or checked by the compiler for the who
 - **Each small comb gives both columns a stock of 80 grubs.** The viewer is refused one while three are hanging, and a refusal changes nothing. The other reasons for refusing, and that the twin's copy hangs in the same place, are only tested.
 - **Only the code that ages a small comb, or the pointer, drops one.** That it drops just when it's empty, old or swiped is only tested.
 - **The wasps choose a place only while they're on, no small comb hangs, and their count has reached 40 seconds.** The counting and the place are only tested.
-- **Both columns hear a call, and for its 600 steps no ant of either joins a bridge.** Making it moves no ant and changes no role, and a second call doesn't lengthen it. That the twigs end up bare, and that nobody falls as the bridges melt, are only tested, and each fails in rare cases (REVIEWS.md).
+- **Both columns hear a call, and for its 600 steps no ant of either joins a bridge.** Making it moves no ant and changes no role, and a second call doesn't lengthen it. That the twigs end up bare, and that nobody falls as the bridges melt, are only tested. An ant under a crowd may outlast a call, as the choices below say.
 
 The proofs stop there.
 
@@ -108,7 +109,7 @@ These are checked on a few chosen runs.
 - Over ten ants are in bridges 15 seconds after each shower's last drip lands.
 - With no wasps and no comb hung, both columns end up just where they did before there were small combs, after 150 seconds of mischief on six tangles. That mischief drags no twig to the ground, and swipes at no low comb.
 - Until a call is made, both columns end up just where they did before there were calls, after 150 seconds of such mischief with combs and wasps on four tangles. Forty drags above the ground, on each of three tangles, end just as they did before the ground could tip a twig.
-- A call leaves the twigs bare in both columns, drops no ant and spills no grub, on 18 tangles, half of them rearranged, in each of the three tempers by turns. A hanging chain of 30 melts in time too. The twigs are also bare after each of 24 calls that are full of drags, swipes, rain and combs.
+- A call leaves the twigs bare in both columns, drops no ant and spills no grub, on 18 tangles, half of them rearranged, in each of the three tempers by turns. So it does after three drags that leave a bridge taut, and for 75 drawn bridges, from slack to nearly breaking, on swaying twigs. A hanging chain of 30 melts in time too. The twigs are also bare after each of 24 calls that are full of drags, swipes, rain and combs.
 - A called ant that's alone lets go within a second. Walkers go round a gap that they'd otherwise bridge. Afterward the ants build again, and those that were left on a lone twig get home, but for two at most.
 - The mouse, a finger or the keys can make a call. Its count follows the world's time, and a new tangle ends it.
 - At any height, a small comb hangs straight or rests on the ground, with no cell under it. It goes from one to the other without a jump, and its stalk is cut where it shows.
@@ -134,6 +135,7 @@ The owner settled these.
 - Plodding ants keep the shortcuts that they already have, for as long as those are busy.
 - Shrewd shortcuts should pay on every tangle as it's grown. Where the viewer has left little to gain, they may lose a little.
 - A cut stays open. For 3 seconds of the world's time after a swipe tears a grip, no ant takes a grip across that swipe within 8 units of the tear. A faint mark shows the cut, and fades. The twin's cuts do the same, unseen. Drips and stretching leave no cut.
+- A call may end with an ant still in a bridge, while a crowd strides over it. It then goes by its temper again. That's rare, and has been seen where one hangs along a crowded twig.
 
 The rest were settled in the building.
 
@@ -157,7 +159,7 @@ The rest were settled in the building.
 - The wasps' 40 seconds start when the page opens or a tangle is grown, and start over when they're switched off or a comb hangs. "The trail" is the seen column's best way to the big comb, and its best way back.
 - A called bridge parts at the ants that are furthest from a twig, and each part melts back to its own twig. Its ants take no new grips, and stop straining across gaps. So a swipe at either end now drops that part.
 - Walkers that are on a bridge at a call leave it by the shortest chain, even if that's back the way they came. One hurries if it has more ants to cross than the call has seconds left. Most bridges are gone in two or three seconds, and the longest take nearly all ten.
-- An ant that still can't let go when a call ends stays in its bridge, and goes by its temper again. That's rare, and has been seen where one hangs along a crowded twig.
+- During a call each bridge ant keeps within 6.4 units of the next foothold on its shortest chain to a twig. So a taut bridge may snap as it thins, but only at a grip that holds nobody up, and a part whose twig is eased away goes with it.
 - During a call "the trail" is the way round by the twigs, so the wasps may have to wait for a place.
 - A call brings down a bridge that was eased out over a gap that's too wide to build across, and the ants can't put that back until the twig is moved nearer.
 
