@@ -105,6 +105,59 @@ test "a lone finger swipes or drags from where it landed" {
   expect_same_future(tab, world)
 }
 
+// ## A pointer that isn't pressed
+
+fn move_mouse(tab: BrowserTab, place: Vec2) {
+  tab.point_at(css("canvas"), F64(place.x * scale), F64(place.y * scale))
+}
+
+test "a mouse that hovers over a bridge during a finger's swipe cuts nothing" {
+  set_time_limit(180s)
+  tab = open_stage()
+  touch(tab, 1, vec2(66, 70))
+  slide(tab, 1, vec2(70, 66))
+  for place in [vec2(78, 30), vec2(86, 66)] { move_mouse(tab, place) }
+  slide(tab, 1, vec2(86, 66))
+  tab.finger_up()
+  wait(50ms)
+  expect figure(tab, ".fallen") == 0
+  expect_same_future(tab, World.under_way(session.first_seed))
+}
+
+test "a twig stays under a finger while the mouse crosses the picture and leaves it" {
+  set_time_limit(180s)
+  tab = open_stage()
+  var world = World.under_way(session.first_seed)
+  touch(tab, 1, vec2(65, 54))
+  world.press(vec2(65, 54))
+  for place in [vec2(60, 54), vec2(50, 45)] {
+    slide(tab, 1, place)
+    world.move_pointer(place)
+    for x in [20, 140] { move_mouse(tab, vec2(F32(x), 30)) }
+    tab.hover("Rain")
+    wait(1s)
+    run_for(edit world, 1)
+  }
+
+  tab.finger_up()
+  world.release()
+  expect_same_future(tab, world)
+}
+
+test "a swipe or a drag has ended if its mouse next moves with no button down" {
+  set_time_limit(240s)
+  tab = open_stage()
+  move_mouse(tab, each(vec2(80, 70), vec2(65, 54)))
+  tab.pointer_down()
+
+  // This is a move to (80, 50), just above the long bridge, as if the release had been lost.
+  tab.fire_event(css("canvas"), "pointermove")
+  move_mouse(tab, vec2(72, 70))
+  wait(1s)
+  tab.pointer_up()
+  expect_same_future(tab, World.under_way(session.first_seed))
+}
+
 // ## The keyboard
 
 // The ring starts at (80, 50).
