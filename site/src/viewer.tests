@@ -1,4 +1,5 @@
-import random
+import random { Rng }
+import shading { floor }
 import test_tabs { BrowserTab, css, wait }
 import ./life/stage { between }
 import ./life/world { World }
@@ -156,6 +157,44 @@ test "a swipe or a drag has ended if its mouse next moves with no button down" {
   wait(1s)
   tab.pointer_up()
   expect_same_future(tab, World.under_way(session.first_seed))
+}
+
+// The mouse hovers, leaves the picture, or clicks the button that does nothing.
+fn stir_mouse(tab: BrowserTab, edit rng: Rng) {
+  move_mouse(tab, vec2(between(edit rng, 20, 140), between(edit rng, 25, 80)))
+  match rng.below(3) {
+    0 => tab.hover("Rain")
+    1 => tab.right_click(css("canvas"))
+    else => {}
+  }
+}
+
+test "whatever an unpressed mouse does meanwhile, a finger does just what it would have alone" {
+  set_time_limit(360s)
+  tab = open_stage()
+  var world = World.under_way(session.first_seed), rng = random.new(1)
+  tab.click("Pause")
+  for round in 0..6 {
+    loose = world.tangle.knots.filter(knot => knot.twig > 0 and 25 < knot.at.y < 80)
+    is_drag = round % 2 == 0
+    var at = if is_drag { loose[rng.below(loose.size)].at.map(floor) } else { vec2(80, 85) }
+    touch(tab, 1, at)
+    stir_mouse(tab, edit rng)
+    world.press(at)
+    for _ in 0..2 {
+      at += vec2(F32(rng.between(-10, 10)), if is_drag { 4 } else { -20 })
+      slide(tab, 1, at)
+      world.move_pointer(at)
+      stir_mouse(tab, edit rng)
+      wait(500ms)
+      for _ in 0..30 { world.step() }
+    }
+
+    tab.finger_up()
+    world.release()
+  }
+
+  expect_same_future(tab, world)
 }
 
 // ## The keyboard
