@@ -118,6 +118,7 @@ These are checked on a few chosen runs.
 - While every chain to a comb is cut, the big comb's deliveries are at least half of what they'd have been. With three combs out of reach they're over two fifths.
 - The wasps are late only while there's no place for a comb, and choose the same places each time.
 - A finger or the keys can swipe, drag and hang a comb, and a pinch leaves the world as it would have been.
+- Only the pointer that pressed steers a swipe or a drag. A mouse that hovers, leaves the picture or right-clicks changes nothing that a finger does. If a pressed mouse next moves with no button down, its swipe or drag has ended, and that move cuts nothing. A pen goes by the same code, but no test has one.
 - No panel covers a heap of 170 grubs, or another panel, in 320 sizes of window from 568 by 300 up, upright or sideways, or in 14 with a touch screen's larger buttons.
 - A column that plods from the start does exactly what its twin does: on nine tangles through a shower, on three through drags and swipes, on three through calls, and on one through combs that are emptied, cut down and left to drop.
 - With wasps on, shrewd ants are ahead on each of tangles 0 to 8, and by over 10% together.

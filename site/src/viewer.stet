@@ -7,6 +7,9 @@ import ./session
 
 var pointers = Pointers()
 
+// The id of the lone pointer that's pressed. Until it lets go, another is heard only if it presses.
+var holder: Int? = none
+
 // Where a lone finger came down. It may be the first of a pinch, so it presses only once it moves.
 var landing: Vec2? = none
 
@@ -18,20 +21,30 @@ fn place_of(event: PointerEvent) -> Vec2 {
   session.lens.place_at(vec2(F32(event.x), F32(event.y)), window_of(event))
 }
 
+fn is_bystander(event: PointerEvent) -> Bool { @holder is some(id) and id != event.id }
+
+// The page may miss a release, as when a menu opens over it.
+fn has_no_button_down(event: PointerEvent) -> Bool {
+  not event.touch and browser.event_of(event.handle)?.as<MouseEvent>()?.buttons == 0
+}
+
 fn press(event: PointerEvent) {
   if event.button != 0 { return }
   keyboard.let_go()
   @pointers.press(event)
   if @pointers.count() > 1 {
     lift_hand()
-  } else if event.touch {
-    @landing = place_of(event)
-  } else {
-    session.press(place_of(event))
+    return
   }
+
+  @holder = event.id
+  if event.touch { @landing = place_of(event) } else { session.press(place_of(event)) }
 }
 
 fn move(event: PointerEvent) {
+  if is_bystander(event) { return }
+  if @holder == event.id and has_no_button_down(event) { release(event) }
+
   // The viewer has one hand. If the keys kept it pressed, it would sweep from the ring to here.
   keyboard.let_go()
   if @pointers.move(event) is some(motion) {
@@ -48,18 +61,20 @@ fn move(event: PointerEvent) {
 
 // A tap does nothing else, but it can hang a comb.
 fn lift(event: PointerEvent) {
+  if is_bystander(event) { return }
   if session.is_hanging and @landing is some(place) { session.press(place) }
   release(event)
 }
 
 fn release(event: PointerEvent) {
+  if is_bystander(event) { return }
   keyboard.let_go()
   @pointers.cancel(event)
   lift_hand()
 }
 
 fn lift_hand() {
-  @landing = none
+  (@holder, @landing) = (none, none)
   session.send(:release)
 }
 
