@@ -169,6 +169,23 @@ test "the button or Escape cancels a hanging, and forgets the refusal" {
   expect tab.is_visible("Press a twig to hang the comb there.")
 }
 
+test "a new tangle cancels a hanging and its refusal, so that the next press drags" {
+  set_time_limit(180s)
+  tab = open_stage()
+  for _ in 0..2 { hang_at(tab, vec2(54, 10)) }
+  expect tab.is_visible("That's too near another comb. Try again.")
+  tab.click("New tangle")
+  wait(50ms)
+  expect not is_hanging(tab) and not tab.is_visible(css(".prompt"))
+
+  // In a pause, time runs only while a twig is held.
+  loose = World(2).tangle.knots.first_where(knot => knot.twig == 2) else panic("no such twig")
+  tab.point_at(css("canvas"), F64(loose.at.x * 6), F64(loose.at.y * 6))
+  tab.pointer_down()
+  wait(3s)
+  expect combs_shown(tab).is_empty() and figure(tab, ".bridging") > 0
+}
+
 test "the wasps start on and hang a comb after 40 seconds, and a new tangle keeps the switch" {
   set_time_limit(360s)
   tab = open_stage()
