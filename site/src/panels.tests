@@ -186,6 +186,44 @@ test "a new tangle cancels a hanging and its refusal, so that the next press dra
   expect combs_shown(tab).is_empty() and figure(tab, ".bridging") > 0
 }
 
+// Everything that can be under way, but for the viewer's settings, which a new tangle keeps.
+type Doing =
+  | nothing
+  | choosing
+  | refused_in_air
+  | refused_near_comb
+  | three_combs
+  | calling
+  | raining
+
+fn start(tab: BrowserTab, doing: Doing) {
+  match doing {
+    :nothing => {}
+    :choosing => tab.click("Hang a comb")
+    :refused_in_air => hang_at(tab, vec2(80, 25))
+    :refused_near_comb => for _ in 0..2 { hang_at(tab, comb_places[0]) }
+    :three_combs => for place in comb_places { hang_at(tab, place) }
+    :calling => tab.click("Call back")
+    :raining => tab.click("Rain")
+  }
+
+  wait(50ms)
+}
+
+test "a new tangle's page is the same, whatever was under way on the old one" {
+  set_time_limit(720s)
+  var screens = List<Text>()
+  for doing in Doing.all {
+    tab = open_stage()
+    start(tab, doing)
+    tab.click("New tangle")
+    wait(50ms)
+    screens.push(tab.screen())
+    expect tab.screen() == screens[0]
+    tab.close()
+  }
+}
+
 test "the wasps start on and hang a comb after 40 seconds, and a new tangle keeps the switch" {
   set_time_limit(360s)
   tab = open_stage()
