@@ -6,7 +6,7 @@ Every ant in a bridge is a carrier lost, and the heap shows whether that was a b
 
 - **Drag a twig.** Ease it away and a bridge grows to follow. Yank it and the bridge snaps.
 - **Swipe through a bridge** to cut it. The cut stays open for 3 seconds. Cut the other end in that time, and it falls, and its ants trudge home.
-- **Hang a comb.** After that button, the next press hangs a small comb of 80 grubs on a twig. The column forks, strips it, and takes its bridges down again. Swipe across its stalk to drop it. The button or Escape cancels. Under the title are each comb's grubs and seconds left, for the combs from left to right.
+- **Hang a comb.** After that button, the next press hangs a small comb of 80 grubs on a twig. The column forks, strips it, and takes its bridges down again. Swipe across its stalk to drop it. The button, Escape or a new tangle cancels. Under the title are each comb's grubs and seconds left, for the combs from left to right.
 - **Wasps** hang one for you after 40 seconds without any, unless you switch them off.
 - **Choose the ants' temper.** Plodding ants bridge only what they can't walk round, shrewd ones weigh each shortcut against the carriers that are left and how straight the trail already is, and reckless ones take any.
 - **Call back** the bridge ants. For 10 seconds the chains melt and none is built, so that a new temper can start from bare twigs.
@@ -22,7 +22,7 @@ It needs a browser that has WebGPU.
 ## Small combs
 
 - A comb hangs at the place that the press would have dragged, and that press drags and cuts nothing. It's refused, with a reason, if there's no loose twig there, or the place is off the stage or within 12 units of another small comb. Three may hang at once.
-- The wasps choose a loose twig, on the stage and at least 15 units from the trail, and wait if there's no such place. The same play gives the same places. A new tangle has no small combs, and keeps the switch.
+- The wasps choose a loose twig, on the stage and at least 15 units from the trail, and wait if there's no such place. The same play gives the same places. A new tangle has no small combs, and keeps the switch. It cancels a hanging, and any refusal.
 - Ants that leave the stump divide equally among all the combs. Each keeps to its choice until it has a grub, or the comb is gone, or it has been held up for long.
 - A comb rides with its twig, and is no foothold. It drops when it's empty, after 120 seconds, or when a swipe crosses its stalk, and the grubs still in it are spilled. Rain doesn't harm it.
 - A comb that would reach below the ground rests on it instead, whole, and still on its stalk, whoever hung it and however it got there. It's raided as usual, and a swipe cuts its stalk where that's drawn.
@@ -119,6 +119,7 @@ These are checked on a few chosen runs.
 - The wasps are late only while there's no place for a comb, and choose the same places each time.
 - A finger or the keys can swipe, drag and hang a comb, and a pinch leaves the world as it would have been.
 - Only the pointer that pressed steers a swipe or a drag. A mouse that hovers, leaves the picture or right-clicks changes nothing that a finger does. If a pressed mouse next moves with no button down, its swipe or drag has ended, and that move cuts nothing. A pen goes by the same code, but no test has one.
+- After "New tangle" the page reads the same, whatever was under way: a hanging, a refusal, combs, a call or rain.
 - No panel covers a heap of 170 grubs, or another panel, in 320 sizes of window from 568 by 300 up, upright or sideways, or in 14 with a touch screen's larger buttons.
 - A column that plods from the start does exactly what its twin does: on nine tangles through a shower, on three through drags and swipes, on three through calls, and on one through combs that are emptied, cut down and left to drop.
 - With wasps on, shrewd ants are ahead on each of tangles 0 to 8, and by over 10% together.

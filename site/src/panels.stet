@@ -121,7 +121,7 @@ pub view Controls() {
     >
       <Icon name={icons.cloud_rain}/>
     </button>
-    <button on.click={session.send(:new_tangle)}><Icon name={icons.shuffle}/>"New tangle"</button>
+    <button on.click={session.grow_new_tangle()}><Icon name={icons.shuffle}/>"New tangle"</button>
     <CallBack seconds={session.tally?.call_seconds else 0}/>
     <div class="row comb-controls">
       <button

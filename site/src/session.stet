@@ -62,6 +62,11 @@ pub fn press(place: Vec2) {
 
 pub fn set_hanging(is_on: Bool) { (@is_hanging, @refusal) = (is_on, none) }
 
+pub fn grow_new_tangle() {
+  set_hanging(false)
+  send(:new_tangle)
+}
+
 pub fn set_wasps(is_on: Bool) { @has_wasps = is_on }
 
 pub fn move_lens(from: Vec2, to: Vec2, scale: F32, window: Vec2) {
