@@ -379,6 +379,16 @@ test "the button has a tip, and the mouse, a finger or the keys can call the bri
   expect tab.count(role(:tooltip)) == 0
 }
 
+test "on a phone, a call's count is on no button but its own" {
+  set_time_limit(120s)
+  tab = open_paused()
+  tab.resize(390, 800)
+  call_back(tab)
+  count = tab.bounding_box(role(:timer))
+  expect tab.bounding_boxes(css("button")).filter(box => box.overlaps(count))
+    == [tab.bounding_box("Call back")]
+}
+
 test "on a touch screen, whose buttons are larger, they and the count still fit" {
   set_time_limit(180s)
   tab = open_blank_tab()
