@@ -95,11 +95,18 @@ test "the figures don't hide the heap on a phone that's held sideways" {
   expect not tab.bounding_box(css(".bargain")).overlaps(heap_box(640, 360))
 }
 
+fn is_inside(inner: BoundingBox, outer: BoundingBox) -> Bool {
+  outer.x <= inner.x <= outer.x + outer.width - inner.width
+    and outer.y <= inner.y <= outer.y + outer.height - inner.height
+}
+
+// A call has to be under way. Its count is inside its button, and so covers nothing else.
 fn expect_to_fit(tab: BrowserTab, width: Int, height: Int) {
   tab.resize(width, height)
   boxes = tab.bounding_boxes(css("header, section, footer > *")) + [heap_box(width, height)]
   for k, box in boxes { expect not boxes[..k].any(other => other.overlaps(box)) }
   expect boxes.all(box => box.x >= 0 and box.x + box.width <= F64(width))
+  expect is_inside(tab.bounding_box(role(:timer)), tab.bounding_box("Call back"))
 }
 
 test "in a window of any usual shape, no panel covers the heap or another panel" {
@@ -109,6 +116,7 @@ test "in a window of any usual shape, no panel covers the heap or another panel"
   // The header is at its largest with three combs, or with two and a refusal.
   for place in comb_places[..2] { hang_at(tab, place) }
   hang_at(tab, each(comb_places[2], comb_places[0]))
+  call_back(tab)
   tab.point_at(css("canvas"), 1, 1)
   for long in [
     568, 640, 641, 720, 721, 740, 830, 831, 844, 1150, 1151, 1340, 1341, 1450, 1451, 1920,
