@@ -31,7 +31,7 @@ It needs a browser that has WebGPU.
 
 ## Calls
 
-- A call lasts 10 seconds of the world's time, and the twin hears it too. Meanwhile the button is disabled, and the page shows the seconds left, rounded up. It may be made in a pause, and nothing moves until time runs.
+- A call lasts 10 seconds of the world's time, and the twin hears it too. Meanwhile the button is disabled, and shows the seconds left, rounded up. It may be made in a pause, and nothing moves until time runs.
 - The ants in bridges let go, whatever their temper and their footsteps, over gaps as well as shortcuts, so that the twigs are bare by the end. Even so, none lets go under a walker, or while another hangs from it.
 - A call by itself drops no ant and spills no grub, however taut the bridge. A swipe, a drip or a yank during one still can.
 - No ant joins a bridge. Walkers go round by the twigs, or wait where there's no way round. When the call ends, they build again by their temper.
@@ -120,7 +120,7 @@ These are checked on a few chosen runs.
 - A finger or the keys can swipe, drag and hang a comb, and a pinch leaves the world as it would have been.
 - Only the pointer that pressed steers a swipe or a drag. A mouse that hovers, leaves the picture or right-clicks changes nothing that a finger does. If a pressed mouse next moves with no button down, its swipe or drag has ended, and that move cuts nothing. A pen goes by the same code, but no test has one.
 - After "New tangle" the page reads the same, whatever was under way: a hanging, a refusal, combs, a call or rain.
-- No panel covers a heap of 170 grubs, or another panel, in 320 sizes of window from 568 by 300 up, upright or sideways, or in 14 with a touch screen's larger buttons.
+- No panel covers a heap of 170 grubs, or another panel, in 320 sizes of window from 568 by 300 up, upright or sideways, or in 14 with a touch screen's larger buttons. In each, a call's count is inside its own button.
 - A column that plods from the start does exactly what its twin does: on nine tangles through a shower, on three through drags and swipes, on three through calls, and on one through combs that are emptied, cut down and left to drop.
 - With wasps on, shrewd ants are ahead on each of tangles 0 to 8, and by over 10% together.
 - Left alone with wasps off, each of tangles 0 to 29 has a mean heap at least 5% above its twin's. Over the 24 rearrangements, shrewd ants are ahead on average, and none is 15% behind. Given the straighter way above, they're within 10%, and keep at least a quarter fewer ants in bridges.

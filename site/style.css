@@ -58,10 +58,11 @@ footer > * { pointer-events: auto; }
 footer button[aria-pressed="true"] { background: #f2b04a; color: #231303; }
 .comb-controls label { padding: 0 0.4rem; text-shadow: 0 1px 6px #000c; }
 
-/* The count lies on the button's corner, so that no button moves when it comes. */
+/* The count is inside its button, under the words, so that no button moves when it comes. */
 .call { position: relative; display: flex; }
-.call span { position: absolute; top: -0.6rem; right: -0.15rem; padding: 0 0.35rem; border-radius: 4px; line-height: 1.25; }
-.call span { background: #f2b04a; color: #231303; font-weight: 600; font-variant-numeric: tabular-nums; pointer-events: none; }
+.call button:disabled { padding-block: 0 0.8rem; line-height: 1; }
+.call span { position: absolute; inset: calc(50% + 1px) 0 auto; font-size: 13px; line-height: 1; text-align: center; }
+.call span { font-weight: 600; font-variant-numeric: tabular-nums; pointer-events: none; }
 
 /* Buttons are larger for a finger. */
 @media (max-width: 1450px), (pointer: coarse) {
