@@ -4,7 +4,7 @@ A column of 140 army ants is raiding a wasps' comb, and hauls the grubs across a
 
 Every ant in a bridge is a carrier lost, and the heap shows whether that was a bargain. The brood eats from it all the time, so its size follows the pace of deliveries. The dashed line is the heap of an unseen twin column, which walks the same twigs but takes no shortcuts. The grubs that the heap is ahead by are green, and what it's behind by is hatched in red.
 
-- **Drag a twig.** Ease it away and a bridge grows to follow. Yank it and the bridge snaps.
+- **Drag a twig.** Ease it away and a bridge grows to follow. Yank it and the bridge snaps. Lay it on the ground and it stays there.
 - **Swipe through a bridge** to cut it. The cut stays open for 3 seconds. Cut the other end in that time, and it falls, and its ants trudge home.
 - **Hang a comb.** After that button, the next press hangs a small comb of 80 grubs on a twig. The column forks, strips it, and takes its bridges down again. Swipe across its stalk to drop it. The button, Escape or a new tangle cancels. Under the title are each comb's grubs and seconds left, for the combs from left to right.
 - **Wasps** hang one for you after 40 seconds without any, unless you switch them off.
@@ -27,7 +27,7 @@ It needs a browser that has WebGPU.
 - A comb rides with its twig, and is no foothold. It drops when it's empty, after 120 seconds, or when a swipe crosses its stalk, and the grubs still in it are spilled. Rain doesn't harm it.
 - A comb that would reach below the ground rests on it instead, whole, and still on its stalk, whoever hung it and however it got there. It's raided as usual, and a swipe cuts its stalk where that's drawn.
 - The twin has its own unseen copy of each, with 80 grubs, which lasts until that copy is empty, its time is up or its stalk is swiped. Only the seen combs count for the limits and the wasps.
-- With wasps off and no comb hung, the ants do exactly what they did before there were small combs.
+- With wasps off, no comb hung and no twig dragged to the ground, the ants do exactly what they did before there were small combs.
 
 ## Calls
 
@@ -36,7 +36,7 @@ It needs a browser that has WebGPU.
 - A call by itself drops no ant and spills no grub, however taut the bridge. A swipe, a drip or a yank during one still can.
 - No ant joins a bridge. Walkers go round by the twigs, or wait where there's no way round. When the call ends, they build again by their temper.
 - "New tangle" ends a call. Drags, swipes, rain, combs, wasps and a change of temper work as usual, and don't end it.
-- Until a call is made, the ants do exactly what they did before there were calls.
+- Until a call is made, the ants do exactly what they did before there were calls, unless a twig is dragged to the ground or a low comb is swiped at.
 
 ## The bargain
 
@@ -46,7 +46,7 @@ These compare shrewd ants' mean heap with their twin's, over 400 seconds that st
 |-|-|-|
 | Tangles 0 to 8, with wasps on | 170 against 147, or 16% ahead together, and each 7% to 23% ahead | 32 to 35 |
 | Tangles 0 to 29, left alone | 23% ahead together, and each 12% to 37% ahead | 31 to 35 |
-| 24 drawn rearrangements of one to three drags | 11% ahead together. 20 are ahead, and the worst is 3% behind | 22 to 35 |
+| 24 drawn rearrangements of one to three drags | 11% ahead together. 21 are ahead, and the worst is 3% behind | 22 to 35 |
 | As the page opens, with a twig dragged from (110, 27) to (40, 50) for a straighter way | 230 against 236, or 2% behind | 21, against 34 without the drag |
 
 ## The rules
