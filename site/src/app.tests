@@ -4,6 +4,7 @@ import shading { Vec2, vec2 }
 import test_tabs { BrowserTab, TestColor, css, open_blank_tab, open_tab, wait }
 import ./life/ant { Ant }
 import ./life/combs
+import ./life/plays { run_steps }
 import ./life/stage
 import ./life/world { World }
 import ./picture/food { heap_size }
@@ -42,7 +43,7 @@ fn run_both(tab: BrowserTab, edit world: World, steps: Int) {
   wait(1s * steps / 60)
   tab.click("Pause")
   draw_frame(tab)
-  for _ in 0..steps { world.step() }
+  run_steps(edit world, steps)
 }
 
 fn color_at(tab: BrowserTab, place: Vec2) -> TestColor {

@@ -1,5 +1,6 @@
 import shading { vec2 }
 import test_tabs { BoundingBox, BrowserTab, css, open_blank_tab, role, wait }
+import ./life/plays { run_for }
 import ./life/stage
 import ./life/world { World }
 import ./picture/food { heap_size }
@@ -71,7 +72,7 @@ test "hurrying runs the world three times as fast" {
   var world = World.under_way(session.first_seed)
   tab.click("Hurry")
   wait(3s)
-  for _ in 0..9 * 60 { world.step() }
+  run_for(edit world, 9)
   expect figure(tab, ".heap") == world.tally().heap
 }
 
@@ -156,7 +157,7 @@ test "in a pause, combs are hung or refused with a reason, and three disable the
   // They're listed from left to right, and the ants are quickest to the one that's nearest home.
   var world = World.under_way(session.first_seed)
   for place in comb_places { _ = world.hang_comb(place) }
-  for _ in 0..15 * 60 { world.step() }
+  run_for(edit world, 15)
   tab.click("Hurry")
   wait(5s)
   stocks = world.column.colony.stocks
@@ -301,7 +302,7 @@ test "a call waits out a pause, counts down in the world's time, and can then be
   // No ant moved in the pause.
   var world = World(2)
   world.call_back()
-  for _ in 0..25 * 60 { world.step() }
+  run_for(edit world, 25)
   wait(15s)
   expect_figures_of(tab, world)
   expect figure(tab, ".bridging") > 10
@@ -340,7 +341,7 @@ test "a new tangle ends a call, and its ants do what they'd have done without on
   var world = World(3)
   for _ in 0..8 {
     wait(1s)
-    for _ in 0..60 { world.step() }
+    run_for(edit world, 1)
     expect count_shown(tab) is none
     expect_figures_of(tab, world)
   }

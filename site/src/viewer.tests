@@ -1,6 +1,7 @@
 import random { Rng }
 import shading { floor }
 import test_tabs { BrowserTab, css, wait }
+import ./life/plays { drag_and_release, run_for, run_steps, swipe_and_release }
 import ./life/stage { between }
 import ./life/world { World }
 import ./visits { figure, open_stage }
@@ -31,10 +32,6 @@ test "a pinch that starts on a bridge knocks no ant down" {
   slide(tab, 2, lowest + vec2(40, 0))
   wait(50ms)
   expect figure(tab, ".fallen") == 0
-}
-
-fn run_for(edit world: World, seconds: Int) {
-  for _ in 0..seconds * 60 { world.step() }
 }
 
 // A small difference between two worlds soon shows in their figures, so this runs both on.
@@ -83,12 +80,14 @@ test "pinches leave the world as it would have been, wherever the fingers land" 
   expect_same_future(tab, world)
 }
 
-fn stroke_for_a_second(edit world: World, from: Vec2, to: Vec2, is_drag: Bool) {
-  world.press(from)
-  world.move_pointer(to)
-  expect world.is_being_dragged() == is_drag
-  run_for(edit world, 1)
-  world.release()
+// Either way, a second goes by.
+fn drag_or_swipe_and_release(edit world: World, from: Vec2, to: Vec2, is_drag: Bool) {
+  if is_drag {
+    drag_and_release(edit world, from, to)
+  } else {
+    swipe_and_release(edit world, from, to)
+    run_for(edit world, 1)
+  }
 }
 
 test "a lone finger swipes or drags from where it landed" {
@@ -102,7 +101,7 @@ test "a lone finger swipes or drags from where it landed" {
   slide(tab, 1, to)
   wait(1s)
   tab.finger_up()
-  stroke_for_a_second(edit world, from, to, is_drag)
+  drag_or_swipe_and_release(edit world, from, to, is_drag)
   expect_same_future(tab, world)
 }
 
@@ -187,7 +186,7 @@ test "whatever an unpressed mouse does meanwhile, a finger does just what it wou
       world.move_pointer(at)
       stir_mouse(tab, edit rng)
       wait(500ms)
-      for _ in 0..30 { world.step() }
+      run_steps(edit world, 30)
     }
 
     tab.finger_up()
@@ -217,7 +216,7 @@ test "the keys swipe and drag as a pointer does" {
   type_keys(tab, keys)
   wait(1s)
   tab.press("space")
-  stroke_for_a_second(edit world, from, to, is_drag)
+  drag_or_swipe_and_release(edit world, from, to, is_drag)
   expect_same_future(tab, world)
 }
 

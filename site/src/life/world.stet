@@ -46,7 +46,7 @@ pub type World {
   pub readonly tangle: Tangle,
   pub readonly column: Column,
   pub readonly weather: Weather,
-  twin: Column,
+  internal readonly twin: Column,
   wasps: Wasps,
   hand: Hand = :away,
   swipes: Int = 0,

@@ -4,15 +4,12 @@ import ../picture/comb { small_cells, stalks }
 import ../rules/colony { Stock, is_carrier }
 import ../rules/support { AntId, Foothold, ant_count }
 import ./audit { Blow }
-import ./combs { SmallComb }
+import ./audited
 import ./cuts { Cuts }
+import ./plays { drag_and_release, move_evenly, run_for, run_steps, swipe_and_release, with_wasps }
 import ./stage { between }
 import ./tangle { Knot }
 import ./trails { Goal }
-
-fn run_for(edit world: World, seconds: Int) {
-  for _ in 0..seconds * 60 { world.step() }
-}
 
 fn tally_after_a_while(seed: Int, temper: Temper) -> Tally {
   var world = World(seed)
@@ -55,18 +52,10 @@ fn means_of(take world: World) -> Means {
   }
 }
 
-fn drag_for_a_second(edit world: World, from: Vec2, to: Vec2) {
-  world.press(from)
-  expect world.is_being_dragged()
-  world.move_pointer(to)
-  run_for(edit world, 1)
-  world.release()
-}
-
 test "given a straighter way, shrewd ants go back to carrying, and lose little" {
   set_time_limit(120s)
   var unhelped = World.under_way(1), world = copy unhelped
-  drag_for_a_second(edit world, vec2(110, 27), vec2(40, 50))
+  drag_and_release(edit world, vec2(110, 27), vec2(40, 50))
   means = means_of(world)
   expect means.heap >= means.twin_heap * 0.9
   expect means.bridge < means_of(unhelped).bridge * 0.75
@@ -98,7 +87,7 @@ fn rearranged(seed: Int) -> World {
   for _ in 0..rng.between(1, 3) {
     loose = world.tangle.knots.filter(knot => knot.twig > 0)
     from = loose[rng.below(loose.size)].at
-    drag_for_a_second(edit world, from, vec2(between(edit rng, 20, 140), between(edit rng, 10, 85)))
+    drag_and_release(edit world, from, vec2(between(edit rng, 20, 140), between(edit rng, 10, 85)))
   }
 
   world
@@ -244,14 +233,6 @@ test "a twig that's taken hold of from beside it goes as far as the pointer does
   expect (world.tangle.knots[held].at - vec2(103, 25)).length() > 3
 }
 
-// Moves a pointer that's at `from` evenly, before each step.
-fn glide(edit world: World, from: Vec2, to: Vec2, steps: Int) {
-  for k in 1..=steps {
-    world.move_pointer(from.mix(to, F32(k) / F32(steps)))
-    world.step()
-  }
-}
-
 const high_up: Vec2 = vec2(111, 31)
 const low_down: Vec2 = vec2(111, 88)
 
@@ -260,7 +241,7 @@ test "a twig that's pulled to the ground lies there, held or let go, until it's 
   held = world.tangle.pick(high_up) else panic("a twig is near there")
   twig = world.tangle.knots[held].twig
   world.press(high_up)
-  glide(edit world, high_up, low_down, 120)
+  move_evenly(edit world, high_up, low_down, 120)
   for step in 0..6 * 60 {
     if step == 3 * 60 { world.release() }
     world.step()
@@ -272,7 +253,7 @@ test "a twig that's pulled to the ground lies there, held or let go, until it's 
 
   place = copy world.tangle.knots[held].at
   world.press(place)
-  glide(edit world, place, place - vec2(0, 40), 120)
+  move_evenly(edit world, place, place - vec2(0, 40), 120)
   run_for(edit world, 1)
   expect (world.tangle.knots[held].at - place + vec2(0, 40)).length() < 1
 }
@@ -292,50 +273,19 @@ type Mischief =
 // Places reach well beyond the stage, as they can in a wide or a tall window.
 fn place_from(x: u8, y: u8) -> Vec2 { vec2(F32(x) - 48, F32(y) / 2 - 14) }
 
-// This drags a twig if it starts on one, and is otherwise a swipe.
-fn stroke(edit world: World, from: Vec2, to: Vec2) {
-  before = copy world
-  world.press(from)
-  world.move_pointer(to)
-  blows: List<Blow> = if world.is_being_dragged() { [] } else { [Blow { from, to, radius: 1.8 }] }
-  expect_causes(before, world, blows)
-}
-
-fn yank(edit world: World, knot: Int, to: Vec2) {
-  stroke(edit world, copy world.tangle.knots[knot % world.tangle.knots.size].at, to)
-}
-
 fn make_mischief(edit world: World, mischief: Mischief) {
   match mischief {
-    :drag(knot, x, y) => yank(edit world, knot, place_from(x, y))
-    :swipe(x, y) => stroke(edit world, vec2(80, 120), place_from(x, y))
+    :drag(knot, x, y) => audited.press_knot_and_move(edit world, knot, place_from(x, y))
+    :swipe(x, y) => audited.press_and_move(edit world, vec2(80, 120), place_from(x, y))
     :rain => world.change_weather()
     :temper(temper) => world.set_temper(temper)
     :comb(knot) =>
       _ = world.hang_comb(copy world.tangle.knots[Int(knot) % world.tangle.knots.size].at)
     :stalk(comb) => if world.twin.small_combs.get(Int(comb) % 4) is some(hanging) {
-      swipe_stalk(edit world, copy hanging)
+      audited.swipe_stalk_and_release(edit world, copy hanging)
     }
     :wasps(is_on) => world.set_wasps(is_on)
     :call => world.call_back()
-  }
-}
-
-fn expect_causes(before: World, after: World, blows: [Blow]) {
-  audit.expect_causes(before.column, after.column, after.tangle, blows)
-  audit.expect_causes(before.twin, after.twin, after.tangle, blows)
-}
-
-// Steps the world, and audits both columns each time.
-fn watch(edit world: World, steps: Int) {
-  for _ in 0..steps {
-    before = copy world
-    world.step()
-    drips =
-      world.weather.drips.map(at => Blow { from: at - drip_velocity * tick, to: at, radius: 1.2 })
-    expect_causes(before, world, drips)
-    audit.expect_places_to_match_roles(world.column, world.tangle)
-    audit.expect_places_to_match_roles(world.twin, world.tangle)
   }
 }
 
@@ -345,7 +295,7 @@ test "no ant is ever far from what it holds, or under the ground" (seed: u8, dee
   run_for(edit world, 3)
   for deed in deeds {
     make_mischief(edit world, deed)
-    watch(edit world, 45)
+    audited.run_steps(edit world, 45)
   }
 }
 
@@ -357,14 +307,14 @@ test "no ant takes hold of a twig that has just been yanked away" {
     at = middle?.at else panic("every twig has knots")
     world.press(at)
     world.move_pointer(vec2(at.x + 20, 100))
-    watch(edit world, 400)
+    audited.run_steps(edit world, 400)
   }
 }
 
 fn yanked_after(steps: Int, knot: Int, to: Vec2) -> World {
   var world = World(1)
-  for _ in 0..steps { world.step() }
-  yank(edit world, knot, to)
+  run_steps(edit world, steps)
+  audited.press_knot_and_move(edit world, knot, to)
   world
 }
 
@@ -372,7 +322,7 @@ fn yanked_after(steps: Int, knot: Int, to: Vec2) -> World {
 test "a yank doesn't fling ants into the ground, or far off the stage" {
   (steps, knot, to) = each((2190, 160, vec2(120, 90)), (2388, 68, vec2(150, 20)))
   var world = yanked_after(steps, knot, to)
-  watch(edit world, 60)
+  audited.run_steps(edit world, 60)
   expect world.column.ants.all(ant => -60 < ant.at.x < stage.size.x + 60)
 }
 
@@ -385,8 +335,8 @@ test "a yank may begin on any step" {
     calm.step()
     var world = copy calm
     to = place_from(u8(rng.below(256)), u8(rng.below(256)))
-    yank(edit world, rng.below(calm.tangle.knots.size), to)
-    watch(edit world, if rng.chance(0.05) { 60 } else { 2 })
+    audited.press_knot_and_move(edit world, rng.below(calm.tangle.knots.size), to)
+    audited.run_steps(edit world, if rng.chance(0.05) { 60 } else { 2 })
   }
 }
 
@@ -405,8 +355,12 @@ test "a swipe across the whole stage leaves nothing joined across it, at any ang
   for _ in 0..600 {
     // Small tugs keep some of the bridges stretched.
     knot = rng.below(uncut.tangle.knots.size)
-    yank(edit uncut, knot, uncut.tangle.knots[knot].at + direction(between(edit rng, 0, 7)) * 5)
-    for _ in 0..3 { uncut.step() }
+    audited.press_knot_and_move(
+      edit uncut,
+      knot,
+      uncut.tangle.knots[knot].at + direction(between(edit rng, 0, 7)) * 5,
+    )
+    run_steps(edit uncut, 3)
 
     var world = copy uncut
     middle = vec2(between(edit rng, 30, 130), between(edit rng, 20, 70))
@@ -440,7 +394,7 @@ test "through minutes of mischief, each lost grip has a cause, and each fallen a
   for _ in 0..180 * 60 {
     if rng.chance(0.005) { make_mischief(edit world, any_mischief(edit rng)) }
     bridge = world.column.bridge_ids()
-    watch(edit world, 1)
+    audited.run_steps(edit world, 1)
     roles = world.column.colony.roles
     for id, edit steps in steps_down {
       steps = if roles[id] is :fallen { steps + 1 } else { 0 }
@@ -570,7 +524,11 @@ test "a twig that's held by a still pointer is where it would have been untouche
 
     // This leaves twigs in the wind, on the ground, and partly off the stage.
     if rng.chance(0.2) { untouched.change_weather() }
-    yank(edit untouched, rng.below(256), place_from(u8(rng.below(256)), u8(rng.below(256))))
+    audited.press_knot_and_move(
+      edit untouched,
+      rng.below(256),
+      place_from(u8(rng.below(256)), u8(rng.below(256))),
+    )
     run_for(edit untouched, 1)
     untouched.release()
   }
@@ -627,13 +585,6 @@ test "left alone, the column keeps feeding its brood through rain and night" {
 
 // ## Cuts
 
-fn swipe(edit world: World, from: Vec2, to: Vec2) {
-  world.press(from)
-  expect not world.is_being_dragged()
-  world.move_pointer(to)
-  world.release()
-}
-
 const cut_from: Vec2 = vec2(72, 100)
 const cut_to: Vec2 = vec2(72, 0)
 
@@ -641,9 +592,9 @@ test "the long bridge stays cut for three seconds, and is then mended" {
   var world = World.under_way(1)
   expect is_joined_across(world.column, world.tangle, cut_from, cut_to)
   expect is_joined_across(world.twin, world.tangle, cut_from, cut_to)
-  swipe(edit world, cut_from, cut_to)
+  swipe_and_release(edit world, cut_from, cut_to)
   for _ in 0..180 {
-    watch(edit world, 1)
+    audited.run_steps(edit world, 1)
     expect not is_joined_across(world.column, world.tangle, cut_from, cut_to)
     expect not is_joined_across(world.twin, world.tangle, cut_from, cut_to)
   }
@@ -676,7 +627,7 @@ test "a second cut, a second or two after the first, drops the bridge with all t
   var uncut = World.under_way(1), dropped_grubs = 0
   for _ in 0..30 {
     var world = copy uncut
-    swipe(edit world, cut_from, cut_to)
+    swipe_and_release(edit world, cut_from, cut_to)
     run_for(edit world, delay)
     before = copy world.column
     part = right_hand_part(before)
@@ -685,7 +636,7 @@ test "a second cut, a second or two after the first, drops the bridge with all t
       if not part.has(grip.ant) { continue }
       expect world.tangle.knots[knot].at.x > cut_from.x
       middle = before.ants[grip.ant].at.mix(world.tangle.knots[knot].at, 0.5)
-      swipe(edit world, vec2(middle.x, 100), middle)
+      swipe_and_release(edit world, vec2(middle.x, 100), middle)
     }
 
     var grubs = 0
@@ -701,7 +652,7 @@ test "a second cut, a second or two after the first, drops the bridge with all t
     expect world.column.spills.size >= before.spills.size + grubs
     expect census.walkers + census.bridge + census.fallen == 140
     dropped_grubs += grubs
-    for _ in 0..37 { uncut.step() }
+    run_steps(edit uncut, 37)
   }
 
   expect dropped_grubs > 0
@@ -709,7 +660,7 @@ test "a second cut, a second or two after the first, drops the bridge with all t
 
 test "a swipe through empty air changes nothing" {
   var untouched = World.under_way(1), world = copy untouched
-  swipe(edit world, vec2(78, 0), vec2(78, 40))
+  swipe_and_release(edit world, vec2(78, 0), vec2(78, 40))
   expect world.column.cuts == Cuts() and world.twin.cuts == Cuts()
   run_for(edit world, 10)
   run_for(edit untouched, 10)
@@ -780,7 +731,7 @@ test "a swipe leaves the same cut, however many strokes it's heard in" {
   for x in 70..86 {
     var whole = copy uncut, world = copy uncut
     (from, to) = (vec2(F32(x), 100), vec2(F32(x), 0))
-    swipe(edit whole, from, to)
+    swipe_and_release(edit whole, from, to)
     world.press(from)
     for k in 1..=128 { world.move_pointer(from.mix(to, F32(k) / 128)) }
     for y in 0..400 {
@@ -796,7 +747,7 @@ test "drips and stretching leave no cut" {
   if each(false, true) {
     world.change_weather()
   } else {
-    stroke(edit world, vec2(65, 54), vec2(20, 70))
+    audited.press_and_move(edit world, vec2(65, 54), vec2(20, 70))
   }
 
   for _ in 0..20 * 60 {
@@ -831,15 +782,15 @@ test "a comb is raided beside the big one, until just 80 grubs have been taken a
   expect world.tangle == untouched.tangle and world.column.colony.stocks == [Stock { left: 80 }]
   expect world.column.small_combs[0].knot == world.tangle.pick(near_home)
 
-  watch(edit world, 20 * 60)
+  audited.run_steps(edit world, 20 * 60)
   expect is_carrying_from(world.column, :food) and is_carrying_from(world.column, :small_comb(0))
-  while not world.column.small_combs.is_empty() { watch(edit world, 1) }
+  while not world.column.small_combs.is_empty() { audited.run_steps(edit world, 1) }
   expect world.seconds() < untouched.seconds() + 119
   expect world.column.colony.stocks == [Stock { left: 0, taken: 80, spilled: 0 }]
 
   // The twin's copy has its own grubs, and outlasts this one.
   expect world.twin.small_combs.size == 1 and world.twin.colony.stocks[0].left > 0
-  watch(edit world, 20 * 60)
+  audited.run_steps(edit world, 20 * 60)
   expect world.column.ants.all(ant => ant.comb == :food)
 }
 
@@ -867,7 +818,7 @@ test "a comb is refused in the air, near another or as a fourth, and then nothin
 
 test "a comb is refused on a part of a twig that's off the stage" {
   var world = World.under_way(1)
-  drag_for_a_second(edit world, vec2(112, 35), each(vec2(112, 4), vec2(200, 35)))
+  drag_and_release(edit world, vec2(112, 35), each(vec2(112, 4), vec2(200, 35)))
   outside = world.tangle.knots.filter(knot => knot.twig > 0 and (knot.at.y < 0 or knot.at.x > 160))
   expect not outside.is_empty()
   for knot in outside { expect world.hang_comb(knot.at) == :off_stage }
@@ -878,19 +829,12 @@ test "a comb rides with its twig, and is raided only where it now hangs" {
   var world = with_comb_near_home()
   comb = copy world.column.small_combs[0]
   was = comb.place(world.tangle)
-  drag_for_a_second(edit world, near_home, near_home + vec2(20, 0))
+  drag_and_release(edit world, near_home, near_home + vec2(20, 0))
   expect (comb.place(world.tangle) - was - vec2(20, 0)).length() < 1
 
   // The audit checks where each grub is picked up.
-  watch(edit world, 30 * 60)
+  audited.run_steps(edit world, 30 * 60)
   expect world.column.colony.stocks[0].taken > 10 and world.twin.colony.stocks[0].taken > 10
-}
-
-fn swipe_stalk(edit world: World, comb: SmallComb) {
-  along = (comb.stalk_end(world.tangle) - comb.place(world.tangle)).normalize_or_zero()
-  (middle, across) = (comb.place(world.tangle) + along * 2, vec2(along.y, -along.x))
-  stroke(edit world, middle + across * 300, middle - across)
-  world.release()
 }
 
 test "a comb whose stalk is swiped falls and spills, but carriers still deliver what they have" {
@@ -898,7 +842,7 @@ test "a comb whose stalk is swiped falls and spills, but carriers still deliver 
   var world = with_comb_near_home()
   while world.column.colony.stocks[0].left > 50 { world.step() }
   before = copy world
-  swipe_stalk(edit world, before.column.small_combs[0])
+  audited.swipe_stalk_and_release(edit world, before.column.small_combs[0])
   expect world.column.colony.stocks == [Stock { left: 0, taken: 30, spilled: 50 }]
   expect world.column.colony.spilled == before.column.colony.spilled + 50
   expect world.tally().heap == before.tally().heap
@@ -910,7 +854,7 @@ test "a comb whose stalk is swiped falls and spills, but carriers still deliver 
     .filter(id => before.column.ants[id].comb == :small_comb(0))
   expect carriers.size > 3
   for _ in 0..15 * 60 {
-    watch(edit world, 1)
+    audited.run_steps(edit world, 1)
     if world.steps == before.steps + 180 {
       expect world.column.husks.map(husk => husk.at.y >= stage.ground_y - 3) == [true]
     }
@@ -933,7 +877,7 @@ test "the twin's copy counts for no limit, and can be cut down after the seen co
   }
 
   expect (world.column.small_combs.size, world.twin.small_combs.size) == (3, 4)
-  swipe_stalk(edit world, copy world.twin.small_combs[0])
+  audited.swipe_stalk_and_release(edit world, copy world.twin.small_combs[0])
   expect world.twin.small_combs.map(comb => comb.stock) == [2, 3]
 }
 
@@ -948,17 +892,17 @@ fn bottom_of_combs(world: World) -> F32 {
 test "a low comb rests whole on the ground, and drops when its stalk is swiped where it's drawn" {
   var world = World.under_way(1), place = vec2(37, 78)
   if each(false, true) {
-    drag_for_a_second(edit world, place, vec2(52.5, 98.75))
+    drag_and_release(edit world, place, vec2(52.5, 98.75))
     place = vec2(52.5, 85)
   }
 
   expect world.hang_comb(place) is none
-  watch(edit world, 60)
+  audited.run_steps(edit world, 60)
   expect small_cells(world.column, world.tangle).size == 80 and 88.8 < bottom_of_combs(world) <= 89
 
   stalk = stalks(world.column, world.tangle)[0]
   (middle, across) = (stalk.from.mix(stalk.to, 0.4), (stalk.to - stalk.from).perpendicular())
-  stroke(edit world, middle + across * 50, middle - across * 0.2)
+  audited.press_and_move(edit world, middle + across * 50, middle - across * 0.2)
   expect world.column.small_combs.is_empty() and world.twin.small_combs.is_empty()
 }
 
@@ -984,7 +928,7 @@ test "a comb that's carried down comes to rest without a jump, and hangs straigh
     for step in 1..=180 {
       was = small_cells(world.column, world.tangle)[0].center
       world.move_pointer(from.mix(to, min(F32(step) / 120, 1)))
-      watch(edit world, 1)
+      audited.run_steps(edit world, 1)
       expect (small_cells(world.column, world.tangle)[0].center - was).length() < 1.5
       expect bottom_of_combs(world) <= 89
     }
@@ -1003,8 +947,8 @@ const far_out: Vec2 = vec2(147, 12)
 // One twig has been dragged about 16 units from any other, and left for a while.
 fn with_island(wait_steps: Int) -> (World, Size) {
   var world = World.under_way(1)
-  drag_for_a_second(edit world, vec2(112, 35), vec2(145, 20))
-  for _ in 0..wait_steps { world.step() }
+  drag_and_release(edit world, vec2(112, 35), vec2(145, 20))
+  run_steps(edit world, wait_steps)
   knot = world.tangle.pick(far_out) else panic("the twig is there")
   island = world.tangle.knots[knot].twig
   (world, island)
@@ -1023,11 +967,11 @@ fn keep_cutting(edit world: World, island: Size, seconds: Int) {
     for id in world.column.bridge_ids() {
       at = copy world.column.ants[id].at
       if distance_to_twig(world, island, at) < 12 and world.tangle.pick(at) is none {
-        swipe(edit world, at, at)
+        swipe_and_release(edit world, at, at)
       }
     }
 
-    for _ in 0..15 { world.step() }
+    run_steps(edit world, 15)
   }
 }
 
@@ -1079,7 +1023,7 @@ test "ants bridge out to a comb, strip it, and take the bridge down again" {
   var brought_home = 0
   while not world.column.small_combs.is_empty() {
     before = copy world.column
-    watch(edit world, 1)
+    audited.run_steps(edit world, 1)
     for id, ant in before.ants {
       has_delivered =
         is_carrier(before.colony.roles[id]) and world.column.colony.roles[id] is :walker(_, false)
@@ -1091,18 +1035,13 @@ test "ants bridge out to a comb, strip it, and take the bridge down again" {
   expect ants_left_at(world, island) > 10
 
   // The audit checks that no ant lets go under a walker. This is before the next shower.
-  watch(edit world, 20 * 60)
+  audited.run_steps(edit world, 20 * 60)
   expect world.weather.rain == 0 and ants_left_at(world, island) <= 3
-  watch(edit world, 40 * 60)
+  audited.run_steps(edit world, 40 * 60)
   expect ants_left_at(world, island) <= 3
 }
 
 // ## Wasps
-
-fn with_wasps(take world: World) -> World {
-  world.set_wasps(true)
-  world
-}
 
 // Points all along the trail to the big comb and back, even where it crosses a gap.
 fn trail_points(column: Column, tangle: Tangle) -> List<Vec2> {
@@ -1192,7 +1131,7 @@ test "the wasps' wait starts over when they're switched off, or the viewer hangs
   } else {
     expect world.hang_comb(near_home) is none
     run_for(edit world, 1)
-    swipe_stalk(edit world, copy world.column.small_combs[0])
+    audited.swipe_stalk_and_release(edit world, copy world.column.small_combs[0])
   }
 
   expect wait_for_wasps(edit world).0 == 40 * 60
@@ -1222,7 +1161,7 @@ test "through minutes of mischief with combs, each grub and each lost grip is ac
   var world = World.under_way(seed), rng = random.new(seed), most_hung = 0
   for _ in 0..60 {
     make_mischief(edit world, any_raiding_mischief(edit rng))
-    watch(edit world, 3 * 60)
+    audited.run_steps(edit world, 3 * 60)
     most_hung = max(most_hung, world.column.small_combs.size)
   }
 
@@ -1243,13 +1182,16 @@ test "a plodding column does exactly what its twin does, however its combs end" 
   var world = World(1)
   world.set_temper(:plodding)
   run_alike(edit world, 25)
-  drag_for_a_second(edit world, vec2(112, 35), vec2(145, 20))
+  drag_and_release(edit world, vec2(112, 35), vec2(145, 20))
   run_alike(edit world, 30)
   for place in [vec2(54, 10), vec2(37, 78), far_out] { expect world.hang_comb(place) is none }
   world.set_wasps(true)
   island = world.tangle.knots[world.column.small_combs[2].knot].twig
   for second in 0..120 {
-    if second == 30 { swipe_stalk(edit world, copy world.column.small_combs[1]) }
+    if second == 30 {
+      audited.swipe_stalk_and_release(edit world, copy world.column.small_combs[1])
+    }
+
     keep_cutting(edit world, island, 1)
     expect_twins_alike(world)
     expect world.column.small_combs.any(comb => comb.stock == 2) == (second < 119)
@@ -1288,7 +1230,7 @@ fn bridge_counts(world: World) -> (Int, Int) {
 fn expect_bare_to_the_end(edit world: World, seconds: Int) {
   for step in 0..seconds * 60 {
     expect world.tally().call_seconds == seconds - step / 60
-    watch(edit world, 1)
+    audited.run_steps(edit world, 1)
     expect bridge_counts(world) == (0, 0)
   }
 
@@ -1339,7 +1281,7 @@ fn melt_unharmed(edit world: World) -> List<Int> {
   spilled = (world.column.colony.spilled, world.twin.colony.spilled)
   world.call_back()
   for _ in 0..10 {
-    watch(edit world, 60)
+    audited.run_steps(edit world, 60)
     counts.push(world.tally().census.bridge)
     expect world.tally().census.fallen == 0 and world.twin.colony.census().fallen == 0
   }
@@ -1377,21 +1319,14 @@ test "a call leaves the twigs bare and drops nobody, whatever the tangle and the
   }
 }
 
-// Presses, moves one unit at a time with this many steps after each, and lets go.
-fn inch_along(edit world: World, from: Vec2, units: Int, steps: Int) {
+// Presses, and moves sideways one unit at a time, with this many steps after each.
+fn inch_and_release(edit world: World, from: Vec2, units: Int, steps: Int) {
   world.press(from)
   for k in 1..=units.abs() {
     world.move_pointer(from + vec2(F32(if units < 0 { -k } else { k }), 0))
-    for _ in 0..steps { world.step() }
+    run_steps(edit world, steps)
   }
 
-  world.release()
-}
-
-fn ease(edit world: World, from: Vec2, to: Vec2, seconds: Int) {
-  world.press(from)
-  glide(edit world, from, to, seconds * 60)
-  for _ in 0..30 { world.step() }
   world.release()
 }
 
@@ -1399,12 +1334,14 @@ test "a call drops nobody from a bridge that has just been pulled taut" {
   set_time_limit(120s)
   var world = with_wasps(World.under_way(1))
   match each(0..3) {
-    0 => inch_along(edit world, vec2(103, 19), -36, 6)
-    1 => inch_along(edit world, vec2(59, 32), 30, 12)
+    0 => inch_and_release(edit world, vec2(103, 19), -36, 6)
+    1 => inch_and_release(edit world, vec2(59, 32), 30, 12)
     else => {
       world.set_temper(:plodding)
-      ease(edit world, vec2(121, 59), vec2(18, 39), 23)
-      ease(edit world, vec2(90, 52), vec2(68, 49), 26)
+      drags = [(vec2(121, 59), vec2(18, 39), 23), (vec2(90, 52), vec2(68, 49), 26)]
+      for (from, to, seconds) in drags {
+        drag_and_release(edit world, from, to, moving_steps: seconds * 60, held_steps: 30)
+      }
     }
   }
 
@@ -1433,7 +1370,7 @@ test "whatever the viewer does during a call, it lasts 10 seconds and leaves the
       if rng.chance(0.02) { make_mischief(edit world, any_raiding_mischief(edit rng)) }
       if rng.chance(0.005) { world.call_back() }
       expect world.tally().call_seconds == 10 - step / 60
-      watch(edit world, 1)
+      audited.run_steps(edit world, 1)
     }
 
     expect bridge_counts(world) == (0, 0) and world.tally().call_seconds == 0

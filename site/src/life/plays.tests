@@ -1,0 +1,48 @@
+// Ways to play with a whole world, as a viewer would. Those that audit it are in audited.tests.
+import shading { Vec2 }
+import ./world { World }
+
+pub fn with_wasps(take world: World) -> World {
+  world.set_wasps(true)
+  world
+}
+
+pub fn run_steps(edit world: World, steps: Int) {
+  for _ in 0..steps { world.step() }
+}
+
+pub fn run_for(edit world: World, seconds: Int) { run_steps(edit world, seconds * 60) }
+
+// ## The pointer
+
+// Moves a pointer that's at `from`, before each step. It neither presses nor lets go.
+pub fn move_evenly(edit world: World, from: Vec2, to: Vec2, steps: Int) {
+  for k in 1..=steps {
+    world.move_pointer(from.mix(to, F32(k) / F32(steps)))
+    world.step()
+  }
+}
+
+// Presses a twig, moves, and holds still. By default it moves at once and holds for a second.
+pub fn drag_and_release(
+  edit world: World,
+  from: Vec2,
+  to: Vec2,
+  moving_steps: Int = 0,
+  held_steps: Int = 60,
+) {
+  world.press(from)
+  expect world.is_being_dragged()
+  move_evenly(edit world, from, to, moving_steps)
+  world.move_pointer(to)
+  run_steps(edit world, held_steps)
+  world.release()
+}
+
+// Presses in the air and makes one stroke, which takes no time.
+pub fn swipe_and_release(edit world: World, from: Vec2, to: Vec2) {
+  world.press(from)
+  expect not world.is_being_dragged()
+  world.move_pointer(to)
+  world.release()
+}
