@@ -10,12 +10,11 @@ import ./life/world { World }
 import ./picture/food { heap_size }
 import ./picture/wood { twig_leaves }
 import ./rules/colony { Role, is_carrier }
-import ./visits { figure, hang_at }
+import ./visits {
+  figure, fit_to_stage, hang_at, opening_world, pixel_of, pixels_per_unit, point_at,
+}
 
 with test_tabs
-
-// The window has the stage's shape, with this many pixels to a unit.
-const scale = 6
 
 const open_air: Vec2 = vec2(148, 30)
 
@@ -23,7 +22,7 @@ fn open_scene() -> BrowserTab {
   tab = open_blank_tab()
   tab.add_gpu()
   tab.set_reduced_motion(true)
-  tab.resize(160 * scale, 100 * scale)
+  fit_to_stage(tab)
   tab.visit("/")
   draw_frame(tab)
   tab
@@ -36,8 +35,6 @@ fn draw_frame(tab: BrowserTab) {
   tab.set_gpu_drawing(false)
 }
 
-fn model() -> World { World.under_way(session.first_seed) }
-
 fn run_both(tab: BrowserTab, edit world: World, steps: Int) {
   tab.click("Pause")
   wait(1s * steps / 60)
@@ -47,11 +44,8 @@ fn run_both(tab: BrowserTab, edit world: World, steps: Int) {
 }
 
 fn color_at(tab: BrowserTab, place: Vec2) -> TestColor {
-  tab.color_at(css("canvas"), F64(place.x * scale), F64(place.y * scale))
-}
-
-fn point_at(tab: BrowserTab, place: Vec2) {
-  tab.point_at(css("canvas"), F64(place.x * scale), F64(place.y * scale))
+  (x, y) = pixel_of(place)
+  tab.color_at(css("canvas"), x, y)
 }
 
 // Ants walk over each other, so some are hidden. This looks at those that are drawn last.
@@ -93,7 +87,7 @@ fn is_ice_blue(color: TestColor) -> Bool { color.b > 170 and color.b > color.r +
 
 test "the twigs, the leaves, the walkers, their grubs and the bridges are all where they should be" {
   set_time_limit(720s)
-  (tab, world) = (open_scene(), model())
+  (tab, world) = (open_scene(), opening_world())
   expect is_mist(color_at(tab, open_air))
   expect mostly(
     tab,
@@ -116,12 +110,15 @@ test "the twigs, the leaves, the walkers, their grubs and the bridges are all wh
 
 // Points a pixel apart, on a line that goes down from `top`.
 fn colors_below(tab: BrowserTab, top: Vec2, length: Int) -> List<TestColor> {
-  List.filled_by(length * scale, k => color_at(tab, top + vec2(0, F32(k) / scale)))
+  List.filled_by(
+    length * pixels_per_unit,
+    k => color_at(tab, top + vec2(0, F32(k) / pixels_per_unit)),
+  )
 }
 
 test "the comb has grubs, and the heap and its twin's outline are as high as their counts" {
   set_time_limit(720s)
-  (tab, tally) = (open_scene(), model().tally())
+  (tab, tally) = (open_scene(), opening_world().tally())
   expect colors_below(tab, stage.comb + vec2(0, 5), 2).any(is_ivory)
   expect is_bark(color_at(tab, stage.stump_top + vec2(-5, 6)))
 
@@ -138,7 +135,7 @@ test "the comb has grubs, and the heap and its twin's outline are as high as the
 test "a twig lights up under the pointer, and is drawn where it's dragged to" {
   set_time_limit(720s)
   tab = open_scene()
-  held = model().tangle.knots.first_where(knot => knot.twig == 2) else panic("no such twig")
+  held = opening_world().tangle.knots.first_where(knot => knot.twig == 2) else panic("no such twig")
   unlit = color_at(tab, held.at)
   point_at(tab, held.at)
   draw_frame(tab)
@@ -156,7 +153,7 @@ test "a twig lights up under the pointer, and is drawn where it's dragged to" {
 test "a bridge that's swiped at both ends is seen to fall" {
   set_time_limit(720s)
   tab = open_scene()
-  var world = model()
+  var world = opening_world()
   point_at(tab, vec2(72, 30))
   tab.pointer_down()
   world.press(vec2(72, 30))
@@ -229,7 +226,7 @@ test "there's no mark after a swipe through empty air, or in a new tangle" {
 test "rain dims the forest, and its drips are seen" {
   set_time_limit(720s)
   tab = open_scene()
-  var world = model()
+  var world = opening_world()
   dry = color_at(tab, open_air)
   tab.click("Rain")
   world.change_weather()
@@ -240,7 +237,7 @@ test "rain dims the forest, and its drips are seen" {
 
 test "a pinch magnifies the picture" {
   set_time_limit(720s)
-  (tab, world) = (open_scene(), model())
+  (tab, world) = (open_scene(), opening_world())
   tab.finger_down(css("canvas"), 430.0, 300.0)
   tab.finger_down(css("canvas"), 530.0, 300.0, finger: 2)
   tab.finger_move(css("canvas"), 420.0, 300.0)
@@ -252,7 +249,7 @@ test "a pinch magnifies the picture" {
 
 test "the world outlasts a GPU that's lost" {
   set_time_limit(720s)
-  (tab, world) = (open_scene(), model())
+  (tab, world) = (open_scene(), opening_world())
   tab.lose_gpu()
   wait(10s)
   draw_frame(tab)
@@ -271,7 +268,7 @@ test "a browser with no GPU is told so" {
 test "a small comb is drawn where it hangs, with its emptied cells dark, until its stalk is swiped" {
   set_time_limit(720s)
   tab = open_scene()
-  var world = model()
+  var world = opening_world()
   hang_at(tab, vec2(108, 10))
   expect world.hang_comb(vec2(108, 10)) is none
   run_both(tab, edit world, 20 * 60)

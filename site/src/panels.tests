@@ -5,13 +5,16 @@ import ./life/stage
 import ./life/world { World }
 import ./picture/food { heap_size }
 import ./picture/lens { widest_view }
-import ./visits { click_at, comb_places, figure, hang_at, open_paused, open_stage }
+import ./visits {
+  click_at, comb_places, expect_figures_of, figure, fit_to_stage, hang_at, open_paused, open_stage,
+  opening_world, point_at,
+}
 
 with test_tabs
 
 test "the figures are the world's, and stand still for someone who prefers less motion" {
   set_time_limit(120s)
-  (tab, tally) = (open_paused(), World.under_way(session.first_seed).tally())
+  (tab, tally) = (open_paused(), opening_world().tally())
   wait(2s)
   expect tab.texts(css(".headcount li"))
     == ["{tally.census.walkers} walking", "{tally.census.bridge} in bridges", "0 fallen"]
@@ -47,12 +50,10 @@ test "a new tangle starts with no bridges and no heap, and nothing moves till th
 
 test "in a pause, time runs while a twig is held, and stops when it's let go" {
   set_time_limit(120s)
-  (tab, world) = (open_paused(), World.under_way(session.first_seed))
+  (tab, world) = (open_paused(), opening_world())
   held = world.tangle.knots.first_where(knot => knot.twig == 2) else panic("no such twig")
-
-  // This is the stage's shape, with six pixels to a unit.
-  tab.resize(960, 600)
-  tab.point_at(css("canvas"), F64(held.at.x * 6), F64(held.at.y * 6))
+  fit_to_stage(tab)
+  point_at(tab, held.at)
   wait(2s)
   expect figure(tab, ".heap") == world.tally().heap
 
@@ -69,7 +70,7 @@ test "in a pause, time runs while a twig is held, and stops when it's let go" {
 test "hurrying runs the world three times as fast" {
   set_time_limit(120s)
   tab = open_paused()
-  var world = World.under_way(session.first_seed)
+  var world = opening_world()
   tab.click("Hurry")
   wait(3s)
   run_for(edit world, 9)
@@ -155,7 +156,7 @@ test "in a pause, combs are hung or refused with a reason, and three disable the
   expect combs_shown(tab) == List.filled(3, "80 grubs, 120 s")
 
   // They're listed from left to right, and the ants are quickest to the one that's nearest home.
-  var world = World.under_way(session.first_seed)
+  var world = opening_world()
   for place in comb_places { _ = world.hang_comb(place) }
   run_for(edit world, 15)
   tab.click("Hurry")
@@ -189,7 +190,7 @@ test "a new tangle cancels a hanging and its refusal, so that the next press dra
 
   // In a pause, time runs only while a twig is held.
   loose = World(2).tangle.knots.first_where(knot => knot.twig == 2) else panic("no such twig")
-  tab.point_at(css("canvas"), F64(loose.at.x * 6), F64(loose.at.y * 6))
+  point_at(tab, loose.at)
   tab.pointer_down()
   wait(3s)
   expect combs_shown(tab).is_empty() and figure(tab, ".bridging") > 0
@@ -275,12 +276,6 @@ fn count_shown(tab: BrowserTab) -> Text? {
   counts = tab.texts(role(:timer))
   expect tab.is_disabled("Call back") == (counts.size == 1)
   counts.first()
-}
-
-fn expect_figures_of(tab: BrowserTab, world: World) {
-  tally = world.tally()
-  expect [".bridging", ".fallen", ".heap", ".twin"].map(selector => figure(tab, selector))
-    == [tally.census.bridge, tally.census.fallen, tally.heap, tally.twin_heap]
 }
 
 test "a call waits out a pause, counts down in the world's time, and can then be made again" {
@@ -408,11 +403,7 @@ test "on a touch screen, whose buttons are larger, they and the count still fit"
   for (short, long) in [
     (320, 568), (360, 640), (360, 721), (375, 667), (390, 844), (430, 961), (1024, 1451),
   ] {
-    for (width, height) in [(short, long), (long, short)] {
-      expect_to_fit(tab, width, height)
-      count = tab.bounding_box(role(:timer))
-      expect count.x + count.width <= F64(width)
-      expect not tab.bounding_boxes(css("section")).any(box => box.overlaps(count))
-    }
+    expect_to_fit(tab, short, long)
+    expect_to_fit(tab, long, short)
   }
 }

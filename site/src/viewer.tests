@@ -4,24 +4,23 @@ import test_tabs { BrowserTab, css, wait }
 import ./life/plays { drag_and_release, run_for, run_steps, swipe_and_release }
 import ./life/stage { between }
 import ./life/world { World }
-import ./visits { figure, open_stage }
+import ./visits { expect_figures_of, figure, open_stage, opening_world, pixel_of, point_at }
 
 with test_tabs
 
-// The window has the stage's shape, with this many pixels to a unit.
-const scale = 6
-
 fn touch(tab: BrowserTab, finger: Int, place: Vec2) {
-  tab.finger_down(css("canvas"), F64(place.x * scale), F64(place.y * scale), finger: finger)
+  (x, y) = pixel_of(place)
+  tab.finger_down(css("canvas"), x, y, finger: finger)
 }
 
 fn slide(tab: BrowserTab, finger: Int, place: Vec2) {
-  tab.finger_move(css("canvas"), F64(place.x * scale), F64(place.y * scale), finger: finger)
+  (x, y) = pixel_of(place)
+  tab.finger_move(css("canvas"), x, y, finger: finger)
 }
 
 test "a pinch that starts on a bridge knocks no ant down" {
   set_time_limit(120s)
-  (tab, world) = (open_stage(), World.under_way(session.first_seed))
+  (tab, world) = (open_stage(), opening_world())
   lowest = world.column.bridge_ids()
       .map(id => world.column.ants[id].at)
       .filter(at => 70 < at.x < 90)
@@ -40,16 +39,14 @@ fn expect_same_future(tab: BrowserTab, take world: World) {
   for _ in 0..3 {
     wait(1s)
     run_for(edit world, 3)
-    tally = world.tally()
-    expect [".bridging", ".fallen", ".heap", ".twin"].map(selector => figure(tab, selector))
-      == [tally.census.bridge, tally.census.fallen, tally.heap, tally.twin_heap]
+    expect_figures_of(tab, world)
   }
 }
 
 test "pinches leave the world as it would have been, wherever the fingers land" {
   set_time_limit(360s)
   tab = open_stage()
-  var world = World.under_way(session.first_seed), rng = random.new(1)
+  var world = opening_world(), rng = random.new(1)
   is_on_twigs = each(false, true)
   tab.click("Pause")
   for _ in 0..6 {
@@ -93,7 +90,7 @@ fn drag_or_swipe_and_release(edit world: World, from: Vec2, to: Vec2, is_drag: B
 test "a lone finger swipes or drags from where it landed" {
   set_time_limit(180s)
   tab = open_stage()
-  var world = World.under_way(session.first_seed)
+  var world = opening_world()
   (from, to, is_drag) =
     each((vec2(78, 45), vec2(78, 65), false), (vec2(65, 54), vec2(20, 70), true))
   tab.click("Pause")
@@ -107,33 +104,29 @@ test "a lone finger swipes or drags from where it landed" {
 
 // ## A pointer that isn't pressed
 
-fn move_mouse(tab: BrowserTab, place: Vec2) {
-  tab.point_at(css("canvas"), F64(place.x * scale), F64(place.y * scale))
-}
-
 test "a mouse that hovers over a bridge during a finger's swipe cuts nothing" {
   set_time_limit(180s)
   tab = open_stage()
   touch(tab, 1, vec2(66, 70))
   slide(tab, 1, vec2(70, 66))
-  for place in [vec2(78, 30), vec2(86, 66)] { move_mouse(tab, place) }
+  for place in [vec2(78, 30), vec2(86, 66)] { point_at(tab, place) }
   slide(tab, 1, vec2(86, 66))
   tab.finger_up()
   wait(50ms)
   expect figure(tab, ".fallen") == 0
-  expect_same_future(tab, World.under_way(session.first_seed))
+  expect_same_future(tab, opening_world())
 }
 
 test "a twig stays under a finger while the mouse crosses the picture and leaves it" {
   set_time_limit(180s)
   tab = open_stage()
-  var world = World.under_way(session.first_seed)
+  var world = opening_world()
   touch(tab, 1, vec2(65, 54))
   world.press(vec2(65, 54))
   for place in [vec2(60, 54), vec2(50, 45)] {
     slide(tab, 1, place)
     world.move_pointer(place)
-    for x in [20, 140] { move_mouse(tab, vec2(F32(x), 30)) }
+    for x in [20, 140] { point_at(tab, vec2(F32(x), 30)) }
     tab.hover("Rain")
     wait(1s)
     run_for(edit world, 1)
@@ -147,20 +140,20 @@ test "a twig stays under a finger while the mouse crosses the picture and leaves
 test "a swipe or a drag has ended if its mouse next moves with no button down" {
   set_time_limit(240s)
   tab = open_stage()
-  move_mouse(tab, each(vec2(80, 70), vec2(65, 54)))
+  point_at(tab, each(vec2(80, 70), vec2(65, 54)))
   tab.pointer_down()
 
   // This is a move to (80, 50), just above the long bridge, as if the release had been lost.
   tab.fire_event(css("canvas"), "pointermove")
-  move_mouse(tab, vec2(72, 70))
+  point_at(tab, vec2(72, 70))
   wait(1s)
   tab.pointer_up()
-  expect_same_future(tab, World.under_way(session.first_seed))
+  expect_same_future(tab, opening_world())
 }
 
 // The mouse hovers, leaves the picture, or clicks the button that does nothing.
 fn stir_mouse(tab: BrowserTab, edit rng: Rng) {
-  move_mouse(tab, vec2(between(edit rng, 20, 140), between(edit rng, 25, 80)))
+  point_at(tab, vec2(between(edit rng, 20, 140), between(edit rng, 25, 80)))
   match rng.below(3) {
     0 => tab.hover("Rain")
     1 => tab.right_click(css("canvas"))
@@ -171,7 +164,7 @@ fn stir_mouse(tab: BrowserTab, edit rng: Rng) {
 test "whatever an unpressed mouse does meanwhile, a finger does just what it would have alone" {
   set_time_limit(360s)
   tab = open_stage()
-  var world = World.under_way(session.first_seed), rng = random.new(1)
+  var world = opening_world(), rng = random.new(1)
   tab.click("Pause")
   for round in 0..6 {
     loose = world.tangle.knots.filter(knot => knot.twig > 0 and 25 < knot.at.y < 80)
@@ -206,7 +199,7 @@ fn type_keys(tab: BrowserTab, keys: Str) {
 test "the keys swipe and drag as a pointer does" {
   set_time_limit(360s)
   tab = open_stage()
-  var world = World.under_way(session.first_seed)
+  var world = opening_world()
   (keys, from, to, is_drag) = each(
     ("shift+up right space shift+down shift+down", vec2(81, 42), vec2(81, 58), false),
     ("shift+left shift+left down space shift+left up", vec2(64, 51), vec2(56, 50), true),
@@ -223,11 +216,11 @@ test "the keys swipe and drag as a pointer does" {
 test "the mouse or the keys can hold a twig from beside it, and nothing changes" {
   set_time_limit(180s)
   tab = open_stage()
-  var world = World.under_way(session.first_seed)
+  var world = opening_world()
   tab.click("Pause")
   is_mouse = each(false, true)
   if is_mouse {
-    tab.point_at(css("canvas"), 113 * scale, 25 * scale)
+    point_at(tab, vec2(113, 25))
     tab.pointer_down()
   } else {
     tab.focus(css("canvas"))
@@ -253,7 +246,7 @@ test "Tab shows the ring and its keys, and + and - zoom about the ring" {
   type_keys(tab, "tab shift+up")
   ring = tab.bounding_box(css(".ring"))
   expect ((ring.x + ring.width / 2).round(), (ring.y + ring.height / 2).round())
-    == (80 * scale, 42 * scale)
+    == pixel_of(vec2(80, 42))
   expect tab.is_visible(css("#keys"))
 
   // A twig is about 20 units to the left. Magnified, it's further off than two long moves.
@@ -271,11 +264,11 @@ test "the keys let go when the focus leaves or the mouse stirs, which then cuts 
   if each(false, true) {
     type_keys(tab, "tab shift+tab shift+down shift+down")
   } else {
-    tab.point_at(css("canvas"), 80 * scale, 70 * scale)
+    point_at(tab, vec2(80, 70))
   }
 
   expect not tab.is_visible(css(".ring.pressed"))
-  expect_same_future(tab, World.under_way(session.first_seed))
+  expect_same_future(tab, opening_world())
 }
 
 // ## Hanging a comb
@@ -285,7 +278,7 @@ type Means = mouse | tap | sliding_finger | keys
 test "the mouse, a finger or the keys can hang a comb, and that press drags and cuts nothing" {
   set_time_limit(480s)
   tab = open_stage()
-  var world = World.under_way(session.first_seed)
+  var world = opening_world()
   means = each(Means.all)
 
   // The first press is refused, and would have swiped through the long bridge.
@@ -298,10 +291,10 @@ test "the mouse, a finger or the keys can hang a comb, and that press drags and 
     expect tab.count(css(".combs li")) == 0
     match means {
       :mouse => {
-        tab.point_at(css("canvas"), F64(from.x * scale), F64(from.y * scale))
+        point_at(tab, from)
         tab.pointer_down()
         wait(50ms)
-        tab.point_at(css("canvas"), F64(to.x * scale), F64(to.y * scale))
+        point_at(tab, to)
       }
       :tap | :sliding_finger => {
         touch(tab, 1, from)
