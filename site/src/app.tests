@@ -4,6 +4,7 @@ import shading { Vec2, vec2 }
 import test_tabs { BrowserTab, TestColor, css, open_blank_tab, open_tab, wait }
 import ./life/ant { Ant }
 import ./life/combs
+import ./life/layout { loose_place }
 import ./life/plays { run_steps }
 import ./life/stage
 import ./life/world { World }
@@ -135,11 +136,11 @@ test "the comb has grubs, and the heap and its twin's outline are as high as the
 test "a twig lights up under the pointer, and is drawn where it's dragged to" {
   set_time_limit(720s)
   tab = open_scene()
-  held = opening_world().tangle.knots.first_where(knot => knot.twig == 2) else panic("no such twig")
-  unlit = color_at(tab, held.at)
-  point_at(tab, held.at)
+  held = loose_place(opening_world().tangle)
+  unlit = color_at(tab, held)
+  point_at(tab, held)
   draw_frame(tab)
-  expect color_at(tab, held.at).r > unlit.r + 10
+  expect color_at(tab, held).r > unlit.r + 10
 
   tab.pointer_down()
   point_at(tab, open_air)
@@ -147,7 +148,7 @@ test "a twig lights up under the pointer, and is drawn where it's dragged to" {
   tab.pointer_up()
   draw_frame(tab)
   expect is_bark(color_at(tab, open_air))
-  expect not is_bark(color_at(tab, held.at))
+  expect not is_bark(color_at(tab, held))
 }
 
 test "a bridge that's swiped at both ends is seen to fall" {

@@ -1,5 +1,6 @@
 import shading { vec2 }
 import test_tabs { BoundingBox, BrowserTab, css, open_blank_tab, role, wait }
+import ./life/layout { loose_place }
 import ./life/plays { run_for }
 import ./life/stage
 import ./life/world { World }
@@ -51,9 +52,8 @@ test "a new tangle starts with no bridges and no heap, and nothing moves till th
 test "in a pause, time runs while a twig is held, and stops when it's let go" {
   set_time_limit(120s)
   (tab, world) = (open_paused(), opening_world())
-  held = world.tangle.knots.first_where(knot => knot.twig == 2) else panic("no such twig")
   fit_to_stage(tab)
-  point_at(tab, held.at)
+  point_at(tab, loose_place(world.tangle))
   wait(2s)
   expect figure(tab, ".heap") == world.tally().heap
 
@@ -189,8 +189,7 @@ test "a new tangle cancels a hanging and its refusal, so that the next press dra
   expect not is_hanging(tab) and not tab.is_visible(css(".prompt"))
 
   // In a pause, time runs only while a twig is held.
-  loose = World(2).tangle.knots.first_where(knot => knot.twig == 2) else panic("no such twig")
-  point_at(tab, loose.at)
+  point_at(tab, loose_place(World(2).tangle))
   tab.pointer_down()
   wait(3s)
   expect combs_shown(tab).is_empty() and figure(tab, ".bridging") > 0
@@ -317,8 +316,7 @@ test "the other buttons work during a call, and don't end it" {
   tab.click("Pause")
   wait(2s)
   for button in ["Reckless", "Rain", "Wasps"] { tab.click(button) }
-  loose = World(2).tangle.knots.first_where(knot => knot.twig == 2) else panic("no such twig")
-  hang_at(tab, loose.at)
+  hang_at(tab, loose_place(World(2).tangle))
   expect combs_shown(tab) == ["80 grubs, 120 s"] and tab.attribute("Rain", "aria-pressed") == "true"
   wait(7900ms)
   expect count_shown(tab) == "1 s" and figure(tab, ".bridging") == 0

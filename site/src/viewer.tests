@@ -1,6 +1,7 @@
 import random { Rng }
 import shading { floor }
 import test_tabs { BrowserTab, css, wait }
+import ./life/layout { loose_knots }
 import ./life/plays { drag_and_release, run_for, run_steps, swipe_and_release }
 import ./life/stage { between }
 import ./life/world { World }
@@ -51,7 +52,7 @@ test "pinches leave the world as it would have been, wherever the fingers land" 
   tab.click("Pause")
   for _ in 0..6 {
     places = if is_on_twigs {
-      world.tangle.knots.filter(knot => knot.twig > 0).map(knot => knot.at)
+      loose_knots(world.tangle).map(knot => knot.at)
     } else {
       world.column.bridge_ids().map(id => world.column.ants[id].at)
     }
@@ -167,7 +168,7 @@ test "whatever an unpressed mouse does meanwhile, a finger does just what it wou
   var world = opening_world(), rng = random.new(1)
   tab.click("Pause")
   for round in 0..6 {
-    loose = world.tangle.knots.filter(knot => knot.twig > 0 and 25 < knot.at.y < 80)
+    loose = loose_knots(world.tangle).filter(knot => 25 < knot.at.y < 80)
     is_drag = round % 2 == 0
     var at = if is_drag { loose[rng.below(loose.size)].at.map(floor) } else { vec2(80, 85) }
     touch(tab, 1, at)

@@ -1,17 +1,17 @@
 import shading { vec2 }
 import ./cuts { Swipe }
 import ./falling { Tear }
-import ./rigs { detour, gap_of, march, put_walker, rig, strung_bridge }
+import ./rigs { deliveries, detour, gap_of, march, put_walker, rig, strung_bridge }
 
 test "ants bridge a gap, and food comes over it" {
   (width, seed) = (each(5, 12, 22, 36), each(1, 2))
   twigs = gap_of(F32(width))
   var column = Column(twigs, seed)
   march(edit column, twigs, 25)
-  before = column.colony.heap + column.colony.eaten
+  before = deliveries(column)
   march(edit column, twigs, 20)
   expect column.colony.census().bridge >= width / 4
-  expect column.colony.heap + column.colony.eaten > before + 50
+  expect deliveries(column) > before + 50
 }
 
 // The trail dips down to a gap, and a spare twig lies at this height.

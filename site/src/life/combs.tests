@@ -1,5 +1,5 @@
 import ./building { Temper }
-import ./rigs { march, rig }
+import ./rigs { deliveries, march, rig }
 
 fn knot_at(tangle: Tangle, place: Vec2) -> Size {
   tangle.knots.find_where(knot => (knot.at - place).length() < 0.1) else panic("no knot is there")
@@ -106,10 +106,10 @@ test "a swipe drops the comb whose stalk it crosses, but not by passing near or 
 
 // ## Combs that can't be reached
 
-fn deliveries(edit column: Column, twigs: Tangle, seconds: Int) -> Int {
-  before = column.colony.heap + column.colony.eaten
+fn deliveries_in(edit column: Column, twigs: Tangle, seconds: Int) -> Int {
+  before = deliveries(column)
   march(edit column, twigs, seconds)
-  column.colony.heap + column.colony.eaten - before
+  deliveries(column) - before
 }
 
 test "three combs beyond any chain's reach don't starve the brood" {
@@ -118,7 +118,7 @@ test "three combs beyond any chain's reach don't starve the brood" {
   var (column, twigs) = three_branches(70, temper)
   var calm = Column(twigs, 1, temper: temper)
   for _ in 0..4 {
-    expect deliveries(edit column, twigs, 30) * 5 > deliveries(edit calm, twigs, 30) * 2
+    expect deliveries_in(edit column, twigs, 30) * 5 > deliveries_in(edit calm, twigs, 30) * 2
   }
 
   expect column.colony.stocks.all(stock => stock.taken == 0)

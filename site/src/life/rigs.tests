@@ -41,6 +41,9 @@ pub fn march(edit column: Column, tangle: Tangle, seconds: Int) {
   for _ in 0..seconds * 60 { column.step(tangle) }
 }
 
+// Each grub that has been brought home is in the heap, or has been eaten from it.
+pub fn deliveries(column: Column) -> Int { column.colony.heap + column.colony.eaten }
+
 pub fn put_walker(edit column: Column, tangle: Tangle, id: AntId, on: Foothold) {
   expect column.colony.step(id, on)
   column.ants[id].at = column.place_of(on, tangle)

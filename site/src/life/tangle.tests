@@ -1,5 +1,5 @@
 import random
-import ./layout { grow_tangle }
+import ./layout { grow_tangle, is_loose, loose_knots }
 import ./stage { between }
 
 fn still_tangle(seed: Int) -> Tangle {
@@ -85,7 +85,7 @@ test "wherever a twig is held, once it's pulled down to the ground it only sways
   var untouched = grow_tangle(each(1..10))
   untouched.sway(25, 0)
   for held, knot in untouched.knots {
-    if knot.twig == 0 { continue }
+    if not is_loose(knot) { continue }
     var tangle = copy untouched, laid = copy untouched, drag = tangle.take_hold(held, knot.at)
     for step in 1..=330 {
       drag.to = knot.at.mix(vec2(knot.at.x, 88), min(F32(step) / 120, 1))
@@ -106,7 +106,7 @@ test "on any path, a twig rises only with the pointer, stops when it does, and s
   var rng = random.new(each(0..3)), landings = 0
   for seed in 0..100 {
     var tangle = still_tangle(seed)
-    loose = tangle.knots.filter(knot => knot.twig > 0)
+    loose = loose_knots(tangle)
     knot = copy loose[rng.below(loose.size)]
     held = tangle.pick(knot.at) else panic("a twig is there")
     var drag = tangle.take_hold(held, knot.at)

@@ -2,7 +2,7 @@ import shading { vec2 }
 import ../rules/support { ant_count }
 import ./cuts { Swipe }
 import ./falling
-import ./rigs { gap_of, march, put_walker, rig, strung_bridge }
+import ./rigs { deliveries, gap_of, march, put_walker, rig, strung_bridge }
 
 test "on an unbroken twig, food arrives as fast as the ants can walk" {
   twig = gap_of(0)
@@ -10,7 +10,7 @@ test "on an unbroken twig, food arrives as fast as the ants can walk" {
   march(edit column, twig, 30)
 
   // In 30 seconds an ant walks about 410 units, and a round trip is 320.
-  expect ant_count * 11 / 10 < column.colony.heap + column.colony.eaten < ant_count * 14 / 10
+  expect ant_count * 11 / 10 < deliveries(column) < ant_count * 14 / 10
   expect column.colony.eaten > 0
 }
 
@@ -18,9 +18,9 @@ test "the heap settles at what's delivered in 45 seconds, on a short trail or a 
   twig = rig([(vec2(0, 40), vec2(F32(each(80, 240)), 40))])
   var column = Column(twig, 1, temper: :plodding)
   march(edit column, twig, 180)
-  before = column.colony.heap + column.colony.eaten
+  before = deliveries(column)
   march(edit column, twig, 45)
-  delivered = column.colony.heap + column.colony.eaten - before
+  delivered = deliveries(column) - before
   expect delivered * 9 / 10 < column.colony.heap < delivered * 11 / 10
 }
 

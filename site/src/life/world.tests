@@ -6,7 +6,9 @@ import ../rules/support { AntId, Foothold, ant_count }
 import ./audit { Blow }
 import ./audited
 import ./cuts { Cuts }
+import ./layout { is_loose, loose_knots, loose_place }
 import ./plays { drag_and_release, move_evenly, run_for, run_steps, swipe_and_release, with_wasps }
+import ./rigs { deliveries }
 import ./stage { between }
 import ./tangle { Knot }
 import ./trails { Goal }
@@ -85,7 +87,7 @@ test "in the long run, shrewd shortcuts pay on each of thirty tangles" {
 fn rearranged(seed: Int) -> World {
   var world = World.under_way(seed), rng = random.new(seed + 1000)
   for _ in 0..rng.between(1, 3) {
-    loose = world.tangle.knots.filter(knot => knot.twig > 0)
+    loose = loose_knots(world.tangle)
     from = loose[rng.below(loose.size)].at
     drag_and_release(edit world, from, vec2(between(edit rng, 20, 140), between(edit rng, 10, 85)))
   }
@@ -500,7 +502,7 @@ test "through forty drags that stay above the ground, the ants do exactly what t
 
 // Presses within 4.4 units of a loose twig, and returns the knot that this takes hold of.
 fn press_near_twig(edit world: World, edit rng: Rng) -> (Size, Vec2) {
-  loose = world.tangle.knots.filter(knot => knot.twig > 0)
+  loose = loose_knots(world.tangle)
   aside = direction(between(edit rng, 0, 7)) * between(edit rng, 0, 4.4)
   place = loose[rng.below(loose.size)].at + aside
   world.press(place)
@@ -819,7 +821,7 @@ test "a comb is refused in the air, near another or as a fourth, and then nothin
 test "a comb is refused on a part of a twig that's off the stage" {
   var world = World.under_way(1)
   drag_and_release(edit world, vec2(112, 35), each(vec2(112, 4), vec2(200, 35)))
-  outside = world.tangle.knots.filter(knot => knot.twig > 0 and (knot.at.y < 0 or knot.at.x > 160))
+  outside = loose_knots(world.tangle).filter(knot => knot.at.y < 0 or knot.at.x > 160)
   expect not outside.is_empty()
   for knot in outside { expect world.hang_comb(knot.at) == :off_stage }
 }
@@ -959,8 +961,6 @@ fn distance_to_twig(world: World, twig: Size, place: Vec2) -> F32 {
     else panic("every twig has knots")
 }
 
-fn delivered(world: World) -> Int { world.column.colony.heap + world.column.colony.eaten }
-
 // Clicks on each bridge ant in the open air near the island, four times a second.
 fn keep_cutting(edit world: World, island: Size, seconds: Int) {
   for _ in 0..seconds * 4 {
@@ -983,10 +983,10 @@ test "while every chain to a comb is cut, the big comb's deliveries go on" {
   expect world.hang_comb(far_out) is none
   keep_cutting(edit world, island, 30)
   run_for(edit calm, 30)
-  (so_far, calm_so_far) = (delivered(world), delivered(calm))
+  (so_far, calm_so_far) = (deliveries(world.column), deliveries(calm.column))
   keep_cutting(edit world, island, 30)
   run_for(edit calm, 30)
-  expect (delivered(world) - so_far) * 2 >= delivered(calm) - calm_so_far > 100
+  expect (deliveries(world.column) - so_far) * 2 >= deliveries(calm.column) - calm_so_far > 100
 
   // No ant got across, though the drag may have left one there.
   expect marooned <= 1 and world.column.colony.stocks[0].taken <= marooned * 2
@@ -1059,7 +1059,7 @@ fn trail_points(column: Column, tangle: Tangle) -> List<Vec2> {
 }
 
 fn suits_wasps(knot: Knot, trail: [Vec2], margin: F32) -> Bool {
-  knot.twig > 0
+  is_loose(knot)
     and 0 <= knot.at.x <= 160
     and 0 <= knot.at.y <= 100
     and trail.all(point => (point - knot.at).length() >= 15 + margin)
@@ -1256,8 +1256,8 @@ test "a new temper, rain and a comb neither end a call nor lengthen it" {
   run_for(edit world, 2)
   world.set_temper(:reckless)
   world.change_weather()
-  loose = world.tangle.knots.first_where(knot => knot.twig == 2) else panic("no such twig")
-  expect world.hang_comb(loose.at) is none and world.column.colony.stocks == [Stock { left: 80 }]
+  expect world.hang_comb(loose_place(world.tangle)) is none
+  expect world.column.colony.stocks == [Stock { left: 80 }]
   expect_bare_to_the_end(edit world, 8)
   expect world.weather.rain == 1
 }
