@@ -7,11 +7,14 @@ import ./audit { Blow }
 import ./audited
 import ./cuts { Cuts }
 import ./layout { is_loose, loose_knots, loose_place }
+import ./mischief { Mischief, any_mischief, any_raiding_mischief, make_mischief, place_from }
 import ./plays { drag_and_release, move_evenly, run_for, run_steps, swipe_and_release, with_wasps }
 import ./rigs { deliveries }
 import ./stage { between }
 import ./tangle { Knot }
 import ./trails { Goal }
+
+pub fn swipes_begun(world: World) -> Int { world.swipes }
 
 fn tally_after_a_while(seed: Int, temper: Temper) -> Tally {
   var world = World(seed)
@@ -262,35 +265,6 @@ test "a twig that's pulled to the ground lies there, held or let go, until it's 
 
 // ## Whatever the viewer does
 
-type Mischief =
-  | drag(knot: u8, x: u8, y: u8)
-  | swipe(x: u8, y: u8)
-  | rain
-  | temper(Temper)
-  | comb(knot: u8)
-  | stalk(comb: u8)
-  | wasps(Bool)
-  | call
-
-// Places reach well beyond the stage, as they can in a wide or a tall window.
-fn place_from(x: u8, y: u8) -> Vec2 { vec2(F32(x) - 48, F32(y) / 2 - 14) }
-
-fn make_mischief(edit world: World, mischief: Mischief) {
-  match mischief {
-    :drag(knot, x, y) => audited.press_knot_and_move(edit world, knot, place_from(x, y))
-    :swipe(x, y) => audited.press_and_move(edit world, vec2(80, 120), place_from(x, y))
-    :rain => world.change_weather()
-    :temper(temper) => world.set_temper(temper)
-    :comb(knot) =>
-      _ = world.hang_comb(copy world.tangle.knots[Int(knot) % world.tangle.knots.size].at)
-    :stalk(comb) => if world.twin.small_combs.get(Int(comb) % 4) is some(hanging) {
-      audited.swipe_stalk_and_release(edit world, copy hanging)
-    }
-    :wasps(is_on) => world.set_wasps(is_on)
-    :call => world.call_back()
-  }
-}
-
 test "no ant is ever far from what it holds, or under the ground" (seed: u8, deeds: [Mischief; 5]) {
   set_time_limit(180s)
   var world = World(seed)
@@ -378,16 +352,6 @@ test "a swipe across the whole stage leaves nothing joined across it, at any ang
   expect cuts > 100
 }
 
-fn any_mischief(edit rng: Rng) -> Mischief {
-  (knot, x, y) = (u8(rng.below(256)), u8(rng.below(256)), u8(rng.below(256)))
-  match rng.below(8) {
-    0 => :drag(knot, x, y)
-    1 => :rain
-    2 | 3 => :temper(Temper.all[rng.below(Temper.all.size)])
-    else => :swipe(x, y)
-  }
-}
-
 test "through minutes of mischief, each lost grip has a cause, and each fallen ant gets home" {
   set_time_limit(300s)
   seed = each(0..3)
@@ -421,83 +385,6 @@ test "a plodding column does exactly what its twin does, whatever the viewer doe
     run_for(edit world, 1)
     expect_twins_alike(world)
   }
-}
-
-// Any change in what the ants do soon shows in these.
-fn fingerprint(column: Column) -> (Int, Int, Int) {
-  places = column.ants.sum(ant => ((ant.at.x + ant.at.y * 160) * 16).to_int_clamped())
-  (column.colony.taken, column.colony.grips.size, places)
-}
-
-// Whether the twig that's held is nearly as low as it can be dragged, leaving out its sway.
-fn is_held_to_ground(world: World) -> Bool {
-  for k, knot in world.tangle.knots {
-    if world.pointed_twig() != knot.twig { continue }
-    if world.tangle.take_hold(k, knot.at).start.y > 85 { return true }
-  }
-
-  false
-}
-
-fn has_low_comb(world: World) -> Bool {
-  (world.column.small_combs + world.twin.small_combs).any(comb => comb.place(world.tangle).y > 75)
-}
-
-// Makes the mischief and runs on, but leaves it out if it drags a twig to the ground, or swipes
-// while a comb hangs low. Returns whether it was made.
-fn play_above_ground(edit world: World, mischief: Mischief, seconds: Int) -> Bool {
-  var tried = copy world
-  make_mischief(edit tried, mischief)
-  var is_low = tried.swipes > world.swipes and has_low_comb(world)
-  for _ in 0..seconds * 60 {
-    if is_low { break }
-    tried.step()
-    is_low = is_held_to_ground(tried)
-  }
-
-  if is_low { run_for(edit world, seconds) } else { world = tried }
-  not is_low
-}
-
-// These figures were recorded from code that did just what it had before there were small combs.
-test "with no wasps and no comb hung, the ants do exactly what they always did" {
-  set_time_limit(180s)
-  (seed, seen, unseen) = each(
-    (0, (581, 139, 20018710), (638, 25, 18094523)),
-    (1, (434, 164, 18339182), (504, 29, 15500569)),
-    (2, (569, 120, 15667437), (772, 20, 15510181)),
-    (3, (616, 110, 19432823), (703, 20, 19534729)),
-    (4, (571, 77, 18284616), (573, 22, 17608431)),
-    (5, (510, 33, 22628992), (521, 20, 22590737)),
-  )
-  var world = World.under_way(seed), rng = random.new(seed), made = 0
-  while made < 30 {
-    if play_above_ground(edit world, any_mischief(edit rng), 5) { made += 1 }
-  }
-
-  expect fingerprint(world.column) == seen and fingerprint(world.twin) == unseen
-}
-
-fn after_many_drags(seed: Int) -> World {
-  var world = with_wasps(World.under_way(seed)), rng = random.new(seed), made = 0
-  while made < 40 {
-    drag = Mischief.drag(u8(rng.below(256)), u8(rng.between(40, 215)), u8(rng.below(200)))
-    if play_above_ground(edit world, drag, 2) and world.is_being_dragged() { made += 1 }
-  }
-
-  world
-}
-
-// These figures were recorded before the ground could tip a twig.
-test "through forty drags that stay above the ground, the ants do exactly what they always did" {
-  set_time_limit(180s)
-  (seed, seen, unseen) = each(
-    (0, (320, 43, 20834884), (363, 68, 15588528)),
-    (1, (412, 82, 19432344), (444, 18, 16182207)),
-    (2, (407, 32, 18590860), (480, 31, 21083582)),
-  )
-  world = after_many_drags(seed)
-  expect fingerprint(world.column) == seen and fingerprint(world.twin) == unseen
 }
 
 // Presses within 4.4 units of a loose twig, and returns the knot that this takes hold of.
@@ -1146,15 +1033,6 @@ test "with wasps on, shrewd ants are still ahead over nine tangles" {
 
 // ## Whatever the viewer does to the combs
 
-fn any_raiding_mischief(edit rng: Rng) -> Mischief {
-  match rng.below(8) {
-    0 | 1 | 2 => :comb(u8(rng.below(256)))
-    3 => :stalk(u8(rng.below(256)))
-    4 => :wasps(rng.chance(0.5))
-    else => any_mischief(edit rng)
-  }
-}
-
 test "through minutes of mischief with combs, each grub and each lost grip is accounted for" {
   set_time_limit(300s)
   seed = each(0..3)
@@ -1204,23 +1082,6 @@ test "a plodding column does exactly what its twin does, however its combs end" 
 }
 
 // ## Calls
-
-// These figures were recorded from code that did just what it had before there were calls.
-test "until a call is made, the ants do exactly what they always did, with combs and wasps too" {
-  set_time_limit(180s)
-  (seed, seen, unseen) = each(
-    (0, (486, 263, 24836993), (402, 19, 21136764)),
-    (1, (514, 267, 17489898), (429, 16, 15056030)),
-    (2, (472, 19, 20640881), (424, 28, 20324260)),
-    (3, (432, 326, 23292278), (547, 38, 20310777)),
-  )
-  var world = with_wasps(World.under_way(seed)), rng = random.new(seed), made = 0
-  while made < 30 {
-    if play_above_ground(edit world, any_raiding_mischief(edit rng), 5) { made += 1 }
-  }
-
-  expect fingerprint(world.column) == seen and fingerprint(world.twin) == unseen
-}
 
 fn bridge_counts(world: World) -> (Int, Int) {
   (world.column.colony.census().bridge, world.twin.colony.census().bridge)
