@@ -1,10 +1,19 @@
 // Ways to play with a whole world, as a viewer would. Those that audit it are in audited.tests.
-import shading { Vec2 }
+import random
+import shading { Vec2, vec2 }
+import ./layout { loose_knots }
+import ./stage { between }
 import ./world { World }
 
 pub fn with_wasps(take world: World) -> World {
   world.set_wasps(true)
   world
+}
+
+pub fn expect_same_life(world: World, other: World) {
+  expect world.tangle == other.tangle
+  expect world.column.colony == other.column.colony and world.column.ants == other.column.ants
+  expect world.twin.colony == other.twin.colony and world.twin.ants == other.twin.ants
 }
 
 pub fn run_steps(edit world: World, steps: Int) {
@@ -45,4 +54,16 @@ pub fn swipe_and_release(edit world: World, from: Vec2, to: Vec2) {
   expect not world.is_being_dragged()
   world.move_pointer(to)
   world.release()
+}
+
+// Makes one to three drags, each from any loose knot to any place between the comb and the stump.
+pub fn rearranged(seed: Int) -> World {
+  var world = World.under_way(seed), rng = random.new(seed + 1000)
+  for _ in 0..rng.between(1, 3) {
+    loose = loose_knots(world.tangle)
+    from = loose[rng.below(loose.size)].at
+    drag_and_release(edit world, from, vec2(between(edit rng, 20, 140), between(edit rng, 10, 85)))
+  }
+
+  world
 }

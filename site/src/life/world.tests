@@ -6,161 +6,18 @@ import ../rules/support { AntId, Foothold, ant_count }
 import ./audit { Blow }
 import ./audited
 import ./cuts { Cuts }
+import ./islands { ants_left_at, far_out, with_island }
 import ./layout { is_loose, loose_knots, loose_place }
 import ./mischief { Mischief, any_mischief, any_raiding_mischief, make_mischief, place_from }
-import ./plays { drag_and_release, move_evenly, run_for, run_steps, swipe_and_release, with_wasps }
-import ./rigs { deliveries }
+import ./plays {
+  drag_and_release, expect_same_life, move_evenly, rearranged, run_for, run_steps,
+  swipe_and_release, with_wasps,
+}
 import ./stage { between }
 import ./tangle { Knot }
 import ./trails { Goal }
 
 pub fn swipes_begun(world: World) -> Int { world.swipes }
-
-fn tally_after_a_while(seed: Int, temper: Temper) -> Tally {
-  var world = World(seed)
-  world.set_temper(temper)
-  run_for(edit world, 140)
-  world.tally()
-}
-
-test "a shrewd column's shortcuts pay" {
-  tally = tally_after_a_while(each(0..3), :shrewd)
-  expect tally.heap > tally.twin_heap * 11 / 10 > 80
-}
-
-test "a reckless column puts so many ants in bridges that it loses food" {
-  tally = tally_after_a_while(each(0..3), :reckless)
-  expect tally.census.bridge > tally.census.walkers
-  expect tally.heap < tally.twin_heap * 9 / 10
-}
-
-// A tally for each second, from 100 seconds on, when the heaps have settled, to 500.
-fn long_run(take world: World) -> List<Tally> {
-  var tallies = List<Tally>()
-  run_for(edit world, 100)
-  for _ in 100..500 {
-    run_for(edit world, 1)
-    tallies.push(world.tally())
-  }
-
-  tallies
-}
-
-data Means { heap: F64, twin_heap: F64, bridge: F64 }
-
-fn means_of(take world: World) -> Means {
-  tallies = long_run(world)
-  Means {
-    heap: F64(tallies.sum(tally => tally.heap)) / 400,
-    twin_heap: F64(tallies.sum(tally => tally.twin_heap)) / 400,
-    bridge: F64(tallies.sum(tally => tally.census.bridge)) / 400,
-  }
-}
-
-test "given a straighter way, shrewd ants go back to carrying, and lose little" {
-  set_time_limit(120s)
-  var unhelped = World.under_way(1), world = copy unhelped
-  drag_and_release(edit world, vec2(110, 27), vec2(40, 50))
-  means = means_of(world)
-  expect means.heap >= means.twin_heap * 0.9
-  expect means.bridge < means_of(unhelped).bridge * 0.75
-}
-
-test "shrewd shortcuts pay on the five hardest tangles, and not by any loss of the twin's" {
-  set_time_limit(180s)
-  (seed, twin_heap) = each((3, 142.0), (6, 142.0), (12, 142.0), (18, 138.0), (27, 136.0))
-  means = means_of(World(seed))
-  expect (means.twin_heap - twin_heap).abs() <= twin_heap * 0.03
-  expect means.heap >= means.twin_heap * 1.05
-}
-
-test "in the long run, shrewd shortcuts pay on each of thirty tangles" {
-  set_time_limit(1200s)
-  runs = List.filled_by(30, seed => means_of(World(seed)))
-  for means in runs {
-    expect means.heap >= means.twin_heap * 1.05 and means.twin_heap > 90
-  }
-
-  for some_runs in [runs[..9], runs[..]] {
-    expect some_runs.sum(means => means.heap) > some_runs.sum(means => means.twin_heap) * 1.1
-  }
-}
-
-// Makes one to three drags, each from any loose knot to any place between the comb and the stump.
-fn rearranged(seed: Int) -> World {
-  var world = World.under_way(seed), rng = random.new(seed + 1000)
-  for _ in 0..rng.between(1, 3) {
-    loose = loose_knots(world.tangle)
-    from = loose[rng.below(loose.size)].at
-    drag_and_release(edit world, from, vec2(between(edit rng, 20, 140), between(edit rng, 10, 85)))
-  }
-
-  world
-}
-
-test "in the long run, shrewd ants are ahead on average once the twigs have been rearranged" {
-  set_time_limit(1200s)
-  runs = List.filled_by(24, seed => means_of(rearranged(seed)))
-  expect runs.sum(means => means.heap) > runs.sum(means => means.twin_heap)
-  expect runs.count(means => means.heap > means.twin_heap) > 12
-  for means in runs { expect means.heap > means.twin_heap * 0.85 }
-}
-
-test "in the long run, a reckless column never catches up" {
-  set_time_limit(300s)
-  var world = World(each(0..3))
-  world.set_temper(:reckless)
-  expect long_run(world).all(tally => tally.heap < tally.twin_heap)
-}
-
-// In single file an ant holds two others, so one that holds four is in a thick part.
-fn thick_places(column: Column) -> Int {
-  column.bridge_ids().count(id => column.colony.held_by(id).count(hold => hold is :ant(_)) >= 4)
-}
-
-test "thrift doesn't stop a tangle's bridges from thickening, creeping and dissolving" {
-  set_time_limit(120s)
-  var world = World(each(0..3)), thick_seconds = 0, lettings_go = 0
-  for _ in 0..125 {
-    bridge = world.column.bridge_ids()
-    run_for(edit world, 1)
-    if thick_places(world.column) >= 3 { thick_seconds += 1 }
-    lettings_go += bridge.count(id => world.column.colony.roles[id] is :walker(_, _))
-  }
-
-  expect thick_seconds > 100
-  expect world.column.trails.effort_through(0) < world.twin.trails.effort_through(0) * 0.7
-
-  // More ants have left the bridges than are now in them.
-  expect lettings_go > world.tally().census.bridge
-}
-
-fn expect_twins_alike(world: World) {
-  expect world.tally().heap == world.tally().twin_heap
-  expect world.column.colony == world.twin.colony
-  expect world.column.ants == world.twin.ants
-  expect world.column.small_combs == world.twin.small_combs
-}
-
-// So whatever difference the heaps show is made by the shortcuts.
-test "a plodding column does exactly what its twin does, through a shower" {
-  set_time_limit(180s)
-  var world = World(each(0..9))
-  world.set_temper(:plodding)
-  for _ in 0..160 {
-    run_for(edit world, 1)
-    expect_twins_alike(world)
-  }
-
-  expect world.tally().heap > 60
-}
-
-test "the twins start alike, even where a shrewd column's first trails would differ" {
-  var world = World(each(311, 556, 1100, 1255, 1480, 1579, 1856, 2003, 2041, 2435, 2459, 2912))
-  world.set_temper(:plodding)
-  run_for(edit world, 1)
-  expect_twins_alike(world)
-}
 
 test "a shower knocks ants down, and the column recovers when it has passed" {
   var world = World.under_way(each(0..3)), most_fallen = 0
@@ -210,12 +67,6 @@ test "a swipe that goes round the bridges cuts nothing, until it turns through o
 }
 
 // ## Holding a twig
-
-fn expect_same_life(world: World, other: World) {
-  expect world.tangle == other.tangle
-  expect world.column.colony == other.column.colony and world.column.ants == other.column.ants
-  expect world.twin.colony == other.twin.colony and world.twin.ants == other.twin.ants
-}
 
 test "a press beside a twig doesn't move it" {
   var untouched = World.under_way(1), world = copy untouched
@@ -373,18 +224,6 @@ test "through minutes of mischief, each lost grip has a cause, and each fallen a
 
   // The audit had something to look at.
   expect falls > 50 and lettings_go > 50
-}
-
-test "a plodding column does exactly what its twin does, whatever the viewer does" {
-  set_time_limit(180s)
-  seed = each(0..3)
-  var world = World(seed), rng = random.new(seed)
-  for _ in 0..60 {
-    make_mischief(edit world, any_mischief(edit rng))
-    world.set_temper(:plodding)
-    run_for(edit world, 1)
-    expect_twins_alike(world)
-  }
 }
 
 // Presses within 4.4 units of a loose twig, and returns the knot that this takes hold of.
@@ -829,105 +668,6 @@ test "a comb that's carried down comes to rest without a jump, and hangs straigh
   expect (lifted - hanging).length() < 0.001 and world.twin.small_combs.size == 1
 }
 
-// ## A comb that's out of reach
-
-const far_out: Vec2 = vec2(147, 12)
-
-// One twig has been dragged about 16 units from any other, and left for a while.
-fn with_island(wait_steps: Int) -> (World, Size) {
-  var world = World.under_way(1)
-  drag_and_release(edit world, vec2(112, 35), vec2(145, 20))
-  run_steps(edit world, wait_steps)
-  knot = world.tangle.pick(far_out) else panic("the twig is there")
-  island = world.tangle.knots[knot].twig
-  (world, island)
-}
-
-fn distance_to_twig(world: World, twig: Size, place: Vec2) -> F32 {
-  world.tangle.knots.filter(knot => knot.twig == twig).map(knot => (knot.at - place).length()).min()
-    else panic("every twig has knots")
-}
-
-// Clicks on each bridge ant in the open air near the island, four times a second.
-fn keep_cutting(edit world: World, island: Size, seconds: Int) {
-  for _ in 0..seconds * 4 {
-    for id in world.column.bridge_ids() {
-      at = copy world.column.ants[id].at
-      if distance_to_twig(world, island, at) < 12 and world.tangle.pick(at) is none {
-        swipe_and_release(edit world, at, at)
-      }
-    }
-
-    run_steps(edit world, 15)
-  }
-}
-
-test "while every chain to a comb is cut, the big comb's deliveries go on" {
-  set_time_limit(180s)
-  var (world, island) = with_island(30 * 60 + each(0, 100, 200))
-  var calm = copy world
-  marooned = ants_left_at(world, island)
-  expect world.hang_comb(far_out) is none
-  keep_cutting(edit world, island, 30)
-  run_for(edit calm, 30)
-  (so_far, calm_so_far) = (deliveries(world.column), deliveries(calm.column))
-  keep_cutting(edit world, island, 30)
-  run_for(edit calm, 30)
-  expect (deliveries(world.column) - so_far) * 2 >= deliveries(calm.column) - calm_so_far > 100
-
-  // No ant got across, though the drag may have left one there.
-  expect marooned <= 1 and world.column.colony.stocks[0].taken <= marooned * 2
-}
-
-// The ants that stand on a twig, and those that are in or on any chain that holds it.
-fn ants_left_at(world: World, twig: Size) -> Int {
-  colony = world.column.colony
-  var holds = List<Foothold>(), done = 0
-  for k, knot in world.tangle.knots {
-    if knot.twig == twig { holds.push(:twig(k)) }
-  }
-
-  knots = holds.size
-  while done < holds.size {
-    for id in world.column.bridge_ids() {
-      if not holds.has(:ant(id)) and colony.held_by(id).has(holds[done]) { holds.push(:ant(id)) }
-    }
-
-    done += 1
-  }
-
-  holds.size - knots + colony.roles.count(role => role is :walker(on, _) and holds.has(on))
-}
-
-test "ants bridge out to a comb, strip it, and take the bridge down again" {
-  set_time_limit(300s)
-  (temper, delay) = each((Temper.shrewd, 0), (:shrewd, 250), (:plodding, 0), (:reckless, 0))
-  var (world, island) = with_island(30 * 60 + delay)
-  others = world.tangle.knots.filter(knot => knot.twig != island)
-  expect others.all(knot => distance_to_twig(world, island, knot.at) > 13)
-  world.set_temper(temper)
-  expect world.hang_comb(far_out) is none
-  var brought_home = 0
-  while not world.column.small_combs.is_empty() {
-    before = copy world.column
-    audited.run_steps(edit world, 1)
-    for id, ant in before.ants {
-      has_delivered =
-        is_carrier(before.colony.roles[id]) and world.column.colony.roles[id] is :walker(_, false)
-      if has_delivered and ant.comb == :small_comb(0) { brought_home += 1 }
-    }
-  }
-
-  expect world.column.colony.stocks[0].taken == 80 and brought_home > 40
-  expect ants_left_at(world, island) > 10
-
-  // The audit checks that no ant lets go under a walker. This is before the next shower.
-  audited.run_steps(edit world, 20 * 60)
-  expect world.weather.rain == 0 and ants_left_at(world, island) <= 3
-  audited.run_steps(edit world, 40 * 60)
-  expect ants_left_at(world, island) <= 3
-}
-
 // ## Wasps
 
 // Points all along the trail to the big comb and back, even where it crosses a gap.
@@ -1024,13 +764,6 @@ test "the wasps' wait starts over when they're switched off, or the viewer hangs
   expect wait_for_wasps(edit world).0 == 40 * 60
 }
 
-test "with wasps on, shrewd ants are still ahead over nine tangles" {
-  set_time_limit(600s)
-  runs = List.filled_by(9, seed => means_of(with_wasps(World(seed))))
-  expect runs.sum(means => means.heap) > runs.sum(means => means.twin_heap) * 1.1
-  expect runs.all(means => means.heap > means.twin_heap > 90)
-}
-
 // ## Whatever the viewer does to the combs
 
 test "through minutes of mischief with combs, each grub and each lost grip is accounted for" {
@@ -1046,39 +779,6 @@ test "through minutes of mischief with combs, each grub and each lost grip is ac
   stocks = world.column.colony.stocks
   expect most_hung == 3 and stocks.sum(stock => stock.taken) > 80
   expect stocks.any(stock => stock.spilled > 0)
-}
-
-fn run_alike(edit world: World, seconds: Int) {
-  for _ in 0..seconds {
-    run_for(edit world, 1)
-    expect_twins_alike(world)
-  }
-}
-
-test "a plodding column does exactly what its twin does, however its combs end" {
-  set_time_limit(180s)
-  var world = World(1)
-  world.set_temper(:plodding)
-  run_alike(edit world, 25)
-  drag_and_release(edit world, vec2(112, 35), vec2(145, 20))
-  run_alike(edit world, 30)
-  for place in [vec2(54, 10), vec2(37, 78), far_out] { expect world.hang_comb(place) is none }
-  world.set_wasps(true)
-  island = world.tangle.knots[world.column.small_combs[2].knot].twig
-  for second in 0..120 {
-    if second == 30 {
-      audited.swipe_stalk_and_release(edit world, copy world.column.small_combs[1])
-    }
-
-    keep_cutting(edit world, island, 1)
-    expect_twins_alike(world)
-    expect world.column.small_combs.any(comb => comb.stock == 2) == (second < 119)
-  }
-
-  // One was emptied, one cut down and one left to drop, and then the wasps hung another.
-  run_alike(edit world, 60)
-  [emptied, cut_down, left, _] = world.column.colony.stocks else panic("there should be four")
-  expect emptied.taken == 80 and cut_down.spilled > 0 and left.spilled > 0
 }
 
 // ## Calls
@@ -1121,19 +821,6 @@ test "a new temper, rain and a comb neither end a call nor lengthen it" {
   expect world.column.colony.stocks == [Stock { left: 80 }]
   expect_bare_to_the_end(edit world, 8)
   expect world.weather.rain == 1
-}
-
-test "a column that plods from a call at the start breaks even for two minutes" {
-  set_time_limit(120s)
-  var world = with_wasps(World(2))
-  world.set_temper(:plodding)
-  world.call_back()
-  for _ in 0..120 * 60 {
-    world.step()
-    expect_twins_alike(world)
-  }
-
-  expect world.tally().heap > 60
 }
 
 // Calls, and returns how many of the seen ants are in bridges after each second.
@@ -1240,18 +927,4 @@ test "whatever the viewer does during a call, it lasts 10 seconds and leaves the
   }
 
   expect melted > 100
-}
-
-test "a plodding column does exactly what its twin does, through any calls" {
-  set_time_limit(180s)
-  seed = each(0..3)
-  var world = World(seed), rng = random.new(seed), calls_heard = 0
-  for _ in 0..120 {
-    make_mischief(edit world, if rng.chance(0.1) { :call } else { any_raiding_mischief(edit rng) })
-    if world.tally().call_seconds == 10 { calls_heard += 1 }
-    world.set_temper(:plodding)
-    run_alike(edit world, 1)
-  }
-
-  expect calls_heard >= 3
 }
