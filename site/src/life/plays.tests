@@ -24,6 +24,10 @@ pub fn run_for(edit world: World, seconds: Int) { run_steps(edit world, seconds 
 
 // ## The pointer
 
+// As the page opens, a drag from the first of these to the second lays a twig on the ground.
+pub const high_up: Vec2 = vec2(111, 31)
+pub const low_down: Vec2 = vec2(111, 88)
+
 // Moves a pointer that's at `from`, before each step. It neither presses nor lets go.
 pub fn move_evenly(edit world: World, from: Vec2, to: Vec2, steps: Int) {
   for k in 1..=steps {

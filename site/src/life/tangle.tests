@@ -1,6 +1,10 @@
-import random
+import random { Rng }
+import ./audited
 import ./layout { grow_tangle, is_loose, loose_knots }
+import ./mischief { place_from }
+import ./plays { expect_same_life, high_up, low_down, move_evenly, run_for }
 import ./stage { between }
+import ./world { World }
 
 fn still_tangle(seed: Int) -> Tangle {
   var tangle = grow_tangle(seed)
@@ -132,4 +136,110 @@ test "on any path, a twig rises only with the pointer, stops when it does, and s
 
   // Some were stopped short by the ground, and some weren't.
   expect 100 < landings < 400
+}
+
+// ## Holding a twig in a whole world
+
+test "a press beside a twig doesn't move it" {
+  var untouched = World.under_way(1), world = copy untouched
+  world.press(vec2(113, 25))
+  expect world.is_being_dragged()
+  run_for(edit world, 1)
+  world.release()
+  run_for(edit untouched, 1)
+  expect_same_life(world, untouched)
+}
+
+test "a twig that's taken hold of from beside it goes as far as the pointer does" {
+  var world = World.under_way(1)
+  held = world.tangle.pick(vec2(113, 25)) else panic("a twig is near there")
+  was = world.tangle.knots[held].at
+  world.press(vec2(113, 25))
+  world.move_pointer(vec2(103, 25))
+  run_for(edit world, 1)
+  expect (world.tangle.knots[held].at - was - vec2(-10, 0)).length() < 0.5
+  expect (world.tangle.knots[held].at - vec2(103, 25)).length() > 3
+}
+
+// Presses within 4.4 units of a loose twig, and returns the knot that this takes hold of.
+fn press_near_twig(edit world: World, edit rng: Rng) -> (Size, Vec2) {
+  loose = loose_knots(world.tangle)
+  aside = direction(between(edit rng, 0, 7)) * between(edit rng, 0, 4.4)
+  place = loose[rng.below(loose.size)].at + aside
+  world.press(place)
+  expect world.is_being_dragged()
+  (world.tangle.pick(place) else panic("a twig is near there"), place)
+}
+
+test "a twig that's held by a still pointer is where it would have been untouched" {
+  set_time_limit(180s)
+  seed = each(0..6)
+  var untouched = World(seed), rng = random.new(seed)
+  for _ in 0..30 {
+    var world = copy untouched
+    (_, place) = press_near_twig(edit world, edit rng)
+    for _ in 0..rng.between(1, 120) {
+      world.move_pointer(place)
+      world.step()
+      untouched.step()
+      expect_same_life(world, untouched)
+    }
+
+    // This leaves twigs in the wind, on the ground, and partly off the stage.
+    if rng.chance(0.2) { untouched.change_weather() }
+    audited.press_knot_and_move(
+      edit untouched,
+      rng.below(256),
+      place_from(u8(rng.below(256)), u8(rng.below(256))),
+    )
+    run_for(edit untouched, 1)
+    untouched.release()
+  }
+}
+
+test "the place that's held goes as far as the pointer does, from where it would have been" {
+  set_time_limit(180s)
+  seed = each(0..6)
+  var untouched = World(seed), rng = random.new(seed), free_moves = 0
+  for _ in 0..30 {
+    var world = copy untouched
+    (held, place) = press_near_twig(edit world, edit rng)
+    shift = direction(between(edit rng, 0, 7)) * [F32(0.2), 3, 30][rng.below(3)]
+    world.move_pointer(place + shift)
+    run_for(edit world, 1)
+    run_for(edit untouched, 1)
+
+    // The edges and the ground may stop it short, which the tests above check.
+    goal = untouched.tangle.knots[held].at + shift
+    is_grounded = world.tangle.knots.any(
+      knot => world.pointed_twig() == knot.twig and knot.at.y > stage.ground_y - 6
+    )
+    if is_grounded or not (2 < goal.x < 158 and goal.y > 4) { continue }
+    expect (world.tangle.knots[held].at - goal).length() < 0.1
+    free_moves += 1
+  }
+
+  expect free_moves > 15
+}
+
+test "a twig that's pulled to the ground lies there, held or let go, until it's lifted" {
+  var world = World.under_way(1)
+  held = world.tangle.pick(high_up) else panic("a twig is near there")
+  twig = world.tangle.knots[held].twig
+  world.press(high_up)
+  move_evenly(edit world, high_up, low_down, 120)
+  for step in 0..6 * 60 {
+    if step == 3 * 60 { world.release() }
+    world.step()
+    expect world.tangle.knots[held].at.y > 82
+    if step > 30 {
+      expect world.tangle.knots.all(knot => knot.twig != twig or knot.at.y > 79)
+    }
+  }
+
+  place = copy world.tangle.knots[held].at
+  world.press(place)
+  move_evenly(edit world, place, place - vec2(0, 40), 120)
+  run_for(edit world, 1)
+  expect (world.tangle.knots[held].at - place + vec2(0, 40)).length() < 1
 }

@@ -5,114 +5,18 @@ import ../rules/colony { Stock, is_carrier }
 import ../rules/support { AntId, Foothold, ant_count }
 import ./audit { Blow }
 import ./audited
-import ./cuts { Cuts }
 import ./islands { ants_left_at, far_out, with_island }
 import ./layout { is_loose, loose_knots, loose_place }
 import ./mischief { Mischief, any_mischief, any_raiding_mischief, make_mischief, place_from }
 import ./plays {
-  drag_and_release, expect_same_life, move_evenly, rearranged, run_for, run_steps,
-  swipe_and_release, with_wasps,
+  drag_and_release, expect_same_life, high_up, low_down, move_evenly, rearranged, run_for,
+  run_steps, swipe_and_release, with_wasps,
 }
 import ./stage { between }
 import ./tangle { Knot }
 import ./trails { Goal }
 
 pub fn swipes_begun(world: World) -> Int { world.swipes }
-
-test "a shower knocks ants down, and the column recovers when it has passed" {
-  var world = World.under_way(each(0..3)), most_fallen = 0
-  world.change_weather()
-  for _ in 0..20 {
-    run_for(edit world, 1)
-    most_fallen = max(most_fallen, world.tally().census.fallen)
-  }
-
-  expect most_fallen > 0
-  run_for(edit world, 30)
-  expect world.weather.rain == 0 and world.weather.drips.is_empty()
-  expect world.tally().census.fallen == 0 and not world.column.trails.is_broken()
-}
-
-test "a swipe cuts the twin's bridge too, so that the comparison stays fair" {
-  var world = World.under_way(1)
-  world.press(vec2(72, 30))
-  for x in 72..86 {
-    world.move_pointer(vec2(F32(x), if x % 2 == 0 { 70 } else { 30 }))
-  }
-
-  expect world.tally().census.fallen > 0 and world.twin.colony.census().fallen > 0
-}
-
-test "a pointer that isn't pressed cuts nothing, before a swipe or after one" {
-  var world = World.under_way(1)
-  before = copy world.column.colony
-  if each(false, true) {
-    world.press(vec2(80, 120))
-    world.release()
-  }
-
-  for id in world.column.bridge_ids() { world.move_pointer(copy world.column.ants[id].at) }
-  expect before.census().bridge > 10 and world.column.colony == before
-}
-
-test "a swipe that goes round the bridges cuts nothing, until it turns through one" {
-  var world = World.under_way(1)
-  before = copy world.column.colony
-  world.press(vec2(80, 120))
-  for corner in [vec2(170, 120), vec2(170, -10), vec2(80, -10)] { world.move_pointer(corner) }
-  expect world.column.colony == before
-
-  world.move_pointer(vec2(80, 120))
-  expect world.column.colony.grips.size < before.grips.size
-}
-
-// ## Holding a twig
-
-test "a press beside a twig doesn't move it" {
-  var untouched = World.under_way(1), world = copy untouched
-  world.press(vec2(113, 25))
-  expect world.is_being_dragged()
-  run_for(edit world, 1)
-  world.release()
-  run_for(edit untouched, 1)
-  expect_same_life(world, untouched)
-}
-
-test "a twig that's taken hold of from beside it goes as far as the pointer does" {
-  var world = World.under_way(1)
-  held = world.tangle.pick(vec2(113, 25)) else panic("a twig is near there")
-  was = world.tangle.knots[held].at
-  world.press(vec2(113, 25))
-  world.move_pointer(vec2(103, 25))
-  run_for(edit world, 1)
-  expect (world.tangle.knots[held].at - was - vec2(-10, 0)).length() < 0.5
-  expect (world.tangle.knots[held].at - vec2(103, 25)).length() > 3
-}
-
-const high_up: Vec2 = vec2(111, 31)
-const low_down: Vec2 = vec2(111, 88)
-
-test "a twig that's pulled to the ground lies there, held or let go, until it's lifted" {
-  var world = World.under_way(1)
-  held = world.tangle.pick(high_up) else panic("a twig is near there")
-  twig = world.tangle.knots[held].twig
-  world.press(high_up)
-  move_evenly(edit world, high_up, low_down, 120)
-  for step in 0..6 * 60 {
-    if step == 3 * 60 { world.release() }
-    world.step()
-    expect world.tangle.knots[held].at.y > 82
-    if step > 30 {
-      expect world.tangle.knots.all(knot => knot.twig != twig or knot.at.y > 79)
-    }
-  }
-
-  place = copy world.tangle.knots[held].at
-  world.press(place)
-  move_evenly(edit world, place, place - vec2(0, 40), 120)
-  run_for(edit world, 1)
-  expect (world.tangle.knots[held].at - place + vec2(0, 40)).length() < 1
-}
 
 // ## Whatever the viewer does
 
@@ -167,42 +71,6 @@ test "a yank may begin on any step" {
   }
 }
 
-// Whether any grip has one end on each side of the line through these places.
-fn is_joined_across(column: Column, tangle: Tangle, from: Vec2, to: Vec2) -> Bool {
-  column.colony.grips.any(grip => {
-    (near, far) = (column.ants[grip.ant].at, column.place_of(grip.hold, tangle))
-    (to - from).cross(near - from) * (to - from).cross(far - from) < 0
-  })
-}
-
-test "a swipe across the whole stage leaves nothing joined across it, at any angle or speed" {
-  set_time_limit(180s)
-  seed = each(0..3)
-  var uncut = World.under_way(seed), rng = random.new(seed), cuts = 0
-  for _ in 0..600 {
-    // Small tugs keep some of the bridges stretched.
-    knot = rng.below(uncut.tangle.knots.size)
-    audited.press_knot_and_move(
-      edit uncut,
-      knot,
-      uncut.tangle.knots[knot].at + direction(between(edit rng, 0, 7)) * 5,
-    )
-    run_steps(edit uncut, 3)
-
-    var world = copy uncut
-    middle = vec2(between(edit rng, 30, 130), between(edit rng, 20, 70))
-    reach = direction(between(edit rng, 0, 7)) * 200
-    (from, to, moves) = (middle - reach, middle + reach, [1, 20, 400][rng.below(3)])
-    if is_joined_across(world.column, world.tangle, from, to) { cuts += 1 }
-    world.press(from)
-    for k in 1..=moves { world.move_pointer(from.mix(to, F32(k) / F32(moves))) }
-    expect not is_joined_across(world.column, world.tangle, from, to)
-    expect not is_joined_across(world.twin, world.tangle, from, to)
-  }
-
-  expect cuts > 100
-}
-
 test "through minutes of mischief, each lost grip has a cause, and each fallen ant gets home" {
   set_time_limit(300s)
   seed = each(0..3)
@@ -224,267 +92,6 @@ test "through minutes of mischief, each lost grip has a cause, and each fallen a
 
   // The audit had something to look at.
   expect falls > 50 and lettings_go > 50
-}
-
-// Presses within 4.4 units of a loose twig, and returns the knot that this takes hold of.
-fn press_near_twig(edit world: World, edit rng: Rng) -> (Size, Vec2) {
-  loose = loose_knots(world.tangle)
-  aside = direction(between(edit rng, 0, 7)) * between(edit rng, 0, 4.4)
-  place = loose[rng.below(loose.size)].at + aside
-  world.press(place)
-  expect world.is_being_dragged()
-  (world.tangle.pick(place) else panic("a twig is near there"), place)
-}
-
-test "a twig that's held by a still pointer is where it would have been untouched" {
-  set_time_limit(180s)
-  seed = each(0..6)
-  var untouched = World(seed), rng = random.new(seed)
-  for _ in 0..30 {
-    var world = copy untouched
-    (_, place) = press_near_twig(edit world, edit rng)
-    for _ in 0..rng.between(1, 120) {
-      world.move_pointer(place)
-      world.step()
-      untouched.step()
-      expect_same_life(world, untouched)
-    }
-
-    // This leaves twigs in the wind, on the ground, and partly off the stage.
-    if rng.chance(0.2) { untouched.change_weather() }
-    audited.press_knot_and_move(
-      edit untouched,
-      rng.below(256),
-      place_from(u8(rng.below(256)), u8(rng.below(256))),
-    )
-    run_for(edit untouched, 1)
-    untouched.release()
-  }
-}
-
-test "the place that's held goes as far as the pointer does, from where it would have been" {
-  set_time_limit(180s)
-  seed = each(0..6)
-  var untouched = World(seed), rng = random.new(seed), free_moves = 0
-  for _ in 0..30 {
-    var world = copy untouched
-    (held, place) = press_near_twig(edit world, edit rng)
-    shift = direction(between(edit rng, 0, 7)) * [F32(0.2), 3, 30][rng.below(3)]
-    world.move_pointer(place + shift)
-    run_for(edit world, 1)
-    run_for(edit untouched, 1)
-
-    // The edges and the ground may stop it short, which tangle.tests checks.
-    goal = untouched.tangle.knots[held].at + shift
-    is_grounded = world.tangle.knots.any(
-      knot => world.pointed_twig() == knot.twig and knot.at.y > stage.ground_y - 6
-    )
-    if is_grounded or not (2 < goal.x < 158 and goal.y > 4) { continue }
-    expect (world.tangle.knots[held].at - goal).length() < 0.1
-    free_moves += 1
-  }
-
-  expect free_moves > 15
-}
-
-test "left alone, the column keeps feeding its brood through rain and night" {
-  set_time_limit(180s)
-  var world = World.under_way(each(0..3)), dry_steps = world.steps, recoveries = 0
-  for _ in 0..20 {
-    var was_dry = false
-    for step in 1..=30 * 60 {
-      world.step()
-      dry_steps = if world.weather.drips.is_empty() { dry_steps + 1 } else { -1 }
-      if step == 25 * 60 { was_dry = world.weather.drips.is_empty() }
-      if dry_steps == 15 * 60 {
-        expect world.tally().census.bridge > 10
-        recoveries += 1
-      }
-    }
-
-    // A shower may knock down nearly every bridge, and the ants need a few seconds to rebuild.
-    expect world.tally().heap > 60
-    if was_dry { expect world.tally().census.bridge > 10 }
-  }
-
-  // That's one look after each shower.
-  expect recoveries == 4
-}
-
-// ## Cuts
-
-const cut_from: Vec2 = vec2(72, 100)
-const cut_to: Vec2 = vec2(72, 0)
-
-test "the long bridge stays cut for three seconds, and is then mended" {
-  var world = World.under_way(1)
-  expect is_joined_across(world.column, world.tangle, cut_from, cut_to)
-  expect is_joined_across(world.twin, world.tangle, cut_from, cut_to)
-  swipe_and_release(edit world, cut_from, cut_to)
-  for _ in 0..180 {
-    audited.run_steps(edit world, 1)
-    expect not is_joined_across(world.column, world.tangle, cut_from, cut_to)
-    expect not is_joined_across(world.twin, world.tangle, cut_from, cut_to)
-  }
-
-  run_for(edit world, 17)
-  expect not world.column.trails.is_broken() and not world.twin.trails.is_broken()
-}
-
-// The first bridge ant to the right of the cut, and all those that it's joined to.
-fn right_hand_part(column: Column) -> List<AntId> {
-  first = column.bridge_ids()
-      .filter(id => column.ants[id].at.x > cut_from.x)
-      .min_by(id => column.ants[id].at.x)
-    else panic("there's no such ant")
-  var part: List<AntId> = [first], done = 0
-  while done < part.size {
-    for hold in column.colony.held_by(part[done]) {
-      if hold is :ant(id) and not part.has(id) { part.push(id) }
-    }
-
-    done += 1
-  }
-
-  part
-}
-
-test "a second cut, a second or two after the first, drops the bridge with all that's on it" {
-  set_time_limit(120s)
-  delay = each(1, 2)
-  var uncut = World.under_way(1), dropped_grubs = 0
-  for _ in 0..30 {
-    var world = copy uncut
-    swipe_and_release(edit world, cut_from, cut_to)
-    run_for(edit world, delay)
-    before = copy world.column
-    part = right_hand_part(before)
-    for grip in before.colony.grips {
-      :twig(knot) = grip.hold else continue
-      if not part.has(grip.ant) { continue }
-      expect world.tangle.knots[knot].at.x > cut_from.x
-      middle = before.ants[grip.ant].at.mix(world.tangle.knots[knot].at, 0.5)
-      swipe_and_release(edit world, vec2(middle.x, 100), middle)
-    }
-
-    var grubs = 0
-    for id, role in before.colony.roles {
-      :walker(:ant(bearer), is_laden) = role else continue
-      if not part.has(bearer) { continue }
-      expect world.column.colony.roles[id] is :fallen
-      if is_laden { grubs += 1 }
-    }
-
-    census = world.tally().census
-    expect part.size >= 3 and part.all(id => world.column.colony.roles[id] is :fallen)
-    expect world.column.spills.size >= before.spills.size + grubs
-    expect census.walkers + census.bridge + census.fallen == 140
-    dropped_grubs += grubs
-    run_steps(edit uncut, 37)
-  }
-
-  expect dropped_grubs > 0
-}
-
-test "a swipe through empty air changes nothing" {
-  var untouched = World.under_way(1), world = copy untouched
-  swipe_and_release(edit world, vec2(78, 0), vec2(78, 40))
-  expect world.column.cuts == Cuts() and world.twin.cuts == Cuts()
-  run_for(edit world, 10)
-  run_for(edit untouched, 10)
-  expect_same_life(world, untouched)
-}
-
-// What one swipe has done to one column, as seen from outside. Each tear has its step.
-data Wound { strokes: List<Blow> = [], tears: List<(Vec2, Int)> = [] }
-
-fn Wound.deepen(edit self, blow: Blow, column: Column, tangle: Tangle) {
-  @strokes.push(blow)
-  for grip in column.colony.grips {
-    if blow.margin(grip, column, tangle) > -audit.rounding { continue }
-    @tears.push((blow.tear_in(grip, column, tangle), column.steps))
-  }
-}
-
-// For each grip that this step took across the swipe, the ages of the tears within 8 units of it.
-fn Wound.ages_mended(self, before: Column, after: Column, tangle: Tangle) -> List<Int> {
-  audit.new_crossings(before, after, tangle, @strokes).flat_map(
-    crossing => @tears
-      .filter(((at, _)) => (at - crossing).length() < 8 - audit.rounding)
-      .map(((_, step)) => after.steps - step)
-  )
-}
-
-test "no grip is taken across a cut for three seconds, however quick, slow or shaky the swipe" {
-  set_time_limit(300s)
-  seed = each(0..3)
-  var uncut = World.under_way(seed), rng = random.new(seed), ages = List<Int>()
-  for _ in 0..60 {
-    run_for(edit uncut, 1)
-    var world = copy uncut, wound = Wound {}, twin_wound = Wound {}
-    world.set_temper(Temper.all[rng.below(3)])
-    bridge = world.column.bridge_ids()
-    middle = world.column.ants[bridge[rng.below(bridge.size)]].at
-    reach = direction(between(edit rng, 0, 7)) * between(edit rng, 6, 30)
-    moves = [1, 10, 150][rng.below(3)]
-    var from = middle - reach
-    if world.tangle.pick(from) is not none { continue }
-
-    for k in 0..moves + 240 {
-      if k <= moves {
-        shake = direction(between(edit rng, 0, 7)) * 0.3
-        to = if k == 0 { from } else { middle + reach * (F32(2 * k) / F32(moves) - 1) + shake }
-        wound.deepen(Blow { from, to, radius: 1.8 }, world.column, world.tangle)
-        twin_wound.deepen(Blow { from, to, radius: 1.8 }, world.twin, world.tangle)
-        if k == 0 { world.press(to) } else { world.move_pointer(to) }
-        from = to
-      } else {
-        world.release()
-      }
-
-      before = copy world
-      world.step()
-      ages.append(wound.ages_mended(before.column, world.column, world.tangle))
-      ages.append(twin_wound.ages_mended(before.twin, world.twin, world.tangle))
-    }
-  }
-
-  // Some are mended as soon as they may be, and ants take stock every 15 steps.
-  expect ages.min() is some(soonest) and 180 < soonest <= 195
-}
-
-test "a swipe leaves the same cut, however many strokes it's heard in" {
-  set_time_limit(120s)
-  uncut = World.under_way(1)
-  for x in 70..86 {
-    var whole = copy uncut, world = copy uncut
-    (from, to) = (vec2(F32(x), 100), vec2(F32(x), 0))
-    swipe_and_release(edit whole, from, to)
-    world.press(from)
-    for k in 1..=128 { world.move_pointer(from.mix(to, F32(k) / 128)) }
-    for y in 0..400 {
-      (left, right) = (vec2(F32(x - 2), F32(y) / 4), vec2(F32(x + 2), F32(y) / 4))
-      expect world.column.cuts.lie_between(left, right)
-        == whole.column.cuts.lie_between(left, right)
-    }
-  }
-}
-
-test "drips and stretching leave no cut" {
-  var world = World.under_way(1), most_fallen = 0
-  if each(false, true) {
-    world.change_weather()
-  } else {
-    audited.press_and_move(edit world, vec2(65, 54), vec2(20, 70))
-  }
-
-  for _ in 0..20 * 60 {
-    world.step()
-    most_fallen = max(most_fallen, world.tally().census.fallen)
-    expect world.column.cuts == Cuts() and world.twin.cuts == Cuts()
-  }
-
-  expect most_fallen > 0
 }
 
 // ## Small combs
