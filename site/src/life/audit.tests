@@ -217,7 +217,7 @@ fn expect_combs_to_add_up(before: Column, after: Column, tangle: Tangle, blows: 
 
     expect now.taken == was.taken + takers
 
-    // Where a low comb's stalk ends is checked in picture/comb.tests.
+    // Where a low comb's stalk ends is checked in comb_shape.tests.
     top = tangle.knots[comb.knot].at
     end = if top.y < 76 { top + vec2(0, 3.6) } else { comb.stalk_end(tangle) }
 

@@ -1,5 +1,10 @@
+import ../rules/colony { Stock }
+import ./audited
 import ./building { Temper }
+import ./layout { loose_knots }
+import ./plays { drag_and_release, expect_same_life, near_home }
 import ./rigs { deliveries, march, rig }
+import ./world { Refusal, World }
 
 fn knot_at(tangle: Tangle, place: Vec2) -> Size {
   tangle.knots.find_where(knot => (knot.at - place).length() < 0.1) else panic("no knot is there")
@@ -143,4 +148,124 @@ test "an ant tries another comb after five seconds at a gap, and not before" {
 
   // It's the big comb that's out of reach here, so the small one feeds the brood.
   expect switches > 5 and column.colony.stocks[0].taken == 80
+}
+
+// ## In a whole world
+
+fn with_comb_near_home() -> World {
+  var world = World.under_way(1)
+  expect world.hang_comb(near_home) is none
+  world
+}
+
+test "a comb is refused in the air, near another or as a fourth, and then nothing changes" {
+  var world = World.under_way(1)
+  presses: List<(Vec2, Refusal?)> = [
+    (vec2(80, 25), :no_twig),
+    (stage.comb, :no_twig),
+    (vec2(54, 10), none),
+    (vec2(54, 16), :too_near),
+    (near_home, none),
+    (vec2(37, 78), none),
+    (vec2(91, 54), :too_many),
+  ]
+
+  for (place, refusal) in presses {
+    before = copy world
+    expect world.hang_comb(place) == refusal
+    added = if refusal is none { 1 } else { 0 }
+    expect world.column.small_combs.size == before.column.small_combs.size + added
+    expect world.twin.small_combs == world.column.small_combs
+    if refusal is not none { expect_same_life(world, before) }
+  }
+}
+
+test "a comb is refused on a part of a twig that's off the stage" {
+  var world = World.under_way(1)
+  drag_and_release(edit world, vec2(112, 35), each(vec2(112, 4), vec2(200, 35)))
+  outside = loose_knots(world.tangle).filter(knot => knot.at.y < 0 or knot.at.x > 160)
+  expect not outside.is_empty()
+  for knot in outside { expect world.hang_comb(knot.at) == :off_stage }
+}
+
+fn is_carrying_from(column: Column, comb: Goal) -> Bool {
+  List
+    .filled_by(ant_count, id => id)
+    .any(id => is_carrier(column.colony.roles[id]) and column.ants[id].comb == comb)
+}
+
+test "a comb is raided beside the big one, until just 80 grubs have been taken and it drops" {
+  set_time_limit(120s)
+  var world = with_comb_near_home()
+  untouched = World.under_way(1)
+  expect world.tangle == untouched.tangle and world.column.colony.stocks == [Stock { left: 80 }]
+  expect world.column.small_combs[0].knot == world.tangle.pick(near_home)
+
+  audited.run_steps(edit world, 20 * 60)
+  expect is_carrying_from(world.column, :food) and is_carrying_from(world.column, :small_comb(0))
+  while not world.column.small_combs.is_empty() { audited.run_steps(edit world, 1) }
+  expect world.seconds() < untouched.seconds() + 119
+  expect world.column.colony.stocks == [Stock { left: 0, taken: 80, spilled: 0 }]
+
+  // The twin's copy has its own grubs, and outlasts this one.
+  expect world.twin.small_combs.size == 1 and world.twin.colony.stocks[0].left > 0
+  audited.run_steps(edit world, 20 * 60)
+  expect world.column.ants.all(ant => ant.comb == :food)
+}
+
+test "a comb rides with its twig, and is raided only where it now hangs" {
+  set_time_limit(120s)
+  var world = with_comb_near_home()
+  comb = copy world.column.small_combs[0]
+  was = comb.place(world.tangle)
+  drag_and_release(edit world, near_home, near_home + vec2(20, 0))
+  expect (comb.place(world.tangle) - was - vec2(20, 0)).length() < 1
+
+  // The audit checks where each grub is picked up.
+  audited.run_steps(edit world, 30 * 60)
+  expect world.column.colony.stocks[0].taken > 10 and world.twin.colony.stocks[0].taken > 10
+}
+
+test "a comb whose stalk is swiped falls and spills, but carriers still deliver what they have" {
+  set_time_limit(120s)
+  var world = with_comb_near_home()
+  while world.column.colony.stocks[0].left > 50 { world.step() }
+  before = copy world
+  audited.swipe_stalk_and_release(edit world, before.column.small_combs[0])
+  expect world.column.colony.stocks == [Stock { left: 0, taken: 30, spilled: 50 }]
+  expect world.column.colony.spilled == before.column.colony.spilled + 50
+  expect world.tally().heap == before.tally().heap
+  expect world.column.small_combs.is_empty() and world.twin.small_combs.is_empty()
+
+  var carriers = List
+    .filled_by(ant_count, id => id)
+    .filter(id => is_carrier(before.column.colony.roles[id]))
+    .filter(id => before.column.ants[id].comb == :small_comb(0))
+  expect carriers.size > 3
+  for _ in 0..15 * 60 {
+    audited.run_steps(edit world, 1)
+    if world.column.steps == before.column.steps + 180 {
+      expect world.column.husks.map(husk => husk.at.y >= stage.ground_y - 3) == [true]
+    }
+
+    roles = world.column.colony.roles
+    expect carriers.all(id => roles[id] is :walker(_, _))
+    carriers.retain(id => is_carrier(roles[id]))
+  }
+
+  expect carriers.is_empty() and world.column.husks.is_empty()
+}
+
+test "the twin's copy counts for no limit, and can be cut down after the seen comb has gone" {
+  set_time_limit(120s)
+  var world = with_comb_near_home()
+  knot = world.column.small_combs[0].knot
+  while not world.column.small_combs.is_empty() { world.step() }
+  for place in [copy world.tangle.knots[knot].at, vec2(54, 10), vec2(37, 78)] {
+    expect world.hang_comb(place) is none
+  }
+
+  expect (world.column.small_combs.size, world.twin.small_combs.size) == (3, 4)
+  audited.swipe_stalk_and_release(edit world, copy world.twin.small_combs[0])
+  expect world.twin.small_combs.map(comb => comb.stock) == [2, 3]
 }

@@ -22,6 +22,9 @@ pub fn run_steps(edit world: World, steps: Int) {
 
 pub fn run_for(edit world: World, seconds: Int) { run_steps(edit world, seconds * 60) }
 
+// As the page opens, there's room for a small comb here.
+pub const near_home: Vec2 = vec2(108, 10)
+
 // ## The pointer
 
 // As the page opens, a drag from the first of these to the second lays a twig on the ground.

@@ -1,6 +1,5 @@
 import random { Rng }
 import shading { Vec2, direction, vec2 }
-import ../picture/comb { small_cells, stalks }
 import ../rules/colony { Stock, is_carrier }
 import ../rules/support { AntId, Foothold, ant_count }
 import ./audit { Blow }
@@ -9,8 +8,8 @@ import ./islands { ants_left_at, far_out, with_island }
 import ./layout { is_loose, loose_knots, loose_place }
 import ./mischief { Mischief, any_mischief, any_raiding_mischief, make_mischief, place_from }
 import ./plays {
-  drag_and_release, expect_same_life, high_up, low_down, move_evenly, rearranged, run_for,
-  run_steps, swipe_and_release, with_wasps,
+  drag_and_release, expect_same_life, high_up, low_down, move_evenly, near_home, rearranged,
+  run_for, run_steps, swipe_and_release, with_wasps,
 }
 import ./stage { between }
 import ./tangle { Knot }
@@ -92,187 +91,6 @@ test "through minutes of mischief, each lost grip has a cause, and each fallen a
 
   // The audit had something to look at.
   expect falls > 50 and lettings_go > 50
-}
-
-// ## Small combs
-
-const near_home: Vec2 = vec2(108, 10)
-
-fn with_comb_near_home() -> World {
-  var world = World.under_way(1)
-  expect world.hang_comb(near_home) is none
-  world
-}
-
-fn is_carrying_from(column: Column, comb: Goal) -> Bool {
-  List
-    .filled_by(ant_count, id => id)
-    .any(id => is_carrier(column.colony.roles[id]) and column.ants[id].comb == comb)
-}
-
-test "a comb is raided beside the big one, until just 80 grubs have been taken and it drops" {
-  set_time_limit(120s)
-  var world = with_comb_near_home()
-  untouched = World.under_way(1)
-  expect world.tangle == untouched.tangle and world.column.colony.stocks == [Stock { left: 80 }]
-  expect world.column.small_combs[0].knot == world.tangle.pick(near_home)
-
-  audited.run_steps(edit world, 20 * 60)
-  expect is_carrying_from(world.column, :food) and is_carrying_from(world.column, :small_comb(0))
-  while not world.column.small_combs.is_empty() { audited.run_steps(edit world, 1) }
-  expect world.seconds() < untouched.seconds() + 119
-  expect world.column.colony.stocks == [Stock { left: 0, taken: 80, spilled: 0 }]
-
-  // The twin's copy has its own grubs, and outlasts this one.
-  expect world.twin.small_combs.size == 1 and world.twin.colony.stocks[0].left > 0
-  audited.run_steps(edit world, 20 * 60)
-  expect world.column.ants.all(ant => ant.comb == :food)
-}
-
-test "a comb is refused in the air, near another or as a fourth, and then nothing changes" {
-  var world = World.under_way(1)
-  presses: List<(Vec2, Refusal?)> = [
-    (vec2(80, 25), :no_twig),
-    (stage.comb, :no_twig),
-    (vec2(54, 10), none),
-    (vec2(54, 16), :too_near),
-    (near_home, none),
-    (vec2(37, 78), none),
-    (vec2(91, 54), :too_many),
-  ]
-
-  for (place, refusal) in presses {
-    before = copy world
-    expect world.hang_comb(place) == refusal
-    added = if refusal is none { 1 } else { 0 }
-    expect world.column.small_combs.size == before.column.small_combs.size + added
-    expect world.twin.small_combs == world.column.small_combs
-    if refusal is not none { expect_same_life(world, before) }
-  }
-}
-
-test "a comb is refused on a part of a twig that's off the stage" {
-  var world = World.under_way(1)
-  drag_and_release(edit world, vec2(112, 35), each(vec2(112, 4), vec2(200, 35)))
-  outside = loose_knots(world.tangle).filter(knot => knot.at.y < 0 or knot.at.x > 160)
-  expect not outside.is_empty()
-  for knot in outside { expect world.hang_comb(knot.at) == :off_stage }
-}
-
-test "a comb rides with its twig, and is raided only where it now hangs" {
-  set_time_limit(120s)
-  var world = with_comb_near_home()
-  comb = copy world.column.small_combs[0]
-  was = comb.place(world.tangle)
-  drag_and_release(edit world, near_home, near_home + vec2(20, 0))
-  expect (comb.place(world.tangle) - was - vec2(20, 0)).length() < 1
-
-  // The audit checks where each grub is picked up.
-  audited.run_steps(edit world, 30 * 60)
-  expect world.column.colony.stocks[0].taken > 10 and world.twin.colony.stocks[0].taken > 10
-}
-
-test "a comb whose stalk is swiped falls and spills, but carriers still deliver what they have" {
-  set_time_limit(120s)
-  var world = with_comb_near_home()
-  while world.column.colony.stocks[0].left > 50 { world.step() }
-  before = copy world
-  audited.swipe_stalk_and_release(edit world, before.column.small_combs[0])
-  expect world.column.colony.stocks == [Stock { left: 0, taken: 30, spilled: 50 }]
-  expect world.column.colony.spilled == before.column.colony.spilled + 50
-  expect world.tally().heap == before.tally().heap
-  expect world.column.small_combs.is_empty() and world.twin.small_combs.is_empty()
-
-  var carriers = List
-    .filled_by(ant_count, id => id)
-    .filter(id => is_carrier(before.column.colony.roles[id]))
-    .filter(id => before.column.ants[id].comb == :small_comb(0))
-  expect carriers.size > 3
-  for _ in 0..15 * 60 {
-    audited.run_steps(edit world, 1)
-    if world.steps == before.steps + 180 {
-      expect world.column.husks.map(husk => husk.at.y >= stage.ground_y - 3) == [true]
-    }
-
-    roles = world.column.colony.roles
-    expect carriers.all(id => roles[id] is :walker(_, _))
-    carriers.retain(id => is_carrier(roles[id]))
-  }
-
-  expect carriers.is_empty() and world.column.husks.is_empty()
-}
-
-test "the twin's copy counts for no limit, and can be cut down after the seen comb has gone" {
-  set_time_limit(120s)
-  var world = with_comb_near_home()
-  knot = world.column.small_combs[0].knot
-  while not world.column.small_combs.is_empty() { world.step() }
-  for place in [copy world.tangle.knots[knot].at, vec2(54, 10), vec2(37, 78)] {
-    expect world.hang_comb(place) is none
-  }
-
-  expect (world.column.small_combs.size, world.twin.small_combs.size) == (3, 4)
-  audited.swipe_stalk_and_release(edit world, copy world.twin.small_combs[0])
-  expect world.twin.small_combs.map(comb => comb.stock) == [2, 3]
-}
-
-// ## Low combs
-
-// How far down the lowest cell of any small comb is drawn.
-fn bottom_of_combs(world: World) -> F32 {
-  small_cells(world.column, world.tangle).map(cell => cell.center.y + cell.width * 0.6).max()
-    else panic("there's no comb")
-}
-
-test "a low comb rests whole on the ground, and drops when its stalk is swiped where it's drawn" {
-  var world = World.under_way(1), place = vec2(37, 78)
-  if each(false, true) {
-    drag_and_release(edit world, place, vec2(52.5, 98.75))
-    place = vec2(52.5, 85)
-  }
-
-  expect world.hang_comb(place) is none
-  audited.run_steps(edit world, 60)
-  expect small_cells(world.column, world.tangle).size == 80 and 88.8 < bottom_of_combs(world) <= 89
-
-  stalk = stalks(world.column, world.tangle)[0]
-  (middle, across) = (stalk.from.mix(stalk.to, 0.4), (stalk.to - stalk.from).perpendicular())
-  audited.press_and_move(edit world, middle + across * 50, middle - across * 0.2)
-  expect world.column.small_combs.is_empty() and world.twin.small_combs.is_empty()
-}
-
-test "a comb that rests on the ground is raided as usual" {
-  set_time_limit(120s)
-  var world = World.under_way(1)
-  expect world.hang_comb(vec2(37, 78)) is none
-  while not world.column.small_combs.is_empty() {
-    expect bottom_of_combs(world) <= 89
-    world.step()
-  }
-
-  expect world.column.colony.stocks[0].taken == 80 and world.twin.colony.stocks[0].taken > 40
-}
-
-test "a comb that's carried down comes to rest without a jump, and hangs straight when it's lifted" {
-  var world = World.under_way(1)
-  expect world.hang_comb(high_up) is none
-  comb = copy world.column.small_combs[0]
-  hanging = small_cells(world.column, world.tangle)[0].center - comb.place(world.tangle)
-  world.press(high_up)
-  for (from, to) in [(high_up, low_down), (low_down, low_down - vec2(0, 42))] {
-    for step in 1..=180 {
-      was = small_cells(world.column, world.tangle)[0].center
-      world.move_pointer(from.mix(to, min(F32(step) / 120, 1)))
-      audited.run_steps(edit world, 1)
-      expect (small_cells(world.column, world.tangle)[0].center - was).length() < 1.5
-      expect bottom_of_combs(world) <= 89
-    }
-
-    expect (bottom_of_combs(world) > 88.8) == (to == low_down)
-  }
-
-  lifted = small_cells(world.column, world.tangle)[0].center - comb.place(world.tangle)
-  expect (lifted - hanging).length() < 0.001 and world.twin.small_combs.size == 1
 }
 
 // ## Wasps

@@ -1,0 +1,127 @@
+// A small comb's shape is checked as it's drawn.
+import shading { Vec2, vec2 }
+import ../picture/comb { Cell, small_cells, stalks }
+import ./audited
+import ./column { Column }
+import ./combs
+import ./falling { distance_to_line }
+import ./plays { drag_and_release, high_up, low_down }
+import ./rigs { gap_of }
+import ./tangle { Tangle }
+import ./world { World }
+
+test "no two cells overlap, and all hang below the stalk" {
+  for k, cell in combs.cells {
+    expect combs.cells[..k].all(other => (other - cell).length() > combs.cell_width * 0.99)
+    expect (combs.middle + cell).y > combs.stalk.y - 0.1
+  }
+}
+
+// Whether a short swipe that's centered here, and square to the stalk, drops the comb.
+fn is_cut_at(take column: Column, twig: Tangle, place: Vec2) -> Bool {
+  stalk = stalks(column, twig)[0]
+  across = (stalk.to - stalk.from).perpendicular().normalize_or_zero() * 0.5
+  combs.cut_stalks(edit column, twig, place - across, place + across)
+  column.small_combs.is_empty()
+}
+
+// A swipe drops the comb wherever its stalk shows, and nowhere that's clear of the stalk.
+fn expect_stalk_to_be_as_drawn(column: Column, twig: Tangle) {
+  (stalk, cells) = (stalks(column, twig)[0], small_cells(column, twig))
+  expect stalk.from == column.small_combs[0].place(twig)
+  expect cells.any(cell => (cell.center - stalk.to).length() < cell.width * 0.6)
+
+  shown = List
+    .filled_by(20, k => stalk.from.mix(stalk.to, (F32(k) + 0.5) / 20))
+    .filter(at => cells.all(cell => (cell.center - at).length() > cell.width * 0.6))
+  expect (shown[shown.size - 1] - stalk.from).length() > 3.6 / 2
+  expect shown.all(at => is_cut_at(column, twig, at))
+  for at in cells.map(cell => cell.center) + [stalk.from + vec2(0, 2)] {
+    if distance_to_line(at, stalk.from, stalk.to) > 1 { expect not is_cut_at(column, twig, at) }
+  }
+}
+
+// A twig can drift a little lower than it can be dragged, so this goes right down to the ground.
+test "at any height, a comb hangs straight or rests on the ground, whole, and on its stalk" {
+  set_time_limit(120s)
+  knot = each(0, 30, 50, 81)
+  var twig = gap_of(0), column = Column(twig, 1), was = List<Cell>()
+  combs.hang(edit column, twig, knot)
+  for tenths in 700..=890 {
+    twig.knots[knot].at.y = F32(tenths) / 10
+    cells = small_cells(column, twig)
+    bottom = cells.map(cell => cell.center.y + cell.width * 0.6).max() else panic("it has cells")
+    expect cells.size == 80 and bottom <= 89
+    for k, cell in cells {
+      middle = cell.center - combs.cells[k]
+      expect (middle - cells[0].center + combs.cells[0]).length() < 0.001
+      expect bottom > 88.9 or (middle - twig.knots[knot].at - vec2(0, 7.4)).length() < 0.001
+
+      // It doesn't jump, or slide outward off the stage.
+      if was.get(k) is some(before) { expect (cell.center - before.center).length() < 0.31 }
+      expect 0 <= middle.x <= 160
+    }
+
+    expect_stalk_to_be_as_drawn(column, twig)
+    was = cells
+  }
+}
+
+// ## Low combs in a whole world
+
+// How far down the lowest cell of any small comb is drawn.
+fn bottom_of_combs(world: World) -> F32 {
+  small_cells(world.column, world.tangle).map(cell => cell.center.y + cell.width * 0.6).max()
+    else panic("there's no comb")
+}
+
+test "a low comb rests whole on the ground, and drops when its stalk is swiped where it's drawn" {
+  var world = World.under_way(1), place = vec2(37, 78)
+  if each(false, true) {
+    drag_and_release(edit world, place, vec2(52.5, 98.75))
+    place = vec2(52.5, 85)
+  }
+
+  expect world.hang_comb(place) is none
+  audited.run_steps(edit world, 60)
+  expect small_cells(world.column, world.tangle).size == 80 and 88.8 < bottom_of_combs(world) <= 89
+
+  stalk = stalks(world.column, world.tangle)[0]
+  (middle, across) = (stalk.from.mix(stalk.to, 0.4), (stalk.to - stalk.from).perpendicular())
+  audited.press_and_move(edit world, middle + across * 50, middle - across * 0.2)
+  expect world.column.small_combs.is_empty() and world.twin.small_combs.is_empty()
+}
+
+test "a comb that rests on the ground is raided as usual" {
+  set_time_limit(120s)
+  var world = World.under_way(1)
+  expect world.hang_comb(vec2(37, 78)) is none
+  while not world.column.small_combs.is_empty() {
+    expect bottom_of_combs(world) <= 89
+    world.step()
+  }
+
+  expect world.column.colony.stocks[0].taken == 80 and world.twin.colony.stocks[0].taken > 40
+}
+
+test "a comb that's carried down comes to rest without a jump, and hangs straight when it's lifted" {
+  var world = World.under_way(1)
+  expect world.hang_comb(high_up) is none
+  comb = copy world.column.small_combs[0]
+  hanging = small_cells(world.column, world.tangle)[0].center - comb.place(world.tangle)
+  world.press(high_up)
+  for (from, to) in [(high_up, low_down), (low_down, low_down - vec2(0, 42))] {
+    for step in 1..=180 {
+      was = small_cells(world.column, world.tangle)[0].center
+      world.move_pointer(from.mix(to, min(F32(step) / 120, 1)))
+      audited.run_steps(edit world, 1)
+      expect (small_cells(world.column, world.tangle)[0].center - was).length() < 1.5
+      expect bottom_of_combs(world) <= 89
+    }
+
+    expect (bottom_of_combs(world) > 88.8) == (to == low_down)
+  }
+
+  lifted = small_cells(world.column, world.tangle)[0].center - comb.place(world.tangle)
+  expect (lifted - hanging).length() < 0.001 and world.twin.small_combs.size == 1
+}
