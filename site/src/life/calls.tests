@@ -1,11 +1,18 @@
 import random { Rng }
 import shading { Vec2, direction, vec2 }
+import ../rules/colony { Stock }
 import ../rules/support { Grip }
 import ./audit
+import ./audited
 import ./building { Temper }
 import ./combs
+import ./islands { ants_left_at, far_out, with_island }
+import ./layout { loose_place }
+import ./mischief { any_raiding_mischief, make_mischief }
+import ./plays { drag_and_release, rearranged, run_for, run_steps, with_wasps }
 import ./rigs { gap_of, march, put_walker, rig, strung_bridge }
 import ./stage { between }
+import ./world { World }
 
 // Runs what's left of a call, in which nothing is done to the bridges, and so nobody may fall.
 fn see_out_call(edit column: Column, tangle: Tangle) {
@@ -164,4 +171,152 @@ test "during a call, even reckless walkers go round a narrow gap to any comb, an
 
   // The way round takes longer than a call, so most of them are still on it.
   expect column.ants.count(ant => ant.at.y > 30) > ant_count / 2
+}
+
+// ## In a whole world
+
+fn bridge_counts(world: World) -> (Int, Int) {
+  (world.column.colony.census().bridge, world.twin.colony.census().bridge)
+}
+
+// Runs the last seconds of a call that was made on bare twigs.
+fn expect_bare_to_the_end(edit world: World, seconds: Int) {
+  for step in 0..seconds * 60 {
+    expect world.tally().call_seconds == seconds - step / 60
+    audited.run_steps(edit world, 1)
+    expect bridge_counts(world) == (0, 0)
+  }
+
+  expect world.tally().call_seconds == 0 and not world.twin.colony.is_called()
+}
+
+test "no bridge is begun during a call, and afterward the ants build again" {
+  set_time_limit(120s)
+  var uncalled = World(2), world = copy uncalled
+  run_for(edit uncalled, 10)
+  expect uncalled.tally().census.bridge == 37
+
+  world.call_back()
+  expect_bare_to_the_end(edit world, 10)
+  run_for(edit world, 15)
+  expect world.tally().census.bridge > 10 and world.twin.colony.census().bridge > 0
+}
+
+test "a new temper, rain and a comb neither end a call nor lengthen it" {
+  set_time_limit(120s)
+  var world = World(2)
+  world.call_back()
+  run_for(edit world, 2)
+  world.set_temper(:reckless)
+  world.change_weather()
+  expect world.hang_comb(loose_place(world.tangle)) is none
+  expect world.column.colony.stocks == [Stock { left: 80 }]
+  expect_bare_to_the_end(edit world, 8)
+  expect world.weather.rain == 1
+}
+
+// Calls, and returns how many of the seen ants are in bridges after each second.
+fn melt_unharmed(edit world: World) -> List<Int> {
+  var counts = List<Int>()
+  spilled = (world.column.colony.spilled, world.twin.colony.spilled)
+  world.call_back()
+  for _ in 0..10 {
+    audited.run_steps(edit world, 60)
+    counts.push(world.tally().census.bridge)
+    expect world.tally().census.fallen == 0 and world.twin.colony.census().fallen == 0
+  }
+
+  expect bridge_counts(world) == (0, 0)
+  expect (world.column.colony.spilled, world.twin.colony.spilled) == spilled
+  counts
+}
+
+test "after a reckless minute, a call melts the chains and a new temper builds from bare twigs" {
+  set_time_limit(120s)
+  var world = World.under_way(1)
+  world.set_temper(:reckless)
+  run_for(edit world, 60)
+  built = world.tally().census.bridge
+  counts = melt_unharmed(edit world)
+  expect built > 90 and 0 < counts[0] < built
+
+  world.set_temper(:plodding)
+  run_for(edit world, 20)
+
+  // They bridge just the gap, as the twin does.
+  (seen, unseen) = bridge_counts(world)
+  expect (seen - unseen).abs() <= 3 and not world.column.trails.is_broken()
+}
+
+test "a call leaves the twigs bare and drops nobody, whatever the tangle and the temper" {
+  set_time_limit(600s)
+  for seed in 0..18 {
+    var world = if seed < 9 { World.under_way(seed) } else { rearranged(seed) }
+    world.set_temper(Temper.all[seed % 3])
+    run_for(edit world, 45)
+    expect world.tally().census.bridge > 10
+    _ = melt_unharmed(edit world)
+  }
+}
+
+// Presses, and moves sideways one unit at a time, with this many steps after each.
+fn inch_and_release(edit world: World, from: Vec2, units: Int, steps: Int) {
+  world.press(from)
+  for k in 1..=units.abs() {
+    world.move_pointer(from + vec2(F32(if units < 0 { -k } else { k }), 0))
+    run_steps(edit world, steps)
+  }
+
+  world.release()
+}
+
+test "a call drops nobody from a bridge that has just been pulled taut" {
+  set_time_limit(120s)
+  var world = with_wasps(World.under_way(1))
+  match each(0..3) {
+    0 => inch_and_release(edit world, vec2(103, 19), -36, 6)
+    1 => inch_and_release(edit world, vec2(59, 32), 30, 12)
+    else => {
+      world.set_temper(:plodding)
+      drags = [(vec2(121, 59), vec2(18, 39), 23), (vec2(90, 52), vec2(68, 49), 26)]
+      for (from, to, seconds) in drags {
+        drag_and_release(edit world, from, to, moving_steps: seconds * 60, held_steps: 30)
+      }
+    }
+  }
+
+  _ = melt_unharmed(edit world)
+}
+
+test "ants that a call leaves on a lone twig get home afterward" {
+  set_time_limit(180s)
+  var (world, island) = with_island(30 * 60)
+  expect world.hang_comb(far_out) is none
+  run_for(edit world, each(15, 35))
+  _ = melt_unharmed(edit world)
+  expect ants_left_at(world, island) > 10
+  run_for(edit world, 90)
+  expect world.column.small_combs.is_empty() and ants_left_at(world, island) <= 2
+}
+
+test "whatever the viewer does during a call, it lasts 10 seconds and leaves the twigs bare" {
+  set_time_limit(300s)
+  seed = each(0..3)
+  var world = World.under_way(seed), rng = random.new(seed), melted = 0
+  for _ in 0..8 {
+    melted += world.tally().census.bridge
+    world.call_back()
+    for step in 0..600 {
+      if rng.chance(0.02) { make_mischief(edit world, any_raiding_mischief(edit rng)) }
+      if rng.chance(0.005) { world.call_back() }
+      expect world.tally().call_seconds == 10 - step / 60
+      audited.run_steps(edit world, 1)
+    }
+
+    expect bridge_counts(world) == (0, 0) and world.tally().call_seconds == 0
+    world.release()
+    run_for(edit world, 15)
+  }
+
+  expect melted > 100
 }
