@@ -7,8 +7,8 @@ import ./life/world { World }
 import ./picture/food { heap_size }
 import ./picture/lens { widest_view }
 import ./visits {
-  click_at, comb_places, expect_figures_of, figure, fit_to_stage, hang_at, open_paused, open_stage,
-  opening_world, point_at,
+  click_at, comb_places, expect_figures_of, figure, figures, fit_to_stage, hang_at, open_paused,
+  open_stage, opening_world, pixel_of, point_at,
 }
 
 with test_tabs
@@ -27,13 +27,15 @@ test "the figures are the world's, and stand still for someone who prefers less 
   expect (share * 140.0 - F64(tally.census.bridge)).abs() < 0.5
 }
 
+fn is_on(tab: BrowserTab, button: Str) -> Bool { tab.attribute(button, "aria-pressed") == "true" }
+
 test "reckless ants fill the bridges" {
   set_time_limit(120s)
   tab = open_paused()
   tab.click("Reckless")
   tab.click("Hurry")
   wait(10s)
-  expect tab.attribute("Reckless", "aria-pressed") == "true"
+  expect is_on(tab, "Reckless")
   expect figure(tab, ".bridging") > 70
 }
 
@@ -76,6 +78,47 @@ test "hurrying runs the world three times as fast" {
   run_for(edit world, 9)
   expect figure(tab, ".heap") == world.tally().heap
 }
+
+test "Pause and Hurry switch each other off, and a new tangle keeps the speed and the temper" {
+  set_time_limit(180s)
+  tab = open_stage()
+  tab.click("Hurry")
+  expect is_on(tab, "Hurry") and not is_on(tab, "Pause")
+  tab.click("Pause")
+  expect is_on(tab, "Pause") and not is_on(tab, "Hurry")
+  tab.click("Pause")
+  expect not is_on(tab, "Pause") and not is_on(tab, "Hurry")
+
+  for button in ["Hurry", "Reckless", "New tangle"] { tab.click(button) }
+  wait(5s)
+  expect is_on(tab, "Hurry") and is_on(tab, "Reckless")
+  expect figures(tab) == [67, 0, 47, 31]
+}
+
+test "Rain ends a shower too, and is on by itself for the next, 130 seconds later" {
+  set_time_limit(480s)
+  tab = open_stage()
+  tab.set_frame_rate(10)
+  tab.click("Rain")
+  tab.click("Pause")
+  wait(5s)
+  expect is_on(tab, "Rain")
+  tab.click("Rain")
+  var waited = 0s
+  for (time, is_raining) in [
+    (200ms, false),
+    (129s, false),
+    (131s, true),
+    (145s, true),
+    (147s, false),
+  ] {
+    wait(time - waited)
+    waited = time
+    expect is_on(tab, "Rain") == is_raining
+  }
+}
+
+// ## Layout
 
 // The part of this window that a full heap takes up.
 fn heap_box(width: Int, height: Int) -> BoundingBox {
@@ -134,8 +177,6 @@ test "in a window of any usual shape, no panel covers the heap or another panel"
 
 fn combs_shown(tab: BrowserTab) -> List<Text> { tab.texts(css(".combs li")) }
 
-fn is_hanging(tab: BrowserTab) -> Bool { tab.attribute("Hang a comb", "aria-pressed") == "true" }
-
 test "in a pause, combs are hung or refused with a reason, and three disable the button" {
   set_time_limit(720s)
   tab = open_stage()
@@ -144,7 +185,7 @@ test "in a pause, combs are hung or refused with a reason, and three disable the
   expect tab.is_visible("There's no loose twig there. Try again.") and combs_shown(tab).is_empty()
   click_at(tab, vec2(54, 10))
   expect combs_shown(tab) == ["80 grubs, 120 s"]
-  expect not is_hanging(tab) and not tab.is_visible(css(".prompt"))
+  expect not is_on(tab, "Hang a comb") and not tab.is_visible(css(".prompt"))
 
   hang_at(tab, vec2(54, 16))
   expect tab.is_visible("That's too near another comb. Try again.")
@@ -166,13 +207,33 @@ test "in a pause, combs are hung or refused with a reason, and three disable the
   expect stocks[1].left < stocks[0].left and stocks[0].left != stocks[2].left
 }
 
+test "a comb is refused on a twig that a tall window shows above the stage" {
+  set_time_limit(180s)
+  tab = open_stage()
+  point_at(tab, vec2(112, 35))
+  tab.pointer_down()
+  point_at(tab, vec2(112, 4))
+  wait(1s)
+  tab.pointer_up()
+
+  // The stage's top is now 260 pixels down.
+  tab.resize(960, 1000)
+  tab.click("Hang a comb")
+  (x, y) = pixel_of(vec2(108, -19.5))
+  tab.point_at(css("canvas"), x, y + 260)
+  tab.pointer_down()
+  tab.pointer_up()
+  wait(50ms)
+  expect tab.is_visible("That's beyond the edge. Try further in.") and combs_shown(tab).is_empty()
+}
+
 test "the button or Escape cancels a hanging, and forgets the refusal" {
   set_time_limit(180s)
   tab = open_stage()
   hang_at(tab, vec2(80, 25))
-  expect is_hanging(tab)
+  expect is_on(tab, "Hang a comb")
   if each(false, true) { tab.press("escape") } else { tab.click("Hang a comb") }
-  expect not is_hanging(tab) and not tab.is_visible(css(".prompt"))
+  expect not is_on(tab, "Hang a comb") and not tab.is_visible(css(".prompt"))
   click_at(tab, vec2(54, 10))
   expect combs_shown(tab).is_empty()
   tab.click("Hang a comb")
@@ -186,7 +247,7 @@ test "a new tangle cancels a hanging and its refusal, so that the next press dra
   expect tab.is_visible("That's too near another comb. Try again.")
   tab.click("New tangle")
   wait(50ms)
-  expect not is_hanging(tab) and not tab.is_visible(css(".prompt"))
+  expect not is_on(tab, "Hang a comb") and not tab.is_visible(css(".prompt"))
 
   // In a pause, time runs only while a twig is held.
   point_at(tab, loose_place(World(2).tangle))
@@ -244,15 +305,15 @@ test "the wasps start on and hang a comb after 40 seconds, and a new tangle keep
   wait(500ms)
   expect combs_shown(tab).size == 1
 
-  is_on = each(false, true)
-  if not is_on { tab.click("Wasps") }
+  has_wasps = each(false, true)
+  if not has_wasps { tab.click("Wasps") }
   wait(200ms)
   expect combs_shown(tab).size == 1
   tab.click("New tangle")
   wait(13s)
-  expect combs_shown(tab).is_empty() and tab.is_checked("Wasps") == is_on
+  expect combs_shown(tab).is_empty() and tab.is_checked("Wasps") == has_wasps
   wait(1s)
-  expect combs_shown(tab).size == (if is_on { 1 } else { 0 })
+  expect combs_shown(tab).size == (if has_wasps { 1 } else { 0 })
 }
 
 // ## Calls
@@ -309,6 +370,21 @@ test "a call waits out a pause, counts down in the world's time, and can then be
   expect count_shown(tab) is none
 }
 
+test "a call waits while the tab is hidden" {
+  set_time_limit(120s)
+  tab = open_stage()
+  call_back(tab)
+  tab.click("Pause")
+  wait(500ms)
+  tab.hide()
+  wait(1m)
+  tab.show()
+  wait(50ms)
+  expect count_shown(tab) == "10 s"
+  wait(1s)
+  expect count_shown(tab) == "9 s"
+}
+
 test "the other buttons work during a call, and don't end it" {
   set_time_limit(480s)
   tab = open_fresh_tangle()
@@ -317,7 +393,7 @@ test "the other buttons work during a call, and don't end it" {
   wait(2s)
   for button in ["Reckless", "Rain", "Wasps"] { tab.click(button) }
   hang_at(tab, loose_place(World(2).tangle))
-  expect combs_shown(tab) == ["80 grubs, 120 s"] and tab.attribute("Rain", "aria-pressed") == "true"
+  expect combs_shown(tab) == ["80 grubs, 120 s"] and is_on(tab, "Rain")
   wait(7900ms)
   expect count_shown(tab) == "1 s" and figure(tab, ".bridging") == 0
   wait(50ms)

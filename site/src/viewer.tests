@@ -103,6 +103,41 @@ test "a lone finger swipes or drags from where it landed" {
   expect_same_future(tab, world)
 }
 
+// ## The wheel
+
+fn is_pointing_at_twig(tab: BrowserTab) -> Bool {
+  wait(50ms)
+  tab.count(css("canvas.on-twig")) == 1
+}
+
+fn has_twig_at_pixel(tab: BrowserTab, x: F64, y: F64) -> Bool {
+  tab.point_at(css("canvas"), x, y)
+  is_pointing_at_twig(tab)
+}
+
+// This is over the middle of the window.
+fn turn_wheel_forty_times(tab: BrowserTab, pixels_down: F64) {
+  for _ in 0..40 { tab.scroll_by(css("canvas"), 0, pixels_down) }
+}
+
+test "the wheel zooms up to four times and back, and a press lands on what's shown" {
+  set_time_limit(240s)
+  tab = open_stage()
+  var world = opening_world()
+  turn_wheel_forty_times(tab, -100)
+  expect not has_twig_at_pixel(tab, 384, 306) and has_twig_at_pixel(tab, 96, 324)
+
+  tab.click("Hang a comb")
+  tab.point_at(css("canvas"), 96, 324)
+  tab.pointer_down()
+  tab.pointer_up()
+  expect world.hang_comb(vec2(64, 51)) is none
+
+  turn_wheel_forty_times(tab, 100)
+  expect has_twig_at_pixel(tab, 384, 306)
+  expect_same_future(tab, world)
+}
+
 // ## A pointer that isn't pressed
 
 test "a mouse that hovers over a bridge during a finger's swipe cuts nothing" {
@@ -235,9 +270,9 @@ test "the mouse or the keys can hold a twig from beside it, and nothing changes"
   expect_same_future(tab, world)
 }
 
-fn is_pointing_at_twig(tab: BrowserTab) -> Bool {
-  wait(50ms)
-  tab.count(css("canvas.on-twig")) == 1
+fn pixel_of_ring(tab: BrowserTab) -> (F64, F64) {
+  ring = tab.bounding_box(css(".ring"))
+  ((ring.x + ring.width / 2).round(), (ring.y + ring.height / 2).round())
 }
 
 test "Tab shows the ring and its keys, and + and - zoom about the ring" {
@@ -245,9 +280,7 @@ test "Tab shows the ring and its keys, and + and - zoom about the ring" {
   tab = open_stage()
   expect not tab.is_visible(css(".ring")) and not tab.is_visible(css("#keys"))
   type_keys(tab, "tab shift+up")
-  ring = tab.bounding_box(css(".ring"))
-  expect ((ring.x + ring.width / 2).round(), (ring.y + ring.height / 2).round())
-    == pixel_of(vec2(80, 42))
+  expect pixel_of_ring(tab) == pixel_of(vec2(80, 42))
   expect tab.is_visible(css("#keys"))
 
   // A twig is about 20 units to the left. Magnified, it's further off than two long moves.
@@ -255,6 +288,32 @@ test "Tab shows the ring and its keys, and + and - zoom about the ring" {
   expect not is_pointing_at_twig(tab)
   type_keys(tab, "- - - -")
   expect is_pointing_at_twig(tab)
+}
+
+test "the ring ignores shortcuts, stops at the edge, and stays pressed while Space repeats" {
+  set_time_limit(120s)
+  tab = open_stage()
+  tab.press("tab")
+  for shortcut in ["ctrl+left", "ctrl+space", "alt+up"] {
+    tab.press(shortcut)
+    expect pixel_of_ring(tab) == (480, 300) and not tab.is_visible(css(".ring.pressed"))
+  }
+
+  for _ in 0..12 { tab.press("shift+left") }
+  expect pixel_of_ring(tab) == (0, 300)
+  tab.press("right")
+  expect pixel_of_ring(tab) == (6, 300)
+
+  tab.key_down("space")
+  for _ in 0..3 {
+    tab.key_repeat("space")
+    expect tab.is_visible(css(".ring.pressed"))
+  }
+
+  tab.key_up("space")
+  expect tab.is_visible(css(".ring.pressed"))
+  tab.press("space")
+  expect not tab.is_visible(css(".ring.pressed"))
 }
 
 test "the keys let go when the focus leaves or the mouse stirs, which then cuts nothing" {

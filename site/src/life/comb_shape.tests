@@ -125,3 +125,13 @@ test "a comb that's carried down comes to rest without a jump, and hangs straigh
   lifted = small_cells(world.column, world.tangle)[0].center - comb.place(world.tangle)
   expect (lifted - hanging).length() < 0.001 and world.twin.small_combs.size == 1
 }
+
+test "a resting comb keeps its side, though it's carried into the other half of the stage" {
+  var world = World.under_way(1)
+  expect world.hang_comb(high_up) is none
+  drag_and_release(edit world, high_up, vec2(60, 88), moving_steps: 120)
+  comb = world.column.small_combs[0]
+  center = comb.center(world.tangle)
+  expect (comb.place(world.tangle).x - 59.9).abs() < 0.1
+  expect (center.x - 49.5).abs() < 0.1 and (center.y - 83.5).abs() < 0.1
+}

@@ -3,7 +3,7 @@
 import random { Rng }
 import ./column { Column }
 import ./mischief { Mischief, any_mischief, any_raiding_mischief, make_mischief }
-import ./plays { run_for }
+import ./plays { drag_and_release, high_up, low_down, run_for, with_wasps }
 import ./world { World, swipes_begun }
 
 // A play has this many deeds, and runs for this many seconds after each.
@@ -105,4 +105,24 @@ test "a play that has small combs and wasps as well ends as it was recorded" {
     (3, (432, 326, 23292278), (547, 38, 20310777)),
   )
   expect replay(:raids, seed) == (seen, unseen)
+}
+
+// The ants in bridges, the heap and the twin's heap.
+fn figures(world: World) -> (Int, Int, Int) {
+  tally = world.tally()
+  (tally.census.bridge, tally.heap, tally.twin_heap)
+}
+
+test "a play that lays a comb on the ground and makes a call goes as it was recorded" {
+  set_time_limit(120s)
+  var world = with_wasps(World.under_way(1))
+  expect world.hang_comb(high_up) is none
+  drag_and_release(edit world, high_up, low_down, moving_steps: 120)
+  run_for(edit world, 20)
+  expect figures(world) == (34, 127, 115)
+  world.call_back()
+  run_for(edit world, 10)
+  expect figures(world) == (0, 107, 100)
+  run_for(edit world, 30)
+  expect figures(world) == (36, 139, 137)
 }
