@@ -3,6 +3,7 @@ import random { Rng }
 import shading { Vec2 }
 import ../rules/colony { Colony, heeds_call }
 import ../rules/support { AntId, Foothold, ant_count }
+import ../rules/timing { steps_a_second }
 import ./ant { Ant }
 import ./building { Temper }
 import ./calls
@@ -15,7 +16,7 @@ import ./tangle { Tangle }
 import ./trails { Goal, Trails, last_resort, survey }
 import ./walking
 
-const steps_between_surveys = 15
+const steps_between_surveys = steps_a_second / 4
 
 // On average, a grub lies in the heap for this many seconds before it's eaten. So the heap's size
 // follows the rate at which food has lately been arriving.
@@ -51,14 +52,15 @@ pub fn Column.new(tangle: Tangle, seed: Int, temper: Temper = :shrewd) -> Column
   Column { colony, ants, trails, temper, rng }
 }
 
+// The far end comes first, and then the rest from home on. Any order would do, but the ants' first
+// places are drawn from this list, so another order would change every play.
 fn knots_on_trail(tangle: Tangle, trails: Trails) -> List<Size> {
-  var route: List<Size> = [tangle.food_knot], knot = tangle.home_knot
-  while knot != tangle.food_knot {
-    route.push(knot)
-    knot = trails.way(knot, :food).next
-  }
+  knots = trails.route(tangle.home_knot, :food).map(foothold => {
+    :twig(knot) = foothold else panic("there are no bridges yet")
+    knot
+  })
 
-  route
+  [tangle.food_knot] + knots[..knots.size - 1]
 }
 
 pub fn Column.place_of(self, foothold: Foothold, tangle: Tangle) -> Vec2 {

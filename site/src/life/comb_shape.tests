@@ -4,7 +4,7 @@ import ../picture/comb { Cell, small_cells, stalks }
 import ./audited
 import ./column { Column }
 import ./combs
-import ./falling { distance_to_line }
+import ./geometry { distance_to_line }
 import ./plays { drag_and_release, high_up, low_down }
 import ./rigs { gap_of }
 import ./tangle { Tangle }

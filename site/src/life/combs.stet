@@ -2,14 +2,16 @@
 import shading { Vec2, direction, random, tanh, vec2 }
 import ../rules/colony { heeds_call, is_carrier, small_comb_grubs }
 import ../rules/support { AntId, ant_count }
+import ../rules/timing { steps_a_second }
 import ./column { Column }
-import ./falling { Spill, distance_to_line }
+import ./falling { Spill }
+import ./geometry { crosses, distance_to_line }
 import ./stage { tick }
 import ./tangle { Tangle }
 import ./trails { Goal }
 
-// A small comb hangs for 120 seconds at most.
-const lifetime_steps = 7200
+// A small comb hangs for this long at most.
+const lifetime_steps = 120 * steps_a_second
 
 // An ant gives up on a comb once gaps have held it up for this many seconds.
 const long_hold_up: F32 = 5
@@ -118,7 +120,7 @@ pub fn age(edit column: Column, tangle: Tangle) {
 pub fn cut_stalks(edit column: Column, tangle: Tangle, from: Vec2, to: Vec2) {
   cut = column.small_combs.filter(comb => {
     (top, end) = (comb.place(tangle), comb.stalk_end(tangle))
-    falling.crosses(from, to, top, end) or distance_to_line(to, top, end) < stalk_radius
+    crosses(from, to, top, end) or distance_to_line(to, top, end) < stalk_radius
   })
 
   drop(edit column, tangle, cut)

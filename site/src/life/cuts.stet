@@ -1,12 +1,14 @@
 // Where a swipe has torn grips. For a while, the ants can't mend a bridge there.
 import shading { Vec2 }
 import ../rules/support { Grip }
-import ./falling { Tear, distance_to_line }
+import ../rules/timing { steps_a_second }
+import ./falling { Tear }
+import ./geometry { distance_to_line }
 
 pub const finger_radius: F32 = 1.8
 
-// Each tear keeps its swipe open for three seconds, and for this far around it.
-const open_steps = 180
+// Each tear keeps its swipe open for this long, and for this far around it.
+const open_steps = 3 * steps_a_second
 const open_radius: F32 = 8
 
 // The places that a pressed pointer has been to. Each press has its own `id`.

@@ -1,10 +1,11 @@
 // Grips that tear, and what becomes of the ants and the food that they held up.
-import shading { Vec2, direction, saturate, vec2 }
+import shading { Vec2, direction, vec2 }
 import ../rules/colony { Colony, heeds_call, is_carrier }
 import ../rules/support { AntId, Foothold, Grip, ant_count }
 import ./ant { Ant }
 import ./column { Column, place_in }
 import ./combs
+import ./geometry { crosses, distance_to_line }
 import ./stage { between, tick }
 import ./tangle { Tangle }
 import ./walking { full_speed }
@@ -72,21 +73,6 @@ pub fn strike(
 // A blow hits a grip that it crosses, or whose middle is within `radius` of it.
 pub fn hits(from: Vec2, to: Vec2, radius: F32, near: Vec2, far: Vec2) -> Bool {
   crosses(from, to, near, far) or distance_to_line(near.mix(far, 0.5), from, to) < radius
-}
-
-pub fn crosses(from: Vec2, to: Vec2, near: Vec2, far: Vec2) -> Bool {
-  separates(from, to, near, far) and separates(near, far, from, to)
-}
-
-// The line stops at `from` and `to`.
-pub fn distance_to_line(place: Vec2, from: Vec2, to: Vec2) -> F32 {
-  along = saturate((place - from).dot(to - from) / max((to - from).length_squared(), 0.001))
-  (place - from.mix(to, along)).length()
-}
-
-// Whether `a` and `b` are on different sides of the line through `from` and `to`.
-fn separates(from: Vec2, to: Vec2, a: Vec2, b: Vec2) -> Bool {
-  ((to - from).cross(a - from) > 0) != ((to - from).cross(b - from) > 0)
 }
 
 // The colony decides who falls, and this sets them tumbling.

@@ -1,14 +1,15 @@
 // The wasps, who hang a small comb away from the trail when there has been none for a while.
 import random { Rng }
 import shading { Vec2 }
+import ../rules/timing { steps_a_second }
 import ./column { Column }
-import ./falling { distance_to_line }
+import ./geometry { distance_to_line }
 import ./stage
 import ./tangle { Tangle }
 
-// They wait for 40 seconds, and then look for a place four times a second.
-const waiting_steps = 2400
-const steps_between_looks = 15
+// They wait for this long, and then keep looking until there's a place.
+const waiting_steps = 40 * steps_a_second
+const steps_between_looks = steps_a_second / 4
 
 const distance_from_trail: F32 = 15
 

@@ -1,6 +1,7 @@
 // Everything that lives and moves. It needs no GPU, so it outlasts one that's lost.
 import shading { Vec2 }
 import ../rules/colony { Census, Stock, heeds_call }
+import ../rules/timing { steps_a_second }
 import ./building { Temper }
 import ./calls
 import ./column { Column }
@@ -101,7 +102,7 @@ pub fn World.tally(self) -> Tally {
   small_combs = @column.small_combs.sorted_by(comb => comb.place(@tangle).x).map(comb => CombTally {
     stock: comb.stock,
     grubs: @column.colony.stocks[comb.stock].left,
-    seconds: comb.steps_left.ceil_div(60),
+    seconds: comb.steps_left.ceil_div(steps_a_second),
   })
 
   Tally {
@@ -109,7 +110,7 @@ pub fn World.tally(self) -> Tally {
     heap: @column.colony.heap,
     twin_heap: @twin.colony.heap,
     small_combs,
-    call_seconds: @column.colony.call_steps.ceil_div(60),
+    call_seconds: @column.colony.call_steps.ceil_div(steps_a_second),
   }
 }
 

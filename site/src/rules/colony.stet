@@ -3,6 +3,7 @@
 import ./support {
   AntId, Depths, Foothold, Grip, ant_count, are_borne_out, find_depths, holds_up, is_counted,
 }
+import ./timing { steps_a_second }
 
 // Only a walker has anywhere to keep food, so every ant in a bridge is a carrier lost.
 pub type Role = walker(on: Foothold, is_laden: Bool) | bridge | fallen
@@ -13,8 +14,7 @@ pub data Census { walkers: Int, bridge: Int, fallen: Int }
 
 pub const small_comb_grubs = 80
 
-// A call lasts 10 seconds, of 60 steps each.
-const steps_in_a_call = 600
+const steps_in_a_call = 10 * steps_a_second
 
 // What has become of one small comb's grubs. One that has dropped has none left.
 pub data Stock { left: Size = small_comb_grubs, taken: Size = 0, spilled: Size = 0 }
