@@ -31,12 +31,8 @@ fn fingerprint(column: Column) -> Fingerprint {
 
 // Whether the twig that's held is nearly as low as it can be dragged, leaving out its sway.
 fn is_held_to_ground(world: World) -> Bool {
-  for k, knot in world.tangle.knots {
-    if world.pointed_twig() != knot.twig { continue }
-    if world.tangle.take_hold(k, knot.at).start.y > 85 { return true }
-  }
-
-  false
+  held = world.pointed_twig()
+  world.tangle.knots.any(knot => held == knot.twig and world.tangle.unswayed_place(knot).y > 85)
 }
 
 fn has_low_comb(world: World) -> Bool {

@@ -8,9 +8,9 @@ const picking_distance: F32 = 4.5
 // In each step, a held twig goes this share of the way to the pointer.
 const easing: F32 = tick * 12
 
-// How far one end of a twig may swing about the other as it tips over on the ground, for each unit
+// How far one end of a twig may swing about the other as it tilts on the ground, for each unit
 // that the pointer moves. The least come first.
-const tips: List<F32> = [0, 1, -1, 2, -2, 3, -3, 4, -4]
+const tilts: List<F32> = [0, 1, -1, 2, -2, 3, -3, 4, -4]
 
 // A point on a twig, which an ant can stand on. The wood runs from each knot to its `parent`.
 // `offset` is measured from the twig's center, before the twig is turned, and `at` is on the stage.
@@ -26,7 +26,7 @@ pub data Knot {
 pub data Twig { center: Vec2, length: F32, angle: F32 = 0, is_fixed: Bool = false }
 
 // The viewer has hold of a knot, and the pointer has since gone `from` one place `to` another.
-// `start` is where the knot then hung, leaving out its sway. `followed` trails the pointer as the
+// `start` is the knot's unswayed place at that time. `followed` trails the pointer as the
 // knot would if nothing stopped it.
 pub data Drag { knot: Size, start: Vec2, from: Vec2, to: Vec2, followed: Vec2 }
 
@@ -48,10 +48,17 @@ pub fn Tangle.pick(self, place: Vec2) -> Size? {
   nearest
 }
 
+// From the twig's center to one of its knots, leaving out its sway.
+fn Twig.lever(self, knot: Knot) -> Vec2 { knot.offset.rotate(direction(@angle)) }
+
+// Where a knot would be if its twig didn't sway or drift.
+pub fn Tangle.unswayed_place(self, knot: Knot) -> Vec2 {
+  twig = @twigs[knot.twig]
+  twig.center + twig.lever(knot)
+}
+
 pub fn Tangle.take_hold(self, knot: Size, pointer: Vec2) -> Drag {
-  twig = @twigs[@knots[knot].twig]
-  start = twig.center + @knots[knot].offset.rotate(direction(twig.angle))
-  Drag { knot, start, from: pointer, to: pointer, followed: pointer }
+  Drag { knot, start: @unswayed_place(@knots[knot]), from: pointer, to: pointer, followed: pointer }
 }
 
 // The knot goes as far as the pointer has, from where it would have swayed to untouched. It's never
@@ -69,9 +76,9 @@ pub fn Tangle.pull(edit self, edit drag: Drag) {
 
   knot = @knots[drag.knot]
   twig = @twigs[knot.twig]
-  lever = knot.offset.rotate(direction(twig.angle))
-  pulled_so_far = twig.center + lever - drag.start
+  pulled_so_far = @unswayed_place(knot) - drag.start
   shift = (drag.goal(knot.at - pulled_so_far) - knot.at) * easing
+  lever = twig.lever(knot)
   turn = lever.cross(shift) / (twig.length.powi(2) / 8 + lever.length_squared())
   free = twig.moved(knot, shift, turn)
   is_clear = free.center.y <= @lowest_center(knot.twig, free.angle)
@@ -80,19 +87,18 @@ pub fn Tangle.pull(edit self, edit drag: Drag) {
 
 // The held knot shifts, and the twig turns about it.
 fn Twig.moved(self, held: Knot, shift: Vec2, turn: F32) -> Twig {
-  angle = @angle + turn
-  (lever, new_lever) = (held.offset.rotate(direction(@angle)), held.offset.rotate(direction(angle)))
-  Twig { ..self, center: @center + (shift + lever - new_lever), angle }
+  turned = Twig { ..self, angle: @angle + turn }
+  Twig { ..turned, center: @center + (shift + @lever(held) - turned.lever(held)) }
 }
 
-// A twig that meets the ground tips over by no more than it needs to, and otherwise stops short.
-// A pull that the ground resists never ends, so what limits the tipping is the pointer's `stride`.
+// A twig that meets the ground tilts by no more than it needs to, and otherwise stops short.
+// A pull that the ground resists never ends, so what limits the tilt is the pointer's `stride`.
 fn Tangle.grounded(self, held: Knot, shift: Vec2, stride: F32) -> Twig {
   twig = @twigs[held.twig]
-  best = tips
-      .map(tip => twig.moved(held, shift, tip * stride / twig.length))
-      .min_by(tipped => max(tipped.center.y - @lowest_center(held.twig, tipped.angle), 0))
-    else panic("there are tips to try")
+  best = tilts
+      .map(tilt => twig.moved(held, shift, tilt * stride / twig.length))
+      .min_by(tilted => max(tilted.center.y - @lowest_center(held.twig, tilted.angle), 0))
+    else panic("there are tilts to try")
   y = min(best.center.y, @lowest_center(held.twig, best.angle))
   Twig { ..best, center: vec2(best.center.x, y) }
 }
