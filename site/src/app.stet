@@ -32,7 +32,7 @@ claim never uses Colony.deliver except [walking.arrive]
 claim never uses Colony.eat except [Column.feed_brood]
 
 // Only an arrival takes a grub from a small comb, and only age, emptiness or the pointer drops one.
-claim never uses Colony.take_from except [walking.arrive]
+claim never uses Colony.take_from_small_comb except [walking.arrive]
 claim never uses Colony.drop_comb except [combs.age, combs.cut_stalks]
 claim never uses combs.cut_stalks except [World.move_pointer]
 

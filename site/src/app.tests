@@ -120,7 +120,7 @@ fn colors_below(tab: BrowserTab, top: Vec2, length: Int) -> List<TestColor> {
 test "the comb has grubs, and the heap and its twin's outline are as high as their counts" {
   set_time_limit(720s)
   (tab, tally) = (open_scene(), opening_world().tally())
-  expect colors_below(tab, stage.comb + vec2(0, 5), 2).any(is_ivory)
+  expect colors_below(tab, stage.big_comb + vec2(0, 5), 2).any(is_ivory)
   expect is_bark(color_at(tab, stage.stump_top + vec2(-5, 6)))
 
   // The heap is as bumpy as a grub is long.

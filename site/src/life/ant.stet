@@ -19,7 +19,7 @@ pub data Ant {
   aim: Foothold,
   // The comb that it has chosen to raid, and the seconds that it has since spent waiting at gaps or
   // backing away from them.
-  comb: Goal = :food,
+  comb: Goal = :big_comb,
   held_up: F32 = 0,
   // The angle round a twig at which it likes to walk, and how large and how quick it is, where 1
   // is usual.

@@ -151,7 +151,7 @@ fn was_beneath_a_walker(before: Column, after: Column, tangle: Tangle, id: AntId
 }
 
 fn place_of_choice(column: Column, tangle: Tangle, id: AntId) -> Vec2 {
-  :small_comb(stock) = column.ants[id].comb else return stage.comb
+  :small_comb(stock) = column.ants[id].comb else return stage.big_comb
   comb =
     column.small_combs.first_where(hanging => hanging.stock == stock) else panic("it has dropped")
   tangle.knots[comb.knot].at
@@ -237,6 +237,7 @@ fn expect_combs_to_add_up(before: Column, after: Column, tangle: Tangle, blows: 
 
   // No ant makes for a comb that has dropped.
   for ant in after.ants {
-    expect ant.comb == :food or after.small_combs.any(comb => ant.comb == :small_comb(comb.stock))
+    expect ant.comb == :big_comb
+      or after.small_combs.any(comb => ant.comb == :small_comb(comb.stock))
   }
 }

@@ -90,9 +90,9 @@ test "a new chain can start from either end of a long bridge" {
 test "the fewer carriers are left, the more a shrewd ant asks of a shortcut" {
   var column = Column(gap_of(0), 1)
   for id in 0..100 {
-    before = price_of_a_carrier(column, :food)
+    before = price_of_a_carrier(column, :big_comb)
     column.colony.lock(id)
-    expect price_of_a_carrier(column, :food) > before
+    expect price_of_a_carrier(column, :big_comb) > before
   }
 }
 
@@ -103,7 +103,7 @@ test "the straighter its trail is, the more a shrewd ant asks of a shortcut" {
     winding.colony.lock(id)
   }
 
-  expect price_of_a_carrier(straight, :food) > price_of_a_carrier(winding, :food) * 2
+  expect price_of_a_carrier(straight, :big_comb) > price_of_a_carrier(winding, :big_comb) * 2
 }
 
 test "a crowded bridge grows thicker than it has to be" {
@@ -117,7 +117,7 @@ test "a crowded bridge grows thicker than it has to be" {
 test "a wide gap is bridged even if every ant is on one side of it" {
   twigs = gap_of(34)
   var column = Column(twigs, 1)
-  first_knot = each(twigs.food_knot, twigs.home_knot - 20)
+  first_knot = each(twigs.big_comb_knot, twigs.home_knot - 20)
   for id in 0..column.ants.size {
     put_walker(edit column, twigs, id, :twig(first_knot + id % 20))
   }

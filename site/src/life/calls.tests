@@ -73,7 +73,7 @@ test "a called ant doesn't let go under a walker, or while another hangs from it
   melt(edit column, twigs)
   expect column.bridge_ids() == [0, 1, 2]
 
-  put_walker(edit column, twigs, 3, :twig(twigs.food_knot))
+  put_walker(edit column, twigs, 3, :twig(twigs.big_comb_knot))
   melt(edit column, twigs)
   expect column.bridge_ids() == [0, 1] and column.colony.roles[2] == :walker(:ant(1), false)
 }

@@ -48,19 +48,19 @@ pub fn Column.new(tangle: Tangle, seed: Int, temper: Temper = :shrewd) -> Column
   knots = List.filled_by(ant_count, _ => route[rng.below(route.size)])
   ants = knots.map(knot => Ant(tangle.knots[knot].at, :twig(knot), edit rng))
   var colony = Colony(knots)
-  for id in 0..ant_count by 2 { colony.pick_up(id) }
+  for id in 0..ant_count by 2 { colony.take_from_big_comb(id) }
   Column { colony, ants, trails, temper, rng }
 }
 
 // The far end comes first, and then the rest from home on. Any order would do, but the ants' first
 // places are drawn from this list, so another order would change every play.
 fn knots_on_trail(tangle: Tangle, trails: Trails) -> List<Size> {
-  knots = trails.route(tangle.home_knot, :food).map(foothold => {
+  knots = trails.route(tangle.home_knot, :big_comb).map(foothold => {
     :twig(knot) = foothold else panic("there are no bridges yet")
     knot
   })
 
-  [tangle.food_knot] + knots[..knots.size - 1]
+  [tangle.big_comb_knot] + knots[..knots.size - 1]
 }
 
 pub fn Column.place_of(self, foothold: Foothold, tangle: Tangle) -> Vec2 {
@@ -89,7 +89,7 @@ pub fn Column.bridge_ids(self) -> List<AntId> {
 
 // Every comb that there is to raid, with the big one first.
 pub fn Column.combs(self) -> List<Goal> {
-  [Goal.food] + @small_combs.map(comb => Goal.small_comb(comb.stock))
+  [Goal.big_comb] + @small_combs.map(comb => Goal.small_comb(comb.stock))
 }
 
 // How many walkers share a foothold. A twig has room for all, so there each feels alone.

@@ -145,7 +145,7 @@ fn call_off(edit column: Column, gone: Goal) {
   for id in 0..ant_count {
     if column.ants[id].comb != gone { continue }
     if is_carrier(column.colony.roles[id]) {
-      column.ants[id].comb = :food
+      column.ants[id].comb = :big_comb
     } else {
       choose(edit column, id)
     }

@@ -60,7 +60,8 @@ test "when a comb is gone, those without a grub divide among the rest, from wher
     }
   }
 
-  shares = [Goal.food, :small_comb(1), :small_comb(2)].map(comb => chosen.count(it => it == comb))
+  shares =
+    [Goal.big_comb, :small_comb(1), :small_comb(2)].map(comb => chosen.count(it => it == comb))
   expect shares.sum() == chosen.size > 6 and shares.all(share => share >= chosen.size / 3)
 }
 
@@ -139,7 +140,7 @@ test "an ant tries another comb after five seconds at a gap, and not before" {
     for id, was in before.ants {
       :walker(_, false) = before.colony.roles[id] else continue
       if was.waited > 0 or was.retreat > 0 { delays[id] += 1 }
-      if was.comb == :food and column.ants[id].comb != :food {
+      if was.comb == :big_comb and column.ants[id].comb != :big_comb {
         expect delays[id] >= 300
         switches += 1
       }
@@ -162,7 +163,7 @@ test "a comb is refused in the air, near another or as a fourth, and then nothin
   var world = World.under_way(1)
   presses: List<(Vec2, Refusal?)> = [
     (vec2(80, 25), :no_twig),
-    (stage.comb, :no_twig),
+    (stage.big_comb, :no_twig),
     (vec2(54, 10), none),
     (vec2(54, 16), :too_near),
     (near_home, none),
@@ -202,7 +203,8 @@ test "a comb is raided beside the big one, until just 80 grubs have been taken a
   expect world.column.small_combs[0].knot == world.tangle.pick(near_home)
 
   audited.run_steps(edit world, 20 * 60)
-  expect is_carrying_from(world.column, :food) and is_carrying_from(world.column, :small_comb(0))
+  expect is_carrying_from(world.column, :big_comb)
+    and is_carrying_from(world.column, :small_comb(0))
   while not world.column.small_combs.is_empty() { audited.run_steps(edit world, 1) }
   expect world.seconds() < untouched.seconds() + 119
   expect world.column.colony.stocks == [Stock { left: 0, taken: 80, spilled: 0 }]
@@ -210,7 +212,7 @@ test "a comb is raided beside the big one, until just 80 grubs have been taken a
   // The twin's copy has its own grubs, and outlasts this one.
   expect world.twin.small_combs.size == 1 and world.twin.colony.stocks[0].left > 0
   audited.run_steps(edit world, 20 * 60)
-  expect world.column.ants.all(ant => ant.comb == :food)
+  expect world.column.ants.all(ant => ant.comb == :big_comb)
 }
 
 test "a comb rides with its twig, and is raided only where it now hangs" {

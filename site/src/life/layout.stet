@@ -1,4 +1,4 @@
-// Grows a new tangle: a zigzag of twigs from the comb to the stump, with a gap to bridge and
+// Grows a new tangle: a zigzag of twigs from the big comb to the stump, with a gap to bridge and
 // corners worth cutting.
 import math { pi }
 import random { Rng }
@@ -9,20 +9,20 @@ import ./tangle { Knot, Tangle, Twig }
 const knot_spacing: F32 = 2
 
 // The tips of the two boughs that never move.
-const food_bough_tip: Vec2 = vec2(24, 42)
+const comb_bough_tip: Vec2 = vec2(24, 42)
 const home_bough_tip: Vec2 = vec2(121, 60)
 
 // The corners of the zigzag, going out from each bough. There's a gap between the two last ones.
-data Plan { from_food: List<Vec2>, from_home: List<Vec2> }
+data Plan { from_comb: List<Vec2>, from_home: List<Vec2> }
 
 const plans: List<Plan> = [
-  Plan { from_food: [vec2(43, 72), vec2(63, 16), vec2(82, 72), vec2(99, 45)], from_home: [] },
+  Plan { from_comb: [vec2(43, 72), vec2(63, 16), vec2(82, 72), vec2(99, 45)], from_home: [] },
   Plan {
-    from_food: [vec2(37, 72), vec2(52, 16), vec2(66, 56)],
+    from_comb: [vec2(37, 72), vec2(52, 16), vec2(66, 56)],
     from_home: [vec2(106, 16), vec2(91, 54)],
   },
   Plan {
-    from_food: [vec2(37, 72), vec2(52, 40)],
+    from_comb: [vec2(37, 72), vec2(52, 40)],
     from_home: [vec2(107, 18), vec2(92, 72), vec2(78, 42)],
   },
 ]
@@ -32,16 +32,16 @@ pub fn grow_tangle(seed: Int) -> Tangle {
   var tangle = Tangle {}, rng = random.new(seed)
   plan = plans[seed.floor_mod(plans.size)]
   grow_boughs(edit tangle, edit rng)
-  grow_zigzag(edit tangle, edit rng, food_bough_tip, plan.from_food)
+  grow_zigzag(edit tangle, edit rng, comb_bough_tip, plan.from_comb)
   grow_zigzag(edit tangle, edit rng, home_bough_tip, plan.from_home)
   tangle
 }
 
 fn grow_boughs(edit tangle: Tangle, edit rng: Rng) {
   tangle.twigs.push(Twig { center: Vec2.zero(), length: 0, is_fixed: true })
-  tangle.food_knot = tangle.knots.size
-  _ = grow_limb(edit tangle, edit rng, stage.comb, food_bough_tip + vec2(4, 1), 1.75)
-  _ = grow_limb(edit tangle, edit rng, vec2(-58, -8), stage.comb, 3.1)
+  tangle.big_comb_knot = tangle.knots.size
+  _ = grow_limb(edit tangle, edit rng, stage.big_comb, comb_bough_tip + vec2(4, 1), 1.75)
+  _ = grow_limb(edit tangle, edit rng, vec2(-58, -8), stage.big_comb, 3.1)
   tangle.home_knot = tangle.knots.size
   _ = grow_limb(edit tangle, edit rng, stage.home, home_bough_tip - vec2(4, 2), 1.7)
 }

@@ -26,7 +26,7 @@ type Fingerprint = (Int, Int, Int)
 
 fn fingerprint(column: Column) -> Fingerprint {
   places = column.ants.sum(ant => ((ant.at.x + ant.at.y * 160) * 16).to_int_clamped())
-  (column.colony.taken, column.colony.grips.size, places)
+  (column.colony.big_comb_taken, column.colony.grips.size, places)
 }
 
 // Whether the twig that's held is nearly as low as it can be dragged, leaving out its sway.

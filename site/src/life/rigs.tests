@@ -5,7 +5,7 @@ import ./column { Column }
 import ./tangle { Knot, Tangle, Twig }
 import ./trails { last_resort, survey }
 
-// Straight twigs, with the food at the start of the first and home at the end of the last.
+// Straight twigs, with the big comb at the start of the first and home at the end of the last.
 pub fn rig(twigs: [(Vec2, Vec2)]) -> Tangle {
   var tangle = Tangle {}
   for twig, (from, to) in twigs {
@@ -51,11 +51,14 @@ pub fn put_walker(edit column: Column, tangle: Tangle, id: AntId, on: Foothold) 
 }
 
 // The first `length` ants make a straight bridge from the end of the first twig to the start of the
-// second. The others are all at the food.
+// second. The others are all at the big comb.
 pub fn strung_bridge(tangle: Tangle, length: AntId) -> Column {
   far = tangle.knots.find_where(knot => knot.twig == 1) else panic("there's no second twig")
   var column = Column(tangle, 1, temper: :plodding)
-  for id in 0..ant_count { put_walker(edit column, tangle, id, :twig(tangle.food_knot)) }
+  for id in 0..ant_count {
+    put_walker(edit column, tangle, id, :twig(tangle.big_comb_knot))
+  }
+
   for id in 0..length {
     put_walker(edit column, tangle, id, if id == 0 { :twig(far - 1) } else { :ant(id - 1) })
     column.colony.lock(id)

@@ -7,7 +7,7 @@ pub const size: Vec2 = vec2(160, 100)
 pub const ground_y: F32 = 89
 
 // The column runs from a wasps' comb, which it's raiding for grubs, to a heap on top of a stump.
-pub const comb: Vec2 = vec2(11, 42)
+pub const big_comb: Vec2 = vec2(11, 42)
 pub const stump_top: Vec2 = vec2(143, 68)
 pub const stump_radius: F32 = 14
 

@@ -33,7 +33,7 @@ pub data Drag { knot: Size, start: Vec2, from: Vec2, to: Vec2, followed: Vec2 }
 pub data Tangle {
   twigs: List<Twig> = [],
   knots: List<Knot> = [],
-  food_knot: Size = 0,
+  big_comb_knot: Size = 0,
   home_knot: Size = 0,
 }
 

@@ -22,9 +22,9 @@ fn drag_for_two_seconds(edit tangle: Tangle, knot: Size, to: Vec2) {
 
 test "the trail's ends are at the comb and the stump, and can't be picked up" (seed: u16) {
   tangle = still_tangle(seed)
-  expect (tangle.knots[tangle.food_knot].at - stage.comb).length() < 0.01
+  expect (tangle.knots[tangle.big_comb_knot].at - stage.big_comb).length() < 0.01
   expect (tangle.knots[tangle.home_knot].at - stage.home).length() < 0.01
-  expect tangle.pick(stage.comb) is none
+  expect tangle.pick(stage.big_comb) is none
 }
 
 fn unswayed(tangle: Tangle, knot: Size) -> Vec2 {

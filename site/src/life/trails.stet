@@ -12,8 +12,8 @@ pub const unreached: F32 = 1e9
 // With this toll, any way round is better than a gap.
 pub const last_resort: F32 = 1000
 
-// `food` is the big comb. A small one goes by its place in the colony's stocks.
-pub type Goal = food | small_comb(stock: Size) | home
+// A small comb goes by its place in the colony's stocks.
+pub type Goal = big_comb | small_comb(stock: Size) | home
 
 // The best way from a stop to a goal: how much effort it takes, and which stop comes next.
 pub data Way { effort: F32, next: Size }
@@ -28,13 +28,13 @@ data Scent { source: Size, ways: List<Way> }
 pub type Trails {
   pub readonly stops: List<Stop>,
   ant_stops: List<Size?>,
-  food: Scent,
+  big_comb: Scent,
   home: Scent,
   small_combs: Map<Size, Scent> = Map(),
 }
 
 // `gap_toll` is added to the effort of each gap, so the higher it is, the further ants go round.
-// Carriers never gamble on a gap, so it applies only on the way to the food.
+// Carriers never gamble on a gap, so it applies only on the way to a comb.
 pub fn survey(tangle: Tangle, bridge_ants: [(AntId, Vec2)], gap_toll: F32) -> Trails {
   var stops = List<Stop>(), ant_stops: List<Size?> = List.filled(ant_count, none)
   for k, knot in tangle.knots {
@@ -47,9 +47,9 @@ pub fn survey(tangle: Tangle, bridge_ants: [(AntId, Vec2)], gap_toll: F32) -> Tr
   }
 
   introduce_neighbors(edit stops)
-  food = scent_of(tangle.food_knot, stops, gap_toll)
+  big_comb = scent_of(tangle.big_comb_knot, stops, gap_toll)
   home = scent_of(tangle.home_knot, stops, last_resort)
-  Trails { stops, ant_stops, food, home }
+  Trails { stops, ant_stops, big_comb, home }
 }
 
 // Adds the branch to a small comb that hangs from this knot.
@@ -108,7 +108,7 @@ pub fn Trails.stop_at(self, foothold: Foothold) -> Size? {
 
 fn Trails.scent(self, goal: Goal) -> read Scent {
   match goal {
-    :food => @food
+    :big_comb => @big_comb
     :small_comb(stock) => @small_combs.get(stock) else panic("no ant makes for a comb that's gone")
     :home => @home
   }
@@ -136,7 +136,7 @@ pub fn Trails.across_gap(self, stop: Size, goal: Goal) -> Foothold? {
 }
 
 // The effort of the best trail from home to a comb that passes this stop.
-pub fn Trails.effort_through(self, stop: Size, comb: Goal = :food) -> F32 {
+pub fn Trails.effort_through(self, stop: Size, comb: Goal = :big_comb) -> F32 {
   @way(stop, comb).effort + @way(stop, :home).effort
 }
 
@@ -156,7 +156,7 @@ pub fn Trails.saving_at(self, spot: Vec2, comb: Goal) -> F32 {
 }
 
 // Whether there's no way to walk from a comb to home.
-pub fn Trails.is_broken(self, comb: Goal = :food) -> Bool {
+pub fn Trails.is_broken(self, comb: Goal = :big_comb) -> Bool {
   @way(@knot_of(comb), :home).effort >= last_resort
 }
 

@@ -8,7 +8,7 @@ test "scent crosses a gap from tip to tip" {
   )
   expect edges.map(stop => stop.at) == [vec2(70, 40)]
   expect trails.across_gap(35, :home) == some(:twig(36))
-  expect trails.across_gap(36, :food) == some(:twig(35))
+  expect trails.across_gap(36, :big_comb) == some(:twig(35))
 }
 
 test "an ant in a gap carries the trail over it" {
@@ -20,9 +20,9 @@ test "an ant in a gap carries the trail over it" {
 
 test "a narrow gap is better than a long way round, unless its toll is high or there's food to lose" {
   hairpin = rig([(vec2(0, 0), vec2(3, 60)), (vec2(3, 60), vec2(6, 0))])
-  expect survey(hairpin, [], 10).way(hairpin.home_knot, :food).effort < 40
+  expect survey(hairpin, [], 10).way(hairpin.home_knot, :big_comb).effort < 40
 
   // Its arms touch 35 units down.
-  expect 70 < survey(hairpin, [], 1000).way(hairpin.home_knot, :food).effort < 80
-  expect 70 < survey(hairpin, [], 10).way(hairpin.food_knot, :home).effort < 80
+  expect 70 < survey(hairpin, [], 1000).way(hairpin.home_knot, :big_comb).effort < 80
+  expect 70 < survey(hairpin, [], 10).way(hairpin.big_comb_knot, :home).effort < 80
 }

@@ -95,8 +95,8 @@ fn arrive(edit column: Column, tangle: Tangle, id: AntId, on: Foothold, goal: Go
   stop = column.trails.stop_at(on) else return
   if on == :twig(column.trails.knot_of(goal)) {
     match goal {
-      :food => column.colony.pick_up(id)
-      :small_comb(stock) => column.colony.take_from(id, stock)
+      :big_comb => column.colony.take_from_big_comb(id)
+      :small_comb(stock) => column.colony.take_from_small_comb(id, stock)
       :home => {
         column.colony.deliver(id)
         combs.choose(edit column, id)

@@ -37,11 +37,11 @@ test "no walker is ever out in the air" {
   }
 }
 
-test "no walker gets stuck on a knot that lies just where the food is" {
+test "no walker gets stuck on a knot that lies just where the big comb is" {
   twigs = rig([(vec2(20, 40), vec2(10, 40)), (vec2(20, 40), vec2(60, 40))])
   var column = Column(twigs, 1, temper: :plodding)
   march(edit column, twigs, 20)
-  expect column.colony.taken > ant_count * 2
+  expect column.colony.big_comb_taken > ant_count * 2
 }
 
 test "a walker steps across an open cut if it can reach" {

@@ -38,8 +38,8 @@ pub fn Wasps.step(edit self, column: Column, tangle: Tangle) -> Size? {
 
 // The trail out to the big comb may differ from the one back, so they keep away from both.
 fn quiet_knots(column: Column, tangle: Tangle) -> List<Size> {
-  round_trip =
-    column.trails.route(tangle.home_knot, :food) + column.trails.route(tangle.food_knot, :home)
+  round_trip = column.trails.route(tangle.home_knot, :big_comb)
+    + column.trails.route(tangle.big_comb_knot, :home)
   trail = round_trip.map(foothold => column.place_of(foothold, tangle))
   var knots = List<Size>()
   for k, knot in tangle.knots {

@@ -14,7 +14,7 @@ test "the wasps wait until a loose twig is on the stage, and 15 units from the t
   // The second twig is far from the trail too, but it's fixed.
   trail = [(vec2(0, 50), vec2(80, 50)), (vec2(20, 80), vec2(30, 80)), (vec2(80, 50), vec2(160, 50))]
   var twigs = rig([(too_near, too_near + vec2(1, 0))] + trail)
-  (twigs.twigs[0].is_fixed, twigs.food_knot) = (false, 2)
+  (twigs.twigs[0].is_fixed, twigs.big_comb_knot) = (false, 2)
   column = Column(twigs, 1)
   var wasps = Wasps(1)
   wasps.switch(true)
@@ -30,7 +30,7 @@ test "the wasps wait until a loose twig is on the stage, and 15 units from the t
 // Points all along the trail to the big comb and back, even where it crosses a gap.
 fn trail_points(column: Column, tangle: Tangle) -> List<Vec2> {
   var points = List<Vec2>(), stop = tangle.home_knot
-  for goal in [Goal.food, :home] {
+  for goal in [Goal.big_comb, :home] {
     while column.trails.way(stop, goal).next != stop {
       from = column.place_of(column.trails.stops[stop].foothold, tangle)
       stop = column.trails.way(stop, goal).next

@@ -11,7 +11,7 @@ import ./beads { Bead }
 import ./food { freshness, ivory }
 import ./light { Light, bulge }
 
-const center: Vec2 = stage.comb + vec2(0, 5.9)
+const center: Vec2 = stage.big_comb + vec2(0, 5.9)
 const radii: Vec2 = vec2(8.3, 6.4)
 const cell_width: F32 = 2.2
 const paper_color: Rgb = rgb(0.62, 0.45, 0.22)

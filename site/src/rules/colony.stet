@@ -19,14 +19,15 @@ const steps_in_a_call = 10 * steps_a_second
 // What has become of one small comb's grubs. One that has dropped has none left.
 pub data Stock { left: Size = small_comb_grubs, taken: Size = 0, spilled: Size = 0 }
 
-// `taken` counts the grubs from the big comb. `stocks` has each small comb that was ever hung.
-// `call_steps` is what's left of a call back to work, or 0 if there's none.
+// `big_comb_taken` counts the grubs from the big comb, which never runs out. `stocks` has each
+// small comb that was ever hung. `call_steps` is what's left of a call back to work, or 0 if
+// there's none.
 pub type Colony {
   pub readonly roles: Roles,
   pub readonly grips: List<Grip> = [],
   pub readonly depths: Depths,
   pub readonly stocks: List<Stock> = [],
-  pub readonly taken: Size = 0,
+  pub readonly big_comb_taken: Size = 0,
   pub readonly heap: Size = 0,
   pub readonly eaten: Size = 0,
   pub readonly spilled: Size = 0,
@@ -50,7 +51,7 @@ pub type Colony {
   claim every grip in @grips { is_counted(grip, @depths) }
   // A small comb gives 80 grubs, no more, and every grub that has left any comb is somewhere.
   claim every stock in @stocks { stock.left + stock.taken + stock.spilled == 80 }
-  claim @taken + @stocks.sum(stock => 80 - stock.left)
+  claim @big_comb_taken + @stocks.sum(stock => 80 - stock.left)
     == @roles.count(is_carrier) + @heap + @eaten + @spilled
   // These bind a method that's added later too. Only force makes an ant fall, or takes a bridge ant
   // from under a walker.
@@ -67,7 +68,7 @@ pub type Colony {
     every grip in old @grips { @grips.has(grip) }
   }
   claim every method except [deliver, eat] { @heap == old @heap }
-  claim every method except [hang_comb, take_from, drop_comb] { @stocks == old @stocks }
+  claim every method except [hang_comb, take_from_small_comb, drop_comb] { @stocks == old @stocks }
   // A comb that's empty or has dropped never gives another grub.
   claim every method {
     every comb, was in old @stocks { was.left > 0 or @stocks.get(comb) == was }
@@ -99,7 +100,7 @@ pub fn Colony.new(knots: [Size]) -> Colony {
   require knots.size == ant_count
 
   claim every id, knot in knots { result.roles[id] == :walker(:twig(knot), false) }
-  claim result.taken == 0 and result.stocks.is_empty() and result.call_steps == 0
+  claim result.big_comb_taken == 0 and result.stocks.is_empty() and result.call_steps == 0
 
   Colony {
     roles: knots.map(knot => Role.walker(:twig(knot), false)),
@@ -151,19 +152,19 @@ pub fn Colony.step(edit self, id: AntId, onto: Foothold) -> Bool {
 
 // ## Food
 
-pub fn Colony.pick_up(edit self, id: AntId) {
+pub fn Colony.take_from_big_comb(edit self, id: AntId) {
   claim others_are_unchanged(old @roles, @roles, id)
   claim if old @roles[id] is :walker(on, false) {
     @roles[id] == :walker(on, true)
-      and @taken == old @taken + 1
-      and identical(self, Colony { ..old self, roles: @roles, taken: @taken })
+      and @big_comb_taken == old @big_comb_taken + 1
+      and identical(self, Colony { ..old self, roles: @roles, big_comb_taken: @big_comb_taken })
   } else {
     identical(self, old self)
   }
 
   :walker(on, false) = @roles[id] else return
   @roles[id] = :walker(on, true)
-  @taken += 1
+  @big_comb_taken += 1
 }
 
 pub fn Colony.deliver(edit self, id: AntId) {
@@ -206,7 +207,7 @@ spec fn other_stocks_are_unchanged(before: [Stock], after: [Stock], comb: Size) 
   after.size == before.size and every other, was in before { other == comb or after[other] == was }
 }
 
-pub fn Colony.take_from(edit self, id: AntId, comb: Size) {
+pub fn Colony.take_from_small_comb(edit self, id: AntId, comb: Size) {
   require comb < @stocks.size
 
   spec was = old @stocks[comb]
@@ -295,7 +296,7 @@ pub fn Colony.lock(edit self, id: AntId) {
     identical(self, old self)
   }
 
-  claim @taken == old @taken and @eaten == old @eaten
+  claim @big_comb_taken == old @big_comb_taken and @eaten == old @eaten
 
   if @is_called() { return }
   :walker(on, is_laden) = @roles[id] else return
@@ -377,7 +378,7 @@ pub fn Colony.tear(edit self, torn: [Grip]) {
   }
 
   // So the food that's no longer carried can only have been spilled.
-  claim @taken == old @taken and @heap == old @heap and @eaten == old @eaten
+  claim @big_comb_taken == old @big_comb_taken and @heap == old @heap and @eaten == old @eaten
 
   grips = @grips.filter(grip => not torn.has(grip))
   depths = find_depths(grips)

@@ -33,8 +33,8 @@ test "a dangling chain comes apart from its tip" {
 
 test "a bridge falls with its riders and their food, but only when its last grip goes" {
   var colony = bridge_of_three()
-  colony.pick_up(5)
-  colony.pick_up(6)
+  colony.take_from_big_comb(5)
+  colony.take_from_big_comb(6)
   expect colony.step(5, :ant(1))
 
   colony.tear([near_grip])
@@ -57,14 +57,14 @@ test "a fallen ant can climb back onto a twig, but not onto a walker" {
 
 test "a carrier drops its food to join a bridge" {
   var colony = bridge_of_three()
-  colony.pick_up(5)
+  colony.take_from_big_comb(5)
   colony.lock(5)
   expect (colony.spilled, colony.census().bridge) == (1, 4)
 }
 
 test "the brood eats what's in the heap, and no more" {
   var colony = bridge_of_three()
-  colony.pick_up(5)
+  colony.take_from_big_comb(5)
   colony.deliver(5)
   colony.eat()
   colony.eat()
@@ -75,27 +75,27 @@ test "a small comb gives 80 grubs, and then no more" {
   var colony = bridge_of_three()
   comb = colony.hang_comb()
   for _ in 0..100 {
-    colony.take_from(5, comb)
+    colony.take_from_small_comb(5, comb)
     colony.deliver(5)
   }
 
   expect colony.stocks == [Stock { left: 0, taken: 80, spilled: 0 }]
-  expect (colony.heap, colony.taken) == (80, 0)
+  expect (colony.heap, colony.big_comb_taken) == (80, 0)
 }
 
 test "a comb that drops spills what's in it, but not what's carried or in another" {
   var colony = bridge_of_three()
   (dropped, other) = (colony.hang_comb(), colony.hang_comb())
-  colony.take_from(5, dropped)
+  colony.take_from_small_comb(5, dropped)
   colony.drop_comb(dropped)
-  colony.take_from(6, dropped)
+  colony.take_from_small_comb(6, dropped)
   for id in [5, 6] { colony.deliver(id) }
   expect (colony.heap, colony.spilled, colony.stocks[other].left) == (1, 79, 80)
 }
 
 test "no ant can lock on for the 600 steps of a call, which a second call doesn't lengthen" {
   var colony = bridge_of_three()
-  colony.pick_up(5)
+  colony.take_from_big_comb(5)
   for _ in 0..600 {
     colony.call_back()
     colony.lock(5)
