@@ -3,7 +3,7 @@
 import shading { Vec2, vec2 }
 import test_tabs { BrowserTab, TestColor, css, open_blank_tab, open_tab, wait }
 import ./life/ant { Ant }
-import ./life/combs
+import ./life/comb_shape
 import ./life/layout { loose_place }
 import ./life/plays { run_steps }
 import ./life/stage
@@ -273,16 +273,16 @@ test "a small comb is drawn where it hangs, with its emptied cells dark, until i
   hang_at(tab, vec2(108, 10))
   expect world.hang_comb(vec2(108, 10)) is none
   run_both(tab, edit world, 20 * 60)
-  top = world.column.small_combs[0].place(world.tangle)
-  cells = combs.cells.map(cell => top + combs.middle + cell)
+  shape = world.column.small_combs[0].shape(world.tangle)
+  cells = comb_shape.cells.map(cell => shape.center + cell)
   left = world.column.colony.stocks[0].left
   expect 20 < left < 68
   expect mostly(tab, cells[..left], is_ivory)
   expect mostly(tab, cells[left..], color => color.r > color.g > color.b and color.b < 100)
 
-  point_at(tab, top + vec2(15, 2))
+  point_at(tab, shape.stalk_top + vec2(15, 2))
   tab.pointer_down()
-  point_at(tab, top + vec2(-15, 2))
+  point_at(tab, shape.stalk_top + vec2(-15, 2))
   tab.pointer_up()
   run_both(tab, edit world, 60)
   expect tab.count(css(".combs li")) == 0

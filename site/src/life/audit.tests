@@ -219,7 +219,7 @@ fn expect_combs_to_add_up(before: Column, after: Column, tangle: Tangle, blows: 
 
     // Where a low comb's stalk ends is checked in comb_shape.tests.
     top = tangle.knots[comb.knot].at
-    end = if top.y < 76 { top + vec2(0, 3.6) } else { comb.stalk_end(tangle) }
+    end = if top.y < 76 { top + vec2(0, 3.6) } else { comb.shape(tangle).stalk_end }
 
     // A swipe takes no time, and the blows within a step are drips, which do a comb no harm.
     swipes = blows.filter(_ => steps == 0)

@@ -38,8 +38,9 @@ pub fn press_knot_and_move(edit world: World, knot: Int, to: Vec2) {
 }
 
 pub fn swipe_stalk_and_release(edit world: World, comb: SmallComb) {
-  along = (comb.stalk_end(world.tangle) - comb.place(world.tangle)).normalize_or_zero()
-  (middle, across) = (comb.place(world.tangle) + along * 2, vec2(along.y, -along.x))
+  shape = comb.shape(world.tangle)
+  along = (shape.stalk_end - shape.stalk_top).normalize_or_zero()
+  (middle, across) = (shape.stalk_top + along * 2, vec2(along.y, -along.x))
   press_and_move(edit world, middle + across * 300, middle - across)
   world.release()
 }

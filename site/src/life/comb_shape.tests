@@ -1,5 +1,4 @@
 // A small comb's shape is checked as it's drawn.
-import shading { Vec2, vec2 }
 import ../picture/comb { Cell, small_cells, stalks }
 import ./audited
 import ./column { Column }
@@ -11,9 +10,10 @@ import ./tangle { Tangle }
 import ./world { World }
 
 test "no two cells overlap, and all hang below the stalk" {
-  for k, cell in combs.cells {
-    expect combs.cells[..k].all(other => (other - cell).length() > combs.cell_width * 0.99)
-    expect (combs.middle + cell).y > combs.stalk.y - 0.1
+  shape = CombShape(Vec2.zero(), 1)
+  for k, cell in cells {
+    expect cells[..k].all(other => (other - cell).length() > cell_width * 0.99)
+    expect (shape.center + cell).y > shape.stalk_end.y - 0.1
   }
 }
 
@@ -27,16 +27,16 @@ fn is_cut_at(take column: Column, twig: Tangle, place: Vec2) -> Bool {
 
 // A swipe drops the comb wherever its stalk shows, and nowhere that's clear of the stalk.
 fn expect_stalk_to_be_as_drawn(column: Column, twig: Tangle) {
-  (stalk, cells) = (stalks(column, twig)[0], small_cells(column, twig))
-  expect stalk.from == column.small_combs[0].place(twig)
-  expect cells.any(cell => (cell.center - stalk.to).length() < cell.width * 0.6)
+  (stalk, drawn) = (stalks(column, twig)[0], small_cells(column, twig))
+  expect stalk.from == column.small_combs[0].shape(twig).stalk_top
+  expect drawn.any(cell => (cell.center - stalk.to).length() < cell.width * 0.6)
 
   shown = List
     .filled_by(20, k => stalk.from.mix(stalk.to, (F32(k) + 0.5) / 20))
-    .filter(at => cells.all(cell => (cell.center - at).length() > cell.width * 0.6))
+    .filter(at => drawn.all(cell => (cell.center - at).length() > cell.width * 0.6))
   expect (shown[shown.size - 1] - stalk.from).length() > 3.6 / 2
   expect shown.all(at => is_cut_at(column, twig, at))
-  for at in cells.map(cell => cell.center) + [stalk.from + vec2(0, 2)] {
+  for at in drawn.map(cell => cell.center) + [stalk.from + vec2(0, 2)] {
     if distance_to_line(at, stalk.from, stalk.to) > 1 { expect not is_cut_at(column, twig, at) }
   }
 }
@@ -49,12 +49,12 @@ test "at any height, a comb hangs straight or rests on the ground, whole, and on
   combs.hang(edit column, twig, knot)
   for tenths in 700..=890 {
     twig.knots[knot].at.y = F32(tenths) / 10
-    cells = small_cells(column, twig)
-    bottom = cells.map(cell => cell.center.y + cell.width * 0.6).max() else panic("it has cells")
-    expect cells.size == 80 and bottom <= 89
-    for k, cell in cells {
-      middle = cell.center - combs.cells[k]
-      expect (middle - cells[0].center + combs.cells[0]).length() < 0.001
+    drawn = small_cells(column, twig)
+    bottom = drawn.map(cell => cell.center.y + cell.width * 0.6).max() else panic("it has cells")
+    expect drawn.size == 80 and bottom <= 89
+    for k, cell in drawn {
+      middle = cell.center - cells[k]
+      expect (middle - drawn[0].center + cells[0]).length() < 0.001
       expect bottom > 88.9 or (middle - twig.knots[knot].at - vec2(0, 7.4)).length() < 0.001
 
       // It doesn't jump, or slide outward off the stage.
@@ -63,7 +63,7 @@ test "at any height, a comb hangs straight or rests on the ground, whole, and on
     }
 
     expect_stalk_to_be_as_drawn(column, twig)
-    was = cells
+    was = drawn
   }
 }
 
@@ -108,7 +108,7 @@ test "a comb that's carried down comes to rest without a jump, and hangs straigh
   var world = World.under_way(1)
   expect world.hang_comb(high_up) is none
   comb = copy world.column.small_combs[0]
-  hanging = small_cells(world.column, world.tangle)[0].center - comb.place(world.tangle)
+  hanging = small_cells(world.column, world.tangle)[0].center - comb.shape(world.tangle).stalk_top
   world.press(high_up)
   for (from, to) in [(high_up, low_down), (low_down, low_down - vec2(0, 42))] {
     for step in 1..=180 {
@@ -122,7 +122,7 @@ test "a comb that's carried down comes to rest without a jump, and hangs straigh
     expect (bottom_of_combs(world) > 88.8) == (to == low_down)
   }
 
-  lifted = small_cells(world.column, world.tangle)[0].center - comb.place(world.tangle)
+  lifted = small_cells(world.column, world.tangle)[0].center - comb.shape(world.tangle).stalk_top
   expect (lifted - hanging).length() < 0.001 and world.twin.small_combs.size == 1
 }
 
@@ -130,8 +130,7 @@ test "a resting comb keeps its side, though it's carried into the other half of 
   var world = World.under_way(1)
   expect world.hang_comb(high_up) is none
   drag_and_release(edit world, high_up, vec2(60, 88), moving_steps: 120)
-  comb = world.column.small_combs[0]
-  center = comb.center(world.tangle)
-  expect (comb.place(world.tangle).x - 59.9).abs() < 0.1
-  expect (center.x - 49.5).abs() < 0.1 and (center.y - 83.5).abs() < 0.1
+  shape = world.column.small_combs[0].shape(world.tangle)
+  expect (shape.stalk_top.x - 59.9).abs() < 0.1
+  expect (shape.center.x - 49.5).abs() < 0.1 and (shape.center.y - 83.5).abs() < 0.1
 }

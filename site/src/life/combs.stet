@@ -1,9 +1,10 @@
 // The small combs that a column is raiding, and how its ants choose among them.
-import shading { Vec2, direction, random, tanh, vec2 }
-import ../rules/colony { heeds_call, is_carrier, small_comb_grubs }
+import shading { Vec2, direction, vec2 }
+import ../rules/colony { heeds_call, is_carrier }
 import ../rules/support { AntId, ant_count }
 import ../rules/timing { steps_a_second }
 import ./column { Column }
+import ./comb_shape { CombShape, cells, stalk_radius }
 import ./falling { Spill }
 import ./geometry { crosses, distance_to_line }
 import ./stage { tick }
@@ -16,64 +17,12 @@ const lifetime_steps = 120 * steps_a_second
 // An ant gives up on a comb once gaps have held it up for this many seconds.
 const long_hold_up: F32 = 5
 
-// While it hangs free, these go from its knot to the end of its stalk, and to the middle of its
-// cells.
-pub const stalk: Vec2 = vec2(0, 3.6)
-pub const middle: Vec2 = stalk + vec2(0, radii.y)
-pub const stalk_radius: F32 = 0.3
-
-// Its stalk ends on an oval of this size, which is just inside its outline.
-const radii: Vec2 = vec2(5.2, 3.8)
-
-pub const cell_width: F32 = 1.1
-
-// Where each cell is, from the middle. The last ones are by the stalk, and are emptied first.
-pub const cells: List<Vec2> = lay_out_cells()
-
-fn lay_out_cells() -> List<Vec2> {
-  var grid = List<Vec2>()
-  for row in -6..=6 {
-    for k in -7..=7 {
-      grid.push(vec2(F32(k) + F32(row.floor_mod(2)) / 2, F32(row) * 0.866) * cell_width)
-    }
-  }
-
-  oval = grid.sorted_by(cell => (cell * vec2(0.8, 1) - vec2(0.1, 0.2)).length())[..small_comb_grubs]
-  raggedness = List.filled_by(oval.size, k => random(k) * 2.5)
-  List
-    .filled_by(oval.size, k => k)
-    .sorted_by(k => raggedness[k] - (oval[k] + middle).length())
-    .map(k => oval[k])
-}
-
-// The y of its middle when it rests on the ground.
-const resting_y: F32 =
-  stage.ground_y - (cells.map(cell => cell.y).max() else panic("it has cells")) - cell_width * 0.65
-
-// To keep its stalk in view, it slides aside: at first this many times as fast as its twig comes
-// down, and in all by this much at most.
-const slipperiness: F32 = 3
-const longest_slide: F32 = 10.5
-
-// It hangs from a knot, and its grubs are counted at this place in the colony's stocks. On the
-// ground it slides to the left if its `side` is -1, and to the right if that's 1.
+// It hangs from a knot, and its grubs are counted at this place in the colony's stocks. It keeps
+// the `side` that it slides to on the ground, wherever its twig is taken.
 pub data SmallComb { stock: Size, knot: Size, side: F32, steps_left: Int = lifetime_steps }
 
-// The top of its stalk.
-pub fn SmallComb.place(self, tangle: Tangle) -> Vec2 { tangle.knots[@knot].at }
-
-// The middle of its cells. As its twig comes down, the ground stops it and it slides aside.
-pub fn SmallComb.center(self, tangle: Tangle) -> Vec2 {
-  free = @place(tangle) + middle
-  if free.y <= resting_y { return free }
-  slide = longest_slide * tanh((free.y - resting_y) * slipperiness / longest_slide)
-  vec2(free.x + @side * slide, resting_y)
-}
-
-// Its stalk points at the middle of its cells.
-pub fn SmallComb.stalk_end(self, tangle: Tangle) -> Vec2 {
-  center = @center(tangle)
-  center + ((@place(tangle) - center) / radii).normalize_or_zero() * radii
+pub fn SmallComb.shape(self, tangle: Tangle) -> CombShape {
+  CombShape(tangle.knots[@knot].at, @side)
 }
 
 pub fn hang(edit column: Column, tangle: Tangle, knot: Size) {
@@ -119,7 +68,8 @@ pub fn age(edit column: Column, tangle: Tangle) {
 // A stalk may sway across a slow swipe between two strokes, so one that ends on it cuts it too.
 pub fn cut_stalks(edit column: Column, tangle: Tangle, from: Vec2, to: Vec2) {
   cut = column.small_combs.filter(comb => {
-    (top, end) = (comb.place(tangle), comb.stalk_end(tangle))
+    shape = comb.shape(tangle)
+    (top, end) = (shape.stalk_top, shape.stalk_end)
     crosses(from, to, top, end) or distance_to_line(to, top, end) < stalk_radius
   })
 
@@ -129,7 +79,7 @@ pub fn cut_stalks(edit column: Column, tangle: Tangle, from: Vec2, to: Vec2) {
 fn drop(edit column: Column, tangle: Tangle, dropped: [SmallComb]) {
   column.small_combs.retain(comb => not dropped.has(comb))
   for comb in dropped {
-    at = comb.center(tangle)
+    at = comb.shape(tangle).center
     column.husks.push(Spill { at, velocity: Vec2.zero(), heading: vec2(1, 0) })
     for k, cell in cells[..column.colony.stocks[comb.stock].left] {
       column.spills.push(Spill { at: at + cell, velocity: cell * 2, heading: direction(F32(k)) })

@@ -219,9 +219,9 @@ test "a comb rides with its twig, and is raided only where it now hangs" {
   set_time_limit(120s)
   var world = with_comb_near_home()
   comb = copy world.column.small_combs[0]
-  was = comb.place(world.tangle)
+  was = comb.shape(world.tangle).stalk_top
   drag_and_release(edit world, near_home, near_home + vec2(20, 0))
-  expect (comb.place(world.tangle) - was - vec2(20, 0)).length() < 1
+  expect (comb.shape(world.tangle).stalk_top - was - vec2(20, 0)).length() < 1
 
   // The audit checks where each grub is picked up.
   audited.run_steps(edit world, 30 * 60)

@@ -36,7 +36,9 @@ fn is_held_to_ground(world: World) -> Bool {
 }
 
 fn has_low_comb(world: World) -> Bool {
-  (world.column.small_combs + world.twin.small_combs).any(comb => comb.place(world.tangle).y > 75)
+  (world.column.small_combs + world.twin.small_combs).any(
+    comb => comb.shape(world.tangle).stalk_top.y > 75
+  )
 }
 
 // Makes the mischief and runs on, but leaves it out if it drags a twig to the ground, or swipes

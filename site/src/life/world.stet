@@ -99,7 +99,8 @@ pub fn World.call_back(edit self) {
 }
 
 pub fn World.tally(self) -> Tally {
-  small_combs = @column.small_combs.sorted_by(comb => comb.place(@tangle).x).map(comb => CombTally {
+  from_left = @column.small_combs.sorted_by(comb => comb.shape(@tangle).stalk_top.x)
+  small_combs = from_left.map(comb => CombTally {
     stock: comb.stock,
     grubs: @column.colony.stocks[comb.stock].left,
     seconds: comb.steps_left.ceil_div(steps_a_second),
@@ -181,9 +182,8 @@ pub fn World.hang_comb(edit self, place: Vec2) -> Refusal? {
   knot = @tangle.pick(place) else return :no_twig
   at = @tangle.knots[knot].at
   if not stage.has(at) { return :off_stage }
-  if @column.small_combs.any(comb => (comb.place(@tangle) - at).length() <= comb_spacing) {
-    return :too_near
-  }
+  others = @column.small_combs.map(comb => comb.shape(@tangle).stalk_top)
+  if others.any(other => (other - at).length() <= comb_spacing) { return :too_near }
 
   @hang_from(knot)
   none

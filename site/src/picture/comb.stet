@@ -4,7 +4,7 @@ import shading {
   Quad, Rgb, Rgba, Vec2, abs, direction, modulo, noise, random, rgb, smoothstep, vec2,
 }
 import ../life/column { Column }
-import ../life/combs
+import ../life/comb_shape
 import ../life/stage
 import ../life/tangle { Tangle }
 import ./beads { Bead }
@@ -70,18 +70,18 @@ pub data Cell { center: Vec2, turn: Vec2, width: F32, on_comb: Vec2, grub_radius
 
 pub fn small_cells(column: Column, tangle: Tangle) -> List<Cell> {
   hanging = column.small_combs.flat_map(comb => {
-    cells_of(comb.center(tangle), vec2(1, 0), 1, column.colony.stocks[comb.stock].left)
+    cells_of(comb.shape(tangle).center, vec2(1, 0), 1, column.colony.stocks[comb.stock].left)
   })
 
   column.husks.flat_map(husk => cells_of(husk.at, husk.heading, freshness(husk), 0)) + hanging
 }
 
 fn cells_of(middle: Vec2, turn: Vec2, scale: F32, grubs: Size) -> List<Cell> {
-  List.filled_by(combs.cells.size, k => Cell {
-    center: middle + combs.cells[k].rotate(turn) * scale,
+  List.filled_by(comb_shape.cells.size, k => Cell {
+    center: middle + comb_shape.cells[k].rotate(turn) * scale,
     turn,
-    width: combs.cell_width * scale,
-    on_comb: combs.cells[k] / (combs.cell_width * 4),
+    width: comb_shape.cell_width * scale,
+    on_comb: comb_shape.cells[k] / (comb_shape.cell_width * 4),
     grub_radius: if k < grubs { 0.3 + random(k) * 0.07 } else { 0 },
   })
 }
@@ -101,10 +101,10 @@ pub fn Cell.color_at(self, at: Vec2, light: Light) -> Rgba? {
 
 // Each runs on behind its comb's top cells.
 pub fn stalks(column: Column, tangle: Tangle) -> List<Bead> {
-  column.small_combs.map(comb => Bead {
-    from: comb.place(tangle),
-    to: comb.place(tangle).mix(comb.stalk_end(tangle), 1.2),
-    radius: combs.stalk_radius,
+  column.small_combs.map(comb => comb.shape(tangle)).map(shape => Bead {
+    from: shape.stalk_top,
+    to: shape.stalk_top.mix(shape.stalk_end, 1.2),
+    radius: comb_shape.stalk_radius,
     color: paper_color * 0.7,
     is_limb: true,
   })

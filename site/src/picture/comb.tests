@@ -1,3 +1,4 @@
+import ../life/combs
 import ../life/rigs { gap_of, march }
 
 test "a small comb has a cell for each grub, and they empty one by one until it falls" {
