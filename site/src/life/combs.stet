@@ -1,21 +1,17 @@
-// The small combs that a column is raiding, and how its ants choose among them.
+// A small comb's lifetime: it's hung, it ages, and it drops.
 import shading { Vec2, direction, vec2 }
-import ../rules/colony { heeds_call, is_carrier }
-import ../rules/support { AntId, ant_count }
+import ../rules/colony { heeds_call }
 import ../rules/timing { steps_a_second }
+import ./choices
 import ./column { Column }
 import ./comb_shape { CombShape, cells, stalk_radius }
 import ./falling { Spill }
 import ./geometry { crosses, distance_to_line }
-import ./stage { tick }
+import ./stage
 import ./tangle { Tangle }
-import ./trails { Goal }
 
 // A small comb hangs for this long at most.
 const lifetime_steps = 120 * steps_a_second
-
-// An ant gives up on a comb once gaps have held it up for this many seconds.
-const long_hold_up: F32 = 5
 
 // It hangs from a knot, and its grubs are counted at this place in the colony's stocks. It keeps
 // the `side` that it slides to on the ground, wherever its twig is taken.
@@ -30,28 +26,6 @@ pub fn hang(edit column: Column, tangle: Tangle, knot: Size) {
   side: F32 = if tangle.knots[knot].at.x < stage.size.x / 2 { 1 } else { -1 }
   column.small_combs.push(SmallComb { stock, knot, side })
   column.trails.branch_to(stock, knot, column.gap_toll())
-}
-
-pub fn choose(edit column: Column, id: AntId) { choose_among(edit column, id, column.combs()) }
-
-// The combs take turns, so the ants divide equally among them.
-fn choose_among(edit column: Column, id: AntId, combs: [Goal]) {
-  (column.ants[id].comb, column.ants[id].held_up) = (combs[column.choices % combs.size], 0)
-  column.choices += 1
-}
-
-// A walker that has been held up for long tries another comb, and one whose trail is unbroken if
-// there is any.
-pub fn mind_hold_ups(edit column: Column, id: AntId) {
-  edit ant = column.ants[id]
-  if column.small_combs.is_empty() or (ant.waited == 0 and ant.retreat == 0) { return }
-  ant.held_up += tick
-  if ant.held_up < long_hold_up { return }
-
-  (ant.waited, ant.retreat) = (0, 0)
-  others = column.combs().filter(comb => comb != column.ants[id].comb)
-  open = others.filter(comb => not column.trails.is_broken(comb: comb))
-  choose_among(edit column, id, if open.is_empty() { others } else { open })
 }
 
 // Each comb gets a step older, and drops if it's empty or its time is up.
@@ -86,18 +60,6 @@ fn drop(edit column: Column, tangle: Tangle, dropped: [SmallComb]) {
     }
 
     column.colony.drop_comb(comb.stock)
-    call_off(edit column, :small_comb(comb.stock))
-  }
-}
-
-// Those that were making for this comb choose again. A carrier takes no turn until it's home.
-fn call_off(edit column: Column, gone: Goal) {
-  for id in 0..ant_count {
-    if column.ants[id].comb != gone { continue }
-    if is_carrier(column.colony.roles[id]) {
-      column.ants[id].comb = :big_comb
-    } else {
-      choose(edit column, id)
-    }
+    choices.forget_comb(edit column, :small_comb(comb.stock))
   }
 }

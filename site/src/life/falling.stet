@@ -3,8 +3,8 @@ import shading { Vec2, direction, vec2 }
 import ../rules/colony { Colony, heeds_call, is_carrier }
 import ../rules/support { AntId, Foothold, Grip, ant_count }
 import ./ant { Ant }
+import ./choices
 import ./column { Column, place_in }
-import ./combs
 import ./geometry { crosses, distance_to_line }
 import ./stage { between, tick }
 import ./tangle { Tangle }
@@ -153,6 +153,6 @@ fn trudge_home(edit column: Column, tangle: Tangle, id: AntId) {
   rim = Foothold.twig(tangle.home_knot)
   if (home - ant.at).length() < 0.5 and column.colony.step(id, rim) {
     column.set_down(id, rim, tangle)
-    combs.choose(edit column, id)
+    choices.choose_comb(edit column, id)
   }
 }

@@ -1,7 +1,9 @@
 // Simple arrangements of twigs, like those that biologists put in the way of real army ants.
 import shading { Vec2, vec2 }
 import ../rules/support { AntId, Foothold, Grip, ant_count }
+import ./building { Temper }
 import ./column { Column }
+import ./combs
 import ./tangle { Knot, Tangle, Twig }
 import ./trails { last_resort, survey }
 
@@ -70,4 +72,22 @@ pub fn strung_bridge(tangle: Tangle, length: AntId) -> Column {
   column.trails =
     survey(tangle, column.bridge_ids().map(id => (id, column.ants[id].at)), last_resort)
   column
+}
+
+pub fn knot_at(tangle: Tangle, place: Vec2) -> Size {
+  tangle.knots.find_where(knot => (knot.at - place).length() < 0.1) else panic("no knot is there")
+}
+
+// A level trail, and these twigs beside it.
+pub fn trail_with(twigs: [(Vec2, Vec2)]) -> Tangle {
+  rig([(vec2(0, 80), vec2(80, 80))] + twigs + [(vec2(80, 80), vec2(160, 80))])
+}
+
+// Three upright twigs stand on the trail, or this far above it, with a comb at the top of each.
+pub fn three_branches(gap: F32, temper: Temper) -> (Column, Tangle) {
+  tops = [F32(60), 90, 120].map(x => vec2(x, 60 - gap))
+  twigs = trail_with(tops.map(top => (top, top + vec2(0, 20))))
+  var column = Column(twigs, 1, temper: temper)
+  for top in tops { combs.hang(edit column, twigs, knot_at(twigs, top)) }
+  (column, twigs)
 }

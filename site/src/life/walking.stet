@@ -5,8 +5,8 @@ import ../rules/support { AntId, Foothold }
 import ./ant { Ant }
 import ./building
 import ./calls
+import ./choices
 import ./column { Column }
-import ./combs
 import ./falling { breaking_length }
 import ./stage { between, tick }
 import ./tangle { Tangle }
@@ -25,7 +25,7 @@ pub fn walk(edit column: Column, tangle: Tangle, id: AntId) {
   claim heeds_call(old column.colony, column.colony, 0)
 
   :walker(on, is_laden) = column.colony.roles[id] else return
-  if not is_laden { combs.mind_hold_ups(edit column, id) }
+  if not is_laden { choices.mind_hold_ups(edit column, id) }
   base = column.place_of(on, tangle)
   reach = if column.colony.is_called() { breaking_length } else { longest_step }
   if (column.place_of(column.ants[id].aim, tangle) - base).length() > reach {
@@ -99,7 +99,7 @@ fn arrive(edit column: Column, tangle: Tangle, id: AntId, on: Foothold, goal: Go
       :small_comb(stock) => column.colony.take_from_small_comb(id, stock)
       :home => {
         column.colony.deliver(id)
-        combs.choose(edit column, id)
+        choices.choose_comb(edit column, id)
       }
     }
   } else if column.ants[id].retreat > 0 {
