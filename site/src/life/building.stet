@@ -123,6 +123,8 @@ fn lock(edit column: Column, tangle: Tangle, id: AntId, on: Foothold, spot: Vec2
     last would_mend_cut(_, _, Grip { ant: locker, hold: on }, spot) returned false
   }
 
+  // During a call the colony would refuse the grip, but the rest of this would still be done: a
+  // carrier's grub would be seen to drop, and the walker would jump to the spot.
   if column.colony.is_called() { return }
   if would_mend_cut(column, tangle, Grip { ant: id, hold: on }, spot) { return }
   if is_carrier(column.colony.roles[id]) { column.spills.push(spill_from(column.ants[id])) }

@@ -3,16 +3,12 @@ import shading { Vec2, vec2 }
 import ../rules/support { AntId }
 import ./calls
 import ./column { Column }
-import ./falling { breaking_length }
 import ./stage { tick }
 import ./tangle { Tangle }
 
 // A grip pulls when it's longer than this, and pushes weakly when it's shorter than `body_room`.
 const grip_length: F32 = 3
 const body_room: F32 = 2.6
-
-// This is short of breaking by more than a twig can sway in a step.
-const longest_lifeline: F32 = breaking_length - 0.1
 
 const stiffness: F32 = 420
 const weight: F32 = 17
@@ -31,20 +27,8 @@ pub fn hang(edit column: Column, tangle: Tangle) {
     ant.lean_toward(ant.lane * 0.4, 0)
   }
 
-  if column.colony.is_called() { hold_fast(edit column, tangle) }
+  calls.hold_fast(edit column, tangle)
   line_up(edit column, tangle)
-}
-
-// As a bridge melts, its pull falls on ever fewer grips. So each ant keeps within reach of the next
-// foothold on its way to a twig, and any grip that snaps is one that holds nobody up.
-fn hold_fast(edit column: Column, tangle: Tangle) {
-  for id in column.bridge_ids().sorted_by(ant => column.colony.depths[ant]) {
-    hold = column.place_of(calls.way_off(column.colony, id), tangle)
-    edit ant = column.ants[id]
-    lifeline = ant.at - hold
-    if lifeline.length() <= longest_lifeline { continue }
-    (ant.at, ant.velocity) = (hold + lifeline.normalize_or_zero() * longest_lifeline, Vec2.zero())
-  }
 }
 
 fn weights_and_tensions(column: Column, tangle: Tangle) -> List<Vec2> {

@@ -13,7 +13,7 @@ import ./cuts { Cuts }
 import ./falling { Spill }
 import ./stage { tick }
 import ./tangle { Tangle }
-import ./trails { Goal, Trails, last_resort, survey }
+import ./trails { Goal, Trails, survey }
 import ./walking
 
 const steps_between_surveys = steps_a_second / 4
@@ -103,16 +103,10 @@ pub fn Column.set_down(edit self, id: AntId, on: Foothold, tangle: Tangle) {
   @ants[id] = Ant { ..@ants[id], offset, aim: on, waited: 0, retreat: 0 }
 }
 
-// No gap will be bridged during a call, so any way round is better than one.
-pub fn Column.gap_toll(self) -> F32 {
-  if @colony.is_called() { last_resort } else { @temper.gap_toll }
-}
-
-// During a call the trails keep to the twigs, so that the bridges empty.
 pub fn Column.lay_trails(edit self, tangle: Tangle) {
-  bearers: List<AntId> = if @colony.is_called() { [] } else { @bridge_ids() }
-  @trails = survey(tangle, bearers.map(id => (id, @ants[id].at)), @gap_toll())
-  for comb in @small_combs { @trails.branch_to(comb.stock, comb.knot, @gap_toll()) }
+  (bearers, gap_toll) = (calls.usable_bridge_ids(self), calls.gap_toll(self))
+  @trails = survey(tangle, bearers.map(id => (id, @ants[id].at)), gap_toll)
+  for comb in @small_combs { @trails.branch_to(comb.stock, comb.knot, gap_toll) }
 }
 
 pub fn Column.step(edit self, tangle: Tangle) {

@@ -2,6 +2,7 @@
 import shading { Vec2, direction, vec2 }
 import ../rules/colony { heeds_call }
 import ../rules/timing { steps_a_second }
+import ./calls
 import ./choices
 import ./column { Column }
 import ./comb_shape { CombShape, cells, stalk_radius }
@@ -25,7 +26,7 @@ pub fn hang(edit column: Column, tangle: Tangle, knot: Size) {
   stock = column.colony.hang_comb()
   side: F32 = if tangle.knots[knot].at.x < stage.size.x / 2 { 1 } else { -1 }
   column.small_combs.push(SmallComb { stock, knot, side })
-  column.trails.branch_to(stock, knot, column.gap_toll())
+  column.trails.branch_to(stock, knot, calls.gap_toll(column))
 }
 
 // Each comb gets a step older, and drops if it's empty or its time is up.

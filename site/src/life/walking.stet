@@ -7,15 +7,13 @@ import ./building
 import ./calls
 import ./choices
 import ./column { Column }
-import ./falling { breaking_length }
 import ./stage { between, tick }
 import ./tangle { Tangle }
 import ./trails { Goal, step_effort, unreached }
 
 pub const full_speed: F32 = 14
 
-// A walker gives up on a foothold that has been pulled this far away. During a call it goes as far
-// as any grip does, or it could be stuck on a taut bridge, which then couldn't let go.
+// A walker gives up on a foothold that has been pulled this far away.
 const longest_step: F32 = 6
 
 // An ant that has waited at a gap for this many seconds walks away for a while.
@@ -27,22 +25,22 @@ pub fn walk(edit column: Column, tangle: Tangle, id: AntId) {
   :walker(on, is_laden) = column.colony.roles[id] else return
   if not is_laden { choices.mind_hold_ups(edit column, id) }
   base = column.place_of(on, tangle)
-  reach = if column.colony.is_called() { breaking_length } else { longest_step }
+  reach = calls.longest_step(column.colony, longest_step)
   if (column.place_of(column.ants[id].aim, tangle) - base).length() > reach {
     column.ants[id].aim = on
   }
 
   target = column.place_of(column.ants[id].aim, tangle)
   top_speed = full_speed * calls.haste(column.colony, on)
-  has_arrived = advance(edit column.ants[id], base, target, top_speed, column.crowd_on(on))
+  is_step_over = advance(edit column.ants[id], base, target, top_speed, column.crowd_on(on))
   keep_lane(edit column.ants[id], on, tangle)
 
   // A walker stands on whichever end of its step is nearer.
   (at, aim) = (column.ants[id].at, column.ants[id].aim)
   if aim != on and (target - at).length() <= (base - at).length() {
     step_across(edit column, id, on, target)
-  } else if has_arrived {
-    arrive(edit column, tangle, id, on, if is_laden { :home } else { column.ants[id].comb })
+  } else if is_step_over {
+    go_on(edit column, tangle, id, on, if is_laden { :home } else { column.ants[id].comb })
   } else {
     building.consider_shortcut(edit column, tangle, id, on)
   }
@@ -86,26 +84,34 @@ fn keep_lane(edit ant: Ant, on: Foothold, tangle: Tangle) {
   }
 }
 
-fn arrive(edit column: Column, tangle: Tangle, id: AntId, on: Foothold, goal: Goal) {
-  if column.colony.is_called() and on is :ant(bearer) {
-    column.ants[id].aim = calls.way_off(column.colony, bearer)
-    return
+// A walker has come to the end of a step.
+fn go_on(edit column: Column, tangle: Tangle, id: AntId, on: Foothold, goal: Goal) {
+  if calls.forced_step(column.colony, on) is some(next) {
+    column.ants[id].aim = next
+  } else if on == :twig(column.trails.knot_of(goal)) {
+    arrive(edit column, id, goal)
+  } else {
+    follow_trail(edit column, tangle, id, on, goal)
   }
+}
 
-  stop = column.trails.stop_at(on) else return
-  if on == :twig(column.trails.knot_of(goal)) {
-    match goal {
-      :big_comb => column.colony.take_from_big_comb(id)
-      :small_comb(stock) => column.colony.take_from_small_comb(id, stock)
-      :home => {
-        column.colony.deliver(id)
-        choices.choose_comb(edit column, id)
-      }
+// At its goal, a walker takes a grub or delivers one.
+fn arrive(edit column: Column, id: AntId, goal: Goal) {
+  match goal {
+    :big_comb => column.colony.take_from_big_comb(id)
+    :small_comb(stock) => column.colony.take_from_small_comb(id, stock)
+    :home => {
+      column.colony.deliver(id)
+      choices.choose_comb(edit column, id)
     }
-  } else if column.ants[id].retreat > 0 {
-    column.ants[id].retreat -= 1
-    back = if goal == :home { column.ants[id].comb } else { Goal.home }
-    column.ants[id].aim = choose_step(edit column, stop, back)
+  }
+}
+
+// On an ant that has only just locked on, a walker waits for the next survey.
+fn follow_trail(edit column: Column, tangle: Tangle, id: AntId, on: Foothold, goal: Goal) {
+  stop = column.trails.stop_at(on) else return
+  if column.ants[id].retreat > 0 {
+    back_away(edit column, id, stop, goal)
   } else if column.trails.across_gap(stop, goal) is some(far_side) {
     wait_at_gap(edit column, id)
     building.consider_gap(edit column, tangle, id, on, far_side)
@@ -113,6 +119,12 @@ fn arrive(edit column: Column, tangle: Tangle, id: AntId, on: Foothold, goal: Go
     column.ants[id].waited = 0
     column.ants[id].aim = choose_step(edit column, stop, goal)
   }
+}
+
+fn back_away(edit column: Column, id: AntId, stop: Size, goal: Goal) {
+  column.ants[id].retreat -= 1
+  back = if goal == :home { column.ants[id].comb } else { Goal.home }
+  column.ants[id].aim = choose_step(edit column, stop, back)
 }
 
 fn wait_at_gap(edit column: Column, id: AntId) {
