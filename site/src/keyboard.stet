@@ -3,6 +3,7 @@ import page
 import shading { Vec2, saturate, vec2 }
 import extra/gestures
 import ./picture/lens { widest_view }
+import ./pressing
 import ./session
 
 // In the widest view, an arrow moves the ring by one unit, or with Shift by this many.
@@ -10,7 +11,6 @@ const long_move: F32 = 8
 
 // The ring's place, as a share of the window.
 var ring: Vec2 = vec2(0.5, 0.5)
-var is_pressed = false
 
 pub fn hear(event: KeyEvent) {
   if event.ctrl or event.alt or event.meta { return }
@@ -47,22 +47,17 @@ fn toggle(window: Vec2) {
   // A press that hangs a comb has nothing to hold, so it needs no letting go.
   if session.is_hanging {
     session.press(place_of_ring(window))
-    return
+  } else if pressing.presser == :keys {
+    pressing.release()
+  } else {
+    pressing.press(:keys, place_of_ring(window))
   }
-
-  @is_pressed = not @is_pressed
-  session.send(if @is_pressed { :press(place_of_ring(window)) } else { :release })
-}
-
-pub fn let_go() {
-  if @is_pressed { session.send(:release) }
-  @is_pressed = false
 }
 
 pub view Ring() {
   <div
     class="ring"
-    class.pressed={@is_pressed}
+    class.pressed={pressing.presser == :keys}
     style.left="{@ring.x * 100}%"
     style.top="{@ring.y * 100}%"
   ></div>

@@ -3,15 +3,11 @@ import browser
 import shading { Vec2, vec2 }
 import extra/gestures { Motion, Pointers }
 import ./keyboard { Ring }
+import ./pressing
 import ./session
 
+// These tell a tap from a drag, and a drag from a pinch. pressing.stet has whose press counts.
 var pointers = Pointers()
-
-// The id of the lone pointer that's pressed. Until it lets go, another is heard only if it presses.
-var holder: Int? = none
-
-// Where a lone finger came down. It may be the first of a pinch, so it presses only once it moves.
-var landing: Vec2? = none
 
 fn window_of(event: PointerEvent) -> Vec2 {
   vec2(F32(event.width), F32(event.height)).max(vec2(1, 1))
@@ -21,61 +17,64 @@ fn place_of(event: PointerEvent) -> Vec2 {
   session.lens.place_at(vec2(F32(event.x), F32(event.y)), window_of(event))
 }
 
-fn is_bystander(event: PointerEvent) -> Bool { @holder is some(id) and id != event.id }
+// While one pointer has the turn, another is heard only if it presses.
+fn is_bystander(event: PointerEvent) -> Bool {
+  pressing.pointer_id() is some(id) and id != event.id
+}
 
 // The page may miss a release, as when a menu opens over it.
 fn has_no_button_down(event: PointerEvent) -> Bool {
   not event.touch and browser.event_of(event.handle)?.as<MouseEvent>()?.buttons == 0
 }
 
-fn press(event: PointerEvent) {
+fn on_down(event: PointerEvent) {
   if event.button != 0 { return }
-  keyboard.let_go()
+  pressing.release_if_keys()
   @pointers.press(event)
   if @pointers.count() > 1 {
-    lift_hand()
-    return
+    pressing.release()
+  } else if event.touch {
+    pressing.land_finger(event.id, place_of(event))
+  } else {
+    pressing.press(:pointer(event.id), place_of(event))
   }
-
-  @holder = event.id
-  if event.touch { @landing = place_of(event) } else { session.press(place_of(event)) }
 }
 
-fn move(event: PointerEvent) {
+fn on_move(event: PointerEvent) {
   if is_bystander(event) { return }
-  if @holder == event.id and has_no_button_down(event) { release(event) }
+  if pressing.pointer_id() == event.id and has_no_button_down(event) { forget(event) }
 
-  // The viewer has one hand. If the keys kept it pressed, it would sweep from the ring to here.
-  keyboard.let_go()
+  // If the keys kept their press, it would sweep from the ring to here.
+  pressing.release_if_keys()
   if @pointers.move(event) is some(motion) {
     if motion.pointer_count > 1 {
       zoom(motion, event)
       return
     }
 
-    if @landing.take() is some(place) { session.press(place) }
+    pressing.press_landed_finger()
   }
 
   session.send(:move(place_of(event)))
 }
 
-// A tap does nothing else, but it can hang a comb.
-fn lift(event: PointerEvent) {
+fn on_up(event: PointerEvent) {
   if is_bystander(event) { return }
-  if session.is_hanging and @landing is some(place) { session.press(place) }
-  release(event)
+
+  // A tap does nothing else, but it can hang a comb.
+  if session.is_hanging { pressing.press_landed_finger() }
+  forget(event)
 }
 
-fn release(event: PointerEvent) {
-  if is_bystander(event) { return }
-  keyboard.let_go()
+// The pointer has left the picture, or the browser has taken it over.
+fn on_lost(event: PointerEvent) {
+  if not is_bystander(event) { forget(event) }
+}
+
+// This pointer is no longer down, and so nobody is pressing.
+fn forget(event: PointerEvent) {
   @pointers.cancel(event)
-  lift_hand()
-}
-
-fn lift_hand() {
-  (@holder, @landing) = (none, none)
-  session.send(:release)
+  pressing.release()
 }
 
 fn zoom(motion: Motion, event: PointerEvent) {
@@ -98,14 +97,14 @@ pub view Viewer() {
     class.on-twig={session.is_on_twig}
     class.hanging={session.is_hanging}
     on.mount={session.show_on(element)}
-    on.pointerdown={press(event)}
-    on.pointermove={move(event)}
-    on.pointerup={lift(event)}
-    on.pointercancel={release(event)}
-    on.pointerleave={release(event)}
+    on.pointerdown={on_down(event)}
+    on.pointermove={on_move(event)}
+    on.pointerup={on_up(event)}
+    on.pointercancel={on_lost(event)}
+    on.pointerleave={on_lost(event)}
     on.wheel.prevent={zoom(gestures.wheel(event, always_zooms: true), event)}
     on.keydown={if @pointers.count() == 0 { keyboard.hear(event) }}
-    on.blur={keyboard.let_go()}
+    on.blur={pressing.release_if_keys()}
   ></canvas>
   <Ring/>
 }
