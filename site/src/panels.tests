@@ -1,5 +1,5 @@
 import shading { vec2 }
-import test_tabs { BoundingBox, BrowserTab, css, open_blank_tab, role, wait }
+import test_tabs { BoundingBox, BrowserTab, css, open_blank_tab, open_tab, role, wait }
 import ./life/layout { loose_place }
 import ./life/plays { run_for }
 import ./life/stage
@@ -336,6 +336,21 @@ fn count_shown(tab: BrowserTab) -> Text? {
   counts = tab.texts(role(:timer))
   expect tab.is_disabled("Call back") == (counts.size == 1)
   counts.first()
+}
+
+test "README.md's first try goes as it says" {
+  set_time_limit(240s)
+  tab = open_tab("/")
+  tab.set_frame_rate(10)
+  wait(3s)
+  expect figure(tab, ".bridging") > 10
+  tab.click("Call back")
+  wait(200ms)
+  expect count_shown(tab) == "10 s"
+  wait(9s)
+  expect count_shown(tab) == "1 s" and figure(tab, ".bridging") == 0
+  wait(5s)
+  expect count_shown(tab) is none and figure(tab, ".bridging") > 10
 }
 
 test "a call waits out a pause, counts down in the world's time, and can then be made again" {
